@@ -1,0 +1,20 @@
+# Notes
+
+## Open questions
+- **Does a task need its inputs, its scratch and its output all at once?** SPEC.md doesn't say. We
+  assume that it does, which is the safe reading: no task writes its table over a child's.
+- **How frugal must the order be?** It's the best depth-first order. An order that leaves a branch
+  half done can sometimes need less, and isn't looked for.
+- **Is a forest a tree?** We refuse a second root, since it's as likely to be a lost parent. To run a
+  forest, put its roots under one task of no size.
+- **Should the report weigh tasks by time?** SPEC.md gives tasks no durations, so the report samples
+  the threads once as each task finishes, and a long task counts no more than a short one.
+
+## Rules that must always hold
+1. The bytes that are booked never exceed my ceiling.
+2. Every table and every running task's scratch is covered by a booking.
+3. Each task runs once, and only after all of its children have finished.
+4. Every table is released exactly once, after its parent finishes. The root's is mine to keep.
+5. If my ceiling fits the sequential order, the tree finishes, whichever tasks happen to be slow.
+6. A smaller ceiling is refused before anything runs, and I'm told how much is needed.
+7. Scheduling a million tasks is cheap, whatever the shape of the tree.
