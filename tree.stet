@@ -20,6 +20,7 @@ pub type InvalidTree =
   | unknown_parent(Int)
   | cycle(Int)
   | too_many_tasks
+  | too_many_bytes(Int)
 
 InvalidTree is Shown {
   fn text(self) -> LogLine {
@@ -29,6 +30,7 @@ InvalidTree is Shown {
       :unknown_parent(id) => "the parent of task {id} isn't in the list"
       :cycle(id) => "the ancestors of task {id} form a cycle"
       :too_many_tasks => "a tree can have at most {max_tasks} tasks"
+      :too_many_bytes(id) => "the branch of task {id} needs more bytes than an Int can count"
     }
   }
 }

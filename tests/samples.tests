@@ -1,0 +1,24 @@
+// Makes trees for the tests.
+import random
+import ../tree { Task }
+
+// Returns a tree of 1 to `max_count` tasks. Trees range from paths to bushes, and their sizes from
+// mostly ties and zeros to widely spread. The ids are shuffled, so they say nothing of the shape.
+pub fn random_tree(edit rng: random.Rng, max_count: Int) -> List<Task> {
+  var ids = List.filled_by(1 + rng.below(max_count), id => id)
+  rng.shuffle(edit ids)
+  reach = [2, 3, 8, ids.size][rng.below(4)]
+  output_bits = 2 + rng.below(9)
+  scratch_bits = 1 + rng.below(12)
+
+  var tasks = List.filled(ids.size, Task { output: 0 })
+  for at, id in ids {
+    tasks[id] = Task {
+      parent: if at == 0 { none } else { ids[at - 1 - rng.below(min(at, reach))] },
+      output: rng.below(1 << rng.below(output_bits)),
+      scratch: rng.below(1 << rng.below(scratch_bits)),
+    }
+  }
+
+  tasks
+}
