@@ -14,7 +14,7 @@ internal data Step {
   output: Size,
   // The bytes that it needs while it runs: its children's tables, its scratch and its own table.
   footprint: Int,
-}
+} where output <= footprint
 
 // A tree of tasks and the order for them. It can be run many times, and is cheap to copy.
 pub type Plan {

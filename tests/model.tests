@@ -7,8 +7,14 @@ pub fn children(tasks: [Task], id: Int) -> List<Int> {
   List.filled_by(tasks.size, child => child).filter(child => tasks[child].parent == id)
 }
 
-pub fn is_ready(tasks: [Task], stages: [Stage], id: Int) -> Bool {
-  stages[id] == :waiting and children(tasks, id).all(child => stages[child] == :finished)
+// Returns those of the ids that haven't started, and whose children have all finished.
+pub fn ready_among(tasks: [Task], stages: [Stage], ids: [Int]) -> List<Int> {
+  var is_ready = stages.map(stage => stage == :waiting)
+  for id, task in tasks {
+    if task.parent is some(parent) and stages[id] != :finished { is_ready[parent] = false }
+  }
+
+  ids.filter(id => is_ready[id])
 }
 
 // Adds up the running tasks' scratch, and every table that has been started and is still needed.
@@ -48,4 +54,24 @@ pub fn depth_first_orders(tasks: [Task], siblings: [Int]) -> List<List<Int>> {
   }
 
   orders
+}
+
+// Returns the bytes that have to be held for the first few tasks of an order to be sure to finish.
+pub fn bytes_to_book(tasks: [Task], stages: [Stage], booked: [Int]) -> Int {
+  var inputs = List.filled(tasks.size, 0), held_below = List.filled(tasks.size, 0), total = 0
+  for id in booked {
+    task = tasks[id]
+    held = if stages[id] == :finished {
+      task.output
+    } else {
+      max(inputs[id] + task.scratch + task.output, held_below[id])
+    }
+
+    total += held - held_below[id]
+    parent = task.parent else continue
+    inputs[parent] += task.output
+    held_below[parent] += held
+  }
+
+  total
 }
