@@ -22,3 +22,8 @@ pub fn random_tree(edit rng: random.Rng, max_count: Int) -> List<Task> {
 
   tasks
 }
+
+// A root with four leaves. It needs 130 bytes to run one leaf at a time, and 400 to run them all.
+pub fn four_leaves() -> List<Task> {
+  [Task { output: 1 }] + List.filled(4, Task { parent: 0, output: 10, scratch: 90 })
+}

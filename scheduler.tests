@@ -1,0 +1,126 @@
+import random
+import ./tests/model { Stage }
+import ./tests/samples
+import ./tree { Task }
+
+test "a ceiling below the plan's need is refused, with the amount" {
+  plan = Plan(samples.four_leaves())
+  expect Scheduler(plan, 129, 4) fails CeilingTooLow { ceiling: 129, needed_bytes: 130 }
+  expect Scheduler(plan, -1, 4) fails CeilingTooLow { ceiling: -1, needed_bytes: 130 }
+  expect Scheduler(plan, 130, 4) succeeds
+}
+
+test "a task waits for memory until a running one frees enough" {
+  var scheduler = Scheduler(Plan(samples.four_leaves()), 210, 4)
+  expect scheduler.next() == :start(1)
+  expect scheduler.next() == :start(2)
+  expect scheduler.next() == :wait(:memory)
+  scheduler.finish(2, _ => {})
+  expect scheduler.next() == :start(3)
+  expect scheduler.booked_bytes() == 210
+}
+
+test "a task that isn't running can't finish, so no table is released early or twice" {
+  var scheduler = Scheduler(Plan([Task { output: 1 }, Task { parent: 0, output: 1 }]), 2, 1)
+  var released = List<Int>()
+  for id in [1, 0] {
+    expect scheduler.next() == :start(id)
+    for other in [-1, 1 - id, 2] {
+      expect scheduler.finish(other, child => released.push(child)) fails NotRunning { .. }
+    }
+
+    scheduler.finish(id, child => released.push(child))
+    expect scheduler.finish(id, child => released.push(child)) fails NotRunning { .. }
+  }
+
+  expect released == [1] and scheduler.next() == :done
+}
+
+test "bookings can reach the largest Int" {
+  leaves = List.filled(200, Task { parent: 200, output: 1, scratch: 1 << 56 })
+  var scheduler = Scheduler(Plan(leaves + [Task { output: 0 }]), Int.max_value(), Int.max_value())
+  for id in 0..127 { expect scheduler.next() == :start(id) }
+  for id in 127..200 {
+    expect scheduler.next() == :wait(:memory)
+    scheduler.finish(id - 1, _ => {})
+    expect scheduler.next() == :start(id)
+  }
+}
+
+// A run of a random tree, and the test's own record of it.
+type Trial {
+  tasks: List<Task>,
+  order: List<Int>,
+  ceiling: Int,
+  threads: Int,
+  scheduler: Scheduler,
+  stages: List<Stage>,
+  running: List<Int> = [],
+}
+
+// Half of the trials have the smallest ceiling that's allowed.
+fn Trial.new(edit rng: random.Rng) -> Trial {
+  tasks = samples.random_tree(edit rng, 60)
+  plan = Plan(tasks)
+  order = plan.order()
+  ceiling = model.sequential_peak(tasks, order) + rng.below(2) * rng.below(1 << rng.below(14))
+  threads = 1 + rng.below(12)
+  Trial {
+    stages: List.filled(tasks.size, Stage.waiting),
+    scheduler: Scheduler(plan, ceiling, threads),
+    tasks,
+    order,
+    ceiling,
+    threads,
+  }
+}
+
+fn Trial.expected_next(self) -> Next {
+  if @stages.all(stage => stage == :finished) { return :done }
+  if @running.size == @threads { return :wait(:threads) }
+  id = model.ready_among(@tasks, @stages, @order).first() else return :wait(:ready_tasks)
+  position = @order.find(id) else panic("it came from the order")
+  needed = model.bytes_to_book(@tasks, @stages, @order[..position + 1])
+  if needed > @ceiling { :wait(:memory) } else { :start(id) }
+}
+
+fn Trial.ask(edit self) -> Next {
+  next = @scheduler.next()
+  expect next == @expected_next()
+  if next is :wait(_) { expect not @running.is_empty() }
+  if next is :start(id) {
+    @stages[id] = :running
+    @running.push(id)
+  }
+
+  next
+}
+
+fn Trial.finish_any(edit self, edit rng: random.Rng) {
+  // Mostly the newest task finishes, so that old ones straggle.
+  at = if rng.below(3) == 0 { rng.below(@running.size) } else { @running.size - 1 }
+  id = @running.remove(at)
+  var released = List<Int>()
+  @scheduler.finish(id, child => released.push(child))
+  @stages[id] = :finished
+  expect released == model.children(@tasks, id)
+}
+
+test "in any order of events, a tree finishes within its bookings and its ceiling" (seed: u32) {
+  var rng = random.new(seed)
+  for _ in 0..5 {
+    var trial = Trial(edit rng)
+    loop {
+      if not trial.running.is_empty() and rng.below(4) == 0 {
+        trial.finish_any(edit rng)
+      } else if trial.ask() == :done {
+        break
+      }
+
+      in_use = model.bytes_in_use(trial.tasks, trial.stages)
+      expect in_use <= trial.scheduler.booked_bytes() <= trial.ceiling
+    }
+
+    expect trial.scheduler.booked_bytes() == trial.tasks[try trial.order.last()].output
+  }
+}
