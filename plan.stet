@@ -12,6 +12,7 @@ internal data Step {
   // The parent's position. For the root, that's one past the last.
   parent: u32,
   output: Size,
+  scratch: Size,
   // The bytes that it needs while it runs: its children's tables, its scratch and its own table.
   footprint: Int,
 } where output <= footprint
@@ -38,13 +39,14 @@ type Branch {
 pub fn Plan.new(tasks: [Task]) -> Plan fails InvalidTree {
   tree = Tree(tasks)
   branches = order_branches(tasks, tree)
-  blank = Step { id: 0, parent: 0, output: 0, footprint: 0 }
+  blank = Step { id: 0, parent: 0, output: 0, scratch: 0, footprint: 0 }
   var steps = List.filled(tasks.size, blank), positions = List.filled(tasks.size, u32(0))
   for id in tree.top_down {
+    Task { output, scratch, .. } = tasks[id]
     parent = if tasks[id].parent is some(above) { positions[above] } else { u32(tasks.size) }
     Branch { footprint, lead, .. } = branches[id]
     positions[id] = parent - lead
-    steps[parent - lead] = Step { id, parent, output: tasks[id].output, footprint }
+    steps[parent - lead] = Step { id, parent, output, scratch, footprint }
   }
 
   Plan {

@@ -4,6 +4,7 @@
 // and every earlier one is booked. It books no further ahead than that.
 import ./ledger { Ledger }
 import ./plan { Plan }
+import ./report { Report }
 
 pub type ThreadCount = Int where it >= 1
 
@@ -40,6 +41,11 @@ pub type Scheduler {
   ready_count: Size,
   // Those of them that are booked.
   ready_and_booked: Heap<u32> = Heap(),
+  used_bytes: Int = 0,
+  // The threads that lacked only memory, as of the last call of `next`.
+  starved_count: Int = 0,
+  // Describes the run so far.
+  pub readonly report: Report,
 }
   claim every method { @ceiling() == (old self).ceiling() }
 
@@ -70,6 +76,7 @@ pub fn Scheduler.new(plan: Plan, ceiling: Int, threads: ThreadCount) -> Schedule
     ready_count: unfinished_children.count(count => count == 0),
     unfinished_children,
     is_running: List.filled(steps.size, false),
+    report: Report { ceiling, needed_bytes: plan.needed_bytes, threads },
   }
 }
 
@@ -84,15 +91,18 @@ pub fn Scheduler.booked_bytes(self) -> Int {
 
 // Hands out a task if one can start. The caller may then allocate its table and its scratch.
 pub fn Scheduler.next(edit self) -> Next {
+  @starved_count = 0
   if @running_count == @threads { return :wait(:threads) }
   if @ready_count == 0 {
     return if @running_count == 0 { :done } else { :wait(:ready_tasks) }
   }
 
-  position = @ready_and_booked.pop(is_earlier) else @book_until_ready() else return :wait(:memory)
-  @is_running[position] = true
-  @running_count += 1
-  @ready_count -= 1
+  position = @ready_and_booked.pop(is_earlier) else @book_until_ready() else {
+    @starved_count = min(@threads - @running_count, @ready_count)
+    return :wait(:memory)
+  }
+
+  @record_start(position)
   :start(@plan.steps.value[position].id)
 }
 
@@ -106,8 +116,7 @@ pub fn Scheduler.finish(edit self, id: Int, release: fn(Int)) fails NotRunning {
 
   for child in @plan.children(id) { release(child) }
   @ledger.finish(@plan.steps.value, position)
-  @is_running[position] = false
-  @running_count -= 1
+  @record_finish(position)
 
   parent = @plan.steps.value[position].parent
   edit unfinished = @unfinished_children.get(parent) else return
@@ -122,8 +131,29 @@ fn Scheduler.book_until_ready(edit self) -> u32? {
   loop {
     position = u32(@ledger.booked_count)
     if not @ledger.book_next(@plan.steps.value) { return none }
+    @report.peak_booked_bytes = max(@report.peak_booked_bytes, @ledger.booked_bytes)
     if @unfinished_children[position] == 0 { return position }
   }
+}
+
+fn Scheduler.record_start(edit self, position: u32) {
+  step = @plan.steps.value[position]
+  @is_running[position] = true
+  @running_count += 1
+  @ready_count -= 1
+  @used_bytes += step.output + step.scratch
+  @report.peak_used_bytes = max(@report.peak_used_bytes, @used_bytes)
+  @report.peak_running = max(@report.peak_running, @running_count)
+}
+
+fn Scheduler.record_finish(edit self, position: u32) {
+  step = @plan.steps.value[position]
+  @report.finished_tasks += 1
+  @report.busy_samples += @running_count
+  @report.starved_samples += @starved_count
+  @is_running[position] = false
+  @running_count -= 1
+  @used_bytes -= step.footprint - step.output
 }
 
 fn is_earlier(a: u32, b: u32) -> Bool { a < b }

@@ -109,7 +109,7 @@ fn Trial.finish_any(edit self, edit rng: random.Rng) {
 test "in any order of events, a tree finishes within its bookings and its ceiling" (seed: u32) {
   var rng = random.new(seed)
   for _ in 0..5 {
-    var trial = Trial(edit rng)
+    var trial = Trial(edit rng), peak_used = 0, peak_booked = 0
     loop {
       if not trial.running.is_empty() and rng.below(4) == 0 {
         trial.finish_any(edit rng)
@@ -119,8 +119,12 @@ test "in any order of events, a tree finishes within its bookings and its ceilin
 
       in_use = model.bytes_in_use(trial.tasks, trial.stages)
       expect in_use <= trial.scheduler.booked_bytes() <= trial.ceiling
+      peak_used = max(peak_used, in_use)
+      peak_booked = max(peak_booked, trial.scheduler.booked_bytes())
     }
 
+    expect trial.scheduler.report.peak_used_bytes == peak_used
+    expect trial.scheduler.report.peak_booked_bytes == peak_booked
     expect trial.scheduler.booked_bytes() == trial.tasks[try trial.order.last()].output
   }
 }

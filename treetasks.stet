@@ -3,6 +3,7 @@
 pub module
 
 import ./plan
+import ./report
 import ./scheduler
 import ./tree
 
@@ -15,3 +16,4 @@ pub type Next = scheduler.Next
 pub type Shortage = scheduler.Shortage
 pub type CeilingTooLow = scheduler.CeilingTooLow
 pub type NotRunning = scheduler.NotRunning
+pub type Report = report.Report
