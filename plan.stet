@@ -60,6 +60,9 @@ pub fn Plan.new(tasks: [Task]) -> Plan fails InvalidTree {
 // Returns the tasks' ids, in the order that one thread would run them. The root is last.
 pub fn Plan.order(self) -> List<Int> { @steps.value.map(step => Int(step.id)) }
 
+// Returns the id of the task that has no parent.
+pub fn Plan.root(self) -> Int { @tree.value.top_down[0] }
+
 // Returns the ids of a task's children, in ascending order.
 pub fn Plan.children(self, id: Int) -> [u32] {
   require 0 <= id < @steps.value.size
