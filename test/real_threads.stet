@@ -1,0 +1,56 @@
+// Checks `run` on real threads, since in a test it finishes each task before it starts the next.
+import treetasks { Plan, Task }
+
+data Diverged { id: Int }
+
+fn balanced_tree(task_count: Size, table_bytes: Size) -> Plan {
+  Plan(List.filled_by(task_count, id => Task {
+    parent: if id == 0 { none } else { (id - 1) / 2 },
+    output: table_bytes,
+  }))
+}
+
+// The result depends on every task below, and on the order of the inputs.
+fn digest(id: Int, inputs: [Int]) -> Int {
+  var hash = id
+  for input in inputs { hash = (hash * 31 + input * input) % 1_000_000_007 }
+  hash
+}
+
+fn plain_digest(task_count: Size) -> Int {
+  var digests = List.filled(task_count, 0)
+  for id in reverse 0..task_count {
+    digests[id] = digest(id, digests[min(2 * id + 1, task_count)..].first_items(2))
+  }
+
+  digests[0]
+}
+
+fn check_a_million_tasks() {
+  plan = balanced_tree(1_000_000, 8)
+  expected = plain_digest(1_000_000)
+  unlimited = Int.max_value()
+  for (ceiling, threads) in [(plan.needed_bytes, 4), (unlimited, 4), (unlimited, unlimited)] {
+    start = Clock.monotonic()
+    outcome = treetasks.run(plan, ceiling, threads, digest)
+    Console.print("{outcome.report}\nin {(Clock.monotonic() - start).ms()} ms\n")
+    if outcome.table != expected { panic("the root's table is wrong") }
+  }
+}
+
+fn check_a_failure() {
+  _ = treetasks.run(balanced_tree(10_000, 8), 1000, 4, (id: Int, inputs: [Int]) => {
+    if id == 700 { fail Diverged { id } }
+    if id == 349 { panic("the failed task's parent ran") }
+    digest(id, inputs)
+  }) catch Diverged { id: 700 } {
+    return
+  }
+
+  panic("the failure was lost")
+}
+
+fn main() {
+  check_a_million_tasks()
+  check_a_failure()
+}
