@@ -1,0 +1,93 @@
+// Scores a made-up family tree by parsimony, which is the least mutation that explains its species'
+// DNA (Sankoff's algorithm). It does so under several ceilings, to show what more memory buys.
+import random
+import treetasks { Outcome, Plan, Task }
+
+const species_count = 1000
+const site_count = 200_000
+const threads = 4
+
+// For one site in the DNA, a branch's least cost if its top has A, C, G or T there.
+type Costs = [u32; 4]
+
+const costs_bytes = 16
+const impossible: u32 = 1 << 30
+
+// Changing between A and G, or between C and T, is half as costly as any other mutation.
+const mutation_costs: [Costs; 4] = [[0, 2, 1, 2], [2, 0, 2, 1], [1, 2, 0, 2], [2, 1, 2, 0]]
+
+// Starts with a task for each species, and joins random pairs of branches until one is left.
+fn family_tree(species: Size, sites: Size) -> List<Task> {
+  table_bytes = sites * costs_bytes
+  var tasks = List.filled(species, Task { output: table_bytes, scratch: sites })
+  var unjoined = List.filled_by(species, id => id), rng = random.new(1)
+  while unjoined.size > 1 {
+    ancestor = tasks.size
+    for _ in 0..2 {
+      child = unjoined.swap_remove(rng.below(unjoined.size))
+      tasks[child].parent = ancestor
+    }
+
+    tasks.push(Task { output: table_bytes })
+    unjoined.push(ancestor)
+  }
+
+  tasks
+}
+
+fn compute_root(plan: Plan, ceiling: Int, sites: Size) -> Outcome<List<Costs>> {
+  treetasks.run(plan, ceiling, threads, (id: Int, children: [List<Costs>]) => {
+    if children.is_empty() { return species_table(made_up_dna(id, sites)) }
+    ancestor_table(children)
+  })
+}
+
+// This is a species' scratch, at one byte for each site.
+fn made_up_dna(species: Int, sites: Size) -> List<u8> {
+  var rng = random.new(species)
+  List.filled_by(sites, _ => u8(rng.below(4)))
+}
+
+fn species_table(dna: [u8]) -> List<Costs> {
+  var table = List.filled(dna.size, [impossible; 4])
+  for site, base in dna { table[site][base] = 0 }
+  table
+}
+
+fn ancestor_table(children: [List<Costs>]) -> List<Costs> {
+  var table = List.filled(children[0].size, [u32(0); 4])
+  for child in children {
+    for site, costs in child {
+      for base in 0..4 {
+        table[site][base] += cheapest_descent(mutation_costs[base], costs)
+      }
+    }
+  }
+
+  table
+}
+
+fn cheapest_descent(mutations: Costs, child: Costs) -> u32 {
+  var least = impossible
+  for base in 0..4 { least = min(least, mutations[base] + child[base]) }
+  least
+}
+
+// The root may have any base, at no cost.
+fn score(root: [Costs]) -> Int { root.sum(costs => Int(cheapest_descent([0; 4], costs))) }
+
+fn main() {
+  plan = Plan(family_tree(species_count, site_count))
+  for percent in [90, 100, 150, 400] {
+    ceiling = plan.needed_bytes * percent / 100
+    start = Clock.monotonic()
+    outcome = compute_root(plan, ceiling, site_count) catch refusal {
+      Console.print("refused: {refusal}")
+      continue
+    }
+
+    elapsed = Clock.monotonic() - start
+    Console.print("\nscore    {score(outcome.table).with_commas()}, in {elapsed.ms()} ms")
+    Console.print("{outcome.report}")
+  }
+}
