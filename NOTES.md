@@ -18,3 +18,12 @@
 5. If my ceiling fits the sequential order, the tree finishes, whichever tasks happen to be slow.
 6. A smaller ceiling is refused before anything runs, and I'm told how much is needed.
 7. Scheduling a million tasks is cheap, whatever the shape of the tree.
+
+## Other rules
+- Siblings that are equally frugal go in ascending order of their ids.
+- Of the tasks that are ready, the earliest in the order starts first. A small task never jumps a
+  large one that's waiting for memory.
+- Memory is booked only as far as the task that's about to start, so a generous ceiling isn't filled.
+- An idle thread is blamed on memory only if there was a ready task for it.
+- If several tasks fail in one run, the run fails as the first of them to end did.
+- A tree is refused if it has more than 2^31 tasks, or needs more bytes than an Int can count.
