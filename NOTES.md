@@ -25,5 +25,5 @@
   large one that's waiting for memory.
 - Memory is booked only as far as the task that's about to start, so a generous ceiling isn't filled.
 - An idle thread is blamed on memory only if there was a ready task for it.
-- If several tasks fail in one run, the run fails as the first of them to end did.
+- Once a task fails or is canceled, no more start, and the run has no outcome. It can't be resumed.
 - A tree is refused if it has more than 2^31 tasks, or needs more bytes than an Int can count.

@@ -10,11 +10,15 @@ booking to the ancestors that will need it, so no branch is ever stranded. Any c
 `plan.needed_bytes` finishes, and a smaller one fails beforehand with `CeilingTooLow`.
 
 ## Using it
-Add it to your program with `stet add DIR bio/treetasks`, where DIR is this folder. To let `run`
-use threads, write `may use AgendaSlots`, indented, below the package's entry in your package.stet.
+Add it to your program with `stet add DIR bio/treetasks`, where DIR is this folder. So that its
+workers can wait, write `may use tasks`, indented, below the package's entry in your package.stet.
 
 ```stet
-import bio/treetasks { Plan, Task }
+import cores
+import bio/treetasks { Plan, Run, Task }
+
+// The threads share a run through this port. Here a table is a List<Int>.
+locked port Jobs = Run<List<Int>>
 
 // A task's id is its index. Its children's tables come in ascending order of their ids.
 fn compute(id: Int, children: [List<Int>]) -> List<Int> {
@@ -27,25 +31,28 @@ fn main() {
     Task { parent: 0, output: 8000, scratch: 20_000 },
     Task { parent: 0, output: 8000, scratch: 20_000 },
   ])
-  outcome = treetasks.run(plan, ceiling: 40_000, threads: 2, compute)
+
+  outcome = with Jobs = Run<List<Int>>.new(plan, ceiling: 40_000, threads: 2) {
+    cores.each(2, _ => treetasks.work(Jobs, compute))
+    Jobs.take_outcome()
+  }
+
   Console.print("the root's first row is {outcome.table[0]}\n{outcome.report}")
 }
 ```
+`compute` may read files, wait or fail, and its failure ends the run.
+
+demo/main.stet scores a family tree of 1,000 species under several ceilings. Build and run it with
+`stet build demo/main.stet -o tmp/demo && tmp/demo`. Under the smallest, its report is like this:
 ```text
-the root's first row is 3
-tasks    3 finished, up to 1 at once
-ceiling  40,000 bytes, where one thread needs 36,000
-peak     36,000 booked, 36,000 in use
-threads  2, with 1.00 busy on average and 0.33 idle for lack of memory
+tasks    1,999 finished, up to 4 at once
+ceiling  25,600,000 bytes, where one thread needs 25,600,000
+peak     25,600,000 booked, 25,600,000 in use
+threads  4, with 1.62 busy on average and 2.36 idle for lack of memory
 ```
-The averages are over tasks, and not over time. If `compute` is a closure, write its parameters'
-types. demo/main.stet scores a family tree of 1,000 species under several ceilings:
+The averages are over tasks, and not over time.
 
-    stet build demo/main.stet -o tmp/demo && tmp/demo
-
-`compute` may fail, but can't use files or other ports. For tasks that do, or with threads of your
-own, drive a `Scheduler`. tests/own_threads.tests shares one among cores.
-
+To keep the tables yourself, as on a GPU or in other processes, drive a `Scheduler`.
 ```stet
 var scheduler = treetasks.Scheduler(plan, ceiling: 60_000, threads: 2), running = List<Int>()
 loop {
@@ -76,9 +83,11 @@ These are for a million tasks in seven shapes, from a path to a star (test/milli
 
 ## What's proved
 - A scheduler's booked bytes never exceed the ceiling that it was given.
-- A scheduler refuses a ceiling exactly when it's below `plan.needed_bytes`, and names that amount.
-  `run` refuses such a ceiling in the same way.
+- A run or a scheduler refuses a ceiling exactly when it's below `plan.needed_bytes`, and names that
+  amount.
 - A `finish` that's refused leaves the scheduler as it was.
+
+The proofs about `Run` and `finish` are checked for the types and closures that this project uses.
 
 ## What's only tested
 These are tested on generated trees and orders of events, against a slow model in tests/.
@@ -86,7 +95,8 @@ These are tested on generated trees and orders of events, against a slow model i
 - The bookings cover every table and all scratch that's in use.
 - Every accepted ceiling finishes, and each task runs once, after its children.
 - Each table but the root's is released exactly once, when its parent finishes.
+- A run computes what plain recursion does, under its ceiling, however its threads interleave.
 - The report's peaks in bytes are right.
 
-The rest of the report, the refusal of lists that aren't trees, and `run` on real threads are tested
-by examples. Indexes and sums are checked at run time, and nothing proves that those never panic.
+The rest of the report, the refusal of lists that aren't trees, failures, cancels and real threads
+are tested by examples. Indexes and sums are checked at run time, and aren't proved never to panic.

@@ -1,7 +1,8 @@
 // Scores a made-up family tree by parsimony, which is the least mutation that explains its species'
 // DNA (Sankoff's algorithm). It does so under several ceilings, to show what more memory buys.
+import cores
 import random
-import treetasks { Outcome, Plan, Task }
+import treetasks { Outcome, Plan, Run, Task }
 
 const species_count = 1000
 const site_count = 200_000
@@ -35,11 +36,17 @@ fn family_tree(species: Size, sites: Size) -> List<Task> {
   tasks
 }
 
+locked port Jobs = Run<List<Costs>>
+
 fn compute_root(plan: Plan, ceiling: Int, sites: Size) -> Outcome<List<Costs>> {
-  treetasks.run(plan, ceiling, threads, (id: Int, children: [List<Costs>]) => {
-    if children.is_empty() { return species_table(made_up_dna(id, sites)) }
-    ancestor_table(children)
-  })
+  with Jobs = Run<List<Costs>>.new(plan, ceiling, threads) {
+    cores.each(threads, _ => treetasks.work(Jobs, (id, children) => {
+      if children.is_empty() { return species_table(made_up_dna(id, sites)) }
+      ancestor_table(children)
+    }))
+
+    Jobs.take_outcome()
+  }
 }
 
 // This is a species' scratch, at one byte for each site.
@@ -81,7 +88,7 @@ fn main() {
   for percent in [90, 100, 150, 400] {
     ceiling = plan.needed_bytes * percent / 100
     start = Clock.monotonic()
-    outcome = compute_root(plan, ceiling, site_count) catch refusal {
+    outcome = compute_root(plan, ceiling, site_count) catch treetasks.CeilingTooLow(refusal) {
       Console.print("refused: {refusal}")
       continue
     }

@@ -1,5 +1,8 @@
-// Checks `run` on real threads, since in a test it finishes each task before it starts the next.
-import treetasks { Plan, Task }
+// Checks runs on real threads, since a test only simulates them.
+import cores
+import treetasks { Plan, Run, Task }
+
+locked port Jobs = Run<Int>
 
 data Diverged { id: Int }
 
@@ -30,21 +33,27 @@ fn check_a_million_tasks() {
   plan = balanced_tree(1_000_000, 8)
   expected = plain_digest(1_000_000)
   unlimited = Int.max_value()
-  for (ceiling, threads) in [(plan.needed_bytes, 4), (unlimited, 4), (unlimited, unlimited)] {
+  for (ceiling, threads) in [(plan.needed_bytes, 4), (unlimited, 4), (unlimited, 16)] {
     start = Clock.monotonic()
-    outcome = treetasks.run(plan, ceiling, threads, digest)
+    outcome = with Jobs = Run<Int>.new(plan, ceiling, threads) {
+      cores.each(threads, _ => treetasks.work(Jobs, digest))
+      Jobs.take_outcome()
+    }
+
     Console.print("{outcome.report}\nin {(Clock.monotonic() - start).ms()} ms\n")
     if outcome.table != expected { panic("the root's table is wrong") }
   }
 }
 
+fn diverge(id: Int, inputs: [Int]) -> Int {
+  if id == 700 { fail Diverged { id } }
+  if id == 349 { panic("the failed task's parent ran") }
+  digest(id, inputs)
+}
+
 fn check_a_failure() {
-  _ = treetasks.run(balanced_tree(10_000, 8), 1000, 4, (id: Int, inputs: [Int]) => {
-    if id == 700 { fail Diverged { id } }
-    if id == 349 { panic("the failed task's parent ran") }
-    digest(id, inputs)
-  }) catch Diverged { id: 700 } {
-    return
+  with Jobs = Run<Int>.new(balanced_tree(10_000, 8), 1000, 4) {
+    cores.each(4, _ => treetasks.work(Jobs, diverge)) catch Diverged { id: 700 } { return }
   }
 
   panic("the failure was lost")

@@ -1,4 +1,4 @@
-// Drives a Scheduler from several cores, as a program with threads of its own would.
+// Drives a Scheduler from several cores, as a program that keeps its own tables would.
 import cores
 import random
 import sim
