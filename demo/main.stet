@@ -8,6 +8,9 @@ const species_count = 1000
 const site_count = 200_000
 const threads = 4
 
+// Stands for A, C, G or T.
+type Base = u8 where it < 4
+
 // For one site in the DNA, a branch's least cost if its top has A, C, G or T there.
 type Costs = [u32; 4]
 
@@ -50,12 +53,12 @@ fn compute_root(plan: Plan, ceiling: Int, sites: Size) -> Outcome<List<Costs>> {
 }
 
 // This is a species' scratch, at one byte for each site.
-fn made_up_dna(species: Int, sites: Size) -> List<u8> {
+fn made_up_dna(species: Int, sites: Size) -> List<Base> {
   var rng = random.new(species)
-  List.filled_by(sites, _ => u8(rng.below(4)))
+  List.filled_by(sites, _ => Base(rng.below(4)))
 }
 
-fn species_table(dna: [u8]) -> List<Costs> {
+fn species_table(dna: [Base]) -> List<Costs> {
   var table = List.filled(dna.size, [impossible; 4])
   for site, base in dna { table[site][base] = 0 }
   table
