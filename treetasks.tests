@@ -114,3 +114,9 @@ test "tables are never copied, so they can be of a unique type" {
     expect Counts.take_outcome() fails NoOutcome {}
   }
 }
+
+test "a refusal's message says what to change" {
+  too_low = CeilingTooLow { ceiling: 129, needed_bytes: 130 }
+  expect "{too_low}" == "the tree needs 130 bytes, but the ceiling is 129"
+  expect "{InvalidTree.unknown_parent(7)}" == "the parent of task 7 isn't in the list"
+}
