@@ -1,147 +1,246 @@
 // Books memory for tasks in the plan's order, and passes finished tasks' bookings up the tree.
 //
-// A finished branch holds its table. An unfinished one holds its top task's footprint, or the total
-// that its children's branches hold if that's more. So whatever is booked can finish without asking
-// for more. When it has, just the tables of a sequential run are left, and the next booking fits in
-// any ceiling that such a run does. This is the rule of Aupy, Brasseur and Marchal ("Dynamic
+// A task's *footprint* is its children's tables, its scratch and its own table. A finished branch
+// holds its table. An unfinished one holds its top task's footprint, or the total that its
+// children's branches hold if that's more. So whatever is booked can finish without asking for
+// more. When it has, just the tables of a sequential run are left, and the next booking fits in any
+// ceiling that such a run does. This is the rule of Aupy, Brasseur and Marchal ("Dynamic
 // memory-aware task-tree scheduling", 2017).
 //
-// Offering freed bytes to each ancestor in turn would be quadratic in a deep tree. So the tree is
-// cut into *chains*, in which each task continues the chain of its child with the most descendants.
-// A path to the root then meets at most log2(n) + 1 chains.
+// Only the booked tasks that haven't finished have accounts, along with the *upcoming* task, which
+// is the next to be booked. Those are usually few enough to stay in the processor's cache.
 //
-// A task's *surplus* is what its chain holds for that task's children, beyond anything that it or a
-// booked task higher in the chain will need. Bytes that are freed just under a task can leave the
-// chain only by using up surplus at that task or below it, nearest first. The chain keeps the rest.
-// Surplus never comes back, so searches skip the tasks that have run out, as in a union-find.
-import ./plan { Step }
+// A task's *surplus* is what its children's branches hold beyond its footprint. Bytes that are
+// freed under a task pass it only by using up its surplus, and it keeps the rest.
+//
+// Offering freed bytes to each ancestor in turn would be quadratic in a deep tree. So a task with
+// many unfinished descendants joins a *chain*, and continues that of its heaviest child. A path to
+// the root then meets at most log2(n) + 1 chains. In a chain, a task's surplus is only what neither
+// it nor a higher task will need, and isn't already counted lower down. Bytes that are freed just
+// under a task can leave the chain only by using up surplus at that task or below it, nearest
+// first. Surplus never comes back, so searches skip the tasks that have run out, as in a
+// union-find.
+import hint
+import ./plan { Plan }
+import ./pool { Pool, vacant }
 
 // Comes after every position.
 const nowhere: u32 = 0xffff_ffff
 
-type Account {
-  // Until the task is booked, this is all that it stands to inherit, less its footprint and the
-  // surplus lower in its chain. Only then can it be negative.
-  surplus: Int,
-  // A lower position in the chain. No task in between has any surplus.
-  below: u32 = nowhere,
-  chain: u32 = nowhere,
+// A task joins a chain if its weight is more than this.
+const usual_chain_weight: u32 = 32
+
+type ByteCount = Int where it >= 0
+
+// The fields that name an account or a chain are `vacant` if there's none.
+pub type Account {
+  pub readonly position: u32 = nowhere,
+  pub readonly id: u32 = 0,
+  pub readonly child_count: u32 = 0,
+  // The ids of its first and last children in the order, if it has any.
+  pub readonly outer_children: (u32, u32) = (0, 0),
+  pub readonly unfinished_children: u32 = 0,
+  // The bytes of its scratch and its own table.
+  pub readonly takes: ByteCount = 0,
+  // The bytes of its scratch and its children's tables.
+  pub readonly frees: ByteCount = 0,
+  surplus: ByteCount = 0,
+  parent: u32 = vacant,
+  // Its index in `branches`, or 0 once its parent has an account.
+  branch: u32 = 0,
+  // One more than the weights of the children that hadn't finished when its account was opened.
+  weight: u32 = 0,
+  chain: u32 = vacant,
+  // A lower account in the chain, with no surplus in between. It starts as the heaviest child's. If
+  // the slot's position isn't an earlier one, that task has finished, and so have all below it.
+  below: u32 = vacant,
 }
 
-type Chain {
-  // The total for its booked tasks.
-  surplus: Int = 0,
-  // The positions of its top task, and of that task's parent.
-  top: u32 = nowhere,
-  parent: u32 = nowhere,
+type Chain { surplus: ByteCount = 0, top: u32 = vacant }
+
+// A task that has had an account, while its parent hasn't.
+type Branch {
+  // The bytes in its table and those of all earlier branches.
+  tables: Int = 0,
+  id: u32 = 0,
+  // This is vacant once it has finished.
+  account: u32 = vacant,
 }
 
-// Every call has to be given the steps that the ledger was made from.
 pub type Ledger {
+  plan: Plan,
   pub readonly ceiling: Int,
   pub readonly booked_bytes: Int = 0,
   // The tasks before this position have been booked.
-  pub readonly booked_count: Size = 0,
-  accounts: List<Account>,
-  chains: List<Chain>,
+  pub readonly booked_count: u32 = 0,
+  upcoming: u32 = vacant,
+  // The upcoming task's footprint, less what its children's branches hold.
+  shortfall: Int = 0,
+  accounts: Pool<Account>,
+  chains: Pool<Chain>,
+  // A stack, on which a task's children are the last few when its turn comes. The first is a blank.
+  branches: List<Branch>,
+  chain_weight: u32,
 }
-  claim @booked_bytes <= @ceiling
-  claim every position, account in @accounts { position >= @booked_count or account.surplus >= 0 }
+  tested claim @booked_bytes <= @ceiling
   claim every method { @ceiling == old @ceiling }
 
-pub fn Ledger.new(steps: [Step], ceiling: Int) -> Ledger {
+pub fn Ledger.new(plan: Plan, ceiling: Int, chain_weight: u32 = usual_chain_weight) -> Ledger {
   require ceiling >= 0
-  claim result.ceiling == ceiling
+  tested claim result.ceiling == ceiling
 
-  var accounts = steps.map(step => Account { surplus: -step.footprint })
-  chains = cut_into_chains(steps, edit accounts)
-  Ledger { ceiling, accounts, chains }
+  var ledger = Ledger {
+    plan,
+    ceiling,
+    accounts: Pool(Account {}),
+    chains: Pool(Chain {}),
+    branches: [Branch {}],
+    chain_weight,
+  }
+
+  ledger.open_upcoming()
+  ledger
 }
 
-// Books the next task in the order. Returns false, and changes nothing, if it doesn't fit yet.
-pub fn Ledger.book_next(edit self, steps: [Step]) -> Bool {
-  require @booked_count < steps.size, steps[@booked_count].parent > @booked_count
-  claim result or identical(self, old self)
+pub inline fn Ledger.account(self, slot: u32) -> read Account { @accounts.slots[slot] }
 
-  position = u32(@booked_count)
-  Step { parent, footprint, .. } = steps[position]
-  Account { surplus, chain, .. } = @accounts[position]
-  missing = max(0, -surplus - @chains[chain].surplus)
-  if missing > @ceiling - @booked_bytes { return false }
+pub inline fn Ledger.is_booked(self, slot: u32) -> Bool { @account(slot).position < @booked_count }
 
+// Books the upcoming task, and returns its account. Returns none, and changes nothing, if it
+// doesn't fit yet.
+pub inline fn Ledger.book_next(edit self) -> u32? {
+  require @upcoming != vacant
+  tested claim result is not none or identical(self, old self)
+
+  missing = max(0, @shortfall)
+  if missing > @ceiling - @booked_bytes { return none }
+
+  slot = @upcoming
   @booked_bytes += missing
   @booked_count += 1
-  if surplus >= 0 {
-    @chains[chain].surplus += surplus
-  } else {
-    @accounts[position].surplus = 0
-    _ = @use_surplus(position, -surplus)
-  }
-
-  if parent < steps.size {
-    edit heir = @accounts[parent]
-    heir.surplus += footprint
-    if heir.chain != chain { heir.surplus += @chains[chain].surplus }
-  }
-
-  true
+  @accounts.slots[slot].surplus = missing - @shortfall
+  if @account(slot).weight > @chain_weight { @join_chain(slot) }
+  @open_upcoming()
+  slot
 }
 
 // Frees a finished task's scratch and its children's tables. Its booked ancestors keep as much of
-// that as they'll need.
-pub fn Ledger.finish(edit self, steps: [Step], position: u32) {
-  step = steps[position]
-  var freed = step.footprint - step.output, heir = step.parent
-  while freed > 0 and heir < @booked_count {
-    freed = @use_surplus(heir, freed)
-
-    // A chain's parent doesn't count on it until the whole chain is booked.
-    chain = @chains[@accounts[heir].chain]
-    heir = if chain.top < @booked_count { chain.parent } else { nowhere }
-  }
-
-  if heir < steps.size { @accounts[heir].surplus -= freed }
-  @booked_bytes -= freed
-}
-
-// Takes up to `wanted` bytes of surplus from a position and those below it. Returns how many.
-fn Ledger.use_surplus(edit self, position: u32, wanted: Int) -> Int {
-  require wanted > 0
-  claim 0 <= result <= wanted
-
-  var taken = 0, last = position
-  while last < @booked_count {
-    edit account = @accounts[last]
-    share = min(account.surplus, wanted - taken)
-    account.surplus -= share
-    taken += share
-    if taken == wanted { break }
-    last = account.below
-  }
-
-  var emptied = position
-  while emptied != last { emptied = replace(edit @accounts[emptied].below, last) }
-
-  @chains[@accounts[position].chain].surplus -= taken
-  taken
-}
-
-// Links each account to its child with the most descendants, and returns the chains that result.
-fn cut_into_chains(steps: [Step], edit accounts: [Account]) -> List<Chain> {
-  var chains = List<Chain>(), task_counts = List.filled(steps.size, u32(1))
-  for position, step in steps {
-    below = accounts[position].below
-    if below == nowhere { chains.push(Chain {}) }
-    chain = if below == nowhere { u32(chains.size - 1) } else { accounts[below].chain }
-    accounts[position].chain = chain
-    chains[chain] = Chain { top: u32(position), parent: step.parent }
-
-    edit parent = accounts.get(step.parent) else continue
-    task_counts[step.parent] += task_counts[position]
-    if parent.below == nowhere or task_counts[position] > task_counts[parent.below] {
-      parent.below = u32(position)
+// that as they'll need. Returns its parent's account, if that task is now ready.
+pub inline fn Ledger.finish(edit self, slot: u32) -> u32? {
+  Account { frees, parent, branch, chain, .. } = @account(slot)
+  var freed = frees, heir = parent
+  while (freed > 0) & @is_booked(heir) {
+    edit account = @accounts.slots[heir]
+    if account.chain == vacant {
+      freed = min(freed, account.surplus)
+      account.surplus -= freed
+      heir = account.parent
+    } else {
+      top = @chains.slots[account.chain].top
+      freed = @use_surplus(heir, freed)
+      heir = @account(top).parent
     }
   }
 
-  chains
+  @booked_bytes -= freed
+  @shortfall += freed * Int(heir != vacant)
+
+  if chain != vacant and @chains.slots[chain].top == slot { @chains.remove(chain) }
+  @branches[branch].account = vacant
+  @accounts.slots[slot].position = nowhere
+  @accounts.remove(slot)
+
+  edit unfinished = @accounts.slots[parent].unfinished_children
+  unfinished -= u32(parent != vacant)
+  if (unfinished == 0) & (parent != vacant) { parent } else { none }
+}
+
+// Opens an account for the next task in the order, and puts its branch in place of its children's.
+inline fn Ledger.open_upcoming(edit self) {
+  if @booked_count == @plan.task_count() {
+    @upcoming = vacant
+    return
+  }
+
+  step = @plan.step(@booked_count)
+  first = @branches.size - step.child_count
+  kept = @branches[first - 1].tables
+  @upcoming = @accounts.add(Account {
+    position: @booked_count,
+    id: step.id,
+    child_count: step.child_count,
+    takes: step.output + step.scratch,
+    frees: step.scratch,
+    branch: u32(first),
+    weight: 1,
+  })
+
+  @shortfall = step.output + step.scratch
+  if step.child_count > 0 { @adopt_children(first) }
+  @branches.push(Branch { tables: kept + step.output, id: step.id, account: @upcoming })
+}
+
+// Takes the branches from `first` on off the stack, as the upcoming task's children.
+inline fn Ledger.adopt_children(edit self, first: Int) {
+  var unfinished: u32 = 0, weight: u32 = 1, heaviest = vacant, most_weight: u32 = 0
+  for branch in @branches[first..] {
+    // The vacant account has no weight and holds nothing, so a finished child needs no test.
+    edit child = @accounts.slots[branch.account]
+    surplus = if child.chain == vacant { child.surplus } else { @chains.slots[child.chain].surplus }
+    @shortfall -= child.frees + surplus
+    unfinished += u32(branch.account != vacant)
+    weight += child.weight
+    heaviest = if child.weight > most_weight { branch.account } else { heaviest }
+    most_weight = max(most_weight, child.weight)
+    child.parent = @upcoming
+    child.branch = 0
+  }
+
+  last = @branches[@branches.size - 1]
+  edit account = @accounts.slots[@upcoming]
+  account.outer_children = (@branches[first].id, last.id)
+  account.unfinished_children = unfinished
+  account.frees += last.tables - @branches[first - 1].tables
+  account.weight = weight
+  account.below = heaviest
+  @branches.truncate(first)
+}
+
+// Puts a task that has just been booked on top of its heaviest child's chain, or else starts one.
+fn Ledger.join_chain(edit self, slot: u32) {
+  hint.no_inline()
+  Account { surplus, below, .. } = @account(slot)
+  chain = if @is_booked(below) { @account(below).chain } else { vacant }
+  if chain == vacant {
+    @accounts.slots[slot].chain = @chains.add(Chain { surplus, top: slot })
+    @accounts.slots[slot].below = vacant
+    return
+  }
+
+  counted = @chains.slots[chain].surplus
+  @accounts.slots[slot].chain = chain
+  @accounts.slots[slot].surplus = max(0, surplus - counted)
+  if counted > surplus { _ = @use_surplus(slot, counted - surplus) }
+  @chains.slots[chain] = Chain { surplus, top: slot }
+}
+
+// Takes up to `wanted` bytes of surplus from a task and those below it in its chain. Returns how
+// many.
+inline fn Ledger.use_surplus(edit self, slot: u32, wanted: ByteCount) -> ByteCount {
+  var taken = 0, last = slot
+  loop {
+    edit account = @accounts.slots[last]
+    share = min(account.surplus, wanted - taken)
+    account.surplus -= share
+    taken += share
+    Account { position, below, .. } = account
+    if (taken == wanted) | (@account(below).position >= position) { break }
+    last = below
+  }
+
+  var emptied = slot
+  while emptied != last { emptied = replace(edit @accounts.slots[emptied].below, last) }
+
+  @chains.slots[@account(slot).chain].surplus -= taken
+  taken
 }

@@ -5,14 +5,14 @@ import ./tests/samples
 import ./tree { Task }
 
 test "a parent is booked on what it will inherit, and keeps just that" {
-  steps = Plan([Task { output: 5, scratch: 25 }, Task { parent: 0, output: 10, scratch: 90 }]).steps
-  var ledger = Ledger(steps.value, 100)
-  expect ledger.book_next(steps.value) and ledger.booked_bytes == 100
-  expect ledger.book_next(steps.value) and ledger.booked_bytes == 100
-  ledger.finish(steps.value, 0)
-  expect ledger.booked_bytes == 40
-  ledger.finish(steps.value, 1)
-  expect ledger.booked_bytes == 5
+  plan = Plan([Task { output: 5, scratch: 25 }, Task { parent: 0, output: 10, scratch: 90 }])
+  var ledger = Ledger(plan, 100)
+  child = try ledger.book_next()
+  expect ledger.booked_bytes == 100
+  parent = try ledger.book_next()
+  expect ledger.booked_bytes == 100
+  expect ledger.finish(child) == parent and ledger.booked_bytes == 40
+  expect ledger.finish(parent) is none and ledger.booked_bytes == 5
 }
 
 // Books and finishes a random tree's tasks in a random order, beside the model.
@@ -22,18 +22,22 @@ fn compare_with_model(edit rng: random.Rng) {
   order = plan.order()
   ceiling = plan.needed_bytes + rng.below(1 << rng.below(14))
   eagerness = 1 + rng.below(10)
-  var ledger = Ledger(plan.steps.value, ceiling), stages = List.filled(tasks.size, Stage.waiting)
+  chain_weight = u32(rng.below(1 << rng.below(7)))
+  var ledger = Ledger(plan, ceiling, chain_weight), slots = Map<Int, u32>()
+  var stages = List.filled(tasks.size, Stage.waiting)
   while stages.has(:waiting) {
-    count = ledger.booked_count
+    count = Int(ledger.booked_count)
     ready = model.ready_among(tasks, stages, order[..count])
     if ready.is_empty() or (count < order.size and rng.below(11) < eagerness) {
       fits = model.bytes_to_book(tasks, stages, order[..count + 1]) <= ceiling
-      expect ledger.book_next(plan.steps.value) == fits
+      slot = ledger.book_next()
+      expect (slot is not none) == fits
+      if slot is some(account) { slots[order[count]] = account }
       expect fits or not ready.is_empty()
     } else {
       id = ready[rng.below(ready.size)]
       stages[id] = :finished
-      ledger.finish(plan.steps.value, plan.positions.value[id])
+      _ = ledger.finish(slots.get(id) else panic("it's booked"))
     }
 
     expect ledger.booked_bytes == model.bytes_to_book(tasks, stages, order[..ledger.booked_count])

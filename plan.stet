@@ -7,29 +7,19 @@
 import ./tree { InvalidTree, Task, Tree }
 
 // A task at its position in the order.
-internal data Step {
-  id: u32,
-  // The parent's position. For the root, that's one past the last.
-  parent: u32,
-  output: Size,
-  scratch: Size,
-  // The bytes that it needs while it runs: its children's tables, its scratch and its own table.
-  footprint: Int,
-} where output <= footprint
+internal data Step { id: u32, child_count: u32, output: Size, scratch: Size }
 
 // A tree of tasks and the order for them. It can be run many times, and is cheap to copy.
 pub type Plan {
   // The most that the order holds at once, and so the smallest ceiling that's accepted.
   pub readonly needed_bytes: Int,
-  internal readonly steps: Frozen<List<Step>>,
-  // Each task's position in the order, by its id.
-  internal readonly positions: Frozen<List<u32>>,
+  internal readonly leaf_count: Size,
+  steps: Frozen<List<Step>>,
   tree: Frozen<Tree>,
 }
 
 // A task and everything below it.
 type Branch {
-  footprint: Int = 0,
   peak: Int = 0,
   task_count: u32 = 0,
   // How many positions its top task comes before its parent, or the root before the end.
@@ -39,20 +29,20 @@ type Branch {
 pub fn Plan.new(tasks: [Task]) -> Plan fails InvalidTree {
   tree = Tree(tasks)
   branches = order_branches(tasks, tree)
-  blank = Step { id: 0, parent: 0, output: 0, scratch: 0, footprint: 0 }
+  blank = Step { id: 0, child_count: 0, output: 0, scratch: 0 }
   var steps = List.filled(tasks.size, blank), positions = List.filled(tasks.size, u32(0))
   for id in tree.top_down {
     Task { output, scratch, .. } = tasks[id]
     parent = if tasks[id].parent is some(above) { positions[above] } else { u32(tasks.size) }
-    Branch { footprint, lead, .. } = branches[id]
+    lead = branches[id].lead
     positions[id] = parent - lead
-    steps[parent - lead] = Step { id, parent, output, scratch, footprint }
+    steps[parent - lead] = Step { id, child_count: u32(tree.children(id).size), output, scratch }
   }
 
   Plan {
     needed_bytes: branches[tree.top_down[0]].peak,
+    leaf_count: steps.count(step => step.child_count == 0),
     steps: Frozen.of(steps),
-    positions: Frozen.of(positions),
     tree: Frozen.of(tree),
   }
 }
@@ -69,6 +59,10 @@ pub fn Plan.children(self, id: Int) -> [u32] {
 
   @tree.value.children(id)
 }
+
+internal inline fn Plan.task_count(self) -> Size { @steps.value.size }
+
+internal inline fn Plan.step(self, position: Int) -> Step { @steps.value[position] }
 
 // Works up from the leaves, putting each task's children in order. Returns the branches by id.
 fn order_branches(tasks: [Task], tree: Tree) -> List<Branch> fails InvalidTree {
@@ -99,5 +93,5 @@ fn measure(id: u32, children: [u32], tasks: [Task], branches: [Branch]) -> Branc
   }
 
   footprint = try kept.checked_add(tasks[id].output + tasks[id].scratch)
-  Branch { footprint, peak: max(peak, footprint), task_count: 1 }
+  Branch { peak: max(peak, footprint), task_count: 1 }
 }

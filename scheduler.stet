@@ -2,9 +2,10 @@
 //
 // It always picks the ready task that's earliest in the plan's order, and starts it once that task
 // and every earlier one is booked. It books no further ahead than that.
-import ./ledger { Ledger }
+import ./ledger { Account, Ledger }
 import ./plan { Plan }
 import ./report { Report }
+import ./running { Running }
 
 pub type ThreadCount = Int where it >= 1
 
@@ -29,18 +30,20 @@ pub type Next = start(Int) | wait(Shortage) | done
 // What keeps another task from starting. It's `memory` only if a thread and a task are both ready.
 pub type Shortage = threads | ready_tasks | memory
 
-// The state of one run of a plan. Its lists go by position in the plan's order.
+// A booked task that can start. Its position is in the high half, so that the earliest is the
+// least, and its account is in the low half.
+type Ready = u64
+
+// The state of one run of a plan.
 pub type Scheduler {
   plan: Plan,
   threads: ThreadCount,
   ledger: Ledger,
-  unfinished_children: List<u32>,
-  is_running: List<Bool>,
-  running_count: Size = 0,
+  running: Running,
   // Counts the tasks that haven't started and whose children have all finished.
   ready_count: Size,
   // Those of them that are booked.
-  ready_and_booked: Heap<u32> = Heap(),
+  ready_and_booked: Heap<Ready> = Heap(),
   used_bytes: Int = 0,
   // The threads that lacked only memory, as of the last call of `next`.
   starved_count: Int = 0,
@@ -52,30 +55,23 @@ pub type Scheduler {
 // Begins a run that books at most `ceiling` bytes, and has at most `threads` tasks running.
 pub fn Scheduler.new(plan: Plan, ceiling: Int, threads: ThreadCount) -> Scheduler
     fails CeilingTooLow {
-  claim fails == (ceiling < plan.needed_bytes)
-  claim if fails {
+  tested claim fails == (ceiling < plan.needed_bytes)
+  tested claim if fails {
     fails CeilingTooLow { ceiling, needed_bytes: plan.needed_bytes }
   }
 
-  claim if succeeds { result.ceiling() == ceiling }
+  tested claim if succeeds { result.ceiling() == ceiling }
 
   if ceiling < plan.needed_bytes {
     fail CeilingTooLow { ceiling, needed_bytes: plan.needed_bytes }
   }
 
-  steps = plan.steps.value
-  var unfinished_children = List.filled(steps.size, u32(0))
-  for step in steps {
-    if step.parent < steps.size { unfinished_children[step.parent] += 1 }
-  }
-
   Scheduler {
     plan,
     threads,
-    ledger: Ledger(steps, ceiling),
-    ready_count: unfinished_children.count(count => count == 0),
-    unfinished_children,
-    is_running: List.filled(steps.size, false),
+    ledger: Ledger(plan, ceiling),
+    running: Running(min(threads, plan.leaf_count)),
+    ready_count: plan.leaf_count,
     report: Report { ceiling, needed_bytes: plan.needed_bytes, threads },
   }
 }
@@ -84,76 +80,78 @@ pub fn Scheduler.ceiling(self) -> Int { @ledger.ceiling }
 
 // Returns the bytes that are in use, or set aside for tasks that haven't started.
 pub fn Scheduler.booked_bytes(self) -> Int {
-  claim result <= @ceiling()
+  tested claim result <= @ceiling()
 
   @ledger.booked_bytes
 }
 
 // Hands out a task if one can start. The caller may then allocate its table and its scratch.
-pub fn Scheduler.next(edit self) -> Next {
+pub inline fn Scheduler.next(edit self) -> Next {
   @starved_count = 0
-  if @running_count == @threads { return :wait(:threads) }
+  if @running.count == @threads { return :wait(:threads) }
   if @ready_count == 0 {
-    return if @running_count == 0 { :done } else { :wait(:ready_tasks) }
+    return if @running.count == 0 { :done } else { :wait(:ready_tasks) }
   }
 
-  position = @ready_and_booked.pop(is_earlier) else @book_until_ready() else {
-    @starved_count = min(@threads - @running_count, @ready_count)
-    return :wait(:memory)
-  }
+  slot = @ready_and_booked.pop(is_earlier).map(ready => u32.wrap(ready))
+    else @book_until_ready() else {
+      @starved_count = min(@threads - @running.count, @ready_count)
+      return :wait(:memory)
+    }
 
-  @record_start(position)
-  :start(@plan.steps.value[position].id)
+  :start(@start(slot))
 }
 
 // Records that a task has made its table and freed its scratch. Calls `release` with the id of each
 // of its children, whose table has to be freed then, since other tasks will be given those bytes.
 pub fn Scheduler.finish(edit self, id: Int, release: fn(Int)) fails NotRunning {
-  claim if fails { identical(self, old self) }
+  tested claim if fails { identical(self, old self) }
 
-  position = @plan.positions.value.get(id) else fail NotRunning { id }
-  if not @is_running[position] { fail NotRunning { id } }
+  short_id = u32.of(id) else fail NotRunning { id }
+  slot = @running.remove(short_id) else fail NotRunning { id }
+  Account { child_count, outer_children: (first, last), frees, .. } = @ledger.account(slot)
+  match child_count {
+    0 => {}
+    1 => release(first)
+    2 => {
+      release(min(first, last))
+      release(max(first, last))
+    }
+    else => for child in @plan.children(id) { release(child) }
+  }
 
-  for child in @plan.children(id) { release(child) }
-  @ledger.finish(@plan.steps.value, position)
-  @record_finish(position)
+  @used_bytes -= frees
+  @report.finished_tasks += 1
+  @report.busy_samples += @running.count + 1
+  @report.starved_samples += @starved_count
 
-  parent = @plan.steps.value[position].parent
-  edit unfinished = @unfinished_children.get(parent) else return
-  unfinished -= 1
-  if unfinished > 0 { return }
+  parent = @ledger.finish(slot) else return
   @ready_count += 1
-  if parent < @ledger.booked_count { @ready_and_booked.push(parent, is_earlier) }
+  if @ledger.is_booked(parent) { @hold_ready(parent) }
 }
 
-// Books tasks up to the first that's ready, and returns its position, or none if memory runs out.
-fn Scheduler.book_until_ready(edit self) -> u32? {
+inline fn Scheduler.hold_ready(edit self, slot: u32) {
+  @ready_and_booked.push((u64(@ledger.account(slot).position) << 32) | u64(slot), is_earlier)
+}
+
+// Books tasks up to the first that's ready, and returns its account, or none if memory runs out.
+inline fn Scheduler.book_until_ready(edit self) -> u32? {
   loop {
-    position = u32(@ledger.booked_count)
-    if not @ledger.book_next(@plan.steps.value) { return none }
+    slot = try @ledger.book_next()
     @report.peak_booked_bytes = max(@report.peak_booked_bytes, @ledger.booked_bytes)
-    if @unfinished_children[position] == 0 { return position }
+    if @ledger.account(slot).unfinished_children == 0 { return slot }
   }
 }
 
-fn Scheduler.record_start(edit self, position: u32) {
-  step = @plan.steps.value[position]
-  @is_running[position] = true
-  @running_count += 1
+// Returns the task's id.
+inline fn Scheduler.start(edit self, slot: u32) -> u32 {
+  Account { id, takes, .. } = @ledger.account(slot)
+  @running.add(id, slot)
   @ready_count -= 1
-  @used_bytes += step.output + step.scratch
+  @used_bytes += takes
   @report.peak_used_bytes = max(@report.peak_used_bytes, @used_bytes)
-  @report.peak_running = max(@report.peak_running, @running_count)
+  @report.peak_running = max(@report.peak_running, @running.count)
+  id
 }
 
-fn Scheduler.record_finish(edit self, position: u32) {
-  step = @plan.steps.value[position]
-  @report.finished_tasks += 1
-  @report.busy_samples += @running_count
-  @report.starved_samples += @starved_count
-  @is_running[position] = false
-  @running_count -= 1
-  @used_bytes -= step.footprint - step.output
-}
-
-fn is_earlier(a: u32, b: u32) -> Bool { a < b }
+fn is_earlier(a: Ready, b: Ready) -> Bool { a < b }

@@ -1,0 +1,22 @@
+// Holds records that come and go, in numbered slots that are used again.
+
+// No record is ever put in this slot, so it can stand for a missing one.
+pub const vacant: u32 = 0
+
+pub type Pool<T: Plain> { pub slots: List<T>, free: List<u32> = [] }
+
+// `blank` is what the vacant slot holds.
+pub fn Pool.new(blank: T) -> Pool<T> { Pool { slots: [blank] } }
+
+pub inline fn Pool.add(edit self, item: T) -> u32 {
+  slot = @free.pop() else {
+    @slots.push(item)
+    return u32(@slots.size - 1)
+  }
+
+  @slots[slot] = item
+  slot
+}
+
+// The record stays as it is until the slot is used again.
+pub inline fn Pool.remove(edit self, slot: u32) { @free.push(slot) }
