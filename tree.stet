@@ -3,6 +3,9 @@
 // Ids are stored in 32 bits, which halves the size of most of the package's lists.
 const max_tasks = 1 << 31
 
+// How many tasks ahead a walk asks for the records that it will read at random.
+pub const lookahead = 16
+
 // One calculation. Its id is its index in the list of tasks.
 pub data Task {
   // The id of the task that reads this one's table. Only the root has none.
@@ -36,68 +39,96 @@ InvalidTree is Shown {
 }
 
 pub type Tree {
-  // Every id, starting with the root. A parent comes before its children.
-  pub readonly top_down: List<u32>,
+  pub readonly root: u32,
   // A task's children are in `child_ids`, from its own start up to the next task's.
   child_starts: List<u32>,
   child_ids: List<u32>,
 }
 
-pub fn Tree.new(tasks: [Task]) -> Tree fails InvalidTree {
+// An order of the ids in which each parent comes before its children. Most lists are already in
+// such an order or its reverse, and going through those in turn is far quicker than following
+// links.
+pub type TopDown = ascending | descending | listed(List<u32>)
+
+pub fn check(tasks: [Task]) -> (Tree, TopDown) fails InvalidTree {
   if tasks.size > max_tasks { fail :too_many_tasks }
-  root = find_root(tasks)
-  (child_starts, child_ids) = group_by_parent(tasks)
-  var tree = Tree { top_down: [], child_starts, child_ids }
-  tree.top_down = tree.breadth_first(root)
-  if tree.top_down.size < tasks.size { fail :cycle(first_left_out(tree.top_down, tasks.size)) }
-  tree
+
+  var child_counts = List.filled(tasks.size + 1, u32(0))
+  var root: u32? = none, stray: Int? = none, earlier_parents = 0, later_parents = 0
+  for id, task in tasks {
+    parent = task.parent else {
+      if root is not none { fail :second_root(id) }
+      root = u32(id)
+      continue
+    }
+
+    if 0 <= parent < tasks.size { child_counts[parent] += 1 } else { stray = stray else id }
+    earlier_parents += Int(parent < id)
+    later_parents += Int(parent > id)
+  }
+
+  only_root = root else fail :no_root
+  if stray is some(id) { fail :unknown_parent(id) }
+
+  tree = group_by_parent(tasks, only_root, child_counts)
+  if earlier_parents == tasks.size - 1 { return (tree, :ascending) }
+  if later_parents == tasks.size - 1 { return (tree, :descending) }
+
+  ids = tree.breadth_first()
+  if ids.size < tasks.size { fail :cycle(first_left_out(ids, tasks.size)) }
+  (tree, :listed(ids))
+}
+
+// Returns the id that has this rank, of `count` in all.
+pub inline fn TopDown.at(self, rank: Int, count: Size) -> Int {
+  match self {
+    :ascending => rank
+    :descending => count - 1 - rank
+    :listed(ids) => ids[rank]
+  }
 }
 
 // Returns the ids of a task's children, in ascending order.
-pub fn Tree.children(self, id: Int) -> [u32] {
+pub inline fn Tree.children(self, id: Int) -> [u32] {
   @child_ids[@child_starts[id]..@child_starts[id + 1]]
 }
 
-fn find_root(tasks: [Task]) -> u32 fails InvalidTree {
-  var root: u32? = none
-  for id, task in tasks {
-    if task.parent is not none { continue }
-    if root is not none { fail :second_root(id) }
-    root = u32(id)
-  }
-
-  root else fail :no_root
+// Asks for the memory that finds the children of the ids that a walk will soon reach. The walk is
+// at `at`, and `stride` is negative if it's going backward.
+pub inline fn Tree.prefetch(self, ids: [u32], at: Int, stride: Int) {
+  if ids.get(at + 2 * stride) is some(id) { @child_starts.prefetch(id) }
+  if ids.get(at + stride) is some(id) { @child_ids.prefetch(@child_starts[id]) }
 }
 
-// A counting sort of the ids by their parents. Returns where each group starts, and the groups.
-fn group_by_parent(tasks: [Task]) -> (List<u32>, List<u32>) fails InvalidTree {
-  var starts = List.filled(tasks.size + 1, u32(0))
-  for id, task in tasks {
-    parent = task.parent else continue
-    if not 0 <= parent < tasks.size { fail :unknown_parent(id) }
-    starts[parent] += 1
+pub fn Tree.breadth_first(self) -> List<u32> {
+  var ids: List<u32> = [@root], at = 0
+  ids.reserve_exact(@child_ids.size)
+  while at < ids.size {
+    @prefetch(ids, at, lookahead)
+    for child in @children(ids[at]) { ids.push(child) }
+    at += 1
   }
 
-  // Each entry becomes its group's end, and moves back to the start as the group is filled.
-  for id in 1..starts.size { starts[id] += starts[id - 1] }
-  var ids = List.filled(Int(starts[tasks.size]), u32(0))
+  ids
+}
+
+// A counting sort of the ids by their parents.
+fn group_by_parent(tasks: [Task], root: u32, take child_counts: List<u32>) -> Tree {
+  // Each count becomes its group's end, and moves back to the start as the group is filled.
+  var starts = child_counts, total: u32 = 0
+  for edit start in starts {
+    total += start
+    start = total
+  }
+
+  var ids = List.filled(Int(total), u32(0))
   for id, task in reverse tasks {
     parent = task.parent else continue
     starts[parent] -= 1
     ids[starts[parent]] = u32(id)
   }
 
-  (starts, ids)
-}
-
-fn Tree.breadth_first(self, root: u32) -> List<u32> {
-  var ids: List<u32> = [root], at = 0
-  while at < ids.size {
-    ids.extend(@children(ids[at]))
-    at += 1
-  }
-
-  ids
+  Tree { root, child_starts: starts, child_ids: ids }
 }
 
 fn first_left_out(ids: [u32], count: Size) -> Int {
