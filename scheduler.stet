@@ -93,13 +93,17 @@ pub inline fn Scheduler.next(edit self) -> Next {
     return if @running.count == 0 { :done } else { :wait(:ready_tasks) }
   }
 
-  slot = @ready_and_booked.pop(is_earlier).map(ready => u32.wrap(ready))
-    else @book_until_ready() else {
-      @starved_count = min(@threads - @running.count, @ready_count)
-      return :wait(:memory)
-    }
-
+  slot = @take_ready() else return :wait(:memory)
   :start(@start(slot))
+}
+
+// Returns true if `next` would start a task, and books its memory for a thread that's on its way.
+internal fn Scheduler.prepare_next(edit self) -> Bool {
+  @starved_count = 0
+  if @running.count == @threads or @ready_count == 0 { return false }
+  slot = @take_ready() else return false
+  @hold_ready(slot)
+  true
 }
 
 // Records that a task has made its table and freed its scratch. Calls `release` with the id of each
@@ -130,17 +134,21 @@ pub fn Scheduler.finish(edit self, id: Int, release: fn(Int)) fails NotRunning {
   if @ledger.is_booked(parent) { @hold_ready(parent) }
 }
 
-inline fn Scheduler.hold_ready(edit self, slot: u32) {
-  @ready_and_booked.push((u64(@ledger.account(slot).position) << 32) | u64(slot), is_earlier)
-}
-
-// Books tasks up to the first that's ready, and returns its account, or none if memory runs out.
-inline fn Scheduler.book_until_ready(edit self) -> u32? {
+// Returns the account of the earliest ready task, or none if there's no memory for it.
+inline fn Scheduler.take_ready(edit self) -> u32? {
+  if @ready_and_booked.pop(is_earlier) is some(ready) { return u32.wrap(ready) }
   loop {
-    slot = try @ledger.book_next()
+    slot = @ledger.book_next() else break
     @report.peak_booked_bytes = max(@report.peak_booked_bytes, @ledger.booked_bytes)
     if @ledger.account(slot).unfinished_children == 0 { return slot }
   }
+
+  @starved_count = min(@threads - @running.count, @ready_count)
+  none
+}
+
+inline fn Scheduler.hold_ready(edit self, slot: u32) {
+  @ready_and_booked.push((u64(@ledger.account(slot).position) << 32) | u64(slot), is_earlier)
 }
 
 // Returns the task's id.

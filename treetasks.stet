@@ -44,10 +44,11 @@ NoOutcome is Shown {
 pub port type Run<Table: Owned> {
   plan: Plan,
   scheduler: Scheduler,
-  changed: tasks.Notify,
   // The tables whose parents haven't started, by id. A slot for every task would break the ceiling
   // if a table is stored inline, as an array is.
   tables: Map<Int, Table> = Map(),
+  // Each waiting thread has a key of its own, so that one task wakes only one of them.
+  waiting: Set<tasks.Notify> = Set(),
   is_abandoned: Bool = false,
 }
 
@@ -61,7 +62,7 @@ pub fn Run.new(plan: Plan, ceiling: Int, threads: ThreadCount) -> Run<Table> fai
 
   tested claim if succeeds { result.scheduler.ceiling() == ceiling }
 
-  Run { plan, scheduler: Scheduler(plan, ceiling, threads), changed: tasks.Notify.new() }
+  Run { plan, scheduler: Scheduler(plan, ceiling, threads) }
 }
 
 // Computes tasks until the run is over, and waits whenever none can start. Call it on each thread.
@@ -72,14 +73,28 @@ pub fn Run.new(plan: Plan, ceiling: Int, threads: ThreadCount) -> Run<Table> fai
 // other threads waiting for the lost task.
 pub fn work<Table: Owned, E>(run: port Run<Table>, compute: fn(Int, [Table]) -> Table fails E)
     fails tasks.CancelReason | E uses tasks {
-  changed = run.notifier()
-  while take changed.wait_for_item(() => run.assign()) is :ok(:job(id, inputs)) {
-    table = compute_and_free(id, inputs, compute) catch failure {
-      run.abandon()
-      fail failure
-    }
+  key = tasks.Notify.new()
+  var assignment = Assignment<Table>.wait
+  loop {
+    match take assignment {
+      :job(id, inputs) => {
+        table = compute_and_free(id, inputs, compute) catch failure {
+          run.abandon()
+          fail failure
+        }
 
-    run.finish(id, table)
+        assignment = run.finish(id, table)
+      }
+      :wait => {
+        :ok(next) = take key.wait_for_item(() => run.assign_or_wait(key)) else {
+          run.leave(key)
+          break
+        }
+
+        assignment = next
+      }
+      :stop => break
+    }
   }
 
   if tasks.cancel_reason() is some(reason) { fail reason }
@@ -99,35 +114,69 @@ fn compute_and_free<Table: Owned, E>(
 ) -> Table fails tasks.CancelReason | E {
   table = compute(id, inputs)
 
-  // A cancel cuts a task's waits short, so its table may be only partly made.
-  if tasks.cancel_reason() is some(reason) { fail reason }
+  // A cancel cuts a task's waits short, so its table may be only partly made. `may_wait` also lets
+  // a cancel reach a thread that never has to wait.
+  if not tasks.may_wait() and tasks.cancel_reason() is some(reason) { fail reason }
   table
 }
 
-// A thread is given a task's id and its children's tables, or told that the run is over.
-internal type Assignment<Table: Owned> = job(Int, List<Table>) | stop
+// A thread is given a task's id and its children's tables, or told to wait or that the run is over.
+internal type Assignment<Table: Owned> = job(Int, List<Table>) | wait | stop
 
-// Returns none if the thread has to wait.
-internal fn Run.assign(edit self) -> Assignment<Table>? {
+// Returns none if the thread has to wait, in which case its key will be woken.
+internal fn Run.assign_or_wait(edit self, key: tasks.Notify) -> Assignment<Table>? uses tasks {
+  @waiting.swap_remove(key)
+  assignment = @assign()
+  if assignment is not :wait { return assignment }
+  @waiting.add(key)
+  none
+}
+
+// A canceled thread may already have been woken for a task, so it passes that on.
+internal fn Run.leave(edit self, key: tasks.Notify) uses tasks {
+  @waiting.swap_remove(key)
+  @wake_one_if_needed()
+}
+
+fn Run.assign(edit self) -> Assignment<Table> uses tasks {
   if @is_abandoned { return :stop }
   match @scheduler.next() {
-    :start(id) => :job(id, @plan.children(id).map(child => {
-      @tables.swap_remove(child) else panic("a task starts once, after its children have finished")
-    }))
-    :wait(_) => none
-    :done => :stop
+    :start(id) => {
+      @wake_one_if_needed()
+      :job(id, @plan.children(id).map(child => {
+        @tables.swap_remove(child)
+          else panic("a task starts once, after its children have finished")
+      }))
+    }
+    :wait(_) => :wait
+    :done => {
+      @wake_all()
+      :stop
+    }
   }
 }
 
-internal fn Run.finish(edit self, id: Int, take table: Table) uses tasks {
+// Keeps a task's table, and gives its thread the next assignment while the lock is still held.
+internal fn Run.finish(edit self, id: Int, take table: Table) -> Assignment<Table> uses tasks {
   @tables[id] = table
   @scheduler.finish(id, _ => {}) catch _ { panic("each job ends once") }
-  @changed.wake_all()
+  @assign()
 }
 
 internal fn Run.abandon(edit self) uses tasks {
   @is_abandoned = true
-  @changed.wake_all()
+  @wake_all()
 }
 
-internal fn Run.notifier(self) -> tasks.Notify { @changed }
+// The thread that's woken does the same in its turn, until no more tasks can start.
+fn Run.wake_one_if_needed(edit self) uses tasks {
+  if @waiting.is_empty() or not @scheduler.prepare_next() { return }
+  key = @waiting.key_at(@waiting.size - 1)
+  @waiting.swap_remove(key)
+  key.wake_all()
+}
+
+fn Run.wake_all(edit self) uses tasks {
+  for key in @waiting { key.wake_all() }
+  @waiting.clear()
+}

@@ -120,3 +120,26 @@ test "a refusal's message says what to change" {
   expect "{too_low}" == "the tree needs 130 bytes, but the ceiling is 129"
   expect "{InvalidTree.unknown_parent(7)}" == "the parent of task 7 isn't in the list"
 }
+
+test "a task that ends after another has failed doesn't lead to a new one" {
+  with Jobs = Run<Text>.new(Plan(samples.four_leaves()), 400, 2) {
+    cores.each(
+      2,
+      _ => work(Jobs, (id, _) => {
+        _ = tasks.sleep(1s * (3 - id))
+        fail_at(id, 2)
+      }) catch Diverged(_) {},
+    )
+
+    expect Jobs.take_outcome() fails NoOutcome {}
+  }
+}
+
+test "a thread that's left waiting is blamed on memory, though nothing wakes it" {
+  outcome = run(Plan(samples.four_leaves()), 130, 4, (id, _) => {
+    _ = tasks.sleep(1s)
+    "{id}"
+  })
+
+  expect outcome.report.busy_samples == 5 and outcome.report.starved_samples == 3 + 2 + 1
+}
