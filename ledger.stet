@@ -67,13 +67,15 @@ type Branch {
   account: u32 = vacant,
 }
 
+pub data Skipped { peak_bytes: Int, leaf_count: Int }
+
 pub type Ledger {
   plan: Plan,
   pub readonly ceiling: Int,
   pub readonly booked_bytes: Int = 0,
   // The tasks before this position have been booked.
   pub readonly booked_count: u32 = 0,
-  upcoming: u32 = vacant,
+  pub readonly upcoming: u32 = vacant,
   // The upcoming task's footprint, less what its children's branches hold.
   shortfall: Int = 0,
   accounts: Pool<Account>,
@@ -153,6 +155,35 @@ pub inline fn Ledger.finish(edit self, slot: u32) -> u32? {
   edit unfinished = @accounts.slots[parent].unfinished_children
   unfinished -= u32(parent != vacant)
   if (unfinished == 0) & (parent != vacant) { parent } else { none }
+}
+
+// Books and finishes each task in turn, from the upcoming one until the one at `end` is upcoming.
+// Every booked task has to have finished.
+pub fn Ledger.skip_to(edit self, end: u32) -> Skipped {
+  require @booked_count < end < @plan.task_count()
+
+  var peak_bytes = @booked_bytes + @shortfall
+  var leaf_count = Int(@account(@upcoming).child_count == 0)
+  var depth = @branches.size, tables = @branches[depth - 1].tables
+  @branches[depth - 1].account = vacant
+  for position in @booked_count + 1..end {
+    step = @plan.step(position)
+    peak_bytes = max(peak_bytes, tables + step.output + step.scratch)
+    leaf_count += Int(step.child_count == 0)
+    first = depth - step.child_count
+    tables = @branches[first - 1].tables + step.output
+    @branches.grow_to(first + 1, Branch {})
+    @branches[first] = Branch { tables, id: step.id }
+    depth = first + 1
+  }
+
+  if not tables <= peak_bytes <= @ceiling { panic("the plan's order fits the ceiling") }
+  @branches.truncate(depth)
+  @accounts.remove(@upcoming)
+  @booked_bytes = tables
+  @booked_count = end
+  @open_upcoming()
+  Skipped { peak_bytes, leaf_count }
 }
 
 // Opens an account for the next task in the order, and puts its branch in place of its children's.

@@ -2,7 +2,7 @@
 //
 // It always picks the ready task that's earliest in the plan's order, and starts it once that task
 // and every earlier one is booked. It books no further ahead than that.
-import ./ledger { Account, Ledger }
+import ./ledger { Account, Ledger, Skipped }
 import ./plan { Plan }
 import ./report { Report }
 import ./running { Running }
@@ -104,6 +104,31 @@ internal fn Scheduler.prepare_next(edit self) -> Bool {
   slot = @take_ready() else return false
   @hold_ready(slot)
   true
+}
+
+// Returns the position of the next task, if all before it have finished and no other has started.
+// One thread can then follow the order from there without asking, and report back by `catch_up`.
+internal fn Scheduler.resting_position(self) -> u32? {
+  is_at_rest = @report.finished_tasks == @ledger.booked_count and @ready_count > 0
+  if is_at_rest { @ledger.booked_count } else { none }
+}
+
+// Records that the tasks from the resting position have run one at a time, and that the one at
+// `position` has started.
+internal fn Scheduler.catch_up(edit self, position: u32) {
+  count = Int(position - @ledger.booked_count)
+  if count > 0 {
+    @ready_count -= Int(@ledger.account(@ledger.upcoming).child_count > 0)
+    Skipped { peak_bytes, leaf_count } = @ledger.skip_to(position)
+    @ready_count += Int(@ledger.account(@ledger.upcoming).child_count > 0) - leaf_count
+    @used_bytes = @ledger.booked_bytes
+    @report.finished_tasks += count
+    @report.busy_samples += count
+    @report.peak_booked_bytes = max(@report.peak_booked_bytes, peak_bytes)
+    @report.peak_used_bytes = max(@report.peak_used_bytes, peak_bytes)
+  }
+
+  if @next() is not :start(_) { panic("the plan's order fits the ceiling") }
 }
 
 // Records that a task has made its table and freed its scratch. Calls `release` with the id of each

@@ -128,3 +128,42 @@ test "in any order of events, a tree finishes within its bookings and its ceilin
     expect trial.scheduler.booked_bytes() == trial.tasks[try trial.order.last()].output
   }
 }
+
+test "catching up with a stretch of tasks is the same as running them one at a time" (seed: u32) {
+  var rng = random.new(seed)
+  plan = Plan(samples.random_tree(edit rng, 60))
+  order = plan.order()
+  var scheduler = Scheduler(plan, plan.needed_bytes * (1 + rng.below(3)), 4)
+  var expected = copy scheduler, running = List<Int>()
+  loop {
+    if scheduler.resting_position() is some(start) {
+      end = start + rng.below(min(order.size - start, 12))
+      scheduler.catch_up(u32(end))
+      for position in start..=end {
+        expect expected.next() == :start(order[position])
+        if position < end {
+          expected.finish(order[position], _ => {})
+        }
+      }
+
+      running.push(order[end])
+    }
+
+    for _ in 0..rng.below(3) {
+      next = scheduler.next()
+      expect next == expected.next()
+      if next is :start(id) { running.push(id) }
+    }
+
+    expect scheduler.report == expected.report
+      and scheduler.booked_bytes() == expected.booked_bytes()
+    if scheduler.report.finished_tasks == order.size { break }
+    if running.is_empty() { continue }
+
+    id = running.swap_remove(rng.below(running.size))
+    var released = List<Int>()
+    scheduler.finish(id, child => released.push(child))
+    expected.finish(id, _ => {})
+    expect released == plan.children(id).map(child => Int(child))
+  }
+}

@@ -9,6 +9,7 @@ import tasks
 import ./plan as planning
 import ./report
 import ./scheduler as scheduling
+import ./stack { Stack }
 import ./tree
 
 pub type Task = tree.Task
@@ -49,6 +50,9 @@ pub port type Run<Table: Owned> {
   tables: Map<Int, Table> = Map(),
   // Each waiting thread has a key of its own, so that one task wakes only one of them.
   waiting: Set<tasks.Notify> = Set(),
+  // The position of the task that's running, while a thread follows the order alone. The scheduler
+  // hears of that thread's tasks only afterward, and their tables are on its stack.
+  stretch: u32? = none,
   is_abandoned: Bool = false,
 }
 
@@ -75,25 +79,14 @@ pub fn work<Table: Owned, E>(run: port Run<Table>, compute: fn(Int, [Table]) -> 
     fails tasks.CancelReason | E uses tasks {
   key = tasks.Notify.new()
   var assignment = Assignment<Table>.wait
-  loop {
-    match take assignment {
-      :job(id, inputs) => {
-        table = compute_and_free(id, inputs, compute) catch failure {
-          run.abandon()
-          fail failure
-        }
-
-        assignment = run.finish(id, table)
-      }
-      :wait => {
-        :ok(next) = take key.wait_for_item(() => run.assign_or_wait(key)) else {
-          run.leave(key)
-          break
-        }
-
-        assignment = next
-      }
-      :stop => break
+  while assignment is not :stop {
+    assignment = match take assignment {
+      :job(id, inputs) => run.finish(id, compute_and_free(id, inputs, compute))
+      :stretch(plan, start) => follow_order(run, plan, start, compute)
+      :wait | :stop => wait_for_work(run, key)
+    } catch failure {
+      run.abandon()
+      fail failure
     }
   }
 
@@ -113,15 +106,47 @@ fn compute_and_free<Table: Owned, E>(
   compute: fn(Int, [Table]) -> Table fails E,
 ) -> Table fails tasks.CancelReason | E {
   table = compute(id, inputs)
-
-  // A cancel cuts a task's waits short, so its table may be only partly made. `may_wait` also lets
-  // a cancel reach a thread that never has to wait.
-  if not tasks.may_wait() and tasks.cancel_reason() is some(reason) { fail reason }
+  stop_if_canceled()
   table
 }
 
-// A thread is given a task's id and its children's tables, or told to wait or that the run is over.
-internal type Assignment<Table: Owned> = job(Int, List<Table>) | wait | stop
+// Computes tasks in the plan's order, with none of the scheduler's bookkeeping.
+fn follow_order<Table: Owned, E>(
+  run: port Run<Table>,
+  plan: Plan,
+  start: u32,
+  compute: fn(Int, [Table]) -> Table fails E,
+) -> Assignment<Table> fails tasks.CancelReason | E uses tasks {
+  var stack = Stack<Table>.new(), position = start
+  loop {
+    stack.reduce(plan, plan.step(position), compute)
+    stop_if_canceled()
+    if position + 1 == plan.task_count() { return run.end_stretch(position, stack) }
+    position += 1
+  }
+}
+
+// A cancel cuts a task's waits short, so its table may be only partly made. `may_wait` also lets a
+// cancel reach a thread that never has to wait.
+inline fn stop_if_canceled() fails tasks.CancelReason uses tasks {
+  if not tasks.may_wait() and tasks.cancel_reason() is some(reason) { fail reason }
+}
+
+fn wait_for_work<Table: Owned>(run: port Run<Table>, key: tasks.Notify) -> Assignment<Table>
+    uses tasks {
+  if take key.wait_for_item(() => run.assign_or_wait(key)) is :ok(assignment) { return assignment }
+  run.leave(key)
+  :stop
+}
+
+// What a thread should do next.
+internal type Assignment<Table: Owned> =
+  // Compute the task with this id, from its children's tables.
+  | job(Int, List<Table>)
+  // Follow the order alone, from this position.
+  | stretch(Plan, u32)
+  | wait
+  | stop
 
 // Returns none if the thread has to wait, in which case its key will be woken.
 internal fn Run.assign_or_wait(edit self, key: tasks.Notify) -> Assignment<Table>? uses tasks {
@@ -140,6 +165,12 @@ internal fn Run.leave(edit self, key: tasks.Notify) uses tasks {
 
 fn Run.assign(edit self) -> Assignment<Table> uses tasks {
   if @is_abandoned { return :stop }
+  if @stretch is not none { return :wait }
+  if @scheduler.report.threads == 1 and @scheduler.resting_position() is some(start) {
+    @stretch = start
+    return :stretch(@plan, start)
+  }
+
   match @scheduler.next() {
     :start(id) => {
       @wake_one_if_needed()
@@ -163,6 +194,16 @@ internal fn Run.finish(edit self, id: Int, take table: Table) -> Assignment<Tabl
   @assign()
 }
 
+// Takes over a thread's stack, whose newest table is from the task at `position`.
+internal fn Run.end_stretch(edit self, position: u32, take stack: Stack<Table>) -> Assignment<Table>
+    uses tasks {
+  @stretch = none
+  @scheduler.catch_up(position)
+  (id, table) = stack.pop() else panic("a stretch has at least one task")
+  while stack.pop() is some((earlier_id, earlier)) { @tables[earlier_id] = earlier }
+  @finish(id, table)
+}
+
 internal fn Run.abandon(edit self) uses tasks {
   @is_abandoned = true
   @wake_all()
@@ -170,7 +211,7 @@ internal fn Run.abandon(edit self) uses tasks {
 
 // The thread that's woken does the same in its turn, until no more tasks can start.
 fn Run.wake_one_if_needed(edit self) uses tasks {
-  if @waiting.is_empty() or not @scheduler.prepare_next() { return }
+  if @waiting.is_empty() or @stretch is not none or not @scheduler.prepare_next() { return }
   key = @waiting.key_at(@waiting.size - 1)
   @waiting.swap_remove(key)
   key.wake_all()

@@ -143,3 +143,46 @@ test "a thread that's left waiting is blamed on memory, though nothing wakes it"
 
   expect outcome.report.busy_samples == 5 and outcome.report.starved_samples == 3 + 2 + 1
 }
+
+test "with room for one task at a time, a run follows the plan's order" (seed: u32) {
+  var rng = random.new(seed)
+  sizes = samples.random_tree(edit rng, 60)
+  plan = Plan(sizes)
+  var started = List<Int>()
+  outcome = with Jobs = Run<Text>.new(plan, 2 * plan.needed_bytes, 1) {
+    work(Jobs, (id, inputs) => {
+      started.push(id)
+      outline(id, inputs)
+    })
+
+    Jobs.take_outcome()
+  }
+
+  expect started == plan.order() and outcome.table == plain_outline(sizes, plan.root())
+  expect outcome.report == Report {
+    ceiling: 2 * plan.needed_bytes,
+    needed_bytes: plan.needed_bytes,
+    threads: 1,
+    finished_tasks: sizes.size,
+    peak_booked_bytes: plan.needed_bytes,
+    peak_used_bytes: plan.needed_bytes,
+    peak_running: 1,
+    busy_samples: sizes.size,
+  }
+}
+
+test "spare threads wait for a run that has room for one, and stop when it does" {
+  bad_id = each(2, -1)
+  with Jobs = Run<Text>.new(Plan(samples.four_leaves()), 400, 1) {
+    cores.each(
+      3,
+      _ => work(Jobs, (id, inputs) => {
+        _ = tasks.sleep(1s)
+        if bad_id < 0 { outline(id, inputs) } else { fail_at(id, bad_id) }
+      }) catch Diverged(_) {},
+    )
+
+    root = Jobs.take_outcome().table catch NoOutcome(_) { "none" }
+    expect root == if bad_id < 0 { "0(1() 2() 3() 4())" } else { "none" }
+  }
+}
