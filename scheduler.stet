@@ -106,6 +106,8 @@ internal fn Scheduler.prepare_next(edit self) -> Bool {
   true
 }
 
+internal fn Scheduler.running_count(self) -> Size { @running.count }
+
 // Returns the position of the next task, if all before it have finished and no other has started.
 // One thread can then follow the order from there without asking, and report back by `catch_up`.
 internal fn Scheduler.resting_position(self) -> u32? {

@@ -6,6 +6,7 @@
 pub module
 
 import tasks
+import ./pace { Pace }
 import ./plan as planning
 import ./report
 import ./scheduler as scheduling
@@ -53,6 +54,9 @@ pub port type Run<Table: Owned> {
   // The position of the task that's running, while a thread follows the order alone. The scheduler
   // hears of that thread's tasks only afterward, and their tables are on its stack.
   stretch: u32? = none,
+  pace: Pace = Pace(),
+  // The key of the thread that's napping through a trial. Until that ends, tasks run one at a time.
+  timekeeper: tasks.Notify? = none,
   is_abandoned: Bool = false,
 }
 
@@ -82,7 +86,8 @@ pub fn work<Table: Owned, E>(run: port Run<Table>, compute: fn(Int, [Table]) -> 
   while assignment is not :stop {
     assignment = match take assignment {
       :job(id, inputs) => run.finish(id, compute_and_free(id, inputs, compute))
-      :stretch(plan, start) => follow_order(run, plan, start, compute)
+      :stretch(stretch) => follow_order(run, stretch, compute)
+      :keep_time(nap, alarm) => keep_time(run, nap, alarm)
       :wait | :stop => wait_for_work(run, key)
     } catch failure {
       run.abandon()
@@ -113,16 +118,36 @@ fn compute_and_free<Table: Owned, E>(
 // Computes tasks in the plan's order, with none of the scheduler's bookkeeping.
 fn follow_order<Table: Owned, E>(
   run: port Run<Table>,
-  plan: Plan,
-  start: u32,
+  stretch: Stretch,
   compute: fn(Int, [Table]) -> Table fails E,
 ) -> Assignment<Table> fails tasks.CancelReason | E uses tasks {
+  Stretch { plan, start, can_be_joined } = stretch
   var stack = Stack<Table>.new(), position = start
   loop {
-    stack.reduce(plan, plan.step(position), compute)
+    step = plan.step(position)
+    if step.child_count > stack.size() {
+      for (id, table) in take run.take_inputs(step.id) { stack.push(id, table) }
+    }
+
+    stack.reduce(plan, step, compute)
     stop_if_canceled()
-    if position + 1 == plan.task_count() { return run.end_stretch(position, stack) }
+    if position + 1 == plan.task_count() or (can_be_joined and not run.advance()) {
+      return run.end_stretch(position, stack)
+    }
+
     position += 1
+  }
+}
+
+// Naps for as long as one thread does better alone.
+fn keep_time<Table: Owned>(
+  run: port Run<Table>,
+  nap: Duration,
+  alarm: tasks.Notify,
+) -> Assignment<Table> uses tasks {
+  loop {
+    is_full_nap = tasks.cancel_on_wake(alarm, () => tasks.sleep(nap)) == :woke
+    if not run.extend_trial(is_full_nap) { return :wait }
   }
 }
 
@@ -139,12 +164,17 @@ fn wait_for_work<Table: Owned>(run: port Run<Table>, key: tasks.Notify) -> Assig
   :stop
 }
 
+// A thread is to follow the order alone, from `start`. If others may join in, it has to ask before
+// each task, so that they can begin at the very next one however long this one takes.
+internal data Stretch { plan: Plan, start: u32, can_be_joined: Bool }
+
 // What a thread should do next.
 internal type Assignment<Table: Owned> =
   // Compute the task with this id, from its children's tables.
   | job(Int, List<Table>)
-  // Follow the order alone, from this position.
-  | stretch(Plan, u32)
+  | stretch(Stretch)
+  // Take naps of this length through a trial. The key is woken when the run is over.
+  | keep_time(Duration, tasks.Notify)
   | wait
   | stop
 
@@ -166,9 +196,19 @@ internal fn Run.leave(edit self, key: tasks.Notify) uses tasks {
 fn Run.assign(edit self) -> Assignment<Table> uses tasks {
   if @is_abandoned { return :stop }
   if @stretch is not none { return :wait }
-  if @scheduler.report.threads == 1 and @scheduler.resting_position() is some(start) {
+
+  Report { threads, finished_tasks, .. } = @scheduler.report
+  is_alone = threads == 1 or @timekeeper is not none
+  if @scheduler.running_count() > 0 {
+    if is_alone { return :wait }
+    if @pace.begin_trial(finished_tasks) {
+      alarm = tasks.Notify.new()
+      @timekeeper = alarm
+      return :keep_time(@pace.nap, alarm)
+    }
+  } else if is_alone and @scheduler.resting_position() is some(start) {
     @stretch = start
-    return :stretch(@plan, start)
+    return :stretch(Stretch { plan: @plan, start, can_be_joined: threads > 1 })
   }
 
   match @scheduler.next() {
@@ -194,11 +234,38 @@ internal fn Run.finish(edit self, id: Int, take table: Table) -> Assignment<Tabl
   @assign()
 }
 
+// Moves a stretch on to its next task. Returns false if other threads have joined in.
+internal fn Run.advance(edit self) -> Bool {
+  edit position = @stretch else return false
+  position += 1
+  true
+}
+
+// Hands over the tables of those of a task's children that finished before the stretch began.
+internal fn Run.take_inputs(edit self, id: u32) -> List<(u32, Table)> {
+  @plan.children(id).filter_map(child => (child, try @tables.swap_remove(child)))
+}
+
+// Returns true if the trial goes on. If not, any stretch ends at the task that's now running. The
+// tables on its stack are all for that task or its ancestors, so no other thread needs them yet.
+internal fn Run.extend_trial(edit self, is_full_nap: Bool) -> Bool uses tasks {
+  finished_tasks = if @stretch is some(position) {
+    Int(position)
+  } else {
+    @scheduler.report.finished_tasks
+  }
+
+  if is_full_nap and @pace.is_kept(finished_tasks) { return true }
+
+  @timekeeper = none
+  if @stretch.take() is some(position) { @scheduler.catch_up(position) }
+  false
+}
+
 // Takes over a thread's stack, whose newest table is from the task at `position`.
 internal fn Run.end_stretch(edit self, position: u32, take stack: Stack<Table>) -> Assignment<Table>
     uses tasks {
-  @stretch = none
-  @scheduler.catch_up(position)
+  if @stretch.take() is not none { @scheduler.catch_up(position) }
   (id, table) = stack.pop() else panic("a stretch has at least one task")
   while stack.pop() is some((earlier_id, earlier)) { @tables[earlier_id] = earlier }
   @finish(id, table)
@@ -211,7 +278,8 @@ internal fn Run.abandon(edit self) uses tasks {
 
 // The thread that's woken does the same in its turn, until no more tasks can start.
 fn Run.wake_one_if_needed(edit self) uses tasks {
-  if @waiting.is_empty() or @stretch is not none or not @scheduler.prepare_next() { return }
+  is_alone = @stretch is not none or @timekeeper is not none
+  if is_alone or @waiting.is_empty() or not @scheduler.prepare_next() { return }
   key = @waiting.key_at(@waiting.size - 1)
   @waiting.swap_remove(key)
   key.wake_all()
@@ -220,4 +288,5 @@ fn Run.wake_one_if_needed(edit self) uses tasks {
 fn Run.wake_all(edit self) uses tasks {
   for key in @waiting { key.wake_all() }
   @waiting.clear()
+  if @timekeeper is some(alarm) { alarm.wake_all() }
 }

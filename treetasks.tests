@@ -11,8 +11,9 @@ fn run<E: Copy>(
   ceiling: Int,
   threads: ThreadCount,
   compute: concurrent fn(Int, [Text]) -> Text fails E,
+  take pace: Pace = Pace(),
 ) -> Outcome<Text> {
-  with Jobs = Run<Text>.new(plan, ceiling, threads) {
+  with Jobs = Run<Text> { ..Run<Text>.new(plan, ceiling, threads), pace } {
     cores.each(threads, _ => work(Jobs, compute))
     Jobs.take_outcome()
   }
@@ -185,4 +186,91 @@ test "spare threads wait for a run that has room for one, and stop when it does"
     root = Jobs.take_outcome().table catch NoOutcome(_) { "none" }
     expect root == if bad_id < 0 { "0(1() 2() 3() 4())" } else { "none" }
   }
+}
+
+test "a run that keeps changing between one thread and several is still right" (seed: u32) {
+  var rng = random.new(seed)
+  sizes = samples.random_tree(edit rng, 60)
+  plan = Plan(sizes)
+  ceiling = plan.needed_bytes * (1 + rng.below(3))
+  pace = Pace(shortest_gap: 1 + rng.below(2), quota: 1 + rng.below(3), nap: 20ms)
+  simulate(only: [], () => {
+    with Watcher = Watched { sizes, stages: List.filled(sizes.size, Stage.waiting) } {
+      outcome = run(plan, ceiling, 3, (id, inputs) => {
+        Watcher.advance(id, :waiting, :running)
+        _ = tasks.sleep(sim.one_of([0s, 1ms, 1ms, 1ms, 2ms, 5ms, 50ms]))
+        Watcher.advance(id, :running, :finished)
+        outline(id, inputs)
+      }, pace)
+
+      Report { finished_tasks, peak_used_bytes, peak_booked_bytes, .. } = outcome.report
+      expect outcome.table == plain_outline(sizes, plan.root()) and finished_tasks == sizes.size
+      expect Watcher.peak() <= peak_used_bytes <= peak_booked_bytes <= ceiling
+    }
+  })
+}
+
+// A test's clock ticks in milliseconds, so its naps are longer than real ones.
+fn test_pace() -> Pace { Pace(shortest_gap: 4, quota: 5, nap: 10ms) }
+
+// A root with this many leaves, which run in the order of their ids.
+fn star(leaf_count: Size) -> Plan {
+  Plan([Task { output: 1 }] + List.filled(leaf_count, Task { parent: 0, output: 1 }))
+}
+
+test "tiny tasks run on one thread, but long ones after them still overlap" {
+  start = Clock.monotonic()
+  outcome = run(star(104), 1000, 4, slow_after_100, test_pace())
+
+  expect outcome.report.mean_busy() < 1.5
+  expect 1m < Clock.monotonic() - start < 1m + 150ms
+}
+
+test "long tasks keep every thread busy through trials" {
+  start = Clock.monotonic()
+  _ = run(star(100), 1000, 4, (id, _) => {
+    _ = tasks.sleep(1s)
+    "{id}"
+  }, test_pace())
+
+  expect 26s <= Clock.monotonic() - start < 26s + 100ms
+}
+
+test "a failure or a deadline ends a run while one thread works alone" {
+  expect run(star(100), 1000, 4, (id, _) => {
+    _ = tasks.sleep(1ms)
+    if id > 60 or id == 0 { panic("a task started after the failure") }
+    if id == 60 { fail Diverged { id } }
+    "{id}"
+  }, test_pace()) fails Diverged { id: 60 }
+
+  expect tasks.limit_waits(
+    2ms,
+    () => run(star(1000), 2000, 4, (id, _) => {
+      _ = tasks.sleep(1ms)
+      "{id}"
+    }, test_pace()),
+  ) fails tasks.CancelReason(_)
+}
+
+fn slow_after_100(id: Int, _inputs: [Text]) -> Text {
+  _ = tasks.sleep(if id > 100 { 1m } else { 1ms })
+  "{id}"
+}
+
+test "a thread that's canceled as it naps or waits leaves the others to share the work" {
+  // The first of the latecomers keeps time, and the second waits.
+  (quitter_arrival, helper_arrival) = each((10ms, 15ms), (15ms, 10ms))
+  start = Clock.monotonic()
+  with Jobs = Run<Text> { ..Run<Text>.new(star(102), 1000, 3), pace: test_pace() } {
+    cores.each(3, thread => {
+      _ = tasks.sleep([0s, quitter_arrival, helper_arrival][thread])
+      if thread != 1 { return work(Jobs, slow_after_100) }
+      expect tasks.limit_waits(25ms, () => work(Jobs, slow_after_100)) fails tasks.CancelReason(_)
+    })
+
+    expect Jobs.take_outcome().report.finished_tasks == 103
+  }
+
+  expect Clock.monotonic() - start < 1m + 150ms
 }
