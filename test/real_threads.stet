@@ -1,5 +1,6 @@
 // Checks runs on real threads, since a test only simulates them.
 import cores
+import tasks
 import treetasks { Plan, Run, Task }
 
 locked port Jobs = Run<Int>
@@ -33,7 +34,12 @@ fn check_a_million_tasks() {
   plan = balanced_tree(1_000_000, 8)
   expected = plain_digest(1_000_000)
   unlimited = Int.max_value()
-  for (ceiling, threads) in [(plan.needed_bytes, 4), (unlimited, 4), (unlimited, 16)] {
+  for (ceiling, threads) in [
+    (plan.needed_bytes, 1),
+    (plan.needed_bytes, 4),
+    (unlimited, 4),
+    (unlimited, 16),
+  ] {
     start = Clock.monotonic()
     outcome = with Jobs = Run<Int>.new(plan, ceiling, threads) {
       cores.each(threads, _ => treetasks.work(Jobs, digest))
@@ -59,7 +65,58 @@ fn check_a_failure() {
   panic("the failure was lost")
 }
 
+locked port Progress = Tally { add, count }
+
+type Tally { finished: Int = 0 }
+
+fn Tally.add(edit self) { @finished += 1 }
+
+fn Tally.count(self) -> Int { @finished }
+
+// One leaf among many tiny ones can't end until the other threads have finished all the rest.
+fn check_a_straggler() {
+  leaf_count = 200_000
+  plan = Plan([Task { output: 8 }] + List.filled(leaf_count, Task { parent: 0, output: 8 }))
+  outcome = with Jobs = Run<Int>.new(plan, plan.needed_bytes, 4), Progress = Tally {} {
+    cores.each(4, _ => treetasks.work(Jobs, (id, inputs) => {
+      deadline = Clock.monotonic() + 60s
+      while id == leaf_count / 2 and Progress.count() < leaf_count - 1 {
+        if tasks.sleep(1ms) is not :woke or Clock.monotonic() > deadline {
+          panic("a slow task held up the others")
+        }
+      }
+
+      Progress.add()
+      digest(id, inputs)
+    }))
+
+    Jobs.take_outcome()
+  }
+
+  if outcome.table != digest(0, List.filled_by(leaf_count, leaf => leaf + 1)) {
+    panic("the root's table is wrong")
+  }
+}
+
+// The slow tasks make the run change between one thread and several, many times over.
+fn check_mixed_tasks() {
+  plan = balanced_tree(300_000, 8)
+  outcome = with Jobs = Run<Int>.new(plan, 2 * plan.needed_bytes, 4) {
+    cores.each(4, _ => treetasks.work(Jobs, (id, inputs) => {
+      if id % 1999 == 0 { _ = tasks.sleep(2ms) }
+      digest(id, inputs)
+    }))
+
+    Jobs.take_outcome()
+  }
+
+  if outcome.table != plain_digest(300_000) { panic("the root's table is wrong") }
+  if outcome.report.finished_tasks != 300_000 { panic("some tasks weren't counted") }
+}
+
 fn main() {
   check_a_million_tasks()
+  check_a_straggler()
+  check_mixed_tasks()
   check_a_failure()
 }
