@@ -1,6 +1,6 @@
 // Holds the tables of a thread that follows the plan's order alone. A task's inputs are then always
 // the newest tables, so it can read them where they are.
-import ./plan { Plan, Step }
+import ./plan { Step }
 
 pub type Stack<Table: Owned> { ids: List<u32> = [], tables: List<Table> = [] }
 
@@ -18,7 +18,6 @@ pub fn Stack.pop(edit self) -> (u32, Table)? { (try @ids.pop(), try @tables.pop(
 // Replaces the tables of a task's children with the one that `compute` makes from them.
 pub inline fn Stack.reduce<Table: Owned, E>(
   edit self,
-  plan: Plan,
   step: Step,
   compute: fn(Int, [Table]) -> Table fails E,
 ) fails E {
@@ -27,7 +26,7 @@ pub inline fn Stack.reduce<Table: Owned, E>(
     // This is as likely as not, so it's done without a branch.
     @tables.swap(first, first + Int(@ids[first] > @ids[first + 1]))
   } else if step.child_count > 2 {
-    sort(edit @ids[first..], edit @tables[first..], plan.children(step.id))
+    sort_by_id(edit @tables[first..], @ids[first..])
   }
 
   table = compute(step.id, @tables[first..])
@@ -37,12 +36,17 @@ pub inline fn Stack.reduce<Table: Owned, E>(
 }
 
 // Sorts in place, since a copy of tables that are stored inline would break the ceiling.
-fn sort<Table: Owned>(edit ids: [u32], edit tables: [Table], sorted_ids: [u32]) {
-  for at, wanted in sorted_ids {
-    while ids[at] != wanted {
-      place = sorted_ids.partition_point(id => id < ids[at])
-      ids.swap(at, place)
-      tables.swap(at, place)
+fn sort_by_id<Table: Owned>(edit tables: [Table], ids: [u32]) {
+  if ids.is_sorted() { return }
+  var sources = List.filled_by(ids.size, at => u32(at))
+  sources.sort_by_int(at => ids[at])
+  for start in 0..ids.size {
+    var at = start
+    loop {
+      source = replace(edit sources[at], u32(at))
+      if source == start { break }
+      tables.swap(at, source)
+      at = source
     }
   }
 }

@@ -129,7 +129,7 @@ fn follow_order<Table: Owned, E>(
       for (id, table) in take run.take_inputs(step.id) { stack.push(id, table) }
     }
 
-    stack.reduce(plan, step, compute)
+    stack.reduce(step, compute)
     stop_if_canceled()
     if position + 1 == plan.task_count() or (can_be_joined and not run.advance()) {
       return run.end_stretch(position, stack)
