@@ -15,17 +15,23 @@ pub type Pace {
   // The tasks that have to finish during a nap.
   quota: Size,
   gap: Size,
-  // How many tasks had finished at the start of this nap, or else at the end of the last one.
-  finished_tasks: Int = 0,
+  // How many tasks had finished when a nap last began or ended, or when a second thread came.
+  finished_tasks: Int? = none,
 }
 
 pub fn Pace.new(shortest_gap: Size = 256, quota: Size = 150, nap: Duration = 200us) -> Pace {
   Pace { nap, shortest_gap, quota, gap: shortest_gap }
 }
 
-// Begins a trial and returns true, if one is due.
+pub fn Pace.is_trial_due(self, finished_tasks: Int) -> Bool {
+  @finished_tasks is some(earlier) and finished_tasks - earlier >= @gap
+}
+
+// Call it when a thread wants a task while another has one. Returns true if a trial begins. The
+// threads always work together first, so that the report shows whether memory held them back.
 pub fn Pace.begin_trial(edit self, finished_tasks: Int) -> Bool {
-  if finished_tasks - @finished_tasks < @gap { return false }
+  if @finished_tasks is none { @finished_tasks = finished_tasks }
+  if not @is_trial_due(finished_tasks) { return false }
   @finished_tasks = finished_tasks
   @gap = min(4 * @gap, longest_gap)
   true
@@ -33,7 +39,8 @@ pub fn Pace.begin_trial(edit self, finished_tasks: Int) -> Bool {
 
 // Call it after each nap. Returns true if one thread should go on alone.
 pub fn Pace.is_kept(edit self, finished_tasks: Int) -> Bool {
-  if finished_tasks - replace(edit @finished_tasks, finished_tasks) < @quota { return false }
+  earlier = replace(edit @finished_tasks, finished_tasks) else panic("a trial has begun")
+  if finished_tasks - earlier < @quota { return false }
   @gap = @shortest_gap
   true
 }

@@ -276,10 +276,14 @@ internal fn Run.abandon(edit self) uses tasks {
   @wake_all()
 }
 
-// The thread that's woken does the same in its turn, until no more tasks can start.
+// Wakes a thread to start a task or to keep time. It does the same in its turn, if there's more.
 fn Run.wake_one_if_needed(edit self) uses tasks {
   is_alone = @stretch is not none or @timekeeper is not none
-  if is_alone or @waiting.is_empty() or not @scheduler.prepare_next() { return }
+  if is_alone or @waiting.is_empty() { return }
+  if not (@scheduler.prepare_next() or @pace.is_trial_due(@scheduler.report.finished_tasks)) {
+    return
+  }
+
   key = @waiting.key_at(@waiting.size - 1)
   @waiting.swap_remove(key)
   key.wake_all()

@@ -259,10 +259,13 @@ fn slow_after_100(id: Int, _inputs: [Text]) -> Text {
 }
 
 test "a thread that's canceled as it naps or waits leaves the others to share the work" {
-  // The first of the latecomers keeps time, and the second waits.
+  // A trial is due when the latecomers arrive, so the first keeps time and the second waits.
   (quitter_arrival, helper_arrival) = each((10ms, 15ms), (15ms, 10ms))
+  var pace = test_pace()
+  expect not pace.begin_trial(0)
+
   start = Clock.monotonic()
-  with Jobs = Run<Text> { ..Run<Text>.new(star(102), 1000, 3), pace: test_pace() } {
+  with Jobs = Run<Text> { ..Run<Text>.new(star(102), 1000, 3), pace } {
     cores.each(3, thread => {
       _ = tasks.sleep([0s, quitter_arrival, helper_arrival][thread])
       if thread != 1 { return work(Jobs, slow_after_100) }
@@ -273,4 +276,18 @@ test "a thread that's canceled as it naps or waits leaves the others to share th
   }
 
   expect Clock.monotonic() - start < 1m + 150ms
+}
+
+test "memory is blamed before the first trial, even if a thread comes late" {
+  leaves = List.filled(100, Task { parent: 0, output: 0, scratch: 10 })
+  plan = Plan([Task { output: 0 }] + leaves)
+  with Jobs = Run<Text> { ..Run<Text>.new(plan, 10, 2), pace: test_pace() } {
+    cores.each(2, thread => {
+      _ = tasks.sleep(20ms * thread)
+      work(Jobs, slow_after_100)
+    })
+
+    // The blame stops when the waiting thread is woken to keep time.
+    expect 4 <= Jobs.take_outcome().report.starved_samples <= 6
+  }
 }
