@@ -84,12 +84,12 @@ pub type Ledger {
   branches: List<Branch>,
   chain_weight: u32,
 }
-  tested claim @booked_bytes <= @ceiling
+  claim @booked_bytes <= @ceiling
   claim every method { @ceiling == old @ceiling }
 
 pub fn Ledger.new(plan: Plan, ceiling: Int, chain_weight: u32 = usual_chain_weight) -> Ledger {
   require ceiling >= 0
-  tested claim result.ceiling == ceiling
+  claim result.ceiling == ceiling
 
   var ledger = Ledger {
     plan,
@@ -112,7 +112,7 @@ pub inline fn Ledger.is_booked(self, slot: u32) -> Bool { @account(slot).positio
 // doesn't fit yet.
 pub inline fn Ledger.book_next(edit self) -> u32? {
   require @upcoming != vacant
-  tested claim result is not none or identical(self, old self)
+  claim result is not none or identical(self, old self)
 
   missing = max(0, @shortfall)
   if missing > @ceiling - @booked_bytes { return none }

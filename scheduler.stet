@@ -55,12 +55,12 @@ pub type Scheduler {
 // Begins a run that books at most `ceiling` bytes, and has at most `threads` tasks running.
 pub fn Scheduler.new(plan: Plan, ceiling: Int, threads: ThreadCount) -> Scheduler
     fails CeilingTooLow {
-  tested claim fails == (ceiling < plan.needed_bytes)
-  tested claim if fails {
+  claim fails == (ceiling < plan.needed_bytes)
+  claim if fails {
     fails CeilingTooLow { ceiling, needed_bytes: plan.needed_bytes }
   }
 
-  tested claim if succeeds { result.ceiling() == ceiling }
+  claim if succeeds { result.ceiling() == ceiling }
 
   if ceiling < plan.needed_bytes {
     fail CeilingTooLow { ceiling, needed_bytes: plan.needed_bytes }
@@ -80,7 +80,7 @@ pub fn Scheduler.ceiling(self) -> Int { @ledger.ceiling }
 
 // Returns the bytes that are in use, or set aside for tasks that haven't started.
 pub fn Scheduler.booked_bytes(self) -> Int {
-  tested claim result <= @ceiling()
+  claim result <= @ceiling()
 
   @ledger.booked_bytes
 }
@@ -136,7 +136,7 @@ internal fn Scheduler.catch_up(edit self, position: u32) {
 // Records that a task has made its table and freed its scratch. Calls `release` with the id of each
 // of its children, whose table has to be freed then, since other tasks will be given those bytes.
 pub fn Scheduler.finish(edit self, id: Int, release: fn(Int)) fails NotRunning {
-  tested claim if fails { identical(self, old self) }
+  claim if fails { identical(self, old self) }
 
   short_id = u32.of(id) else fail NotRunning { id }
   slot = @running.remove(short_id) else fail NotRunning { id }

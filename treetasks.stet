@@ -63,12 +63,12 @@ pub port type Run<Table: Owned> {
 // Begins a run that books at most `ceiling` bytes, and has at most `threads` tasks running.
 pub fn Run.new(plan: Plan, ceiling: Int, threads: ThreadCount) -> Run<Table> fails CeilingTooLow
     uses tasks {
-  tested claim fails == (ceiling < plan.needed_bytes)
-  tested claim if fails {
+  claim fails == (ceiling < plan.needed_bytes)
+  claim if fails {
     fails CeilingTooLow { ceiling, needed_bytes: plan.needed_bytes }
   }
 
-  tested claim if succeeds { result.scheduler.ceiling() == ceiling }
+  claim if succeeds { result.scheduler.ceiling() == ceiling }
 
   Run { plan, scheduler: Scheduler(plan, ceiling, threads) }
 }
