@@ -291,3 +291,14 @@ test "memory is blamed before the first trial, even if a thread comes late" {
     expect 4 <= Jobs.take_outcome().report.starved_samples <= 6
   }
 }
+
+test "a thread that leaves after it was woken passes the wake on" {
+  leaves = [100, 10, 10].map(scratch => Task { parent: 0, output: 0, scratch: Size(scratch) })
+  var jobs = Run<Text>.new(Plan([Task { output: 0 }] + leaves), 100, 3)
+  (first, second) = (tasks.Notify.new(), tasks.Notify.new())
+  expect jobs.assign() is :job(1, _)
+  expect jobs.assign_or_wait(first) is none and jobs.assign_or_wait(second) is none
+  expect jobs.finish(1, "") is :job(2, _) and jobs.waiting.keys() == [first]
+  jobs.leave(second)
+  expect jobs.waiting.is_empty()
+}
