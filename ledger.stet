@@ -20,7 +20,6 @@
 // under a task can leave the chain only by using up surplus at that task or below it, nearest
 // first. Surplus never comes back, so searches skip the tasks that have run out, as in a
 // union-find.
-import hint
 import ./plan { Plan }
 import ./pool { Pool, vacant }
 
@@ -239,7 +238,6 @@ inline fn Ledger.adopt_children(edit self, first: Int) {
 
 // Puts a task that has just been booked on top of its heaviest child's chain, or else starts one.
 fn Ledger.join_chain(edit self, slot: u32) {
-  hint.no_inline()
   Account { surplus, below, .. } = @account(slot)
   chain = if @is_booked(below) { @account(below).chain } else { vacant }
   if chain == vacant {

@@ -2,7 +2,6 @@
 //
 // A Map would do, but this table is kept nearly empty while it's small, so that the processor can
 // count on the first place that it looks.
-import hint
 import ./pool { vacant }
 
 const roomy_size = 2048
@@ -50,7 +49,6 @@ inline fn Running.bucket_of(self, id: u32) -> Int {
 
 // Makes a link for an account, and sees that there are at least as many buckets as links.
 fn Running.make_room(edit self, account: u32) {
-  hint.no_inline()
   @links.grow_to(2 * Int(account) + 16, Link {})
   if @links.size <= @buckets.size { return }
 
