@@ -5,14 +5,18 @@
   assume that it does, which is the safe reading: no task writes its table over a child's.
 - **How frugal must the order be?** It's the best depth-first order. An order that leaves a branch
   half done can sometimes need less, and isn't looked for.
-- **Is a forest a tree?** We refuse a second root, since it's as likely to be a lost parent. To run a
-  forest, put its roots under one task of no size.
+- **Is a forest a tree?** We refuse a second root, since it's as likely to be a lost parent. To run
+  a forest, put its roots under one task of no size.
 - **Should the report weigh tasks by time?** SPEC.md gives tasks no durations, so the report samples
   the threads once as each task finishes, and a long task counts no more than a short one.
+- **May a run leave threads idle when that's quicker?** SPEC.md lets threads run in parallel, and we
+  take it that they needn't. Sharing tiny tasks was many times slower than leaving them to one
+  thread.
 
 ## Rules that must always hold
 1. The bytes that are booked never exceed my ceiling.
-2. Every table and every running task's scratch is covered by a booking.
+2. Every table and every running task's scratch is covered by a booking. A thread that follows the
+   order alone is covered by the ceiling, and its bookings are counted afterward.
 3. Each task runs once, and only after all of its children have finished.
 4. Every table is released exactly once, after its parent finishes. The root's is mine to keep.
 5. If my ceiling fits the sequential order, the tree finishes, whichever tasks happen to be slow.
@@ -23,7 +27,12 @@
 - Siblings that are equally frugal go in ascending order of their ids.
 - Of the tasks that are ready, the earliest in the order starts first. A small task never jumps a
   large one that's waiting for memory.
-- Memory is booked only as far as the task that's about to start, so a generous ceiling isn't filled.
-- An idle thread is blamed on memory only if there was a ready task for it.
+- Memory is booked only as far as the task that's about to start, so a generous ceiling isn't
+  filled.
+- An idle thread is blamed on memory only if there was a ready task for it. One that's idle because
+  the tasks are too short to share isn't blamed on memory.
+- A run of more than a few hundred tasks now and then idles its spare threads for 0.2 ms or so, to
+  see whether one thread is quicker. A slow task never holds up the others for more than two such
+  naps.
 - Once a task fails or is canceled, no more start, and the run has no outcome. It can't be resumed.
 - A tree is refused if it has more than 2^31 tasks, or needs more bytes than an Int can count.

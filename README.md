@@ -52,6 +52,10 @@ threads  4, with 1.62 busy on average and 2.36 idle for lack of memory
 ```
 The averages are over tasks, and not over time.
 
+Tasks that take less than about 2 µs are quicker on one thread than on several. A run notices that,
+and leaves them to one thread, so its report then shows about one thread busy. The others join in
+again within about a millisecond of a task that takes longer.
+
 To keep the tables yourself, as on a GPU or in other processes, drive a `Scheduler`.
 ```stet
 var scheduler = treetasks.Scheduler(plan, ceiling: 60_000, threads: 2), running = List<Int>()
@@ -70,16 +74,26 @@ Console.print("{scheduler.report}")
 ```
 
 The ceiling covers the sizes that you declare, and nothing measures what a task really allocates.
-It leaves out the package's own records, which take roughly 100 bytes for each task.
+It leaves out the package's own records. A plan takes 24 bytes for each task, or 32 if any size is
+4 GiB or more. A run adds roughly 100 for each task that's booked and unfinished, and a little for
+each table that it holds.
 
 ## Speed
-These are for a million tasks in seven shapes, from a path to a star (test/million_tasks.stet).
+These are for a family tree of 500,000 species, which has 999,999 tasks, under ceilings of 1 to 10
+times its need (bench/main.stet, on four cores). A run's time includes making a small table in each
+task. The whole process peaks at about 60 MB.
 
-| Work | Time |
-|-|-|
-| Planning | 0.03 to 0.25 s |
-| Scheduling every task, for up to 64 threads | 0.03 to 0.3 s |
-| The same with every leaf running at once, and finishing at random | up to 1.2 s |
+| Work | Bushy tree | Ladder |
+|-|-|-|
+| Planning | 27 ms | 19 ms |
+| A run on 1 thread | 28 ms | 20 ms |
+| A run on 4 or 16 threads | 43 ms | 39 ms |
+| Driving a scheduler, with up to 64 tasks finishing at random | 50 to 70 ms | 42 to 48 ms |
+
+Planning takes two to six times as long unless the parents all come before their children in the
+list, or all after. test/million_tasks.stet times seven other shapes, from a path to a star.
+Planning those takes up to 0.12 s, and scheduling them up to 0.2 s, or 1.4 s with every leaf running
+at once.
 
 ## What's proved
 - A scheduler's booked bytes never exceed the ceiling that it was given.
@@ -88,6 +102,8 @@ These are for a million tasks in seven shapes, from a path to a star (test/milli
 - A `finish` that's refused leaves the scheduler as it was.
 
 The proofs about `Run` and `finish` are checked for the types and closures that this project uses.
+While one of a run's threads works alone, it follows the plan's order and books nothing. That this
+fits the ceiling is tested, and checked each time that the scheduler catches up with it.
 
 ## What's only tested
 These are tested on generated trees and orders of events, against a slow model in tests/.
@@ -98,5 +114,7 @@ These are tested on generated trees and orders of events, against a slow model i
 - A run computes what plain recursion does, under its ceiling, however its threads interleave.
 - The report's peaks in bytes are right.
 
-The rest of the report, the refusal of lists that aren't trees, failures, cancels and real threads
-are tested by examples. Indexes and sums are checked at run time, and aren't proved never to panic.
+Every order, refusal, step, booking and report of a plan or a scheduler is also compared with a
+plain version's (tests/plain.stet), on generated trees and on the benchmark's. Failures, cancels,
+real threads and the choice between one thread and several are tested by examples. Indexes and sums
+are checked at run time, and aren't proved never to panic.
