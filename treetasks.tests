@@ -1,6 +1,8 @@
 import cores
 import random
 import sim
+import system { FakeLog }
+import ./tests/lifetimes { Table }
 import ./tests/model { Stage }
 import ./tests/samples
 
@@ -301,4 +303,24 @@ test "a thread that leaves after it was woken passes the wake on" {
   expect jobs.finish(1, "") is :job(2, _) and jobs.waiting.keys() == [first]
   jobs.leave(second)
   expect jobs.waiting.is_empty()
+}
+
+locked port TracedJobs = Run<Table>
+
+test "a run frees each table once, before its bytes go to another task" (seed: u32) {
+  var rng = random.new(seed)
+  sizes = samples.random_tree(edit rng, 40)
+  plan = Plan(sizes)
+  ceiling = plan.needed_bytes + rng.below(3) * plan.needed_bytes / 2
+
+  // The tables are all on a stack, or all in the map, or else they move between the two.
+  (threads, pace) = each((1, Pace()), (3, Pace()), (3, Pace(shortest_gap: 1, quota: 2, nap: 20ms)))
+  simulate(only: [], () => with Log = FakeLog.new() {
+    with TracedJobs = Run<Table> { ..Run<Table>.new(plan, ceiling, ThreadCount(threads)), pace } {
+      cores.each(threads, _ => work(TracedJobs, lifetimes.compute))
+      expect lifetimes.live_tables(Log.lines, sizes, ceiling) == [plan.root()]
+      expect TracedJobs.take_outcome().table.id == plan.root()
+      expect lifetimes.live_tables(Log.lines, sizes, ceiling).is_empty()
+    }
+  })
 }
