@@ -11,7 +11,8 @@
   the threads once as each task finishes, and a long task counts no more than a short one.
 - **May a run leave threads idle when that's quicker?** SPEC.md lets threads run in parallel, and we
   take it that they needn't. Sharing tiny tasks was many times slower than leaving them to one
-  thread.
+  thread. The choice goes by the tasks' average time, so it can be the slower one for a mix of tiny
+  and longer tasks (README.md has an example).
 
 ## Rules that must always hold
 1. The bytes that are booked never exceed my ceiling.

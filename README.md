@@ -52,9 +52,14 @@ threads  4, with 1.62 busy on average and 2.36 idle for lack of memory
 ```
 The averages are over tasks, and not over time.
 
-Tasks that take less than about 2 µs are quicker on one thread than on several. A run notices that,
-and leaves them to one thread, so its report then shows about one thread busy. The others join in
-again within about a millisecond of a task that takes longer.
+While its tasks take less than about 2 µs *on average*, a run leaves them to one thread, and its
+report then shows about one thread busy. The others join in again once 0.2 ms or so goes by with a
+longer average. One task of half a millisecond is enough for that, but one of 10 µs isn't.
+
+That's quicker if the tasks are all tiny, and can be slower if they're mixed. In a balanced tree of
+200,000 tasks, say that every eleventh takes 12 µs and the rest next to nothing. A run on 4 threads
+then keeps one busy and takes 220 ms, which is over twice as long as sharing them would. If those
+tasks take 20 µs, they're shared, and the run takes 130 ms.
 
 To keep the tables yourself, as on a GPU or in other processes, drive a `Scheduler`.
 ```stet

@@ -228,6 +228,19 @@ test "tiny tasks run on one thread, but long ones after them still overlap" {
   expect 1m < Clock.monotonic() - start < 1m + 150ms
 }
 
+test "the choice of one thread goes by the average task, and not by the longest" {
+  // This pace keeps to one thread while the average is under 2 ms.
+  pace = Pace(shortest_gap: 20, quota: 50, nap: 100ms)
+  (every_eleventh, is_shared) = each((12ms, false), (40ms, true))
+  outcome = run(star(1100), 2000, 4, (id, _) => {
+    if id % 11 == 0 { _ = tasks.sleep(every_eleventh) }
+    "{id}"
+  }, pace)
+
+  busy = outcome.report.mean_busy()
+  expect if is_shared { busy > 3.0 } else { busy < 1.2 }
+}
+
 test "long tasks keep every thread busy through trials" {
   start = Clock.monotonic()
   _ = run(star(100), 1000, 4, (id, _) => {
