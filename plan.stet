@@ -43,9 +43,7 @@ pub fn Plan.new(tasks: [Task]) -> Plan fails InvalidTree {
   (shape, top_down) = tree.check(tasks)
 
   // If several branches overflow, the one that's blamed doesn't depend on which walk was quickest.
-  surveyed = survey(tasks, shape, top_down) catch _ {
-    survey(tasks, shape, :listed(shape.breadth_first()))
-  }
+  surveyed = survey(tasks, shape, top_down) catch _ { survey(tasks, shape, shape.by_levels()) }
 
   positions = find_positions(shape, top_down, take surveyed.leads)
   Plan {
