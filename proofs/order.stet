@@ -1,0 +1,262 @@
+// What follows from the way that an order's branches nest.
+part of order
+
+proof fn placement(order: Order, id: Int) {
+  require order.is_nested(), order.has(id)
+  claim order.is_placed(id)
+  claim order.start(id) <= order.position(id), order.position(id) >= 0
+  claim order.position(id) == order.after_children(id, order.children(id).size)
+  claim order.has(order.root),
+    order.position(order.root) == order.size() - 1,
+    order.size() <= 1 << 31
+  claim if id == order.root { order.parent(id) == -1 } else { order.has(order.parent(id)) }
+
+  unfold order.is_nested()
+  unfold order.is_placed(id)
+}
+
+proof fn child_at(order: Order, id: Int, nth: Int) {
+  spec child = order.children(id)[nth]
+
+  require order.is_nested(), order.has(id), 0 <= nth < order.children(id).size
+
+  claim order.has(child), order.parent(child) == id
+  claim order.after_children(id, nth) == order.start(child),
+    order.start(child) <= order.position(child)
+
+  placement(order, id)
+  unfold order.is_placed(id)
+  prove children_of(order.tasks, id, 0).has(child)
+  placement(order, child)
+}
+
+// Which of its parent's children a task is.
+pub spec fn Order.nth(self, id: Int) -> Int {
+  opaque
+  @children(@parent(id)).find(id) else -1
+}
+
+proof fn siblings_ascend(order: Order, id: Int, fewer: Int, more: Int) {
+  require order.is_nested(), order.has(id), 0 <= fewer <= more <= order.children(id).size
+  decreases more
+  claim order.after_children(id, fewer) + more - fewer <= order.after_children(id, more)
+
+  if fewer < more {
+    siblings_ascend(order, id, fewer, more - 1)
+    child_at(order, id, more - 1)
+  }
+}
+
+proof fn inside_parent(order: Order, id: Int) {
+  spec parent = order.parent(id)
+  spec nth = order.nth(id)
+
+  require order.is_nested(), order.has(id), id != order.root
+
+  claim order.has(parent),
+    0 <= nth < order.children(parent).size and order.children(parent)[nth] == id
+  claim order.start(id) == order.after_children(parent, nth)
+  claim order.start(parent) <= order.start(id) <= order.position(id) < order.position(parent)
+
+  placement(order, id)
+  placement(order, parent)
+  prove order.children(parent).has(id) by {
+    unfold order.is_placed(parent)
+    tree.children_are_complete(order.tasks, parent, 0)
+  }
+
+  unfold order.nth(id)
+  child_at(order, parent, nth)
+  siblings_ascend(order, parent, 0, nth)
+  siblings_ascend(order, parent, nth + 1, order.children(parent).size)
+}
+
+spec fn largest(numbers: [Int]) -> Int {
+  claim every number in numbers { number <= result }
+
+  last = numbers.last() else return 0
+  max(largest(numbers[..numbers.size - 1]), last)
+}
+
+proof fn inside_root(order: Order, id: Int) {
+  require order.is_nested(), order.has(id), order.positions.size == order.size()
+  decreases largest(order.positions) - order.position(id)
+  claim order.start(order.root) <= order.start(id), order.position(id) < order.size()
+  claim id == order.root or order.position(id) < order.size() - 1
+
+  placement(order, id)
+  if id != order.root {
+    inside_parent(order, id)
+    inside_root(order, order.parent(id))
+  }
+}
+
+proof fn starts_in_order(order: Order, id: Int) {
+  require order.is_nested(), order.has(id)
+  decreases max(0, order.position(id))
+  claim order.start(id) >= 0
+
+  placement(order, id)
+  if order.children(id).first() is some(child) {
+    child_at(order, id, 0)
+    placement(order, child)
+    inside_parent(order, child)
+    starts_in_order(order, child)
+  }
+}
+
+// A task that isn't after another is either before that one's branch, or has its parent in it.
+proof fn branches_nest(order: Order, a: Int, b: Int) {
+  require order.is_nested(), order.has(a), order.has(b), order.positions.size == order.size()
+  require order.position(a) < order.size(), order.position(b) < order.size()
+  decreases 2 * order.size() - order.position(a) - order.position(b)
+  claim if a != b and order.start(b) <= order.position(a) <= order.position(b) {
+    order.position(a) < order.position(b) and order.position(order.parent(a)) <= order.position(b)
+  }
+
+  placement(order, a)
+  inside_root(order, a)
+  inside_root(order, b)
+  if a == order.root { return }
+  above_a = order.parent(a)
+  inside_parent(order, a)
+  inside_root(order, above_a)
+  if b == order.root { return }
+  above_b = order.parent(b)
+  inside_parent(order, b)
+  inside_root(order, above_b)
+  branches_nest(order, b, above_a)
+  branches_nest(order, a, above_b)
+  branches_nest(order, above_a, above_b)
+  if above_a == above_b {
+    if order.nth(a) < order.nth(b) {
+      siblings_ascend(order, above_a, order.nth(a) + 1, order.nth(b))
+    }
+
+    if order.nth(b) < order.nth(a) {
+      siblings_ascend(order, above_a, order.nth(b) + 1, order.nth(a))
+    }
+  }
+}
+
+pub proof fn nested_is_valid(order: Order) {
+  require order.is_nested()
+  claim order.is_valid()
+
+  positions = order.positions
+  prove positions.size == order.size() by { unfold order.is_nested() }
+  prove every id in 0..order.size() { 0 <= positions[id] < order.size() } by {
+    placement(order, id)
+    inside_root(order, id)
+  }
+
+  prove every b in 0..order.size() {
+    every a in 0..b { positions[a] != positions[b] }
+  } by {
+    placement(order, b)
+    branches_nest(order, a, b)
+  }
+
+  prove every position in 0..order.size() { positions.has(position) } by {
+    if not positions.has(position) {
+      pigeonhole_in_range(positions + [position], each => each, 0, order.size())
+    }
+  }
+
+  prove every id in 0..order.size() { order.id_at(order.position(id)) == id } by {
+    unfold order.id_at(order.position(id))
+  }
+
+  prove every position in 0..order.size() {
+    order.has(order.id_at(position)) and order.position(order.id_at(position)) == position
+  } by {
+    unfold order.id_at(position)
+  }
+
+  unfold order.is_valid()
+}
+
+// The rest are what other modules rely on.
+pub proof fn of_task(order: Order, id: Int) {
+  spec parent = order.parent(id)
+
+  require order.is_valid(), order.has(id)
+
+  claim 0 <= order.position(id) < order.size() <= 1 << 31, order.id_at(order.position(id)) == id
+  claim 0 <= order.start(id) <= order.position(id)
+  claim order.position(id) == order.after_children(id, order.children(id).size)
+  claim order.has(order.root), (id == order.root) == (order.position(id) == order.size() - 1)
+  claim if id == order.root {
+    parent == -1
+  } else {
+    order.has(parent)
+      and order.start(parent) <= order.start(id)
+      and order.position(id) < order.position(parent)
+      and 0 <= order.nth(id) < order.children(parent).size
+      and order.children(parent)[order.nth(id)] == id
+  }
+
+  unfold order.is_valid()
+  prove order.positions.size == order.size() by { unfold order.is_nested() }
+  placement(order, id)
+  inside_root(order, id)
+  starts_in_order(order, id)
+  if id != order.root { inside_parent(order, id) }
+}
+
+pub proof fn of_position(order: Order, position: Int) {
+  require order.is_valid(), 0 <= position < order.size()
+  claim order.has(order.id_at(position)), order.position(order.id_at(position)) == position
+
+  unfold order.is_valid()
+}
+
+pub proof fn of_child(order: Order, id: Int, nth: Int) {
+  spec child = order.children(id)[nth]
+
+  require order.is_valid(), order.has(id), 0 <= nth < order.children(id).size
+
+  claim order.has(child), order.parent(child) == id, order.nth(child) == nth
+  claim order.start(child) == order.after_children(id, nth)
+  claim order.start(id) <= order.start(child) <= order.position(child) < order.position(id),
+    order.position(child) >= 0
+
+  prove order.is_nested() by { unfold order.is_valid() }
+  child_at(order, id, nth)
+  placement(order, child)
+  inside_parent(order, child)
+  if nth < order.nth(child) { siblings_ascend(order, id, nth + 1, order.nth(child)) }
+  if order.nth(child) < nth { siblings_ascend(order, id, order.nth(child) + 1, nth) }
+}
+
+// The branches of a task's first few children leave just their tables.
+pub proof fn tables_are_left(order: Order, id: Int, count: Int) {
+  spec children = order.children(id)
+
+  require order.is_valid(), order.has(id), 0 <= count <= children.size
+  decreases (max(0, order.position(id)), count)
+
+  claim order.bytes_before(order.after_children(id, count))
+    == order.bytes_before(order.start(id)) + outputs(order.tasks, children[..count])
+
+  of_task(order, id)
+  if count == 0 { return }
+  child = children[count - 1]
+  of_child(order, id, count - 1)
+  of_task(order, child)
+  tables_are_left(order, id, count - 1)
+  tables_are_left(order, child, order.children(child).size)
+  unfold order.bytes_before(order.position(child) + 1)
+}
+
+pub proof fn of_root(order: Order) {
+  require order.is_valid()
+  claim order.has(order.root), order.start(order.root) == 0
+
+  unfold order.is_valid()
+  unfold order.is_nested()
+  of_position(order, 0)
+  of_task(order, order.id_at(0))
+  inside_root(order, order.id_at(0))
+  of_task(order, order.root)
+}
