@@ -4,7 +4,10 @@
 // furthest above its own table goes first, which is the best that a depth-first order can do
 // (Liu, "On the storage requirement in the out-of-core multifrontal method", 1986). Nothing here is
 // recursive, since a tree may be a million tasks deep.
-import ./tree { InvalidTree, Task, TopDown, Tree, lookahead }
+part proofs/plan
+
+import ./order as orders { Family, Order, family_of, item, output_of, outputs, parent_of }
+import ./tree { InvalidTree, Task, TopDown, Tree, children_of, lookahead }
 
 // A task at its position in the order. Its children are the last few branches before it.
 internal data Step { id: u32, child_count: u32, output: Size, scratch: Size }
@@ -37,6 +40,8 @@ type Survey {
   leaf_count: Size,
   // By id, how many positions a task comes before its parent.
   leads: List<u32>,
+  families: ProofOnly<List<Family>>,
+  branches: ProofOnly<List<Branch>>,
 }
 
 pub fn Plan.new(tasks: [Task]) -> Plan fails InvalidTree {
@@ -84,10 +89,20 @@ internal inline fn Plan.step(self, position: Int) -> Step {
 
 // Works up from the leaves, putting each task's children in order.
 fn survey(tasks: [Task], shape: Tree, top_down: TopDown) -> Survey fails InvalidTree {
+  proved require shape.tasks == tasks, top_down.covers(tasks)
+  claim if succeeds { result.is_of(tasks, shape.root) }
+
   // A task's lead starts as the number of tasks in its branch, until its parent has read that.
   var branches = List.filled(tasks.size, Branch {}), leads = List.filled(tasks.size, u32(0))
   var leaf_count = 0, sorted = List<u32>()
+  spec var families = tasks.map(_ => Family {})
+  proof survey_begins(Findings { tasks, families, branches, leads }, top_down)
   for rank in reverse 0..tasks.size {
+    invariant branches.size == tasks.size, leads.size == tasks.size, families.size == tasks.size
+    invariant Findings { tasks, families, branches, leads }.cover(top_down, rank)
+    invariant leaf_count == leaves_from(tasks, top_down, rank)
+
+    spec before = Findings { tasks, families, branches, leads }
     soon = top_down.at(max(rank - lookahead, 0), tasks.size)
     if top_down is :listed(ids) {
       shape.prefetch(ids, rank, -2 * lookahead)
@@ -103,41 +118,87 @@ fn survey(tasks: [Task], shape: Tree, top_down: TopDown) -> Survey fails Invalid
 
     id = top_down.at(rank, tasks.size)
     var branch = Branch {}, task_count: u32 = 1
+    spec var in_order = List<Int>()
+    proof leaf_is_counted(tasks, top_down, rank)
     match shape.children(id) {
       [] => leaf_count += 1
       [a, b] => {
         is_swapped = branches[b].gives_back() > branches[a].gives_back()
         first = if is_swapped { b } else { a }
         second = a ^ b ^ first
-        branch = branches[first].then(branches[second]) else fail :too_many_bytes(id)
-        for child in [second, first] { task_count += replace(edit leads[child], task_count) }
+        branch = in_turn(branches, [first, second]) else fail :too_many_bytes(id)
+        task_count = set_leads(edit leads, [first, second])
+        spec in_order = [Int(first), Int(second)]
+        prove second == if is_swapped { a } else { b }
+        proof pair_is_permutation(in_order, children_of(tasks, id, 0))
       }
       children => {
         sorted.clear()
         sorted.extend(children)
         sorted.sort_by_int(child => -branches[child].gives_back())
-        for child in sorted {
-          branch = branch.then(branches[child]) else fail :too_many_bytes(id)
-        }
-
-        for child in reverse sorted { task_count += replace(edit leads[child], task_count) }
+        branch = in_turn(branches, sorted) else fail :too_many_bytes(id)
+        task_count = set_leads(edit leads, sorted)
+        spec in_order = sorted
+        prove is_permutation(sorted, children)
+        prove is_permutation(in_order, children_of(tasks, id, 0))
       }
     }
 
     Task { output, scratch, .. } = tasks[id]
     footprint = branch.output.checked_add(output + scratch) else fail :too_many_bytes(id)
     branches[id] = Branch { peak: max(branch.peak, footprint), output }
+    spec children_set = leads
     leads[id] = task_count
+    spec family = Family { children: in_order, task_count }
+    spec families = families.with_item_at(id, family)
+    proof one_more_is_surveyed(before, top_down, rank, family, branches[id], children_set)
   }
 
-  Survey { needed_bytes: branches[shape.root].peak, leaf_count, leads }
+  proof survey_ends(Findings { tasks, families, branches, leads }, top_down)
+  Survey {
+    needed_bytes: branches[shape.root].peak,
+    leaf_count,
+    leads,
+    families: proof_only(families),
+    branches: proof_only(branches),
+  }
 }
 
 inline fn Branch.gives_back(self) -> Int { @peak - @output }
 
-// Measures two branches that run in turn, as if they were one. Returns none if the peak overflows.
-inline fn Branch.then(self, next: Branch) -> Branch? {
-  Branch { peak: max(@peak, try @output.checked_add(next.peak)), output: @output + next.output }
+// Measures some branches that run in turn, as if they were one. Returns none if the peak overflows.
+inline fn in_turn(branches: [Branch], ids: [u32]) -> Branch? {
+  claim if result is some(all) {
+    all.peak == peak_of(branches, ids) and all.output == tables_of(branches, ids)
+  }
+
+  var all = Branch {}
+  for at, id in ids {
+    invariant all.peak == peak_of(branches, ids[..at]), all.output == tables_of(branches, ids[..at])
+
+    all.peak = max(all.peak, try all.output.checked_add(branches[id].peak))
+    all.output += branches[id].output
+  }
+
+  all
+}
+
+// Replaces each child's count of tasks with its lead. Returns the count for their parent's branch.
+inline fn set_leads(edit leads: [u32], children: [u32]) -> u32 {
+  claim leads.size == old leads.size
+  claim if are_distinct(children) { are_set(old leads, leads, children, result) }
+
+  var task_count: u32 = 1
+  for nth, child in reverse children {
+    invariant leads.size == old leads.size
+    invariant if are_distinct(children) {
+      are_set_from(old leads, leads, children, task_count, nth)
+    }
+
+    task_count += replace(edit leads[child], task_count)
+  }
+
+  task_count
 }
 
 // Works down from the root, replacing each task's lead with its position.

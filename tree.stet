@@ -70,9 +70,7 @@ pub spec fn children_of(tasks: [Task], parent: Int, first: Int) -> List<Int> {
 }
 
 pub fn check(tasks: [Task]) -> (Tree, TopDown) fails InvalidTree {
-  claim if succeeds {
-    result.0.tasks == tasks and is_top_down(tasks, result.1.ids(tasks.size))
-  }
+  claim if succeeds { result.0.tasks == tasks and result.1.covers(tasks) }
 
   if tasks.size > max_tasks { fail :too_many_tasks }
 
@@ -126,7 +124,7 @@ pub fn check(tasks: [Task]) -> (Tree, TopDown) fails InvalidTree {
 }
 
 pub fn Tree.by_levels(self) -> TopDown fails InvalidTree {
-  claim if succeeds { is_top_down(@tasks, result.ids(@tasks.size)) }
+  claim if succeeds { result.covers(@tasks) }
 
   ids = @breadth_first()
   task_count = @child_starts.size - 1

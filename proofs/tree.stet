@@ -102,3 +102,41 @@ proof fn sorted_lists_are_top_down(tasks: [Task]) {
     }
   }
 }
+
+pub spec fn TopDown.rank_of(self, id: Int, count: Int) -> Int {
+  opaque
+  @ids(count).find(id) else -1
+}
+
+// It has each task once, after its parent.
+pub spec fn TopDown.covers(self, tasks: [Task]) -> Bool {
+  opaque
+  is_top_down(tasks, @ids(tasks.size))
+}
+
+pub proof fn of_rank(tasks: [Task], top_down: TopDown, rank: Int) {
+  spec id = top_down.id_at(rank, tasks.size)
+
+  require top_down.covers(tasks), 0 <= rank < tasks.size
+
+  claim 0 <= id < tasks.size, top_down.rank_of(id, tasks.size) == rank
+
+  unfold top_down.covers(tasks)
+  unfold top_down.rank_of(id, tasks.size)
+  prove top_down.ids(tasks.size)[rank] == id
+}
+
+pub proof fn has_rank(tasks: [Task], top_down: TopDown, id: Int) {
+  spec rank = top_down.rank_of(id, tasks.size)
+
+  require top_down.covers(tasks), 0 <= id < tasks.size
+
+  claim 0 <= rank < tasks.size, top_down.id_at(rank, tasks.size) == id
+  claim if tasks[id].parent is some(parent) { top_down.rank_of(parent, tasks.size) < rank }
+
+  ids = top_down.ids(tasks.size)
+  unfold top_down.covers(tasks)
+  if not ids.has(id) { pigeonhole_in_range(ids + [id], each => each, 0, tasks.size) }
+  unfold top_down.rank_of(id, tasks.size)
+  if tasks[id].parent is some(parent) { unfold top_down.rank_of(parent, tasks.size) }
+}
