@@ -41,6 +41,11 @@ pub spec fn Order.frees(self, id: Int) -> Int {
   scratch_of(@tasks, id) + outputs(@tasks, @children(id))
 }
 
+pub spec fn Order.leaf_count(self) -> Int {
+  opaque
+  range_list(0, @size()).count(id => @children(id).is_empty())
+}
+
 // The bytes that one thread holds once it has run all the tasks before a position.
 pub spec fn Order.bytes_before(self, position: Int) -> Int {
   if position <= 0 { return 0 }

@@ -30,7 +30,15 @@ pub type Plan {
   internal readonly leaf_count: Size,
   steps: Frozen<Steps>,
   tree: Frozen<Tree>,
+  internal readonly layout: ProofOnly<Order>,
 }
+  // The steps are a depth-first order of the tree.
+  claim @layout.is_valid(), @steps.value.follow(@layout), @steps.packed.size == @layout.size()
+  claim @tree.tasks == @layout.tasks,
+    @tree.root == @layout.root,
+    @leaf_count == @layout.leaf_count()
+  // One thread that follows them needs exactly `needed_bytes`.
+  claim @layout.fits(@needed_bytes), not @layout.fits(@needed_bytes - 1)
 
 // A task and everything below it.
 type Branch { peak: Int = 0, output: Int = 0 }
@@ -45,22 +53,35 @@ type Survey {
 }
 
 pub fn Plan.new(tasks: [Task]) -> Plan fails InvalidTree {
+  claim if succeeds { result.layout.tasks == tasks }
+
   (shape, top_down) = tree.check(tasks)
 
   // If several branches overflow, the one that's blamed doesn't depend on which walk was quickest.
   surveyed = survey(tasks, shape, top_down) catch _ { survey(tasks, shape, shape.by_levels()) }
 
+  spec found = surveyed.findings(tasks)
   positions = find_positions(shape, top_down, take surveyed.leads)
+  spec layout = Order { tasks, root: shape.root, families: found.families, positions }
+  proof findings_give_an_order(found, layout)
   Plan {
     needed_bytes: surveyed.needed_bytes,
     leaf_count: surveyed.leaf_count,
-    steps: Frozen.of(lay_out(tasks, shape, positions)),
+    steps: Frozen.of(lay_out(tasks, shape, positions, proof_only(layout))),
     tree: Frozen.of(shape),
+    layout: proof_only(layout),
   }
 }
 
 // Returns the tasks' ids, in the order that one thread would run them. The root is last.
-pub fn Plan.order(self) -> List<Int> { @steps.packed.map(step => Int(step.id)) }
+pub fn Plan.order(self) -> List<Int> {
+  claim result.size == @layout.size()
+  claim every position, id in result { id == @layout.id_at(position) } by {
+    step_at(@steps.value, @layout, position)
+  }
+
+  @steps.packed.map(step => Int(step.id))
+}
 
 // Returns the id of the task that has no parent.
 pub fn Plan.root(self) -> Int { @tree.root }
@@ -68,14 +89,27 @@ pub fn Plan.root(self) -> Int { @tree.root }
 // Returns the ids of a task's children, in ascending order.
 pub fn Plan.children(self, id: Int) -> [u32] {
   require 0 <= id < @task_count()
+  claim result == children_of(@layout.tasks, id, 0)
 
   @tree.value.children(id)
 }
 
-internal inline fn Plan.task_count(self) -> Size { @steps.packed.size }
+internal inline fn Plan.task_count(self) -> Size {
+  claim result == @layout.size()
+
+  @steps.packed.size
+}
 
 internal inline fn Plan.step(self, position: Int) -> Step {
+  spec task = @layout.id_at(position)
+
+  claim 0 <= position < @layout.size(),
+    result.id == task,
+    result.child_count == @layout.children(task).size
+  claim result.output == @layout.output(task), result.output + result.scratch == @layout.takes(task)
+
   PackedStep { id, child_count, low } = @steps.packed[position]
+  proof step_at(@steps.value, @layout, position)
   high = @steps.high.get(position)
     else return Step { id, child_count, output: low.output, scratch: low.scratch }
 
@@ -203,9 +237,17 @@ inline fn set_leads(edit leads: [u32], children: [u32]) -> u32 {
 
 // Works down from the root, replacing each task's lead with its position.
 fn find_positions(shape: Tree, top_down: TopDown, take leads: List<u32>) -> List<u32> {
+  proved require top_down.covers(shape.tasks), leads.size == shape.tasks.size
+  claim are_positions(result, leads, shape.tasks)
+
+  spec tasks = shape.tasks
   var positions = leads
   positions[shape.root] = u32(positions.size - 1)
+  proof ranks_are_in_range(tasks, top_down)
   for rank in 0..positions.size {
+    invariant positions.size == tasks.size,
+      are_positions_above(positions, old leads, tasks, top_down, rank)
+
     if top_down is :listed(ids) {
       shape.prefetch(ids, rank, 2 * lookahead)
       soon = ids[min(rank + lookahead, ids.size - 1)]
@@ -213,15 +255,41 @@ fn find_positions(shape: Tree, top_down: TopDown, take leads: List<u32>) -> List
     }
 
     id = top_down.at(rank, positions.size)
-    for child in shape.children(id) { positions[child] = positions[id] - positions[child] }
+    spec before = positions
+    children = shape.children(id)
+    proof family_is_apart(tasks, top_down, id)
+    for nth, child in children {
+      invariant positions.size == tasks.size
+      invariant every other in 0..tasks.size {
+        is_done = parent_of(tasks, other) == id and (nth == children.size or other < children[nth])
+        positions[other] == if is_done { before[id] - before[other] } else { before[other] }
+      }
+
+      positions[child] = positions[id] - positions[child]
+    }
+
+    proof one_more_is_placed(before, positions, old leads, tasks, top_down, rank)
   }
 
   positions
 }
 
-fn lay_out(tasks: [Task], shape: Tree, positions: [u32]) -> Steps {
+fn lay_out(tasks: [Task], shape: Tree, positions: [u32], layout: ProofOnly<Order>) -> Steps {
+  proved require layout.is_valid(),
+    layout.tasks == tasks,
+    shape.tasks == tasks,
+    layout.positions == positions
+  claim result.follow(layout), result.packed.size == tasks.size
+
+  proof orders.of_every_position(layout)
   var steps = Steps { packed: List.filled(tasks.size, PackedStep {}), high: [] }
   for id, task in tasks {
+    invariant steps.packed.size == tasks.size,
+      steps.high.is_empty() or steps.high.size == tasks.size
+    invariant every position in 0..tasks.size { steps.hold(layout, position, id) }
+
+    proof orders.of_task(layout, id)
+    proof orders.of_family(layout, id)
     if positions.get(id + lookahead) is some(later) { steps.packed.prefetch(later) }
 
     Task { output, scratch, .. } = task

@@ -260,3 +260,23 @@ pub proof fn of_root(order: Order) {
   inside_root(order, order.id_at(0))
   of_task(order, order.root)
 }
+
+pub proof fn of_every_position(order: Order) {
+  require order.is_valid()
+  claim every position in 0..order.size() {
+    order.has(order.id_at(position)) and order.position(order.id_at(position)) == position
+  }
+
+  unfold order.is_valid()
+}
+
+pub proof fn of_family(order: Order, id: Int) {
+  require order.is_valid(), order.has(id)
+  claim is_permutation(order.children(id), children_of(order.tasks, id, 0))
+  claim order.children(id).size == children_of(order.tasks, id, 0).size
+
+  prove order.is_nested() by { unfold order.is_valid() }
+
+  placement(order, id)
+  unfold order.is_placed(id)
+}

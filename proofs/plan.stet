@@ -334,3 +334,269 @@ proof fn pair_is_permutation(a: [Int], b: [Int]) {
   require a.size == 2, b.size == 2, a == b or a == [b[1], b[0]]
   claim is_permutation(a, b)
 }
+
+// The root is last, and each other task is its lead before its parent.
+spec fn are_positions(positions: [Int], leads: [Int], tasks: [Task]) -> Bool {
+  positions.size == tasks.size and every id, task in tasks {
+    positions[id]
+      == if task.parent is some(parent) {
+        item(positions, parent) - item(leads, id)
+      } else {
+        tasks.size - 1
+      }
+  }
+}
+
+// The same, for the children of the tasks before a rank. The other tasks still have their leads.
+spec fn are_positions_above(
+  positions: [Int],
+  leads: [Int],
+  tasks: [Task],
+  top_down: TopDown,
+  rank: Int,
+) -> Bool {
+  positions.size == tasks.size and every id, task in tasks {
+    positions[id]
+      == if task.parent is some(parent) {
+        if top_down.rank_of(parent, tasks.size) < rank {
+          item(positions, parent) - item(leads, id)
+        } else {
+          item(leads, id)
+        }
+      } else {
+        tasks.size - 1
+      }
+  }
+}
+
+proof fn ranks_are_in_range(tasks: [Task], top_down: TopDown) {
+  require top_down.covers(tasks)
+  claim every id in 0..tasks.size { 0 <= top_down.rank_of(id, tasks.size) < tasks.size } by {
+    tree.has_rank(tasks, top_down, id)
+  }
+}
+
+proof fn family_is_apart(tasks: [Task], top_down: TopDown, id: Int) {
+  spec children = children_of(tasks, id, 0)
+
+  require top_down.covers(tasks), 0 <= id < tasks.size
+
+  claim parent_of(tasks, id) != id
+  claim every other in 0..tasks.size {
+    if parent_of(tasks, other) == id { children.has(other) }
+  }
+
+  claim every b in 0..children.size {
+    every a in 0..b { children[a] < children[b] }
+  }
+
+  tree.has_rank(tasks, top_down, id)
+  tree.children_are_complete(tasks, id, 0)
+}
+
+proof fn one_more_is_placed(
+  before: [Int],
+  after: [Int],
+  leads: [Int],
+  tasks: [Task],
+  top_down: TopDown,
+  rank: Int,
+) {
+  spec id = top_down.id_at(rank, tasks.size)
+
+  require top_down.covers(tasks), 0 <= rank < tasks.size, after.size == tasks.size
+  require every task in tasks {
+    if task.parent is some(parent) { 0 <= parent < tasks.size }
+  }
+
+  require are_positions_above(before, leads, tasks, top_down, rank)
+  require every other in 0..tasks.size {
+    after[other]
+      == if parent_of(tasks, other) == id {
+        item(before, id) - before[other]
+      } else {
+        before[other]
+      }
+  }
+
+  claim are_positions_above(after, leads, tasks, top_down, rank + 1)
+
+  tree.of_rank(tasks, top_down, rank)
+  prove every other, task in tasks {
+    if task.parent is some(parent) {
+      after[other]
+        == if top_down.rank_of(parent, tasks.size) <= rank {
+          item(after, parent) - item(leads, other)
+        } else {
+          item(leads, other)
+        }
+    }
+  } by {
+    tree.has_rank(tasks, top_down, parent_of(tasks, other))
+  }
+}
+
+spec fn Findings.describe(self, order: Order) -> Bool {
+  opaque
+  @are_complete()
+    and order.tasks == @tasks
+    and order.families == @families
+    and tree.has_one_root(@tasks, order.root)
+    and are_positions(order.positions, @leads, @tasks)
+}
+
+proof fn findings_of(found: Findings, order: Order, id: Int) {
+  spec children = order.children(id)
+
+  require found.describe(order), order.has(id)
+
+  claim found.have(id), order.tasks == found.tasks, order.families == found.families
+  claim table_at(found.branches, id) == order.output(id)
+  claim peak_at(found.branches, id)
+    == max(peak_of(found.branches, children), outputs(order.tasks, children) + order.takes(id))
+
+  unfold found.describe(order)
+  unfold found.are_complete()
+  unfold found.have(id)
+}
+
+proof fn task_is_placed(found: Findings, order: Order, id: Int) {
+  require found.describe(order), order.has(id), order.position(id) >= 0
+  claim order.is_placed(id)
+
+  findings_of(found, order, id)
+  unfold found.have(id)
+  family_members(order.tasks, id, order.children(id))
+  prove every child in order.children(id) {
+    order.position(child) == order.position(id) - item(found.leads, child)
+  } by {
+    unfold found.describe(order)
+  }
+
+  unfold order.is_placed(id)
+}
+
+// The most that one thread holds while it runs a branch, going by the survey.
+spec fn Findings.height(self, order: Order, id: Int) -> Int {
+  order.bytes_before(order.start(id)) + peak_at(@branches, id)
+}
+
+proof fn highest_child(found: Findings, order: Order, id: Int, count: Int) {
+  spec children = order.children(id)
+  spec height = order.bytes_before(order.start(id)) + peak_of(found.branches, children[..count])
+
+  require found.describe(order), order.is_valid(), order.has(id), 0 <= count <= children.size
+  decreases count
+
+  claim tables_of(found.branches, children[..count]) == outputs(order.tasks, children[..count])
+  claim every nth in 0..count { found.height(order, children[nth]) <= height }
+  claim peak_of(found.branches, children[..count]) == 0
+    or any nth in 0..count { found.height(order, children[nth]) == height }
+
+  if count == 0 { return }
+  highest_child(found, order, id, count - 1)
+  orders.of_child(order, id, count - 1)
+  orders.tables_are_left(order, id, count - 1)
+  findings_of(found, order, children[count - 1])
+  prove children[..count][..count - 1] == children[..count - 1]
+}
+
+proof fn root_is_highest(found: Findings, order: Order, id: Int) {
+  require found.describe(order), order.is_valid(), order.has(id)
+  decreases max(0, order.size() - order.position(id))
+  claim order.bytes_during(id) <= found.height(order, id) <= found.height(order, order.root)
+
+  orders.of_task(order, id)
+  findings_of(found, order, id)
+  orders.tables_are_left(order, id, order.children(id).size)
+  if id == order.root { return }
+  parent = order.parent(id)
+  root_is_highest(found, order, parent)
+  findings_of(found, order, parent)
+  highest_child(found, order, parent, order.children(parent).size)
+}
+
+proof fn height_is_reached(found: Findings, order: Order, id: Int) {
+  require found.describe(order), order.is_valid(), order.has(id)
+  decreases max(0, order.position(id))
+  claim not order.fits(found.height(order, id) - 1)
+
+  children = order.children(id)
+  orders.of_task(order, id)
+  findings_of(found, order, id)
+  orders.tables_are_left(order, id, children.size)
+  highest_child(found, order, id, children.size)
+  if children.find_where(child => found.height(order, child) == found.height(order, id))
+      is some(nth) {
+    orders.of_child(order, id, nth)
+    height_is_reached(found, order, children[nth])
+  } else {
+    prove order.bytes_during(id) == found.height(order, id)
+    unfold order.fits(found.height(order, id) - 1)
+  }
+}
+
+proof fn findings_give_an_order(found: Findings, order: Order) {
+  spec peak = peak_at(found.branches, order.root)
+
+  require found.describe(order), every position in order.positions { position >= 0 }
+
+  claim order.is_valid(),
+    order.fits(peak),
+    not order.fits(peak - 1),
+    order.leaf_count() == leaves(order.tasks)
+
+  prove order.is_nested() by {
+    prove every id in 0..order.size() { order.is_placed(id) } by {
+      task_is_placed(found, order, id)
+    }
+
+    unfold found.describe(order)
+    unfold order.is_nested()
+  }
+
+  orders.nested_is_valid(order)
+  orders.of_root(order)
+  height_is_reached(found, order, order.root)
+  prove order.fits(peak) by {
+    prove every id in 0..order.size() { order.bytes_during(id) <= peak } by {
+      root_is_highest(found, order, id)
+    }
+
+    unfold order.fits(peak)
+  }
+
+  prove every id in 0..order.size() {
+    order.children(id).is_empty() == is_leaf(order.tasks, id)
+  } by {
+    orders.of_family(order, id)
+  }
+
+  unfold order.leaf_count()
+  unfold leaves(order.tasks)
+}
+
+// The step at a position is right, if its task's id is below `id_count`. Otherwise it's blank.
+spec fn Steps.hold(self, order: Order, position: Int, id_count: Int) -> Bool {
+  id = order.id_at(position)
+  step = @packed.get(position) else PackedStep {}
+  high = @high.get(position) else Halves {}
+  if id >= id_count { return high.output == 0 and high.scratch == 0 }
+  step.id == id
+    and step.child_count == order.children(id).size
+    and (Int(high.output) << 32) + step.low.output == order.output(id)
+    and (Int(high.scratch) << 32) + step.low.scratch == order.takes(id) - order.output(id)
+}
+
+spec fn Steps.follow(self, order: Order) -> Bool {
+  opaque
+  every position in 0..order.size() { @hold(order, position, order.size()) }
+}
+
+proof fn step_at(steps: Steps, order: Order, position: Int) {
+  require order.is_valid(), steps.follow(order), 0 <= position < order.size()
+  claim order.has(order.id_at(position)), steps.hold(order, position, order.size())
+
+  orders.of_position(order, position)
+  unfold steps.follow(order)
+}
