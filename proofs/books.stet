@@ -1,0 +1,319 @@
+// Each step of the booking rule keeps the books balanced.
+part of books
+
+pub proof fn of_task(books: Books, id: Int) {
+  require books.are_balanced(), books.order.has(id)
+  claim books.balance_for(id), books.estate(id) >= 0
+
+  unfold books.balance_for_all()
+}
+
+pub proof fn of_family(books: Books, id: Int) {
+  spec children = books.order.children(id)
+
+  require books.are_balanced(), books.order.has(id)
+
+  claim books.inheritance(id) >= if id == books.heir { books.freed } else { 0 }
+  claim (books.unfinished_children(id) == 0) == every child in children { books.is_finished(child) }
+  claim if books.unfinished_children(id) == 0 and books.freed == 0 { books.inheritance(id) == 0 }
+
+  prove every child in children { books.estate(child) >= 0 } by { of_task(books, child) }
+  unfold books.inheritance(id)
+  unfold count_unset(books.finished, children)
+}
+
+// A change to one task's estate reaches only its parent.
+proof fn estate_changes(before: Books, after: Books, id: Int, other: Int) {
+  spec order = before.order
+
+  require order.is_valid(), after.order == order, order.has(id), order.has(other)
+  require every each in 0..order.size() { each == id or after.estate(each) == before.estate(each) }
+
+  claim after.inheritance(other) - (if other == after.heir { after.freed } else { 0 })
+    == before.inheritance(other)
+      - (if other == before.heir { before.freed } else { 0 })
+      + if other == order.parent(id) { after.estate(id) - before.estate(id) } else { 0 }
+
+  children = order.children(other)
+  is_one_child(order, id, other)
+  if other == order.parent(id) {
+    sum_differs_at(
+      children,
+      order.nth(id),
+      child => before.estate(child),
+      child => after.estate(child),
+    )
+  } else {
+    sum_same(children, child => before.estate(child), child => after.estate(child))
+  }
+
+  unfold before.inheritance(other)
+  unfold after.inheritance(other)
+}
+
+proof fn is_one_child(order: Order, id: Int, other: Int) {
+  spec children = order.children(other)
+
+  require order.is_valid(), order.has(id), order.has(other)
+
+  claim every nth, child in children {
+    order.has(child) and (child == id) == (other == order.parent(id) and nth == order.nth(id))
+  } by {
+    orders.of_task(order, id)
+    orders.of_child(order, other, nth)
+  }
+
+  claim if other == order.parent(id) { 0 <= order.nth(id) < children.size } by {
+    orders.of_task(order, id)
+  }
+}
+
+proof fn share_changes(before: Books, after: Books, id: Int) {
+  require after.order == before.order, before.order.has(id)
+  require every other in 0..before.order.size() {
+    other == id or after.share(other) == before.share(other)
+  }
+
+  claim after.booked_bytes() - after.freed - after.share(id)
+    == before.booked_bytes() - before.freed - before.share(id)
+
+  sum_differs_at(
+    range_list(0, before.order.size()),
+    id,
+    each => before.share(each),
+    each => after.share(each),
+  )
+  unfold before.booked_bytes()
+  unfold after.booked_bytes()
+}
+
+pub proof fn booking_balances(books: Books) {
+  spec id = books.order.id_at(books.booked_count)
+  spec after = books.after_booking()
+
+  require books.are_balanced(), books.booked_count < books.order.size()
+
+  claim after.are_balanced()
+  claim after.booked_bytes()
+    == books.booked_bytes() + max(0, books.order.takes(id) - books.inheritance(id))
+
+  order = books.order
+  orders.of_position(order, books.booked_count)
+  orders.of_task(order, id)
+  of_task(books, id)
+  prove every other in 0..order.size() {
+    other == id or after.is_booked(other) == books.is_booked(other)
+  } by {
+    orders.of_task(order, other)
+  }
+
+  prove every other in 0..order.size() {
+    other == order.parent(id) or after.inheritance(other) == books.inheritance(other)
+  } by {
+    estate_changes(books, after, id, other)
+  }
+
+  prove every other in 0..order.size() { after.balance_for(other) } by { of_task(books, other) }
+  unfold after.balance_for_all()
+  share_changes(books, after, id)
+}
+
+pub proof fn finishing_balances(books: Books, id: Int) {
+  spec after = books.after_finishing(id)
+
+  require books.are_balanced(),
+    books.freed == 0,
+    books.is_open(id),
+    books.unfinished_children(id) == 0
+
+  claim after.are_balanced(), after.booked_bytes() == books.booked_bytes(), books.surplus(id) == 0
+  claim every other in 0..books.order.size() {
+    after.inheritance(other) == books.inheritance(other)
+  }
+
+  order = books.order
+  of_task(books, id)
+  of_family(books, id)
+  prove every other in 0..order.size() { after.inheritance(other) == books.inheritance(other) } by {
+    estate_changes(books, after, id, other)
+  }
+
+  prove every other in 0..order.size() { after.balance_for(other) } by {
+    of_task(books, other)
+    orders.of_task(order, other)
+  }
+
+  unfold after.balance_for_all()
+  share_changes(books, after, id)
+}
+
+pub proof fn finishing_is_counted(books: Books, id: Int, other: Int) {
+  spec after = books.after_finishing(id)
+
+  require books.are_balanced(), books.is_open(id), books.order.has(other)
+
+  claim after.unfinished_children(other)
+    == books.unfinished_children(other) - Int(other == books.order.parent(id))
+
+  order = books.order
+  children = order.children(other)
+  is_one_child(order, id, other)
+  if other == order.parent(id) {
+    count_differs_at(
+      children,
+      order.nth(id),
+      child => not books.is_finished(child),
+      child => not after.is_finished(child),
+    )
+  } else {
+    count_same(
+      children,
+      child => not books.is_finished(child),
+      child => not after.is_finished(child),
+    )
+  }
+
+  unfold count_unset(books.finished, children)
+  unfold count_unset(after.finished, children)
+}
+
+pub proof fn passing_balances(books: Books) {
+  spec after = books.after_passing()
+
+  require books.are_balanced(), books.is_open(books.heir)
+
+  claim after.are_balanced(), after.booked_bytes() == books.booked_bytes()
+  claim every other in 0..books.order.size() {
+    other == books.heir or after.inheritance(other) == books.inheritance(other)
+  }
+
+  order = books.order
+  id = books.heir
+  of_task(books, id)
+  orders.of_task(order, id)
+  estate_changes(books, after, id, id)
+  prove every other in 0..order.size() {
+    other == id or after.inheritance(other) == books.inheritance(other)
+  } by {
+    estate_changes(books, after, id, other)
+  }
+
+  prove every other in 0..order.size() { after.balance_for(other) } by { of_task(books, other) }
+  unfold after.balance_for_all()
+  share_changes(books, after, id)
+}
+
+pub proof fn releasing_balances(books: Books) {
+  spec after = books.after_releasing()
+
+  require books.are_balanced(), books.freed == 0 or not books.is_booked(books.heir)
+
+  claim after.are_balanced(), after.booked_bytes() == books.booked_bytes() - books.freed
+  claim every id in 0..books.order.size() {
+    after.inheritance(id) == books.inheritance(id) - if id == books.heir { books.freed } else { 0 }
+  }
+
+  order = books.order
+  orders.of_root(order)
+  prove every id in 0..order.size() {
+    after.inheritance(id) == books.inheritance(id) - if id == books.heir { books.freed } else { 0 }
+  } by {
+    estate_changes(books, after, order.root, id)
+  }
+
+  prove every id in 0..order.size() { after.balance_for(id) } by { of_task(books, id) }
+  unfold after.balance_for_all()
+  share_changes(books, after, order.root)
+}
+
+pub proof fn settling_balances(books: Books) {
+  spec after = books.settled()
+
+  require books.are_balanced(), not books.is_finished(books.heir)
+  decreases books.height_above(books.heir)
+
+  claim after.are_balanced(), after.freed == 0, after.booked_bytes() <= books.booked_bytes()
+  claim after.order == books.order,
+    after.finished == books.finished,
+    after.booked_count == books.booked_count
+
+  unfold books.settled()
+  if books.freed == 0 or not books.is_booked(books.heir) {
+    releasing_balances(books)
+    return
+  }
+
+  orders.of_task(books.order, books.heir)
+  of_task(books, books.heir)
+  passing_balances(books)
+  settling_balances(books.after_passing())
+}
+
+// What a task has added to the memory of a thread that has come to a position.
+spec fn growth(order: Order, position: Int, id: Int) -> Int {
+  if order.position(id) < position { order.takes(id) - order.frees(id) } else { 0 }
+}
+
+proof fn growth_adds_up(order: Order, position: Int) {
+  spec ids = range_list(0, order.size())
+
+  require order.is_valid(), 0 <= position <= order.size()
+  decreases position
+
+  claim ids.sum(id => growth(order, position, id)) == order.bytes_before(position)
+
+  if position == 0 {
+    prove every id in 0..order.size() { growth(order, 0, id) == 0 } by { orders.of_task(order, id) }
+    return
+  }
+
+  last = order.id_at(position - 1)
+  growth_adds_up(order, position - 1)
+  orders.of_position(order, position - 1)
+  prove every id in 0..order.size() { id == last or order.position(id) != position - 1 } by {
+    orders.of_task(order, id)
+  }
+
+  sum_differs_at(
+    ids,
+    last,
+    id => growth(order, position, id),
+    id => growth(order, position - 1, id),
+  )
+}
+
+// Once every booked task has finished, just the tables of a sequential run are left. This is why no
+// branch is ever stranded.
+pub proof fn only_tables_are_left(books: Books) {
+  require books.are_balanced(),
+    books.freed == 0,
+    every id in 0..books.order.size() { not books.is_open(id) }
+  claim books.booked_bytes() == books.order.bytes_before(books.booked_count)
+
+  order = books.order
+  prove every id in 0..order.size() {
+    books.share(id) == growth(order, books.booked_count, id)
+  } by {
+    of_task(books, id)
+  }
+
+  sum_same(
+    range_list(0, order.size()),
+    id => books.share(id),
+    id => growth(order, books.booked_count, id),
+  )
+  growth_adds_up(order, books.booked_count)
+  unfold books.booked_bytes()
+}
+
+pub proof fn rest_balances(order: Order, position: Int) {
+  spec books = Books.at_rest(order, position)
+
+  require order.is_valid(), 0 <= position <= order.size()
+
+  claim books.are_balanced(), books.booked_bytes() == order.bytes_before(position)
+
+  prove every id in 0..order.size() { books.balance_for(id) } by { orders.of_task(order, id) }
+  unfold books.balance_for_all()
+  only_tables_are_left(books)
+}
