@@ -20,8 +20,12 @@
 // under a task can leave the chain only by using up surplus at that task or below it, nearest
 // first. Surplus never comes back, so searches skip the tasks that have run out, as in a
 // union-find.
+part proofs/ledger_links
+
+import ./books as bookkeeping { Books, count_unset, is_set, replaced }
+import ./order as orders { Order, item }
 import ./plan { Plan }
-import ./pool { Pool, vacant }
+import ./pool { Pool, are_free_slots, vacant }
 
 // Comes after every position.
 const nowhere: u32 = 0xffff_ffff
@@ -82,13 +86,28 @@ pub type Ledger {
   // A stack, on which a task's children are the last few when its turn comes. The first is a blank.
   branches: List<Branch>,
   chain_weight: u32,
+  pub readonly books: ProofOnly<Books>,
+  notes: ProofOnly<Notes>,
 }
   claim @booked_bytes <= @ceiling
   claim every method { @ceiling == old @ceiling }
+  claim every pub method { @is_valid() }
+
+// The accounts agree with the books.
+pub spec fn Ledger.is_valid(self) -> Bool { @is_linked() and @books.freed == 0 }
+
+// The slot of a task's account, which is vacant if it has none.
+pub spec fn Ledger.slot_of(self, id: Int) -> Int { item(@notes.slots_by_id, id) }
+
+// The id of the task that has the account in a slot, or else -1.
+pub spec fn Ledger.id_in(self, slot: Int) -> Int {
+  account = account_in(@accounts.slots, slot)
+  if account.position == nowhere { -1 } else { Int(account.id) }
+}
 
 pub fn Ledger.new(plan: Plan, ceiling: Int, chain_weight: u32 = usual_chain_weight) -> Ledger {
   require ceiling >= 0
-  claim result.ceiling == ceiling
+  claim result.ceiling == ceiling, result.is_valid(), result.books == Books.at_rest(plan.layout, 0)
 
   var ledger = Ledger {
     plan,
@@ -97,8 +116,12 @@ pub fn Ledger.new(plan: Plan, ceiling: Int, chain_weight: u32 = usual_chain_weig
     chains: Pool(Chain {}),
     branches: [Branch {}],
     chain_weight,
+    books: proof_only(Books.at_rest(plan.layout, 0)),
+    notes: proof_only(Notes.blank(plan.layout)),
   }
 
+  proof rest_is_linked(ledger.links(0))
+  proof bookkeeping.rest_balances(plan.layout, 0)
   ledger.open_upcoming()
   ledger
 }
@@ -111,16 +134,29 @@ pub inline fn Ledger.is_booked(self, slot: u32) -> Bool { @account(slot).positio
 // doesn't fit yet.
 pub inline fn Ledger.book_next(edit self) -> u32? {
   require @upcoming != vacant
+  proved require @is_valid()
+  claim if result is some(slot) {
+    slot == old @upcoming and @books == (old @books).after_booking()
+  }
+
+  claim every id in 0..@books.order.size() {
+    (old self).slot_of(id) == vacant or @slot_of(id) == (old self).slot_of(id)
+  }
+
   claim result is not none or identical(self, old self)
 
   missing = max(0, @shortfall)
   if missing > @ceiling - @booked_bytes { return none }
 
   slot = @upcoming
+  spec before = @links(@booked_count + 1)
+  proof bookkeeping.booking_balances(@books)
+  @books = proof_only(@books.after_booking())
   @booked_bytes += missing
   @booked_count += 1
   @accounts.slots[slot].surplus = missing - @shortfall
   if @account(slot).weight > @chain_weight { @join_chain(slot) }
+  proof links_are_kept(before, @accounts.slots)
   @open_upcoming()
   slot
 }
@@ -128,9 +164,57 @@ pub inline fn Ledger.book_next(edit self) -> u32? {
 // Frees a finished task's scratch and its children's tables. Its booked ancestors keep as much of
 // that as they'll need. Returns its parent's account, if that task is now ready.
 pub inline fn Ledger.finish(edit self, slot: u32) -> u32? {
+  spec id = (old self).id_in(slot)
+  spec above = (old @books).order.parent(id)
+
+  proved require @is_valid(), @books.is_open(id), @books.unfinished_children(id) == 0
+  claim @books == (old @books).after_finishing(id).settled()
+  claim every other in 0..@books.order.size() {
+    other == id or @slot_of(other) == (old self).slot_of(other)
+  }
+
+  claim (result is not none)
+    == (@slot_of(above) != vacant and @books.unfinished_children(above) == 0)
+  claim if result is some(ready) { ready == @slot_of(above) }
+
+  spec before = @links(@booked_count + 1)
+  proof {
+    finishing_is_linked(self, slot)
+    links_of_slot(before, slot)
+    links_of_task(before.after_finishing(slot), above)
+    orders.of_task(@books.order, id)
+    orders.of_every_position(@books.order)
+    bookkeeping.of_task(@books, id)
+    bookkeeping.finishing_balances(@books, id)
+    bookkeeping.settling_balances(@books.after_finishing(id))
+  }
+
   Account { frees, parent, branch, chain, .. } = @account(slot)
-  var freed = frees, heir = parent
+  if chain != vacant and @chains.slots[chain].top == slot { @chains.remove(chain) }
+  @branches[branch].account = vacant
+  @accounts.slots[slot].position = nowhere
+  @accounts.remove(slot)
+
+  edit unfinished = @accounts.slots[parent].unfinished_children
+  unfinished -= u32(parent != vacant)
+  is_ready = (unfinished == 0) & (parent != vacant)
+  @books = proof_only(@books.after_finishing(id))
+  @notes = proof_only(Notes { ..@notes, slots_by_id: replaced(@notes.slots_by_id, id, 0) })
+  prove @links(@booked_count + 1) == before.after_finishing(slot)
+
+  @pass_up(frees, parent)
+  if is_ready { parent } else { none }
+}
+
+// Offers some freed bytes to a task and then to its ancestors, and releases what's left.
+inline fn Ledger.pass_up(edit self, bytes: ByteCount, first: u32) {
+  proved require @is_linked(), not @books.is_finished(@books.heir)
+  claim @is_valid(), @books == (old @books).settled(), @notes.slots_by_id == old @notes.slots_by_id
+
+  var freed = bytes, heir = first
   while (freed > 0) & @is_booked(heir) {
+    invariant @has_links_of(old self), @booked_bytes == old @booked_bytes, freed >= 0
+
     edit account = @accounts.slots[heir]
     if account.chain == vacant {
       freed = min(freed, account.surplus)
@@ -143,29 +227,35 @@ pub inline fn Ledger.finish(edit self, slot: u32) -> u32? {
     }
   }
 
+  proof links_are_kept((old self).links(@booked_count + 1), @accounts.slots)
+  proof bookkeeping.settling_balances(@books)
+  @books = proof_only(@books.settled())
   @booked_bytes -= freed
   @shortfall += freed * Int(heir != vacant)
-
-  if chain != vacant and @chains.slots[chain].top == slot { @chains.remove(chain) }
-  @branches[branch].account = vacant
-  @accounts.slots[slot].position = nowhere
-  @accounts.remove(slot)
-
-  edit unfinished = @accounts.slots[parent].unfinished_children
-  unfinished -= u32(parent != vacant)
-  if (unfinished == 0) & (parent != vacant) { parent } else { none }
 }
 
 // Books and finishes each task in turn, from the upcoming one until the one at `end` is upcoming.
 // Every booked task has to have finished.
 pub fn Ledger.skip_to(edit self, end: u32) -> Skipped {
-  require @booked_count < end < @plan.task_count()
+  spec order = (old @books).order
 
+  require @booked_count < end < @plan.task_count()
+  proved require @is_valid(), every id in 0..order.size() { not @books.is_open(id) }
+  claim @books == Books.at_rest(order, end)
+
+  proof only_upcoming_is_open(self)
   var peak_bytes = @booked_bytes + @shortfall
   var leaf_count = Int(@account(@upcoming).child_count == 0)
   var depth = @branches.size, tables = @branches[depth - 1].tables
   @branches[depth - 1].account = vacant
+  proof stack_is_kept(order, old @branches, @branches, @booked_count + 1)
   for position in @booked_count + 1..end {
+    invariant 1 <= depth <= @branches.size, is_stack(order, @branches[..depth], position)
+    invariant every at in 1..depth { @branches[at].account == vacant }
+    invariant tables == order.bytes_before(position)
+
+    spec before = @branches[..depth]
+    proof children_are_on_top(order, before, position)
     step = @plan.step(position)
     peak_bytes = max(peak_bytes, tables + step.output + step.scratch)
     leaf_count += Int(step.child_count == 0)
@@ -174,24 +264,40 @@ pub fn Ledger.skip_to(edit self, end: u32) -> Skipped {
     @branches.grow_to(first + 1, Branch {})
     @branches[first] = Branch { tables, id: step.id }
     depth = first + 1
+    proof stack_advances(order, before, @branches[..depth], position)
   }
 
   if not tables <= peak_bytes <= @ceiling { panic("the plan's order fits the ceiling") }
   @branches.truncate(depth)
+  @accounts.slots[@upcoming].position = nowhere
   @accounts.remove(@upcoming)
   @booked_bytes = tables
   @booked_count = end
+  @books = proof_only(Books.at_rest(order, end))
+  @notes = proof_only(Notes.blank(order))
+  proof rest_is_linked(@links(end))
+  proof bookkeeping.rest_balances(order, end)
   @open_upcoming()
   Skipped { peak_bytes, leaf_count }
 }
 
 // Opens an account for the next task in the order, and puts its branch in place of its children's.
 inline fn Ledger.open_upcoming(edit self) {
+  proved require @follows_plan(), @links(@booked_count).are_valid()
+  claim @is_linked(), @books == old @books, @booked_bytes == old @booked_bytes
+  claim every id in 0..@books.order.size() {
+    (old self).slot_of(id) == vacant or @slot_of(id) == (old self).slot_of(id)
+  }
+
   if @booked_count == @plan.task_count() {
     @upcoming = vacant
+    proof last_is_linked(@links(@booked_count))
     return
   }
 
+  spec before = @links(@booked_count)
+  proof next_can_open(before)
+  proof children_are_on_top(before.order, @branches, @booked_count)
   step = @plan.step(@booked_count)
   first = @branches.size - step.child_count
   kept = @branches[first - 1].tables
@@ -208,12 +314,40 @@ inline fn Ledger.open_upcoming(edit self) {
   @shortfall = step.output + step.scratch
   if step.child_count > 0 { @adopt_children(first) }
   @branches.push(Branch { tables: kept + step.output, id: step.id, account: @upcoming })
+  @notes = proof_only(
+    Notes { ..@notes, slots_by_id: replaced(@notes.slots_by_id, step.id, Int(@upcoming)) }
+  )
+  proof opening_is_linked(before, @links(@booked_count + 1), @upcoming)
 }
 
 // Takes the branches from `first` on off the stack, as the upcoming task's children.
 inline fn Ledger.adopt_children(edit self, first: Int) {
+  spec children = (old @branches)[first..]
+
+  proved require 1 <= first < @branches.size, @upcoming < @accounts.slots.size
+  proved require every branch in children { branch.account != @upcoming }
+  claim identical(self, Ledger {
+    ..old self,
+    accounts: @accounts,
+    branches: @branches,
+    shortfall: @shortfall,
+  })
+
+  claim @branches == (old @branches)[..first], @accounts.free == old @accounts.free
+  claim are_adopted(old @accounts.slots, @accounts.slots, children, @upcoming)
+  claim is_parent(
+    account_in(old @accounts.slots, @upcoming),
+    account_in(@accounts.slots, @upcoming),
+    old @branches,
+    first,
+  )
+
   var unfinished: u32 = 0, weight: u32 = 1, heaviest = vacant, most_weight: u32 = 0
-  for branch in @branches[first..] {
+  for nth, branch in @branches[first..] {
+    invariant are_adopted(old @accounts.slots, @accounts.slots, children[..nth], @upcoming)
+    invariant account_in(@accounts.slots, @upcoming) == account_in(old @accounts.slots, @upcoming)
+    invariant unfinished == children[..nth].count(each => each.account != vacant)
+
     // The vacant account has no weight and holds nothing, so a finished child needs no test.
     edit child = @accounts.slots[branch.account]
     surplus = if child.chain == vacant { child.surplus } else { @chains.slots[child.chain].surplus }
@@ -238,6 +372,8 @@ inline fn Ledger.adopt_children(edit self, first: Int) {
 
 // Puts a task that has just been booked on top of its heaviest child's chain, or else starts one.
 fn Ledger.join_chain(edit self, slot: u32) {
+  claim @has_links_of(old self), @booked_bytes == old @booked_bytes
+
   Account { surplus, below, .. } = @account(slot)
   chain = if @is_booked(below) { @account(below).chain } else { vacant }
   if chain == vacant {
@@ -256,8 +392,13 @@ fn Ledger.join_chain(edit self, slot: u32) {
 // Takes up to `wanted` bytes of surplus from a task and those below it in its chain. Returns how
 // many.
 inline fn Ledger.use_surplus(edit self, slot: u32, wanted: ByteCount) -> ByteCount {
+  claim 0 <= result <= wanted
+  claim @has_links_of(old self), @booked_bytes == old @booked_bytes
+
   var taken = 0, last = slot
   loop {
+    invariant have_same_links(old @accounts.slots, @accounts.slots)
+
     edit account = @accounts.slots[last]
     share = min(account.surplus, wanted - taken)
     account.surplus -= share
@@ -268,7 +409,11 @@ inline fn Ledger.use_surplus(edit self, slot: u32, wanted: ByteCount) -> ByteCou
   }
 
   var emptied = slot
-  while emptied != last { emptied = replace(edit @accounts.slots[emptied].below, last) }
+  while emptied != last {
+    invariant have_same_links(old @accounts.slots, @accounts.slots)
+
+    emptied = replace(edit @accounts.slots[emptied].below, last)
+  }
 
   @chains.slots[@account(slot).chain].surplus -= taken
   taken
