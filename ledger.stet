@@ -20,7 +20,7 @@
 // under a task can leave the chain only by using up surplus at that task or below it, nearest
 // first. Surplus never comes back, so searches skip the tasks that have run out, as in a
 // union-find.
-part proofs/ledger_links
+part proofs/ledger_links, proofs/ledger_levels, proofs/ledger_chains
 
 import ./books as bookkeeping { Books, count_unset, is_set, replaced }
 import ./order as orders { Order, item }
@@ -33,8 +33,6 @@ const nowhere: u32 = 0xffff_ffff
 // A task joins a chain if its weight is more than this.
 const usual_chain_weight: u32 = 32
 
-type ByteCount = Int where it >= 0
-
 // The fields that name an account or a chain are `vacant` if there's none.
 pub type Account {
   pub readonly position: u32 = nowhere,
@@ -44,10 +42,10 @@ pub type Account {
   pub readonly outer_children: (u32, u32) = (0, 0),
   pub readonly unfinished_children: u32 = 0,
   // The bytes of its scratch and its own table.
-  pub readonly takes: ByteCount = 0,
+  pub readonly takes: Int = 0,
   // The bytes of its scratch and its children's tables.
-  pub readonly frees: ByteCount = 0,
-  surplus: ByteCount = 0,
+  pub readonly frees: Int = 0,
+  surplus: Int = 0,
   parent: u32 = vacant,
   // Its index in `branches`, or 0 once its parent has an account.
   branch: u32 = 0,
@@ -58,8 +56,10 @@ pub type Account {
   // the slot's position isn't an earlier one, that task has finished, and so have all below it.
   below: u32 = vacant,
 }
+  claim @surplus >= 0
 
-type Chain { surplus: ByteCount = 0, top: u32 = vacant }
+type Chain { surplus: Int = 0, top: u32 = vacant }
+  claim @surplus >= 0
 
 // A task that has had an account, while its parent hasn't.
 type Branch {
@@ -89,12 +89,12 @@ pub type Ledger {
   pub readonly books: ProofOnly<Books>,
   notes: ProofOnly<Notes>,
 }
-  claim @booked_bytes <= @ceiling
+  claim @booked_bytes <= @ceiling, @plan.needed_bytes <= @ceiling
   claim every method { @ceiling == old @ceiling }
   claim every pub method { @is_valid() }
 
 // The accounts agree with the books.
-pub spec fn Ledger.is_valid(self) -> Bool { @is_linked() and @books.freed == 0 }
+pub spec fn Ledger.is_valid(self) -> Bool { @is_linked() and @is_counted() and @books.freed == 0 }
 
 // The slot of a task's account, which is vacant if it has none.
 pub spec fn Ledger.slot_of(self, id: Int) -> Int { item(@notes.slots_by_id, id) }
@@ -106,9 +106,10 @@ pub spec fn Ledger.id_in(self, slot: Int) -> Int {
 }
 
 pub fn Ledger.new(plan: Plan, ceiling: Int, chain_weight: u32 = usual_chain_weight) -> Ledger {
-  require ceiling >= 0
+  require ceiling >= plan.needed_bytes
   claim result.ceiling == ceiling, result.is_valid(), result.books == Books.at_rest(plan.layout, 0)
 
+  proof orders.of_need(plan.layout, plan.needed_bytes, 0)
   var ledger = Ledger {
     plan,
     ceiling,
@@ -122,6 +123,7 @@ pub fn Ledger.new(plan: Plan, ceiling: Int, chain_weight: u32 = usual_chain_weig
 
   proof rest_is_linked(ledger.links(0))
   proof bookkeeping.rest_balances(plan.layout, 0)
+  proof rest_is_counted(ledger.surpluses(ledger.books))
   ledger.open_upcoming()
   ledger
 }
@@ -150,6 +152,7 @@ pub inline fn Ledger.book_next(edit self) -> u32? {
 
   slot = @upcoming
   spec before = @links(@booked_count + 1)
+  proof booking_is_counted(self)
   proof bookkeeping.booking_balances(@books)
   @books = proof_only(@books.after_booking())
   @booked_bytes += missing
@@ -180,6 +183,7 @@ pub inline fn Ledger.finish(edit self, slot: u32) -> u32? {
   spec before = @links(@booked_count + 1)
   proof {
     finishing_is_linked(self, slot)
+    finishing_is_counted(self, slot)
     links_of_slot(before, slot)
     links_of_task(before.after_finishing(slot), above)
     orders.of_task(@books.order, id)
@@ -207,28 +211,40 @@ pub inline fn Ledger.finish(edit self, slot: u32) -> u32? {
 }
 
 // Offers some freed bytes to a task and then to its ancestors, and releases what's left.
-inline fn Ledger.pass_up(edit self, bytes: ByteCount, first: u32) {
-  proved require @is_linked(), not @books.is_finished(@books.heir)
+inline fn Ledger.pass_up(edit self, bytes: Int, first: u32) {
+  proved require @is_linked(), @is_counted(), not @books.is_finished(@books.heir)
+  proved require bytes == @books.freed, first == @slot_of(@books.heir)
   claim @is_valid(), @books == (old @books).settled(), @notes.slots_by_id == old @notes.slots_by_id
 
   var freed = bytes, heir = first
+  spec var walk = @books
   while (freed > 0) & @is_booked(heir) {
-    invariant @has_links_of(old self), @booked_bytes == old @booked_bytes, freed >= 0
+    invariant @has_totals_of(old self), @account_in(@upcoming) == (old self).account_in(@upcoming)
+    invariant walk.continues(@books), freed == walk.freed, heir == @slot_of(walk.heir)
+    invariant @surpluses(walk).are_valid()
 
+    spec before = @surpluses(walk)
+    spec links = @links(@booked_count + 1)
+    proof links_are_kept((old self).links(@booked_count + 1), @accounts.slots)
+    proof heir_is_open(links, before, walk)
     edit account = @accounts.slots[heir]
     if account.chain == vacant {
       freed = min(freed, account.surplus)
       account.surplus -= freed
       heir = account.parent
+      proof passing_is_counted(links, before, walk)
+      spec walk = walk.after_passing()
     } else {
       top = @chains.slots[account.chain].top
       freed = @use_surplus(heir, freed)
       heir = @account(top).parent
+      proof passing_a_chain_is_counted(links, before, walk, @levels())
+      spec walk = walk.after_passing_all(before.account(top).position)
     }
   }
 
   proof links_are_kept((old self).links(@booked_count + 1), @accounts.slots)
-  proof bookkeeping.settling_balances(@books)
+  proof walk_ends(@links(@booked_count + 1), walk)
   @books = proof_only(@books.settled())
   @booked_bytes -= freed
   @shortfall += freed * Int(heir != vacant)
@@ -242,8 +258,11 @@ pub fn Ledger.skip_to(edit self, end: u32) -> Skipped {
   require @booked_count < end < @plan.task_count()
   proved require @is_valid(), every id in 0..order.size() { not @books.is_open(id) }
   claim @books == Books.at_rest(order, end)
+  claim @booked_bytes <= result.peak_bytes <= @ceiling
 
   proof only_upcoming_is_open(self)
+  proof nothing_is_inherited(self)
+  proof orders.of_need(order, @plan.needed_bytes, @booked_count)
   var peak_bytes = @booked_bytes + @shortfall
   var leaf_count = Int(@account(@upcoming).child_count == 0)
   var depth = @branches.size, tables = @branches[depth - 1].tables
@@ -252,10 +271,11 @@ pub fn Ledger.skip_to(edit self, end: u32) -> Skipped {
   for position in @booked_count + 1..end {
     invariant 1 <= depth <= @branches.size, is_stack(order, @branches[..depth], position)
     invariant every at in 1..depth { @branches[at].account == vacant }
-    invariant tables == order.bytes_before(position)
+    invariant tables == order.bytes_before(position), tables <= peak_bytes <= @plan.needed_bytes
 
     spec before = @branches[..depth]
     proof children_are_on_top(order, before, position)
+    proof orders.of_need(order, @plan.needed_bytes, position)
     step = @plan.step(position)
     peak_bytes = max(peak_bytes, tables + step.output + step.scratch)
     leaf_count += Int(step.child_count == 0)
@@ -267,7 +287,6 @@ pub fn Ledger.skip_to(edit self, end: u32) -> Skipped {
     proof stack_advances(order, before, @branches[..depth], position)
   }
 
-  if not tables <= peak_bytes <= @ceiling { panic("the plan's order fits the ceiling") }
   @branches.truncate(depth)
   @accounts.slots[@upcoming].position = nowhere
   @accounts.remove(@upcoming)
@@ -277,6 +296,7 @@ pub fn Ledger.skip_to(edit self, end: u32) -> Skipped {
   @notes = proof_only(Notes.blank(order))
   proof rest_is_linked(@links(end))
   proof bookkeeping.rest_balances(order, end)
+  proof rest_is_counted(@surpluses(@books))
   @open_upcoming()
   Skipped { peak_bytes, leaf_count }
 }
@@ -284,7 +304,10 @@ pub fn Ledger.skip_to(edit self, end: u32) -> Skipped {
 // Opens an account for the next task in the order, and puts its branch in place of its children's.
 inline fn Ledger.open_upcoming(edit self) {
   proved require @follows_plan(), @links(@booked_count).are_valid()
-  claim @is_linked(), @books == old @books, @booked_bytes == old @booked_bytes
+  proved require @surpluses(@books).are_valid(),
+    @booked_bytes == @books.booked_bytes(),
+    @books.freed == 0
+  claim @is_valid(), @books == old @books
   claim every id in 0..@books.order.size() {
     (old self).slot_of(id) == vacant or @slot_of(id) == (old self).slot_of(id)
   }
@@ -318,6 +341,7 @@ inline fn Ledger.open_upcoming(edit self) {
     Notes { ..@notes, slots_by_id: replaced(@notes.slots_by_id, step.id, Int(@upcoming)) }
   )
   proof opening_is_linked(before, @links(@booked_count + 1), @upcoming)
+  proof opening_is_counted(old self, @accounts.slots, @upcoming)
 }
 
 // Takes the branches from `first` on off the stack, as the upcoming task's children.
@@ -334,6 +358,7 @@ inline fn Ledger.adopt_children(edit self, first: Int) {
   })
 
   claim @branches == (old @branches)[..first], @accounts.free == old @accounts.free
+  claim @shortfall == old @shortfall - children.sum(branch => (old self).estate_in(branch.account))
   claim are_adopted(old @accounts.slots, @accounts.slots, children, @upcoming)
   claim is_parent(
     account_in(old @accounts.slots, @upcoming),
@@ -347,6 +372,9 @@ inline fn Ledger.adopt_children(edit self, first: Int) {
     invariant are_adopted(old @accounts.slots, @accounts.slots, children[..nth], @upcoming)
     invariant account_in(@accounts.slots, @upcoming) == account_in(old @accounts.slots, @upcoming)
     invariant unfinished == children[..nth].count(each => each.account != vacant)
+    invariant @shortfall
+      == old @shortfall - children[..nth].sum(each => (old self).estate_in(each.account))
+    invariant heaviest == vacant or children.any(each => each.account == heaviest)
 
     // The vacant account has no weight and holds nothing, so a finished child needs no test.
     edit child = @accounts.slots[branch.account]
@@ -372,49 +400,77 @@ inline fn Ledger.adopt_children(edit self, first: Int) {
 
 // Puts a task that has just been booked on top of its heaviest child's chain, or else starts one.
 fn Ledger.join_chain(edit self, slot: u32) {
-  claim @has_links_of(old self), @booked_bytes == old @booked_bytes
+  spec before = (old self).surpluses(old @books)
 
+  proved require before.are_valid(), before.can_join(slot)
+  claim @has_totals_of(old self), @surpluses(@books).are_valid()
+
+  proof heaviest_is_top(before, slot)
   Account { surplus, below, .. } = @account(slot)
   chain = if @is_booked(below) { @account(below).chain } else { vacant }
   if chain == vacant {
     @accounts.slots[slot].chain = @chains.add(Chain { surplus, top: slot })
     @accounts.slots[slot].below = vacant
+    @notes = proof_only(Notes { ..@notes, levels: before.levels.with_level(slot, surplus) })
+    proof starting_is_counted(before, @surpluses(@books), slot)
     return
   }
 
   counted = @chains.slots[chain].surplus
   @accounts.slots[slot].chain = chain
   @accounts.slots[slot].surplus = max(0, surplus - counted)
+  @notes =
+    proof_only(Notes { ..@notes, levels: before.levels.with_level(slot, max(surplus, counted)) })
+  spec topped = @levels()
+  proof topping_is_level(before.levels, topped, slot)
   if counted > surplus { _ = @use_surplus(slot, counted - surplus) }
   @chains.slots[chain] = Chain { surplus, top: slot }
+  proof joining_is_counted(before, topped, @surpluses(@books), slot)
 }
 
 // Takes up to `wanted` bytes of surplus from a task and those below it in its chain. Returns how
 // many.
-inline fn Ledger.use_surplus(edit self, slot: u32, wanted: ByteCount) -> ByteCount {
-  claim 0 <= result <= wanted
-  claim @has_links_of(old self), @booked_bytes == old @booked_bytes
+inline fn Ledger.use_surplus(edit self, slot: u32, wanted: Int) -> Int {
+  spec before = (old self).levels()
+  spec chain = before.chain_of(slot)
+
+  proved require wanted >= 0, before.are_valid(), chain != vacant
+  proved require before.level(slot) <= chain_in(@chains.slots, chain).surplus
+  claim 0 <= result <= wanted, result == min(wanted, before.level(slot))
+  claim @has_totals_of(old self), @levels().are_lowered(before, slot, result)
+  claim @chains.slots == drained(old @chains.slots, chain, result), @chains.free == old @chains.free
 
   var taken = 0, last = slot
+  spec var path = List<Int>()
   loop {
-    invariant have_same_links(old @accounts.slots, @accounts.slots)
+    invariant before.is_path(path, slot, last), before.is_emptied(@accounts.slots, slot, last, 0)
+    invariant taken == before.level(slot) - before.level(last), 0 <= taken <= wanted
 
+    proof levels_of_slot(before, last)
     edit account = @accounts.slots[last]
     share = min(account.surplus, wanted - taken)
     account.surplus -= share
     taken += share
     Account { position, below, .. } = account
     if (taken == wanted) | (@account(below).position >= position) { break }
+    proof search_goes_on(before, @accounts.slots, path, slot, last)
+    spec path = path + [Int(last)]
     last = below
   }
 
+  spec searched = @accounts.slots
+
   var emptied = slot
   while emptied != last {
-    invariant have_same_links(old @accounts.slots, @accounts.slots)
+    invariant emptied == last or path.has(emptied)
+    invariant before.is_shortened(searched, @accounts.slots, slot, last, emptied)
 
+    proof path_goes_on(before, path, slot, last, emptied)
     emptied = replace(edit @accounts.slots[emptied].below, last)
   }
 
+  proof search_is_level(before, searched, @accounts.slots, slot, last, taken)
+  @notes = proof_only(Notes { ..@notes, levels: before.lowered(slot, taken) })
   @chains.slots[@account(slot).chain].surplus -= taken
   taken
 }

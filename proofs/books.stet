@@ -317,3 +317,39 @@ pub proof fn rest_balances(order: Order, position: Int) {
   unfold books.balance_for_all()
   only_tables_are_left(books)
 }
+
+// These are the same books, after the freed bytes have passed some more tasks.
+pub spec fn Books.continues(self, earlier: Books) -> Bool {
+  upcoming = @order.id_at(@booked_count)
+  @are_balanced()
+    and not @is_finished(@heir)
+    and @settled() == earlier.settled()
+    and @order == earlier.order
+    and @finished == earlier.finished
+    and @booked_count == earlier.booked_count
+    and @booked_bytes() == earlier.booked_bytes()
+    and (@booked_count == @order.size() or @inheritance(upcoming) == earlier.inheritance(upcoming))
+}
+
+pub proof fn passing_continues(books: Books) {
+  require books.are_balanced(), books.is_open(books.heir)
+  claim books.after_passing().continues(books)
+
+  passing_balances(books)
+  of_task(books, books.heir)
+  orders.of_task(books.order, books.heir)
+  if books.booked_count < books.order.size() { orders.of_position(books.order, books.booked_count) }
+  unfold books.settled()
+  if books.freed == 0 { unfold books.after_passing().settled() }
+}
+
+// Offers the freed bytes to each ancestor, as far as the one at a position.
+pub spec fn Books.after_passing_all(self, position: Int) -> Books {
+  opaque
+
+  decreases @height_above(@heir)
+
+  is_last = @order.position(@heir) >= position
+    or @height_above(@order.parent(@heir)) >= @height_above(@heir)
+  if is_last { @after_passing() } else { @after_passing().after_passing_all(position) }
+}

@@ -2,7 +2,7 @@
 part of ledger
 
 // What the proofs remember, besides the books.
-spec data Notes { slots_by_id: List<Int> }
+spec data Notes { slots_by_id: List<Int>, levels: List<Int> = [] }
 
 spec fn Notes.blank(order: Order) -> Notes { Notes { slots_by_id: order.tasks.map(_ => 0) } }
 
@@ -486,6 +486,7 @@ spec fn is_parent(before: Account, after: Account, branches: [Branch], first: In
 
   last = branches[branches.size - 1]
   after.unfinished_children == branches[first..].count(branch => branch.account != vacant)
+    and (after.below == vacant or branches[first..].any(branch => branch.account == after.below))
     and after.frees == before.frees + last.tables - branches[first - 1].tables
     and after == Account {
       ..before,

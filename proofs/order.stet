@@ -280,3 +280,19 @@ pub proof fn of_family(order: Order, id: Int) {
   placement(order, id)
   unfold order.is_placed(id)
 }
+
+pub proof fn of_need(order: Order, ceiling: Int, position: Int) {
+  spec id = order.id_at(position)
+
+  require order.is_valid(), order.fits(ceiling), position == 0 or 0 <= position < order.size()
+
+  claim order.has(id), order.position(id) == position
+  claim order.bytes_before(position + 1)
+    <= order.bytes_before(position) + order.takes(id)
+    <= ceiling
+
+  of_root(order)
+  of_position(order, position)
+  unfold order.fits(ceiling)
+  unfold order.bytes_before(position + 1)
+}
