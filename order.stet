@@ -41,9 +41,10 @@ pub spec fn Order.frees(self, id: Int) -> Int {
   scratch_of(@tasks, id) + outputs(@tasks, @children(id))
 }
 
-pub spec fn Order.leaf_count(self) -> Int {
+// How many leaves are at a position or after it.
+pub spec fn Order.leaves_from(self, position: Int) -> Int {
   opaque
-  range_list(0, @size()).count(id => @children(id).is_empty())
+  range_list(0, @size()).count(id => @children(id).is_empty() and @position(id) >= position)
 }
 
 // The bytes that one thread holds once it has run all the tasks before a position.

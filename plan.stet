@@ -36,7 +36,7 @@ pub type Plan {
   claim @layout.is_valid(), @steps.value.follow(@layout), @steps.packed.size == @layout.size()
   claim @tree.tasks == @layout.tasks,
     @tree.root == @layout.root,
-    @leaf_count == @layout.leaf_count()
+    @leaf_count == @layout.leaves_from(0)
   // One thread that follows them needs exactly `needed_bytes`.
   claim @layout.fits(@needed_bytes), not @layout.fits(@needed_bytes - 1)
 

@@ -147,34 +147,33 @@ pub proof fn finishing_balances(books: Books, id: Int) {
   share_changes(books, after, id)
 }
 
-pub proof fn finishing_is_counted(books: Books, id: Int, other: Int) {
-  spec after = books.after_finishing(id)
+pub proof fn one_child_fewer(order: Order, finished: [Bool], id: Int, other: Int) {
+  spec after = replaced(finished, id, true)
+  spec children = order.children(other)
 
-  require books.are_balanced(), books.is_open(id), books.order.has(other)
+  require order.is_valid(),
+    finished.size == order.size(),
+    order.has(id),
+    not is_set(finished, id),
+    order.has(other)
 
-  claim after.unfinished_children(other)
-    == books.unfinished_children(other) - Int(other == books.order.parent(id))
+  claim count_unset(after, children)
+    == count_unset(finished, children) - Int(other == order.parent(id))
 
-  order = books.order
-  children = order.children(other)
   is_one_child(order, id, other)
   if other == order.parent(id) {
     count_differs_at(
       children,
       order.nth(id),
-      child => not books.is_finished(child),
-      child => not after.is_finished(child),
+      child => not is_set(finished, child),
+      child => not is_set(after, child),
     )
   } else {
-    count_same(
-      children,
-      child => not books.is_finished(child),
-      child => not after.is_finished(child),
-    )
+    count_same(children, child => not is_set(finished, child), child => not is_set(after, child))
   }
 
-  unfold count_unset(books.finished, children)
-  unfold count_unset(after.finished, children)
+  unfold count_unset(finished, children)
+  unfold count_unset(after, children)
 }
 
 pub proof fn passing_balances(books: Books) {
@@ -249,39 +248,6 @@ pub proof fn settling_balances(books: Books) {
   settling_balances(books.after_passing())
 }
 
-// What a task has added to the memory of a thread that has come to a position.
-spec fn growth(order: Order, position: Int, id: Int) -> Int {
-  if order.position(id) < position { order.takes(id) - order.frees(id) } else { 0 }
-}
-
-proof fn growth_adds_up(order: Order, position: Int) {
-  spec ids = range_list(0, order.size())
-
-  require order.is_valid(), 0 <= position <= order.size()
-  decreases position
-
-  claim ids.sum(id => growth(order, position, id)) == order.bytes_before(position)
-
-  if position == 0 {
-    prove every id in 0..order.size() { growth(order, 0, id) == 0 } by { orders.of_task(order, id) }
-    return
-  }
-
-  last = order.id_at(position - 1)
-  growth_adds_up(order, position - 1)
-  orders.of_position(order, position - 1)
-  prove every id in 0..order.size() { id == last or order.position(id) != position - 1 } by {
-    orders.of_task(order, id)
-  }
-
-  sum_differs_at(
-    ids,
-    last,
-    id => growth(order, position, id),
-    id => growth(order, position - 1, id),
-  )
-}
-
 // Once every booked task has finished, just the tables of a sequential run are left. This is why no
 // branch is ever stranded.
 pub proof fn only_tables_are_left(books: Books) {
@@ -291,18 +257,16 @@ pub proof fn only_tables_are_left(books: Books) {
   claim books.booked_bytes() == books.order.bytes_before(books.booked_count)
 
   order = books.order
-  prove every id in 0..order.size() {
-    books.share(id) == growth(order, books.booked_count, id)
-  } by {
+  prove every id in 0..order.size() { books.share(id) == order.growth(books.booked_count, id) } by {
     of_task(books, id)
   }
 
   sum_same(
     range_list(0, order.size()),
     id => books.share(id),
-    id => growth(order, books.booked_count, id),
+    id => order.growth(books.booked_count, id),
   )
-  growth_adds_up(order, books.booked_count)
+  orders.earlier_tasks_add_up(order, books.booked_count)
   unfold books.booked_bytes()
 }
 

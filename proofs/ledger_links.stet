@@ -452,7 +452,7 @@ proof fn finishing_is_linked(ledger: Ledger, slot: Int) {
     links_of_slot(before, other)
     if before.account(other).position != nowhere {
       orders.of_task(order, before.account(other).id)
-      bookkeeping.finishing_is_counted(books, id, before.account(other).id)
+      bookkeeping.one_child_fewer(order, books.finished, id, before.account(other).id)
     }
 
     unfold after.describe(other)

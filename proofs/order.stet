@@ -296,3 +296,65 @@ pub proof fn of_need(order: Order, ceiling: Int, position: Int) {
   unfold order.fits(ceiling)
   unfold order.bytes_before(position + 1)
 }
+
+pub proof fn is_alone_at(order: Order, position: Int) {
+  require order.is_valid(), 0 <= position < order.size()
+  claim order.has(order.id_at(position))
+  claim every id in 0..order.size() {
+    (order.position(id) == position) == (id == order.id_at(position))
+  } by {
+    of_task(order, id)
+  }
+
+  of_position(order, position)
+}
+
+pub proof fn leaf_is_passed(order: Order, position: Int) {
+  spec passed = order.id_at(position)
+
+  require order.is_valid(), 0 <= position < order.size()
+
+  claim order.leaves_from(position)
+    == order.leaves_from(position + 1) + Int(order.children(passed).is_empty())
+
+  is_alone_at(order, position)
+  count_differs_at(
+    range_list(0, order.size()),
+    passed,
+    id => order.children(id).is_empty() and order.position(id) >= position,
+    id => order.children(id).is_empty() and order.position(id) >= position + 1,
+  )
+  unfold order.leaves_from(position)
+  unfold order.leaves_from(position + 1)
+}
+
+// What a task has added to the memory of a thread that has come to a position.
+pub spec fn Order.growth(self, position: Int, id: Int) -> Int {
+  if @position(id) < position { @takes(id) - @frees(id) } else { 0 }
+}
+
+pub proof fn earlier_tasks_add_up(order: Order, position: Int) {
+  spec ids = range_list(0, order.size())
+
+  require order.is_valid(), 0 <= position <= order.size()
+  decreases position
+
+  claim ids.sum(id => order.growth(position, id)) == order.bytes_before(position)
+  claim ids.count(id => order.position(id) < position) == position
+
+  if position == 0 {
+    prove every id in 0..order.size() { order.position(id) >= 0 } by { of_task(order, id) }
+    return
+  }
+
+  last = order.id_at(position - 1)
+  earlier_tasks_add_up(order, position - 1)
+  is_alone_at(order, position - 1)
+  sum_differs_at(ids, last, id => order.growth(position, id), id => order.growth(position - 1, id))
+  count_differs_at(
+    ids,
+    last,
+    id => order.position(id) < position,
+    id => order.position(id) < position - 1,
+  )
+}

@@ -544,7 +544,7 @@ proof fn findings_give_an_order(found: Findings, order: Order) {
   claim order.is_valid(),
     order.fits(peak),
     not order.fits(peak - 1),
-    order.leaf_count() == leaves(order.tasks)
+    order.leaves_from(0) == leaves(order.tasks)
 
   prove order.is_nested() by {
     prove every id in 0..order.size() { order.is_placed(id) } by {
@@ -572,7 +572,7 @@ proof fn findings_give_an_order(found: Findings, order: Order) {
     orders.of_family(order, id)
   }
 
-  unfold order.leaf_count()
+  unfold order.leaves_from(0)
   unfold leaves(order.tasks)
 }
 
