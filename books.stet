@@ -35,6 +35,11 @@ pub spec fn Books.is_finished(self, id: Int) -> Bool { is_set(@finished, id) }
 
 pub spec fn Books.is_open(self, id: Int) -> Bool { @is_booked(id) and not @is_finished(id) }
 
+// Every booked task has finished.
+pub spec fn Books.are_at_rest(self) -> Bool {
+  every id in 0..@order.size() { not @is_open(id) }
+}
+
 pub spec fn Books.unfinished_children(self, id: Int) -> Int {
   count_unset(@finished, @order.children(id))
 }

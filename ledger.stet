@@ -99,9 +99,11 @@ pub spec fn Ledger.is_valid(self) -> Bool { @is_linked() and @is_counted() and @
 // The slot of a task's account, which is vacant if it has none.
 pub spec fn Ledger.slot_of(self, id: Int) -> Int { item(@notes.slots_by_id, id) }
 
+pub spec fn Ledger.account_in(self, slot: Int) -> Account { account_in(@accounts.slots, slot) }
+
 // The id of the task that has the account in a slot, or else -1.
 pub spec fn Ledger.id_in(self, slot: Int) -> Int {
-  account = account_in(@accounts.slots, slot)
+  account = @account_in(slot)
   if account.position == nowhere { -1 } else { Int(account.id) }
 }
 
@@ -146,6 +148,14 @@ pub inline fn Ledger.book_next(edit self) -> u32? {
   }
 
   claim result is not none or identical(self, old self)
+
+  // Once every booked task has finished, the next one fits.
+  claim if (old @books).are_at_rest() { result is not none }
+
+  proof if @books.are_at_rest() {
+    nothing_is_inherited(self)
+    orders.of_need(@books.order, @plan.needed_bytes, @booked_count)
+  }
 
   missing = max(0, @shortfall)
   if missing > @ceiling - @booked_bytes { return none }
@@ -203,7 +213,7 @@ pub inline fn Ledger.finish(edit self, slot: u32) -> u32? {
   unfinished -= u32(parent != vacant)
   is_ready = (unfinished == 0) & (parent != vacant)
   @books = proof_only(@books.after_finishing(id))
-  @notes = proof_only(Notes { ..@notes, slots_by_id: replaced(@notes.slots_by_id, id, 0) })
+  @notes = proof_only(Notes { ..@notes, slots_by_id: replaced(@notes.slots_by_id, id, vacant) })
   prove @links(@booked_count + 1) == before.after_finishing(slot)
 
   @pass_up(frees, parent)
@@ -256,12 +266,14 @@ pub fn Ledger.skip_to(edit self, end: u32) -> Skipped {
   spec order = (old @books).order
 
   require @booked_count < end < @plan.task_count()
-  proved require @is_valid(), every id in 0..order.size() { not @books.is_open(id) }
+  proved require @is_valid(), @books.are_at_rest()
   claim @books == Books.at_rest(order, end)
   claim @booked_bytes <= result.peak_bytes <= @ceiling
+  claim result.leaf_count == order.leaves_from(old @booked_count) - order.leaves_from(end)
 
   proof only_upcoming_is_open(self)
   proof nothing_is_inherited(self)
+  proof orders.leaf_is_passed(order, @booked_count)
   proof orders.of_need(order, @plan.needed_bytes, @booked_count)
   var peak_bytes = @booked_bytes + @shortfall
   var leaf_count = Int(@account(@upcoming).child_count == 0)
@@ -272,10 +284,12 @@ pub fn Ledger.skip_to(edit self, end: u32) -> Skipped {
     invariant 1 <= depth <= @branches.size, is_stack(order, @branches[..depth], position)
     invariant every at in 1..depth { @branches[at].account == vacant }
     invariant tables == order.bytes_before(position), tables <= peak_bytes <= @plan.needed_bytes
+    invariant leaf_count == order.leaves_from(@booked_count) - order.leaves_from(position)
 
     spec before = @branches[..depth]
     proof children_are_on_top(order, before, position)
     proof orders.of_need(order, @plan.needed_bytes, position)
+    proof orders.leaf_is_passed(order, position)
     step = @plan.step(position)
     peak_bytes = max(peak_bytes, tables + step.output + step.scratch)
     leaf_count += Int(step.child_count == 0)
@@ -302,7 +316,8 @@ pub fn Ledger.skip_to(edit self, end: u32) -> Skipped {
 }
 
 // Opens an account for the next task in the order, and puts its branch in place of its children's.
-inline fn Ledger.open_upcoming(edit self) {
+// Inlining this makes a scheduler about a tenth slower.
+fn Ledger.open_upcoming(edit self) {
   proved require @follows_plan(), @links(@booked_count).are_valid()
   proved require @surpluses(@books).are_valid(),
     @booked_bytes == @books.booked_bytes(),
@@ -337,9 +352,8 @@ inline fn Ledger.open_upcoming(edit self) {
   @shortfall = step.output + step.scratch
   if step.child_count > 0 { @adopt_children(first) }
   @branches.push(Branch { tables: kept + step.output, id: step.id, account: @upcoming })
-  @notes = proof_only(
-    Notes { ..@notes, slots_by_id: replaced(@notes.slots_by_id, step.id, Int(@upcoming)) }
-  )
+  @notes =
+    proof_only(Notes { ..@notes, slots_by_id: replaced(@notes.slots_by_id, step.id, @upcoming) })
   proof opening_is_linked(before, @links(@booked_count + 1), @upcoming)
   proof opening_is_counted(old self, @accounts.slots, @upcoming)
 }

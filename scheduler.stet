@@ -2,8 +2,13 @@
 //
 // It always picks the ready task that's earliest in the plan's order, and starts it once that task
 // and every earlier one is booked. It books no further ahead than that.
-import ./ledger { Account, Ledger, Skipped }
+part proofs/scheduler
+
+import ./books as bookkeeping { Books, replaced }
+import ./ledger as ledgers { Account, Ledger, Skipped }
+import ./order as orders { Order }
 import ./plan { Plan }
+import ./progress as events { Progress }
 import ./report { Report }
 import ./running { Running }
 
@@ -49,7 +54,17 @@ pub type Scheduler {
   starved_count: Int = 0,
   // Describes the run so far.
   pub readonly report: Report,
+  // The tasks that have been handed out, and those that the caller has finished.
+  internal readonly progress: ProofOnly<Progress>,
 }
+  claim @progress.order == @plan.layout,
+    @plan.needed_bytes <= @ledger.ceiling,
+    is_covered(@progress, @ledger)
+  claim holds_running(@running, @ledger, @progress)
+  claim holds_keys(@ready_and_booked.items(), @progress.order, ready_keys(@ledger, @progress))
+  claim @running.count == @progress.running_count(), @ready_count == @progress.ready_count()
+  claim @used_bytes == @progress.bytes_in_use(),
+    @report.finished_tasks == @progress.finished_count()
   claim every method { @ceiling() == (old self).ceiling() }
 
 // Begins a run that books at most `ceiling` bytes, and has at most `threads` tasks running.
@@ -61,18 +76,25 @@ pub fn Scheduler.new(plan: Plan, ceiling: Int, threads: ThreadCount) -> Schedule
   }
 
   claim if succeeds { result.ceiling() == ceiling }
+  claim if succeeds { result.progress == Progress.at_rest(plan.layout, 0) }
 
   if ceiling < plan.needed_bytes {
     fail CeilingTooLow { ceiling, needed_bytes: plan.needed_bytes }
   }
 
+  ledger = Ledger(plan, ceiling)
+  running = Running(min(threads, plan.leaf_count))
+  proof first_is_a_leaf(plan.layout)
+  proof events.of_rest(plan.layout, 0)
+  proof rest_is_tracked(ledger, running, 0)
   Scheduler {
     plan,
     threads,
-    ledger: Ledger(plan, ceiling),
-    running: Running(min(threads, plan.leaf_count)),
+    ledger,
+    running,
     ready_count: plan.leaf_count,
     report: Report { ceiling, needed_bytes: plan.needed_bytes, threads },
+    progress: proof_only(Progress.at_rest(plan.layout, 0)),
   }
 }
 
@@ -82,28 +104,80 @@ pub fn Scheduler.ceiling(self) -> Int { @ledger.ceiling }
 pub fn Scheduler.booked_bytes(self) -> Int {
   claim result <= @ceiling()
 
+  // They cover every table that hasn't been released, and every running task's scratch.
+  claim result >= @progress.bytes_in_use() by { bookings_cover_use(@progress, @ledger) }
+
   @ledger.booked_bytes
 }
 
 // Hands out a task if one can start. The caller may then allocate its table and its scratch.
 pub inline fn Scheduler.next(edit self) -> Next {
+  spec before = old @progress
+
+  // A task starts only once, and only after all of its children have finished.
+  claim if result is :start(id) {
+    before.is_ready(id) and @progress == before.after_starting(id)
+  } else {
+    @progress == before
+  }
+
+  // No branch is stranded. The caller only ever waits for a task that's running.
+  claim if result is :wait(_) { before.running_count() > 0 }
+  claim (result is :done) == before.is_done()
+
+  // With nothing booked, it goes on in the plan's order.
+  claim if result is :start(id) and (old @ledger).books.are_at_rest() {
+    before.order.position(id) == old @ledger.booked_count
+  }
+
+  proof events.of_end(@progress)
   @starved_count = 0
   if @running.count == @threads { return :wait(:threads) }
   if @ready_count == 0 {
     return if @running.count == 0 { :done } else { :wait(:ready_tasks) }
   }
 
-  slot = @take_ready() else return :wait(:memory)
-  :start(@start(slot))
+  slot = take_ready(
+    edit @ledger,
+    edit @ready_and_booked,
+    edit @report.peak_booked_bytes,
+    @progress,
+  ) else {
+    proof running_is_kept(@running, @ledger, @progress, old @ledger)
+    @blame_memory()
+    return :wait(:memory)
+  }
+
+  Account { id, takes, .. } = @ledger.account(slot)
+  proof slot_is_idle(@running, @ledger, @progress, old @ledger, id)
+  proof ledgers.of_task(@ledger, id)
+  @running.add(id, slot)
+  @ready_count -= 1
+  @used_bytes += takes
+  @report.peak_used_bytes = max(@report.peak_used_bytes, @used_bytes)
+  @report.peak_running = max(@report.peak_running, @running.count)
+  proof starting_is_tracked(old @running, @running, @ledger, @progress, slot)
+  proof events.of_starting(@progress, id)
+  @progress = proof_only(@progress.after_starting(id))
+  :start(id)
 }
 
 // Returns true if `next` would start a task, and books its memory for a thread that's on its way.
 internal fn Scheduler.prepare_next(edit self) -> Bool {
+  claim @progress == old @progress
+
   @starved_count = 0
   if @running.count == @threads or @ready_count == 0 { return false }
-  slot = @take_ready() else return false
-  @hold_ready(slot)
-  true
+  taken =
+    take_ready(edit @ledger, edit @ready_and_booked, edit @report.peak_booked_bytes, @progress)
+  proof running_is_kept(@running, @ledger, @progress, old @ledger)
+  if taken is some(slot) {
+    hold_ready(edit @ready_and_booked, @ledger, slot, @progress)
+  } else {
+    @blame_memory()
+  }
+
+  taken is not none
 }
 
 internal fn Scheduler.running_count(self) -> Size { @running.count }
@@ -111,13 +185,31 @@ internal fn Scheduler.running_count(self) -> Size { @running.count }
 // Returns the position of the next task, if all before it have finished and no other has started.
 // One thread can then follow the order from there without asking, and report back by `catch_up`.
 internal fn Scheduler.resting_position(self) -> u32? {
+  claim if result is some(position) { @rests_at(position) }
+
+  proof rest_is_seen(self)
   is_at_rest = @report.finished_tasks == @ledger.booked_count and @ready_count > 0
   if is_at_rest { @ledger.booked_count } else { none }
+}
+
+internal spec fn Scheduler.rests_at(self, position: Int) -> Bool {
+  position == @ledger.booked_count
+    and position < @progress.order.size()
+    and @progress == Progress.at_rest(@progress.order, position)
 }
 
 // Records that the tasks from the resting position have run one at a time, and that the one at
 // `position` has started.
 internal fn Scheduler.catch_up(edit self, position: u32) {
+  spec order = (old @progress).order
+
+  require position < @plan.task_count()
+  proved require @rests_at(@report.finished_tasks)
+  claim @progress == Progress.at_rest(order, position).after_starting(order.id_at(position))
+
+  proof rest_is_empty(self, @report.finished_tasks)
+  proof events.of_rest(order, @ledger.booked_count)
+  proof events.of_rest(order, position)
   count = Int(position - @ledger.booked_count)
   if count > 0 {
     @ready_count -= Int(@ledger.account(@ledger.upcoming).child_count > 0)
@@ -128,16 +220,22 @@ internal fn Scheduler.catch_up(edit self, position: u32) {
     @report.busy_samples += count
     @report.peak_booked_bytes = max(@report.peak_booked_bytes, peak_bytes)
     @report.peak_used_bytes = max(@report.peak_used_bytes, peak_bytes)
+    @progress = proof_only(Progress.at_rest(order, position))
+    proof rest_is_tracked(@ledger, @running, position)
   }
 
-  if @next() is not :start(_) { panic("the plan's order fits the ceiling") }
+  proof orders.is_alone_at(order, position)
+  _ = @next()
 }
 
 // Records that a task has made its table and freed its scratch. Calls `release` with the id of each
 // of its children, whose table has to be freed then, since other tasks will be given those bytes.
 pub fn Scheduler.finish(edit self, id: Int, release: fn(Int)) fails NotRunning {
   claim if fails { identical(self, old self) }
+  claim succeeds == (old @progress).is_running(id)
+  claim if succeeds { @progress == (old @progress).after_finishing(id) }
 
+  proof running_is_found(@running, @ledger, @progress, id)
   short_id = u32.of(id) else fail NotRunning { id }
   slot = @running.remove(short_id) else fail NotRunning { id }
   Account { child_count, outer_children: (first, last), frees, .. } = @ledger.account(slot)
@@ -156,37 +254,77 @@ pub fn Scheduler.finish(edit self, id: Int, release: fn(Int)) fails NotRunning {
   @report.busy_samples += @running.count + 1
   @report.starved_samples += @starved_count
 
-  parent = @ledger.finish(slot) else return
+  ready = @ledger.finish(slot)
+  proof finishing_is_tracked(old self, @running, @ledger, id)
+  proof events.of_finishing(@progress, id)
+  proof ledgers.of_task(@ledger, @progress.order.parent(id))
+  @progress = proof_only(@progress.after_finishing(id))
+  parent = ready else return
   @ready_count += 1
-  if @ledger.is_booked(parent) { @hold_ready(parent) }
+  if @ledger.is_booked(parent) {
+    hold_ready(edit @ready_and_booked, @ledger, parent, @progress)
+  }
 }
 
-// Returns the account of the earliest ready task, or none if there's no memory for it.
-inline fn Scheduler.take_ready(edit self) -> u32? {
-  if @ready_and_booked.pop(is_earlier) is some(ready) { return u32.wrap(ready) }
-  loop {
-    slot = @ledger.book_next() else break
-    @report.peak_booked_bytes = max(@report.peak_booked_bytes, @ledger.booked_bytes)
-    if @ledger.account(slot).unfinished_children == 0 { return slot }
-  }
+inline fn Scheduler.blame_memory(edit self) {
+  claim identical(self, Scheduler { ..old self, starved_count: @starved_count })
 
   @starved_count = min(@threads - @running.count, @ready_count)
-  none
 }
 
-inline fn Scheduler.hold_ready(edit self, slot: u32) {
-  @ready_and_booked.push((u64(@ledger.account(slot).position) << 32) | u64(slot), is_earlier)
+// Returns the account of the earliest ready task, or none if there's no memory for it. This and the
+// next function do only part of a change, so they're given a scheduler's fields and not all of it.
+inline fn take_ready(
+  edit ledger: Ledger,
+  edit queue: Heap<Ready>,
+  edit peak_booked_bytes: Int,
+  progress: ProofOnly<Progress>,
+) -> u32? {
+  proved require is_covered(progress, ledger),
+    holds_keys(queue.items(), progress.order, ready_keys(ledger, progress))
+  claim is_covered(progress, ledger), keeps_slots(old ledger, ledger)
+  claim if result is some(slot) {
+    is_taken(queue.items(), ledger, progress, slot)
+  } else {
+    progress.running_count() > 0
+      and holds_keys(queue.items(), progress.order, ready_keys(ledger, progress))
+  }
+
+  claim if result is some(slot) and (old ledger).books.are_at_rest() {
+    progress.order.position(ledger.id_in(slot)) == old ledger.booked_count
+  }
+
+  if queue.pop(is_earlier) is some(ready) {
+    proof key_is_taken((old queue).items(), queue.items(), ledger, progress, ready)
+    return u32.wrap(ready)
+  }
+
+  loop {
+    invariant is_covered(progress, ledger), keeps_slots(old ledger, ledger)
+    invariant holds_keys([], progress.order, ready_keys(ledger, progress))
+    invariant identical(ledger, old ledger) or not (old ledger).books.are_at_rest()
+
+    spec before = ledger
+    proof idle_is_at_rest(ledger, progress)
+    slot = try ledger.book_next()
+    proof booking_is_tracked(before, ledger, progress)
+    peak_booked_bytes = max(peak_booked_bytes, ledger.booked_bytes)
+    if ledger.account(slot).unfinished_children == 0 { return slot }
+  }
 }
 
-// Returns the task's id.
-inline fn Scheduler.start(edit self, slot: u32) -> u32 {
-  Account { id, takes, .. } = @ledger.account(slot)
-  @running.add(id, slot)
-  @ready_count -= 1
-  @used_bytes += takes
-  @report.peak_used_bytes = max(@report.peak_used_bytes, @used_bytes)
-  @report.peak_running = max(@report.peak_running, @running.count)
-  id
+inline fn hold_ready(
+  edit queue: Heap<Ready>,
+  ledger: Ledger,
+  slot: u32,
+  progress: ProofOnly<Progress>,
+) {
+  proved require is_covered(progress, ledger), is_taken(queue.items(), ledger, progress, slot)
+  claim holds_keys(queue.items(), progress.order, ready_keys(ledger, progress))
+
+  ready = (u64(ledger.account(slot).position) << 32) | u64(slot)
+  queue.push(ready, is_earlier)
+  proof key_is_held((old queue).items(), queue.items(), ledger, progress, slot, ready)
 }
 
 fn is_earlier(a: Ready, b: Ready) -> Bool { a < b }

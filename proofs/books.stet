@@ -251,9 +251,7 @@ pub proof fn settling_balances(books: Books) {
 // Once every booked task has finished, just the tables of a sequential run are left. This is why no
 // branch is ever stranded.
 pub proof fn only_tables_are_left(books: Books) {
-  require books.are_balanced(),
-    books.freed == 0,
-    every id in 0..books.order.size() { not books.is_open(id) }
+  require books.are_balanced(), books.freed == 0, books.are_at_rest()
   claim books.booked_bytes() == books.order.bytes_before(books.booked_count)
 
   order = books.order

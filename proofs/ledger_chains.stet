@@ -20,8 +20,6 @@ spec fn Ledger.surpluses(self, books: Books) -> Surpluses {
   }
 }
 
-spec fn Ledger.account_in(self, slot: Int) -> Account { account_in(@accounts.slots, slot) }
-
 spec fn Ledger.estate_in(self, slot: Int) -> Int {
   account = @account_in(slot)
   account.frees
@@ -725,9 +723,7 @@ proof fn nothing_is_inherited(ledger: Ledger) {
   spec books = ledger.books
   spec id = books.order.id_at(ledger.booked_count)
 
-  require ledger.is_valid(),
-    ledger.booked_count < books.order.size(),
-    every each in 0..books.order.size() { not books.is_open(each) }
+  require ledger.is_valid(), ledger.booked_count < books.order.size(), books.are_at_rest()
 
   claim ledger.booked_bytes == books.order.bytes_before(ledger.booked_count),
     ledger.shortfall == books.order.takes(id)

@@ -2,9 +2,9 @@
 part of ledger
 
 // What the proofs remember, besides the books.
-spec data Notes { slots_by_id: List<Int>, levels: List<Int> = [] }
+spec data Notes { slots_by_id: List<u32>, levels: List<Int> = [] }
 
-spec fn Notes.blank(order: Order) -> Notes { Notes { slots_by_id: order.tasks.map(_ => 0) } }
+spec fn Notes.blank(order: Order) -> Notes { Notes { slots_by_id: order.tasks.map(_ => vacant) } }
 
 spec fn account_in(slots: [Account], slot: Int) -> Account {
   if 0 <= slot < slots.size { slots[slot] } else { Account {} }
@@ -18,7 +18,7 @@ spec data Links {
   slots: List<Account>,
   free: List<Int>,
   branches: List<Branch>,
-  slots_by_id: List<Int>,
+  slots_by_id: List<u32>,
 }
 
 spec fn Ledger.links(self, opened: Int) -> Links {
@@ -364,9 +364,7 @@ proof fn only_upcoming_is_open(ledger: Ledger) {
   spec order = ledger.books.order
   spec slots = ledger.accounts.slots
 
-  require ledger.is_linked(),
-    ledger.booked_count < order.size(),
-    every id in 0..order.size() { not ledger.books.is_open(id) }
+  require ledger.is_linked(), ledger.booked_count < order.size(), ledger.books.are_at_rest()
 
   claim is_stack(order, ledger.branches, ledger.booked_count + 1)
   claim every at in 1..ledger.branches.size - 1 { ledger.branches[at].account == vacant }
@@ -417,7 +415,7 @@ spec fn Links.after_finishing(self, slot: Int) -> Links {
     slots: replaced(slots, account.parent, Account { ..parent, unfinished_children: u32(left) }),
     free: @free + [slot],
     branches: replaced(@branches, account.branch, Branch { ..branch, account: vacant }),
-    slots_by_id: replaced(@slots_by_id, account.id, 0),
+    slots_by_id: replaced(@slots_by_id, account.id, vacant),
   }
 }
 
@@ -588,7 +586,7 @@ proof fn opening_is_linked(before: Links, after: Links, slot: u32) {
 
   require before.are_valid(), before.opened < order.size(), before.open_into(after.slots, slot)
   require after.order == order, after.finished == before.finished, after.opened == before.opened + 1
-  require after.slots_by_id == replaced(before.slots_by_id, id, Int(slot))
+  require after.slots_by_id == replaced(before.slots_by_id, id, slot)
   require after.free + [Int(slot)] == before.free or after.free.is_empty()
   require is_next_stack(order, before.branches, after.branches, before.opened),
     after.branches[first].account == slot
@@ -678,4 +676,23 @@ proof fn last_is_linked(before: Links) {
   }
 
   unfold after.are_valid()
+}
+
+// This is what other modules rely on.
+pub proof fn of_task(ledger: Ledger, id: Int) {
+  spec books = ledger.books
+  spec slot = ledger.slot_of(id)
+
+  require ledger.is_valid()
+
+  claim (slot != 0)
+    == (books.order.has(id)
+      and books.order.position(id) <= books.booked_count
+      and not books.is_finished(id))
+  claim 0 <= slot <= nowhere
+  claim if slot != 0 {
+    ledger.id_in(slot) == id and ledger.account_in(slot).is_of(books.order, books.finished, id)
+  }
+
+  links_of_task(ledger.links(ledger.booked_count + 1), id)
 }

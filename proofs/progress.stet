@@ -95,7 +95,7 @@ pub proof fn of_finishing(before: Progress, id: Int) {
 }
 
 // The earliest task that hasn't finished is either running or ready.
-pub proof fn is_never_stuck(progress: Progress, id: Int) {
+proof fn is_never_stuck(progress: Progress, id: Int) {
   require progress.is_possible(),
     progress.running_count() == 0,
     progress.ready_count() == 0,
@@ -113,7 +113,7 @@ pub proof fn is_never_stuck(progress: Progress, id: Int) {
   of_counts(progress)
 }
 
-pub proof fn is_ready_at_rest(order: Order, position: Int, id: Int) {
+proof fn is_ready_at_rest(order: Order, position: Int, id: Int) {
   spec progress = Progress.at_rest(order, position)
   spec children = order.children(id)
 
@@ -164,4 +164,18 @@ pub proof fn of_rest(order: Order, position: Int) {
   orders.earlier_tasks_add_up(order, position)
   sum_same(ids, id => progress.bytes_of(id), id => order.growth(position, id))
   count_same(ids, id => progress.is_finished(id), id => order.position(id) < position)
+}
+
+pub proof fn of_end(progress: Progress) {
+  require progress.is_possible()
+  claim progress.is_done() == (progress.running_count() == 0 and progress.ready_count() == 0)
+
+  of_counts(progress)
+  if progress.running_count() == 0 and progress.ready_count() == 0 {
+    prove every id in 0..progress.order.size() { progress.is_finished(id) } by {
+      is_never_stuck(progress, id)
+    }
+  }
+
+  unfold progress.is_in_order()
 }

@@ -1,0 +1,481 @@
+// Shows that a scheduler's ledger, queue and running tasks agree with its progress.
+part of scheduler
+
+// The ledger has booked each task that has started.
+spec fn is_covered(progress: Progress, ledger: Ledger) -> Bool {
+  ledger.is_valid()
+    and progress.is_possible()
+    and progress.order == ledger.books.order
+    and progress.finished == ledger.books.finished
+    and are_started_before(progress, ledger.booked_count)
+}
+
+spec fn are_started_before(progress: Progress, position: Int) -> Bool {
+  opaque
+  every id in 0..progress.order.size() {
+    not progress.is_started(id) or progress.order.position(id) < position
+  }
+}
+
+spec fn keeps_slots(before: Ledger, after: Ledger) -> Bool {
+  every id in 0..before.books.order.size() {
+    before.slot_of(id) == 0 or after.slot_of(id) == before.slot_of(id)
+  }
+}
+
+spec fn holds_running(running: Running, ledger: Ledger, progress: Progress) -> Bool {
+  opaque
+  (every id in 0..progress.order.size() {
+    not progress.is_running(id) or running.id_in(ledger.slot_of(id)) == id
+  }) and every slot: u32 { holds_slot(running, ledger, progress, slot) }
+}
+
+spec fn holds_slot(running: Running, ledger: Ledger, progress: Progress, slot: Int) -> Bool {
+  id = running.id_in(slot)
+  id == -1 or (progress.is_running(id) and ledger.slot_of(id) == slot)
+}
+
+// A task's `Ready` if it's ready and booked, and otherwise -1.
+spec fn ready_key(ledger: Ledger, progress: Progress, id: Int) -> Int {
+  if progress.is_ready(id) and ledger.books.is_booked(id) {
+    (progress.order.position(id) << 32) + ledger.slot_of(id)
+  } else {
+    -1
+  }
+}
+
+spec fn ready_keys(ledger: Ledger, progress: Progress) -> List<Int> {
+  opaque
+
+  claim result.size == progress.order.size()
+  claim every id, key in result { key == ready_key(ledger, progress, id) }
+
+  range_list(0, progress.order.size()).map(id => ready_key(ledger, progress, id))
+}
+
+// The queue has each of the keys once, and nothing else.
+spec fn holds_keys(queue: [Ready], order: Order, keys: [Int]) -> Bool {
+  opaque
+  every key: Ready {
+    queue.count_of(key) == Int(keys.get(order.id_at(Int(key >> 32))) == Int(key))
+  }
+}
+
+// An account's task is ready and booked, and is the only such one that the queue lacks.
+spec fn is_taken(queue: [Ready], ledger: Ledger, progress: Progress, slot: Int) -> Bool {
+  id = ledger.id_in(slot)
+  progress.is_ready(id)
+    and ledger.books.is_booked(id)
+    and ledger.slot_of(id) == slot
+    and holds_keys(queue, progress.order, replaced(ready_keys(ledger, progress), id, -1))
+}
+
+proof fn of_task(progress: Progress, ledger: Ledger, id: Int) {
+  require is_covered(progress, ledger)
+  claim if progress.is_started(id) {
+    ledger.books.is_booked(id) and ledger.books.unfinished_children(id) == 0
+  } else {
+    not progress.is_finished(id)
+  }
+
+  claim if ledger.books.is_open(id) {
+    0 < ledger.slot_of(id) < 1 << 32 and ledger.id_in(ledger.slot_of(id)) == id
+  }
+
+  unfold are_started_before(progress, ledger.booked_count)
+  events.of_task(progress, id)
+  ledgers.of_task(ledger, id)
+}
+
+// A running task has nothing left to inherit, so it has set aside all that it allocates.
+proof fn bookings_cover_use(progress: Progress, ledger: Ledger) {
+  require is_covered(progress, ledger)
+  claim progress.bytes_in_use() <= ledger.booked_bytes
+
+  books = ledger.books
+  prove every id in 0..books.order.size() { progress.bytes_of(id) <= books.share(id) } by {
+    of_task(progress, ledger, id)
+    bookkeeping.of_family(books, id)
+  }
+
+  sum_le(range_list(0, books.order.size()), id => progress.bytes_of(id), id => books.share(id))
+  unfold progress.bytes_in_use()
+  unfold books.booked_bytes()
+}
+
+proof fn first_is_a_leaf(order: Order) {
+  require order.is_valid()
+  claim order.size() > 0, order.children(order.id_at(0)).is_empty()
+
+  orders.of_root(order)
+  orders.of_position(order, 0)
+  if not order.children(order.id_at(0)).is_empty() { orders.of_child(order, order.id_at(0), 0) }
+}
+
+proof fn rest_is_tracked(ledger: Ledger, running: Running, position: Int) {
+  spec order = ledger.books.order
+  spec progress = Progress.at_rest(order, position)
+
+  require ledger.is_valid(), ledger.books == Books.at_rest(order, position), position < order.size()
+  require every slot: u32 { running.id_in(slot) == -1 }
+
+  claim is_covered(progress, ledger), holds_running(running, ledger, progress)
+  claim holds_keys([], order, ready_keys(ledger, progress)), ledger.books.are_at_rest()
+
+  events.of_rest(order, position)
+  unfold are_started_before(progress, position)
+  unfold holds_running(running, ledger, progress)
+  unfold holds_keys([], order, ready_keys(ledger, progress))
+}
+
+proof fn rest_is_empty(scheduler: Scheduler, position: Int) {
+  spec queue = scheduler.ready_and_booked.items()
+
+  require scheduler.rests_at(position)
+
+  claim scheduler.ledger.books.are_at_rest()
+  claim every slot: u32 { scheduler.running.id_in(slot) == -1 } by {
+    unfold holds_running(scheduler.running, scheduler.ledger, scheduler.progress)
+  }
+
+  claim queue == [] by {
+    unfold holds_keys(
+      queue,
+      scheduler.progress.order,
+      ready_keys(scheduler.ledger, scheduler.progress),
+    )
+    if queue.first() is some(key) { prove queue.count_of(key) > 0 }
+  }
+}
+
+// If as many tasks have finished as are booked, they're the same ones.
+proof fn rest_is_seen(scheduler: Scheduler) {
+  spec position = scheduler.ledger.booked_count
+  claim if scheduler.report.finished_tasks == position and scheduler.ready_count > 0 {
+    scheduler.rests_at(position)
+  }
+
+  progress = scheduler.progress
+  order = progress.order
+  if scheduler.report.finished_tasks != position { return }
+  prove every id in 0..order.size() {
+    not progress.is_finished(id) or order.position(id) < position
+  } by {
+    of_task(progress, scheduler.ledger, id)
+  }
+
+  orders.earlier_tasks_add_up(order, position)
+  unfold progress.finished_count()
+  prove every id in 0..order.size() { progress.is_finished(id) == (order.position(id) < position) }
+  prove every id in 0..order.size() { progress.is_started(id) == progress.is_finished(id) } by {
+    of_task(progress, scheduler.ledger, id)
+  }
+
+  prove every id in 0..order.size() { order.position(id) < order.size() } by {
+    orders.of_task(order, id)
+  }
+
+  events.of_counts(progress)
+}
+
+proof fn key_is_taken(
+  before: [Ready],
+  after: [Ready],
+  ledger: Ledger,
+  progress: Progress,
+  key: Ready,
+) {
+  require is_covered(progress, ledger),
+    holds_keys(before, progress.order, ready_keys(ledger, progress)),
+    is_permutation(after + [key], before)
+  claim is_taken(after, ledger, progress, u32.wrap(key))
+
+  id = progress.order.id_at(Int(key >> 32))
+  keys = ready_keys(ledger, progress)
+  prove every each: Ready {
+    before.count_of(each) == after.count_of(each) + Int(each == key)
+  } by {
+    permutation_count_of(after + [key], before, each)
+  }
+
+  unfold holds_keys(before, progress.order, keys)
+  prove before.count_of(key) > 0, keys.get(id) == Int(key)
+  of_task(progress, ledger, id)
+  prove u32.wrap(key) == ledger.slot_of(id)
+  unfold holds_keys(after, progress.order, replaced(keys, id, -1))
+}
+
+proof fn key_is_held(
+  before: [Ready],
+  after: [Ready],
+  ledger: Ledger,
+  progress: Progress,
+  slot: u32,
+  key: Ready,
+) {
+  require is_covered(progress, ledger),
+    is_taken(before, ledger, progress, slot),
+    is_permutation(after, before + [key])
+  require Int(key) == (Int(ledger.account_in(slot).position) << 32) + slot
+  claim holds_keys(after, progress.order, ready_keys(ledger, progress))
+
+  id = ledger.id_in(slot)
+  keys = ready_keys(ledger, progress)
+  of_task(progress, ledger, id)
+  ledgers.of_task(ledger, id)
+  orders.of_task(progress.order, id)
+  prove progress.order.id_at(Int(key >> 32)) == id, keys[id] == Int(key)
+  prove every each: Ready {
+    after.count_of(each) == before.count_of(each) + Int(each == key)
+  } by {
+    permutation_count_of(after, before + [key], each)
+  }
+
+  unfold holds_keys(before, progress.order, replaced(keys, id, -1))
+  unfold holds_keys(after, progress.order, keys)
+}
+
+proof fn empty_queue(ledger: Ledger, progress: Progress, id: Int) {
+  require is_covered(progress, ledger), holds_keys([], progress.order, ready_keys(ledger, progress))
+  claim not (progress.is_ready(id) and ledger.books.is_booked(id))
+
+  if not (progress.is_ready(id) and ledger.books.is_booked(id)) { return }
+  of_task(progress, ledger, id)
+  orders.of_task(progress.order, id)
+  key_is_counted(
+    [],
+    progress.order,
+    ready_keys(ledger, progress),
+    u64(ready_key(ledger, progress, id)),
+  )
+}
+
+proof fn key_is_counted(queue: [Ready], order: Order, keys: [Int], key: Ready) {
+  require holds_keys(queue, order, keys)
+  claim queue.count_of(key) == Int(keys.get(order.id_at(Int(key >> 32))) == Int(key))
+
+  unfold holds_keys(queue, order, keys)
+}
+
+// The earliest booked task that hasn't finished is either running or in the queue.
+proof fn idle_has_finished(ledger: Ledger, progress: Progress, id: Int) {
+  require is_covered(progress, ledger), holds_keys([], progress.order, ready_keys(ledger, progress))
+  require progress.running_count() == 0, ledger.books.is_booked(id)
+  decreases max(0, progress.order.position(id))
+  claim progress.is_finished(id)
+
+  prove every nth, child in progress.order.children(id) { progress.is_finished(child) } by {
+    orders.of_child(progress.order, id, nth)
+    idle_has_finished(ledger, progress, child)
+  }
+
+  bookkeeping.of_family(ledger.books, id)
+  empty_queue(ledger, progress, id)
+  events.of_counts(progress)
+}
+
+proof fn idle_is_at_rest(ledger: Ledger, progress: Progress) {
+  require is_covered(progress, ledger), holds_keys([], progress.order, ready_keys(ledger, progress))
+  claim progress.running_count() > 0 or ledger.books.are_at_rest()
+
+  events.of_counts(progress)
+  if progress.running_count() > 0 { return }
+  prove every id in 0..progress.order.size() { not ledger.books.is_open(id) } by {
+    idle_has_finished(ledger, progress, id)
+  }
+}
+
+proof fn booking_is_tracked(before: Ledger, after: Ledger, progress: Progress) {
+  spec slot = before.upcoming
+
+  require is_covered(progress, before),
+    holds_keys([], progress.order, ready_keys(before, progress)),
+    slot != 0
+  require after.is_valid(), after.books == before.books.after_booking(), keeps_slots(before, after)
+
+  claim is_covered(progress, after),
+    progress.order.position(after.id_in(slot)) == before.booked_count
+  claim if after.account_in(slot).unfinished_children == 0 {
+    is_taken([], after, progress, slot)
+  } else {
+    holds_keys([], progress.order, ready_keys(after, progress)) and not before.books.are_at_rest()
+  }
+
+  order = progress.order
+  id = order.id_at(before.booked_count)
+  orders.is_alone_at(order, before.booked_count)
+  of_task(progress, before, id)
+  ledgers.of_task(after, id)
+  prove are_started_before(progress, after.booked_count) by {
+    unfold are_started_before(progress, before.booked_count)
+  }
+
+  prove every other in 0..order.size() {
+    other == id or ready_key(after, progress, other) == -1
+  } by {
+    empty_queue(before, progress, other)
+  }
+
+  unfold holds_keys([], order, ready_keys(after, progress))
+  unfold holds_keys([], order, replaced(ready_keys(after, progress), id, -1))
+  if before.books.are_at_rest() {
+    prove every nth, child in order.children(id) { progress.is_finished(child) } by {
+      orders.of_child(order, id, nth)
+    }
+
+    bookkeeping.of_family(before.books, id)
+  }
+}
+
+proof fn running_is_kept(running: Running, ledger: Ledger, progress: Progress, before: Ledger) {
+  require is_covered(progress, before),
+    holds_running(running, before, progress),
+    keeps_slots(before, ledger)
+  claim holds_running(running, ledger, progress)
+
+  prove every id in 0..progress.order.size() {
+    not progress.is_running(id) or ledger.slot_of(id) == before.slot_of(id)
+  } by {
+    of_task(progress, before, id)
+  }
+
+  unfold holds_running(running, before, progress)
+  unfold holds_running(running, ledger, progress)
+}
+
+proof fn slot_is_idle(
+  running: Running,
+  ledger: Ledger,
+  progress: Progress,
+  before: Ledger,
+  id: Int,
+) {
+  require is_covered(progress, before),
+    holds_running(running, before, progress),
+    keeps_slots(before, ledger)
+  require is_covered(progress, ledger), progress.is_ready(id), ledger.books.is_booked(id)
+  claim holds_running(running, ledger, progress),
+    ledger.slot_of(id) != 0,
+    running.id_in(ledger.slot_of(id)) == -1
+
+  running_is_kept(running, ledger, progress, before)
+  of_task(progress, ledger, id)
+  of_task(progress, ledger, running.id_in(ledger.slot_of(id)))
+  prove holds_slot(running, ledger, progress, ledger.slot_of(id)) by {
+    unfold holds_running(running, ledger, progress)
+  }
+}
+
+proof fn starting_is_tracked(
+  before: Running,
+  running: Running,
+  ledger: Ledger,
+  progress: Progress,
+  slot: u32,
+) {
+  spec id = ledger.id_in(slot)
+  spec after = progress.after_starting(id)
+
+  require is_covered(progress, ledger),
+    holds_running(before, ledger, progress),
+    before.id_in(slot) == -1
+  require progress.is_ready(id), ledger.books.is_booked(id), ledger.slot_of(id) == slot
+  require every each: u32 {
+    running.id_in(each) == if each == slot { id } else { before.id_in(each) }
+  }
+
+  claim is_covered(after, ledger), holds_running(running, ledger, after)
+  claim ready_keys(ledger, after) == replaced(ready_keys(ledger, progress), id, -1)
+
+  events.of_starting(progress, id)
+  of_task(progress, ledger, id)
+  prove are_started_before(after, ledger.booked_count) by {
+    unfold are_started_before(progress, ledger.booked_count)
+  }
+
+  unfold holds_running(before, ledger, progress)
+  unfold holds_running(running, ledger, after)
+}
+
+proof fn running_is_found(running: Running, ledger: Ledger, progress: Progress, id: Int) {
+  spec slot = ledger.slot_of(id)
+
+  require is_covered(progress, ledger), holds_running(running, ledger, progress)
+
+  claim every each: u32 {
+    id < 0 or running.id_in(each) != id or (progress.is_running(id) and each == slot)
+  }
+
+  claim if progress.is_running(id) {
+    0 < slot < 1 << 32
+      and running.id_in(slot) == id
+      and ledger.id_in(slot) == id
+      and ledger.books.is_open(id)
+      and ledger.books.unfinished_children(id) == 0
+      and ledger.account_in(slot).is_of(progress.order, progress.finished, id)
+  }
+
+  of_task(progress, ledger, id)
+  ledgers.of_task(ledger, id)
+  unfold holds_running(running, ledger, progress)
+}
+
+proof fn finishing_is_tracked(before: Scheduler, running: Running, ledger: Ledger, id: Int) {
+  spec progress = before.progress.after_finishing(id)
+  spec parent = progress.order.parent(id)
+  spec keys = ready_keys(ledger, progress)
+
+  require before.progress.is_running(id),
+    ledger.is_valid(),
+    ledger.books == before.ledger.books.after_finishing(id).settled()
+  require every other in 0..ledger.books.order.size() {
+    other == id or ledger.slot_of(other) == before.ledger.slot_of(other)
+  }
+
+  require every each: u32 {
+    running.id_in(each)
+      == if each == before.ledger.slot_of(id) { -1 } else { before.running.id_in(each) }
+  }
+
+  claim is_covered(progress, ledger), holds_running(running, ledger, progress)
+  claim ready_keys(before.ledger, before.progress)
+    == if progress.is_ready(parent) and ledger.books.is_booked(parent) {
+      replaced(keys, parent, -1)
+    } else {
+      keys
+    }
+
+  claim progress.is_ready(parent)
+    == (ledger.slot_of(parent) != 0 and ledger.books.unfinished_children(parent) == 0)
+
+  books = before.ledger.books
+  of_task(before.progress, before.ledger, id)
+  prove ledger.books.order == progress.order
+      and ledger.books.finished == progress.finished
+      and ledger.booked_count == books.booked_count by {
+    bookkeeping.of_task(books, id)
+    orders.of_task(books.order, id)
+    bookkeeping.finishing_balances(books, id)
+    bookkeeping.settling_balances(books.after_finishing(id))
+  }
+
+  events.of_finishing(before.progress, id)
+  prove are_started_before(progress, ledger.booked_count) by {
+    unfold are_started_before(before.progress, ledger.booked_count)
+  }
+
+  prove holds_running(running, ledger, progress) by {
+    unfold holds_running(before.running, before.ledger, before.progress)
+    unfold holds_running(running, ledger, progress)
+  }
+
+  // A task comes just after its last child, so it has an account by the time that it's ready.
+  ledgers.of_task(ledger, parent)
+  if not progress.is_ready(parent) { return }
+  children = books.order.children(parent)
+  orders.of_task(books.order, id)
+  orders.of_task(books.order, parent)
+  bookkeeping.of_family(ledger.books, parent)
+  of_task(progress, ledger, parent)
+  of_task(progress, ledger, children[children.size - 1])
+}
