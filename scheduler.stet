@@ -239,6 +239,7 @@ pub fn Scheduler.finish(edit self, id: Int, release: fn(Int)) fails NotRunning {
   short_id = u32.of(id) else fail NotRunning { id }
   slot = @running.remove(short_id) else fail NotRunning { id }
   Account { child_count, outer_children: (first, last), frees, .. } = @ledger.account(slot)
+  proof orders.of_small_family(@progress.order, id)
   match child_count {
     0 => {}
     1 => release(first)

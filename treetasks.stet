@@ -8,6 +8,7 @@ pub module
 import tasks
 import ./pace { Pace }
 import ./plan as planning
+import ./progress { Progress }
 import ./report
 import ./scheduler as scheduling
 import ./stack { Stack }
@@ -59,6 +60,9 @@ pub port type Run<Table: Owned> {
   timekeeper: tasks.Notify? = none,
   is_abandoned: Bool = false,
 }
+  claim @scheduler.progress.order == @plan.layout, @plan.needed_bytes <= @scheduler.ceiling()
+  claim every method { @scheduler.ceiling() == (old @scheduler).ceiling() }
+
   // While a thread follows the order alone, no other task is running or booked.
   claim @stretch is none or @scheduler.rests_at(@scheduler.report.finished_tasks)
 
@@ -123,10 +127,23 @@ fn follow_order<Table: Owned, E>(
   stretch: Stretch,
   compute: fn(Int, [Table]) -> Table fails E,
 ) -> Assignment<Table> fails tasks.CancelReason | E uses tasks {
-  Stretch { plan, start, can_be_joined } = stretch
+  spec order = stretch.plan.layout
+
+  // Each task is the next in the order, and fits the ceiling beside the tables that are left.
+  claim before Stack.reduce(_, step, _) {
+    done = Progress.at_rest(order, stretch.start + Stack.reduce.calls.size)
+    done.is_ready(step.id)
+      and done.after_starting(step.id).bytes_in_use() <= stretch.ceiling
+      and order.position(step.id) == stretch.start + Stack.reduce.calls.size
+  }
+
+  Stretch { plan, start, can_be_joined, .. } = stretch
   var stack = Stack<Table>.new(), position = start
   loop {
+    invariant position == start + Stack.reduce.calls.size
+
     step = plan.step(position)
+    proof progress.next_task_fits(order, plan.needed_bytes, position)
     if step.child_count > stack.size() {
       for (id, table) in take run.take_inputs(step.id) { stack.push(id, table) }
     }
@@ -168,7 +185,8 @@ fn wait_for_work<Table: Owned>(run: port Run<Table>, key: tasks.Notify) -> Assig
 
 // A thread is to follow the order alone, from `start`. If others may join in, it has to ask before
 // each task, so that they can begin at the very next one however long this one takes.
-internal data Stretch { plan: Plan, start: u32, can_be_joined: Bool }
+internal type Stretch { plan: Plan, start: u32, can_be_joined: Bool, ceiling: ProofOnly<Int> }
+  claim @plan.needed_bytes <= @ceiling
 
 // What a thread should do next.
 internal type Assignment<Table: Owned> =
@@ -196,6 +214,21 @@ internal fn Run.leave(edit self, key: tasks.Notify) uses tasks {
 }
 
 fn Run.assign(edit self) -> Assignment<Table> uses tasks {
+  spec before = (old @scheduler).progress
+
+  // A thread gets only a task that the scheduler has started, or a stretch from where it rests.
+  claim match result {
+    :job(id, _) => old @stretch is none
+      and before.is_ready(id)
+      and @scheduler.progress == before.after_starting(id)
+    :stretch(stretch) => old @stretch is none
+      and @stretch == stretch.start
+      and @scheduler.rests_at(stretch.start)
+      and stretch.plan.layout == before.order
+      and stretch.ceiling == @scheduler.ceiling()
+    else => @scheduler.progress == before
+  }
+
   if @is_abandoned { return :stop }
   if @stretch is not none { return :wait }
 
@@ -210,7 +243,12 @@ fn Run.assign(edit self) -> Assignment<Table> uses tasks {
     }
   } else if is_alone and @scheduler.resting_position() is some(start) {
     @stretch = start
-    return :stretch(Stretch { plan: @plan, start, can_be_joined: threads > 1 })
+    return :stretch(Stretch {
+      plan: @plan,
+      start,
+      can_be_joined: threads > 1,
+      ceiling: proof_only(@scheduler.ceiling()),
+    })
   }
 
   match @scheduler.next() {

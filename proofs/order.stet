@@ -358,3 +358,21 @@ pub proof fn earlier_tasks_add_up(order: Order, position: Int) {
     id => order.position(id) < position - 1,
   )
 }
+
+// Gives one or two children in ascending order of their ids.
+pub proof fn of_small_family(order: Order, id: Int) {
+  spec ascending = children_of(order.tasks, id, 0)
+
+  require order.is_valid(), order.has(id)
+
+  claim match order.children(id) {
+    [] => ascending.is_empty()
+    [only] => ascending == [only]
+    [a, b] => ascending == [min(a, b), max(a, b)]
+    else => true
+  }
+
+  of_family(order, id)
+  tree.children_are_complete(order.tasks, id, 0)
+  prove every child in ascending { order.children(id).has(child) }
+}

@@ -179,3 +179,19 @@ pub proof fn of_end(progress: Progress) {
 
   unfold progress.is_in_order()
 }
+
+// This is why a thread that follows the order alone needn't book anything.
+pub proof fn next_task_fits(order: Order, ceiling: Int, position: Int) {
+  spec progress = Progress.at_rest(order, position)
+  spec id = order.id_at(position)
+
+  require order.is_valid(), order.fits(ceiling), 0 <= position < order.size()
+
+  claim order.position(id) == position,
+    progress.is_ready(id),
+    progress.after_starting(id).bytes_in_use() <= ceiling
+
+  of_rest(order, position)
+  of_starting(progress, id)
+  orders.of_need(order, ceiling, position)
+}
