@@ -86,6 +86,7 @@ pub type Ledger {
   // A stack, on which a task's children are the last few when its turn comes. The first is a blank.
   branches: List<Branch>,
   chain_weight: u32,
+  // What the plain rule would have booked.
   pub readonly books: ProofOnly<Books>,
   notes: ProofOnly<Notes>,
 }
@@ -232,6 +233,7 @@ inline fn Ledger.pass_up(edit self, bytes: Int, first: u32) {
     invariant @has_totals_of(old self), @account_in(@upcoming) == (old self).account_in(@upcoming)
     invariant walk.continues(@books), freed == walk.freed, heir == @slot_of(walk.heir)
     invariant @surpluses(walk).are_valid()
+    decreases walk.height_above(walk.heir)
 
     spec before = @surpluses(walk)
     spec links = @links(@booked_count + 1)
@@ -459,6 +461,7 @@ inline fn Ledger.use_surplus(edit self, slot: u32, wanted: Int) -> Int {
   loop {
     invariant before.is_path(path, slot, last), before.is_emptied(@accounts.slots, slot, last, 0)
     invariant taken == before.level(slot) - before.level(last), 0 <= taken <= wanted
+    decreases before.position(last)
 
     proof levels_of_slot(before, last)
     edit account = @accounts.slots[last]
@@ -478,6 +481,7 @@ inline fn Ledger.use_surplus(edit self, slot: u32, wanted: Int) -> Int {
   while emptied != last {
     invariant emptied == last or path.has(emptied)
     invariant before.is_shortened(searched, @accounts.slots, slot, last, emptied)
+    decreases before.position(emptied)
 
     proof path_goes_on(before, path, slot, last, emptied)
     emptied = replace(edit @accounts.slots[emptied].below, last)

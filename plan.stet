@@ -30,6 +30,7 @@ pub type Plan {
   internal readonly leaf_count: Size,
   steps: Frozen<Steps>,
   tree: Frozen<Tree>,
+  // The caller's tasks and their order, as claims see them.
   internal readonly layout: ProofOnly<Order>,
 }
   // The steps are a depth-first order of the tree.

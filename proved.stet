@@ -8,6 +8,7 @@ pub fn released_by(edit scheduler: Scheduler, id: Int) -> List<Int> {
   spec before = (old scheduler).progress
 
   claim result == if before.is_running(id) { children_of(before.order.tasks, id, 0) } else { [] }
+  claim terminates
 
   var released = List<Int>()
   scheduler.finish(id, child => released.push(child)) catch NotRunning(_) {}

@@ -65,6 +65,7 @@ pub inline fn Running.remove(edit self, id: u32) -> u32? {
   proof search_begins(before, id)
   while account != vacant and @links[account].id != id {
     invariant before.is_searched(id, previous, account)
+    decreases before.time(account)
 
     proof search_goes_on(before, id, previous, account)
     (previous, account) = (account, @links[account].next)
@@ -119,6 +120,7 @@ fn Running.make_room(edit self, account: u32) {
     proof move_begins(before, @view(), bucket)
     while moved != vacant {
       invariant @links.size == size, @count == old @count, @view().have_moved(before, bucket, moved)
+      decreases before.time(moved)
 
       proof move_goes_on(before, @view(), bucket, moved)
       Link { id, next } = @links[moved]

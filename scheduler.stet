@@ -62,10 +62,13 @@ pub type Scheduler {
     is_covered(@progress, @ledger)
   claim holds_running(@running, @ledger, @progress)
   claim holds_keys(@ready_and_booked.items(), @progress.order, ready_keys(@ledger, @progress))
+  claim @progress.running_count() <= @threads
   claim @running.count == @progress.running_count(), @ready_count == @progress.ready_count()
   claim @used_bytes == @progress.bytes_in_use(),
     @report.finished_tasks == @progress.finished_count()
-  claim every method { @ceiling() == (old self).ceiling() }
+  claim every method {
+    @ceiling() == (old self).ceiling() and @threads == old @threads
+  }
 
 // Begins a run that books at most `ceiling` bytes, and has at most `threads` tasks running.
 pub fn Scheduler.new(plan: Plan, ceiling: Int, threads: ThreadCount) -> Scheduler
@@ -75,7 +78,7 @@ pub fn Scheduler.new(plan: Plan, ceiling: Int, threads: ThreadCount) -> Schedule
     fails CeilingTooLow { ceiling, needed_bytes: plan.needed_bytes }
   }
 
-  claim if succeeds { result.ceiling() == ceiling }
+  claim if succeeds { result.ceiling() == ceiling and result.threads == threads }
   claim if succeeds { result.progress == Progress.at_rest(plan.layout, 0) }
 
   if ceiling < plan.needed_bytes {
@@ -124,6 +127,7 @@ pub inline fn Scheduler.next(edit self) -> Next {
   // No branch is stranded. The caller only ever waits for a task that's running.
   claim if result is :wait(_) { before.running_count() > 0 }
   claim (result is :done) == before.is_done()
+  claim terminates
 
   // With nothing booked, it goes on in the plan's order.
   claim if result is :start(id) and (old @ledger).books.are_at_rest() {
@@ -304,6 +308,7 @@ inline fn take_ready(
     invariant is_covered(progress, ledger), keeps_slots(old ledger, ledger)
     invariant holds_keys([], progress.order, ready_keys(ledger, progress))
     invariant identical(ledger, old ledger) or not (old ledger).books.are_at_rest()
+    decreases progress.order.size() - ledger.booked_count
 
     spec before = ledger
     proof idle_is_at_rest(ledger, progress)

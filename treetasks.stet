@@ -75,6 +75,9 @@ pub fn Run.new(plan: Plan, ceiling: Int, threads: ThreadCount) -> Run<Table> fai
   }
 
   claim if succeeds { result.scheduler.ceiling() == ceiling }
+  claim if succeeds {
+    result.scheduler.progress == Progress.at_rest(plan.layout, 0)
+  }
 
   Run { plan, scheduler: Scheduler(plan, ceiling, threads) }
 }

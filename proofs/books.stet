@@ -293,9 +293,13 @@ pub spec fn Books.continues(self, earlier: Books) -> Bool {
     and (@booked_count == @order.size() or @inheritance(upcoming) == earlier.inheritance(upcoming))
 }
 
+pub spec fn Books.are_above(self, earlier: Books) -> Bool {
+  @height_above(@heir) < earlier.height_above(earlier.heir)
+}
+
 pub proof fn passing_continues(books: Books) {
   require books.are_balanced(), books.is_open(books.heir)
-  claim books.after_passing().continues(books)
+  claim books.after_passing().continues(books), books.after_passing().are_above(books)
 
   passing_balances(books)
   of_task(books, books.heir)

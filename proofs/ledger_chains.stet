@@ -579,8 +579,8 @@ proof fn passing_is_counted(links: Links, before: Surpluses, books: Books) {
   require agree(links, before, books), before.amounts == books.surpluses
   require links.account(slot).position < books.booked_count, links.account(slot).chain == vacant
 
-  claim books.after_passing().continues(books),
-    links.account(slot).surplus == books.surplus(books.heir)
+  claim books.after_passing().continues(books), books.after_passing().are_above(books)
+  claim links.account(slot).surplus == books.surplus(books.heir)
   claim before.with_amount(slot, left).are_valid()
 
   heir_is_open(links, before, books)
@@ -622,9 +622,8 @@ proof fn chain_passes(links: Links, surpluses: Surpluses, books: Books) {
 
   decreases nowhere - levels.position(slot)
 
-  claim after.continues(books),
-    after.freed == min(books.freed, levels.level(slot)),
-    links.slot_of(after.heir) == top.parent
+  claim after.continues(books), after.are_above(books)
+  claim after.freed == min(books.freed, levels.level(slot)), links.slot_of(after.heir) == top.parent
   claim every other in 0..surpluses.size() { surpluses.is_passed(books, after, slot, other) }
 
   parent = levels.account(slot).parent
@@ -673,7 +672,8 @@ proof fn passing_a_chain_is_counted(links: Links, before: Surpluses, books: Book
     before.levels.chain_of(slot) != 0
   require levels.are_lowered(before.levels, slot, taken)
 
-  claim passed.continues(books), passed.freed == taken, links.slot_of(passed.heir) == top.parent
+  claim passed.continues(books), passed.are_above(books)
+  claim passed.freed == taken, links.slot_of(passed.heir) == top.parent
   claim after.are_valid()
 
   surplus_of_slot(before, slot)

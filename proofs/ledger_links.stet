@@ -1,7 +1,7 @@
 // Shows that a ledger's accounts and its stack of branches mirror the tree.
 part of ledger
 
-// What the proofs remember, besides the books.
+// What the proofs remember, besides the books. The levels are by slot (ledger_levels.stet).
 spec data Notes { slots_by_id: List<u32>, levels: List<Int> = [] }
 
 spec fn Notes.blank(order: Order) -> Notes { Notes { slots_by_id: order.tasks.map(_ => vacant) } }
