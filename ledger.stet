@@ -124,7 +124,6 @@ pub fn Ledger.new(plan: Plan, ceiling: Int, chain_weight: u32 = usual_chain_weig
     notes: proof_only(Notes.blank(plan.layout)),
   }
 
-  proof rest_is_linked(ledger.links(0))
   proof bookkeeping.rest_balances(plan.layout, 0)
   proof rest_is_counted(ledger.surpluses(ledger.books))
   ledger.open_upcoming()
@@ -153,10 +152,7 @@ pub inline fn Ledger.book_next(edit self) -> u32? {
   // Once every booked task has finished, the next one fits.
   claim if (old @books).are_at_rest() { result is not none }
 
-  proof if @books.are_at_rest() {
-    nothing_is_inherited(self)
-    orders.of_need(@books.order, @plan.needed_bytes, @booked_count)
-  }
+  proof if @books.are_at_rest() { nothing_is_inherited(self) }
 
   missing = max(0, @shortfall)
   if missing > @ceiling - @booked_bytes { return none }
@@ -198,7 +194,6 @@ pub inline fn Ledger.finish(edit self, slot: u32) -> u32? {
     links_of_slot(before, slot)
     links_of_task(before.after_finishing(slot), above)
     orders.of_task(@books.order, id)
-    orders.of_every_position(@books.order)
     bookkeeping.of_task(@books, id)
     bookkeeping.finishing_balances(@books, id)
     bookkeeping.settling_balances(@books.after_finishing(id))
@@ -386,8 +381,6 @@ inline fn Ledger.adopt_children(edit self, first: Int) {
   var unfinished: u32 = 0, weight: u32 = 1, heaviest = vacant, most_weight: u32 = 0
   for nth, branch in @branches[first..] {
     invariant are_adopted(old @accounts.slots, @accounts.slots, children[..nth], @upcoming)
-    invariant account_in(@accounts.slots, @upcoming) == account_in(old @accounts.slots, @upcoming)
-    invariant unfinished == children[..nth].count(each => each.account != vacant)
     invariant @shortfall
       == old @shortfall - children[..nth].sum(each => (old self).estate_in(each.account))
     invariant heaviest == vacant or children.any(each => each.account == heaviest)

@@ -77,9 +77,7 @@ pub fn Plan.new(tasks: [Task]) -> Plan fails InvalidTree {
 // Returns the tasks' ids, in the order that one thread would run them. The root is last.
 pub fn Plan.order(self) -> List<Int> {
   claim result.size == @layout.size()
-  claim every position, id in result { id == @layout.id_at(position) } by {
-    step_at(@steps.value, @layout, position)
-  }
+  claim every position, id in result { id == @layout.id_at(position) }
 
   @steps.packed.map(step => Int(step.id))
 }
@@ -134,8 +132,10 @@ fn survey(tasks: [Task], shape: Tree, top_down: TopDown) -> Survey fails Invalid
   proof survey_begins(Findings { tasks, families, branches, leads }, top_down)
   for rank in reverse 0..tasks.size {
     invariant branches.size == tasks.size, leads.size == tasks.size, families.size == tasks.size
-    invariant Findings { tasks, families, branches, leads }.cover(top_down, rank)
     invariant leaf_count == leaves_from(tasks, top_down, rank)
+
+    // The tasks that are done have their peaks, and their children have their leads.
+    invariant Findings { tasks, families, branches, leads }.cover(top_down, rank)
 
     spec before = Findings { tasks, families, branches, leads }
     soon = top_down.at(max(rank - lookahead, 0), tasks.size)
@@ -174,7 +174,6 @@ fn survey(tasks: [Task], shape: Tree, top_down: TopDown) -> Survey fails Invalid
         branch = in_turn(branches, sorted) else fail :too_many_bytes(id)
         task_count = set_leads(edit leads, sorted)
         spec in_order = sorted
-        prove is_permutation(sorted, children)
         prove is_permutation(in_order, children_of(tasks, id, 0))
       }
     }
@@ -208,9 +207,7 @@ inline fn in_turn(branches: [Branch], ids: [u32]) -> Branch? {
   }
 
   var all = Branch {}
-  for at, id in ids {
-    invariant all.peak == peak_of(branches, ids[..at]), all.output == tables_of(branches, ids[..at])
-
+  for id in ids {
     all.peak = max(all.peak, try all.output.checked_add(branches[id].peak))
     all.output += branches[id].output
   }
@@ -224,14 +221,7 @@ inline fn set_leads(edit leads: [u32], children: [u32]) -> u32 {
   claim if are_distinct(children) { are_set(old leads, leads, children, result) }
 
   var task_count: u32 = 1
-  for nth, child in reverse children {
-    invariant leads.size == old leads.size
-    invariant if are_distinct(children) {
-      are_set_from(old leads, leads, children, task_count, nth)
-    }
-
-    task_count += replace(edit leads[child], task_count)
-  }
+  for child in reverse children { task_count += replace(edit leads[child], task_count) }
 
   task_count
 }
@@ -246,8 +236,8 @@ fn find_positions(shape: Tree, top_down: TopDown, take leads: List<u32>) -> List
   positions[shape.root] = u32(positions.size - 1)
   proof ranks_are_in_range(tasks, top_down)
   for rank in 0..positions.size {
-    invariant positions.size == tasks.size,
-      are_positions_above(positions, old leads, tasks, top_down, rank)
+    // The children of the tasks that are done have their positions.
+    invariant are_positions_above(positions, old leads, tasks, top_down, rank)
 
     if top_down is :listed(ids) {
       shape.prefetch(ids, rank, 2 * lookahead)
@@ -260,7 +250,6 @@ fn find_positions(shape: Tree, top_down: TopDown, take leads: List<u32>) -> List
     children = shape.children(id)
     proof family_is_apart(tasks, top_down, id)
     for nth, child in children {
-      invariant positions.size == tasks.size
       invariant every other in 0..tasks.size {
         is_done = parent_of(tasks, other) == id and (nth == children.size or other < children[nth])
         positions[other] == if is_done { before[id] - before[other] } else { before[other] }
@@ -282,14 +271,10 @@ fn lay_out(tasks: [Task], shape: Tree, positions: [u32], layout: ProofOnly<Order
     layout.positions == positions
   claim result.follow(layout), result.packed.size == tasks.size
 
-  proof orders.of_every_position(layout)
   var steps = Steps { packed: List.filled(tasks.size, PackedStep {}), high: [] }
   for id, task in tasks {
-    invariant steps.packed.size == tasks.size,
-      steps.high.is_empty() or steps.high.size == tasks.size
     invariant every position in 0..tasks.size { steps.hold(layout, position, id) }
 
-    proof orders.of_task(layout, id)
     proof orders.of_family(layout, id)
     if positions.get(id + lookahead) is some(later) { steps.packed.prefetch(later) }
 

@@ -30,7 +30,6 @@ pub fn Running.new(expected: Size) -> Running {
   claim result.count == 0, every account: u32 { result.id_in(account) == -1 }
 
   buckets = List.filled(min(32 * expected + 1, roomy_size), vacant)
-  proof empty_is_valid(buckets, [])
   Running { buckets }
 }
 
@@ -64,6 +63,7 @@ pub inline fn Running.remove(edit self, id: u32) -> u32? {
   var account = @buckets[bucket], previous = vacant
   proof search_begins(before, id)
   while account != vacant and @links[account].id != id {
+    // No account that it has passed has the id.
     invariant before.is_searched(id, previous, account)
     decreases before.time(account)
 
@@ -104,12 +104,10 @@ fn Running.make_room(edit self, account: u32) {
 
   spec before = @view()
   @links.grow_to(2 * Int(account) + 16, Link {})
-  proof growing_is_valid(before, @links)
   if @links.size <= @buckets.size { return }
 
   firsts = replace(edit @buckets, List.filled(@links.size, vacant))
   @history = proof_only(History {})
-  proof empty_is_valid(@buckets, @links)
   spec size = @links.size
   for bucket, first in firsts {
     invariant @links.size == size,
@@ -117,7 +115,6 @@ fn Running.make_room(edit self, account: u32) {
       @view().have_moved(before, bucket - 1, vacant)
 
     var moved = first
-    proof move_begins(before, @view(), bucket)
     while moved != vacant {
       invariant @links.size == size, @count == old @count, @view().have_moved(before, bucket, moved)
       decreases before.time(moved)

@@ -174,7 +174,6 @@ internal fn Scheduler.prepare_next(edit self) -> Bool {
   if @running.count == @threads or @ready_count == 0 { return false }
   taken =
     take_ready(edit @ledger, edit @ready_and_booked, edit @report.peak_booked_bytes, @progress)
-  proof running_is_kept(@running, @ledger, @progress, old @ledger)
   if taken is some(slot) {
     hold_ready(edit @ready_and_booked, @ledger, slot, @progress)
   } else {
@@ -305,8 +304,9 @@ inline fn take_ready(
   }
 
   loop {
-    invariant is_covered(progress, ledger), keeps_slots(old ledger, ledger)
-    invariant holds_keys([], progress.order, ready_keys(ledger, progress))
+    // No task that's booked so far is ready.
+    invariant is_covered(progress, ledger),
+      holds_keys([], progress.order, ready_keys(ledger, progress))
     invariant identical(ledger, old ledger) or not (old ledger).books.are_at_rest()
     decreases progress.order.size() - ledger.booked_count
 

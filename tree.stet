@@ -77,7 +77,6 @@ pub fn check(tasks: [Task]) -> (Tree, TopDown) fails InvalidTree {
   var child_counts = List.filled(tasks.size + 1, u32(0))
   var root: u32? = none, stray: Int? = none, earlier_parents = 0, later_parents = 0
   for id, task in tasks {
-    invariant are_counts(child_counts, tasks[..id], tasks.size)
     invariant if root is some(found) { found < id }
 
     spec non_roots = id - Int(root is not none)
@@ -163,20 +162,14 @@ pub fn Tree.breadth_first(self) -> List<u32> {
   var ids: List<u32> = [@root], at = 0
   ids.reserve_exact(@child_ids.size)
   while at < ids.size {
-    invariant 0 <= at <= ids.size and is_top_down(@tasks, ids)
     invariant every id in ids {
       if @tasks[id].parent is some(parent) { ids[..at].any(done => done == parent) }
     }
 
     @prefetch(ids, at, lookahead)
-    spec earlier = ids
     children = @children(ids[at])
     proof children_are_complete(@tasks, ids[at], 0)
-    for nth, child in children {
-      invariant ids == earlier + children[..nth]
-
-      ids.push(child)
-    }
+    for child in children { ids.push(child) }
 
     at += 1
   }
@@ -194,8 +187,6 @@ fn group_by_parent(tasks: [Task], root: u32, take child_counts: List<u32>) -> Tr
   // Each count becomes its group's end, and moves back to the start as the group is filled.
   var starts = child_counts, total: u32 = 0
   for at, edit start in starts {
-    invariant starts.size == counts.size
-    invariant every later in at..starts.size { starts[later] == counts[later] }
     invariant total == if at == 0 { 0 } else { starts[at - 1] }
     invariant are_ends(starts, counts, at)
 

@@ -4,8 +4,6 @@ part of books
 pub proof fn of_task(books: Books, id: Int) {
   require books.are_balanced(), books.order.has(id)
   claim books.balance_for(id), books.estate(id) >= 0
-
-  unfold books.balance_for_all()
 }
 
 pub proof fn of_family(books: Books, id: Int) {
@@ -16,10 +14,6 @@ pub proof fn of_family(books: Books, id: Int) {
   claim books.inheritance(id) >= if id == books.heir { books.freed } else { 0 }
   claim (books.unfinished_children(id) == 0) == every child in children { books.is_finished(child) }
   claim if books.unfinished_children(id) == 0 and books.freed == 0 { books.inheritance(id) == 0 }
-
-  prove every child in children { books.estate(child) >= 0 } by { of_task(books, child) }
-  unfold books.inheritance(id)
-  unfold count_unset(books.finished, children)
 }
 
 // A change to one task's estate reaches only its parent.
@@ -34,21 +28,7 @@ proof fn estate_changes(before: Books, after: Books, id: Int, other: Int) {
       - (if other == before.heir { before.freed } else { 0 })
       + if other == order.parent(id) { after.estate(id) - before.estate(id) } else { 0 }
 
-  children = order.children(other)
   is_one_child(order, id, other)
-  if other == order.parent(id) {
-    sum_differs_at(
-      children,
-      order.nth(id),
-      child => before.estate(child),
-      child => after.estate(child),
-    )
-  } else {
-    sum_same(children, child => before.estate(child), child => after.estate(child))
-  }
-
-  unfold before.inheritance(other)
-  unfold after.inheritance(other)
 }
 
 proof fn is_one_child(order: Order, id: Int, other: Int) {
@@ -59,7 +39,6 @@ proof fn is_one_child(order: Order, id: Int, other: Int) {
   claim every nth, child in children {
     order.has(child) and (child == id) == (other == order.parent(id) and nth == order.nth(id))
   } by {
-    orders.of_task(order, id)
     orders.of_child(order, other, nth)
   }
 
@@ -83,8 +62,6 @@ proof fn share_changes(before: Books, after: Books, id: Int) {
     each => before.share(each),
     each => after.share(each),
   )
-  unfold before.booked_bytes()
-  unfold after.booked_bytes()
 }
 
 pub proof fn booking_balances(books: Books) {
@@ -98,14 +75,7 @@ pub proof fn booking_balances(books: Books) {
     == books.booked_bytes() + max(0, books.order.takes(id) - books.inheritance(id))
 
   order = books.order
-  orders.of_position(order, books.booked_count)
   orders.of_task(order, id)
-  of_task(books, id)
-  prove every other in 0..order.size() {
-    other == id or after.is_booked(other) == books.is_booked(other)
-  } by {
-    orders.of_task(order, other)
-  }
 
   prove every other in 0..order.size() {
     other == order.parent(id) or after.inheritance(other) == books.inheritance(other)
@@ -113,8 +83,7 @@ pub proof fn booking_balances(books: Books) {
     estate_changes(books, after, id, other)
   }
 
-  prove every other in 0..order.size() { after.balance_for(other) } by { of_task(books, other) }
-  unfold after.balance_for_all()
+  prove every other in 0..order.size() { after.balance_for(other) }
   share_changes(books, after, id)
 }
 
@@ -139,11 +108,9 @@ pub proof fn finishing_balances(books: Books, id: Int) {
   }
 
   prove every other in 0..order.size() { after.balance_for(other) } by {
-    of_task(books, other)
     orders.of_task(order, other)
   }
 
-  unfold after.balance_for_all()
   share_changes(books, after, id)
 }
 
@@ -161,19 +128,6 @@ pub proof fn one_child_fewer(order: Order, finished: [Bool], id: Int, other: Int
     == count_unset(finished, children) - Int(other == order.parent(id))
 
   is_one_child(order, id, other)
-  if other == order.parent(id) {
-    count_differs_at(
-      children,
-      order.nth(id),
-      child => not is_set(finished, child),
-      child => not is_set(after, child),
-    )
-  } else {
-    count_same(children, child => not is_set(finished, child), child => not is_set(after, child))
-  }
-
-  unfold count_unset(finished, children)
-  unfold count_unset(after, children)
 }
 
 pub proof fn passing_balances(books: Books) {
@@ -188,8 +142,6 @@ pub proof fn passing_balances(books: Books) {
 
   order = books.order
   id = books.heir
-  of_task(books, id)
-  orders.of_task(order, id)
   estate_changes(books, after, id, id)
   prove every other in 0..order.size() {
     other == id or after.inheritance(other) == books.inheritance(other)
@@ -197,8 +149,7 @@ pub proof fn passing_balances(books: Books) {
     estate_changes(books, after, id, other)
   }
 
-  prove every other in 0..order.size() { after.balance_for(other) } by { of_task(books, other) }
-  unfold after.balance_for_all()
+  prove every other in 0..order.size() { after.balance_for(other) }
   share_changes(books, after, id)
 }
 
@@ -213,15 +164,10 @@ pub proof fn releasing_balances(books: Books) {
   }
 
   order = books.order
-  orders.of_root(order)
   prove every id in 0..order.size() {
     after.inheritance(id) == books.inheritance(id) - if id == books.heir { books.freed } else { 0 }
-  } by {
-    estate_changes(books, after, order.root, id)
   }
 
-  prove every id in 0..order.size() { after.balance_for(id) } by { of_task(books, id) }
-  unfold after.balance_for_all()
   share_changes(books, after, order.root)
 }
 
@@ -236,14 +182,12 @@ pub proof fn settling_balances(books: Books) {
     after.finished == books.finished,
     after.booked_count == books.booked_count
 
-  unfold books.settled()
   if books.freed == 0 or not books.is_booked(books.heir) {
     releasing_balances(books)
     return
   }
 
   orders.of_task(books.order, books.heir)
-  of_task(books, books.heir)
   passing_balances(books)
   settling_balances(books.after_passing())
 }
@@ -255,17 +199,9 @@ pub proof fn only_tables_are_left(books: Books) {
   claim books.booked_bytes() == books.order.bytes_before(books.booked_count)
 
   order = books.order
-  prove every id in 0..order.size() { books.share(id) == order.growth(books.booked_count, id) } by {
-    of_task(books, id)
-  }
+  prove every id in 0..order.size() { books.share(id) == order.growth(books.booked_count, id) }
 
-  sum_same(
-    range_list(0, order.size()),
-    id => books.share(id),
-    id => order.growth(books.booked_count, id),
-  )
   orders.earlier_tasks_add_up(order, books.booked_count)
-  unfold books.booked_bytes()
 }
 
 pub proof fn rest_balances(order: Order, position: Int) {
@@ -276,7 +212,6 @@ pub proof fn rest_balances(order: Order, position: Int) {
   claim books.are_balanced(), books.booked_bytes() == order.bytes_before(position)
 
   prove every id in 0..order.size() { books.balance_for(id) } by { orders.of_task(order, id) }
-  unfold books.balance_for_all()
   only_tables_are_left(books)
 }
 
@@ -302,11 +237,7 @@ pub proof fn passing_continues(books: Books) {
   claim books.after_passing().continues(books), books.after_passing().are_above(books)
 
   passing_balances(books)
-  of_task(books, books.heir)
   orders.of_task(books.order, books.heir)
-  if books.booked_count < books.order.size() { orders.of_position(books.order, books.booked_count) }
-  unfold books.settled()
-  if books.freed == 0 { unfold books.after_passing().settled() }
 }
 
 // Offers the freed bytes to each ancestor, as far as the one at a position.

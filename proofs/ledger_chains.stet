@@ -123,9 +123,6 @@ spec fn Surpluses.hold_between(self, low: Int, high: Int) -> Bool {
 proof fn surplus_of_slot(surpluses: Surpluses, slot: Int) {
   require surpluses.are_valid()
   claim surpluses.count(slot)
-
-  unfold surpluses.hold_for_all()
-  unfold surpluses.hold_at(slot)
 }
 
 proof fn surpluses_of_pair(surpluses: Surpluses, low: Int, high: Int) {
@@ -137,11 +134,6 @@ proof fn surpluses_of_pair(surpluses: Surpluses, low: Int, high: Int) {
     levels.is_under(low, levels.account(low).parent)
       and levels.position(levels.account(low).parent) <= levels.position(high)
   }
-
-  surplus_of_slot(surpluses, low)
-  surplus_of_slot(surpluses, high)
-  unfold surpluses.hold_for_all()
-  unfold surpluses.hold_between(low, high)
 }
 
 // No chain has gained a member, and only a top's parent has changed.
@@ -157,17 +149,6 @@ proof fn chains_stay_straight(before: Surpluses, after: Surpluses) {
   }
 
   claim after.hold_for_all()
-
-  prove every low in 0..after.size() {
-    every high in 0..after.size() { after.hold_between(low, high) }
-  } by {
-    surpluses_of_pair(before, low, high)
-    unfold after.hold_at(low)
-    unfold after.hold_at(high)
-    unfold after.hold_between(low, high)
-  }
-
-  unfold after.hold_for_all()
 }
 
 proof fn rest_is_counted(surpluses: Surpluses) {
@@ -179,16 +160,6 @@ proof fn rest_is_counted(surpluses: Surpluses) {
     are_free_slots(surpluses.free, surpluses.chains.size)
 
   claim surpluses.are_valid()
-
-  prove every slot in 0..surpluses.size() { levels.hold_at(slot) and surpluses.hold_at(slot) }
-  prove every low in 0..surpluses.size() {
-    every high in 0..surpluses.size() {
-      levels.hold_between(low, high) and surpluses.hold_between(low, high)
-    }
-  }
-
-  unfold levels.are_valid()
-  unfold surpluses.hold_for_all()
 }
 
 proof fn estate_is_counted(ledger: Ledger, id: Int) {
@@ -233,16 +204,12 @@ proof fn opening_is_counted(ledger: Ledger, slots: [Account], slot: u32) {
     }
   } by {
     only_children_are_adopted(links, other)
-    links_of_slot(links, other)
     links_of_task(links, links.account(other).id)
   }
 
   levels_of_booked(before)
   levels_are_kept(before.levels, after.levels, ledger.booked_count)
-  prove every other in 0..slots.size { after.hold_at(other) } by {
-    surplus_of_slot(before, other)
-    unfold after.hold_at(other)
-  }
+  prove every other in 0..slots.size { after.hold_at(other) } by { surplus_of_slot(before, other) }
 
   chains_stay_straight(before, after)
 
@@ -252,16 +219,12 @@ proof fn opening_is_counted(ledger: Ledger, slots: [Account], slot: u32) {
   } by {
     estate_is_counted(ledger, branch.id)
   }
-
-  unfold books.inheritance(id)
 }
 
 proof fn levels_of_booked(surpluses: Surpluses) {
   require surpluses.are_valid()
   claim every slot in 0..surpluses.size() {
     surpluses.levels.chain_of(slot) == 0 or surpluses.levels.position(slot) < surpluses.booked_count
-  } by {
-    surplus_of_slot(surpluses, slot)
   }
 }
 
@@ -339,7 +302,6 @@ proof fn booking_is_counted(ledger: Ledger) {
   links = ledger.links(ledger.booked_count + 1)
   id = links.order.id_at(ledger.booked_count)
   orders.of_position(links.order, ledger.booked_count)
-  orders.of_task(links.order, id)
   links_of_task(links, id)
   surplus_of_slot(before, ledger.upcoming)
   if surplus <= Int.max_value() {
@@ -361,11 +323,7 @@ proof fn heaviest_is_top(surpluses: Surpluses, slot: Int) {
 
   claim every other in 0..surpluses.size() {
     if levels.share_chain(other, below) { levels.position(other) <= levels.position(below) }
-  } by {
-    surplus_of_slot(surpluses, other)
   }
-
-  surplus_of_slot(surpluses, below)
 }
 
 proof fn starting_is_counted(before: Surpluses, after: Surpluses, slot: u32) {
@@ -458,7 +416,6 @@ proof fn joining_is_counted(before: Surpluses, topped: Levels, after: Surpluses,
 
   prove every other in 0..after.size() { after.hold_at(other) } by {
     surplus_of_slot(before, other)
-    unfold after.hold_at(other)
   }
 
   prove every low in 0..after.size() {
@@ -466,10 +423,7 @@ proof fn joining_is_counted(before: Surpluses, topped: Levels, after: Surpluses,
   } by {
     surpluses_of_pair(before, low, high)
     surplus_of_slot(before, low)
-    unfold after.hold_between(low, high)
   }
-
-  unfold after.hold_for_all()
 }
 
 // A task whose children have all finished is the lowest in its chain.
@@ -560,7 +514,6 @@ proof fn heir_is_open(links: Links, surpluses: Surpluses, books: Books) {
     upcoming = links.slot_of(links.order.id_at(books.booked_count))
     upcoming != slot and surpluses.levels.chain_of(upcoming) == 0
   } by {
-    orders.of_position(links.order, books.booked_count)
     links_of_task(links, links.order.id_at(books.booked_count))
     surplus_of_slot(surpluses, links.slot_of(links.order.id_at(books.booked_count)))
   }
@@ -637,7 +590,6 @@ proof fn chain_passes(links: Links, surpluses: Surpluses, books: Books) {
     prove every other in 0..surpluses.size() { surpluses.is_passed(books, after, slot, other) } by {
       links_of_slot(links, other)
       surplus_of_slot(surpluses, other)
-      unfold surpluses.is_passed(books, after, slot, other)
     }
 
     return
@@ -650,8 +602,6 @@ proof fn chain_passes(links: Links, surpluses: Surpluses, books: Books) {
     surpluses_of_pair(surpluses, slot, other)
     levels_of_pair(levels, parent, other)
     prove surpluses.is_passed(next, after, parent, other)
-    unfold surpluses.is_passed(next, after, parent, other)
-    unfold surpluses.is_passed(books, after, slot, other)
   }
 }
 
@@ -709,14 +659,10 @@ proof fn walk_ends(links: Links, books: Books) {
   claim if books.booked_count < links.order.size() {
     after.inheritance(upcoming)
       == books.inheritance(upcoming) - if slot == 0 { 0 } else { books.freed }
-  } by {
-    orders.of_position(links.order, books.booked_count)
   }
 
   links_of_task(links, books.heir)
-  if links.order.has(books.heir) { orders.of_task(links.order, books.heir) }
   bookkeeping.releasing_balances(books)
-  unfold books.settled()
 }
 
 proof fn nothing_is_inherited(ledger: Ledger) {
@@ -728,7 +674,6 @@ proof fn nothing_is_inherited(ledger: Ledger) {
   claim ledger.booked_bytes == books.order.bytes_before(ledger.booked_count),
     ledger.shortfall == books.order.takes(id)
 
-  orders.of_position(books.order, ledger.booked_count)
   prove every nth, child in books.order.children(id) { books.is_finished(child) } by {
     orders.of_child(books.order, id, nth)
   }

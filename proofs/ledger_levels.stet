@@ -63,9 +63,6 @@ spec fn Levels.hold_between(self, low: Int, high: Int) -> Bool {
 proof fn levels_of_slot(levels: Levels, slot: Int) {
   require levels.are_valid()
   claim levels.chain_of(slot) == 0 or levels.rests_on_below(slot)
-
-  unfold levels.are_valid()
-  unfold levels.hold_at(slot)
 }
 
 proof fn levels_of_pair(levels: Levels, a: Int, b: Int) {
@@ -74,10 +71,6 @@ proof fn levels_of_pair(levels: Levels, a: Int, b: Int) {
     (levels.is_under(a, b) and levels.level(a) <= levels.floor(b))
       or (levels.is_under(b, a) and levels.level(b) <= levels.floor(a))
   }
-
-  unfold levels.are_valid()
-  unfold levels.hold_between(a, b)
-  unfold levels.hold_between(b, a)
 }
 
 // An account may leave its chain once its level is 0, and those outside the chains may change.
@@ -101,20 +94,6 @@ proof fn levels_are_kept(before: Levels, after: Levels, booked_count: Int) {
   require before.are_valid(), after.levels == before.levels, after.slots.size >= before.slots.size
   require every slot in 0..after.slots.size { before.keep(after, booked_count, slot) }
   claim after.are_valid()
-
-  prove every slot in 0..after.slots.size { after.hold_at(slot) } by {
-    levels_of_slot(before, slot)
-    unfold after.hold_at(slot)
-  }
-
-  prove every low in 0..after.slots.size {
-    every high in 0..after.slots.size { after.hold_between(low, high) }
-  } by {
-    levels_of_pair(before, low, high)
-    unfold after.hold_between(low, high)
-  }
-
-  unfold after.are_valid()
 }
 
 spec fn Levels.with_level(self, slot: Int, level: Int) -> List<Int> {
@@ -145,20 +124,7 @@ proof fn topping_is_level(before: Levels, after: Levels, slot: Int) {
 
   claim after.are_valid()
 
-  prove every other in 0..after.slots.size { after.hold_at(other) } by {
-    levels_of_slot(before, other)
-    unfold after.hold_at(other)
-  }
-
-  prove every low in 0..after.slots.size {
-    every high in 0..after.slots.size { after.hold_between(low, high) }
-  } by {
-    levels_of_pair(before, low, high)
-    levels_of_pair(before, low, below)
-    unfold after.hold_between(low, high)
-  }
-
-  unfold after.are_valid()
+  prove every other in 0..after.slots.size { after.hold_at(other) }
 }
 
 // An account's level, once some bytes have been taken at `slot` and below it.
@@ -254,13 +220,8 @@ proof fn search_goes_on(levels: Levels, slots: [Account], path: [Int], slot: Int
   claim levels.is_path(path + [last], slot, below), levels.is_emptied(slots, slot, below, 0)
 
   levels_of_slot(levels, last)
-  unfold levels.lead_down(path, slot, last)
-  unfold levels.lead_down(path + [last], slot, below)
   prove every other in 0..slots.size {
     if levels.is_between(below, other, last) { slots[other].surplus == 0 }
-  } by {
-    levels_of_pair(levels, below, other)
-    levels_of_pair(levels, other, last)
   }
 }
 
@@ -271,8 +232,6 @@ proof fn path_goes_on(levels: Levels, path: [Int], slot: Int, last: Int, passed:
 
   claim levels.is_between(last, passed, slot), levels.position(below) < levels.position(passed)
   claim below == last or path.has(below)
-
-  unfold levels.lead_down(path, slot, last)
 }
 
 proof fn search_is_level(
@@ -325,10 +284,6 @@ proof fn search_is_level(
     every high in 0..slots.size { after.hold_between(low, high) }
   } by {
     levels_of_pair(before, low, high)
-    levels_of_pair(before, low, slot)
     levels_of_pair(before, high, slot)
-    unfold after.hold_between(low, high)
   }
-
-  unfold after.are_valid()
 }

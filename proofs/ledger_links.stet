@@ -160,14 +160,9 @@ proof fn last_children_are_on_top(order: Order, branches: [Branch], id: Int, cou
     end_of(order, branches, first + count - 1) == order.after_children(id, count)
   claim every at in max(0, first + count)..branches.size { branches[at].id == children[at - first] }
 
-  orders.of_task(order, id)
-  unfold is_stack(order, branches, order.position(id))
   if count == children.size { return }
   last_children_are_on_top(order, branches, id, count + 1)
   orders.of_child(order, id, count)
-  orders.of_task(order, children[count])
-  prove is_stacked(order, branches, first + count)
-  orders.of_task(order, branches[first + count].id)
 }
 
 proof fn children_are_on_top(order: Order, branches: [Branch], position: Int) {
@@ -186,13 +181,8 @@ proof fn children_are_on_top(order: Order, branches: [Branch], position: Int) {
       == order.bytes_before(position)
     and branches[first - 1].tables + order.output(id) == order.bytes_before(position + 1)
 
-  orders.of_position(order, position)
-  orders.of_task(order, id)
   last_children_are_on_top(order, branches, id, 0)
   orders.tables_are_left(order, id, children.size)
-  unfold is_stack(order, branches, position)
-  prove is_stacked(order, branches, first - 1), is_stacked(order, branches, branches.size - 1)
-  unfold order.bytes_before(position + 1)
 }
 
 // The task at a position has taken the place of its children.
@@ -211,13 +201,6 @@ proof fn stack_advances(order: Order, before: [Branch], after: [Branch], positio
   claim is_stack(order, after, position + 1)
 
   children_are_on_top(order, before, position)
-  prove every at in 0..after.size { is_stacked(order, after, at) } by {
-    if at < after.size - 1 {
-      prove is_stacked(order, before, at) by { unfold is_stack(order, before, position) }
-    }
-  }
-
-  unfold is_stack(order, after, position + 1)
 }
 
 proof fn stack_is_kept(order: Order, before: [Branch], after: [Branch], end: Int) {
@@ -228,21 +211,11 @@ proof fn stack_is_kept(order: Order, before: [Branch], after: [Branch], end: Int
 
   claim is_stack(order, after, end),
     after.size >= 1 and after[after.size - 1].tables == order.bytes_before(end)
-
-  unfold is_stack(order, before, end)
-  prove every at in 0..after.size { is_stacked(order, after, at) } by {
-    prove is_stacked(order, before, at)
-  }
-
-  unfold is_stack(order, after, end)
 }
 
 proof fn links_of_slot(links: Links, slot: Int) {
   require links.are_valid()
   claim links.are_framed(), links.account(slot).position == nowhere or links.describe_open(slot)
-
-  unfold links.are_valid()
-  unfold links.describe(slot)
 }
 
 proof fn links_of_task(links: Links, id: Int) {
@@ -261,10 +234,6 @@ proof fn links_of_task(links: Links, id: Int) {
       and links.account(slot).id == id
       and links.describe_open(slot)
   }
-
-  links_of_slot(links, slot)
-  unfold links.are_valid()
-  unfold links.lead_to_task(id)
 }
 
 proof fn links_of_branch(links: Links, at: Int) {
@@ -274,9 +243,6 @@ proof fn links_of_branch(links: Links, at: Int) {
 
   claim branch.account == links.slot_of(branch.id),
     branch.account == vacant or links.account(branch.account).branch == at
-
-  unfold links.are_valid()
-  unfold links.lead_to_branch(at)
 }
 
 spec fn Account.links(self) -> Account {
@@ -306,29 +272,6 @@ proof fn links_are_kept(before: Links, slots: [Account]) {
   require before.are_valid(), have_same_links(before.slots, slots)
 
   claim after.are_valid()
-
-  prove after.are_framed() and after.has_free_slots() by {
-    unfold before.are_valid()
-    unfold before.has_free_slots()
-    unfold after.has_free_slots()
-  }
-
-  prove every id in 0..after.order.size() { after.lead_to_task(id) } by {
-    links_of_task(before, id)
-    unfold after.lead_to_task(id)
-  }
-
-  prove every slot in 0..slots.size { after.describe(slot) } by {
-    links_of_slot(before, slot)
-    unfold after.describe(slot)
-  }
-
-  prove every at in 1..after.branches.size { after.lead_to_branch(at) } by {
-    links_of_branch(before, at)
-    unfold after.lead_to_branch(at)
-  }
-
-  unfold after.are_valid()
 }
 
 proof fn rest_is_linked(links: Links) {
@@ -345,19 +288,6 @@ proof fn rest_is_linked(links: Links) {
   require every account in links.slots { account.position == nowhere }
 
   claim links.are_valid()
-
-  unfold is_stack(order, links.branches, links.opened)
-  unfold links.has_free_slots()
-  prove every id in 0..order.size() { links.lead_to_task(id) } by { unfold links.lead_to_task(id) }
-  prove every slot in 0..links.slots.size { links.describe(slot) } by {
-    unfold links.describe(slot)
-  }
-
-  prove every at in 1..links.branches.size { links.lead_to_branch(at) } by {
-    unfold links.lead_to_branch(at)
-  }
-
-  unfold links.are_valid()
 }
 
 proof fn only_upcoming_is_open(ledger: Ledger) {
@@ -387,20 +317,11 @@ proof fn only_upcoming_is_open(ledger: Ledger) {
   }
 
   top = ledger.branches.size - 1
-  prove top >= 1 and ledger.branches[top].id == id by {
-    unfold is_stack(order, ledger.branches, ledger.booked_count + 1)
-    prove is_stacked(order, ledger.branches, top)
-    orders.of_task(order, ledger.branches[top].id)
-  }
 
   links_of_branch(links, top)
   prove every at in 1..top { ledger.branches[at].account == vacant } by {
-    links_of_branch(links, at)
     links_of_task(links, ledger.branches[at].id)
   }
-
-  prove links.has_free_slots() by { unfold links.are_valid() }
-  unfold links.has_free_slots()
 }
 
 spec fn Links.after_finishing(self, slot: Int) -> Links {
@@ -520,8 +441,6 @@ proof fn next_can_open(links: Links) {
 
   claim branches.count(branch => branch.account != vacant) == count_unset(links.finished, children)
 
-  prove links.are_framed() and links.has_free_slots() by { unfold links.are_valid() }
-  unfold links.has_free_slots()
   children_are_on_top(order, links.branches, links.opened)
   prove every nth, branch in branches {
     branch.id == children[nth]
@@ -534,8 +453,6 @@ proof fn next_can_open(links: Links) {
     orders.of_child(order, id, nth)
     links_of_task(links, children[nth])
   }
-
-  unfold count_unset(links.finished, children)
 }
 
 // An account has been opened in a slot that was free, and has adopted its children.
@@ -565,13 +482,6 @@ proof fn only_children_are_adopted(links: Links, slot: Int) {
   children_are_on_top(order, links.branches, links.opened)
   orders.of_task(order, account.id)
   first = links.branches.size - order.children(id).size
-  if is_child {
-    prove links.next_children()[order.nth(account.id)].account == slot
-  }
-
-  if account.branch >= first {
-    prove links.next_children()[account.branch - first].account == slot
-  }
 
   if links.next_children().find_where(branch => branch.account == slot) is some(nth) {
     links_of_branch(links, first + nth)
@@ -600,41 +510,22 @@ proof fn opening_is_linked(before: Links, after: Links, slot: u32) {
   orders.of_task(order, id)
   links_of_task(before, order.parent(id))
   stack_advances(order, before.branches, after.branches, before.opened)
-  prove after.has_free_slots() by {
-    prove before.has_free_slots() by { unfold before.are_valid() }
-    unfold before.has_free_slots()
-    prove every at, free in after.free {
-      free == before.free[at] and free != before.free[after.free.size]
-    }
 
-    unfold after.has_free_slots()
-  }
-
-  prove every other in 0..order.size() { after.lead_to_task(other) } by {
-    links_of_task(before, other)
-    unfold after.lead_to_task(other)
-  }
+  prove every other in 0..order.size() { after.lead_to_task(other) }
 
   prove every other in 0..after.slots.size { after.describe(other) } by {
-    links_of_slot(before, other)
     if before.account(other).position != nowhere { only_children_are_adopted(before, other) }
-    unfold after.describe(other)
   }
 
   prove every at in 1..after.branches.size { after.lead_to_branch(at) } by {
     if at < first {
-      links_of_branch(before, at)
       links_of_task(before, before.branches[at].id)
       branches_are_earlier(order, before.branches, before.opened, at)
       if before.branches[at].account != vacant {
         only_children_are_adopted(before, before.branches[at].account)
       }
     }
-
-    unfold after.lead_to_branch(at)
   }
-
-  unfold after.are_valid()
 }
 
 proof fn branches_are_earlier(order: Order, branches: [Branch], end: Int, at: Int) {
@@ -642,11 +533,8 @@ proof fn branches_are_earlier(order: Order, branches: [Branch], end: Int, at: In
   decreases branches.size - at
   claim end_of(order, branches, at) <= end
 
-  unfold is_stack(order, branches, end)
   if at == branches.size - 1 { return }
   branches_are_earlier(order, branches, end, at + 1)
-  prove is_stacked(order, branches, at + 1)
-  orders.of_task(order, branches[at + 1].id)
 }
 
 proof fn last_is_linked(before: Links) {
@@ -656,26 +544,9 @@ proof fn last_is_linked(before: Links) {
 
   claim after.are_valid()
 
-  unfold before.are_valid()
-  unfold before.has_free_slots()
-  unfold after.has_free_slots()
   prove every id in 0..after.order.size() { after.lead_to_task(id) } by {
     orders.of_task(before.order, id)
-    links_of_task(before, id)
-    unfold after.lead_to_task(id)
   }
-
-  prove every slot in 0..after.slots.size { after.describe(slot) } by {
-    links_of_slot(before, slot)
-    unfold after.describe(slot)
-  }
-
-  prove every at in 1..after.branches.size { after.lead_to_branch(at) } by {
-    links_of_branch(before, at)
-    unfold after.lead_to_branch(at)
-  }
-
-  unfold after.are_valid()
 }
 
 // This is what other modules rely on.

@@ -10,9 +10,6 @@ proof fn placement(order: Order, id: Int) {
     order.position(order.root) == order.size() - 1,
     order.size() <= 1 << 31
   claim if id == order.root { order.parent(id) == -1 } else { order.has(order.parent(id)) }
-
-  unfold order.is_nested()
-  unfold order.is_placed(id)
 }
 
 proof fn child_at(order: Order, id: Int, nth: Int) {
@@ -24,9 +21,6 @@ proof fn child_at(order: Order, id: Int, nth: Int) {
   claim order.after_children(id, nth) == order.start(child),
     order.start(child) <= order.position(child)
 
-  placement(order, id)
-  unfold order.is_placed(id)
-  prove children_of(order.tasks, id, 0).has(child)
   placement(order, child)
 }
 
@@ -41,10 +35,7 @@ proof fn siblings_ascend(order: Order, id: Int, fewer: Int, more: Int) {
   decreases more
   claim order.after_children(id, fewer) + more - fewer <= order.after_children(id, more)
 
-  if fewer < more {
-    siblings_ascend(order, id, fewer, more - 1)
-    child_at(order, id, more - 1)
-  }
+  if fewer < more { siblings_ascend(order, id, fewer, more - 1) }
 }
 
 proof fn inside_parent(order: Order, id: Int) {
@@ -59,14 +50,8 @@ proof fn inside_parent(order: Order, id: Int) {
   claim order.start(parent) <= order.start(id) <= order.position(id) < order.position(parent)
 
   placement(order, id)
-  placement(order, parent)
-  prove order.children(parent).has(id) by {
-    unfold order.is_placed(parent)
-    tree.children_are_complete(order.tasks, parent, 0)
-  }
+  prove order.children(parent).has(id)
 
-  unfold order.nth(id)
-  child_at(order, parent, nth)
   siblings_ascend(order, parent, 0, nth)
   siblings_ascend(order, parent, nth + 1, order.children(parent).size)
 }
@@ -84,7 +69,6 @@ proof fn inside_root(order: Order, id: Int) {
   claim order.start(order.root) <= order.start(id), order.position(id) < order.size()
   claim id == order.root or order.position(id) < order.size() - 1
 
-  placement(order, id)
   if id != order.root {
     inside_parent(order, id)
     inside_root(order, order.parent(id))
@@ -96,9 +80,7 @@ proof fn starts_in_order(order: Order, id: Int) {
   decreases max(0, order.position(id))
   claim order.start(id) >= 0
 
-  placement(order, id)
   if order.children(id).first() is some(child) {
-    child_at(order, id, 0)
     placement(order, child)
     inside_parent(order, child)
     starts_in_order(order, child)
@@ -114,8 +96,6 @@ proof fn branches_nest(order: Order, a: Int, b: Int) {
     order.position(a) < order.position(b) and order.position(order.parent(a)) <= order.position(b)
   }
 
-  placement(order, a)
-  inside_root(order, a)
   inside_root(order, b)
   if a == order.root { return }
   above_a = order.parent(a)
@@ -144,16 +124,13 @@ pub proof fn nested_is_valid(order: Order) {
   claim order.is_valid()
 
   positions = order.positions
-  prove positions.size == order.size() by { unfold order.is_nested() }
   prove every id in 0..order.size() { 0 <= positions[id] < order.size() } by {
-    placement(order, id)
     inside_root(order, id)
   }
 
   prove every b in 0..order.size() {
     every a in 0..b { positions[a] != positions[b] }
   } by {
-    placement(order, b)
     branches_nest(order, a, b)
   }
 
@@ -162,18 +139,6 @@ pub proof fn nested_is_valid(order: Order) {
       pigeonhole_in_range(positions + [position], each => each, 0, order.size())
     }
   }
-
-  prove every id in 0..order.size() { order.id_at(order.position(id)) == id } by {
-    unfold order.id_at(order.position(id))
-  }
-
-  prove every position in 0..order.size() {
-    order.has(order.id_at(position)) and order.position(order.id_at(position)) == position
-  } by {
-    unfold order.id_at(position)
-  }
-
-  unfold order.is_valid()
 }
 
 // The rest are what other modules rely on.
@@ -196,9 +161,6 @@ pub proof fn of_task(order: Order, id: Int) {
       and order.children(parent)[order.nth(id)] == id
   }
 
-  unfold order.is_valid()
-  prove order.positions.size == order.size() by { unfold order.is_nested() }
-  placement(order, id)
   inside_root(order, id)
   starts_in_order(order, id)
   if id != order.root { inside_parent(order, id) }
@@ -207,8 +169,6 @@ pub proof fn of_task(order: Order, id: Int) {
 pub proof fn of_position(order: Order, position: Int) {
   require order.is_valid(), 0 <= position < order.size()
   claim order.has(order.id_at(position)), order.position(order.id_at(position)) == position
-
-  unfold order.is_valid()
 }
 
 pub proof fn of_child(order: Order, id: Int, nth: Int) {
@@ -221,11 +181,8 @@ pub proof fn of_child(order: Order, id: Int, nth: Int) {
   claim order.start(id) <= order.start(child) <= order.position(child) < order.position(id),
     order.position(child) >= 0
 
-  prove order.is_nested() by { unfold order.is_valid() }
   child_at(order, id, nth)
-  placement(order, child)
   inside_parent(order, child)
-  if nth < order.nth(child) { siblings_ascend(order, id, nth + 1, order.nth(child)) }
   if order.nth(child) < nth { siblings_ascend(order, id, order.nth(child) + 1, nth) }
 }
 
@@ -239,35 +196,20 @@ pub proof fn tables_are_left(order: Order, id: Int, count: Int) {
   claim order.bytes_before(order.after_children(id, count))
     == order.bytes_before(order.start(id)) + outputs(order.tasks, children[..count])
 
-  of_task(order, id)
   if count == 0 { return }
   child = children[count - 1]
   of_child(order, id, count - 1)
   of_task(order, child)
   tables_are_left(order, id, count - 1)
   tables_are_left(order, child, order.children(child).size)
-  unfold order.bytes_before(order.position(child) + 1)
 }
 
 pub proof fn of_root(order: Order) {
   require order.is_valid()
   claim order.has(order.root), order.start(order.root) == 0
 
-  unfold order.is_valid()
-  unfold order.is_nested()
-  of_position(order, 0)
   of_task(order, order.id_at(0))
   inside_root(order, order.id_at(0))
-  of_task(order, order.root)
-}
-
-pub proof fn of_every_position(order: Order) {
-  require order.is_valid()
-  claim every position in 0..order.size() {
-    order.has(order.id_at(position)) and order.position(order.id_at(position)) == position
-  }
-
-  unfold order.is_valid()
 }
 
 pub proof fn of_family(order: Order, id: Int) {
@@ -275,10 +217,7 @@ pub proof fn of_family(order: Order, id: Int) {
   claim is_permutation(order.children(id), children_of(order.tasks, id, 0))
   claim order.children(id).size == children_of(order.tasks, id, 0).size
 
-  prove order.is_nested() by { unfold order.is_valid() }
-
   placement(order, id)
-  unfold order.is_placed(id)
 }
 
 pub proof fn of_need(order: Order, ceiling: Int, position: Int) {
@@ -290,11 +229,6 @@ pub proof fn of_need(order: Order, ceiling: Int, position: Int) {
   claim order.bytes_before(position + 1)
     <= order.bytes_before(position) + order.takes(id)
     <= ceiling
-
-  of_root(order)
-  of_position(order, position)
-  unfold order.fits(ceiling)
-  unfold order.bytes_before(position + 1)
 }
 
 pub proof fn is_alone_at(order: Order, position: Int) {
@@ -302,8 +236,6 @@ pub proof fn is_alone_at(order: Order, position: Int) {
   claim order.has(order.id_at(position))
   claim every id in 0..order.size() {
     (order.position(id) == position) == (id == order.id_at(position))
-  } by {
-    of_task(order, id)
   }
 
   of_position(order, position)
@@ -317,15 +249,12 @@ pub proof fn leaf_is_passed(order: Order, position: Int) {
   claim order.leaves_from(position)
     == order.leaves_from(position + 1) + Int(order.children(passed).is_empty())
 
-  is_alone_at(order, position)
   count_differs_at(
     range_list(0, order.size()),
     passed,
     id => order.children(id).is_empty() and order.position(id) >= position,
     id => order.children(id).is_empty() and order.position(id) >= position + 1,
   )
-  unfold order.leaves_from(position)
-  unfold order.leaves_from(position + 1)
 }
 
 // What a task has added to the memory of a thread that has come to a position.
@@ -343,7 +272,7 @@ pub proof fn earlier_tasks_add_up(order: Order, position: Int) {
   claim ids.count(id => order.position(id) < position) == position
 
   if position == 0 {
-    prove every id in 0..order.size() { order.position(id) >= 0 } by { of_task(order, id) }
+    prove every id in 0..order.size() { order.position(id) >= 0 }
     return
   }
 
@@ -351,12 +280,6 @@ pub proof fn earlier_tasks_add_up(order: Order, position: Int) {
   earlier_tasks_add_up(order, position - 1)
   is_alone_at(order, position - 1)
   sum_differs_at(ids, last, id => order.growth(position, id), id => order.growth(position - 1, id))
-  count_differs_at(
-    ids,
-    last,
-    id => order.position(id) < position,
-    id => order.position(id) < position - 1,
-  )
 }
 
 // Gives one or two children in ascending order of their ids.
@@ -372,7 +295,5 @@ pub proof fn of_small_family(order: Order, id: Int) {
     else => true
   }
 
-  of_family(order, id)
   tree.children_are_complete(order.tasks, id, 0)
-  prove every child in ascending { order.children(id).has(child) }
 }

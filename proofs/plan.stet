@@ -138,16 +138,7 @@ proof fn survey_begins(found: Findings, top_down: TopDown) {
 
   claim found.cover(top_down, size), leaves_from(found.tasks, top_down, size) == 0
 
-  prove every id in 0..size { top_down.rank_of(id, size) < size } by {
-    tree.has_rank(found.tasks, top_down, id)
-  }
-
-  prove every id in 0..size { found.cover_task(top_down, size, id) } by {
-    unfold found.cover_task(top_down, size, id)
-  }
-
-  unfold found.cover(top_down, size)
-  unfold leaves_from(found.tasks, top_down, size)
+  prove every id in 0..size { top_down.rank_of(id, size) < size }
 }
 
 proof fn survey_ends(found: Findings, top_down: TopDown) {
@@ -158,12 +149,6 @@ proof fn survey_ends(found: Findings, top_down: TopDown) {
   prove every id in 0..size { top_down.rank_of(id, size) >= 0 } by {
     tree.has_rank(found.tasks, top_down, id)
   }
-
-  unfold found.cover(top_down, 0)
-  prove every id in 0..size { found.have(id) } by { unfold found.cover_task(top_down, 0, id) }
-  unfold found.are_complete()
-  unfold leaves_from(found.tasks, top_down, 0)
-  unfold leaves(found.tasks)
 }
 
 proof fn child_is_ready(found: Findings, top_down: TopDown, rank: Int, child: Int) {
@@ -175,11 +160,7 @@ proof fn child_is_ready(found: Findings, top_down: TopDown, rank: Int, child: In
   claim item(found.leads, child) == found.task_count(child)
   claim table_at(found.branches, child) == output_of(found.tasks, child)
 
-  tree.of_rank(found.tasks, top_down, rank)
   tree.has_rank(found.tasks, top_down, child)
-  unfold found.cover(top_down, rank + 1)
-  unfold found.cover_task(top_down, rank + 1, child)
-  unfold found.have(child)
 }
 
 proof fn same_peak(a: [Branch], b: [Branch], ids: [Int]) {
@@ -218,9 +199,7 @@ proof fn findings_are_kept(before: Findings, after: Findings, id: Int) {
 
   unfold before.have(id)
   children = family_of(before.families, id).children
-  family_members(before.tasks, id, children)
   same_peak(before.branches, after.branches, children)
-  unfold after.have(id)
 }
 
 spec fn Findings.with_task(
@@ -287,22 +266,15 @@ proof fn one_more_is_surveyed(
 
     same_peak(before.branches, after.branches, children)
     prove tables_of(before.branches, children) == outputs(tasks, children)
-    unfold are_set(before.leads, leads, children, family.task_count)
     unfold after.have(id)
   }
 
   prove every other in 0..tasks.size { after.cover_task(top_down, rank, other) } by {
     tree.has_rank(tasks, top_down, other)
-    prove before.cover_task(top_down, rank + 1, other) by {
-      unfold before.cover(top_down, rank + 1)
-    }
+    prove before.cover_task(top_down, rank + 1, other)
 
-    unfold before.cover_task(top_down, rank + 1, other)
     if top_down.rank_of(other, tasks.size) > rank { findings_are_kept(before, after, other) }
-    unfold after.cover_task(top_down, rank, other)
   }
-
-  unfold after.cover(top_down, rank)
 }
 
 proof fn leaf_is_counted(tasks: [Task], top_down: TopDown, rank: Int) {
@@ -313,21 +285,12 @@ proof fn leaf_is_counted(tasks: [Task], top_down: TopDown, rank: Int) {
   claim leaves_from(tasks, top_down, rank)
     == leaves_from(tasks, top_down, rank + 1) + Int(is_leaf(tasks, id))
 
-  tree.of_rank(tasks, top_down, rank)
-  prove every other in 0..tasks.size {
-    other == id or top_down.rank_of(other, tasks.size) != rank
-  } by {
-    tree.has_rank(tasks, top_down, other)
-  }
-
   count_differs_at(
     range_list(0, tasks.size),
     id,
     each => is_leaf(tasks, each) and top_down.rank_of(each, tasks.size) >= rank,
     each => is_leaf(tasks, each) and top_down.rank_of(each, tasks.size) >= rank + 1,
   )
-  unfold leaves_from(tasks, top_down, rank)
-  unfold leaves_from(tasks, top_down, rank + 1)
 }
 
 proof fn pair_is_permutation(a: [Int], b: [Int]) {
@@ -421,7 +384,6 @@ proof fn one_more_is_placed(
 
   claim are_positions_above(after, leads, tasks, top_down, rank + 1)
 
-  tree.of_rank(tasks, top_down, rank)
   prove every other, task in tasks {
     if task.parent is some(parent) {
       after[other]
@@ -454,10 +416,6 @@ proof fn findings_of(found: Findings, order: Order, id: Int) {
   claim table_at(found.branches, id) == order.output(id)
   claim peak_at(found.branches, id)
     == max(peak_of(found.branches, children), outputs(order.tasks, children) + order.takes(id))
-
-  unfold found.describe(order)
-  unfold found.are_complete()
-  unfold found.have(id)
 }
 
 proof fn task_is_placed(found: Findings, order: Order, id: Int) {
@@ -465,15 +423,9 @@ proof fn task_is_placed(found: Findings, order: Order, id: Int) {
   claim order.is_placed(id)
 
   findings_of(found, order, id)
-  unfold found.have(id)
-  family_members(order.tasks, id, order.children(id))
   prove every child in order.children(id) {
     order.position(child) == order.position(id) - item(found.leads, child)
-  } by {
-    unfold found.describe(order)
   }
-
-  unfold order.is_placed(id)
 }
 
 // The most that one thread holds while it runs a branch, going by the survey.
@@ -498,7 +450,6 @@ proof fn highest_child(found: Findings, order: Order, id: Int, count: Int) {
   orders.of_child(order, id, count - 1)
   orders.tables_are_left(order, id, count - 1)
   findings_of(found, order, children[count - 1])
-  prove children[..count][..count - 1] == children[..count - 1]
 }
 
 proof fn root_is_highest(found: Findings, order: Order, id: Int) {
@@ -507,7 +458,6 @@ proof fn root_is_highest(found: Findings, order: Order, id: Int) {
   claim order.bytes_during(id) <= found.height(order, id) <= found.height(order, order.root)
 
   orders.of_task(order, id)
-  findings_of(found, order, id)
   orders.tables_are_left(order, id, order.children(id).size)
   if id == order.root { return }
   parent = order.parent(id)
@@ -523,16 +473,12 @@ proof fn height_is_reached(found: Findings, order: Order, id: Int) {
 
   children = order.children(id)
   orders.of_task(order, id)
-  findings_of(found, order, id)
   orders.tables_are_left(order, id, children.size)
   highest_child(found, order, id, children.size)
   if children.find_where(child => found.height(order, child) == found.height(order, id))
       is some(nth) {
     orders.of_child(order, id, nth)
     height_is_reached(found, order, children[nth])
-  } else {
-    prove order.bytes_during(id) == found.height(order, id)
-    unfold order.fits(found.height(order, id) - 1)
   }
 }
 
@@ -550,9 +496,6 @@ proof fn findings_give_an_order(found: Findings, order: Order) {
     prove every id in 0..order.size() { order.is_placed(id) } by {
       task_is_placed(found, order, id)
     }
-
-    unfold found.describe(order)
-    unfold order.is_nested()
   }
 
   orders.nested_is_valid(order)
@@ -562,18 +505,9 @@ proof fn findings_give_an_order(found: Findings, order: Order) {
     prove every id in 0..order.size() { order.bytes_during(id) <= peak } by {
       root_is_highest(found, order, id)
     }
-
-    unfold order.fits(peak)
   }
 
-  prove every id in 0..order.size() {
-    order.children(id).is_empty() == is_leaf(order.tasks, id)
-  } by {
-    orders.of_family(order, id)
-  }
-
-  unfold order.leaves_from(0)
-  unfold leaves(order.tasks)
+  prove every id in 0..order.size() { order.children(id).is_empty() == is_leaf(order.tasks, id) }
 }
 
 // The step at a position is right, if its task's id is below `id_count`. Otherwise it's blank.
@@ -596,7 +530,4 @@ spec fn Steps.follow(self, order: Order) -> Bool {
 proof fn step_at(steps: Steps, order: Order, position: Int) {
   require order.is_valid(), steps.follow(order), 0 <= position < order.size()
   claim order.has(order.id_at(position)), steps.hold(order, position, order.size())
-
-  orders.of_position(order, position)
-  unfold steps.follow(order)
 }

@@ -8,8 +8,6 @@ pub proof fn of_task(progress: Progress, id: Int) {
   } else {
     not progress.is_finished(id)
   }
-
-  unfold progress.is_in_order()
 }
 
 pub proof fn of_counts(progress: Progress) {
@@ -19,10 +17,6 @@ pub proof fn of_counts(progress: Progress) {
     0 <= progress.finished_count() <= size
   claim (progress.running_count() == 0) == every id in 0..size { not progress.is_running(id) }
   claim (progress.ready_count() == 0) == every id in 0..size { not progress.is_ready(id) }
-
-  unfold progress.running_count()
-  unfold progress.ready_count()
-  unfold progress.finished_count()
 }
 
 pub proof fn of_starting(before: Progress, id: Int) {
@@ -42,7 +36,6 @@ pub proof fn of_starting(before: Progress, id: Int) {
   count_differs_at(ids, id, each => before.is_ready(each), each => after.is_ready(each))
   unfold_totals(before)
   unfold_totals(after)
-  unfold before.is_in_order()
   unfold after.is_in_order()
 }
 
@@ -122,14 +115,11 @@ proof fn is_ready_at_rest(order: Order, position: Int, id: Int) {
   claim (count_unset(progress.finished, children) == 0)
     == (children.is_empty() or order.position(id) <= position)
 
-  orders.of_task(order, id)
   prove every nth, child in children {
     order.has(child) and order.position(child) < order.position(id)
   } by {
     orders.of_child(order, id, nth)
   }
-
-  unfold count_unset(progress.finished, children)
 }
 
 pub proof fn of_rest(order: Order, position: Int) {
@@ -170,14 +160,11 @@ pub proof fn of_end(progress: Progress) {
   require progress.is_possible()
   claim progress.is_done() == (progress.running_count() == 0 and progress.ready_count() == 0)
 
-  of_counts(progress)
   if progress.running_count() == 0 and progress.ready_count() == 0 {
     prove every id in 0..progress.order.size() { progress.is_finished(id) } by {
       is_never_stuck(progress, id)
     }
   }
-
-  unfold progress.is_in_order()
 }
 
 // This is why a thread that follows the order alone needn't book anything.
@@ -193,5 +180,4 @@ pub proof fn next_task_fits(order: Order, ceiling: Int, position: Int) {
 
   of_rest(order, position)
   of_starting(progress, id)
-  orders.of_need(order, ceiling, position)
 }

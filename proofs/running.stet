@@ -67,45 +67,11 @@ spec fn Buckets.lead(self, a: Int, b: Int) -> Bool {
 proof fn of_pair(view: Buckets, a: Int, b: Int) {
   require view.are_valid()
   claim view.lead(a, b)
-
-  unfold view.hold()
-  unfold view.hold_between(a, a)
-  unfold view.hold_between(a, b)
 }
 
 proof fn of_bucket(view: Buckets, bucket: Int) {
   require view.are_valid()
   claim view.first_in(bucket) == vacant or view.bucket(view.first_in(bucket)) == bucket
-
-  unfold view.hold()
-}
-
-proof fn empty_is_valid(buckets: [u32], links: [Link]) {
-  spec view = Buckets { buckets, links, history: History {} }
-
-  require 0 < buckets.size <= 1 << 56, every first in buckets { first == vacant }
-
-  claim view.are_valid()
-
-  unfold view.hold()
-}
-
-proof fn growing_is_valid(before: Buckets, links: [Link]) {
-  spec after = Buckets { ..before, links }
-
-  require before.are_valid(), before.links.is_prefix_of(links)
-
-  claim after.are_valid()
-
-  prove every a in 0..links.size {
-    every b in 0..links.size { after.hold_between(a, b) }
-  } by {
-    of_pair(before, a, b)
-    unfold after.hold_between(a, b)
-  }
-
-  unfold before.hold()
-  unfold after.hold()
 }
 
 spec fn Buckets.after_linking(self, id: u32, account: u32) -> Buckets {
@@ -142,10 +108,7 @@ proof fn linking_is_valid(before: Buckets, id: u32, account: u32) {
   } by {
     of_pair(before, a, b)
     of_pair(before, b, a)
-    unfold after.hold_between(a, b)
   }
-
-  unfold after.hold()
 }
 
 // A search for an id has come to `account`, and no newer one has that id.
@@ -166,13 +129,6 @@ proof fn search_begins(view: Buckets, id: u32) {
   require view.are_valid()
 
   claim view.is_searched(id, vacant, first)
-
-  of_bucket(view, hashed(id, view.buckets.size))
-  prove every each in 0..view.links.size {
-    view.time(each) <= view.time(first) or view.link(each).id != id
-  } by {
-    of_pair(view, each, each)
-  }
 }
 
 proof fn search_goes_on(view: Buckets, id: u32, previous: u32, account: u32) {
@@ -188,8 +144,6 @@ proof fn search_goes_on(view: Buckets, id: u32, previous: u32, account: u32) {
   of_pair(view, account, account)
   prove every each in 0..view.links.size {
     view.time(each) <= view.time(next) or view.link(each).id != id
-  } by {
-    of_pair(view, account, each)
   }
 }
 
@@ -231,11 +185,8 @@ proof fn unlinking_is_valid(before: Buckets, previous: u32, account: u32) {
     of_pair(before, account, b)
     of_pair(before, a, previous)
     of_pair(before, previous, a)
-    of_bucket(before, before.bucket(a))
     unfold after.hold_between(a, b)
   }
-
-  unfold after.hold()
 }
 
 // These have the accounts of the earlier buckets, and those of this one that come before `next`.
@@ -256,19 +207,6 @@ spec fn Buckets.has_moved(self, before: Buckets, bucket: Int, next: u32, account
   }
 }
 
-proof fn move_begins(before: Buckets, now: Buckets, bucket: Int) {
-  spec first = before.first_in(bucket)
-
-  require before.are_valid(), now.have_moved(before, bucket - 1, vacant), bucket >= 0
-
-  claim now.have_moved(before, bucket, first)
-
-  of_bucket(before, bucket)
-  prove every each in 0..now.links.size { now.has_moved(before, bucket, first, each) } by {
-    of_pair(before, each, each)
-  }
-}
-
 proof fn move_goes_on(before: Buckets, now: Buckets, bucket: Int, account: u32) {
   spec link = before.link(account)
   spec after = now.after_linking(link.id, account)
@@ -284,6 +222,5 @@ proof fn move_goes_on(before: Buckets, now: Buckets, bucket: Int, account: u32) 
   of_pair(before, account, account)
   prove every each in 0..now.links.size { after.has_moved(before, bucket, link.next, each) } by {
     of_pair(before, account, each)
-    prove now.has_moved(before, bucket, account, each)
   }
 }

@@ -82,7 +82,6 @@ proof fn of_task(progress: Progress, ledger: Ledger, id: Int) {
     0 < ledger.slot_of(id) < 1 << 32 and ledger.id_in(ledger.slot_of(id)) == id
   }
 
-  unfold are_started_before(progress, ledger.booked_count)
   events.of_task(progress, id)
   ledgers.of_task(ledger, id)
 }
@@ -94,22 +93,13 @@ proof fn bookings_cover_use(progress: Progress, ledger: Ledger) {
 
   books = ledger.books
   prove every id in 0..books.order.size() { progress.bytes_of(id) <= books.share(id) } by {
-    of_task(progress, ledger, id)
     bookkeeping.of_family(books, id)
   }
-
-  sum_le(range_list(0, books.order.size()), id => progress.bytes_of(id), id => books.share(id))
-  unfold progress.bytes_in_use()
-  unfold books.booked_bytes()
 }
 
 proof fn first_is_a_leaf(order: Order) {
   require order.is_valid()
   claim order.size() > 0, order.children(order.id_at(0)).is_empty()
-
-  orders.of_root(order)
-  orders.of_position(order, 0)
-  if not order.children(order.id_at(0)).is_empty() { orders.of_child(order, order.id_at(0), 0) }
 }
 
 proof fn rest_is_tracked(ledger: Ledger, running: Running, position: Int) {
@@ -123,9 +113,6 @@ proof fn rest_is_tracked(ledger: Ledger, running: Running, position: Int) {
   claim holds_keys([], order, ready_keys(ledger, progress)), ledger.books.are_at_rest()
 
   events.of_rest(order, position)
-  unfold are_started_before(progress, position)
-  unfold holds_running(running, ledger, progress)
-  unfold holds_keys([], order, ready_keys(ledger, progress))
 }
 
 proof fn rest_is_empty(scheduler: Scheduler, position: Int) {
@@ -134,16 +121,9 @@ proof fn rest_is_empty(scheduler: Scheduler, position: Int) {
   require scheduler.rests_at(position)
 
   claim scheduler.ledger.books.are_at_rest()
-  claim every slot: u32 { scheduler.running.id_in(slot) == -1 } by {
-    unfold holds_running(scheduler.running, scheduler.ledger, scheduler.progress)
-  }
+  claim every slot: u32 { scheduler.running.id_in(slot) == -1 }
 
   claim queue == [] by {
-    unfold holds_keys(
-      queue,
-      scheduler.progress.order,
-      ready_keys(scheduler.ledger, scheduler.progress),
-    )
     if queue.first() is some(key) { prove queue.count_of(key) > 0 }
   }
 }
@@ -192,17 +172,9 @@ proof fn key_is_taken(
 
   id = progress.order.id_at(Int(key >> 32))
   keys = ready_keys(ledger, progress)
-  prove every each: Ready {
-    before.count_of(each) == after.count_of(each) + Int(each == key)
-  } by {
-    permutation_count_of(after + [key], before, each)
-  }
 
-  unfold holds_keys(before, progress.order, keys)
   prove before.count_of(key) > 0, keys.get(id) == Int(key)
   of_task(progress, ledger, id)
-  prove u32.wrap(key) == ledger.slot_of(id)
-  unfold holds_keys(after, progress.order, replaced(keys, id, -1))
 }
 
 proof fn key_is_held(
@@ -220,19 +192,7 @@ proof fn key_is_held(
   claim holds_keys(after, progress.order, ready_keys(ledger, progress))
 
   id = ledger.id_in(slot)
-  keys = ready_keys(ledger, progress)
-  of_task(progress, ledger, id)
   ledgers.of_task(ledger, id)
-  orders.of_task(progress.order, id)
-  prove progress.order.id_at(Int(key >> 32)) == id, keys[id] == Int(key)
-  prove every each: Ready {
-    after.count_of(each) == before.count_of(each) + Int(each == key)
-  } by {
-    permutation_count_of(after, before + [key], each)
-  }
-
-  unfold holds_keys(before, progress.order, replaced(keys, id, -1))
-  unfold holds_keys(after, progress.order, keys)
 }
 
 proof fn empty_queue(ledger: Ledger, progress: Progress, id: Int) {
@@ -240,7 +200,6 @@ proof fn empty_queue(ledger: Ledger, progress: Progress, id: Int) {
   claim not (progress.is_ready(id) and ledger.books.is_booked(id))
 
   if not (progress.is_ready(id) and ledger.books.is_booked(id)) { return }
-  of_task(progress, ledger, id)
   orders.of_task(progress.order, id)
   key_is_counted(
     [],
@@ -253,8 +212,6 @@ proof fn empty_queue(ledger: Ledger, progress: Progress, id: Int) {
 proof fn key_is_counted(queue: [Ready], order: Order, keys: [Int], key: Ready) {
   require holds_keys(queue, order, keys)
   claim queue.count_of(key) == Int(keys.get(order.id_at(Int(key >> 32))) == Int(key))
-
-  unfold holds_keys(queue, order, keys)
 }
 
 // The earliest booked task that hasn't finished is either running or in the queue.
@@ -271,14 +228,12 @@ proof fn idle_has_finished(ledger: Ledger, progress: Progress, id: Int) {
 
   bookkeeping.of_family(ledger.books, id)
   empty_queue(ledger, progress, id)
-  events.of_counts(progress)
 }
 
 proof fn idle_is_at_rest(ledger: Ledger, progress: Progress) {
   require is_covered(progress, ledger), holds_keys([], progress.order, ready_keys(ledger, progress))
   claim progress.running_count() > 0 or ledger.books.are_at_rest()
 
-  events.of_counts(progress)
   if progress.running_count() > 0 { return }
   prove every id in 0..progress.order.size() { not ledger.books.is_open(id) } by {
     idle_has_finished(ledger, progress, id)
@@ -304,11 +259,7 @@ proof fn booking_is_tracked(before: Ledger, after: Ledger, progress: Progress) {
   order = progress.order
   id = order.id_at(before.booked_count)
   orders.is_alone_at(order, before.booked_count)
-  of_task(progress, before, id)
   ledgers.of_task(after, id)
-  prove are_started_before(progress, after.booked_count) by {
-    unfold are_started_before(progress, before.booked_count)
-  }
 
   prove every other in 0..order.size() {
     other == id or ready_key(after, progress, other) == -1
@@ -316,7 +267,6 @@ proof fn booking_is_tracked(before: Ledger, after: Ledger, progress: Progress) {
     empty_queue(before, progress, other)
   }
 
-  unfold holds_keys([], order, ready_keys(after, progress))
   unfold holds_keys([], order, replaced(ready_keys(after, progress), id, -1))
   if before.books.are_at_rest() {
     prove every nth, child in order.children(id) { progress.is_finished(child) } by {
@@ -332,15 +282,6 @@ proof fn running_is_kept(running: Running, ledger: Ledger, progress: Progress, b
     holds_running(running, before, progress),
     keeps_slots(before, ledger)
   claim holds_running(running, ledger, progress)
-
-  prove every id in 0..progress.order.size() {
-    not progress.is_running(id) or ledger.slot_of(id) == before.slot_of(id)
-  } by {
-    of_task(progress, before, id)
-  }
-
-  unfold holds_running(running, before, progress)
-  unfold holds_running(running, ledger, progress)
 }
 
 proof fn slot_is_idle(
@@ -358,12 +299,8 @@ proof fn slot_is_idle(
     ledger.slot_of(id) != 0,
     running.id_in(ledger.slot_of(id)) == -1
 
-  running_is_kept(running, ledger, progress, before)
   of_task(progress, ledger, id)
   of_task(progress, ledger, running.id_in(ledger.slot_of(id)))
-  prove holds_slot(running, ledger, progress, ledger.slot_of(id)) by {
-    unfold holds_running(running, ledger, progress)
-  }
 }
 
 proof fn starting_is_tracked(
@@ -415,9 +352,7 @@ proof fn running_is_found(running: Running, ledger: Ledger, progress: Progress, 
       and ledger.account_in(slot).is_of(progress.order, progress.finished, id)
   }
 
-  of_task(progress, ledger, id)
   ledgers.of_task(ledger, id)
-  unfold holds_running(running, ledger, progress)
 }
 
 proof fn finishing_is_tracked(before: Scheduler, running: Running, ledger: Ledger, id: Int) {
@@ -460,22 +395,13 @@ proof fn finishing_is_tracked(before: Scheduler, running: Running, ledger: Ledge
   }
 
   events.of_finishing(before.progress, id)
-  prove are_started_before(progress, ledger.booked_count) by {
-    unfold are_started_before(before.progress, ledger.booked_count)
-  }
-
-  prove holds_running(running, ledger, progress) by {
-    unfold holds_running(before.running, before.ledger, before.progress)
-    unfold holds_running(running, ledger, progress)
-  }
+  prove are_started_before(progress, ledger.booked_count)
 
   // A task comes just after its last child, so it has an account by the time that it's ready.
   ledgers.of_task(ledger, parent)
   if not progress.is_ready(parent) { return }
   children = books.order.children(parent)
-  orders.of_task(books.order, id)
   orders.of_task(books.order, parent)
   bookkeeping.of_family(ledger.books, parent)
-  of_task(progress, ledger, parent)
   of_task(progress, ledger, children[children.size - 1])
 }

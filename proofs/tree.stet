@@ -120,10 +120,6 @@ pub proof fn of_rank(tasks: [Task], top_down: TopDown, rank: Int) {
   require top_down.covers(tasks), 0 <= rank < tasks.size
 
   claim 0 <= id < tasks.size, top_down.rank_of(id, tasks.size) == rank
-
-  unfold top_down.covers(tasks)
-  unfold top_down.rank_of(id, tasks.size)
-  prove top_down.ids(tasks.size)[rank] == id
 }
 
 pub proof fn has_rank(tasks: [Task], top_down: TopDown, id: Int) {
@@ -135,8 +131,5 @@ pub proof fn has_rank(tasks: [Task], top_down: TopDown, id: Int) {
   claim if tasks[id].parent is some(parent) { top_down.rank_of(parent, tasks.size) < rank }
 
   ids = top_down.ids(tasks.size)
-  unfold top_down.covers(tasks)
   if not ids.has(id) { pigeonhole_in_range(ids + [id], each => each, 0, tasks.size) }
-  unfold top_down.rank_of(id, tasks.size)
-  if tasks[id].parent is some(parent) { unfold top_down.rank_of(parent, tasks.size) }
 }
