@@ -54,7 +54,7 @@ The averages are over tasks, and not over time.
 
 While its tasks take less than about 2 µs *on average*, a run leaves them to one thread, and its
 report then shows about one thread busy. The others join in again once 0.2 ms or so goes by with a
-longer average. One task of half a millisecond is enough for that, but one of 10 µs isn't.
+longer average. One task of a millisecond is enough for that, but one of 10 µs isn't.
 
 That's quicker if the tasks are all tiny, and can be slower if they're mixed. In a balanced tree of
 200,000 tasks, say that every eleventh takes 12 µs and the rest next to nothing. A run on 4 threads
@@ -95,31 +95,66 @@ task. The whole process peaks at about 60 MB.
 | A run on 4 or 16 threads | 43 ms | 39 ms |
 | Driving a scheduler, with up to 64 tasks finishing at random | 50 to 70 ms | 42 to 48 ms |
 
-Planning takes two to six times as long unless the parents all come before their children in the
-list, or all after. test/million_tasks.stet times seven other shapes, from a path to a star.
-Planning those takes up to 0.12 s, and scheduling them up to 0.2 s, or 1.4 s with every leaf running
-at once.
+Planning is slower unless the parents all come before their children in the list, or all after. It
+takes up to six times as long for most shapes, and twelve times for a path. test/million_tasks.stet
+times seven other shapes, from a path to a star, with their ids in order and shuffled.
+test/worst_cases.stet times four that are built to make the bookings slow. Planning those takes up
+to 0.25 s, and scheduling them up to 0.2 s, or 1.4 s with every leaf running at once.
 
 ## What's proved
-- A scheduler's booked bytes never exceed the ceiling that it was given.
-- A run or a scheduler refuses a ceiling exactly when it's below `plan.needed_bytes`, and names that
-  amount.
-- A `finish` that's refused leaves the scheduler as it was.
+These hold for every tree that's accepted, and every order in which its tasks finish. The memory *in
+use* is the declared size of each running task's scratch, and of each table from when its task
+starts until its parent finishes.
 
-The proofs about `Run` and `finish` are checked for the types and closures that this project uses.
-While one of a run's threads works alone, it follows the plan's order and books nothing. That this
-fits the ceiling is tested, and checked each time that the scheduler catches up with it.
+A plan:
+- Its order has each of your tasks once, and is depth first.
+- `needed_bytes` is exactly the most that's in use when one thread follows that order.
+- A run or a scheduler refuses a ceiling exactly when it's below that, and names the amount.
+
+A scheduler:
+- The memory in use is never more than its booked bytes, and those never exceed its ceiling.
+- It starts a task at most once, only after all of its children have finished, and only if one of
+  its threads is free.
+- No branch is stranded. `next` tells you to wait only while some task is running, and says `:done`
+  exactly when every task has finished.
+- `finish` accepts exactly the tasks that are running. It releases each of that task's children
+  once, and nothing else. One that's refused releases nothing and changes nothing.
+- Neither call can loop forever.
+
+A run:
+- The scheduler inside it keeps all of those rules.
+- A thread begins to work alone only where every earlier task in the order has finished and no other
+  has started. While the run has it down as alone, no other thread is given a task.
+- That thread books nothing, but each task that it computes is the next in the order, and fits the
+  ceiling beside the tables that the earlier ones left.
+
+The claims are in plan.stet, scheduler.stet, treetasks.stet and proved.stet, and their terms are
+defined in order.stet and progress.stet. They rest on a proof that the ledger books exactly what the
+plain rule in books.stet says, with no surplus ever negative. The lemmas are in proofs/.
+
+### Where the proofs stop
+- They're about calls that return. Indexes and sums are checked at run time, and aren't proved never
+  to panic. So is a run's finding the inputs of a task that the scheduler starts.
+- They're about ids and declared sizes. They don't follow a run's real tables.
+- For a run, each is about one call. How its threads fit together is only tested: that a waiting one
+  is woken, and that the scheduler catches up to the very task that a lone thread has reached. So
+  it's proved that a scheduler never gets stuck, but only tested that a run finishes.
+- Those about `Run` and `finish` are checked for the types and closures that this project uses. Your
+  own `stet prove` checks that your calls keep the package's inner rules, which takes about 20 s the
+  first time.
 
 ## What's only tested
 These are tested on generated trees and orders of events, against a slow model in tests/.
-- `needed_bytes` is the order's real peak, and no depth-first order needs less.
-- The bookings cover every table and all scratch that's in use.
-- Every accepted ceiling finishes, and each task runs once, after its children.
-- Each table but the root's is released exactly once, when its parent finishes.
-- A run computes what plain recursion does, under its ceiling, however its threads interleave.
+- A list of tasks is refused only if it isn't one tree, or is too large to count.
+- No depth-first order needs less than `needed_bytes`.
+- The earliest ready task starts whenever there's a thread for it and its booking fits.
+- A run finishes and computes what plain recursion does, under its ceiling, however its threads
+  interleave.
+- A run really drops each table but the root's exactly once, after its parent is computed and before
+  its bytes are needed for another task. That test's tables log their own drops.
 - The report's peaks in bytes are right.
 
 Every order, refusal, step, booking and report of a plan or a scheduler is also compared with a
 plain version's (tests/plain.stet), on generated trees and on the benchmark's. Failures, cancels,
-real threads and the choice between one thread and several are tested by examples. Indexes and sums
-are checked at run time, and aren't proved never to panic.
+real threads and the choice between one thread and several are tested by examples. That a million
+tasks are cheap is only timed, by the scripts above, which fail if any step takes 20 s.
