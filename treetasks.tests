@@ -337,3 +337,19 @@ test "a run frees each table once, before its bytes go to another task" (seed: u
     }
   })
 }
+
+test "a panic that its thread survives doesn't leave the others waiting" {
+  sim.allow_panics(1)
+  with Jobs = Run<Text>.new(Plan(samples.four_leaves()), 400, each(1, 3)) {
+    cores.each(
+      3,
+      _ => tasks.isolated(() => work(Jobs, (id, inputs) => {
+        _ = tasks.sleep(1s * id)
+        if id == 4 { panic("the task has a bug") }
+        outline(id, inputs)
+      })) catch tasks.StopReport(_) {},
+    )
+
+    expect Jobs.take_outcome() fails NoOutcome {}
+  }
+}
