@@ -353,3 +353,63 @@ test "a panic that its thread survives doesn't leave the others waiting" {
     expect Jobs.take_outcome() fails NoOutcome {}
   }
 }
+
+// The ways that a task can end without a table.
+type Mishap = failure | cancel | panic
+
+// Works on a run, in a thread that survives whatever happens to its own tasks.
+fn work_until_mishap(mishap: Mishap, victim: Int, before_each: concurrent fn(Int)) {
+  quit = tasks.Notify.new()
+  tasks.isolated(() => tasks.cancel_on_wake(quit, () => work(Jobs, (id, inputs) => {
+    before_each(id)
+    if id != victim { return outline(id, inputs) }
+    match mishap {
+      :failure => fail Diverged { id }
+      :panic => panic("the task has a bug")
+      :cancel => {
+        quit.wake_all()
+        expect tasks.sleep(1h) == :canceled
+        "part of a table"
+      }
+    }
+  }))) catch _ {}
+}
+
+test "every thread returns, and there's an outcome unless a task had a mishap" (seed: u32) {
+  var rng = random.new(seed)
+  sizes = samples.random_tree(edit rng, 30)
+  plan = Plan(sizes)
+  ceiling = plan.needed_bytes * (1 + rng.below(3))
+  (threads, workers) = (1 + rng.below(4), 1 + rng.below(4))
+  pace = Pace(shortest_gap: 1 + rng.below(8), quota: 1 + rng.below(3), nap: 20ms)
+  mishap = each(Mishap.all)
+  victim = if rng.below(5) == 0 { -1 } else { rng.below(sizes.size) }
+  sim.allow_panics(1)
+  simulate(only: [], () => with Jobs = Run<Text> { ..Run<Text>.new(plan, ceiling, threads), pace } {
+    cores.each(workers, _ => work_until_mishap(mishap, victim, _ => {
+      _ = tasks.sleep(sim.one_of([0s, 1ms, 1ms, 1ms, 2ms, 5ms, 50ms]))
+    }))
+
+    if victim >= 0 {
+      expect Jobs.take_outcome() fails NoOutcome {}
+    } else {
+      outcome = Jobs.take_outcome()
+      expect outcome.table == plain_outline(sizes, plan.root())
+      expect outcome.report.peak_running <= min(threads, workers)
+    }
+  })
+}
+
+test "a mishap soon stops threads that have plenty of other tasks" {
+  // Task 10 is in the third round of four, and ends before the others in it.
+  (mishap, rounds) = each((Mishap.failure, 3), (Mishap.cancel, 3), (Mishap.panic, 4))
+  sim.allow_panics(1)
+  start = Clock.monotonic()
+  with Jobs = Run<Text>.new(star(100), 1000, 4) {
+    cores.each(4, _ => work_until_mishap(mishap, 10, id => {
+      _ = tasks.sleep(if id == 10 { 30s } else { 1m })
+    }))
+  }
+
+  expect Clock.monotonic() - start < 1m * rounds + 1s
+}
