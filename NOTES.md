@@ -36,4 +36,6 @@
   see whether one thread is quicker. A slow task never holds up the others for more than two such
   naps.
 - Once a task fails or is canceled, no more start, and the run has no outcome. It can't be resumed.
+- A panic or a limit that stops a thread inside `work` ends the run too. A few more tasks may start
+  before that's noticed, but fewer than there are threads.
 - A tree is refused if it has more than 2^31 tasks, or needs more bytes than an Int can count.

@@ -40,7 +40,8 @@ fn main() {
   Console.print("the root's first row is {outcome.table[0]}\n{outcome.report}")
 }
 ```
-`compute` may read files, wait or fail, and its failure ends the run.
+`compute` may read files, wait or fail, and its failure ends the run. To survive its panic, put
+`tasks.isolated` around `work`. The other threads then return, and there's no outcome.
 
 demo/main.stet scores a family tree of 1,000 species under several ceilings. Build and run it with
 `stet build demo/main.stet -o tmp/demo && tmp/demo`. Under the smallest, its report is like this:
@@ -150,11 +151,12 @@ These are tested on generated trees and orders of events, against a slow model i
 - The earliest ready task starts whenever there's a thread for it and its booking fits.
 - A run finishes and computes what plain recursion does, under its ceiling, however its threads
   interleave.
+- If a task fails, is canceled or panics, every thread that's left returns, and there's no outcome.
 - A run really drops each table but the root's exactly once, after its parent is computed and before
   its bytes are needed for another task. That test's tables log their own drops.
 - The report's peaks in bytes are right.
 
 Every order, refusal, step, booking and report of a plan or a scheduler is also compared with a
-plain version's (tests/plain.stet), on generated trees and on the benchmark's. Failures, cancels,
-real threads and the choice between one thread and several are tested by examples. That a million
-tasks are cheap is only timed, by the scripts above, which fail if any step takes 20 s.
+plain version's (tests/plain.stet), on generated trees and on the benchmark's. Real threads and the
+choice between one thread and several are tested by examples. That a million tasks are cheap is only
+timed, by the scripts above, which fail if any step takes 20 s.

@@ -50,7 +50,11 @@ pub port type Run<Table: Owned> {
   // The tables whose parents haven't started, by id. A slot for every task would break the ceiling
   // if a table is stored inline, as an array is.
   tables: Map<Int, Table> = Map(),
-  // Each waiting thread has a key of its own, so that one task wakes only one of them.
+  // The threads that are inside `work`. Each has a key, so that one task wakes only one of them.
+  workers: Map<tasks.Notify, Worker> = Map(),
+  // This is woken if a panic or a limit stops one of them, which then can't tell the others itself.
+  worker_lost: tasks.Notify,
+  // The keys of those that have nothing to do.
   waiting: Set<tasks.Notify> = Set(),
   // The position of the task that's running, while a thread follows the order alone. The scheduler
   // hears of that thread's tasks only afterward, and their tables are on its stack.
@@ -66,6 +70,8 @@ pub port type Run<Table: Owned> {
   // While a thread follows the order alone, no other task is running or booked.
   claim @stretch is none or @scheduler.rests_at(@scheduler.report.finished_tasks)
 
+type Worker { unit: tasks.UnitId, end_wake: tasks.EndWake }
+
 // Begins a run that books at most `ceiling` bytes, and has at most `threads` tasks running.
 pub fn Run.new(plan: Plan, ceiling: Int, threads: ThreadCount) -> Run<Table> fails CeilingTooLow
     uses tasks {
@@ -79,31 +85,33 @@ pub fn Run.new(plan: Plan, ceiling: Int, threads: ThreadCount) -> Run<Table> fai
     result.scheduler.progress == Progress.at_rest(plan.layout, 0)
   }
 
-  Run { plan, scheduler: Scheduler(plan, ceiling, threads) }
+  Run { plan, scheduler: Scheduler(plan, ceiling, threads), worker_lost: tasks.Notify.new() }
 }
 
 // Computes tasks until the run is over, and waits whenever none can start. Call it on each thread.
 //
 // `compute` gets a task's id and its children's tables, in ascending order of their ids. Those are
 // freed when it returns. If it fails then so does this call, and no thread starts another task.
-// To survive a panic, use `tasks.isolated` inside `compute`. Around this call, it would leave the
-// other threads waiting for the lost task.
+// A panic or a limit that stops this call, as under `tasks.isolated`, ends the run too.
 pub fn work<Table: Owned, E>(run: port Run<Table>, compute: fn(Int, [Table]) -> Table fails E)
     fails tasks.CancelReason | E uses tasks {
   key = tasks.Notify.new()
+  worker_lost = run.join(key)
   var assignment = Assignment<Table>.wait
   while assignment is not :stop {
     assignment = match take assignment {
       :job(id, inputs) => run.finish(id, compute_and_free(id, inputs, compute))
       :stretch(stretch) => follow_order(run, stretch, compute)
       :keep_time(nap, alarm) => keep_time(run, nap, alarm)
-      :wait | :stop => wait_for_work(run, key)
+      :wait | :stop => wait_for_work(run, key, worker_lost)
     } catch failure {
       run.abandon()
+      run.leave(key)
       fail failure
     }
   }
 
+  run.leave(key)
   if tasks.cancel_reason() is some(reason) { fail reason }
 }
 
@@ -179,11 +187,14 @@ inline fn stop_if_canceled() fails tasks.CancelReason uses tasks {
   if not tasks.may_wait() and tasks.cancel_reason() is some(reason) { fail reason }
 }
 
-fn wait_for_work<Table: Owned>(run: port Run<Table>, key: tasks.Notify) -> Assignment<Table>
-    uses tasks {
-  if take key.wait_for_item(() => run.assign_or_wait(key)) is :ok(assignment) { return assignment }
-  run.leave(key)
-  :stop
+fn wait_for_work<Table: Owned>(
+  run: port Run<Table>,
+  key: tasks.Notify,
+  worker_lost: tasks.Notify,
+) -> Assignment<Table> uses tasks {
+  next = tasks.cancel_on_wake(worker_lost, () => key.wait_for_item(() => run.assign_or_wait(key)))
+  if take next is :ok(assignment) { return assignment }
+  if tasks.is_canceled() { :stop } else { :wait }
 }
 
 // A thread is to follow the order alone, from `start`. If others may join in, it has to ask before
@@ -201,18 +212,28 @@ internal type Assignment<Table: Owned> =
   | wait
   | stop
 
+// Returns the key that's woken if a worker is lost.
+internal fn Run.join(edit self, key: tasks.Notify) -> tasks.Notify uses tasks {
+  @workers[key] = Worker { unit: tasks.current_unit(), end_wake: @worker_lost.wake_one_at_end() }
+  @worker_lost
+}
+
 // Returns none if the thread has to wait, in which case its key will be woken.
 internal fn Run.assign_or_wait(edit self, key: tasks.Notify) -> Assignment<Table>? uses tasks {
   @waiting.swap_remove(key)
+  @abandon_if_a_worker_is_lost()
   assignment = @assign()
   if assignment is not :wait { return assignment }
   @waiting.add(key)
   none
 }
 
-// A canceled thread may already have been woken for a task, so it passes that on.
+// A canceled thread may already have been woken, for a task or a lost worker, so it passes that on.
 internal fn Run.leave(edit self, key: tasks.Notify) uses tasks {
+  worker = @workers.swap_remove(key) else panic("a thread joins before it leaves")
+  worker.end_wake.cancel()
   @waiting.swap_remove(key)
+  @abandon_if_a_worker_is_lost()
   @wake_one_if_needed()
 }
 
@@ -274,6 +295,9 @@ fn Run.assign(edit self) -> Assignment<Table> uses tasks {
 internal fn Run.finish(edit self, id: Int, take table: Table) -> Assignment<Table> uses tasks {
   @tables[id] = table
   @scheduler.finish(id, _ => {}) catch _ { panic("each job ends once") }
+
+  // Threads that never wait have to notice too. Once a round is soon enough, and costs little.
+  if @scheduler.report.finished_tasks % @workers.size == 0 { @abandon_if_a_worker_is_lost() }
   @assign()
 }
 
@@ -317,6 +341,10 @@ internal fn Run.end_stretch(edit self, position: u32, take stack: Stack<Table>) 
 internal fn Run.abandon(edit self) uses tasks {
   @is_abandoned = true
   @wake_all()
+}
+
+fn Run.abandon_if_a_worker_is_lost(edit self) uses tasks {
+  if @workers.any((_, worker) => worker.unit.has_ended()) { @abandon() }
 }
 
 // Wakes a thread to start a task or to keep time. It does the same in its turn, if there's more.

@@ -284,7 +284,11 @@ test "a thread that's canceled as it naps or waits leaves the others to share th
     cores.each(3, thread => {
       _ = tasks.sleep([0s, quitter_arrival, helper_arrival][thread])
       if thread != 1 { return work(Jobs, slow_after_100) }
-      expect tasks.limit_waits(25ms, () => work(Jobs, slow_after_100)) fails tasks.CancelReason(_)
+
+      // Its unit of work then ends, as a real core's does, but it mustn't count as lost.
+      expect tasks.isolated(
+        () => tasks.limit_waits(25ms, () => work(Jobs, slow_after_100))
+      ) fails tasks.CancelReason(_)
     })
 
     expect Jobs.take_outcome().report.finished_tasks == 103
@@ -311,6 +315,7 @@ test "a thread that leaves after it was woken passes the wake on" {
   leaves = [100, 10, 10].map(scratch => Task { parent: 0, output: 0, scratch: Size(scratch) })
   var jobs = Run<Text>.new(Plan([Task { output: 0 }] + leaves), 100, 3)
   (first, second) = (tasks.Notify.new(), tasks.Notify.new())
+  for key in [first, second] { _ = jobs.join(key) }
   expect jobs.assign() is :job(1, _)
   expect jobs.assign_or_wait(first) is none and jobs.assign_or_wait(second) is none
   expect jobs.finish(1, "") is :job(2, _) and jobs.waiting.keys() == [first]
@@ -412,4 +417,20 @@ test "a mishap soon stops threads that have plenty of other tasks" {
   }
 
   expect Clock.monotonic() - start < 1m * rounds + 1s
+}
+
+test "a thread that leaves just as another is lost ends the run for the rest" {
+  (lost, leaver, waiter) = (tasks.Notify.new(), tasks.Notify.new(), tasks.Notify.new())
+  with Jobs = Run<Text>.new(Plan(samples.four_leaves()), 130, 1) {
+    for key in [leaver, waiter] { _ = Jobs.join(key) }
+    tasks.isolated(() => {
+      _ = Jobs.join(lost)
+      expect Jobs.assign_or_wait(lost) is not none and Jobs.assign_or_wait(waiter) is none
+    })
+
+    waiter.watch(watch => {
+      Jobs.leave(leaver)
+      expect watch.was_woken()
+    })
+  }
 }

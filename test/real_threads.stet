@@ -65,6 +65,27 @@ fn check_a_failure() {
   panic("the failure was lost")
 }
 
+// The other threads are waiting for the task that panics, by the time that it does.
+fn check_a_panic() {
+  for threads in [1, 4] {
+    with Jobs = Run<Int>.new(balanced_tree(10_000, 8), 1000, threads) {
+      cores.each(
+        4,
+        _ => tasks.isolated(() => treetasks.work(Jobs, panic_at_700)) catch tasks.StopReport(_) {},
+      )
+
+      _ = Jobs.take_outcome() catch treetasks.NoOutcome(_) { continue }
+      panic("a run that lost a task has an outcome")
+    }
+  }
+}
+
+fn panic_at_700(id: Int, inputs: [Int]) -> Int {
+  if id != 700 { return digest(id, inputs) }
+  _ = tasks.sleep(100ms)
+  panic("this panic is meant, and its thread survives it")
+}
+
 locked port Progress = Tally { add, count }
 
 type Tally { finished: Int = 0 }
@@ -119,4 +140,5 @@ fn main() {
   check_a_straggler()
   check_mixed_tasks()
   check_a_failure()
+  check_a_panic()
 }
