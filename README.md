@@ -123,10 +123,10 @@ A scheduler:
 - Neither call can loop forever.
 
 A run:
-- The scheduler inside it keeps all of those rules.
+- The scheduler inside it keeps all of those rules, for the ceiling and threads that you gave.
 - A thread begins to work alone only where every earlier task in the order has finished and no other
   has started. While the run has it down as alone, no other thread is given a task.
-- That thread books nothing, but each task that it computes is the next in the order, and fits the
+- That thread books nothing, but each task that it picks is the next in the order, and fits the
   ceiling beside the tables that the earlier ones left.
 
 The claims are in plan.stet, scheduler.stet, treetasks.stet and proved.stet, and their terms are
@@ -136,7 +136,8 @@ plain rule in books.stet says, with no surplus ever negative. The lemmas are in 
 ### Where the proofs stop
 - They're about calls that return. Indexes and sums are checked at run time, and aren't proved never
   to panic. So is a run's finding the inputs of a task that the scheduler starts.
-- They're about ids and declared sizes. They don't follow a run's real tables.
+- They're about ids and declared sizes. They don't follow a run's real tables, or its calls of
+  `compute`. That it's called once for each task, with the right id and inputs, is only tested.
 - For a run, each is about one call. How its threads fit together is only tested: that a waiting one
   is woken, and that the scheduler catches up to the very task that a lone thread has reached. So
   it's proved that a scheduler never gets stuck, but only tested that a run finishes.

@@ -42,7 +42,7 @@ type Ready = u64
 // The state of one run of a plan.
 pub type Scheduler {
   plan: Plan,
-  threads: ThreadCount,
+  internal readonly threads: ThreadCount,
   ledger: Ledger,
   running: Running,
   // Counts the tasks that haven't started and whose children have all finished.

@@ -65,7 +65,10 @@ pub port type Run<Table: Owned> {
   is_abandoned: Bool = false,
 }
   claim @scheduler.progress.order == @plan.layout, @plan.needed_bytes <= @scheduler.ceiling()
-  claim every method { @scheduler.ceiling() == (old @scheduler).ceiling() }
+  claim every method {
+    @scheduler.ceiling() == (old @scheduler).ceiling()
+      and @scheduler.threads == old @scheduler.threads
+  }
 
   // While a thread follows the order alone, no other task is running or booked.
   claim @stretch is none or @scheduler.rests_at(@scheduler.report.finished_tasks)
@@ -80,7 +83,10 @@ pub fn Run.new(plan: Plan, ceiling: Int, threads: ThreadCount) -> Run<Table> fai
     fails CeilingTooLow { ceiling, needed_bytes: plan.needed_bytes }
   }
 
-  claim if succeeds { result.scheduler.ceiling() == ceiling }
+  claim if succeeds {
+    result.scheduler.ceiling() == ceiling and result.scheduler.threads == threads
+  }
+
   claim if succeeds {
     result.scheduler.progress == Progress.at_rest(plan.layout, 0)
   }
