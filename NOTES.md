@@ -1,6 +1,10 @@
 # Notes
 
 ## Open questions
+- **Must the ceiling hold for tables that are stored inline, such as bare arrays?** SPEC.md limits
+  only the booked bytes. On several threads, a run moves such tables into one list for their
+  parent, so a wide family really takes twice its bytes. We ask for a `List` or a `Box`. The
+  alternative is to collect each family in place, which means redesigning how a run keeps tables.
 - **Does a task need its inputs, its scratch and its output all at once?** SPEC.md doesn't say. We
   assume that it does, which is the safe reading: no task writes its table over a child's.
 - **How frugal must the order be?** It's the best depth-first order. An order that leaves a branch
@@ -8,7 +12,8 @@
 - **Is a forest a tree?** We refuse a second root, since it's as likely to be a lost parent. To run
   a forest, put its roots under one task of no size.
 - **Should the report weigh tasks by time?** SPEC.md gives tasks no durations, so the report samples
-  the threads once as each task finishes, and a long task counts no more than a short one.
+  the threads once as each task finishes, and a long task counts no more than a short one. One task
+  that takes all of the memory for an hour, among 1,000 quick ones, shows as 0.00 threads idle.
 - **May a run leave threads idle when that's quicker?** SPEC.md lets threads run in parallel, and we
   take it that they needn't. Sharing tiny tasks was many times slower than leaving them to one
   thread. The choice goes by the tasks' average time, so it can be the slower one for a mix of tiny
@@ -34,7 +39,7 @@
   the tasks are too short to share isn't blamed on memory.
 - A run of more than a few hundred tasks now and then idles its spare threads for 0.2 ms or so, to
   see whether one thread is quicker. A slow task never holds up the others for more than two such
-  naps.
+  naps, if each call of `work` has its own thread.
 - Once a task fails or is canceled, no more start, and the run has no outcome. It can't be resumed.
 - A panic or a limit that stops a thread inside `work` ends the run too. A few more tasks may start
   before that's noticed, but fewer than there are threads.

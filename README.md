@@ -43,6 +43,9 @@ fn main() {
 `compute` may read files, wait or fail, and its failure ends the run. To survive its panic, put
 `tasks.isolated` around `work`. The other threads then return, and there's no outcome.
 
+Give each call of `work` a thread of its own. If two share one, a long computation in the first can
+keep the second from starting a task or waking others, so ready tasks wait while threads are idle.
+
 demo/main.stet scores a family tree of 1,000 species under several ceilings. Build and run it with
 `stet build demo/main.stet -o tmp/demo && tmp/demo`. Under the smallest, its report is like this:
 ```text
@@ -83,6 +86,11 @@ The ceiling covers the sizes that you declare, and nothing measures what a task 
 It leaves out the package's own records. A plan takes 24 bytes for each task, or 32 if any size is
 4 GiB or more. A run adds roughly 100 for each task that's booked and unfinished, and a little for
 each table that it holds.
+
+Keep a table's bytes on the heap, in a `List` or a `Box`. What's stored inline, as an array is,
+gets moved between a run's lists, and the room that it leaves isn't given back. A root with 4,100
+children of type `[u8; 65536]` takes twice its ceiling on 4 threads. Boxed, they take what
+Lists do, which is about 7% over it.
 
 ## Speed
 These are for a family tree of 500,000 species, which has 999,999 tasks, under ceilings of 1 to 10

@@ -35,8 +35,10 @@ NoOutcome is Shown {
   fn text(self) -> LogLine { "the run hasn't finished, or its outcome was already taken" }
 }
 
-// The schedule and the tables that a run's threads share. A package can't start threads, so the
-// program does:
+// The schedule and the tables that a run's threads share. A table should keep its bytes on the
+// heap, since those that are inline can take twice their size while they're moved.
+//
+// A package can't start threads, so the program does:
 //
 //     locked port Jobs = treetasks.Run<Table>
 //
@@ -94,7 +96,7 @@ pub fn Run.new(plan: Plan, ceiling: Int, threads: ThreadCount) -> Run<Table> fai
   Run { plan, scheduler: Scheduler(plan, ceiling, threads), worker_lost: tasks.Notify.new() }
 }
 
-// Computes tasks until the run is over, and waits whenever none can start. Call it on each thread.
+// Computes tasks until the run is over, and waits whenever none can start. Call it once per thread.
 //
 // `compute` gets a task's id and its children's tables, in ascending order of their ids. Those are
 // freed when it returns. If it fails then so does this call, and no thread starts another task.
