@@ -434,3 +434,26 @@ test "a thread that leaves just as another is lost ends the run for the rest" {
     })
   }
 }
+
+// Returns the report of a run whose tasks sleep for as long as `durations` says.
+fn timed_report(sizes: [Task], durations: [Duration], ceiling: Int) -> Report {
+  run(Plan(sizes), ceiling, 4, (id, _) => {
+    if durations[id] > 0s { _ = tasks.sleep(durations[id]) }
+    ""
+  }).report
+}
+
+fn is_near(actual: F64, expected: F64) -> Bool { (actual - expected).abs() < 0.01 }
+
+test "a few large, slow tasks among many quick ones are blamed for the time that they cost" {
+  sizes = [Task { output: 1 }]
+    + List.filled(8, Task { parent: 0, output: 1, scratch: 1_000_000 })
+    + List.filled(1000, Task { parent: 0, output: 1 })
+  durations = sizes.map(task => if task.scratch > 0 { 1000s } else { 1s })
+
+  tight = timed_report(sizes, durations, 1_010_000)
+  expect is_near(tight.mean_busy(), 1.12) and is_near(tight.mean_starved(), 2.62)
+
+  roomy = timed_report(sizes, durations, 4_100_000)
+  expect is_near(roomy.mean_busy(), 4.0) and not roomy.was_limited_by_memory()
+}
