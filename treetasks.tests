@@ -3,7 +3,7 @@ import random
 import sim
 import system { FakeLog }
 import ./tests/lifetimes { Table }
-import ./tests/model { Stage }
+import ./tests/model { Stage, Timesheet }
 import ./tests/samples
 
 locked port Jobs = Run<Text>
@@ -456,4 +456,30 @@ test "a few large, slow tasks among many quick ones are blamed for the time that
 
   roomy = timed_report(sizes, durations, 4_100_000)
   expect is_near(roomy.mean_busy(), 4.0) and not roomy.was_limited_by_memory()
+}
+
+locked port Timesheets = Timesheet { advance, means }
+
+test "however long its tasks take, a run reports how its threads spent their time" (seed: u32) {
+  var rng = random.new(seed)
+  sizes = samples.random_tree(edit rng, 40)
+  plan = Plan(sizes)
+  ceiling = plan.needed_bytes + rng.below(3) * plan.needed_bytes / 2
+  threads = 1 + rng.below(4)
+
+  // Quick tasks let a thread work alone, and slow ones outweigh the naps and a simulation's delays.
+  pace = Pace(shortest_gap: 1 + rng.below(8), quota: 1 + rng.below(3), nap: 20ms)
+  var durations = sizes.map(_ => if rng.below(4) == 0 { 1h * (1 + rng.below(50)) } else { 1ms })
+  durations[rng.below(sizes.size)] = 24h
+  simulate(only: [], () => with Timesheets = Timesheet(sizes, plan.order(), ceiling, threads) {
+    report = run(plan, ceiling, threads, (id, _) => {
+      Timesheets.advance(id, :running, Clock.monotonic())
+      _ = tasks.sleep(durations[id])
+      Timesheets.advance(id, :finished, Clock.monotonic())
+      ""
+    }, pace).report
+
+    (busy, starved) = Timesheets.means()
+    expect is_near(report.mean_busy(), busy) and is_near(report.mean_starved(), starved)
+  })
 }

@@ -1,4 +1,5 @@
-// A slow, plain account of a tree's memory. It calls none of the package's code.
+// A slow, plain account of a tree's memory and its threads' time. It calls none of the package's
+// code.
 import ../tree { Task }
 
 pub type Stage = waiting | running | finished
@@ -74,4 +75,47 @@ pub fn bytes_to_book(tasks: [Task], stages: [Stage], booked: [Int]) -> Int {
   }
 
   total
+}
+
+// Follows a run's tasks, and adds up how its threads spend their time.
+pub data Timesheet {
+  tasks: List<Task>,
+  order: List<Int>,
+  ceiling: Int,
+  threads: Int,
+  stages: List<Stage>,
+  latest: MonotonicTime? = none,
+  elapsed: Duration = 0s,
+  busy: Duration = 0s,
+  starved: Duration = 0s,
+}
+
+pub fn Timesheet.new(tasks: [Task], order: [Int], ceiling: Int, threads: Int) -> Timesheet {
+  Timesheet { tasks, order, ceiling, threads, stages: List.filled(tasks.size, Stage.waiting) }
+}
+
+// Records that a task starts or finishes.
+pub fn Timesheet.advance(edit self, id: Int, stage: Stage, now: MonotonicTime) {
+  span = now - (@latest else now)
+  @elapsed += span
+  @busy += span * @busy_threads()
+  @starved += span * @starved_threads()
+  @latest = now
+  @stages[id] = stage
+}
+
+// Returns how many threads were busy on average, and how many were idle for lack of memory.
+pub fn Timesheet.means(self) -> (F64, F64) {
+  if @elapsed == 0s { return (0.0, 0.0) }
+  (F64(@busy.micros()) / F64(@elapsed.micros()), F64(@starved.micros()) / F64(@elapsed.micros()))
+}
+
+fn Timesheet.busy_threads(self) -> Int { @stages.count(stage => stage == :running) }
+
+fn Timesheet.starved_threads(self) -> Int {
+  ready = ready_among(@tasks, @stages, @order)
+  earliest = ready.first() else return 0
+  position = @order.find(earliest) else panic("it came from the order")
+  if bytes_to_book(@tasks, @stages, @order[..position + 1]) <= @ceiling { return 0 }
+  min(@threads - @busy_threads(), ready.size)
 }
