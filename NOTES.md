@@ -11,9 +11,6 @@
   half done can sometimes need less, and isn't looked for.
 - **Is a forest a tree?** We refuse a second root, since it's as likely to be a lost parent. To run
   a forest, put its roots under one task of no size.
-- **Should the report weigh tasks by time?** SPEC.md gives tasks no durations, so the report samples
-  the threads once as each task finishes, and a long task counts no more than a short one. One task
-  that takes all of the memory for an hour, among 1,000 quick ones, shows as 0.00 threads idle.
 - **May a run leave threads idle when that's quicker?** SPEC.md lets threads run in parallel, and we
   take it that they needn't. Sharing tiny tasks was many times slower than leaving them to one
   thread. The choice goes by the tasks' average time, so it can be the slower one for a mix of tiny
@@ -28,6 +25,10 @@
 5. If my ceiling fits the sequential order, the tree finishes, whichever tasks happen to be slow.
 6. A smaller ceiling is refused before anything runs, and I'm told how much is needed.
 7. Scheduling a million tasks is cheap, whatever the shape of the tree.
+8. A timed report says how my threads' time was really spent. Busy and idle for lack of memory never
+   add up to more than my threads.
+9. Supplying the time, whatever its values, never changes what a scheduler starts, books or
+   releases, or the table that a run computes.
 
 ## Other rules
 - Siblings that are equally frugal go in ascending order of their ids.
@@ -37,6 +38,13 @@
   filled.
 - An idle thread is blamed on memory only if there was a ready task for it. One that's idle because
   the tasks are too short to share isn't blamed on memory.
+- A timed report blames memory from when `next` says to wait for it until the next finish. If I
+  dawdle between a finish and asking again, that time isn't blamed on memory.
+- A timed run blames memory only for threads that are inside `work`.
+- A wait that takes no time isn't counted, so a timed report may still say "none ever short of
+  memory".
+- A time that's given to a `next` which says to wait counts as the latest so far, though the report
+  doesn't cover it until some task starts or finishes.
 - A run of more than a few hundred tasks now and then idles its spare threads for 0.2 ms or so, to
   see whether one thread is quicker. A slow task never holds up the others for more than two such
   naps, if each call of `work` has its own thread.

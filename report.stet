@@ -1,7 +1,7 @@
 // Says how much memory a run took, and how far memory kept its threads from working.
 
-// The threads are sampled just before each task finishes. So the means are over tasks and not over
-// time, and the two agree only as far as the tasks take equally long.
+// The means are over time if the program supplied it. Otherwise they're over tasks, from a sample
+// of the threads just before each task finishes, where a slow task counts like a quick one.
 pub data Report {
   ceiling: Int,
   // The smallest ceiling that the plan accepts.
@@ -16,19 +16,36 @@ pub data Report {
   busy_samples: Int = 0,
   // The same for idle threads that would have had a task if there had been more memory.
   starved_samples: Int = 0,
+  // This is none unless the program supplied the time.
+  timing: Timing? = none,
+}
+
+// How the threads spent the time from the first task's start to the latest start or finish.
+pub data Timing {
+  elapsed: Duration = 0s,
+  // The time that threads were running a task, summed over the threads. A Duration can't hold it.
+  busy_micros: i128 = 0,
+  // The same for idle threads that would have had a task if there had been more memory.
+  starved_micros: i128 = 0,
 }
 
 // Returns how many threads were running a task, on average.
-pub fn Report.mean_busy(self) -> F64 { @mean(@busy_samples) }
+pub fn Report.mean_busy(self) -> F64 {
+  timing = @timing else return mean(@busy_samples, @finished_tasks)
+  mean(timing.busy_micros, timing.elapsed.micros())
+}
 
 // Returns how many threads were idle for lack of memory, on average.
-pub fn Report.mean_starved(self) -> F64 { @mean(@starved_samples) }
+pub fn Report.mean_starved(self) -> F64 {
+  timing = @timing else return mean(@starved_samples, @finished_tasks)
+  mean(timing.starved_micros, timing.elapsed.micros())
+}
 
 // Returns true if a ready task and a free thread ever had to wait for memory.
-pub fn Report.was_limited_by_memory(self) -> Bool { @starved_samples > 0 }
+pub fn Report.was_limited_by_memory(self) -> Bool { @mean_starved() > 0.0 }
 
-fn Report.mean(self, total: Int) -> F64 {
-  if @finished_tasks == 0 { 0.0 } else { F64(total) / F64(@finished_tasks) }
+fn mean(total: i128, count: Int) -> F64 {
+  if count == 0 { 0.0 } else { F64(total) / F64(count) }
 }
 
 Report is Shown {
@@ -38,6 +55,7 @@ Report is Shown {
       ceiling  {@ceiling.with_commas()} bytes, where one thread needs {@needed_bytes.with_commas()}
       peak     {@peak_booked_bytes.with_commas()} booked, {@peak_used_bytes.with_commas()} in use
       threads  {@threads}, {@thread_summary()}
+      time     {@time_summary()}
       """
   }
 }
@@ -46,4 +64,9 @@ fn Report.thread_summary(self) -> Text {
   busy = "with {@mean_busy().to_fixed(2)} busy on average"
   if not @was_limited_by_memory() { return "{busy} and none ever short of memory" }
   "{busy} and {@mean_starved().to_fixed(2)} idle for lack of memory"
+}
+
+fn Report.time_summary(self) -> Text {
+  timing = @timing else return "not supplied, so the averages are over tasks"
+  "{timing.elapsed} elapsed, and the averages are over time"
 }

@@ -22,6 +22,7 @@ test "a tight ceiling is blamed for each thread that had a task ready" {
     ceiling  130 bytes, where one thread needs 130
     peak     130 booked, 130 in use
     threads  4, with 1.00 busy on average and 1.20 idle for lack of memory
+    time     not supplied, so the averages are over tasks
     """
 }
 
@@ -32,6 +33,7 @@ test "a ceiling that fits every thread isn't blamed, but one byte less is" {
     ceiling  400 bytes, where one thread needs 130
     peak     400 booked, 400 in use
     threads  4, with 2.20 busy on average and none ever short of memory
+    time     not supplied, so the averages are over tasks
     """
 }
 

@@ -51,7 +51,7 @@ pub type Scheduler {
   ready_and_booked: Heap<Ready> = Heap(),
   used_bytes: Int = 0,
   // The threads that lacked only memory, as of the last call of `next`.
-  starved_count: Int = 0,
+  internal readonly starved_count: Size = 0,
   // Describes the run so far.
   pub readonly report: Report,
   // The tasks that have been handed out, and those that the caller has finished.

@@ -1,7 +1,8 @@
 // Runs a huge tree of dependent calculations on several threads, under a ceiling on memory.
 //
 // Describe each `Task`, make a `Plan` from them, and have each thread `work` on a `Run` of it. To
-// keep the tables yourself, as on a GPU or in other processes, ask a `Scheduler` what to start.
+// keep the tables yourself, as on a GPU or in other processes, ask a `Scheduler` what to start, or
+// a `TimedScheduler` for a report that's over time.
 
 pub module
 
@@ -12,18 +13,22 @@ import ./progress { Progress }
 import ./report
 import ./scheduler as scheduling
 import ./stack { Stack }
+import ./stopwatch { Stopwatch }
+import ./timed_scheduler
 import ./tree
 
 pub type Task = tree.Task
 pub type InvalidTree = tree.InvalidTree
 pub type Plan = planning.Plan
 pub type Scheduler = scheduling.Scheduler
+pub type TimedScheduler = timed_scheduler.TimedScheduler
 pub type ThreadCount = scheduling.ThreadCount
 pub type Next = scheduling.Next
 pub type Shortage = scheduling.Shortage
 pub type CeilingTooLow = scheduling.CeilingTooLow
 pub type NotRunning = scheduling.NotRunning
 pub type Report = report.Report
+pub type Timing = report.Timing
 
 // The root's table, and how the run went.
 pub data Outcome<Table: Owned> { table: Table, report: Report }
@@ -43,7 +48,7 @@ NoOutcome is Shown {
 //     locked port Jobs = treetasks.Run<Table>
 //
 //     outcome = with Jobs = treetasks.Run<Table>.new(plan, ceiling, threads) {
-//       cores.each(threads, _ => treetasks.work(Jobs, compute))
+//       cores.each(threads, _ => treetasks.work(Jobs, compute, Clock.monotonic))
 //       Jobs.take_outcome()
 //     }
 pub port type Run<Table: Owned> {
@@ -64,6 +69,8 @@ pub port type Run<Table: Owned> {
   pace: Pace = Pace(),
   // The key of the thread that's napping through a trial. Until that ends, tasks run one at a time.
   timekeeper: tasks.Notify? = none,
+  // This is dropped as soon as some thread doesn't supply the time.
+  stopwatch: Stopwatch? = Stopwatch(),
   is_abandoned: Bool = false,
 }
   claim @scheduler.progress.order == @plan.layout, @plan.needed_bytes <= @scheduler.ceiling()
@@ -101,33 +108,42 @@ pub fn Run.new(plan: Plan, ceiling: Int, threads: ThreadCount) -> Run<Table> fai
 // `compute` gets a task's id and its children's tables, in ascending order of their ids. Those are
 // freed when it returns. If it fails then so does this call, and no thread starts another task.
 // A panic or a limit that stops this call, as under `tasks.isolated`, ends the run too.
-pub fn work<Table: Owned, E>(run: port Run<Table>, compute: fn(Int, [Table]) -> Table fails E)
-    fails tasks.CancelReason | E uses tasks {
+//
+// If every call is given a `clock`, such as `Clock.monotonic`, the report's averages are over time.
+// Otherwise they're over tasks, and can miss what memory cost if the large tasks are the slow ones.
+pub fn work<Table: Owned, E>(
+  run: port Run<Table>,
+  compute: fn(Int, [Table]) -> Table fails E,
+  clock: nonblocking fn() -> MonotonicTime? = no_clock,
+) fails tasks.CancelReason | E uses tasks {
   key = tasks.Notify.new()
   worker_lost = run.join(key)
   var assignment = Assignment<Table>.wait
   while assignment is not :stop {
     assignment = match take assignment {
-      :job(id, inputs) => run.finish(id, compute_and_free(id, inputs, compute))
-      :stretch(stretch) => follow_order(run, stretch, compute)
+      :job(id, inputs) => run.finish(id, compute_and_free(id, inputs, compute), clock())
+      :stretch(stretch) => follow_order(run, stretch, compute, clock)
       :keep_time(nap, alarm) => keep_time(run, nap, alarm)
-      :wait | :stop => wait_for_work(run, key, worker_lost)
+      :wait | :stop => wait_for_work(run, key, worker_lost, clock)
     } catch failure {
       run.abandon()
-      run.leave(key)
+      run.leave(key, clock())
       fail failure
     }
   }
 
-  run.leave(key)
+  run.leave(key, clock())
   if tasks.cancel_reason() is some(reason) { fail reason }
 }
 
 // Takes the root's table out of a run that has finished.
 pub fn Run.take_outcome(edit self) -> Outcome<Table> fails NoOutcome {
   table = @tables.swap_remove(@plan.root()) else fail NoOutcome {}
-  Outcome { table, report: @scheduler.report }
+  Outcome { table, report: Report { ..@scheduler.report, timing: @stopwatch?.timing } }
 }
+
+// What `work` has for a clock if it isn't given one.
+pub fn no_clock() -> MonotonicTime? { none }
 
 // This owns the inputs, so they're freed before the scheduler can give their bytes to another task.
 fn compute_and_free<Table: Owned, E>(
@@ -140,11 +156,13 @@ fn compute_and_free<Table: Owned, E>(
   table
 }
 
-// Computes tasks in the plan's order, with none of the scheduler's bookkeeping.
+// Computes tasks in the plan's order, with none of the scheduler's bookkeeping. Just one thread is
+// busy throughout, so the clock is only read at the end.
 fn follow_order<Table: Owned, E>(
   run: port Run<Table>,
   stretch: Stretch,
   compute: fn(Int, [Table]) -> Table fails E,
+  clock: nonblocking fn() -> MonotonicTime?,
 ) -> Assignment<Table> fails tasks.CancelReason | E uses tasks {
   spec order = stretch.plan.layout
 
@@ -170,7 +188,7 @@ fn follow_order<Table: Owned, E>(
     stack.reduce(step, compute)
     stop_if_canceled()
     if position + 1 == plan.task_count() or (can_be_joined and not run.advance()) {
-      return run.end_stretch(position, stack)
+      return run.end_stretch(position, stack, clock())
     }
 
     position += 1
@@ -199,8 +217,12 @@ fn wait_for_work<Table: Owned>(
   run: port Run<Table>,
   key: tasks.Notify,
   worker_lost: tasks.Notify,
+  clock: nonblocking fn() -> MonotonicTime?,
 ) -> Assignment<Table> uses tasks {
-  next = tasks.cancel_on_wake(worker_lost, () => key.wait_for_item(() => run.assign_or_wait(key)))
+  next = tasks.cancel_on_wake(
+    worker_lost,
+    () => key.wait_for_item(() => run.assign_or_wait(key, clock())),
+  )
   if take next is :ok(assignment) { return assignment }
   if tasks.is_canceled() { :stop } else { :wait }
 }
@@ -227,22 +249,28 @@ internal fn Run.join(edit self, key: tasks.Notify) -> tasks.Notify uses tasks {
 }
 
 // Returns none if the thread has to wait, in which case its key will be woken.
-internal fn Run.assign_or_wait(edit self, key: tasks.Notify) -> Assignment<Table>? uses tasks {
+internal fn Run.assign_or_wait(
+  edit self,
+  key: tasks.Notify,
+  now: MonotonicTime?,
+) -> Assignment<Table>? uses tasks {
   @waiting.swap_remove(key)
   @abandon_if_a_worker_is_lost()
   assignment = @assign()
+  @record_time(now)
   if assignment is not :wait { return assignment }
   @waiting.add(key)
   none
 }
 
 // A canceled thread may already have been woken, for a task or a lost worker, so it passes that on.
-internal fn Run.leave(edit self, key: tasks.Notify) uses tasks {
+internal fn Run.leave(edit self, key: tasks.Notify, now: MonotonicTime?) uses tasks {
   worker = @workers.swap_remove(key) else panic("a thread joins before it leaves")
   worker.end_wake.cancel()
   @waiting.swap_remove(key)
   @abandon_if_a_worker_is_lost()
   @wake_one_if_needed()
+  @record_time(now)
 }
 
 fn Run.assign(edit self) -> Assignment<Table> uses tasks {
@@ -300,13 +328,20 @@ fn Run.assign(edit self) -> Assignment<Table> uses tasks {
 }
 
 // Keeps a task's table, and gives its thread the next assignment while the lock is still held.
-internal fn Run.finish(edit self, id: Int, take table: Table) -> Assignment<Table> uses tasks {
+internal fn Run.finish(
+  edit self,
+  id: Int,
+  take table: Table,
+  now: MonotonicTime?,
+) -> Assignment<Table> uses tasks {
   @tables[id] = table
   @scheduler.finish(id, _ => {}) catch _ { panic("each job ends once") }
 
   // Threads that never wait have to notice too. Once a round is soon enough, and costs little.
   if @scheduler.report.finished_tasks % @workers.size == 0 { @abandon_if_a_worker_is_lost() }
-  @assign()
+  assignment = @assign()
+  @record_time(now)
+  assignment
 }
 
 // Moves a stretch on to its next task. Returns false if other threads have joined in.
@@ -338,12 +373,32 @@ internal fn Run.extend_trial(edit self, is_full_nap: Bool) -> Bool uses tasks {
 }
 
 // Takes over a thread's stack, whose newest table is from the task at `position`.
-internal fn Run.end_stretch(edit self, position: u32, take stack: Stack<Table>) -> Assignment<Table>
-    uses tasks {
+internal fn Run.end_stretch(
+  edit self,
+  position: u32,
+  take stack: Stack<Table>,
+  now: MonotonicTime?,
+) -> Assignment<Table> uses tasks {
   if @stretch.take() is not none { @scheduler.catch_up(position) }
   (id, table) = stack.pop() else panic("a stretch has at least one task")
   while stack.pop() is some((earlier_id, earlier)) { @tables[earlier_id] = earlier }
-  @finish(id, table)
+  @finish(id, table, now)
+}
+
+// Tells the stopwatch what the threads are doing from now on.
+inline fn Run.record_time(edit self, now: MonotonicTime?) {
+  time = now else {
+    @stopwatch = none
+    return
+  }
+
+  edit stopwatch = @stopwatch else return
+  busy = if @stretch is none { @scheduler.running_count() } else { 1 }
+
+  // The scheduler doesn't know of threads that a trial has idled, or that aren't inside `work`.
+  is_alone = @stretch is not none or @timekeeper is not none
+  willing = if is_alone { 0 } else { max(@workers.size - busy, 0) }
+  stopwatch.record(time, busy, starved: min(willing, @scheduler.starved_count))
 }
 
 internal fn Run.abandon(edit self) uses tasks {

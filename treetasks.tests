@@ -14,9 +14,10 @@ fn run<E: Copy>(
   threads: ThreadCount,
   compute: concurrent fn(Int, [Text]) -> Text fails E,
   take pace: Pace = Pace(),
+  clock: concurrent fn() -> MonotonicTime? = no_clock,
 ) -> Outcome<Text> {
   with Jobs = Run<Text> { ..Run<Text>.new(plan, ceiling, threads), pace } {
-    cores.each(threads, _ => work(Jobs, compute))
+    cores.each(threads, _ => work(Jobs, compute, clock))
     Jobs.take_outcome()
   }
 }
@@ -317,9 +318,9 @@ test "a thread that leaves after it was woken passes the wake on" {
   (first, second) = (tasks.Notify.new(), tasks.Notify.new())
   for key in [first, second] { _ = jobs.join(key) }
   expect jobs.assign() is :job(1, _)
-  expect jobs.assign_or_wait(first) is none and jobs.assign_or_wait(second) is none
-  expect jobs.finish(1, "") is :job(2, _) and jobs.waiting.keys() == [first]
-  jobs.leave(second)
+  expect jobs.assign_or_wait(first, none) is none and jobs.assign_or_wait(second, none) is none
+  expect jobs.finish(1, "", none) is :job(2, _) and jobs.waiting.keys() == [first]
+  jobs.leave(second, none)
   expect jobs.waiting.is_empty()
 }
 
@@ -425,11 +426,12 @@ test "a thread that leaves just as another is lost ends the run for the rest" {
     for key in [leaver, waiter] { _ = Jobs.join(key) }
     tasks.isolated(() => {
       _ = Jobs.join(lost)
-      expect Jobs.assign_or_wait(lost) is not none and Jobs.assign_or_wait(waiter) is none
+      expect Jobs.assign_or_wait(lost, none) is not none
+        and Jobs.assign_or_wait(waiter, none) is none
     })
 
     waiter.watch(watch => {
-      Jobs.leave(leaver)
+      Jobs.leave(leaver, none)
       expect watch.was_woken()
     })
   }
@@ -440,7 +442,7 @@ fn timed_report(sizes: [Task], durations: [Duration], ceiling: Int) -> Report {
   run(Plan(sizes), ceiling, 4, (id, _) => {
     if durations[id] > 0s { _ = tasks.sleep(durations[id]) }
     ""
-  }).report
+  }, clock: Clock.monotonic).report
 }
 
 fn is_near(actual: F64, expected: F64) -> Bool { (actual - expected).abs() < 0.01 }
@@ -477,7 +479,7 @@ test "however long its tasks take, a run reports how its threads spent their tim
       _ = tasks.sleep(durations[id])
       Timesheets.advance(id, :finished, Clock.monotonic())
       ""
-    }, pace).report
+    }, pace, Clock.monotonic).report
 
     (busy, starved) = Timesheets.means()
     expect is_near(report.mean_busy(), busy) and is_near(report.mean_starved(), starved)

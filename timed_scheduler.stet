@@ -1,0 +1,45 @@
+// A scheduler that's told the time at each call, so that its report is over time.
+import ./plan { Plan }
+import ./report { Report }
+import ./scheduler { CeilingTooLow, Next, NotRunning, Scheduler, ThreadCount }
+import ./stopwatch { Stopwatch }
+
+// Starts, books and releases just what a `Scheduler` does. The report is exact if, after each
+// finish, you ask for tasks at the time of that finish until you're told to wait.
+//
+// A time can be `Clock.monotonic()`, or be made up, as in `MonotonicTime.distant_past() + 5s`. One
+// that's earlier than the latest so far counts as that latest one.
+pub type TimedScheduler { scheduler: Scheduler, stopwatch: Stopwatch = Stopwatch() }
+
+// Begins a run that books at most `ceiling` bytes, and has at most `threads` tasks running.
+pub fn TimedScheduler.new(plan: Plan, ceiling: Int, threads: ThreadCount) -> TimedScheduler
+    fails CeilingTooLow {
+  TimedScheduler { scheduler: Scheduler(plan, ceiling, threads) }
+}
+
+pub fn TimedScheduler.ceiling(self) -> Int { @scheduler.ceiling() }
+
+// Returns the bytes that are in use, or set aside for tasks that haven't started.
+pub fn TimedScheduler.booked_bytes(self) -> Int { @scheduler.booked_bytes() }
+
+// Describes the run up to its latest start or finish.
+pub fn TimedScheduler.report(self) -> Report {
+  Report { ..@scheduler.report, timing: @stopwatch.timing }
+}
+
+// Hands out a task if one can start. The caller may then allocate its table and its scratch.
+pub fn TimedScheduler.next(edit self, now: MonotonicTime) -> Next {
+  next = @scheduler.next()
+  @stopwatch.record(now, @scheduler.running_count(), @scheduler.starved_count)
+  next
+}
+
+// Records that a task has made its table and freed its scratch. Calls `release` with the id of each
+// of its children, whose table has to be freed then, since other tasks will be given those bytes.
+pub fn TimedScheduler.finish(edit self, id: Int, now: MonotonicTime, release: fn(Int))
+    fails NotRunning {
+  @scheduler.finish(id, release)
+
+  // The next task may fit now, so memory isn't blamed until `next` finds that it doesn't.
+  @stopwatch.record(now, @scheduler.running_count(), starved: 0)
+}
