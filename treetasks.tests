@@ -485,3 +485,66 @@ test "however long its tasks take, a run reports how its threads spent their tim
     expect is_near(report.mean_busy(), busy) and is_near(report.mean_starved(), starved)
   })
 }
+
+test "memory is blamed for a slow task that a lone thread runs into, but not for tiny ones" {
+  large = Task { parent: 0, output: 1, scratch: 1_000_000 }
+  leaves = List.filled(5000, Task { parent: 1, output: 0 })
+  plan = Plan([Task { output: 1 }, large, large, large] + leaves)
+  (slow, busy, starved) = each((1h, 1.0, 1.0), (1ms, 1.0, 0.0))
+  report = run(plan, 1_000_003, 4, (id, _) => {
+    _ = tasks.sleep(if id is 1..=3 { slow } else { 1ms })
+    ""
+  }, test_pace(), Clock.monotonic).report
+
+  expect is_near(report.mean_busy(), busy) and is_near(report.mean_starved(), starved)
+}
+
+test "threads that a trial idles aren't blamed, even if memory is short" {
+  plan = Plan([Task { output: 0 }] + List.filled(2000, Task { parent: 0, output: 0, scratch: 10 }))
+  report = run(plan, 10, 4, (_, _) => {
+    _ = tasks.sleep(1ms)
+    ""
+  }, test_pace(), Clock.monotonic).report
+
+  expect report.was_limited_by_memory() and is_near(report.mean_starved(), 0.0)
+}
+
+fn take_an_hour(_id: Int, _inputs: [Text]) -> Text {
+  _ = tasks.sleep(1h)
+  ""
+}
+
+test "a run's time is from its first start to its root's finish, whenever threads come and go" {
+  with Jobs = Run<Text>.new(Plan(samples.four_leaves()), 130, 4) {
+    cores.each(3, thread => {
+      _ = tasks.sleep([1h, 1h, 10h][thread])
+      if thread != 1 { return work(Jobs, take_an_hour, Clock.monotonic) }
+
+      // This is the only thread that ever waits for memory, and it does so for half an hour.
+      _ = tasks.sleep(1m)
+      expect tasks.limit_waits(
+        30m,
+        () => work(Jobs, take_an_hour, Clock.monotonic),
+      ) fails tasks.CancelReason(_)
+    })
+
+    report = Jobs.take_outcome().report
+    expect report.timing?.elapsed is some(elapsed) and 5h <= elapsed < 5h + 1s
+    expect is_near(report.mean_busy(), 1.0) and is_near(report.mean_starved(), 0.1)
+  }
+}
+
+test "a run is over tasks unless every thread supplies the time" {
+  untimed = each(0..2)
+  with Jobs = Run<Text>.new(Plan(samples.four_leaves()), 130, 2) {
+    cores.each(2, thread => {
+      if thread == untimed {
+        work(Jobs, take_an_hour)
+      } else {
+        work(Jobs, take_an_hour, Clock.monotonic)
+      }
+    })
+
+    expect Jobs.take_outcome().report.timing is none
+  }
+}

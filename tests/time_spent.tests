@@ -1,10 +1,143 @@
 // Drives a scheduler with made-up times, and checks what its report says of them.
 import random
-import treetasks { Plan, TimedScheduler }
+import treetasks { NotRunning, Plan, Report, Scheduler, Task, TimedScheduler }
 import ./model { Timesheet }
 import ./samples
 
 fn at(time: Duration) -> MonotonicTime { MonotonicTime.distant_past() + time }
+
+// A root with four leaves, of which the first two are large and slow. It needs 102 bytes.
+fn two_large_leaves() -> Plan {
+  leaves = [100, 100, 0, 0].map(scratch => Task { parent: 0, output: 1, scratch: Size(scratch) })
+  Plan([Task { output: 1 }] + leaves)
+}
+
+fn duration_of(id: Int) -> Duration {
+  if id is 1 | 2 { 10s } else { 1s }
+}
+
+// Runs `two_large_leaves`, and asks for tasks at the time of each finish.
+type Driver { scheduler: TimedScheduler, ends: List<(Duration, Int)> = [] }
+
+fn Driver.new(ceiling: Int, threads: Int, start: Duration = 0s) -> Driver {
+  var driver = Driver { scheduler: TimedScheduler(two_large_leaves(), ceiling, threads) }
+  driver.start_all(start)
+  driver
+}
+
+fn Driver.start_all(edit self, now: Duration) {
+  while @scheduler.next(at(now)) is :start(id) { @ends.push((now + duration_of(id), id)) }
+}
+
+// Finishes tasks in the order that they end, until `count` have finished in all.
+fn Driver.report_after(edit self, count: Int) -> Report {
+  while @scheduler.report().finished_tasks < count {
+    @ends.sort()
+    (now, id) = @ends.remove(0)
+    @scheduler.finish(id, at(now), _ => {})
+    @start_all(now)
+  }
+
+  @scheduler.report()
+}
+
+fn figures(report: Report) -> (Duration?, F64, F64) {
+  (report.timing?.elapsed, report.mean_busy(), report.mean_starved())
+}
+
+test "the averages are over the time from the first start, whatever the clock then says" {
+  var driver = Driver(102, 2, start: each(0s, 5000s))
+  expect figures(driver.report_after(2)) == (20s, 1.0, 1.0)
+
+  report = driver.report_after(5)
+  expect figures(report) == (22s, 23.0 / 22.0, 20.0 / 22.0)
+  expect "{report}" == """
+    tasks    5 finished, up to 2 at once
+    ceiling  102 bytes, where one thread needs 102
+    peak     102 booked, 102 in use
+    threads  2, with 1.05 busy on average and 0.91 idle for lack of memory
+    time     22s elapsed, and the averages are over time
+    """
+}
+
+test "without the time, the averages are over tasks, and the text says so" {
+  var scheduler = Scheduler(two_large_leaves(), 102, 2)
+  for id in [1, 2, 3, 4, 0] {
+    while scheduler.next() is :start(_) {}
+    scheduler.finish(id, _ => {})
+  }
+
+  expect figures(scheduler.report) == (none, 1.2, 0.4)
+  expect "{scheduler.report}".ends_with("the averages are over tasks")
+}
+
+test "spare threads are blamed on memory only as far as there are tasks ready for them" {
+  var driver = Driver(102, 8)
+  expect figures(driver.report_after(5)) == (22s, 23.0 / 22.0, 50.0 / 22.0)
+}
+
+test "a ceiling that fits both slow tasks isn't blamed" {
+  var driver = Driver(202, 2)
+  report = driver.report_after(5)
+  expect figures(report) == (12s, 23.0 / 12.0, 0.0)
+  expect "{report}".contains("1.92 busy on average and none ever short of memory")
+}
+
+test "a refused finish doesn't move the time on" {
+  var driver = Driver(102, 2)
+  expect driver.scheduler.finish(4, at(500s), _ => {}) fails NotRunning { id: 4 }
+  expect figures(driver.report_after(5)) == (22s, 23.0 / 22.0, 20.0 / 22.0)
+}
+
+test "a time that's earlier than the latest counts as the latest" {
+  var driver = Driver(102, 2)
+  expect driver.report_after(4).timing?.elapsed == 21s
+  driver.scheduler.finish(0, at(15s), _ => {})
+  expect figures(driver.scheduler.report()) == (21s, 22.0 / 21.0, 20.0 / 21.0)
+}
+
+test "if no time elapses, both averages are 0" {
+  var scheduler = TimedScheduler(two_large_leaves(), 102, 2)
+  expect figures(scheduler.report()) == (0s, 0.0, 0.0)
+  for id in [1, 2, 3, 4, 0] {
+    while scheduler.next(at(0s)) is :start(_) {}
+    scheduler.finish(id, at(0s), _ => {})
+  }
+
+  expect figures(scheduler.report()) == (0s, 0.0, 0.0)
+}
+
+test "asking in vain doesn't extend the report, but its time is the latest" {
+  var driver = Driver(102, 2)
+  expect driver.scheduler.next(at(15s)) == :wait(:memory)
+  expect figures(driver.scheduler.report()) == (0s, 0.0, 0.0)
+  expect figures(driver.report_after(1)) == (15s, 1.0, 1.0)
+
+  finished = driver.report_after(5)
+  expect driver.scheduler.next(at(1h)) == :done and driver.scheduler.report() == finished
+}
+
+test "memory isn't blamed for a caller that's slow to ask" {
+  var driver = Driver(102, 2)
+  driver.scheduler.finish(1, at(10s), _ => {})
+  expect driver.scheduler.next(at(40s)) == :start(2)
+  expect figures(driver.scheduler.report()) == (40s, 0.25, 0.25)
+}
+
+test "a thousand threads can be busy for a year, or for as long as a clock can count" {
+  time = each(24h * 365, MonotonicTime.distant_future() - MonotonicTime.distant_past())
+  plan = Plan([Task { output: 0 }] + List.filled(1000, Task { parent: 0, output: 0 }))
+  var scheduler = TimedScheduler(plan, 0, 1000)
+  for id in 1..=1000 { expect scheduler.next(at(0s)) == :start(id) }
+  for id in 1..=1000 {
+    scheduler.finish(id, at(time), _ => {})
+  }
+
+  expect scheduler.next(at(time)) == :start(0)
+  scheduler.finish(0, at(time), _ => {})
+  expect figures(scheduler.report()) == (time, 1000.0, 0.0)
+  expect "{scheduler.report()}".contains("1000.00 busy on average and none ever short of memory")
+}
 
 test "after each start and finish, the report says how the threads spent their time" (seed: u32) {
   var rng = random.new(seed)
