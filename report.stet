@@ -32,17 +32,24 @@ pub data Timing {
 // Returns how many threads were running a task, on average.
 pub fn Report.mean_busy(self) -> F64 {
   timing = @timing else return mean(@busy_samples, @finished_tasks)
-  mean(timing.busy_micros, timing.elapsed.micros())
+
+  // A total above 2^53 is rounded, which could put the mean a hair over the threads.
+  min(mean(timing.busy_micros, timing.elapsed.micros()), F64(@threads))
 }
 
 // Returns how many threads were idle for lack of memory, on average.
 pub fn Report.mean_starved(self) -> F64 {
   timing = @timing else return mean(@starved_samples, @finished_tasks)
-  mean(timing.starved_micros, timing.elapsed.micros())
+  starved = mean(timing.starved_micros, timing.elapsed.micros())
+
+  // The same goes for the two means together.
+  if @mean_busy() + starved > F64(@threads) { F64(@threads) - @mean_busy() } else { starved }
 }
 
 // Returns true if a ready task and a free thread ever had to wait for memory.
-pub fn Report.was_limited_by_memory(self) -> Bool { @mean_starved() > 0.0 }
+pub fn Report.was_limited_by_memory(self) -> Bool {
+  if @timing is some(timing) { timing.starved_micros > 0 } else { @starved_samples > 0 }
+}
 
 fn mean(total: i128, count: Int) -> F64 {
   if count == 0 { 0.0 } else { F64(total) / F64(count) }

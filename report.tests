@@ -46,3 +46,18 @@ test "memory isn't blamed for a tree that has only one task ready at a time" {
 test "a run that hasn't begun has no busy threads" {
   expect Scheduler(Plan(samples.four_leaves()), 130, 4).report.mean_busy() == 0.0
 }
+
+test "rounding doesn't make the averages add up to more than the threads" {
+  // As floats, three times this is rounded up, and this is rounded down.
+  micros = (1 << 53) + 1
+  starved = each(0, 1, i128(micros))
+  timing = Timing {
+    elapsed: 1us * micros,
+    busy_micros: 3 * micros - starved,
+    starved_micros: starved,
+  }
+
+  report = Report { ceiling: 0, needed_bytes: 0, threads: 3, timing }
+  expect report.mean_busy() + report.mean_starved() == 3.0
+  expect report.was_limited_by_memory() == (starved > 0)
+}

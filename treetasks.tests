@@ -548,3 +548,25 @@ test "a run is over tasks unless every thread supplies the time" {
     expect Jobs.take_outcome().report.timing is none
   }
 }
+
+test "no clock changes a run's table, or accounts for more threads than there are" (seed: u32) {
+  var rng = random.new(seed)
+  sizes = samples.random_tree(edit rng, 40)
+  plan = Plan(sizes)
+  ceiling = plan.needed_bytes * (1 + rng.below(2))
+  threads = 1 + rng.below(4)
+  pace = Pace(shortest_gap: 1 + rng.below(8), quota: 1 + rng.below(3), nap: 20ms)
+  simulate(only: [], () => {
+    outcome = run(plan, ceiling, threads, (id, inputs) => {
+      _ = tasks.sleep(sim.one_of([0s, 1ms, 1ms, 1ms, 2ms, 5ms, 50ms]))
+      outline(id, inputs)
+    }, pace, erratic_clock)
+
+    expect outcome.table == plain_outline(sizes, plan.root())
+    expect outcome.report.mean_busy() + outcome.report.mean_starved() <= F64(threads)
+  })
+}
+
+fn erratic_clock() -> MonotonicTime? {
+  MonotonicTime.distant_past() + 1us * Random.below(1 << Random.below(62))
+}

@@ -162,3 +162,46 @@ test "after each start and finish, the report says how the threads spent their t
     expect (scheduler.report().mean_busy(), scheduler.report().mean_starved()) == sheet.means()
   }
 }
+
+// Mostly these go forward, by anything from a microsecond to thousands of years.
+fn odd_time(edit rng: random.Rng, previous: MonotonicTime) -> MonotonicTime {
+  step = 1us * rng.below(1 << rng.below(59))
+  match rng.below(40) {
+    0 => MonotonicTime.distant_past()
+    1 => MonotonicTime.distant_future()
+    2..=10 => previous - step
+    else => previous + step
+  }
+}
+
+test "no times change a decision, or account for more threads than there are" (seed: u32) {
+  var rng = random.new(seed)
+  for _ in 0..20 {
+    tasks = samples.random_tree(edit rng, 30)
+    plan = Plan(tasks)
+    ceiling = plan.needed_bytes + rng.below(3) * plan.needed_bytes / 2
+    threads = 1 + rng.below(7)
+    var timed = TimedScheduler(plan, ceiling, threads), plain = Scheduler(plan, ceiling, threads)
+    var running = List<Int>(), now = at(0s)
+    while plain.report.finished_tasks < tasks.size {
+      if rng.below(3) == 0 { now = odd_time(edit rng, now) }
+      if running.is_empty() or rng.below(4) > 0 {
+        next = timed.next(now)
+        expect next == plain.next()
+        if next is :start(id) { running.push(id) }
+      } else {
+        id = running.swap_remove(rng.below(running.size))
+        var released = List<Int>()
+        timed.finish(id, now, child => released.push(child))
+        plain.finish(id, _ => {})
+        expect released == model.children(tasks, id)
+      }
+
+      report = timed.report()
+      expect timed.booked_bytes() == plain.booked_bytes() and timed.ceiling() == ceiling
+      expect Report { ..report, timing: none } == plain.report
+      expect report.mean_busy() >= 0.0 and report.mean_starved() >= 0.0
+      expect report.mean_busy() + report.mean_starved() <= F64(threads)
+    }
+  }
+}
