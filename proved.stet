@@ -1,5 +1,7 @@
-// Claims about what a caller's closure sees. Nothing calls these, but they're proved.
+// Claims about what a caller's closure sees, and claims that compare two calls. Nothing calls
+// these, but they're proved.
 import ./scheduler { NotRunning, Scheduler }
+import ./timed_scheduler { TimedScheduler }
 import ./tree { children_of }
 
 // A task's `finish` releases each of its children's tables once, and no other. One that's refused
@@ -12,5 +14,25 @@ pub fn released_by(edit scheduler: Scheduler, id: Int) -> List<Int> {
 
   var released = List<Int>()
   scheduler.finish(id, child => released.push(child)) catch NotRunning(_) {}
+  released
+}
+
+// Whatever the time, a timed scheduler gives a plain one's answer, and ends in the same state.
+pub fn next_ignores_time(edit timed: TimedScheduler, now: MonotonicTime) -> ProofOnly<Bool> {
+  claim result
+
+  var plain = copy timed.scheduler
+  is_same = timed.next(now) == plain.next()
+  proof_only(is_same and identical(timed.scheduler, plain))
+}
+
+// Its `finish` releases the same tables too.
+pub fn released_by_timed(edit timed: TimedScheduler, id: Int, now: MonotonicTime) -> List<Int> {
+  spec before = (old timed).scheduler.progress
+
+  claim result == if before.is_running(id) { children_of(before.order.tasks, id, 0) } else { [] }
+
+  var released = List<Int>()
+  timed.finish(id, now, child => released.push(child)) catch NotRunning(_) {}
   released
 }

@@ -29,6 +29,14 @@ pub data Timing {
   starved_micros: i128 = 0,
 }
 
+// The busy and the starved time together are no more than this many threads had.
+pub spec fn Timing.fits(self, threads: Int) -> Bool {
+  @elapsed >= 0s
+    and @busy_micros >= 0
+    and @starved_micros >= 0
+    and @busy_micros + @starved_micros <= threads * @elapsed.micros()
+}
+
 // Returns how many threads were running a task, on average.
 pub fn Report.mean_busy(self) -> F64 {
   timing = @timing else return mean(@busy_samples, @finished_tasks)

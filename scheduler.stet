@@ -62,7 +62,7 @@ pub type Scheduler {
     is_covered(@progress, @ledger)
   claim holds_running(@running, @ledger, @progress)
   claim holds_keys(@ready_and_booked.items(), @progress.order, ready_keys(@ledger, @progress))
-  claim @progress.running_count() <= @threads
+  claim @progress.running_count() + @starved_count <= @threads, @report.threads == @threads
   claim @running.count == @progress.running_count(), @ready_count == @progress.ready_count()
   claim @used_bytes == @progress.bytes_in_use(),
     @report.finished_tasks == @progress.finished_count()

@@ -1,8 +1,10 @@
 // Adds up how a run's threads spend their time. It's only told what a scheduler has decided, and no
 // decision reads it, so no time can change what's started, booked or released.
 import ./report { Timing }
+import ./scheduler { ThreadCount }
 
 pub type Stopwatch {
+  pub readonly threads: ProofOnly<Int>,
   // This is none until a thread is first busy.
   start: MonotonicTime? = none,
   latest: MonotonicTime = MonotonicTime.distant_past(),
@@ -14,12 +16,23 @@ pub type Stopwatch {
   // doesn't extend it.
   pub readonly timing: Timing = Timing {},
 }
+  claim @busy + @starved <= @threads, @until_latest.fits(@threads), @timing.fits(@threads)
+  claim if @start is some(start) {
+    @until_latest.elapsed == @latest - start
+  } else {
+    @until_latest.elapsed == 0s
+  }
 
-pub fn Stopwatch.new() -> Stopwatch { Stopwatch {} }
+pub fn Stopwatch.new(threads: ThreadCount) -> Stopwatch {
+  Stopwatch { threads: proof_only(threads) }
+}
 
 // Records how many threads are running a task from now on, and how many are idle for lack of
 // memory. A time that's earlier than the latest one counts as that one.
 pub inline fn Stopwatch.record(edit self, now: MonotonicTime, busy: Size, starved: Size) {
+  proved require busy + starved <= @threads
+  claim never panics
+
   earlier = replace(edit @latest, max(@latest, now))
   if @start is some(start) {
     span = i128((@latest - earlier).micros())

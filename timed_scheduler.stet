@@ -1,5 +1,6 @@
 // A scheduler that's told the time at each call, so that its report is over time.
 import ./plan { Plan }
+import ./progress { Progress }
 import ./report { Report }
 import ./scheduler { CeilingTooLow, Next, NotRunning, Scheduler, ThreadCount }
 import ./stopwatch { Stopwatch }
@@ -9,12 +10,25 @@ import ./stopwatch { Stopwatch }
 //
 // A time can be `Clock.monotonic()`, or be made up, as in `MonotonicTime.distant_past() + 5s`. One
 // that's earlier than the latest so far counts as that latest one.
-pub type TimedScheduler { scheduler: Scheduler, stopwatch: Stopwatch = Stopwatch() }
+pub type TimedScheduler { internal readonly scheduler: Scheduler, stopwatch: Stopwatch }
+  claim @stopwatch.threads == @scheduler.threads
+  claim every method {
+    @ceiling() == (old self).ceiling() and @scheduler.threads == old @scheduler.threads
+  }
 
 // Begins a run that books at most `ceiling` bytes, and has at most `threads` tasks running.
 pub fn TimedScheduler.new(plan: Plan, ceiling: Int, threads: ThreadCount) -> TimedScheduler
     fails CeilingTooLow {
-  TimedScheduler { scheduler: Scheduler(plan, ceiling, threads) }
+  claim fails == (ceiling < plan.needed_bytes)
+  claim if succeeds {
+    result.ceiling() == ceiling and result.scheduler.threads == threads
+  }
+
+  claim if succeeds {
+    result.scheduler.progress == Progress.at_rest(plan.layout, 0)
+  }
+
+  TimedScheduler { scheduler: Scheduler(plan, ceiling, threads), stopwatch: Stopwatch(threads) }
 }
 
 pub fn TimedScheduler.ceiling(self) -> Int { @scheduler.ceiling() }
@@ -24,6 +38,8 @@ pub fn TimedScheduler.booked_bytes(self) -> Int { @scheduler.booked_bytes() }
 
 // Describes the run up to its latest start or finish.
 pub fn TimedScheduler.report(self) -> Report {
+  claim result.timing is some(timing) and timing.fits(@scheduler.threads)
+
   Report { ..@scheduler.report, timing: @stopwatch.timing }
 }
 
@@ -38,6 +54,12 @@ pub fn TimedScheduler.next(edit self, now: MonotonicTime) -> Next {
 // of its children, whose table has to be freed then, since other tasks will be given those bytes.
 pub fn TimedScheduler.finish(edit self, id: Int, now: MonotonicTime, release: fn(Int))
     fails NotRunning {
+  claim if fails { identical(self, old self) }
+  claim succeeds == (old @scheduler).progress.is_running(id)
+  claim if succeeds {
+    @scheduler.progress == (old @scheduler).progress.after_finishing(id)
+  }
+
   @scheduler.finish(id, release)
 
   // The next task may fit now, so memory isn't blamed until `next` finds that it doesn't.

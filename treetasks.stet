@@ -70,10 +70,11 @@ pub port type Run<Table: Owned> {
   // The key of the thread that's napping through a trial. Until that ends, tasks run one at a time.
   timekeeper: tasks.Notify? = none,
   // This is dropped as soon as some thread doesn't supply the time.
-  stopwatch: Stopwatch? = Stopwatch(),
+  stopwatch: Stopwatch?,
   is_abandoned: Bool = false,
 }
   claim @scheduler.progress.order == @plan.layout, @plan.needed_bytes <= @scheduler.ceiling()
+  claim if @stopwatch is some(stopwatch) { stopwatch.threads == @scheduler.threads }
   claim every method {
     @scheduler.ceiling() == (old @scheduler).ceiling()
       and @scheduler.threads == old @scheduler.threads
@@ -100,7 +101,12 @@ pub fn Run.new(plan: Plan, ceiling: Int, threads: ThreadCount) -> Run<Table> fai
     result.scheduler.progress == Progress.at_rest(plan.layout, 0)
   }
 
-  Run { plan, scheduler: Scheduler(plan, ceiling, threads), worker_lost: tasks.Notify.new() }
+  Run {
+    plan,
+    scheduler: Scheduler(plan, ceiling, threads),
+    worker_lost: tasks.Notify.new(),
+    stopwatch: Stopwatch(threads),
+  }
 }
 
 // Computes tasks until the run is over, and waits whenever none can start. Call it once per thread.
@@ -138,6 +144,8 @@ pub fn work<Table: Owned, E>(
 
 // Takes the root's table out of a run that has finished.
 pub fn Run.take_outcome(edit self) -> Outcome<Table> fails NoOutcome {
+  claim if succeeds and result.report.timing is some(timing) { timing.fits(@scheduler.threads) }
+
   table = @tables.swap_remove(@plan.root()) else fail NoOutcome {}
   Outcome { table, report: Report { ..@scheduler.report, timing: @stopwatch?.timing } }
 }
