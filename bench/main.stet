@@ -1,5 +1,6 @@
 // Times the package on family trees of 500,000 species. Each is planned, and then run to the end
-// under three ceilings, both on real threads and by a caller that drives a scheduler.
+// under three ceilings, both on real threads and by a caller that drives a scheduler. Each of those
+// is done with and without a clock.
 //
 //     stet build bench/main.stet -o tmp/bench && tmp/bench [ROUNDS [SPECIES [EFFORT]]]
 //
@@ -7,7 +8,7 @@
 // the same for every build. The times go to standard error.
 import cores
 import random
-import treetasks { Plan, Run, Scheduler, Task }
+import treetasks { Plan, Run, Scheduler, Task, TimedScheduler }
 import ./families { Shape }
 
 type Table = List<Int>
@@ -26,9 +27,18 @@ fn compute(id: Int, children: [Table], effort: Int) -> Table {
   table
 }
 
-fn run(plan: Plan, ceiling: Int, threads: Int, effort: Int) -> Int {
+fn run(
+  plan: Plan,
+  ceiling: Int,
+  threads: Int,
+  effort: Int,
+  clock: concurrent nonblocking fn() -> MonotonicTime?,
+) -> Int {
   with Jobs = Run<Table>.new(plan, ceiling, threads) {
-    cores.each(threads, _ => treetasks.work(Jobs, (id, children) => compute(id, children, effort)))
+    cores.each(
+      threads,
+      _ => treetasks.work(Jobs, (id, children) => compute(id, children, effort), clock),
+    )
     Jobs.take_outcome().table[0]
   }
 }
@@ -48,6 +58,20 @@ fn drive(plan: Plan, ceiling: Int, edit rng: random.Rng) -> Int {
   digest
 }
 
+// Does the same, and reads the clock once for each finish.
+fn drive_with_clock(plan: Plan, ceiling: Int, edit rng: random.Rng) -> Int {
+  var scheduler = TimedScheduler(plan, ceiling, 64), running = List<Int>(), digest = 0
+  var now = Clock.monotonic()
+  loop {
+    while scheduler.next(now) is :start(id) { running.push(id) }
+    if running.is_empty() { return digest }
+    id = running.swap_remove(rng.below(running.size))
+    now = Clock.monotonic()
+    scheduler.finish(id, now, child => { digest = mix(digest, child) })
+    digest = mix(digest, scheduler.booked_bytes())
+  }
+}
+
 fn timed<T, E>(edit times: Map<Text, Duration>, part: Str, f: fn() -> T fails E) -> T fails E {
   start = Clock.monotonic()
   result = f()
@@ -61,11 +85,22 @@ fn time_tree(tasks: [Task], effort: Int, edit times: Map<Text, Duration>) -> Int
   for factor in [1, 2, 10] {
     ceiling = factor * plan.needed_bytes
     for threads in [1, 4, 16] {
-      root = timed(edit times, "run on {threads}", () => run(plan, ceiling, threads, effort))
+      root = timed(edit times, "run on {threads}", () => {
+        run(plan, ceiling, threads, effort, treetasks.no_clock)
+      })
+
+      clocked_root = timed(edit times, "clocked run on {threads}", () => {
+        run(plan, ceiling, threads, effort, Clock.monotonic)
+      })
+
+      if clocked_root != root { panic("the clock changed the root's table") }
       digest = mix(digest, root)
     }
 
     digest = mix(digest, timed(edit times, "drive {factor}x", () => drive(plan, ceiling, edit rng)))
+    digest = mix(digest, timed(edit times, "clocked drive {factor}x", () => {
+      drive_with_clock(plan, ceiling, edit rng)
+    }))
   }
 
   digest

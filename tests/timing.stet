@@ -57,15 +57,25 @@ pub fn schedule(
   scheduler.report
 }
 
-// Runs a plan on real threads, under the smallest ceiling.
+// Runs a plan on real threads, under the smallest ceiling, without a clock and then with one.
 pub fn run(name: Str, planned: Plan, threads: ThreadCount) {
+  run_with("{name}, a run on {threads}", planned, threads, treetasks.no_clock)
+  run_with("{name}, a timed run on {threads}", planned, threads, Clock.monotonic)
+}
+
+fn run_with(
+  what: Str,
+  planned: Plan,
+  threads: ThreadCount,
+  clock: concurrent nonblocking fn() -> MonotonicTime?,
+) {
   start = Clock.monotonic()
   outcome = with Jobs = Run<Int>.new(planned, planned.needed_bytes, threads) {
-    cores.each(threads, _ => treetasks.work(Jobs, (_, counts) => 1 + counts.sum()))
+    cores.each(threads, _ => treetasks.work(Jobs, (_, counts) => 1 + counts.sum(), clock))
     Jobs.take_outcome()
   }
 
-  check_time("{name}, a run on {threads}", start)
+  check_time(what, start)
   if outcome.table != planned.order().size { panic("the root's table is wrong") }
 }
 
