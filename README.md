@@ -33,7 +33,7 @@ fn main() {
   ])
 
   outcome = with Jobs = Run<List<Int>>.new(plan, ceiling: 40_000, threads: 2) {
-    cores.each(2, _ => treetasks.work(Jobs, compute))
+    cores.each(2, _ => treetasks.work(Jobs, compute, Clock.monotonic))
     Jobs.take_outcome()
   }
 
@@ -52,9 +52,17 @@ demo/main.stet scores a family tree of 1,000 species under several ceilings. Bui
 tasks    1,999 finished, up to 4 at once
 ceiling  25,600,000 bytes, where one thread needs 25,600,000
 peak     25,600,000 booked, 25,600,000 in use
-threads  4, with 1.62 busy on average and 2.36 idle for lack of memory
+threads  4, with 1.49 busy on average and 2.45 idle for lack of memory
+time     1.292339s elapsed, and the averages are over time
 ```
-The averages are over tasks, and not over time.
+The time is from the first task's start to the root's finish, and is in `report.timing`. A thread is
+busy while it runs a task. While the earliest ready task can't be booked, the lesser of the free
+threads and the ready tasks are idle for lack of memory. A run's figures may be off by its own
+overhead, and by the naps in which it tries one thread alone.
+
+The clock is your program's, so the package needs no grant for it. Unless every call of `work` gets
+one, the averages are over tasks, and the text says so. A slow task then counts no more than a quick
+one, so the report can miss nearly all that memory cost.
 
 While its tasks take less than about 2 µs *on average*, a run leaves them to one thread, and its
 report then shows about one thread busy. The others join in again once 0.2 ms or so goes by with a
@@ -65,22 +73,30 @@ That's quicker if the tasks are all tiny, and can be slower if they're mixed. In
 then keeps one busy and takes 220 ms, which is over twice as long as sharing them would. If those
 tasks take 20 µs, they're shared, and the run takes 130 ms.
 
-To keep the tables yourself, as on a GPU or in other processes, drive a `Scheduler`.
+To keep the tables yourself, as on a GPU or in other processes, drive a scheduler.
 ```stet
-var scheduler = treetasks.Scheduler(plan, ceiling: 60_000, threads: 2), running = List<Int>()
+var scheduler = treetasks.TimedScheduler(plan, ceiling: 60_000, threads: 2), running = List<Int>()
 loop {
-  match scheduler.next() {
+  match scheduler.next(Clock.monotonic()) {
     :start(id) => running.push(id)  // Begin computing its table.
     :wait(_) => {
       id = running.pop() else panic("it waits only for a running task")  // Wait for any to end.
-      scheduler.finish(id, child => Console.print("free the table of task {child}"))
+      scheduler.finish(id, Clock.monotonic(), child => Console.print("free the table of task {child}"))
     }
     :done => break
   }
 }
 
-Console.print("{scheduler.report}")
+Console.print("{scheduler.report()}")
 ```
+Its figures are exact if, after each finish, you ask for tasks at the time of that finish until
+you're told to wait. A report that's read midway covers up to the latest start or finish. A time can
+be made up, as in `MonotonicTime.distant_past() + 5s`, and counts to the microsecond. One that's
+earlier than the latest so far counts as that latest one. If no time has elapsed, both averages are
+0.
+
+A plain `Scheduler` makes the same decisions without the time. Its calls are `next()` and
+`finish(id, release)`, and its `report` is a field, whose averages are over tasks.
 
 The ceiling covers the sizes that you declare, and nothing measures what a task really allocates.
 It leaves out the package's own records. A plan takes 24 bytes for each task, or 32 if any size is
@@ -103,6 +119,17 @@ task. The whole process peaks at about 60 MB.
 | A run on 1 thread | 28 ms | 20 ms |
 | A run on 4 or 16 threads | 43 ms | 39 ms |
 | Driving a scheduler, with up to 64 tasks finishing at random | 50 to 70 ms | 42 to 48 ms |
+
+Supplying the time is cheap. These are for the bushy tree, on a slower machine than the table above.
+
+| Work | Without the time | With `Clock.monotonic` |
+|-|-|-|
+| A run on 1 thread | 45 ms | 45 ms |
+| A run on 4 or 16 threads | 73 to 76 ms | 73 to 75 ms |
+| Driving a scheduler, and reading the clock at each finish | 70 to 92 ms | 110 to 130 ms |
+
+So it costs a scheduler about 40 ns a task. A run reads the clock for each task that's shared among
+its threads, but not for the tiny ones that a thread does alone.
 
 Planning is slower unless the parents all come before their children in the list, or all after. It
 takes up to six times as long for most shapes, and twelve times for a path. test/million_tasks.stet
@@ -137,9 +164,17 @@ A run:
 - That thread books nothing, but each task that it picks is the next in the order, and fits the
   ceiling beside the tables that the earlier ones left.
 
-The claims are in plan.stet, scheduler.stet, treetasks.stet and proved.stet, and their terms are
-defined in order.stet and progress.stet. They rest on a proof that the ledger books exactly what the
-plain rule in books.stet says, with no surplus ever negative. The lemmas are in proofs/.
+The time, whatever its values:
+- The scheduler inside a `TimedScheduler` keeps all of those rules. Its `next` gives the answer and
+  makes the bookings that a plain one would. Its `finish` accepts the same tasks and releases the
+  same tables, and one that's refused changes nothing, not even the time.
+- In a timed report, the busy and the starved time together are never more than your threads times
+  the elapsed time. Adding them up never overflows.
+
+The claims are in plan.stet, scheduler.stet, timed_scheduler.stet, stopwatch.stet, treetasks.stet
+and proved.stet, and their terms are defined in order.stet, progress.stet and report.stet. They rest
+on a proof that the ledger books exactly what the plain rule in books.stet says, with no surplus
+ever negative. The lemmas are in proofs/.
 
 ### Where the proofs stop
 - They're about calls that return. Indexes and sums are checked at run time, and aren't proved never
@@ -164,8 +199,11 @@ These are tested on generated trees and orders of events, against a slow model i
 - A run really drops each table but the root's exactly once, after its parent is computed and before
   its bytes are needed for another task. That test's tables log their own drops.
 - The report's peaks in bytes are right.
+- A timed report's averages are how the threads really spent their time: exactly for a scheduler,
+  and to within 0.01 for a simulated run. As floats, they never add up to more than the threads.
+- No time changes the bookings that a `finish` leaves, or the table that a run computes.
 
 Every order, refusal, step, booking and report of a plan or a scheduler is also compared with a
-plain version's (tests/plain.stet), on generated trees and on the benchmark's. Real threads and the
-choice between one thread and several are tested by examples. That a million tasks are cheap is only
-timed, by the scripts above, which fail if any step takes 20 s.
+plain version's (tests/plain.stet), on generated trees and on the benchmark's. Real threads, their
+timed reports and the choice between one thread and several are tested by examples. That a million
+tasks are cheap is only timed, by the scripts above, which fail if any step takes 20 s.

@@ -43,10 +43,13 @@ locked port Jobs = Run<List<Costs>>
 
 fn compute_root(plan: Plan, ceiling: Int, sites: Size) -> Outcome<List<Costs>> {
   with Jobs = Run<List<Costs>>.new(plan, ceiling, threads) {
-    cores.each(threads, _ => treetasks.work(Jobs, (id, children) => {
-      if children.is_empty() { return species_table(made_up_dna(id, sites)) }
-      ancestor_table(children)
-    }))
+    cores.each(
+      threads,
+      _ => treetasks.work(Jobs, (id, children) => {
+        if children.is_empty() { return species_table(made_up_dna(id, sites)) }
+        ancestor_table(children)
+      }, Clock.monotonic),
+    )
 
     Jobs.take_outcome()
   }
@@ -90,14 +93,12 @@ fn main() {
   plan = Plan(family_tree(species_count, site_count))
   for percent in [90, 100, 150, 400] {
     ceiling = plan.needed_bytes * percent / 100
-    start = Clock.monotonic()
     outcome = compute_root(plan, ceiling, site_count) catch treetasks.CeilingTooLow(refusal) {
       Console.print("refused: {refusal}")
       continue
     }
 
-    elapsed = Clock.monotonic() - start
-    Console.print("\nscore    {score(outcome.table).with_commas()}, in {elapsed.ms()} ms")
+    Console.print("\nscore    {score(outcome.table).with_commas()}")
     Console.print("{outcome.report}")
   }
 }

@@ -11,5 +11,6 @@ test "a run gives the table that computing the tasks in turn does" {
   }
 
   plan = Plan(tasks)
-  expect compute_root(plan, plan.needed_bytes, 5).table == table
+  outcome = compute_root(plan, plan.needed_bytes, 5)
+  expect outcome.table == table and outcome.report.timing is not none
 }
