@@ -1,20 +1,7 @@
 # Notes
 
 ## Open questions
-- **Must the ceiling hold for tables that are stored inline, such as bare arrays?** SPEC.md limits
-  only the booked bytes. On several threads, a run moves such tables into one list for their
-  parent, so a wide family really takes twice its bytes. We ask for a `List` or a `Box`. The
-  alternative is to collect each family in place, which means redesigning how a run keeps tables.
-- **Does a task need its inputs, its scratch and its output all at once?** SPEC.md doesn't say. We
-  assume that it does, which is the safe reading: no task writes its table over a child's.
-- **How frugal must the order be?** It's the best depth-first order. An order that leaves a branch
-  half done can sometimes need less, and isn't looked for.
-- **Is a forest a tree?** We refuse a second root, since it's as likely to be a lost parent. To run
-  a forest, put its roots under one task of no size.
-- **May a run leave threads idle when that's quicker?** SPEC.md lets threads run in parallel, and we
-  take it that they needn't. Sharing tiny tasks was many times slower than leaving them to one
-  thread. The choice goes by the tasks' average time, so it can be the slower one for a mix of tiny
-  and longer tasks (README.md has an example).
+None.
 
 ## Rules that must always hold
 1. The bytes that are booked never exceed my ceiling.
@@ -31,6 +18,10 @@
    releases, or the table that a run computes.
 
 ## Other rules
+- A task needs its inputs, its scratch and its output all at once. None writes over a child's table.
+- The order is the best depth-first one, even where leaving a branch half done would need less.
+- A forest is refused, since a second root is as likely to be a lost parent. To run one, put its
+  roots under one task of no size.
 - Siblings that are equally frugal go in ascending order of their ids.
 - Of the tasks that are ready, the earliest in the order starts first. A small task never jumps a
   large one that's waiting for memory.
