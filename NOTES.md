@@ -34,6 +34,7 @@ None.
 - A timed run blames memory only for threads that are inside `work`.
 - A wait that takes no time isn't counted, so a timed report may still say "none ever short of
   memory".
+- The text rounds each average by itself, so 1.125 and 0.875 of two threads show as 1.13 and 0.88.
 - A time that's given to a `next` which says to wait counts as the latest so far, though the report
   doesn't cover it until some task starts or finishes.
 - A run of more than a few hundred tasks now and then idles its spare threads for 0.2 ms or so, to

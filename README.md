@@ -81,7 +81,7 @@ loop {
     :start(id) => running.push(id)  // Begin computing its table.
     :wait(_) => {
       id = running.pop() else panic("it waits only for a running task")  // Wait for any to end.
-      scheduler.finish(id, Clock.monotonic(), child => Console.print("free the table of task {child}"))
+      scheduler.finish(id, Clock.monotonic(), child => Console.print("free task {child}'s table"))
     }
     :done => break
   }
@@ -92,8 +92,7 @@ Console.print("{scheduler.report()}")
 Its figures are exact if, after each finish, you ask for tasks at the time of that finish until
 you're told to wait. A report that's read midway covers up to the latest start or finish. A time can
 be made up, as in `MonotonicTime.distant_past() + 5s`, and counts to the microsecond. One that's
-earlier than the latest so far counts as that latest one. If no time has elapsed, both averages are
-0.
+earlier than the latest so far counts as that one. If no time has elapsed, both averages are 0.
 
 A plain `Scheduler` makes the same decisions without the time. Its calls are `next()` and
 `finish(id, release)`, and its `report` is a field, whose averages are over tasks.
@@ -120,7 +119,8 @@ task. The whole process peaks at about 60 MB.
 | A run on 4 or 16 threads | 43 ms | 39 ms |
 | Driving a scheduler, with up to 64 tasks finishing at random | 50 to 70 ms | 42 to 48 ms |
 
-Supplying the time is cheap. These are for the bushy tree, on a slower machine than the table above.
+Supplying the time is cheap. These are medians for the bushy tree. They were measured apart from the
+table above, so compare them only with each other.
 
 | Work | Without the time | With `Clock.monotonic` |
 |-|-|-|
