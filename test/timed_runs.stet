@@ -5,7 +5,8 @@ import treetasks { Plan, Report, Run, Task }
 
 locked port Jobs = Run<Int>
 
-data Figures { seconds: F64, busy: F64, starved: F64 }
+// The seconds are none where they depend on how many cores there are.
+data Figures { seconds: F64?, busy: F64, starved: F64 }
 
 // A sleep is too coarse for a quick task.
 fn spend(time: Duration) {
@@ -41,7 +42,8 @@ fn check(plan: Plan, ceiling: Int, durations: [Duration], expected: Figures) {
     report = run(plan, ceiling, durations)
     Console.print("{report}\n")
     timing = report.timing else panic("the report isn't over time")
-    if is_near(timing.elapsed.float_seconds(), expected.seconds)
+    seconds = timing.elapsed.float_seconds()
+    if is_near(seconds, expected.seconds else seconds)
         and is_near(report.mean_busy(), expected.busy)
         and is_near(report.mean_starved(), expected.starved) {
       return
@@ -57,7 +59,7 @@ fn check_large_tasks_among_quick_ones() {
     + List.filled(1000, Task { parent: 0, output: 1 })
   durations = sizes.map(task => if task.scratch > 0 { 100ms } else { 100us })
   check(Plan(sizes), 1_010_000, durations, Figures { seconds: 0.8, busy: 1.12, starved: 2.62 })
-  check(Plan(sizes), 4_100_000, durations, Figures { seconds: 0.226, busy: 4.0, starved: 0.0 })
+  check(Plan(sizes), 4_100_000, durations, Figures { seconds: none, busy: 4.0, starved: 0.0 })
 }
 
 // One thread is working alone on the tiny tasks when it comes to the first large one.
