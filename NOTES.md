@@ -7,8 +7,10 @@ None.
 1. The bytes that are booked never exceed my ceiling.
 2. Every table and every running task's scratch is covered by a booking. A thread that follows the
    order alone is covered by the ceiling, and its bookings are counted afterward.
-3. Each task runs once, and only after all of its children have finished.
-4. Every table is released exactly once, after its parent finishes. The root's is mine to keep.
+3. Each task that isn't skipped runs once, and is calculated only after all of its children have
+   finished. A skipped task is never started, booked or released.
+4. Every table that's calculated or loaded is released exactly once, after its parent finishes. The
+   root's is mine to keep.
 5. If my ceiling fits the sequential order, the tree finishes, whichever tasks happen to be slow.
 6. A smaller ceiling is refused before anything runs, and I'm told how much is needed.
 7. Scheduling a million tasks is cheap, whatever the shape of the tree.
@@ -16,6 +18,12 @@ None.
    add up to more than my threads.
 9. Supplying the time, whatever its values, never changes what a scheduler starts, books or
    releases, or the table that a run computes.
+10. A stale table is never loaded. If my lists of stored and changed tasks are true, I get the root's
+    table that a full run would give.
+11. Reuse never needs more memory. Any ceiling that fits the whole tree finishes the work that's left.
+12. A load never reaches my calculation as if it were a species.
+13. After a one-time setup, a rescoring takes time in step with my two lists and the tasks that run,
+    and not with the whole tree.
 
 ## Other rules
 - A task needs its inputs, its scratch and its output all at once. None writes over a child's table.
@@ -40,7 +48,18 @@ None.
 - A run of more than a few hundred tasks now and then idles its spare threads for 0.2 ms or so, to
   see whether one thread is quicker. A slow task never holds up the others for more than two such
   naps, if each call of `work` has its own thread.
-- Once a task fails or is canceled, no more start, and the run has no outcome. It can't be resumed.
+- Once a task fails or is canceled, no more start, and the run has no outcome. A new run can
+  resume from the tables that I stored.
 - A panic or a limit that stops a thread inside `work` ends the run too. A few more tasks may start
   before that's noticed, but fewer than there are threads.
 - A tree is refused if it has more than 2^31 tasks, or needs more bytes than an Int can count.
+- A task's cost is 1, plus 1 for each picked child, plus the cost of each other child. It's picked for
+  storing if that's at least the spacing, which is the least power of two whose picks fit my budget.
+- A stored table is stale if its task, or any below it, has changed. One that isn't is loaded, unless
+  an ancestor's is, and the tasks below it are skipped.
+- A load is scheduled and reported as a leaf with no scratch.
+- If several ids in my lists aren't in the tree, the least is named.
+- If I forget the loading code, a run panics when it comes to a load. A scheduler that has anything
+  to load panics if I ask it by `next`, which can't tell me of a load.
+- A report that's read midway counts the calculations and loads that have finished, and all of the
+  skipped tasks.
