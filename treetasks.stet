@@ -8,6 +8,7 @@ pub module
 
 import tasks
 import ./pace { Pace }
+import ./picks
 import ./plan as planning
 import ./progress { Progress }
 import ./report
@@ -29,6 +30,14 @@ pub type CeilingTooLow = scheduling.CeilingTooLow
 pub type NotRunning = scheduling.NotRunning
 pub type Report = report.Report
 pub type Timing = report.Timing
+pub type Budget = picks.Budget
+pub type Picks = picks.Picks
+
+// Chooses the tasks whose tables are worth storing, within a budget of bytes.
+//
+// A task's cost is 1, plus 1 for each picked child, plus the cost of each other child. It's picked
+// if that's at least the spacing, which is the smallest power of two whose picks fit the budget.
+pub fn pick(plan: Plan, budget: Budget) -> Picks { picks.within_budget(plan, budget) }
 
 // The root's table, and how the run went.
 pub data Outcome<Table: Owned> { table: Table, report: Report }

@@ -77,6 +77,23 @@ pub fn bytes_to_book(tasks: [Task], stages: [Stage], booked: [Int]) -> Int {
   total
 }
 
+fn cost(tasks: [Task], id: Int, spacing: Int) -> Int {
+  1 + children(tasks, id).sum(child => {
+    child_cost = cost(tasks, child, spacing)
+    if child_cost >= spacing { 1 } else { child_cost }
+  })
+}
+
+// Returns the tasks whose tables should be stored.
+pub fn picks(tasks: [Task], budget: Int, spacing: Int = 1) -> List<Int> {
+  ids = List.filled_by(tasks.size, id => id).filter(id => cost(tasks, id, spacing) >= spacing)
+  if ids.sum(id => Int(tasks[id].output)) <= budget {
+    ids
+  } else {
+    picks(tasks, budget, 2 * spacing)
+  }
+}
+
 // Follows a run's tasks, and adds up how its threads spend their time.
 pub data Timesheet {
   tasks: List<Task>,

@@ -27,3 +27,13 @@ pub fn random_tree(edit rng: random.Rng, max_count: Int) -> List<Task> {
 pub fn four_leaves() -> List<Task> {
   [Task { output: 1 }] + List.filled(4, Task { parent: 0, output: 10, scratch: 90 })
 }
+
+// A root with two children, each of which has two leaves. It needs 110 bytes.
+pub fn seven_tasks() -> List<Task> {
+  scratch: [Size; 7] = [0, 0, 0, 100, 0, 50, 0]
+  List.filled_by(7, id => Task {
+    parent: if id == 0 { none } else { (id - 1) / 2 },
+    output: 10,
+    scratch: scratch[id],
+  })
+}
