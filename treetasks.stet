@@ -12,6 +12,7 @@ import ./picks
 import ./plan as planning
 import ./progress { Progress }
 import ./report
+import ./reuse
 import ./scheduler as scheduling
 import ./stack { Stack }
 import ./stopwatch { Stopwatch }
@@ -32,6 +33,9 @@ pub type Report = report.Report
 pub type Timing = report.Timing
 pub type Budget = picks.Budget
 pub type Picks = picks.Picks
+pub type Replanner = reuse.Replanner
+pub type WorkLeft = reuse.WorkLeft
+pub type UnknownTask = reuse.UnknownTask
 
 // Chooses the tasks whose tables are worth storing, within a budget of bytes.
 //

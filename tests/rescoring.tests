@@ -1,0 +1,68 @@
+// Makes up rescorings, and says slowly and plainly what work each leaves. It calls none of the
+// package's code, and keeps every task's own id.
+import random
+import ../tree { Task }
+import ./model
+import ./samples
+
+pub type Fate = calculated | loaded | skipped
+
+// The fates are by id.
+pub data Rescoring { tasks: List<Task>, stored: List<Int>, changed: List<Int>, fates: List<Fate> }
+
+// The lists are in no order, and may have repeats or be empty.
+pub fn Rescoring.new(edit rng: random.Rng, max_count: Int) -> Rescoring {
+  tasks = samples.random_tree(edit rng, max_count)
+  stored = List.filled_by(rng.below(2 + (tasks.size >> rng.below(3))), _ => rng.below(tasks.size))
+  changed = List.filled_by(rng.below(5), _ => rng.below(tasks.size))
+  lists = Rescoring { tasks, stored, changed, fates: [] }
+  Rescoring { ..lists, fates: lists.ids().map(id => lists.fate(id)) }
+}
+
+pub fn Rescoring.ids(self) -> List<Int> { List.filled_by(@tasks.size, id => id) }
+
+pub fn Rescoring.stale(self) -> List<Int> { @ids().filter(id => @is_stale(id)) }
+
+pub fn Rescoring.order(self) -> List<Int> { @branch(@root()).order }
+
+pub fn Rescoring.needed_bytes(self) -> Int { @branch(@root()).peak }
+
+// Returns the children whose tables a task reads.
+pub fn Rescoring.inputs(self, id: Int) -> List<Int> {
+  if @fates[id] == :calculated { model.children(@tasks, id) } else { [] }
+}
+
+fn Rescoring.root(self) -> Int {
+  @tasks.find_where(task => task.parent is none) else panic("a tree has a root")
+}
+
+fn Rescoring.is_within(self, id: Int, top: Int) -> Bool {
+  id == top or (@tasks[id].parent is some(parent) and @is_within(parent, top))
+}
+
+fn Rescoring.is_stale(self, id: Int) -> Bool {
+  @stored.has(id) and @changed.any(changed => @is_within(changed, id))
+}
+
+fn Rescoring.fate(self, id: Int) -> Fate {
+  if @tasks[id].parent is some(parent) and @fate(parent) != :calculated { return :skipped }
+  if @stored.has(id) and not @is_stale(id) { :loaded } else { :calculated }
+}
+
+data Branch { order: List<Int>, peak: Int, output: Int }
+
+fn Rescoring.branch(self, id: Int) -> Branch {
+  var below = @inputs(id).map(child => @branch(child))
+  below.sort_by(branch => branch.output - branch.peak)
+
+  var order = List<Int>(), peak = 0, kept = 0
+  for branch in below {
+    order.extend(branch.order)
+    peak = max(peak, kept + branch.peak)
+    kept += branch.output
+  }
+
+  Task { output, scratch, .. } = @tasks[id]
+  footprint = kept + output + if @fates[id] == :loaded { 0 } else { scratch }
+  Branch { order: order + [id], peak: max(peak, footprint), output }
+}
