@@ -7,7 +7,13 @@ pub data Report {
   // The smallest ceiling that the plan accepts.
   needed_bytes: Int,
   threads: Int,
+  // A load counts as a task, here and in the figures below.
   finished_tasks: Int = 0,
+  // The loads that have finished, and those that the work has in all.
+  loaded_tasks: Int = 0,
+  planned_loads: Int = 0,
+  // The tasks that won't run, since an ancestor's table is loaded.
+  skipped_tasks: Int = 0,
   peak_booked_bytes: Int = 0,
   // The most that tables and scratch took at once, going by the sizes that their tasks declared.
   peak_used_bytes: Int = 0,
@@ -37,6 +43,9 @@ pub spec fn Timing.fits(self, threads: Int) -> Bool {
     and @busy_micros + @starved_micros <= threads * @elapsed.micros()
 }
 
+// Returns how many of the finished tasks weren't loads.
+pub fn Report.calculated_tasks(self) -> Int { @finished_tasks - @loaded_tasks }
+
 // Returns how many threads were running a task, on average.
 pub fn Report.mean_busy(self) -> F64 {
   timing = @timing else return mean(@busy_samples, @finished_tasks)
@@ -65,14 +74,20 @@ fn mean(total: i128, count: Int) -> F64 {
 
 Report is Shown {
   fn text(self) -> Text {
-    """
+    figures = """
       tasks    {@finished_tasks.with_commas()} finished, up to {@peak_running} at once
       ceiling  {@ceiling.with_commas()} bytes, where one thread needs {@needed_bytes.with_commas()}
       peak     {@peak_booked_bytes.with_commas()} booked, {@peak_used_bytes.with_commas()} in use
       threads  {@threads}, {@thread_summary()}
       time     {@time_summary()}
       """
+    if @planned_loads == 0 { figures } else { "{figures}\nreuse    {@reuse_summary()}" }
   }
+}
+
+fn Report.reuse_summary(self) -> Text {
+  ran = "{@calculated_tasks().with_commas()} calculated, {@loaded_tasks.with_commas()} loaded"
+  "{ran} and {@skipped_tasks.with_commas()} skipped"
 }
 
 fn Report.thread_summary(self) -> Text {

@@ -24,6 +24,10 @@ pub type WorkLeft {
   internal readonly roster: Roster,
 }
 
+internal fn WorkLeft.whole(plan: Plan) -> WorkLeft {
+  WorkLeft { stale: [], needed_bytes: plan.needed_bytes, plan, roster: Roster.whole() }
+}
+
 // Returns the ids of the tasks that aren't skipped, in the order that one thread would run them.
 pub fn WorkLeft.order(self) -> List<Int> { @plan.order().map(index => @roster.entry(index).id) }
 
@@ -53,9 +57,7 @@ pub fn Replanner.work_left(self, stored: [Int], changed: [Int]) -> WorkLeft fail
   outdated = @with_ancestors(changed)
   stale = ascending(stored.filter(id => outdated.has(id)))
   fresh = Set.of(stored.filter(id => not outdated.has(id)))
-  if fresh.is_empty() {
-    return WorkLeft { stale, needed_bytes: @plan.needed_bytes, plan: @plan, roster: Roster.whole() }
-  }
+  if fresh.is_empty() { return WorkLeft { ..WorkLeft.whole(@plan), stale } }
 
   entries = ascending(@down_to(fresh)).map(id => Entry { id, is_load: fresh.has(id) })
   roster = Roster(entries, @plan.task_count())

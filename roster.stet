@@ -25,6 +25,8 @@ pub fn Roster.new(take entries: List<Entry>, task_count: Size) -> Roster {
   }
 }
 
+pub inline fn Roster.is_whole(self) -> Bool { @entries is none }
+
 pub inline fn Roster.entry(self, index: Int) -> Entry {
   entries = @entries else return Entry { id: index, is_load: false }
   entries.value[index]

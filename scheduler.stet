@@ -2,6 +2,9 @@
 //
 // It always picks the ready task that's earliest in the plan's order, and starts it once that task
 // and every earlier one is booked. It books no further ahead than that.
+//
+// Its `pub` methods take and give the caller's ids. All else here goes by the plan's own, which are
+// indexes in the roster if the plan is of the work that's left.
 part proofs/scheduler
 
 import ./books as bookkeeping { Books, replaced }
@@ -10,6 +13,8 @@ import ./order as orders { Order }
 import ./plan { Plan }
 import ./progress as events { Progress }
 import ./report { Report }
+import ./reuse { WorkLeft }
+import ./roster { Entry, Roster }
 import ./running { Running }
 
 pub type ThreadCount = Int where it >= 1
@@ -32,6 +37,9 @@ NotRunning is Shown {
 // What to do now: start the task with this id, wait until some task finishes, or stop.
 pub type Next = start(Int) | wait(Shortage) | done
 
+// The same, but it says whether the task's table is to be calculated, or loaded from your store.
+pub type Action = calculate(Int) | load(Int) | wait(Shortage) | done
+
 // What keeps another task from starting. It's `memory` only if a thread and a task are both ready.
 pub type Shortage = threads | ready_tasks | memory
 
@@ -42,6 +50,7 @@ type Ready = u64
 // The state of one run of a plan.
 pub type Scheduler {
   plan: Plan,
+  internal readonly roster: Roster,
   internal readonly threads: ThreadCount,
   ledger: Ledger,
   running: Running,
@@ -81,6 +90,13 @@ pub fn Scheduler.new(plan: Plan, ceiling: Int, threads: ThreadCount) -> Schedule
   claim if succeeds { result.ceiling() == ceiling and result.threads == threads }
   claim if succeeds { result.progress == Progress.at_rest(plan.layout, 0) }
 
+  Scheduler.resume(WorkLeft.whole(plan), ceiling, threads)
+}
+
+// Does the same for just the work that's left. Ask for its tasks by `next_action`.
+pub fn Scheduler.resume(left: WorkLeft, ceiling: Int, threads: ThreadCount) -> Scheduler
+    fails CeilingTooLow {
+  WorkLeft { plan, roster, .. } = left
   if ceiling < plan.needed_bytes {
     fail CeilingTooLow { ceiling, needed_bytes: plan.needed_bytes }
   }
@@ -92,11 +108,18 @@ pub fn Scheduler.new(plan: Plan, ceiling: Int, threads: ThreadCount) -> Schedule
   proof rest_is_tracked(ledger, running, 0)
   Scheduler {
     plan,
+    roster,
     threads,
     ledger,
     running,
     ready_count: plan.leaf_count,
-    report: Report { ceiling, needed_bytes: plan.needed_bytes, threads },
+    report: Report {
+      ceiling,
+      needed_bytes: plan.needed_bytes,
+      threads,
+      planned_loads: roster.load_count,
+      skipped_tasks: roster.skipped_count,
+    },
     progress: proof_only(Progress.at_rest(plan.layout, 0)),
   }
 }
@@ -114,7 +137,29 @@ pub fn Scheduler.booked_bytes(self) -> Int {
 }
 
 // Hands out a task if one can start. The caller may then allocate its table and its scratch.
+//
+// It panics if there's anything to load, since the caller would take a load for a calculation.
 pub inline fn Scheduler.next(edit self) -> Next {
+  if not @roster.is_whole() {
+    panic("this work has tables to load, so ask by `next_action`")
+  }
+
+  @start_earliest()
+}
+
+// Does the same for any work, and tells a load from a calculation. A load has no scratch or inputs.
+pub fn Scheduler.next_action(edit self) -> Action {
+  match @start_earliest() {
+    :start(index) => {
+      Entry { id, is_load } = @roster.entry(index)
+      if is_load { :load(id) } else { :calculate(id) }
+    }
+    :wait(shortage) => :wait(shortage)
+    :done => :done
+  }
+}
+
+internal inline fn Scheduler.start_earliest(edit self) -> Next {
   spec before = old @progress
 
   // A task starts only once, and only after all of its children have finished.
@@ -215,6 +260,7 @@ internal fn Scheduler.catch_up(edit self, position: u32) {
   proof events.of_rest(order, position)
   count = Int(position - @ledger.booked_count)
   if count > 0 {
+    @report.loaded_tasks += count_loads(@plan, @roster, @ledger.booked_count, position)
     @ready_count -= Int(@ledger.account(@ledger.upcoming).child_count > 0)
     Skipped { peak_bytes, leaf_count } = @ledger.skip_to(position)
     @ready_count += Int(@ledger.account(@ledger.upcoming).child_count > 0) - leaf_count
@@ -228,7 +274,15 @@ internal fn Scheduler.catch_up(edit self, position: u32) {
   }
 
   proof orders.is_alone_at(order, position)
-  _ = @next()
+  _ = @start_earliest()
+}
+
+// Counts the loads from one position in the order up to another.
+fn count_loads(plan: Plan, roster: Roster, start: Int, end: Int) -> Int {
+  if roster.is_whole() { return 0 }
+  var count = 0
+  for position in start..end { count += Int(roster.entry(plan.step(position).id).is_load) }
+  count
 }
 
 // Records that a task has made its table and freed its scratch. Calls `release` with the id of each
@@ -238,31 +292,33 @@ pub fn Scheduler.finish(edit self, id: Int, release: fn(Int)) fails NotRunning {
   claim succeeds == (old @progress).is_running(id)
   claim if succeeds { @progress == (old @progress).after_finishing(id) }
 
-  proof running_is_found(@running, @ledger, @progress, id)
-  short_id = u32.of(id) else fail NotRunning { id }
-  slot = @running.remove(short_id) else fail NotRunning { id }
+  index = @roster.index_of(id) else fail NotRunning { id }
+  proof running_is_found(@running, @ledger, @progress, index)
+  short_index = u32.of(index) else fail NotRunning { id }
+  slot = @running.remove(short_index) else fail NotRunning { id }
   Account { child_count, outer_children: (first, last), frees, .. } = @ledger.account(slot)
-  proof orders.of_small_family(@progress.order, id)
+  proof orders.of_small_family(@progress.order, index)
   match child_count {
     0 => {}
-    1 => release(first)
+    1 => release(@roster.entry(first).id)
     2 => {
-      release(min(first, last))
-      release(max(first, last))
+      release(@roster.entry(min(first, last)).id)
+      release(@roster.entry(max(first, last)).id)
     }
-    else => for child in @plan.children(id) { release(child) }
+    else => for child in @plan.children(index) { release(@roster.entry(child).id) }
   }
 
   @used_bytes -= frees
   @report.finished_tasks += 1
+  if @roster.entry(index).is_load { @report.loaded_tasks += 1 }
   @report.busy_samples += @running.count + 1
   @report.starved_samples += @starved_count
 
   ready = @ledger.finish(slot)
-  proof finishing_is_tracked(old self, @running, @ledger, id)
-  proof events.of_finishing(@progress, id)
-  proof ledgers.of_task(@ledger, @progress.order.parent(id))
-  @progress = proof_only(@progress.after_finishing(id))
+  proof finishing_is_tracked(old self, @running, @ledger, index)
+  proof events.of_finishing(@progress, index)
+  proof ledgers.of_task(@ledger, @progress.order.parent(index))
+  @progress = proof_only(@progress.after_finishing(index))
   parent = ready else return
   @ready_count += 1
   if @ledger.is_booked(parent) {

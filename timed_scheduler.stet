@@ -2,7 +2,8 @@
 import ./plan { Plan }
 import ./progress { Progress }
 import ./report { Report }
-import ./scheduler { CeilingTooLow, Next, NotRunning, Scheduler, ThreadCount }
+import ./reuse { WorkLeft }
+import ./scheduler { Action, CeilingTooLow, Next, NotRunning, Scheduler, ThreadCount }
 import ./stopwatch { Stopwatch }
 
 // Starts, books and releases just what a `Scheduler` does. The report is exact if, after each
@@ -28,7 +29,14 @@ pub fn TimedScheduler.new(plan: Plan, ceiling: Int, threads: ThreadCount) -> Tim
     result.scheduler.progress == Progress.at_rest(plan.layout, 0)
   }
 
-  TimedScheduler { scheduler: Scheduler(plan, ceiling, threads), stopwatch: Stopwatch(threads) }
+  TimedScheduler.resume(WorkLeft.whole(plan), ceiling, threads)
+}
+
+// Does the same for just the work that's left. Ask for its tasks by `next_action`.
+pub fn TimedScheduler.resume(left: WorkLeft, ceiling: Int, threads: ThreadCount) -> TimedScheduler
+    fails CeilingTooLow {
+  scheduler = Scheduler.resume(left, ceiling, threads)
+  TimedScheduler { scheduler, stopwatch: Stopwatch(threads) }
 }
 
 pub fn TimedScheduler.ceiling(self) -> Int { @scheduler.ceiling() }
@@ -44,10 +52,19 @@ pub fn TimedScheduler.report(self) -> Report {
 }
 
 // Hands out a task if one can start. The caller may then allocate its table and its scratch.
+//
+// It panics if there's anything to load, since the caller would take a load for a calculation.
 pub fn TimedScheduler.next(edit self, now: MonotonicTime) -> Next {
   next = @scheduler.next()
   @stopwatch.record(now, @scheduler.running_count(), @scheduler.starved_count)
   next
+}
+
+// Does the same for any work, and tells a load from a calculation. A load has no scratch or inputs.
+pub fn TimedScheduler.next_action(edit self, now: MonotonicTime) -> Action {
+  action = @scheduler.next_action()
+  @stopwatch.record(now, @scheduler.running_count(), @scheduler.starved_count)
+  action
 }
 
 // Records that a task has made its table and freed its scratch. Calls `release` with the id of each

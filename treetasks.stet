@@ -26,6 +26,7 @@ pub type Scheduler = scheduling.Scheduler
 pub type TimedScheduler = timed_scheduler.TimedScheduler
 pub type ThreadCount = scheduling.ThreadCount
 pub type Next = scheduling.Next
+pub type Action = scheduling.Action
 pub type Shortage = scheduling.Shortage
 pub type CeilingTooLow = scheduling.CeilingTooLow
 pub type NotRunning = scheduling.NotRunning

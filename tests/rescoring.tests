@@ -1,6 +1,7 @@
-// Makes up rescorings, and says slowly and plainly what work each leaves. It calls none of the
-// package's code, and keeps every task's own id.
+// Makes up rescorings, and says slowly and plainly what work each leaves. It uses none of the
+// package's planning, and keeps every task's own id.
 import random
+import ../report { Report }
 import ../tree { Task }
 import ./model
 import ./samples
@@ -30,6 +31,24 @@ pub fn Rescoring.needed_bytes(self) -> Int { @branch(@root()).peak }
 // Returns the children whose tables a task reads.
 pub fn Rescoring.inputs(self, id: Int) -> List<Int> {
   if @fates[id] == :calculated { model.children(@tasks, id) } else { [] }
+}
+
+// The tasks as they're run. A load has no scratch, and a skipped task has no size at all.
+pub fn Rescoring.sizes(self) -> List<Task> {
+  @ids().map(id => match @fates[id] {
+    :calculated => @tasks[id]
+    :loaded => Task { ..@tasks[id], scratch: 0 }
+    :skipped => Task { output: 0 }
+  })
+}
+
+// Returns how many tasks are calculated, loaded and skipped.
+pub fn Rescoring.counts(self) -> List<Int> {
+  Fate.all.map(fate => @fates.count(other => other == fate))
+}
+
+pub fn counts_in(report: Report) -> List<Int> {
+  [report.calculated_tasks(), report.loaded_tasks, report.skipped_tasks]
 }
 
 fn Rescoring.root(self) -> Int {
