@@ -3,6 +3,9 @@
 // Describe each `Task`, make a `Plan` from them, and have each thread `work` on a `Run` of it. To
 // keep the tables yourself, as on a GPU or in other processes, ask a `Scheduler` what to start, or
 // a `TimedScheduler` for a report that's over time.
+//
+// To reuse tables, store those that `pick` chooses, ask a `Replanner` for the `WorkLeft`, and give
+// that to the `resume` of a run or a scheduler.
 
 pub module
 
@@ -13,6 +16,7 @@ import ./plan as planning
 import ./progress { Progress }
 import ./report
 import ./reuse
+import ./roster { Entry, Roster }
 import ./scheduler as scheduling
 import ./stack { Stack }
 import ./stopwatch { Stopwatch }
@@ -66,6 +70,7 @@ NoOutcome is Shown {
 //       Jobs.take_outcome()
 //     }
 pub port type Run<Table: Owned> {
+  // Inside a run, ids are this plan's own. The scheduler's roster turns them into the caller's.
   plan: Plan,
   scheduler: Scheduler,
   // The tables whose parents haven't started, by id. A slot for every task would break the ceiling
@@ -115,9 +120,15 @@ pub fn Run.new(plan: Plan, ceiling: Int, threads: ThreadCount) -> Run<Table> fai
     result.scheduler.progress == Progress.at_rest(plan.layout, 0)
   }
 
+  Run<Table>.resume(WorkLeft.whole(plan), ceiling, threads)
+}
+
+// Does the same for just the work that's left. Give `work` the code that loads a table.
+pub fn Run.resume(left: WorkLeft, ceiling: Int, threads: ThreadCount) -> Run<Table>
+    fails CeilingTooLow uses tasks {
   Run {
-    plan,
-    scheduler: Scheduler(plan, ceiling, threads),
+    plan: left.plan,
+    scheduler: Scheduler.resume(left, ceiling, threads),
     worker_lost: tasks.Notify.new(),
     stopwatch: Stopwatch(threads),
   }
@@ -131,10 +142,27 @@ pub fn Run.new(plan: Plan, ceiling: Int, threads: ThreadCount) -> Run<Table> fai
 //
 // If every call is given a `clock`, such as `Clock.monotonic`, the report's averages are over time.
 // Otherwise they're over tasks, and can miss what memory cost if the large tasks are the slow ones.
+//
+// A resumed run calls `load`, in place of `compute`, with the id of each stored table that it
+// needs. A load ends the run in all the ways that a calculation can, and panics if you left `load`
+// out.
 pub fn work<Table: Owned, E>(
   run: port Run<Table>,
   compute: fn(Int, [Table]) -> Table fails E,
   clock: nonblocking fn() -> MonotonicTime? = no_clock,
+  load: fn(Int) -> Table fails E = no_loader,
+) fails tasks.CancelReason | E uses tasks {
+  roster = run.roster()
+  take_assignments(run, (index, inputs) => {
+    Entry { id, is_load } = roster.entry(index)
+    if is_load { load(id) } else { compute(id, inputs) }
+  }, clock)
+}
+
+fn take_assignments<Table: Owned, E>(
+  run: port Run<Table>,
+  compute: fn(Int, [Table]) -> Table fails E,
+  clock: nonblocking fn() -> MonotonicTime?,
 ) fails tasks.CancelReason | E uses tasks {
   key = tasks.Notify.new()
   worker_lost = run.join(key)
@@ -166,6 +194,11 @@ pub fn Run.take_outcome(edit self) -> Outcome<Table> fails NoOutcome {
 
 // What `work` has for a clock if it isn't given one.
 pub fn no_clock() -> MonotonicTime? { none }
+
+// What it has for loading code if it isn't given any.
+pub fn no_loader<Table: Owned>(id: Int) -> Table {
+  panic("the table of task {id} has to be loaded, but `work` wasn't given `load`")
+}
 
 // This owns the inputs, so they're freed before the scheduler can give their bytes to another task.
 fn compute_and_free<Table: Owned, E>(
@@ -264,6 +297,8 @@ internal type Assignment<Table: Owned> =
   | wait
   | stop
 
+internal fn Run.roster(self) -> Roster { @scheduler.roster }
+
 // Returns the key that's woken if a worker is lost.
 internal fn Run.join(edit self, key: tasks.Notify) -> tasks.Notify uses tasks {
   @workers[key] = Worker { unit: tasks.current_unit(), end_wake: @worker_lost.wake_one_at_end() }
@@ -333,7 +368,7 @@ fn Run.assign(edit self) -> Assignment<Table> uses tasks {
     })
   }
 
-  match @scheduler.next() {
+  match @scheduler.start_earliest() {
     :start(id) => {
       @wake_one_if_needed()
       :job(id, @plan.children(id).map(child => {
@@ -357,7 +392,8 @@ internal fn Run.finish(
   now: MonotonicTime?,
 ) -> Assignment<Table> uses tasks {
   @tables[id] = table
-  @scheduler.finish(id, _ => {}) catch _ { panic("each job ends once") }
+  callers_id = @scheduler.roster.entry(id).id
+  @scheduler.finish(callers_id, _ => {}) catch _ { panic("each job ends once") }
 
   // Threads that never wait have to notice too. Once a round is soon enough, and costs little.
   if @scheduler.report.finished_tasks % @workers.size == 0 { @abandon_if_a_worker_is_lost() }

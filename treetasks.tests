@@ -4,6 +4,7 @@ import sim
 import system { FakeLog }
 import ./tests/lifetimes { Table }
 import ./tests/model { Stage, Timesheet }
+import ./tests/rescoring { Rescoring, counts_in }
 import ./tests/samples
 
 locked port Jobs = Run<Text>
@@ -366,19 +367,34 @@ type Mishap = failure | cancel | panic
 // Works on a run, in a thread that survives whatever happens to its own tasks.
 fn work_until_mishap(mishap: Mishap, victim: Int, before_each: concurrent fn(Int)) {
   quit = tasks.Notify.new()
-  tasks.isolated(() => tasks.cancel_on_wake(quit, () => work(Jobs, (id, inputs) => {
-    before_each(id)
-    if id != victim { return outline(id, inputs) }
-    match mishap {
-      :failure => fail Diverged { id }
-      :panic => panic("the task has a bug")
-      :cancel => {
-        quit.wake_all()
-        expect tasks.sleep(1h) == :canceled
-        "part of a table"
-      }
+  tasks.isolated(
+    () => tasks.cancel_on_wake(
+      quit,
+      () => work(
+        Jobs,
+        (id, inputs) => {
+          before_each(id)
+          if id == victim { mishap.happen(id, quit) } else { outline(id, inputs) }
+        },
+        load: id => {
+          before_each(id)
+          if id == victim { mishap.happen(id, quit) } else { "stored {id}" }
+        },
+      ),
+    )
+  ) catch _ {}
+}
+
+fn Mishap.happen(self, id: Int, quit: tasks.Notify) -> Text {
+  match self {
+    :failure => fail Diverged { id }
+    :panic => panic("the task has a bug")
+    :cancel => {
+      quit.wake_all()
+      expect tasks.sleep(1h) == :canceled
+      "part of a table"
     }
-  }))) catch _ {}
+  }
 }
 
 test "every thread returns, and there's an outcome unless a task had a mishap" (seed: u32) {
@@ -569,4 +585,140 @@ test "no clock changes a run's table, or accounts for more threads than there ar
 
 fn erratic_clock() -> MonotonicTime? {
   MonotonicTime.distant_past() + 1us * Random.below(1 << Random.below(62))
+}
+
+fn left_of_seven(stored: [Int], changed: [Int]) -> WorkLeft {
+  Replanner(Plan(samples.seven_tasks())).work_left(stored, changed)
+}
+
+test "a resumed run passes a loaded table to its parent, under the lower ceiling that it needs" {
+  left = left_of_seven([3, 1, 3], [])
+  threads = each(1, 3)
+  expect Run<Text>.resume(left, 59, threads) fails CeilingTooLow { ceiling: 59, needed_bytes: 60 }
+  with Jobs = Run<Text>.resume(left, 60, threads) {
+    cores.each(threads, _ => work(Jobs, outline, load: id => "stored {id}"))
+    Outcome { table, report } = Jobs.take_outcome()
+    expect table == "0(stored 1 2(5() 6()))"
+    expect counts_in(report) == [4, 1, 2] and report.finished_tasks == 5
+  }
+}
+
+test "a loaded root is the outcome" {
+  with Jobs = Run<Text>.resume(left_of_seven([0, 1, 2, 3, 4, 5, 6], []), 10, each(1, 3)) {
+    cores.each(3, _ => work(Jobs, outline, Clock.monotonic, id => "stored {id}"))
+    Outcome { table, report } = Jobs.take_outcome()
+    expect table == "stored 0" and counts_in(report) == [0, 1, 6] and report.timing is not none
+  }
+}
+
+test "without loading code, a load ends the run and never reaches the calculation" {
+  sim.allow_panics(1)
+  with Jobs = Run<Text>.resume(left_of_seven([1], []), 60, each(1, 3)), Log = FakeLog.new() {
+    cores.each(
+      3,
+      _ => tasks.isolated(() => work(Jobs, (id, inputs) => {
+        Log.line("calculate {id}")
+        outline(id, inputs)
+      })) catch tasks.StopReport(_) {},
+    )
+
+    expect Jobs.take_outcome() fails NoOutcome {}
+    expect Log.lines.has("calculate 5") and not Log.lines.has("calculate 1")
+  }
+}
+
+data Unreadable { id: Int }
+
+fn fail_to_load(id: Int) -> Text { fail Unreadable { id } }
+
+test "a load's failure reaches the caller, though its type isn't the calculation's" {
+  with Jobs = Run<Text>.resume(left_of_seven([1, 2], []), 30, 1) {
+    expect work(Jobs, (id, _) => fail_at(id, 0), load: fail_to_load) fails Unreadable { id: 1 }
+  }
+}
+
+test "a mishap in a load ends the run, and every thread returns" {
+  (mishap, threads) = (each(Mishap.all), each(1, 3))
+  left = left_of_seven([0, 1, 2, 3, 4, 5, 6], [4])
+  victim = each(3, 2)
+  sim.allow_panics(1)
+  simulate(only: [], () => with Jobs = Run<Text>.resume(left, 40, threads) {
+    cores.each(3, _ => work_until_mishap(mishap, victim, _ => pause()))
+    expect Jobs.take_outcome() fails NoOutcome {}
+  })
+}
+
+fn pause() {
+  _ = tasks.sleep(sim.one_of([0s, 1ms, 1ms, 1ms, 2ms, 5ms, 50ms]))
+}
+
+// A changed task's table has a mark, which its ancestors' then show too.
+fn marked(id: Int, inputs: [Text], changed: [Int]) -> Text {
+  outline(id, inputs) + if changed.has(id) { "*" } else { "" }
+}
+
+fn plain_marked(sizes: [Task], id: Int, changed: [Int]) -> Text {
+  marked(id, model.children(sizes, id).map(child => plain_marked(sizes, child, changed)), changed)
+}
+
+test "however its threads interleave, a rescoring gives a full run's table" (seed: u32) {
+  var rng = random.new(seed)
+  sample = Rescoring(edit rng, 60)
+  sizes = sample.sizes()
+  plan = Plan(sample.tasks)
+  left = Replanner(plan).work_left(sample.stored, sample.changed)
+  ceiling = [left.needed_bytes, plan.needed_bytes][rng.below(2)]
+  threads = 1 + rng.below(4)
+  pace = Pace(shortest_gap: 1 + rng.below(4), quota: 1 + rng.below(3), nap: 20ms)
+  expected = plain_marked(sample.tasks, plan.root(), sample.changed)
+  simulate(
+    only: [],
+    () => with Jobs = Run<Text> { ..Run<Text>.resume(left, ceiling, threads), pace } {
+      with Watcher = Watched { sizes, stages: List.filled(sizes.size, Stage.waiting) } {
+        cores.each(
+          threads,
+          _ => work(
+            Jobs,
+            (id, inputs) => {
+              expect sample.fates[id] == :calculated
+              take_a_while(id)
+              marked(id, inputs, sample.changed)
+            },
+            load: id => {
+              expect sample.fates[id] == :loaded
+              take_a_while(id)
+              plain_marked(sample.tasks, id, changed: [])
+            },
+          ),
+        )
+
+        Outcome { table, report } = Jobs.take_outcome()
+        expect table == expected and counts_in(report) == sample.counts()
+        expect Watcher.peak() <= report.peak_used_bytes <= report.peak_booked_bytes <= ceiling
+      }
+    },
+  )
+}
+
+fn take_a_while(id: Int) {
+  Watcher.advance(id, :waiting, :running)
+  pause()
+  Watcher.advance(id, :running, :finished)
+}
+
+test "a resumed run frees each table once, whether it was calculated or loaded" (seed: u32) {
+  var rng = random.new(seed)
+  sample = Rescoring(edit rng, 40)
+  plan = Plan(sample.tasks)
+  left = Replanner(plan).work_left(sample.stored, sample.changed)
+  threads = each(1, 3)
+  simulate(only: [], () => with Log = FakeLog.new() {
+    with TracedJobs = Run<Table>.resume(left, left.needed_bytes, threads) {
+      cores.each(
+        threads,
+        _ => work(TracedJobs, lifetimes.compute, load: id => lifetimes.compute(id, [])),
+      )
+      expect lifetimes.live_tables(Log.lines, sample.sizes(), left.needed_bytes) == [plan.root()]
+    }
+  })
 }
