@@ -288,37 +288,48 @@ fn count_loads(plan: Plan, roster: Roster, start: Int, end: Int) -> Int {
 // Records that a task has made its table and freed its scratch. Calls `release` with the id of each
 // of its children, whose table has to be freed then, since other tasks will be given those bytes.
 pub fn Scheduler.finish(edit self, id: Int, release: fn(Int)) fails NotRunning {
+  // This spares a full run a lookup for each id.
+  if @roster.is_whole() { return @finish_in_plan(id, release) }
+
+  roster = @roster
+  index = roster.index_of(id) else fail NotRunning { id }
+  @finish_in_plan(index, child => release(roster.entry(child).id)) catch _ {
+    fail NotRunning { id }
+  }
+
+  @report.loaded_tasks += Int(roster.entry(index).is_load)
+}
+
+fn Scheduler.finish_in_plan(edit self, id: Int, release: fn(Int)) fails NotRunning {
   claim if fails { identical(self, old self) }
   claim succeeds == (old @progress).is_running(id)
   claim if succeeds { @progress == (old @progress).after_finishing(id) }
 
-  index = @roster.index_of(id) else fail NotRunning { id }
-  proof running_is_found(@running, @ledger, @progress, index)
-  short_index = u32.of(index) else fail NotRunning { id }
-  slot = @running.remove(short_index) else fail NotRunning { id }
+  proof running_is_found(@running, @ledger, @progress, id)
+  short_id = u32.of(id) else fail NotRunning { id }
+  slot = @running.remove(short_id) else fail NotRunning { id }
   Account { child_count, outer_children: (first, last), frees, .. } = @ledger.account(slot)
-  proof orders.of_small_family(@progress.order, index)
+  proof orders.of_small_family(@progress.order, id)
   match child_count {
     0 => {}
-    1 => release(@roster.entry(first).id)
+    1 => release(first)
     2 => {
-      release(@roster.entry(min(first, last)).id)
-      release(@roster.entry(max(first, last)).id)
+      release(min(first, last))
+      release(max(first, last))
     }
-    else => for child in @plan.children(index) { release(@roster.entry(child).id) }
+    else => for child in @plan.children(id) { release(child) }
   }
 
   @used_bytes -= frees
   @report.finished_tasks += 1
-  if @roster.entry(index).is_load { @report.loaded_tasks += 1 }
   @report.busy_samples += @running.count + 1
   @report.starved_samples += @starved_count
 
   ready = @ledger.finish(slot)
-  proof finishing_is_tracked(old self, @running, @ledger, index)
-  proof events.of_finishing(@progress, index)
-  proof ledgers.of_task(@ledger, @progress.order.parent(index))
-  @progress = proof_only(@progress.after_finishing(index))
+  proof finishing_is_tracked(old self, @running, @ledger, id)
+  proof events.of_finishing(@progress, id)
+  proof ledgers.of_task(@ledger, @progress.order.parent(id))
+  @progress = proof_only(@progress.after_finishing(id))
   parent = ready else return
   @ready_count += 1
   if @ledger.is_booked(parent) {

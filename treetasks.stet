@@ -153,6 +153,10 @@ pub fn work<Table: Owned, E>(
   load: fn(Int) -> Table fails E = no_loader,
 ) fails tasks.CancelReason | E uses tasks {
   roster = run.roster()
+
+  // This spares a full run a test for each task.
+  if roster.is_whole() { return take_assignments(run, compute, clock) }
+
   take_assignments(run, (index, inputs) => {
     Entry { id, is_load } = roster.entry(index)
     if is_load { load(id) } else { compute(id, inputs) }
