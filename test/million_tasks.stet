@@ -35,6 +35,7 @@ fn check(name: Str, tasks: [Task], edit rng: random.Rng) {
   }
 
   for threads in [1, 4] { timing.run(name, plan, threads) }
+  timing.reuse(name, tasks, plan, edit rng)
 }
 
 fn main() {
