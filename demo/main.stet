@@ -1,8 +1,9 @@
 // Scores a made-up family tree by parsimony, which is the least mutation that explains its species'
-// DNA (Sankoff's algorithm). It does so under several ceilings, to show what more memory buys.
+// DNA (Sankoff's algorithm). It does so under several ceilings, to show what more memory buys. Then
+// it corrects one species' DNA, and rescores the tree from a few stored tables.
 import cores
 import random
-import treetasks { Outcome, Plan, Run, Task }
+import treetasks { Outcome, Plan, Replanner, Run, Task, WorkLeft }
 
 const species_count = 1000
 const site_count = 200_000
@@ -89,6 +90,76 @@ fn cheapest_descent(mutations: Costs, child: Costs) -> u32 {
 // The root may have any base, at no cost.
 fn score(root: [Costs]) -> Int { root.sum(costs => Int(cheapest_descent([0; 4], costs))) }
 
+locked port Store = Shelf
+
+// Stands in for the program's files. It keeps only the tables that were picked.
+port type Shelf { picked: Set<Int>, tables: Map<Int, List<Costs>> = Map() }
+
+pub fn Shelf.offer(edit self, id: Int, table: [Costs]) {
+  if @picked.has(id) { @tables[id] = table }
+}
+
+pub fn Shelf.load(self, id: Int) -> List<Costs> { @tables[id] }
+
+pub fn Shelf.delete(edit self, id: Int) { _ = @tables.swap_remove(id) }
+
+pub fn Shelf.ids(self) -> List<Int> { @tables.keys() }
+
+// The species in `corrected` turn out to have A at every site.
+fn rescore(left: WorkLeft, ceiling: Int, sites: Size, corrected: [Int]) -> Outcome<List<Costs>> {
+  for id in left.stale { Store.delete(id) }
+  with Jobs = Run<List<Costs>>.resume(left, ceiling, threads) {
+    cores.each(
+      threads,
+      _ => treetasks.work(
+        Jobs,
+        (id, children) => compute_and_store(id, children, sites, corrected),
+        Clock.monotonic,
+        load: id => Store.load(id),
+      ),
+    )
+
+    Jobs.take_outcome()
+  }
+}
+
+fn compute_and_store(
+  id: Int,
+  children: [List<Costs>],
+  sites: Size,
+  corrected: [Int],
+) -> List<Costs> {
+  table = if not children.is_empty() {
+    ancestor_table(children)
+  } else if corrected.has(id) {
+    species_table(List.filled(sites, Base(0)))
+  } else {
+    species_table(made_up_dna(id, sites))
+  }
+
+  Store.offer(id, table)
+  table
+}
+
+fn show_a_rescoring(plan: Plan) {
+  picks = treetasks.pick(plan, budget: 100 * site_count * costs_bytes)
+  replanner = Replanner(plan)
+  ceiling = 4 * plan.needed_bytes
+  with Store = Shelf { picked: Set.of(picks.ids) } {
+    _ = rescore(replanner.work_left(stored: [], changed: []), ceiling, site_count, corrected: [])
+    Console.print("\nstored   {picks.ids.size} tables, in {picks.bytes.with_commas()} bytes")
+
+    left = replanner.work_left(Store.ids(), changed: [7])
+    Console.print("changed  species 7, so the tables of {left.stale} are stale")
+    show(rescore(left, ceiling, site_count, corrected: [7]))
+  }
+}
+
+fn show(outcome: Outcome<List<Costs>>) {
+  Console.print("\nscore    {score(outcome.table).with_commas()}")
+  Console.print("{outcome.report}")
+}
+
 fn main() {
   plan = Plan(family_tree(species_count, site_count))
   for percent in [90, 100, 150, 400] {
@@ -98,7 +169,8 @@ fn main() {
       continue
     }
 
-    Console.print("\nscore    {score(outcome.table).with_commas()}")
-    Console.print("{outcome.report}")
+    show(outcome)
   }
+
+  show_a_rescoring(plan)
 }

@@ -14,3 +14,15 @@ test "a run gives the table that computing the tasks in turn does" {
   outcome = compute_root(plan, plan.needed_bytes, 5)
   expect outcome.table == table and outcome.report.timing is not none
 }
+
+test "a rescoring gives the table that scoring the corrected tree does" {
+  plan = Plan(family_tree(20, 5))
+  replanner = Replanner(plan)
+  whole = replanner.work_left([], [])
+  with Store = Shelf { picked: Set.of(treetasks.pick(plan, 10 * 5 * costs_bytes).ids) } {
+    before = rescore(whole, plan.needed_bytes, 5, [])
+    after = rescore(replanner.work_left(Store.ids(), [7]), plan.needed_bytes, 5, [7])
+    expect after.table != before.table and after.report.skipped_tasks > 0
+    expect after.table == rescore(whole, plan.needed_bytes, 5, [7]).table
+  }
+}
