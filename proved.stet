@@ -4,12 +4,17 @@ import ./scheduler { NotRunning, Scheduler }
 import ./timed_scheduler { TimedScheduler }
 import ./tree { children_of }
 
+// The caller's ids for a task's children in the plan, if that task is running.
+pub spec fn due_for_release(scheduler: Scheduler, id: Int) -> List<Int> {
+  index = scheduler.roster.index(id)
+  if not scheduler.progress.is_running(index) { return [] }
+  children_of(scheduler.progress.order.tasks, index, 0).map(child => scheduler.roster.id_at(child))
+}
+
 // A task's `finish` releases each of its children's tables once, and no other. One that's refused
 // releases nothing.
 pub fn released_by(edit scheduler: Scheduler, id: Int) -> List<Int> {
-  spec before = (old scheduler).progress
-
-  claim result == if before.is_running(id) { children_of(before.order.tasks, id, 0) } else { [] }
+  claim result == due_for_release(old scheduler, id)
   claim terminates
 
   var released = List<Int>()
@@ -28,9 +33,7 @@ pub fn next_ignores_time(edit timed: TimedScheduler, now: MonotonicTime) -> Proo
 
 // Its `finish` releases the same tables too.
 pub fn released_by_timed(edit timed: TimedScheduler, id: Int, now: MonotonicTime) -> List<Int> {
-  spec before = (old timed).scheduler.progress
-
-  claim result == if before.is_running(id) { children_of(before.order.tasks, id, 0) } else { [] }
+  claim result == due_for_release((old timed).scheduler, id)
 
   var released = List<Int>()
   timed.finish(id, now, child => released.push(child)) catch NotRunning(_) {}

@@ -23,6 +23,7 @@ pub type WorkLeft {
   internal readonly plan: Plan,
   internal readonly roster: Roster,
 }
+  claim @needed_bytes == @plan.needed_bytes
 
 internal fn WorkLeft.whole(plan: Plan) -> WorkLeft {
   WorkLeft { stale: [], needed_bytes: plan.needed_bytes, plan, roster: Roster.whole() }

@@ -76,7 +76,9 @@ pub type Scheduler {
   claim @used_bytes == @progress.bytes_in_use(),
     @report.finished_tasks == @progress.finished_count()
   claim every method {
-    @ceiling() == (old self).ceiling() and @threads == old @threads
+    @ceiling() == (old self).ceiling()
+      and @threads == old @threads
+      and identical(@roster, old @roster)
   }
 
 // Begins a run that books at most `ceiling` bytes, and has at most `threads` tasks running.
@@ -88,7 +90,9 @@ pub fn Scheduler.new(plan: Plan, ceiling: Int, threads: ThreadCount) -> Schedule
   }
 
   claim if succeeds { result.ceiling() == ceiling and result.threads == threads }
-  claim if succeeds { result.progress == Progress.at_rest(plan.layout, 0) }
+  claim if succeeds {
+    result.progress == Progress.at_rest(plan.layout, 0) and result.roster.is_whole()
+  }
 
   Scheduler.resume(WorkLeft.whole(plan), ceiling, threads)
 }
@@ -96,6 +100,13 @@ pub fn Scheduler.new(plan: Plan, ceiling: Int, threads: ThreadCount) -> Schedule
 // Does the same for just the work that's left. Ask for its tasks by `next_action`.
 pub fn Scheduler.resume(left: WorkLeft, ceiling: Int, threads: ThreadCount) -> Scheduler
     fails CeilingTooLow {
+  claim fails == (ceiling < left.needed_bytes)
+  claim if fails {
+    fails CeilingTooLow { ceiling, needed_bytes: left.needed_bytes }
+  }
+
+  claim if succeeds { result.begins(left, ceiling, threads) }
+
   WorkLeft { plan, roster, .. } = left
   if ceiling < plan.needed_bytes {
     fail CeilingTooLow { ceiling, needed_bytes: plan.needed_bytes }
@@ -124,6 +135,14 @@ pub fn Scheduler.resume(left: WorkLeft, ceiling: Int, threads: ThreadCount) -> S
   }
 }
 
+// It has the caller's work, ceiling and threads, and nothing has started.
+pub spec fn Scheduler.begins(self, left: WorkLeft, ceiling: Int, threads: Int) -> Bool {
+  @ceiling() == ceiling
+    and @threads == threads
+    and identical(@roster, left.roster)
+    and @progress == Progress.at_rest(left.plan.layout, 0)
+}
+
 pub fn Scheduler.ceiling(self) -> Int { @ledger.ceiling }
 
 // Returns the bytes that are in use, or set aside for tasks that haven't started.
@@ -136,10 +155,24 @@ pub fn Scheduler.booked_bytes(self) -> Int {
   @ledger.booked_bytes
 }
 
+// Says that a scheduler may give this answer, and what it does to the progress.
+pub spec fn may_answer(before: Progress, next: Next, after: Progress) -> Bool {
+  (next is :done) == before.is_done() and match next {
+    // A task starts only once, and only after all of its children have finished.
+    :start(id) => before.is_ready(id) and after == before.after_starting(id)
+    // No branch is stranded. The caller only ever waits for a task that's running.
+    :wait(_) => before.running_count() > 0 and after == before
+    :done => after == before
+  }
+}
+
 // Hands out a task if one can start. The caller may then allocate its table and its scratch.
 //
 // It panics if there's anything to load, since the caller would take a load for a calculation.
 pub inline fn Scheduler.next(edit self) -> Next {
+  claim may_answer(old @progress, result, @progress), @roster.is_whole()
+  claim terminates
+
   if not @roster.is_whole() {
     panic("this work has tables to load, so ask by `next_action`")
   }
@@ -149,6 +182,16 @@ pub inline fn Scheduler.next(edit self) -> Next {
 
 // Does the same for any work, and tells a load from a calculation. A load has no scratch or inputs.
 pub fn Scheduler.next_action(edit self) -> Action {
+  claim match result {
+    :calculate(id) | :load(id) => @roster.index_of(id) is some(index)
+      and may_answer(old @progress, :start(index), @progress)
+      and (result is :load(_)) == @roster.loads_at(index)
+    :wait(shortage) => may_answer(old @progress, :wait(shortage), @progress)
+    :done => may_answer(old @progress, :done, @progress)
+  }
+
+  claim terminates
+
   match @start_earliest() {
     :start(index) => {
       Entry { id, is_load } = @roster.entry(index)
@@ -162,16 +205,7 @@ pub fn Scheduler.next_action(edit self) -> Action {
 internal inline fn Scheduler.start_earliest(edit self) -> Next {
   spec before = old @progress
 
-  // A task starts only once, and only after all of its children have finished.
-  claim if result is :start(id) {
-    before.is_ready(id) and @progress == before.after_starting(id)
-  } else {
-    @progress == before
-  }
-
-  // No branch is stranded. The caller only ever waits for a task that's running.
-  claim if result is :wait(_) { before.running_count() > 0 }
-  claim (result is :done) == before.is_done()
+  claim may_answer(before, result, @progress)
   claim terminates
 
   // With nothing booked, it goes on in the plan's order.
@@ -288,6 +322,12 @@ fn count_loads(plan: Plan, roster: Roster, start: Int, end: Int) -> Int {
 // Records that a task has made its table and freed its scratch. Calls `release` with the id of each
 // of its children, whose table has to be freed then, since other tasks will be given those bytes.
 pub fn Scheduler.finish(edit self, id: Int, release: fn(Int)) fails NotRunning {
+  spec task = (old @roster).index(id)
+
+  claim if fails { identical(self, old self) }
+  claim succeeds == (old @progress).is_running(task)
+  claim if succeeds { @progress == (old @progress).after_finishing(task) }
+
   // This spares a full run a lookup for each id.
   if @roster.is_whole() { return @finish_in_plan(id, release) }
 

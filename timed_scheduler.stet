@@ -14,7 +14,9 @@ import ./stopwatch { Stopwatch }
 pub type TimedScheduler { internal readonly scheduler: Scheduler, stopwatch: Stopwatch }
   claim @stopwatch.threads == @scheduler.threads
   claim every method {
-    @ceiling() == (old self).ceiling() and @scheduler.threads == old @scheduler.threads
+    @ceiling() == (old self).ceiling()
+      and @scheduler.threads == old @scheduler.threads
+      and identical(@scheduler.roster, old @scheduler.roster)
   }
 
 // Begins a run that books at most `ceiling` bytes, and has at most `threads` tasks running.
@@ -27,6 +29,7 @@ pub fn TimedScheduler.new(plan: Plan, ceiling: Int, threads: ThreadCount) -> Tim
 
   claim if succeeds {
     result.scheduler.progress == Progress.at_rest(plan.layout, 0)
+      and result.scheduler.roster.is_whole()
   }
 
   TimedScheduler.resume(WorkLeft.whole(plan), ceiling, threads)
@@ -35,6 +38,9 @@ pub fn TimedScheduler.new(plan: Plan, ceiling: Int, threads: ThreadCount) -> Tim
 // Does the same for just the work that's left. Ask for its tasks by `next_action`.
 pub fn TimedScheduler.resume(left: WorkLeft, ceiling: Int, threads: ThreadCount) -> TimedScheduler
     fails CeilingTooLow {
+  claim fails == (ceiling < left.needed_bytes)
+  claim if succeeds { result.scheduler.begins(left, ceiling, threads) }
+
   scheduler = Scheduler.resume(left, ceiling, threads)
   TimedScheduler { scheduler, stopwatch: Stopwatch(threads) }
 }
@@ -71,10 +77,12 @@ pub fn TimedScheduler.next_action(edit self, now: MonotonicTime) -> Action {
 // of its children, whose table has to be freed then, since other tasks will be given those bytes.
 pub fn TimedScheduler.finish(edit self, id: Int, now: MonotonicTime, release: fn(Int))
     fails NotRunning {
+  spec task = (old @scheduler).roster.index(id)
+
   claim if fails { identical(self, old self) }
-  claim succeeds == (old @scheduler).progress.is_running(id)
+  claim succeeds == (old @scheduler).progress.is_running(task)
   claim if succeeds {
-    @scheduler.progress == (old @scheduler).progress.after_finishing(id)
+    @scheduler.progress == (old @scheduler).progress.after_finishing(task)
   }
 
   @scheduler.finish(id, release)

@@ -97,6 +97,7 @@ pub port type Run<Table: Owned> {
   claim every method {
     @scheduler.ceiling() == (old @scheduler).ceiling()
       and @scheduler.threads == old @scheduler.threads
+      and identical(@scheduler.roster, old @scheduler.roster)
   }
 
   // While a thread follows the order alone, no other task is running or booked.
@@ -118,6 +119,7 @@ pub fn Run.new(plan: Plan, ceiling: Int, threads: ThreadCount) -> Run<Table> fai
 
   claim if succeeds {
     result.scheduler.progress == Progress.at_rest(plan.layout, 0)
+      and result.scheduler.roster.is_whole()
   }
 
   Run<Table>.resume(WorkLeft.whole(plan), ceiling, threads)
@@ -126,6 +128,13 @@ pub fn Run.new(plan: Plan, ceiling: Int, threads: ThreadCount) -> Run<Table> fai
 // Does the same for just the work that's left. Give `work` the code that loads a table.
 pub fn Run.resume(left: WorkLeft, ceiling: Int, threads: ThreadCount) -> Run<Table>
     fails CeilingTooLow uses tasks {
+  claim fails == (ceiling < left.needed_bytes)
+  claim if fails {
+    fails CeilingTooLow { ceiling, needed_bytes: left.needed_bytes }
+  }
+
+  claim if succeeds { result.scheduler.begins(left, ceiling, threads) }
+
   Run {
     plan: left.plan,
     scheduler: Scheduler.resume(left, ceiling, threads),
