@@ -17,6 +17,18 @@ pub spec fn Order.has(self, id: Int) -> Bool { 0 <= id < @tasks.size }
 // This is -1 for the root.
 pub spec fn Order.parent(self, id: Int) -> Int { parent_of(@tasks, id) }
 
+// In a valid order, this is true of every task but the root. It lets a walk up the tree end.
+pub spec fn Order.has_parent(self, id: Int) -> Bool {
+  @has(@parent(id)) and @position(id) < @position(@parent(id)) < @size()
+}
+
+// The task is `top`, or is below it.
+pub spec fn Order.is_within(self, id: Int, top: Int) -> Bool {
+  decreases @size() - @position(id)
+
+  id == top or (@has_parent(id) and @is_within(@parent(id), top))
+}
+
 pub spec fn Order.children(self, id: Int) -> List<Int> { family_of(@families, id).children }
 
 pub spec fn Order.position(self, id: Int) -> Int { item(@positions, id) }

@@ -2,6 +2,10 @@
 //
 // It walks up from the changed tasks, and then down from the root as far as the tables that are
 // still good. Both walks meet only tasks that will run.
+part proofs/reuse
+
+import ./fates { Fates }
+import ./order as orders { Order }
 import ./plan { Plan, Step }
 import ./roster { Entry, Roster }
 import ./tree { Task }
@@ -32,8 +36,22 @@ internal fn WorkLeft.whole(plan: Plan) -> WorkLeft {
 // Returns the ids of the tasks that aren't skipped, in the order that one thread would run them.
 pub fn WorkLeft.order(self) -> List<Int> { @plan.order().map(index => @roster.entry(index).id) }
 
+pub spec fn WorkLeft.calculates(self, id: Int) -> Bool {
+  @roster.index(id) >= 0 and not @roster.loads_at(@roster.index(id))
+}
+
+// The roster leaves out just the tasks that should be skipped, and loads just those that should be.
+pub spec fn follows(roster: Roster, fates: Fates) -> Bool {
+  every id in 0..fates.order.size() {
+    (roster.index(id) < 0) == fates.is_skipped(id)
+      and roster.loads_at(roster.index(id)) == fates.is_loaded(id)
+  }
+}
+
 // Returns true if the task's stored table is loaded.
 pub fn WorkLeft.is_load(self, id: Int) -> Bool {
+  claim result == @roster.loads_at(@roster.index(id))
+
   @roster.index_of(id) is some(index) and @roster.entry(index).is_load
 }
 
@@ -44,6 +62,7 @@ pub type Replanner {
   parents: List<u32>,
   positions: List<u32>,
 }
+  claim are_parents(@parents, @plan.layout), are_positions(@positions, @plan.layout)
 
 pub fn Replanner.new(plan: Plan) -> Replanner {
   Replanner { plan, parents: parents_by_id(plan), positions: positions_by_id(plan) }
@@ -52,33 +71,110 @@ pub fn Replanner.new(plan: Plan) -> Replanner {
 // `stored` has the tasks whose tables you have, and `changed` has those whose own data has changed
 // since. Order and repeats don't matter.
 pub fn Replanner.work_left(self, stored: [Int], changed: [Int]) -> WorkLeft fails UnknownTask {
+  spec order = @plan.layout
+  spec fates = Fates { order, stored, changed }
+
+  claim succeeds
+    == ((every id in stored { order.has(id) }) and every id in changed { order.has(id) })
+  claim if succeeds { follows(result.roster, fates) }
+  claim if succeeds {
+    ascend(result.stale) and every id: Int { result.stale.has(id) == fates.is_stale(id) }
+  }
+
+  // No change is lost. The task and each of its ancestors are calculated, and not loaded or
+  // skipped.
+  claim if succeeds {
+    every id in changed {
+      every top in 0..order.size() {
+        if order.is_within(id, top) { result.calculates(top) }
+      }
+    }
+  }
+
   unknown = (stored + changed).filter(id => not 0 <= id < @plan.task_count())
   if unknown.min() is some(id) { fail UnknownTask { id } }
 
   outdated = @with_ancestors(changed)
   stale = ascending(stored.filter(id => outdated.has(id)))
   fresh = Set.of(stored.filter(id => not outdated.has(id)))
-  if fresh.is_empty() { return WorkLeft { ..WorkLeft.whole(@plan), stale } }
-
-  entries = ascending(@down_to(fresh)).map(id => Entry { id, is_load: fresh.has(id) })
-  roster = Roster(entries, @plan.task_count())
-  plan = Plan(entries.map(entry => @task_for(entry, roster))) catch _ {
-    panic("the top of a tree is a tree, and needs no more bytes")
+  proof orders.of_task(order, order.root)
+  roster = @roster_for(fresh, proof_only(fates))
+  prove every id in changed {
+    every top in 0..order.size() {
+      if order.is_within(id, top) { not fates.is_skipped(top) }
+    }
+  } by {
+    outdated_is_not_skipped(fates, id, top)
   }
 
+  plan = @plan_for(roster)
   WorkLeft { stale, needed_bytes: plan.needed_bytes, plan, roster }
 }
 
+fn Replanner.roster_for(self, fresh: Set<Int>, fates: ProofOnly<Fates>) -> Roster {
+  proved require fates.order == @plan.layout, are_fresh(fates, fresh)
+  claim follows(result, fates)
+
+  if fresh.is_empty() {
+    prove every id in 0..fates.order.size() { not fates.is_skipped(id) } by {
+      nothing_is_skipped(fates, id)
+    }
+
+    return Roster.whole()
+  }
+
+  reached = @down_to(fresh)
+  prove every id in 0..fates.order.size() { reached.has(id) == not fates.is_skipped(id) } by {
+    reached_unless_skipped(fates, fresh, reached, id)
+  }
+
+  Roster(ascending(reached).map(id => Entry { id, is_load: fresh.has(id) }), @plan.task_count())
+}
+
+fn Replanner.plan_for(self, roster: Roster) -> Plan {
+  entries = roster.entries else return @plan
+  tasks = entries.value.map(entry => @task_for(entry, roster))
+  Plan(tasks) catch _ {
+    panic("the top of a tree is a tree, and needs no more bytes")
+  }
+}
+
 fn Replanner.parent(self, id: Int) -> Int? {
+  claim @plan.layout.has(id) and result == @plan.layout.tasks[id].parent
+
   if id == @plan.root() { none } else { Int(@parents[id]) }
 }
 
 // Each walk up stops where it meets an earlier one.
 fn Replanner.with_ancestors(self, ids: [Int]) -> Set<Int> {
+  spec order = @plan.layout
+
+  claim every top in 0..order.size() { result.has(top) == is_above_any(order, ids, top) }
+
   var found = Set<Int>()
-  for first in ids {
+  for at, first in ids {
+    invariant is_closed(order, found, -1), every id in ids[..at] { found.has(id) }
+    invariant every top in found { is_above_any(order, ids, top) }
+
     var id = first
-    while found.add(id) { id = @parent(id) else break }
+    while found.add(id) {
+      invariant is_closed(order, found, id), every earlier in ids[..at] { found.has(earlier) }
+      invariant every top in found { is_above_any(order, ids, top) }
+      invariant order.is_within(first, id), id == first or found.has(first)
+
+      parent = @parent(id) else break
+      proof orders.of_parent(order, id)
+      proof parent_is_above(order, first, id)
+      id = parent
+    }
+  }
+
+  prove every id in ids {
+    every top in 0..order.size() {
+      if order.is_within(id, top) { found.has(top) }
+    }
+  } by {
+    ancestor_is_found(order, found, id, top)
   }
 
   found
@@ -86,11 +182,33 @@ fn Replanner.with_ancestors(self, ids: [Int]) -> Set<Int> {
 
 // Returns the tasks that aren't below any of `ends`.
 fn Replanner.down_to(self, ends: Set<Int>) -> List<Int> {
+  spec order = @plan.layout
+
+  claim reach(order, ends, result)
+
   var ids: List<Int> = [@plan.root()], at = 0
   while at < ids.size {
+    invariant at <= ids.size, every id in ids { order.has(id) }
+    invariant every id in 0..order.size() {
+      ids.has(id) == (id == order.root or is_passed(order, ends, ids[..at], order.parent(id)))
+    }
+
     id = ids[at]
+    proof tree.children_are_complete(order.tasks, id, 0)
     if not ends.has(id) {
-      for child in @plan.children(id) { ids.push(child) }
+      spec before = ids
+      children = @plan.children(id)
+      for nth, child in children {
+        invariant ids == before + children[..nth]
+
+        ids.push(child)
+      }
+
+      prove every other in 0..order.size() {
+        ids.has(other) == (before.has(other) or order.parent(other) == id)
+      }
+
+      prove ids[..at + 1] == before[..at] + [id]
     }
 
     at += 1
@@ -106,7 +224,15 @@ fn Replanner.task_for(self, entry: Entry, roster: Roster) -> Task {
   Task { parent, output, scratch: if entry.is_load { 0 } else { scratch } }
 }
 
+pub spec fn ascend(ids: [Int]) -> Bool {
+  every later in 0..ids.size {
+    every at in 0..later { ids[at] < ids[later] }
+  }
+}
+
 fn ascending(take ids: List<Int>) -> List<Int> {
+  claim ascend(result), every id: Int { result.has(id) == ids.has(id) }
+
   var sorted = ids
   sorted.sort_by_int(id => id)
   sorted.dedup()
@@ -114,8 +240,15 @@ fn ascending(take ids: List<Int>) -> List<Int> {
 }
 
 fn parents_by_id(plan: Plan) -> List<u32> {
+  claim are_parents(result, plan.layout)
+
   var parents = List.filled(plan.task_count(), u32(0))
   for id in 0..plan.task_count() {
+    invariant every child in 0..parents.size {
+      if 0 <= plan.layout.parent(child) < id { parents[child] == plan.layout.parent(child) }
+    }
+
+    proof tree.children_are_complete(plan.layout.tasks, id, 0)
     for child in plan.children(id) { parents[child] = u32(id) }
   }
 
@@ -123,7 +256,21 @@ fn parents_by_id(plan: Plan) -> List<u32> {
 }
 
 fn positions_by_id(plan: Plan) -> List<u32> {
+  claim are_positions(result, plan.layout)
+
   var positions = List.filled(plan.task_count(), u32(0))
-  for position in 0..plan.task_count() { positions[plan.step(position).id] = u32(position) }
+  for position in 0..plan.task_count() {
+    invariant every id in 0..positions.size {
+      if 0 <= plan.layout.position(id) < position { positions[id] == plan.layout.position(id) }
+    }
+
+    proof orders.is_alone_at(plan.layout, position)
+    positions[plan.step(position).id] = u32(position)
+  }
+
+  prove every id in 0..positions.size { 0 <= plan.layout.position(id) < positions.size } by {
+    orders.of_task(plan.layout, id)
+  }
+
   positions
 }

@@ -6,7 +6,7 @@
 
 pub type Roster {
   // This is none if nothing is loaded or skipped. Each index is then the caller's id.
-  entries: Frozen<List<Entry>>? = none,
+  pub readonly entries: Frozen<List<Entry>>? = none,
   pub readonly load_count: Size = 0,
   pub readonly skipped_count: Size = 0,
 }

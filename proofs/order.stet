@@ -166,6 +166,14 @@ pub proof fn of_task(order: Order, id: Int) {
   if id != order.root { inside_parent(order, id) }
 }
 
+pub proof fn of_parent(order: Order, id: Int) {
+  require order.is_valid(), order.has(id)
+  claim order.has_parent(id) == (id != order.root)
+
+  of_task(order, id)
+  if id != order.root { of_task(order, order.parent(id)) }
+}
+
 pub proof fn of_position(order: Order, position: Int) {
   require order.is_valid(), 0 <= position < order.size()
   claim order.has(order.id_at(position)), order.position(order.id_at(position)) == position
