@@ -108,6 +108,23 @@ pub spec fn Order.after_children(self, id: Int, count: Int) -> Int {
   if count == 0 { @start(id) } else { @position(item(@children(id), count - 1)) + 1 }
 }
 
+// Some tasks are those of a tree that have these ids, with the same root, parents and outputs, and
+// no more scratch.
+pub spec fn is_top_of(top: [Task], whole: [Task], ids: [Int]) -> Bool {
+  opaque
+  ids.size == top.size
+    and (every later in 0..ids.size {
+      every at in 0..later { ids[at] != ids[later] }
+    })
+    and every at, id in ids {
+      0 <= id < whole.size
+        and top[at].output == whole[id].output
+        and top[at].scratch <= whole[id].scratch
+        and parent_of(whole, id)
+          == if top[at].parent is some(parent) { item(ids, parent) } else { -1 }
+    }
+}
+
 pub spec fn outputs(tasks: [Task], ids: [Int]) -> Int {
   claim result >= 0
 

@@ -4,9 +4,11 @@
 // furthest above its own table goes first, which is the best that a depth-first order can do
 // (Liu, "On the storage requirement in the out-of-core multifrontal method", 1986). Nothing here is
 // recursive, since a tree may be a million tasks deep.
-part proofs/plan
+part proofs/plan, proofs/frugal
 
-import ./order as orders { Family, Order, family_of, item, output_of, outputs, parent_of }
+import ./order as orders {
+  Family, Order, family_of, is_top_of, item, output_of, outputs, parent_of,
+}
 import ./tree { InvalidTree, Task, TopDown, Tree, children_of, lookahead }
 
 // A task at its position in the order. Its children are the last few branches before it.
@@ -32,6 +34,7 @@ pub type Plan {
   tree: Frozen<Tree>,
   // The caller's tasks and their order, as claims see them.
   internal readonly layout: ProofOnly<Order>,
+  findings: ProofOnly<Findings>,
 }
   // The steps are a depth-first order of the tree.
   claim @layout.is_valid(), @steps.value.follow(@layout), @steps.packed.size == @layout.size()
@@ -40,9 +43,11 @@ pub type Plan {
     @leaf_count == @layout.leaves_from(0)
   // One thread that follows them needs exactly `needed_bytes`.
   claim @layout.fits(@needed_bytes), not @layout.fits(@needed_bytes - 1)
+  claim @findings.describe(@layout), @needed_bytes == peak_at(@findings.branches, @layout.root)
 
 // A task and everything below it.
 type Branch { peak: Int = 0, output: Int = 0 }
+  claim @peak >= 0, @output >= 0
 
 type Survey {
   needed_bytes: Int,
@@ -71,6 +76,7 @@ pub fn Plan.new(tasks: [Task]) -> Plan fails InvalidTree {
     steps: Frozen.of(lay_out(tasks, shape, positions, proof_only(layout))),
     tree: Frozen.of(shape),
     layout: proof_only(layout),
+    findings: proof_only(found),
   }
 }
 
@@ -166,15 +172,17 @@ fn survey(tasks: [Task], shape: Tree, top_down: TopDown) -> Survey fails Invalid
         spec in_order = [Int(first), Int(second)]
         prove second == if is_swapped { a } else { b }
         proof pair_is_permutation(in_order, children_of(tasks, id, 0))
+        prove are_frugal(branches, in_order)
       }
       children => {
         sorted.clear()
         sorted.extend(children)
-        sorted.sort_by_int(child => -branches[child].gives_back())
+        sort_frugally(edit sorted, branches)
         branch = in_turn(branches, sorted) else fail :too_many_bytes(id)
         task_count = set_leads(edit leads, sorted)
         spec in_order = sorted
         prove is_permutation(in_order, children_of(tasks, id, 0))
+        prove are_frugal(branches, in_order)
       }
     }
 
@@ -199,6 +207,15 @@ fn survey(tasks: [Task], shape: Tree, top_down: TopDown) -> Survey fails Invalid
 }
 
 inline fn Branch.gives_back(self) -> Int { @peak - @output }
+
+inline fn sort_frugally(edit ids: [u32], branches: [Branch]) {
+  proved require every id in ids { id < branches.size }
+  claim is_permutation(ids, old ids), are_frugal(branches, ids)
+
+  ids.sort_by_int(id => -branches[id].gives_back())
+  prove every id in ids { id < branches.size }
+  prove every id in ids { branches[id].peak >= 0 and branches[id].output >= 0 }
+}
 
 // Measures some branches that run in turn, as if they were one. Returns none if the peak overflows.
 inline fn in_turn(branches: [Branch], ids: [u32]) -> Branch? {

@@ -1,5 +1,7 @@
 // Claims about what a caller's closure sees, and claims that compare two calls. Nothing calls
 // these, but they're proved.
+import ./order { Order, is_top_of }
+import ./plan as planning { Plan }
 import ./scheduler { NotRunning, Scheduler }
 import ./timed_scheduler { TimedScheduler }
 import ./tree { children_of }
@@ -38,4 +40,14 @@ pub fn released_by_timed(edit timed: TimedScheduler, id: Int, now: MonotonicTime
   var released = List<Int>()
   timed.finish(id, now, child => released.push(child)) catch NotRunning(_) {}
   released
+}
+
+// No depth-first order of the same tasks needs less than a plan's.
+pub proof fn no_order_needs_less(plan: Plan, other: Order, ceiling: Int) {
+  require other.is_valid(), other.tasks == plan.layout.tasks, other.fits(ceiling)
+  claim plan.needed_bytes <= ceiling
+
+  ids = range_list(0, other.size())
+  prove is_top_of(other.tasks, other.tasks, ids)
+  planning.top_needs_no_more(plan, other, ids, ceiling)
 }

@@ -6,7 +6,7 @@ part proofs/reuse
 
 import ./fates { Fates }
 import ./order as orders { Order }
-import ./plan { Plan, Step }
+import ./plan as planning { Plan, Step }
 import ./roster { Entry, Roster }
 import ./tree { Task }
 
@@ -48,6 +48,26 @@ pub spec fn follows(roster: Roster, fates: Fates) -> Bool {
   }
 }
 
+// Each task that's left keeps its parent and its sizes, except that a load has no scratch.
+pub spec fn are_left(left: [Task], roster: Roster, tasks: [Task]) -> Bool {
+  if roster.is_whole() { return left == tasks }
+  left.size == roster.listed().size
+    and every index, entry in roster.listed() { stands_for(left[index], entry, roster, tasks) }
+}
+
+pub spec fn stands_for(task: Task, entry: Entry, roster: Roster, tasks: [Task]) -> Bool {
+  original = tasks.get(entry.id) else return false
+  task.output == original.output
+    and task.scratch == (if entry.is_load { 0 } else { original.scratch })
+    and if task.parent is some(index) {
+      0 <= index < roster.listed().size
+        and original.parent is some(id)
+        and id == roster.id_at(index)
+    } else {
+      original.parent is none
+    }
+}
+
 // Returns true if the task's stored table is loaded.
 pub fn WorkLeft.is_load(self, id: Int) -> Bool {
   claim result == @roster.loads_at(@roster.index(id))
@@ -78,8 +98,15 @@ pub fn Replanner.work_left(self, stored: [Int], changed: [Int]) -> WorkLeft fail
     == ((every id in stored { order.has(id) }) and every id in changed { order.has(id) })
   claim if succeeds { follows(result.roster, fates) }
   claim if succeeds {
+    are_left(result.plan.layout.tasks, result.roster, order.tasks)
+  }
+
+  claim if succeeds {
     ascend(result.stale) and every id: Int { result.stale.has(id) == fates.is_stale(id) }
   }
+
+  // Reuse never needs more memory.
+  claim if succeeds { result.needed_bytes <= @plan.needed_bytes }
 
   // No change is lost. The task and each of its ancestors are calculated, and not loaded or
   // skipped.
@@ -108,6 +135,7 @@ pub fn Replanner.work_left(self, stored: [Int], changed: [Int]) -> WorkLeft fail
   }
 
   plan = @plan_for(roster)
+  proof left_needs_no_more(plan, roster, @plan)
   WorkLeft { stale, needed_bytes: plan.needed_bytes, plan, roster }
 }
 
@@ -132,6 +160,8 @@ fn Replanner.roster_for(self, fresh: Set<Int>, fates: ProofOnly<Fates>) -> Roste
 }
 
 fn Replanner.plan_for(self, roster: Roster) -> Plan {
+  claim are_left(result.layout.tasks, roster, @plan.layout.tasks)
+
   entries = roster.entries else return @plan
   tasks = entries.value.map(entry => @task_for(entry, roster))
   Plan(tasks) catch _ {
@@ -219,6 +249,9 @@ fn Replanner.down_to(self, ends: Set<Int>) -> List<Int> {
 
 // Describes a task as it is in the tree that's left.
 fn Replanner.task_for(self, entry: Entry, roster: Roster) -> Task {
+  proved require not roster.is_whole()
+  claim stands_for(result, entry, roster, @plan.layout.tasks)
+
   Step { output, scratch, .. } = @plan.step(@positions[entry.id])
   parent = @parent(entry.id).map(id => roster.index_of(id) else panic("a task's parent runs too"))
   Task { parent, output, scratch: if entry.is_load { 0 } else { scratch } }

@@ -64,6 +64,7 @@ spec fn Findings.have(self, id: Int) -> Bool {
   children = family_of(@families, id).children
   footprint = outputs(@tasks, children) + output_of(@tasks, id) + orders.scratch_of(@tasks, id)
   is_permutation(children, children_of(@tasks, id, 0))
+    and are_frugal(@branches, children)
     and @task_count(id) >= 1
     and table_at(@branches, id) == output_of(@tasks, id)
     and peak_at(@branches, id) == max(peak_of(@branches, children), footprint)
@@ -169,6 +170,7 @@ proof fn same_peak(a: [Branch], b: [Branch], ids: [Int]) {
   }
 
   claim peak_of(a, ids) == peak_of(b, ids), tables_of(a, ids) == tables_of(b, ids)
+  claim if are_frugal(a, ids) { are_frugal(b, ids) }
 
   if not ids.is_empty() { same_peak(a, b, ids[..ids.size - 1]) }
 }
@@ -237,6 +239,7 @@ proof fn one_more_is_surveyed(
     before.branches.size == tasks.size,
     leads.size == tasks.size
   require is_permutation(children, children_of(tasks, id, 0))
+  require are_frugal(before.branches, children)
   require if are_distinct(children) { are_set(before.leads, leads, children, family.task_count) }
   require branch.output == tasks[id].output
   require branch.peak == max(

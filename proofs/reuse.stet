@@ -97,3 +97,12 @@ proof fn outdated_is_not_skipped(fates: Fates, changed: Int, id: Int) {
   parent_is_above(order, changed, id)
   outdated_is_not_skipped(fates, changed, order.parent(id))
 }
+
+proof fn left_needs_no_more(left: Plan, roster: Roster, whole: Plan) {
+  require are_left(left.layout.tasks, roster, whole.layout.tasks)
+  claim left.needed_bytes <= whole.needed_bytes
+
+  ids = range_list(0, left.layout.size()).map(index => roster.id_at(index))
+  prove orders.is_top_of(left.layout.tasks, whole.layout.tasks, ids) by { cases roster.is_whole() }
+  planning.top_needs_no_more(left, whole.layout, ids, whole.needed_bytes)
+}
