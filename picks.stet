@@ -35,7 +35,6 @@ fn at_spacing(plan: Plan, spacing: Int, budget: Budget) -> Picks? {
   var shares = List<Int>(), picks = Picks {}
   for position in 0..plan.task_count() {
     invariant picks.bytes == picks.ids.sum(id => plan.layout.output(id)), picks.bytes <= budget
-    invariant every id in picks.ids { plan.layout.has(id) }
 
     Step { id, child_count, output, .. } = plan.step(position)
     first_child = shares.size - child_count

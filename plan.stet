@@ -182,7 +182,6 @@ fn survey(tasks: [Task], shape: Tree, top_down: TopDown) -> Survey fails Invalid
         task_count = set_leads(edit leads, sorted)
         spec in_order = sorted
         prove is_permutation(in_order, children_of(tasks, id, 0))
-        prove are_frugal(branches, in_order)
       }
     }
 
@@ -213,8 +212,6 @@ inline fn sort_frugally(edit ids: [u32], branches: [Branch]) {
   claim is_permutation(ids, old ids), are_frugal(branches, ids)
 
   ids.sort_by_int(id => -branches[id].gives_back())
-  prove every id in ids { id < branches.size }
-  prove every id in ids { branches[id].peak >= 0 and branches[id].output >= 0 }
 }
 
 // Measures some branches that run in turn, as if they were one. Returns none if the peak overflows.

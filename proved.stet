@@ -48,6 +48,5 @@ pub proof fn no_order_needs_less(plan: Plan, other: Order, ceiling: Int) {
   claim plan.needed_bytes <= ceiling
 
   ids = range_list(0, other.size())
-  prove is_top_of(other.tasks, other.tasks, ids)
   planning.top_needs_no_more(plan, other, ids, ceiling)
 }

@@ -124,7 +124,6 @@ pub fn Replanner.work_left(self, stored: [Int], changed: [Int]) -> WorkLeft fail
   outdated = @with_ancestors(changed)
   stale = ascending(stored.filter(id => outdated.has(id)))
   fresh = Set.of(stored.filter(id => not outdated.has(id)))
-  proof orders.of_task(order, order.root)
   roster = @roster_for(fresh, proof_only(fates))
   prove every id in changed {
     every top in 0..order.size() {
@@ -218,7 +217,6 @@ fn Replanner.down_to(self, ends: Set<Int>) -> List<Int> {
 
   var ids: List<Int> = [@plan.root()], at = 0
   while at < ids.size {
-    invariant at <= ids.size, every id in ids { order.has(id) }
     invariant every id in 0..order.size() {
       ids.has(id) == (id == order.root or is_passed(order, ends, ids[..at], order.parent(id)))
     }
@@ -233,12 +231,6 @@ fn Replanner.down_to(self, ends: Set<Int>) -> List<Int> {
 
         ids.push(child)
       }
-
-      prove every other in 0..order.size() {
-        ids.has(other) == (before.has(other) or order.parent(other) == id)
-      }
-
-      prove ids[..at + 1] == before[..at] + [id]
     }
 
     at += 1
@@ -297,7 +289,6 @@ fn positions_by_id(plan: Plan) -> List<u32> {
       if 0 <= plan.layout.position(id) < position { positions[id] == plan.layout.position(id) }
     }
 
-    proof orders.is_alone_at(plan.layout, position)
     positions[plan.step(position).id] = u32(position)
   }
 

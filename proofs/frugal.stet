@@ -41,18 +41,6 @@ spec fn Pruning.latest(self, siblings: [Int]) -> Int {
   if @turn(siblings[last]) > @turn(item(siblings, earlier)) { last } else { earlier }
 }
 
-proof fn of_pruned_task(pruning: Pruning, id: Int) {
-  spec original = item(pruning.ids, id)
-
-  require pruning.is_valid(), pruning.top.has(id)
-
-  claim pruning.whole.has(original), pruning.top.output(id) == pruning.whole.output(original)
-  claim pruning.top.takes(id) <= pruning.whole.takes(original)
-  claim pruning.top.parent(id) < 0
-    or pruning.whole.parent(original) == item(pruning.ids, pruning.top.parent(id))
-  claim every other in 0..pruning.top.size() { other == id or item(pruning.ids, other) != original }
-}
-
 proof fn of_pruned_child(pruning: Pruning, id: Int, child: Int) {
   spec originals = pruning.whole.children(item(pruning.ids, id))
   spec turn = pruning.turn(child)
@@ -64,8 +52,6 @@ proof fn of_pruned_child(pruning: Pruning, id: Int, child: Int) {
 
   claim 0 <= turn < originals.size and originals[turn] == item(pruning.ids, child)
 
-  of_pruned_task(pruning, id)
-  of_pruned_task(pruning, child)
   orders.of_task(pruning.whole, item(pruning.ids, child))
 }
 
@@ -77,9 +63,7 @@ proof fn fewer_tables_are_smaller(pruning: Pruning, few: [Int], all: [Int]) {
   claim outputs(pruning.top.tasks, few) <= outputs(pruning.whole.tasks, all)
 
   last = few.last() else return
-  of_pruned_task(pruning, last)
   at = all.find(item(pruning.ids, last)) else return
-  sum_without(all, at, id => output_of(pruning.whole.tasks, id))
   fewer_tables_are_smaller(pruning, few[..few.size - 1], all.without(at))
 }
 
@@ -103,17 +87,14 @@ proof fn children_fit(pruning: Pruning, ceiling: Int, id: Int, count: Int) {
   children_fit(pruning, ceiling, id, count - 1)
   orders.of_family(top, id)
   family_members(top.tasks, id, children)
-  of_pruned_task(pruning, id)
 
   nth = pruning.latest(children[..count])
   latest = children[nth]
   turn = pruning.turn(latest)
   originals = whole.children(item(ids, id))
-  of_pruned_child(pruning, id, latest)
   prove outputs(top.tasks, children[..count]) <= outputs(whole.tasks, originals[..turn + 1]) by {
     prove every child in children[..count] { originals[..turn + 1].has(item(ids, child)) } by {
       of_pruned_child(pruning, id, child)
-      prove originals[..turn + 1][pruning.turn(child)] == item(ids, child)
     }
 
     fewer_tables_are_smaller(pruning, children[..count], originals[..turn + 1])
@@ -121,7 +102,6 @@ proof fn children_fit(pruning: Pruning, ceiling: Int, id: Int, count: Int) {
 
   prove pruning.floor(latest) + top.output(latest)
       == pruning.floor(id) + outputs(whole.tasks, originals[..turn + 1]) by {
-    of_pruned_task(pruning, latest)
     orders.of_child(whole, item(ids, id), turn)
     orders.tables_are_left(whole, item(ids, id), turn)
   }
@@ -133,7 +113,6 @@ proof fn children_fit(pruning: Pruning, ceiling: Int, id: Int, count: Int) {
   }
 
   highest_child(found, top, id, count)
-  prove children[..count][..count - 1] == children[..count - 1]
   prove tables_of(branches, children[..count])
     == tables_of(branches, children[..count - 1]) + table_at(branches, children[count - 1])
 }
@@ -146,7 +125,6 @@ proof fn branch_fits(pruning: Pruning, ceiling: Int, id: Int) {
   Pruning { found, top, whole, ids } = pruning
   children = top.children(id)
   originals = whole.children(item(ids, id))
-  of_pruned_task(pruning, id)
   prove pruning.floor(id) + outputs(top.tasks, children) + top.takes(id) <= ceiling by {
     orders.of_family(top, id)
     family_members(top.tasks, id, children)
@@ -157,7 +135,6 @@ proof fn branch_fits(pruning: Pruning, ceiling: Int, id: Int) {
     fewer_tables_are_smaller(pruning, children, originals)
     orders.of_task(whole, item(ids, id))
     orders.tables_are_left(whole, item(ids, id), originals.size)
-    prove whole.bytes_during(item(ids, id)) <= ceiling
   }
 
   prove every nth, child in children {
@@ -176,9 +153,6 @@ internal proof fn top_needs_no_more(top: Plan, whole: Order, ids: [Int], ceiling
   claim top.needed_bytes <= ceiling
 
   pruning = Pruning { found: top.findings, top: top.layout, whole, ids }
-  orders.of_root(top.layout)
   orders.of_root(whole)
-  of_pruned_task(pruning, top.layout.root)
-  orders.of_task(whole, item(ids, top.layout.root))
   branch_fits(pruning, ceiling, top.layout.root)
 }

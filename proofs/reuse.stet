@@ -103,6 +103,5 @@ proof fn left_needs_no_more(left: Plan, roster: Roster, whole: Plan) {
   claim left.needed_bytes <= whole.needed_bytes
 
   ids = range_list(0, left.layout.size()).map(index => roster.id_at(index))
-  prove orders.is_top_of(left.layout.tasks, whole.layout.tasks, ids) by { cases roster.is_whole() }
   planning.top_needs_no_more(left, whole.layout, ids, whole.needed_bytes)
 }
