@@ -1,6 +1,8 @@
 // Says which stored tables are stale, and which tasks are loaded or skipped. The replanner's claims
 // are stated in these terms, and none of this runs.
 import ./order { Order }
+import ./roster { Entry, Roster }
+import ./tree { Task }
 
 // A tree, and the caller's two lists.
 pub spec data Fates { order: Order, stored: List<Int>, changed: List<Int> }
@@ -23,3 +25,31 @@ pub spec fn Fates.is_skipped(self, id: Int) -> Bool {
 }
 
 pub spec fn Fates.is_loaded(self, id: Int) -> Bool { @is_fresh(id) and not @is_skipped(id) }
+
+// The roster leaves out just the tasks that should be skipped, and loads just those that should be.
+pub spec fn follows(roster: Roster, fates: Fates) -> Bool {
+  every id in 0..fates.order.size() {
+    (roster.index(id) < 0) == fates.is_skipped(id)
+      and roster.loads_at(roster.index(id)) == fates.is_loaded(id)
+  }
+}
+
+// Each task that's left keeps its parent and its sizes, except that a load has no scratch.
+pub spec fn are_left(left: [Task], roster: Roster, tasks: [Task]) -> Bool {
+  if roster.is_whole() { return left == tasks }
+  left.size == roster.listed().size
+    and every index, entry in roster.listed() { stands_for(left[index], entry, roster, tasks) }
+}
+
+pub spec fn stands_for(task: Task, entry: Entry, roster: Roster, tasks: [Task]) -> Bool {
+  original = tasks.get(entry.id) else return false
+  task.output == original.output
+    and task.scratch == (if entry.is_load { 0 } else { original.scratch })
+    and if task.parent is some(index) {
+      0 <= index < roster.listed().size
+        and original.parent is some(id)
+        and id == roster.id_at(index)
+    } else {
+      original.parent is none
+    }
+}

@@ -4,7 +4,7 @@
 // still good. Both walks meet only tasks that will run.
 part proofs/reuse
 
-import ./fates { Fates }
+import ./fates { Fates, are_left, follows, stands_for }
 import ./order as orders { Order }
 import ./plan as planning { Plan, Step }
 import ./roster { Entry, Roster }
@@ -34,38 +34,15 @@ internal fn WorkLeft.whole(plan: Plan) -> WorkLeft {
 }
 
 // Returns the ids of the tasks that aren't skipped, in the order that one thread would run them.
-pub fn WorkLeft.order(self) -> List<Int> { @plan.order().map(index => @roster.entry(index).id) }
+pub fn WorkLeft.order(self) -> List<Int> {
+  claim result.size == @plan.layout.size()
+  claim every position, id in result { id == @roster.id_at(@plan.layout.id_at(position)) }
+
+  @plan.order().map(index => @roster.entry(index).id)
+}
 
 pub spec fn WorkLeft.calculates(self, id: Int) -> Bool {
   @roster.index(id) >= 0 and not @roster.loads_at(@roster.index(id))
-}
-
-// The roster leaves out just the tasks that should be skipped, and loads just those that should be.
-pub spec fn follows(roster: Roster, fates: Fates) -> Bool {
-  every id in 0..fates.order.size() {
-    (roster.index(id) < 0) == fates.is_skipped(id)
-      and roster.loads_at(roster.index(id)) == fates.is_loaded(id)
-  }
-}
-
-// Each task that's left keeps its parent and its sizes, except that a load has no scratch.
-pub spec fn are_left(left: [Task], roster: Roster, tasks: [Task]) -> Bool {
-  if roster.is_whole() { return left == tasks }
-  left.size == roster.listed().size
-    and every index, entry in roster.listed() { stands_for(left[index], entry, roster, tasks) }
-}
-
-pub spec fn stands_for(task: Task, entry: Entry, roster: Roster, tasks: [Task]) -> Bool {
-  original = tasks.get(entry.id) else return false
-  task.output == original.output
-    and task.scratch == (if entry.is_load { 0 } else { original.scratch })
-    and if task.parent is some(index) {
-      0 <= index < roster.listed().size
-        and original.parent is some(id)
-        and id == roster.id_at(index)
-    } else {
-      original.parent is none
-    }
 }
 
 // Returns true if the task's stored table is loaded.
@@ -85,6 +62,8 @@ pub type Replanner {
   claim are_parents(@parents, @plan.layout), are_positions(@positions, @plan.layout)
 
 pub fn Replanner.new(plan: Plan) -> Replanner {
+  claim identical(result.plan, plan)
+
   Replanner { plan, parents: parents_by_id(plan), positions: positions_by_id(plan) }
 }
 
@@ -108,8 +87,7 @@ pub fn Replanner.work_left(self, stored: [Int], changed: [Int]) -> WorkLeft fail
   // Reuse never needs more memory.
   claim if succeeds { result.needed_bytes <= @plan.needed_bytes }
 
-  // No change is lost. The task and each of its ancestors are calculated, and not loaded or
-  // skipped.
+  // No change is lost. The task and all of its ancestors are calculated.
   claim if succeeds {
     every id in changed {
       every top in 0..order.size() {
