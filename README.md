@@ -46,8 +46,9 @@ fn main() {
 Give each call of `work` a thread of its own. If two share one, a long computation in the first can
 keep the second from starting a task or waking others, so ready tasks wait while threads are idle.
 
-demo/main.stet scores a family tree of 1,000 species under several ceilings. Build and run it with
-`stet build demo/main.stet -o tmp/demo && tmp/demo`. Under the smallest, its report is like this:
+demo/main.stet scores a family tree of 1,000 species under several ceilings, and then rescores it
+after a correction. Build and run it with `stet build demo/main.stet -o tmp/demo && tmp/demo`. Under
+the smallest ceiling, its report is like this:
 ```text
 tasks    1,999 finished, up to 4 at once
 ceiling  25,600,000 bytes, where one thread needs 25,600,000
@@ -107,6 +108,81 @@ gets moved between a run's lists, and the room that it leaves isn't given back. 
 children of type `[u8; 65536]` takes twice its ceiling on 4 threads. Boxed, they take what
 Lists do, which is about 7% over it.
 
+## Reusing stored tables
+If your program stores some tables, it can resume a stopped run, or rescore after a change, without
+calculating the whole tree again. What's stored doesn't count against the ceiling.
+
+```stet
+import cores
+import io
+import json
+import bio/treetasks { Plan, Replanner, Run, Task, WorkLeft }
+
+locked port Jobs = Run<Int>
+
+// Here a table is one number, which adds up the data in its branch.
+fn compute(id: Int, children: [Int], data: [Int], picked: Set<Int>) -> Int {
+  table = data[id] + children.sum()
+  if picked.has(id) { io.save("tables/{id}", json.encode(table)) }
+  table
+}
+
+fn load(id: Int) -> Int { json.decode<Int>(io.read("tables/{id}")) }
+
+fn stored_ids() -> List<Int> { io.list_names("tables").filter_map(name => name.to_int()) }
+
+fn score(left: WorkLeft, data: [Int], picked: Set<Int>) {
+  for id in left.stale { io.remove("tables/{id}") }
+  outcome = with Jobs = Run<Int>.resume(left, ceiling: 100, threads: 2) {
+    cores.each(2, _ => {
+      treetasks.work(Jobs, (id, children) => compute(id, children, data, picked), load: load)
+    })
+
+    Jobs.take_outcome()
+  }
+
+  Console.print("the root is {outcome.table}\n{outcome.report}")
+}
+
+fn main() {
+  plan = Plan([Task { output: 8 }] + [0, 0, 1, 1, 2, 2].map(parent => Task { parent, output: 8 }))
+  picked = Set.of(treetasks.pick(plan, budget: 24).ids)  // These are tasks 0, 1 and 2.
+  replanner = Replanner(plan)  // Make this once, and keep it.
+  io.make_folders("tables")
+
+  var data = [0, 0, 0, 10, 20, 30, 40]
+  score(replanner.work_left(stored: [], changed: []), data, picked)
+
+  data[4] = 25
+  score(replanner.work_left(stored_ids(), changed: [4]), data, picked)
+}
+```
+The second report ends with this line, which is there only if there's something to load. Its figures
+are `calculated_tasks()`, `loaded_tasks` and `skipped_tasks`. In the others, a load counts as a task.
+```text
+reuse    4 calculated, 1 loaded and 2 skipped
+```
+
+`pick` gives the `ids` of the tasks to store, in ascending order, and the `bytes` of their outputs. A
+task's *cost* is 1, plus 1 for each picked child, plus the cost of each other child. It's picked if
+that's at least the *spacing*, which is the smallest power of two whose picks fit your budget.
+
+`work_left` takes the tasks whose tables you have, picked or not, and those whose own data has
+changed since. To resume a stopped run, give it no changes. An id that isn't in the tree fails with
+`UnknownTask`.
+- A stored table is *stale* if its task, or any below it, has changed. Delete those in `left.stale`
+  before you run, since a later call that isn't told of the change would load them.
+- Any other stored table is *loaded*, unless an ancestor's is. The tasks below it are *skipped*.
+- A load is scheduled as a leaf with no scratch. If one fails, leave its id out and resume again.
+- `left.order()`, `left.is_load(id)` and `left.needed_bytes` describe the work, by your own ids. It
+  never needs more bytes than the whole tree does.
+
+`Scheduler.resume` and `TimedScheduler.resume` take the same work. Ask them by `next_action`, which
+says `:calculate(id)` or `:load(id)` where `next` says `:start(id)`, and `finish` either kind.
+
+A load never reaches your calculation. If there's something to load, `next` panics, and so does a
+`work` that comes to a load without having been given `load`.
+
 ## Speed
 These are for a family tree of 500,000 species, which has 999,999 tasks, under ceilings of 1 to 10
 times its need (bench/main.stet, on four cores). A run's time includes making a small table in each
@@ -137,6 +213,20 @@ times seven other shapes, from a path to a star, with their ids in order and shu
 test/worst_cases.stet times four that are built to make the bookings slow. Planning those takes up
 to 0.25 s, and scheduling them up to 0.2 s, or 1.4 s with every leaf running at once.
 
+These are the costs of reuse, for a million tasks. The ranges are over the shapes in
+test/million_tasks.stet, on a day when planning those took 35 to 225 ms.
+
+| Work | Time |
+|-|-|
+| Picking, for 0%, 1% or all of the tables' bytes | 3 to 90 ms |
+| Making a `Replanner`, which keeps 8 bytes for each task | 5 to 25 ms |
+| A whole rescoring of a balanced tree, with 8,322 tables stored and about 380 tiny tasks to run | 0.2 to 0.4 ms |
+| `work_left` at its worst, with every table stored and a million random changes | 0.1 to 1.4 s |
+
+A rescoring reads your two lists, and sorts and plans just the tasks that run. In a deep tree those
+may be most of it, since every ancestor of a change is calculated. test/reused_tables.stet times
+1,000 rescorings. The demo's takes 67 ms, where its full run takes 606 ms.
+
 ## What's proved
 These hold for every tree that's accepted, and every order in which its tasks finish. The memory *in
 use* is the declared size of each running task's scratch, and of each table from when its task
@@ -144,8 +234,20 @@ starts until its parent finishes.
 
 A plan:
 - Its order has each of your tasks once, and is depth first.
-- `needed_bytes` is exactly the most that's in use when one thread follows that order.
+- `needed_bytes` is exactly the most that's in use when one thread follows that order, and no
+  depth-first order needs less.
 - A run or a scheduler refuses a ceiling exactly when it's below that, and names the amount.
+
+The picks are tasks of your tree, in ascending order. Their outputs add up to `bytes`, which fits your
+budget.
+
+The work that's left:
+- Your lists are refused exactly when one has an id that isn't in the tree.
+- The stale, loaded and skipped tasks are exactly those that the rules above give. So a stale table
+  is never down to be loaded, and each changed task and its ancestors are down to be calculated.
+- It's a plan, as above, of the tasks that aren't skipped. They keep their parents and sizes, except
+  that a load has no scratch. The rules below hold for that plan too.
+- It never needs more bytes than the whole tree does.
 
 A scheduler:
 - The memory in use is never more than its booked bytes, and those never exceed its ceiling.
@@ -155,7 +257,9 @@ A scheduler:
   exactly when every task has finished.
 - `finish` accepts exactly the tasks that are running. It releases each of that task's children
   once, and nothing else. One that's refused releases nothing and changes nothing.
-- Neither call can loop forever.
+- `next_action` keeps the rules of `next`, gives your own ids, and says `:load` exactly for a load.
+  `next` never hands out a load.
+- None of those calls can loop forever.
 
 A run:
 - The scheduler inside it keeps all of those rules, for the ceiling and threads that you gave.
@@ -171,31 +275,36 @@ The time, whatever its values:
 - In a timed report, the busy and the starved time together are never more than your threads times
   the elapsed time. Adding them up never overflows.
 
-The claims are in plan.stet, scheduler.stet, timed_scheduler.stet, stopwatch.stet, treetasks.stet
-and proved.stet, and their terms are defined in order.stet, progress.stet and report.stet. They rest
-on a proof that the ledger books exactly what the plain rule in books.stet says, with no surplus
-ever negative. The lemmas are in proofs/.
+The claims are in plan.stet, picks.stet, reuse.stet, scheduler.stet, timed_scheduler.stet,
+stopwatch.stet, treetasks.stet and proved.stet, and their terms are defined in order.stet,
+fates.stet, roster.stet, progress.stet and report.stet. They rest on a proof that the ledger books
+exactly what the plain rule in books.stet says, with no surplus ever negative. The lemmas are in
+proofs/.
 
 ### Where the proofs stop
 - They're about calls that return. Indexes and sums are checked at run time, and aren't proved never
-  to panic. So is a run's finding the inputs of a task that the scheduler starts.
+  to panic. So is a run's finding the inputs of a task that the scheduler starts, and that the
+  tasks that are left form a tree.
 - They're about ids and declared sizes. They don't follow a run's real tables, or its calls of
-  `compute`. That it's called once for each task, with the right id and inputs, is only tested.
+  `compute` and `load`. That the right one is called once for each task, with the right id and
+  inputs, is only tested.
 - For a run, each is about one call. How its threads fit together is only tested: that a waiting one
   is woken, and that the scheduler catches up to the very task that a lone thread has reached. So
   it's proved that a scheduler never gets stuck, but only tested that a run finishes.
 - Those about `Run` and `finish` are checked for the types and closures that this project uses. Your
-  own `stet prove` checks that your calls keep the package's inner rules, which takes about 20 s the
+  own `stet prove` checks that your calls keep the package's inner rules, which takes about 35 s the
   first time.
 
 ## What's only tested
 These are tested on generated trees and orders of events, against a slow model in tests/.
 - A list of tasks is refused only if it isn't one tree, or is too large to count.
-- No depth-first order needs less than `needed_bytes`.
+- The picks are those that the rule gives, and ties in the work that's left go by your ids.
+- A rescoring gives the root's table that a full run would, and its report's counts are right.
 - The earliest ready task starts whenever there's a thread for it and its booking fits.
 - A run finishes and computes what plain recursion does, under its ceiling, however its threads
   interleave.
-- If a task fails, is canceled or panics, every thread that's left returns, and there's no outcome.
+- If a calculation or a load fails, is canceled or panics, every thread that's left returns, and
+  there's no outcome.
 - A run really drops each table but the root's exactly once, after its parent is computed and before
   its bytes are needed for another task. That test's tables log their own drops.
 - The report's peaks in bytes are right.
