@@ -18,9 +18,10 @@ None.
    add up to more than my threads.
 9. Supplying the time, whatever its values, never changes what a scheduler starts, books or
    releases, or the table that a run computes.
-10. A stale table is never loaded. If my lists of stored and changed tasks are true, I get the root's
-    table that a full run would give.
-11. Reuse never needs more memory. Any ceiling that fits the whole tree finishes the work that's left.
+10. A stale table is never loaded. If my lists of stored and changed tasks are true, I get the
+    root's table that a full run would give.
+11. Reuse never needs more memory. Any ceiling that fits the whole tree finishes the work that's
+    left.
 12. A load never reaches my calculation as if it were a species.
 13. After a one-time setup, a rescoring takes time in step with my two lists and the tasks that run,
     and not with the whole tree.
@@ -53,10 +54,11 @@ None.
 - A panic or a limit that stops a thread inside `work` ends the run too. A few more tasks may start
   before that's noticed, but fewer than there are threads.
 - A tree is refused if it has more than 2^31 tasks, or needs more bytes than an Int can count.
-- A task's cost is 1, plus 1 for each picked child, plus the cost of each other child. It's picked for
-  storing if that's at least the spacing, which is the least power of two whose picks fit my budget.
-- A stored table is stale if its task, or any below it, has changed. One that isn't is loaded, unless
-  an ancestor's is, and the tasks below it are skipped.
+- A task's cost is 1, plus 1 for each picked child, plus the cost of each other child. It's picked
+  for storing if that's at least the spacing, which is the least power of two whose picks fit my
+  budget.
+- A stored table is stale if its task, or any below it, has changed. One that isn't is loaded,
+  unless an ancestor's is, and the tasks below it are skipped.
 - A load is scheduled and reported as a leaf with no scratch.
 - If several ids in my lists aren't in the tree, the least is named.
 - If I forget the loading code, a run panics when it comes to a load. A scheduler that has anything

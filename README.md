@@ -158,13 +158,13 @@ fn main() {
 }
 ```
 The second report ends with this line, which is there only if there's something to load. Its figures
-are `calculated_tasks()`, `loaded_tasks` and `skipped_tasks`. In the others, a load counts as a task.
+are `calculated_tasks()`, `loaded_tasks` and `skipped_tasks`. Elsewhere, a load counts as a task.
 ```text
 reuse    4 calculated, 1 loaded and 2 skipped
 ```
 
-`pick` gives the `ids` of the tasks to store, in ascending order, and the `bytes` of their outputs. A
-task's *cost* is 1, plus 1 for each picked child, plus the cost of each other child. It's picked if
+`pick` gives the `ids` of the tasks to store, in ascending order, and the `bytes` of their outputs.
+A task's *cost* is 1, plus 1 for each picked child, plus the cost of each other child. It's picked if
 that's at least the *spacing*, which is the smallest power of two whose picks fit your budget.
 
 `work_left` takes the tasks whose tables you have, picked or not, and those whose own data has
@@ -213,15 +213,15 @@ times seven other shapes, from a path to a star, with their ids in order and shu
 test/worst_cases.stet times four that are built to make the bookings slow. Planning those takes up
 to 0.25 s, and scheduling them up to 0.2 s, or 1.4 s with every leaf running at once.
 
-These are the costs of reuse, for a million tasks. The ranges are over the shapes in
-test/million_tasks.stet, on a day when planning those took 35 to 225 ms.
+These are the costs of reuse, for a million tasks. The ranges are over three runs of the shapes in
+slow/million_reused.stet, on a noisy machine where planning those took 35 to 650 ms.
 
 | Work | Time |
 |-|-|
-| Picking, for 0%, 1% or all of the tables' bytes | 3 to 90 ms |
-| Making a `Replanner`, which keeps 8 bytes for each task | 5 to 25 ms |
-| A whole rescoring of a balanced tree, with 8,322 tables stored and about 380 tiny tasks to run | 0.2 to 0.4 ms |
-| `work_left` at its worst, with every table stored and a million random changes | 0.1 to 1.4 s |
+| Picking, for 0%, 1% or all of the tables' bytes | 3 to 160 ms |
+| Making a `Replanner`, which keeps 8 bytes for each task | 5 to 30 ms |
+| Rescoring a balanced tree, with 8,322 tables stored and 380 tiny tasks to run | 0.2 to 0.4 ms |
+| `work_left` at its worst, with every table stored and a million random changes | 0.1 to 1.8 s |
 
 A rescoring reads your two lists, and sorts and plans just the tasks that run. In a deep tree those
 may be most of it, since every ancestor of a change is calculated. test/reused_tables.stet times
@@ -238,8 +238,8 @@ A plan:
   depth-first order needs less.
 - A run or a scheduler refuses a ceiling exactly when it's below that, and names the amount.
 
-The picks are tasks of your tree, in ascending order. Their outputs add up to `bytes`, which fits your
-budget.
+The picks are tasks of your tree, in ascending order. Their outputs add up to `bytes`, which fits
+your budget.
 
 The work that's left:
 - Your lists are refused exactly when one has an id that isn't in the tree.

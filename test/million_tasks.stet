@@ -1,32 +1,8 @@
 // Times a million tasks in each of several shapes, with their ids in order and shuffled.
 import random
 import treetasks { Plan, Scheduler, Task }
+import ../tests/shapes { Shape, task_count, tree_of }
 import ../tests/timing
-
-const task_count = 1_000_000
-
-// A caterpillar is a path with a leaf on each task, and a broom is a path that ends in a star.
-type Shape = balanced | path | star | caterpillar | broom | bushy | stringy
-
-fn parent_in(shape: Shape, id: Int, edit rng: random.Rng) -> Int {
-  match shape {
-    :balanced => (id - 1) / 2
-    :path => id - 1
-    :star => 0
-    :caterpillar => (id - 1) / 2 * 2
-    :broom => min(id - 1, task_count / 2)
-    :bushy => rng.below(id)
-    :stringy => id - 1 - rng.below(min(id, 50))
-  }
-}
-
-fn tree_of(shape: Shape, edit rng: random.Rng) -> List<Task> {
-  List.filled_by(task_count, id => Task {
-    parent: if id == 0 { none } else { parent_in(shape, id, edit rng) },
-    output: 1 + rng.below(1 << 20),
-    scratch: rng.below(1 << 22),
-  })
-}
 
 fn check(name: Str, tasks: [Task], edit rng: random.Rng) {
   plan = timing.plan(name, tasks)
@@ -35,7 +11,6 @@ fn check(name: Str, tasks: [Task], edit rng: random.Rng) {
   }
 
   for threads in [1, 4] { timing.run(name, plan, threads) }
-  timing.reuse(name, tasks, plan, edit rng)
 }
 
 fn main() {

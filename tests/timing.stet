@@ -1,7 +1,7 @@
 // Plans, schedules and runs huge trees for the scripts. Each prints its time, and has a limit.
 import cores
 import random
-import treetasks { Plan, Replanner, Report, Run, Scheduler, Task, ThreadCount }
+import treetasks { Plan, Report, Run, Scheduler, Task, ThreadCount }
 
 // Each takes a second or less. Work that's quadratic in a million tasks would take minutes.
 const time_limit = 20s
@@ -79,28 +79,6 @@ fn run_with(
   if outcome.table != planned.order().size { panic("the root's table is wrong") }
 }
 
-// Picks tables under several budgets, and then plans the work that's left once some tasks change.
-pub fn reuse(name: Str, tasks: [Task], planned: Plan, edit rng: random.Rng) {
-  setup_start = Clock.monotonic()
-  replanner = Replanner(planned)
-  check_time("{name}, making a replanner", setup_start)
-
-  all_bytes = tasks.sum(task => Int(task.output))
-  for percent in [0, 1, 100] {
-    start = Clock.monotonic()
-    picks = treetasks.pick(planned, all_bytes * percent / 100)
-    check_time("{name}, picking {percent}%", start)
-
-    for change_count in [1, tasks.size] {
-      changed = List.filled_by(change_count, _ => rng.below(tasks.size))
-      replan_start = Clock.monotonic()
-      left = replanner.work_left(picks.ids, changed)
-      check_time("{name}, replanning {percent}% after {change_count} changes", replan_start)
-      if left.needed_bytes > planned.needed_bytes { panic("reuse needs more memory") }
-    }
-  }
-}
-
 fn pop(edit running: Deque<Int>, finisher: Finisher, edit rng: random.Rng) -> Int? {
   if finisher == :oldest { return running.pop_front() }
   newest = try running.pop_back()
@@ -108,7 +86,7 @@ fn pop(edit running: Deque<Int>, finisher: Finisher, edit rng: random.Rng) -> In
   if at < running.size { replace(edit running[at], newest) } else { newest }
 }
 
-fn check_time(what: Str, start: MonotonicTime) {
+pub fn check_time(what: Str, start: MonotonicTime) {
   Console.print("{what}: {(Clock.monotonic() - start).ms()} ms")
   stop_if_late(what, start)
 }
