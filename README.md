@@ -221,7 +221,7 @@ slow/million_reused.stet, on a noisy machine where planning those took 35 to 650
 | Picking, for 0%, 1% or all of the tables' bytes | 3 to 160 ms |
 | Making a `Replanner`, which keeps 8 bytes for each task | 5 to 30 ms |
 | Rescoring a balanced tree, with 8,322 tables stored and 380 tiny tasks to run | 0.2 to 0.4 ms |
-| `work_left` at its worst, with every table stored and a million random changes | 0.1 to 1.8 s |
+| `work_left` with every table stored and a million random changes | 0.1 to 1.8 s |
 
 A rescoring reads your two lists, and sorts and plans just the tasks that run. In a deep tree those
 may be most of it, since every ancestor of a change is calculated. test/reused_tables.stet times

@@ -304,6 +304,9 @@ internal fn Scheduler.catch_up(edit self, position: u32) {
     @report.peak_booked_bytes = max(@report.peak_booked_bytes, peak_bytes)
     @report.peak_used_bytes = max(@report.peak_used_bytes, peak_bytes)
     @progress = proof_only(Progress.at_rest(order, position))
+
+    // Without this step, the count is proved only by the longer search.
+    prove @ready_count == @progress.ready_count()
     proof rest_is_tracked(@ledger, @running, position)
   }
 
