@@ -164,8 +164,8 @@ reuse    4 calculated, 1 loaded and 2 skipped
 ```
 
 `pick` gives the `ids` of the tasks to store, in ascending order, and the `bytes` of their outputs.
-A task's *cost* is 1, plus 1 for each picked child, plus the cost of each other child. It's picked if
-that's at least the *spacing*, which is the smallest power of two whose picks fit your budget.
+A task's *cost* is 1, plus 1 for each picked child, plus the cost of each other child. It's picked
+if that's at least the *spacing*, which is the smallest power of two whose picks fit your budget.
 
 `work_left` takes the tasks whose tables you have, picked or not, and those whose own data has
 changed since. To resume a stopped run, give it no changes. An id that isn't in the tree fails with
