@@ -1,10 +1,15 @@
 # Notes
 
 ## Open questions
-None.
+- What should happen if I lower the ceiling below what's already booked? It can't be in force at
+  once without breaking rule 1, since no task is interrupted and no table is dropped. So it's
+  refused, naming the booked bytes, and I can set that amount or try again later. But a run books
+  again as soon as a task finishes, so one with plenty of equal tasks may refuse me until near its
+  end. To be sure of getting memory back I'd need another call, which holds back new bookings until
+  they've fallen to a target. Is that wanted?
 
 ## Rules that must always hold
-1. The bytes that are booked never exceed my ceiling.
+1. The bytes that are booked never exceed the ceiling that's in force.
 2. Every table and every running task's scratch is covered by a booking. A thread that follows the
    order alone is covered by the ceiling, and its bookings are counted afterward.
 3. Each task that isn't skipped runs once, and is calculated only after all of its children have
@@ -25,6 +30,12 @@ None.
 12. A load never reaches my calculation as if it were a species.
 13. After a one-time setup, a rescoring takes time in step with my two lists and the tasks that run,
     and not with the whole tree.
+14. However I change the ceiling, the work finishes, with the same root's table. No running task is
+    interrupted, no table is dropped, and the order stays the same.
+15. A new ceiling is in force as soon as the call returns. The call is cheap, and never waits for a
+    task.
+16. A new ceiling is refused only if it's below the whole order's need or the bytes that are booked,
+    and I'm told the greater of the two. A refusal changes nothing.
 
 ## Other rules
 - A task needs its inputs, its scratch and its output all at once. None writes over a child's table.
@@ -65,3 +76,11 @@ None.
   to load panics if I ask it by `next`, which can't tell me of a load.
 - A report that's read midway counts the calculations and loads that have finished, and all of the
   skipped tasks.
+- The booked bytes that a new ceiling has to cover include those set aside for tasks that haven't
+  started. A booking is never taken back.
+- A raise wakes a run's idle thread if the next task now fits, and books that task at once. If the
+  run is trying one thread alone, the others join in when that ends, as they do for a slow task.
+- A change of ceiling has no time, and doesn't itself alter which threads are blamed on memory. A
+  timed run blames them until one of its threads next asks for a task or finishes one.
+- A ceiling counts toward the highest even if no task started under it. One that's set after the
+  work has finished is in the report too.
