@@ -91,7 +91,7 @@ pub type Ledger {
   notes: ProofOnly<Notes>,
 }
   claim @booked_bytes <= @ceiling, @plan.needed_bytes <= @ceiling
-  claim every method { @ceiling == old @ceiling }
+  claim every method except [set_ceiling] { @ceiling == old @ceiling }
   claim every pub method { @is_valid() }
 
 // The accounts agree with the books.
@@ -128,6 +128,13 @@ pub fn Ledger.new(plan: Plan, ceiling: Int, chain_weight: u32 = usual_chain_weig
   proof rest_is_counted(ledger.surpluses(ledger.books))
   ledger.open_upcoming()
   ledger
+}
+
+pub fn Ledger.set_ceiling(edit self, ceiling: Int) {
+  proved require @is_valid(), ceiling >= @plan.needed_bytes, ceiling >= @booked_bytes
+  claim identical(self, Ledger { ..old self, ceiling })
+
+  @ceiling = ceiling
 }
 
 pub inline fn Ledger.account(self, slot: u32) -> read Account { @accounts.slots[slot] }

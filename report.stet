@@ -3,6 +3,7 @@
 // The means are over time if the program supplied it. Otherwise they're over tasks, from a sample
 // of the threads just before each task finishes, where a slow task counts like a quick one.
 pub data Report {
+  // The ceiling that's in force.
   ceiling: Int,
   // The smallest ceiling that the plan accepts.
   needed_bytes: Int,
@@ -24,6 +25,8 @@ pub data Report {
   starved_samples: Int = 0,
   // This is none unless the program supplied the time.
   timing: Timing? = none,
+  // The highest that the ceiling has been, if it's lower now.
+  lowered_from: Int? = none,
 }
 
 // How the threads spent the time from the first task's start to the latest start or finish.
@@ -42,6 +45,9 @@ pub spec fn Timing.fits(self, threads: Int) -> Bool {
     and @starved_micros >= 0
     and @busy_micros + @starved_micros <= threads * @elapsed.micros()
 }
+
+// Returns the highest ceiling that has been in force.
+pub fn Report.highest_ceiling(self) -> Int { @lowered_from else @ceiling }
 
 // Returns how many of the finished tasks weren't loads.
 pub fn Report.calculated_tasks(self) -> Int { @finished_tasks - @loaded_tasks }
@@ -76,13 +82,19 @@ Report is Shown {
   fn text(self) -> Text {
     figures = """
       tasks    {@finished_tasks.with_commas()} finished, up to {@peak_running} at once
-      ceiling  {@ceiling.with_commas()} bytes, where one thread needs {@needed_bytes.with_commas()}
+      ceiling  {@ceiling_summary()}, where one thread needs {@needed_bytes.with_commas()}
       peak     {@peak_booked_bytes.with_commas()} booked, {@peak_used_bytes.with_commas()} in use
       threads  {@threads}, {@thread_summary()}
       time     {@time_summary()}
       """
     if @planned_loads == 0 { figures } else { "{figures}\nreuse    {@reuse_summary()}" }
   }
+}
+
+fn Report.ceiling_summary(self) -> Text {
+  in_force = "{@ceiling.with_commas()} bytes"
+  highest = @lowered_from else return in_force
+  "{in_force} ({highest.with_commas()} at its highest)"
 }
 
 fn Report.reuse_summary(self) -> Text {

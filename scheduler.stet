@@ -19,6 +19,7 @@ import ./running { Running }
 
 pub type ThreadCount = Int where it >= 1
 
+// `needed_bytes` is the least ceiling that would have been accepted.
 pub data CeilingTooLow { ceiling: Int, needed_bytes: Int }
 
 CeilingTooLow is Shown {
@@ -75,11 +76,8 @@ pub type Scheduler {
   claim @running.count == @progress.running_count(), @ready_count == @progress.ready_count()
   claim @used_bytes == @progress.bytes_in_use(),
     @report.finished_tasks == @progress.finished_count()
-  claim every method {
-    @ceiling() == (old self).ceiling()
-      and @threads == old @threads
-      and identical(@roster, old @roster)
-  }
+  claim every method { @threads == old @threads and identical(@roster, old @roster) }
+  claim every method except [set_ceiling] { @ceiling() == (old self).ceiling() }
 
 // Begins a run that books at most `ceiling` bytes, and has at most `threads` tasks running.
 pub fn Scheduler.new(plan: Plan, ceiling: Int, threads: ThreadCount) -> Scheduler
@@ -144,6 +142,18 @@ pub spec fn Scheduler.begins(self, left: WorkLeft, ceiling: Int, threads: Int) -
 }
 
 pub fn Scheduler.ceiling(self) -> Int { @ledger.ceiling }
+
+// Puts a new ceiling in force. It's refused if it's below what the whole order needs, or below the
+// bytes that are booked, since those can't be taken back.
+pub fn Scheduler.set_ceiling(edit self, ceiling: Int) fails CeilingTooLow {
+  needed_bytes = max(@plan.needed_bytes, @ledger.booked_bytes)
+  if ceiling < needed_bytes { fail CeilingTooLow { ceiling, needed_bytes } }
+
+  highest = @report.highest_ceiling()
+  @ledger.set_ceiling(ceiling)
+  @report.ceiling = ceiling
+  @report.lowered_from = if ceiling < highest { highest } else { none }
+}
 
 // Returns the bytes that are in use, or set aside for tasks that haven't started.
 pub fn Scheduler.booked_bytes(self) -> Int {

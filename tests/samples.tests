@@ -28,6 +28,9 @@ pub fn four_leaves() -> List<Task> {
   [Task { output: 1 }] + List.filled(4, Task { parent: 0, output: 10, scratch: 90 })
 }
 
+// The same, except that the root's table is as large as a leaf's.
+pub fn five_equal_tables() -> List<Task> { [Task { output: 10 }] + four_leaves()[1..] }
+
 // A root with two children, each of which has two leaves. It needs 110 bytes.
 pub fn seven_tasks() -> List<Task> {
   scratch: [Size; 7] = [0, 0, 0, 100, 0, 50, 0]
