@@ -129,6 +129,44 @@ test "in any order of events, a tree finishes within its bookings and its ceilin
   }
 }
 
+// Tries a ceiling that's at or near the least that's allowed.
+fn Trial.change_ceiling(edit self, edit rng: random.Rng) {
+  booked_bytes = model.bytes_to_book(@tasks, @stages, @order[..@scheduler.ledger.booked_count])
+  needed_bytes = max(@scheduler.plan.needed_bytes, booked_bytes)
+  ceiling = samples.ceiling_near(edit rng, needed_bytes)
+  before = copy @scheduler.report
+  if ceiling < needed_bytes {
+    expect @scheduler.set_ceiling(ceiling) fails CeilingTooLow { ceiling, needed_bytes }
+  } else {
+    @scheduler.set_ceiling(ceiling)
+    @ceiling = ceiling
+  }
+
+  after = @scheduler.report
+  expect after == Report { ..before, ceiling: @ceiling, lowered_from: after.lowered_from }
+  expect after.highest_ceiling() == max(before.highest_ceiling(), @ceiling)
+  expect @scheduler.ceiling() == @ceiling and @scheduler.booked_bytes() == booked_bytes
+}
+
+test "however the ceiling changes, a tree finishes in order under the one in force" (seed: u32) {
+  var rng = random.new(seed)
+  for _ in 0..5 {
+    var trial = Trial(edit rng)
+    loop {
+      if rng.below(4) == 0 {
+        trial.change_ceiling(edit rng)
+      } else if not trial.running.is_empty() and rng.below(4) == 0 {
+        trial.finish_any(edit rng)
+      } else if trial.ask() == :done {
+        break
+      }
+
+      in_use = model.bytes_in_use(trial.tasks, trial.stages)
+      expect in_use <= trial.scheduler.booked_bytes() <= trial.ceiling
+    }
+  }
+}
+
 test "catching up with a stretch of tasks is the same as running them one at a time" (seed: u32) {
   var rng = random.new(seed)
   plan = Plan(samples.random_tree(edit rng, 60))

@@ -1,4 +1,4 @@
-// Makes trees for the tests.
+// Makes trees and ceilings for the tests.
 import random
 import ../tree { Task }
 
@@ -21,6 +21,11 @@ pub fn random_tree(edit rng: random.Rng, max_count: Int) -> List<Task> {
   }
 
   tasks
+}
+
+// Returns a ceiling that's often within a byte of `bytes`, and is more often above it than below.
+pub fn ceiling_near(edit rng: random.Rng, bytes: Int) -> Int {
+  bytes + [-1, 1, 1][rng.below(3)] * rng.below(1 << rng.below(14))
 }
 
 // A root with four leaves. It needs 130 bytes to run one leaf at a time, and 400 to run them all.
