@@ -14,10 +14,11 @@ import ./stopwatch { Stopwatch }
 pub type TimedScheduler { internal readonly scheduler: Scheduler, stopwatch: Stopwatch }
   claim @stopwatch.threads == @scheduler.threads
   claim every method {
-    @ceiling() == (old self).ceiling()
-      and @scheduler.threads == old @scheduler.threads
+    @scheduler.threads == old @scheduler.threads
       and identical(@scheduler.roster, old @scheduler.roster)
   }
+
+  claim every method except [set_ceiling] { @ceiling() == (old self).ceiling() }
 
 // Begins a run that books at most `ceiling` bytes, and has at most `threads` tasks running.
 pub fn TimedScheduler.new(plan: Plan, ceiling: Int, threads: ThreadCount) -> TimedScheduler
@@ -46,6 +47,12 @@ pub fn TimedScheduler.resume(left: WorkLeft, ceiling: Int, threads: ThreadCount)
 }
 
 pub fn TimedScheduler.ceiling(self) -> Int { @scheduler.ceiling() }
+
+// Puts a new ceiling in force, or refuses it as a `Scheduler` does. Threads that were idle for lack
+// of memory count as that until you next ask for a task or finish one.
+pub fn TimedScheduler.set_ceiling(edit self, ceiling: Int) fails CeilingTooLow {
+  @scheduler.set_ceiling(ceiling)
+}
 
 // Returns the bytes that are in use, or set aside for tasks that haven't started.
 pub fn TimedScheduler.booked_bytes(self) -> Int { @scheduler.booked_bytes() }

@@ -1,6 +1,6 @@
 // Drives a scheduler with made-up times, and checks what its report says of them.
 import random
-import treetasks { NotRunning, Plan, Report, Scheduler, Task, TimedScheduler }
+import treetasks { CeilingTooLow, NotRunning, Plan, Report, Scheduler, Task, TimedScheduler }
 import ./model { Timesheet }
 import ./samples
 
@@ -204,4 +204,47 @@ test "no times change a decision, or account for more threads than there are" (s
       expect report.mean_busy() + report.mean_starved() <= F64(threads)
     }
   }
+}
+
+// Starts the first of `five_equal_tables`, with no room for another.
+fn starved_scheduler() -> TimedScheduler {
+  var scheduler = TimedScheduler(Plan(samples.five_equal_tables()), 130, 4)
+  expect scheduler.next(at(0s)) == :start(1) and scheduler.next(at(0s)) == :wait(:memory)
+  scheduler
+}
+
+// Asks that scheduler for tasks at 5 s, and after each finish. Every task takes 10 s.
+fn figures_at_end(edit scheduler: TimedScheduler) -> (Duration?, F64, F64) {
+  var now = 5s, ends: List<(Duration, Int)> = [(10s, 1)]
+  loop {
+    while scheduler.next(at(now)) is :start(id) { ends.push((now + 10s, id)) }
+    if ends.is_empty() { return figures(scheduler.report()) }
+    (end, id) = ends.remove(0)
+    now = end
+    scheduler.finish(id, at(now), _ => {})
+  }
+}
+
+test "the averages cover the time before a raise and after it" {
+  var scheduler = starved_scheduler()
+  scheduler.set_ceiling(400)
+  expect scheduler.ceiling() == 400 and scheduler.report().ceiling == 400
+  expect figures_at_end(edit scheduler) == (25s, 2.0, 0.6)
+}
+
+test "without the raise it takes twice as long, and a refused ceiling alters nothing" {
+  var scheduler = starved_scheduler()
+  if each(false, true) {
+    expect scheduler.set_ceiling(129) fails CeilingTooLow { ceiling: 129, needed_bytes: 130 }
+  }
+
+  expect figures_at_end(edit scheduler) == (50s, 1.0, 1.2)
+}
+
+test "if nothing asks after a raise, memory is blamed until the next finish" {
+  var scheduler = starved_scheduler()
+  scheduler.set_ceiling(400)
+  scheduler.finish(1, at(10s), _ => {})
+  expect scheduler.next(at(20s)) == :start(2)
+  expect figures(scheduler.report()) == (20s, 0.5, 1.5)
 }
