@@ -80,7 +80,7 @@
   started. A booking is never taken back.
 - A raise wakes a run's idle thread if the next task now fits, and books that task at once. If the
   run is trying one thread alone, the others join in when that ends, as they do for a slow task.
-- A change of ceiling has no time, and doesn't itself alter which threads are blamed on memory. A
-  timed run blames them until one of its threads next asks for a task or finishes one.
+- A change of ceiling has no time, and doesn't itself alter which threads a scheduler blames on
+  memory. A timed run blames them until one of its threads next asks for a task, finishes or leaves.
 - A ceiling counts toward the highest even if no task started under it. One that's set after the
   work has finished is in the report too.

@@ -95,10 +95,11 @@ pub port type Run<Table: Owned> {
   claim @scheduler.progress.order == @plan.layout, @plan.needed_bytes <= @scheduler.ceiling()
   claim if @stopwatch is some(stopwatch) { stopwatch.threads == @scheduler.threads }
   claim every method {
-    @scheduler.ceiling() == (old @scheduler).ceiling()
-      and @scheduler.threads == old @scheduler.threads
+    @scheduler.threads == old @scheduler.threads
       and identical(@scheduler.roster, old @scheduler.roster)
   }
+
+  claim every method except [set_ceiling] { @scheduler.ceiling() == (old @scheduler).ceiling() }
 
   // While a thread follows the order alone, no other task is running or booked.
   claim @stretch is none or @scheduler.rests_at(@scheduler.report.finished_tasks)
@@ -197,6 +198,13 @@ fn take_assignments<Table: Owned, E>(
   if tasks.cancel_reason() is some(reason) { fail reason }
 }
 
+// Puts a new ceiling in force, from any thread or from inside a calculation. It's refused if it's
+// below what the whole order needs, or below the bytes that are booked.
+pub fn Run.set_ceiling(edit self, ceiling: Int) fails CeilingTooLow uses tasks {
+  @scheduler.set_ceiling(ceiling)
+  @wake_one_if_needed()
+}
+
 // Takes the root's table out of a run that has finished.
 pub fn Run.take_outcome(edit self) -> Outcome<Table> fails NoOutcome {
   claim if succeeds and result.report.timing is some(timing) { timing.fits(@scheduler.threads) }
@@ -234,15 +242,16 @@ fn follow_order<Table: Owned, E>(
 ) -> Assignment<Table> fails tasks.CancelReason | E uses tasks {
   spec order = stretch.plan.layout
 
-  // Each task is the next in the order, and fits the ceiling beside the tables that are left.
+  // Each task is the next in the order. Beside the tables that are left, it fits the plan's need,
+  // and so any ceiling that may be set meanwhile.
   claim before Stack.reduce(_, step, _) {
     done = Progress.at_rest(order, stretch.start + Stack.reduce.calls.size)
     done.is_ready(step.id)
-      and done.after_starting(step.id).bytes_in_use() <= stretch.ceiling
+      and done.after_starting(step.id).bytes_in_use() <= stretch.plan.needed_bytes
       and order.position(step.id) == stretch.start + Stack.reduce.calls.size
   }
 
-  Stretch { plan, start, can_be_joined, .. } = stretch
+  Stretch { plan, start, can_be_joined } = stretch
   var stack = Stack<Table>.new(), position = start
   loop {
     invariant position == start + Stack.reduce.calls.size
@@ -297,8 +306,7 @@ fn wait_for_work<Table: Owned>(
 
 // A thread is to follow the order alone, from `start`. If others may join in, it has to ask before
 // each task, so that they can begin at the very next one however long this one takes.
-internal type Stretch { plan: Plan, start: u32, can_be_joined: Bool, ceiling: ProofOnly<Int> }
-  claim @plan.needed_bytes <= @ceiling
+internal type Stretch { plan: Plan, start: u32, can_be_joined: Bool }
 
 // What a thread should do next.
 internal type Assignment<Table: Owned> =
@@ -355,7 +363,7 @@ fn Run.assign(edit self) -> Assignment<Table> uses tasks {
       and @stretch == stretch.start
       and @scheduler.rests_at(stretch.start)
       and stretch.plan.layout == before.order
-      and stretch.ceiling == @scheduler.ceiling()
+      and stretch.plan.needed_bytes == @plan.needed_bytes
     else => @scheduler.progress == before
   }
 
@@ -373,12 +381,7 @@ fn Run.assign(edit self) -> Assignment<Table> uses tasks {
     }
   } else if is_alone and @scheduler.resting_position() is some(start) {
     @stretch = start
-    return :stretch(Stretch {
-      plan: @plan,
-      start,
-      can_be_joined: threads > 1,
-      ceiling: proof_only(@scheduler.ceiling()),
-    })
+    return :stretch(Stretch { plan: @plan, start, can_be_joined: threads > 1 })
   }
 
   match @scheduler.start_earliest() {

@@ -29,17 +29,30 @@ fn plain_outline(sizes: [Task], id: Int) -> Text {
   outline(id, model.children(sizes, id).map(child => plain_outline(sizes, child)))
 }
 
-locked port Watcher = Watched { advance, peak }
+locked port Watcher = Watched { advance, peak, hold_to }
 
-type Watched { sizes: List<Task>, stages: List<Stage>, peak_bytes: Int = 0 }
+type Watched {
+  sizes: List<Task>,
+  stages: List<Stage>,
+  peak_bytes: Int = 0,
+  ceiling: Int = Int.max_value(),
+}
 
 fn Watched.advance(edit self, id: Int, from: Stage, to: Stage) {
   expect @stages[id] == from
   @stages[id] = to
-  @peak_bytes = max(@peak_bytes, model.bytes_in_use(@sizes, @stages))
+  @peak_bytes = max(@peak_bytes, @in_use())
+  expect @in_use() <= @ceiling
 }
 
 fn Watched.peak(self) -> Int { @peak_bytes }
+
+fn Watched.hold_to(edit self, ceiling: Int) {
+  @ceiling = ceiling
+  expect @in_use() <= ceiling
+}
+
+fn Watched.in_use(self) -> Int { model.bytes_in_use(@sizes, @stages) }
 
 test "however its threads interleave, a run stays under its ceiling and is right" (seed: u32) {
   var rng = random.new(seed)
@@ -721,4 +734,141 @@ test "a resumed run frees each table once, whether it was calculated or loaded" 
       expect lifetimes.live_tables(Log.lines, sample.sizes(), left.needed_bytes) == [plan.root()]
     }
   })
+}
+
+test "a raise wakes the idle threads, whether it's from a calculation or another thread" {
+  is_from_inside = each(true, false)
+  simulate(only: [], () => with Jobs = Run<Text>.new(Plan(samples.five_equal_tables()), 130, 4) {
+    cores.each(5, thread => {
+      if thread == 4 { return raise_after_5h(not is_from_inside) }
+      work(Jobs, (id, inputs) => {
+        raise_after_5h(is_from_inside and id == 1)
+        _ = tasks.sleep(5h)
+        outline(id, inputs)
+      }, Clock.monotonic)
+    })
+
+    Outcome { table, report } = Jobs.take_outcome()
+    expect table == "0(1() 2() 3() 4())" and report.peak_running == 4 and report.ceiling == 400
+    expect is_near(report.mean_busy(), 2.0) and is_near(report.mean_starved(), 0.6)
+  })
+}
+
+fn raise_after_5h(should_raise: Bool) {
+  _ = tasks.sleep(5h)
+  if should_raise { expect Jobs.set_ceiling(400) succeeds }
+}
+
+test "a run refuses a ceiling below its booked bytes, and goes on" {
+  with Jobs = Run<Text>.new(Plan(samples.five_equal_tables()), 400, 4) {
+    cores.each(5, thread => {
+      if thread < 4 { return work(Jobs, take_an_hour) }
+      _ = tasks.sleep(30m)
+      expect Jobs.set_ceiling(130) fails CeilingTooLow { ceiling: 130, needed_bytes: 400 }
+      _ = tasks.sleep(1h)
+      expect Jobs.set_ceiling(130) succeeds
+    })
+
+    report = Jobs.take_outcome().report
+    expect report.ceiling == 130 and report.highest_ceiling() == 400 and report.finished_tasks == 5
+  }
+}
+
+test "a resumed run can be lowered to what the work that's left needs" {
+  left = Replanner(Plan(samples.five_equal_tables())).work_left([1, 2, 3], [])
+  with Jobs = Run<Text>.resume(left, 400, 4) {
+    expect Jobs.set_ceiling(99) fails CeilingTooLow { ceiling: 99, needed_bytes: 100 }
+    Jobs.set_ceiling(100)
+    cores.each(4, _ => work(Jobs, outline, load: id => "stored {id}"))
+    Outcome { table, report } = Jobs.take_outcome()
+    expect table == "0(stored 1 stored 2 stored 3 4())" and counts_in(report) == [2, 3, 0]
+    expect report.peak_booked_bytes == 100
+  }
+}
+
+test "a raise isn't lost if it comes while one thread works alone" {
+  plan = Plan([Task { output: 0 }] + List.filled(104, Task { parent: 0, output: 0, scratch: 10 }))
+  start = Clock.monotonic()
+  with Jobs = Run<Text> { ..Run<Text>.new(plan, 10, 4), pace: test_pace() } {
+    cores.each(4, _ => work(Jobs, (id, inputs) => {
+      if id == 101 { Jobs.set_ceiling(40) }
+      slow_after_100(id, inputs)
+    }))
+
+    expect Jobs.take_outcome().report.peak_running == 4
+  }
+
+  expect Clock.monotonic() - start < 1m + 150ms
+}
+
+// Tries a ceiling, and holds the watcher to the one that's then in force, which it returns.
+fn try_ceiling(ceiling: Int, before: Int) -> Int {
+  Watcher.hold_to(max(before, ceiling))
+  Jobs.set_ceiling(ceiling) catch refusal {
+    expect ceiling < refusal.needed_bytes <= before
+    return before
+  }
+
+  Watcher.hold_to(ceiling)
+  ceiling
+}
+
+test "as another thread changes the ceiling, a run stays under the one in force" (seed: u32) {
+  var rng = random.new(seed)
+  sizes = samples.random_tree(edit rng, 40)
+  plan = Plan(sizes)
+  first = plan.needed_bytes * (1 + rng.below(3))
+  ceilings = sizes.map(_ => samples.ceiling_near(edit rng, plan.needed_bytes))
+  threads = 1 + rng.below(4)
+  pace = Pace(shortest_gap: 1 + rng.below(8), quota: 1 + rng.below(3), nap: 20ms)
+  simulate(only: [], () => with Jobs = Run<Text> { ..Run<Text>.new(plan, first, threads), pace } {
+    with Watcher = Watched { sizes, stages: List.filled(sizes.size, Stage.waiting) } {
+      cores.each(threads + 1, thread => {
+        if thread < threads { return work(Jobs, watched_outline) }
+        var in_force = first
+        for ceiling in ceilings {
+          in_force = try_ceiling(ceiling, in_force)
+          pause()
+        }
+      })
+
+      expect Jobs.take_outcome().table == plain_outline(sizes, plan.root())
+    }
+  })
+}
+
+fn watched_outline(id: Int, inputs: [Text]) -> Text {
+  take_a_while(id)
+  outline(id, inputs)
+}
+
+test "if every task changes the ceiling, each table is still made and freed once" (seed: u32) {
+  var rng = random.new(seed)
+  sample = Rescoring(edit rng, 40)
+  plan = Plan(sample.tasks)
+  left = Replanner(plan).work_left(sample.stored, sample.changed)
+  ceilings = sample.tasks.map(_ => samples.ceiling_near(edit rng, left.needed_bytes))
+  threads = each(1, 3)
+  simulate(only: [], () => with Log = FakeLog.new() {
+    with TracedJobs = Run<Table>.resume(left, left.needed_bytes, threads) {
+      cores.each(
+        threads,
+        _ => work(
+          TracedJobs,
+          (id, inputs) => change_and_compute(ceilings[id], id, inputs),
+          load: id => change_and_compute(ceilings[id], id, []),
+        ),
+      )
+
+      Outcome { table, report } = TracedJobs.take_outcome()
+      live = lifetimes.live_tables(Log.lines, sample.sizes(), report.highest_ceiling())
+      expect live == [plan.root()] and table.id == plan.root()
+      expect counts_in(report) == sample.counts()
+    }
+  })
+}
+
+fn change_and_compute(ceiling: Int, id: Int, inputs: [Table]) -> Table {
+  TracedJobs.set_ceiling(ceiling) catch CeilingTooLow(_) {}
+  lifetimes.compute(id, inputs)
 }
