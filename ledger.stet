@@ -73,7 +73,7 @@ type Branch {
 pub data Skipped { peak_bytes: Int, leaf_count: Int }
 
 pub type Ledger {
-  plan: Plan,
+  pub readonly plan: Plan,
   pub readonly ceiling: Int,
   pub readonly booked_bytes: Int = 0,
   // The tasks before this position have been booked.

@@ -76,8 +76,14 @@ pub type Scheduler {
   claim @running.count == @progress.running_count(), @ready_count == @progress.ready_count()
   claim @used_bytes == @progress.bytes_in_use(),
     @report.finished_tasks == @progress.finished_count()
+  claim @ledger.plan.needed_bytes == @plan.needed_bytes, @report.needed_bytes == @plan.needed_bytes
+  claim @report.ceiling == @ledger.ceiling
+  claim if @report.lowered_from is some(highest) { highest > @report.ceiling }
   claim every method { @threads == old @threads and identical(@roster, old @roster) }
-  claim every method except [set_ceiling] { @ceiling() == (old self).ceiling() }
+  claim every method { @report.needed_bytes == old @report.needed_bytes }
+  claim every method except [set_ceiling] {
+    @ceiling() == (old self).ceiling() and @report.lowered_from == old @report.lowered_from
+  }
 
 // Begins a run that books at most `ceiling` bytes, and has at most `threads` tasks running.
 pub fn Scheduler.new(plan: Plan, ceiling: Int, threads: ThreadCount) -> Scheduler
@@ -136,6 +142,8 @@ pub fn Scheduler.resume(left: WorkLeft, ceiling: Int, threads: ThreadCount) -> S
 // It has the caller's work, ceiling and threads, and nothing has started.
 pub spec fn Scheduler.begins(self, left: WorkLeft, ceiling: Int, threads: Int) -> Bool {
   @ceiling() == ceiling
+    and @report.highest_ceiling() == ceiling
+    and @report.needed_bytes == left.needed_bytes
     and @threads == threads
     and identical(@roster, left.roster)
     and @progress == Progress.at_rest(left.plan.layout, 0)
@@ -143,9 +151,33 @@ pub spec fn Scheduler.begins(self, left: WorkLeft, ceiling: Int, threads: Int) -
 
 pub fn Scheduler.ceiling(self) -> Int { @ledger.ceiling }
 
+// The least ceiling that can be set now.
+pub spec fn Scheduler.least_ceiling(self) -> Int { max(@report.needed_bytes, @booked_bytes()) }
+
+// It has a new ceiling, which its report counts toward the highest. Nothing else has changed.
+pub spec fn Scheduler.differs_by_ceiling(self, before: Scheduler, ceiling: Int) -> Bool {
+  identical(self, Scheduler { ..before, ledger: @ledger, report: @report })
+    and @ceiling() == ceiling
+    and @ledger.books == before.ledger.books
+    and @report
+      == Report { ..before.report, ceiling: @ceiling(), lowered_from: @report.lowered_from }
+    and @report.highest_ceiling() == max(before.report.highest_ceiling(), ceiling)
+}
+
 // Puts a new ceiling in force. It's refused if it's below what the whole order needs, or below the
 // bytes that are booked, since those can't be taken back.
 pub fn Scheduler.set_ceiling(edit self, ceiling: Int) fails CeilingTooLow {
+  spec least = (old self).least_ceiling()
+
+  claim fails == (ceiling < least)
+  claim if fails { fails CeilingTooLow { ceiling, needed_bytes: least } }
+  claim if fails { identical(self, old self) } else { @differs_by_ceiling(old self, ceiling) }
+  claim never panics
+  claim terminates
+
+  // No table or running task is left without room.
+  claim @progress.bytes_in_use() <= @ceiling() by { bookings_cover_use(@progress, @ledger) }
+
   needed_bytes = max(@plan.needed_bytes, @ledger.booked_bytes)
   if ceiling < needed_bytes { fail CeilingTooLow { ceiling, needed_bytes } }
 

@@ -51,6 +51,14 @@ pub fn TimedScheduler.ceiling(self) -> Int { @scheduler.ceiling() }
 // Puts a new ceiling in force, or refuses it as a `Scheduler` does. Threads that were idle for lack
 // of memory count as that until you next ask for a task or finish one.
 pub fn TimedScheduler.set_ceiling(edit self, ceiling: Int) fails CeilingTooLow {
+  spec least = (old @scheduler).least_ceiling()
+
+  claim fails == (ceiling < least)
+  claim if fails { fails CeilingTooLow { ceiling, needed_bytes: least } }
+  claim if fails { identical(self, old self) }
+  claim if succeeds { @scheduler.differs_by_ceiling(old @scheduler, ceiling) }
+  claim identical(@stopwatch, old @stopwatch)
+
   @scheduler.set_ceiling(ceiling)
 }
 

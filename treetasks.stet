@@ -93,6 +93,7 @@ pub port type Run<Table: Owned> {
   is_abandoned: Bool = false,
 }
   claim @scheduler.progress.order == @plan.layout, @plan.needed_bytes <= @scheduler.ceiling()
+  claim @scheduler.report.needed_bytes == @plan.needed_bytes
   claim if @stopwatch is some(stopwatch) { stopwatch.threads == @scheduler.threads }
   claim every method {
     @scheduler.threads == old @scheduler.threads
@@ -201,6 +202,13 @@ fn take_assignments<Table: Owned, E>(
 // Puts a new ceiling in force, from any thread or from inside a calculation. It's refused if it's
 // below what the whole order needs, or below the bytes that are booked.
 pub fn Run.set_ceiling(edit self, ceiling: Int) fails CeilingTooLow uses tasks {
+  spec least = (old @scheduler).least_ceiling()
+
+  claim fails == (ceiling < least)
+  claim if fails { fails CeilingTooLow { ceiling, needed_bytes: least } }
+  claim if fails { identical(self, old self) } else { @scheduler.ceiling() == ceiling }
+  claim @scheduler.progress == old @scheduler.progress, identical(@tables, old @tables)
+
   @scheduler.set_ceiling(ceiling)
   @wake_one_if_needed()
 }
