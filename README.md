@@ -108,6 +108,34 @@ gets moved between a run's lists, and the room that it leaves isn't given back. 
 children of type `[u8; 65536]` takes twice its ceiling on 4 threads. Boxed, they take what
 Lists do, which is about 7% over it.
 
+## Changing the ceiling
+Call `set_ceiling` to raise or lower the ceiling while the work is under way, resumed or not. A run
+takes it from any thread inside its `with`, or from a calculation. Both schedulers have it too.
+
+```stet
+fn share_memory(bytes: Int) {
+  Jobs.set_ceiling(bytes) catch treetasks.CeilingTooLow(refusal) {
+    Log.line("the ceiling can't go below {refusal.needed_bytes} bytes for now")
+  }
+}
+```
+The new ceiling is in force when the call returns, and the call never waits for a task. Nothing is
+interrupted or dropped, and the order stays the same. If a waiting task now fits, a run wakes a
+thread for it, and a scheduler hands it out when you next ask. You don't supply the time, so threads
+that lacked memory count as that until a task is next asked for or finished.
+
+A ceiling is refused if it's below the whole order's need, **or below the bytes that are booked at
+that moment**, since those never exceed the ceiling. The refusal names the greater of the two, and
+changes nothing. Set that amount instead, or try again later. With a scheduler, try after a finish
+and before you ask for more. A run books again at each finish, so it may go on refusing for as
+long as it has tasks to fill that memory.
+
+The report gives the `ceiling` in force and the `highest_ceiling()`, and its peaks and averages
+cover the whole run. Its text shows the highest only if they differ:
+```text
+ceiling  250 bytes (400 at its highest), where one thread needs 130
+```
+
 ## Reusing stored tables
 If your program stores some tables, it can resume a stopped run, or rescore after a change, without
 calculating the whole tree again. What's stored doesn't count against the ceiling.
@@ -207,6 +235,9 @@ table above, so compare them only with each other.
 So it costs a scheduler about 40 ns a task. A run reads the clock for each task that's shared among
 its threads, but not for the tiny ones that a thread does alone.
 
+Changing the ceiling is cheap too. Driving a scheduler and raising it after every finish takes 45 to
+60 ms, and a run whose tasks each change it takes 60 to 90 ms (test/changing_ceilings.stet).
+
 Planning is slower unless the parents all come before their children in the list, or all after. It
 takes up to six times as long for most shapes, and twelve times for a path. test/million_tasks.stet
 times seven other shapes, from a path to a star, with their ids in order and shuffled.
@@ -236,7 +267,7 @@ A plan:
 - Its order has each of your tasks once, and is depth first.
 - `needed_bytes` is exactly the most that's in use when one thread follows that order, and no
   depth-first order needs less.
-- A run or a scheduler refuses a ceiling exactly when it's below that, and names the amount.
+- A new run or scheduler refuses a ceiling exactly when it's below that, and names the amount.
 
 The picks are tasks of your tree, in ascending order. Their outputs add up to `bytes`, which fits
 your budget.
@@ -250,7 +281,8 @@ The work that's left:
 - It never needs more bytes than the whole tree does.
 
 A scheduler:
-- The memory in use is never more than its booked bytes, and those never exceed its ceiling.
+- The memory in use is never more than its booked bytes, and those never exceed the ceiling that's
+  in force.
 - It starts a task at most once, only after all of its children have finished, and only if one of
   its threads is free.
 - No branch is stranded. `next` tells you to wait only while some task is running, and says `:done`
@@ -259,14 +291,19 @@ A scheduler:
   once, and nothing else. One that's refused releases nothing and changes nothing.
 - `next_action` keeps the rules of `next`, gives your own ids, and says `:load` exactly for a load.
   `next` never hands out a load.
+- `set_ceiling` refuses exactly a ceiling that's below the order's need or the booked bytes, names
+  the greater, and then changes nothing. Otherwise it changes just the ceiling, and the report's
+  record of that and of the highest. The other rules hold however often you call it.
 - None of those calls can loop forever.
 
 A run:
 - The scheduler inside it keeps all of those rules, for the ceiling and threads that you gave.
+- Its `set_ceiling` refuses the same ceilings, and then changes nothing. Otherwise it puts yours in
+  force. It never starts or ends a task, or drops a table.
 - A thread begins to work alone only where every earlier task in the order has finished and no other
   has started. While the run has it down as alone, no other thread is given a task.
 - That thread books nothing, but each task that it picks is the next in the order, and fits the
-  ceiling beside the tables that the earlier ones left.
+  order's need beside the tables that the earlier ones left. So it fits any ceiling that you set.
 
 The time, whatever its values:
 - The scheduler inside a `TimedScheduler` keeps all of those rules. Its `next` gives the answer and
@@ -302,7 +339,7 @@ These are tested on generated trees and orders of events, against a slow model i
 - A rescoring gives the root's table that a full run would, and its report's counts are right.
 - The earliest ready task starts whenever there's a thread for it and its booking fits.
 - A run finishes and computes what plain recursion does, under its ceiling, however its threads
-  interleave.
+  interleave and however that ceiling changes.
 - If a calculation or a load fails, is canceled or panics, every thread that's left returns, and
   there's no outcome.
 - A run really drops each table but the root's exactly once, after its parent is computed and before
@@ -314,5 +351,7 @@ These are tested on generated trees and orders of events, against a slow model i
 
 Every order, refusal, step, booking and report of a plan or a scheduler is also compared with a
 plain version's (tests/plain.stet), on generated trees and on the benchmark's. Real threads, their
-timed reports and the choice between one thread and several are tested by examples. That a million
-tasks are cheap is only timed, by the scripts above, which fail if any step takes 20 s.
+timed reports, waking them after a raise, and the choice between one thread and several are tested
+by examples. So are the averages under a ceiling that changes, which the plain version's doesn't.
+That a million tasks are cheap is only timed, by the scripts above, which fail if any step takes
+20 s.

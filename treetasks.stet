@@ -2,7 +2,8 @@
 //
 // Describe each `Task`, make a `Plan` from them, and have each thread `work` on a `Run` of it. To
 // keep the tables yourself, as on a GPU or in other processes, ask a `Scheduler` what to start, or
-// a `TimedScheduler` for a report that's over time.
+// a `TimedScheduler` for a report that's over time. Each of those three has `set_ceiling`, to
+// change the ceiling while the work is under way.
 //
 // To reuse tables, store those that `pick` chooses, ask a `Replanner` for the `WorkLeft`, and give
 // that to the `resume` of a run or a scheduler.
