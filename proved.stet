@@ -39,6 +39,17 @@ pub fn released_by_timed(edit timed: TimedScheduler, id: Int, now: MonotonicTime
 
   var released = List<Int>()
   timed.finish(id, now, child => released.push(child)) catch NotRunning(_) {}
+
+  // Without these steps, the search reaches its limit.
+  proof {
+    before = (old timed).scheduler
+    index = before.roster.index(id)
+    children = children_of(before.progress.order.tasks, index, 0)
+    prove if not before.progress.is_running(index) { released == [] }
+    prove if before.progress.is_running(index) { released.size == children.size }
+    prove every nth in 0..released.size { released[nth] == before.roster.id_at(children[nth]) }
+  }
+
   released
 }
 
