@@ -176,7 +176,7 @@ pub fn Scheduler.set_ceiling(edit self, ceiling: Int) fails CeilingTooLow {
   claim terminates
 
   // No table or running task is left without room.
-  claim @progress.bytes_in_use() <= @ceiling() by { bookings_cover_use(@progress, @ledger) }
+  claim @progress.bytes_in_use() <= @ceiling()
 
   needed_bytes = max(@plan.needed_bytes, @ledger.booked_bytes)
   if ceiling < needed_bytes { fail CeilingTooLow { ceiling, needed_bytes } }
