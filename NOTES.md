@@ -7,6 +7,9 @@
   again as soon as a task finishes, so one with plenty of equal tasks may refuse me until near its
   end. To be sure of getting memory back I'd need another call, which holds back new bookings until
   they've fallen to a target. Is that wanted?
+- The report needs a new field to give the highest ceiling. It has a default, so my programs can
+  build and compare reports as before. But a pattern that lists every field of a `Report` needs `..`
+  added, and Stet has no way around that. Is that close enough to compiling unchanged?
 
 ## Rules that must always hold
 1. The bytes that are booked never exceed the ceiling that's in force.
