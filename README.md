@@ -270,12 +270,12 @@ A plan:
 - A new run or scheduler refuses a ceiling exactly when it's below that, and names the amount.
 
 The picks are tasks of your tree, in ascending order. Their outputs add up to `bytes`, which fits
-your budget.
+your budget. Which tasks are picked is only tested.
 
 The work that's left:
 - Your lists are refused exactly when one has an id that isn't in the tree.
-- The stale, loaded and skipped tasks are exactly those that the rules above give. So a stale table
-  is never down to be loaded, and each changed task and its ancestors are down to be calculated.
+- The stale, loaded and skipped tasks are exactly those that the rules above give. So it never asks
+  to load a stale table, and it asks to calculate each changed task and all of its ancestors.
 - It's a plan, as above, of the tasks that aren't skipped. They keep their parents and sizes, except
   that a load has no scratch. The rules below hold for that plan too.
 - It never needs more bytes than the whole tree does.
@@ -291,26 +291,27 @@ A scheduler:
   once, and nothing else. One that's refused releases nothing and changes nothing.
 - `next_action` keeps the rules of `next`, gives your own ids, and says `:load` exactly for a load.
   `next` never hands out a load.
-- `set_ceiling` refuses exactly a ceiling that's below the order's need or the booked bytes, names
-  the greater, and then changes nothing. Otherwise it changes just the ceiling, and the report's
-  record of that and of the highest. The other rules hold however often you call it.
+- `set_ceiling` refuses a ceiling exactly when it's below the order's need or the booked bytes. A
+  refusal names the greater of the two, and changes nothing.
+- If it accepts, only the ceiling and the report's two ceilings change. The other rules hold however
+  often you call it.
 - None of those calls can loop forever.
 
 A run:
 - The scheduler inside it keeps all of those rules, for the ceiling and threads that you gave.
-- Its `set_ceiling` refuses the same ceilings, and then changes nothing. Otherwise it puts yours in
-  force. It never starts or ends a task, or drops a table.
-- A thread begins to work alone only where every earlier task in the order has finished and no other
-  has started. While the run has it down as alone, no other thread is given a task.
-- That thread books nothing, but each task that it picks is the next in the order, and fits the
-  order's need beside the tables that the earlier ones left. So it fits any ceiling that you set.
+- Its `set_ceiling` refuses the same ceilings, and a refusal changes nothing. Otherwise it puts
+  yours in force. The call itself never starts or ends a task, or drops a table.
+- It leaves the work to one thread only when every earlier task in the order has finished and no
+  other has started. Until it goes back to sharing, no other thread is given a task.
+- That lone thread books nothing, but it follows the order, and the memory in use stays within the
+  order's need. So it fits any ceiling that's accepted.
 
 The time, whatever its values:
-- The scheduler inside a `TimedScheduler` keeps all of those rules. Its `next` gives the answer and
-  makes the bookings that a plain one would. Its `finish` accepts the same tasks and releases the
-  same tables, and one that's refused changes nothing, not even the time.
-- In a timed report, the busy and the starved time together are never more than your threads times
-  the elapsed time. Adding them up never overflows.
+- A `TimedScheduler`'s `next` and `set_ceiling` answer and book as a plain scheduler's would. Its
+  `finish` accepts the same tasks and releases the same tables. A call that's refused changes
+  nothing, not even the time.
+- In a timed report, the time that threads were busy or idle for lack of memory is never more than
+  your threads times the elapsed time. Adding it up never overflows.
 
 The claims are in plan.stet, picks.stet, reuse.stet, scheduler.stet, timed_scheduler.stet,
 stopwatch.stet, treetasks.stet and proved.stet, and their terms are defined in order.stet,
@@ -319,9 +320,16 @@ exactly what the plain rule in books.stet says, with no surplus ever negative. T
 proofs/.
 
 ### Where the proofs stop
-- They're about calls that return. Indexes and sums are checked at run time, and aren't proved never
-  to panic. So is a run's finding the inputs of a task that the scheduler starts, and that the
-  tasks that are left form a tree.
+- They're about calls that return, and don't rule out a panic. Indexes and sums are checked at run
+  time. There are also checks that a run has each task's inputs, and that the work that's left is a
+  tree.
+- They don't say that tasks run in parallel. It's only tested that a task starts as soon as it fits,
+  as after a raise, and that `:wait` gives the true reason.
+- They don't say how far ahead memory is booked, which decides how low you can set the ceiling. That
+  it's no further than the task that's about to start is only tested.
+- A run and a timed scheduler each pass on what a plain scheduler says. Three of those answers are
+  only tested: a timed `next_action`, the amount that a new timed scheduler's refusal names, and the
+  ceilings in their reports.
 - They're about ids and declared sizes. They don't follow a run's real tables, or its calls of
   `compute` and `load`. That the right one is called once for each task, with the right id and
   inputs, is only tested.
@@ -350,8 +358,7 @@ These are tested on generated trees and orders of events, against a slow model i
 - No time changes the bookings that a `finish` leaves, or the table that a run computes.
 
 Every order, refusal, step, booking and report of a plan or a scheduler is also compared with a
-plain version's (tests/plain.stet), on generated trees and on the benchmark's. Real threads, their
-timed reports, waking them after a raise, and the choice between one thread and several are tested
-by examples. So are the averages under a ceiling that changes, which the plain version's doesn't.
-That a million tasks are cheap is only timed, by the scripts above, which fail if any step takes
-20 s.
+plain version's (tests/plain.stet), on generated trees and on the benchmark's, under a fixed
+ceiling. Real threads, their timed reports, waking them after a raise, and the choice between one
+thread and several are tested by examples. So are the averages under a ceiling that changes. That a
+million tasks are cheap is only timed, by the scripts above, which fail if any step takes 20 s.
