@@ -1,0 +1,71 @@
+// Runs trees whose tables really take the bytes that they declare, and reads the process's memory.
+import cores
+import io
+import tasks
+import treetasks { NoOutcome, Plan, Run, Task, ThreadCount }
+
+type Table = List<List<u8>>
+
+locked port Jobs = Run<Table>
+
+// With rows of this size, each table is one list of bytes.
+pub const one_list: Size = 1 << 40
+
+// The tasks have their true sizes, and each calculation allocates only its table.
+pub data Trial {
+  tasks: List<Task>,
+  row_bytes: Size,
+  threads: ThreadCount = 4,
+  // The task that panics.
+  victim: Int? = none,
+}
+
+// A root of 8 bytes, with four children of 100 MB.
+pub fn four_large_tables() -> List<Task> {
+  [Task { output: 8 }] + List.filled(4, Task { parent: 0, output: 100_000_000 })
+}
+
+// Declares the sizes as README.md says to.
+pub fn Trial.plan(self) -> Plan { Plan(@tasks) }
+
+// Runs under the plan's need, and guards against a panic as README.md says to. Returns true if
+// there's an outcome.
+pub fn Trial.run(self) -> Bool {
+  plan = @plan()
+  with Jobs = Run<Table>.new(plan, plan.needed_bytes, @threads) {
+    cores.each(@threads, _ => {
+      tasks.isolated(() => treetasks.work(Jobs, (id, _) => @table(id))) catch tasks.StopReport(_) {}
+    })
+
+    _ = Jobs.take_outcome() catch NoOutcome(_) { return false }
+  }
+
+  true
+}
+
+fn Trial.table(self, id: Int) -> Table {
+  if id == @victim { panic("this panic is meant, and the program survives it") }
+  bytes = @tasks[id].output
+  List.filled_by(bytes.ceil_div(@row_bytes), row => {
+    List.filled(min(@row_bytes, bytes - row * @row_bytes), u8(1))
+  })
+}
+
+// Returns false, and has the script reported as skipped, on a system that isn't Linux.
+pub fn can_be_measured() -> Bool {
+  if io.exists("/proc/self/status") { return true }
+  if Env.get("SKIP_FILE") is some(file) {
+    io.save("{file}", "it reads the memory from Linux's /proc")
+  }
+
+  false
+}
+
+// The most that the process has ever had resident. So each trial needs a process of its own.
+pub fn peak_bytes() -> Int { bytes_in_status("VmHWM:") }
+
+fn bytes_in_status(label: Str) -> Int {
+  status = io.read("/proc/self/status").utf8_lossy()
+  (_, rest) = status.cut_text(label)
+  1024 * (rest?.words().first()?.to_int() else panic("Linux gives this figure in kB"))
+}
