@@ -1,8 +1,11 @@
 // Checks that a run which is guarded against a panic keeps its process's memory near the ceiling.
 import exec
+import random
+import treetasks { Task }
 import ../tests/memory { Trial, four_large_tables, one_list }
 
-fn trials() -> List<Trial> {
+// These are each run 20 more times, in a process that's limited to 600 MB.
+fn examples() -> List<Trial> {
   [
     Trial { tasks: four_large_tables(), row_bytes: one_list },
     Trial { tasks: four_large_tables(), row_bytes: 1_000_000 },
@@ -10,27 +13,48 @@ fn trials() -> List<Trial> {
   ]
 }
 
+// No tree needs as many as ten tables, so one copy that isn't booked is over 10% of the ceiling.
+fn drawn_trial(seed: Int) -> Trial {
+  var rng = random.new(seed)
+  count = 1 + rng.below(7)
+  Trial {
+    tasks: List.filled_by(count, id => Task {
+      parent: if id == 0 { none } else { rng.below(id) },
+      output: if id > 0 and rng.below(4) == 0 { 8 } else { 100_000_000 },
+    }),
+    row_bytes: [one_list, 25_000_000, 1_000_000, 100_000][rng.below(4)],
+    threads: 1 + rng.below(6),
+    stored: List.filled_by(rng.below(2) * rng.below(count + 1), _ => rng.below(count)),
+    victim: if rng.below(5) == 0 { rng.below(count) } else { none },
+  }
+}
+
+fn trials() -> List<Trial> { List.filled_by(40, drawn_trial) + examples() }
+
 fn check(trial: Trial) {
-  ceiling = trial.plan().needed_bytes
+  left = trial.work_left()
+  ceiling = left.needed_bytes
+  does_panic = trial.victim is some(id) and left.order().has(id)
   has_outcome = trial.run()
   peak = memory.peak_bytes()
   Console.print("{peak.with_commas()} bytes, under a ceiling of {ceiling.with_commas()}")
-  if ceiling > 500_000_000 { panic("the guard needs too high a ceiling") }
-  if has_outcome != (trial.victim is none) { panic("there's an outcome unless a task panics") }
+  if has_outcome == does_panic { panic("there's an outcome unless a task panics") }
   if peak > ceiling + ceiling / 10 { panic("the process went over its ceiling by more than 10%") }
 }
 
-fn check_in_new_process(index: Int) {
-  limit = exec.EnvVar { name: "STET_MEMORY", value: "600M" }
-  options = exec.Start { error: :inherit, settings: [limit] }
-  Stdout.write(exec.output("/proc/self/exe {index}", options))
+fn check_in_new_process(index: Int, settings: [exec.EnvVar]) {
+  Stdout.write(exec.output("/proc/self/exe {index}", exec.Start { error: :inherit, settings }))
 }
 
 fn main() {
   if not memory.can_be_measured() { return }
   if Env.args().first()?.to_int() is some(index) { return check(trials()[index]) }
 
+  limit = exec.EnvVar { name: "STET_MEMORY", value: "600M" }
   for index, trial in trials() {
-    for _ in 0..if trial.victim is none { 20 } else { 1 } { check_in_new_process(index) }
+    check_in_new_process(index, [])
+    if not examples().has(trial) { continue }
+    if trial.work_left().needed_bytes > 500_000_000 { panic("the guard needs too high a ceiling") }
+    for _ in 0..20 { check_in_new_process(index, [limit]) }
   }
 }

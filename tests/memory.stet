@@ -2,7 +2,7 @@
 import cores
 import io
 import tasks
-import treetasks { NoOutcome, Plan, Run, Task, ThreadCount }
+import treetasks { NoOutcome, Plan, Replanner, Run, Task, ThreadCount, WorkLeft }
 
 type Table = List<List<u8>>
 
@@ -11,12 +11,13 @@ locked port Jobs = Run<Table>
 // With rows of this size, each table is one list of bytes.
 pub const one_list: Size = 1 << 40
 
-// The tasks have their true sizes, and each calculation allocates only its table.
+// The tasks have their true sizes, and each allocates only its table.
 pub data Trial {
   tasks: List<Task>,
   row_bytes: Size,
   threads: ThreadCount = 4,
-  // The task that panics.
+  stored: List<Int> = [],
+  // The task that panics, whether it's calculated or loaded.
   victim: Int? = none,
 }
 
@@ -26,15 +27,17 @@ pub fn four_large_tables() -> List<Task> {
 }
 
 // Declares the sizes as README.md says to.
-pub fn Trial.plan(self) -> Plan { Plan(@tasks) }
+pub fn Trial.work_left(self) -> WorkLeft { Replanner(Plan(@tasks)).work_left(@stored, changed: []) }
 
 // Runs under the plan's need, and guards against a panic as README.md says to. Returns true if
 // there's an outcome.
 pub fn Trial.run(self) -> Bool {
-  plan = @plan()
-  with Jobs = Run<Table>.new(plan, plan.needed_bytes, @threads) {
+  left = @work_left()
+  with Jobs = Run<Table>.resume(left, left.needed_bytes, @threads) {
     cores.each(@threads, _ => {
-      tasks.isolated(() => treetasks.work(Jobs, (id, _) => @table(id))) catch tasks.StopReport(_) {}
+      tasks.isolated(
+        () => treetasks.work(Jobs, (id, _) => @table(id), load: id => @table(id))
+      ) catch tasks.StopReport(_) {}
     })
 
     _ = Jobs.take_outcome() catch NoOutcome(_) { return false }
