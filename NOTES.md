@@ -73,7 +73,8 @@
   budget.
 - A stored table is stale if its task, or any below it, has changed. One that isn't is loaded,
   unless an ancestor's is, and the tasks below it are skipped.
-- A load is scheduled and reported as a leaf with no scratch.
+- A load is scheduled and reported as a leaf with no scratch. If I say that my loads are isolated,
+  each keeps its task's scratch, up to the size of its output.
 - If several ids in my lists aren't in the tree, the least is named.
 - If I forget the loading code, a run panics when it comes to a load. A scheduler that has anything
   to load panics if I ask it by `next`, which can't tell me of a load.

@@ -202,6 +202,7 @@ changed since. To resume a stopped run, give it no changes. An id that isn't in 
   before you run, since a later call that isn't told of the change would load them.
 - Any other stored table is *loaded*, unless an ancestor's is. The tasks below it are *skipped*.
 - A load is scheduled as a leaf with no scratch. If one fails, leave its id out and resume again.
+  With `Replanner(plan, are_loads_isolated: true)`, it keeps its scratch, up to its output's size.
 - `left.order()`, `left.is_load(id)` and `left.needed_bytes` describe the work, by your own ids. It
   never needs more bytes than the whole tree does.
 
@@ -277,7 +278,7 @@ The work that's left:
 - The stale, loaded and skipped tasks are exactly those that the rules above give. So it never asks
   to load a stale table, and it asks to calculate each changed task and all of its ancestors.
 - It's a plan, as above, of the tasks that aren't skipped. They keep their parents and sizes, except
-  that a load has no scratch. The rules below hold for that plan too.
+  for a load's scratch, which is as given above. The rules below hold for that plan too.
 - It never needs more bytes than the whole tree does.
 
 A scheduler:

@@ -34,17 +34,31 @@ pub spec fn follows(roster: Roster, fates: Fates) -> Bool {
   }
 }
 
-// Each task that's left keeps its parent and its sizes, except that a load has no scratch.
-pub spec fn are_left(left: [Task], roster: Roster, tasks: [Task]) -> Bool {
+// Each task that's left keeps its parent and its sizes, except for a load's scratch. That's none,
+// or if loads are isolated, as much of it as a copy of the table takes.
+pub spec fn are_left(
+  left: [Task],
+  roster: Roster,
+  tasks: [Task],
+  are_loads_isolated: Bool,
+) -> Bool {
   if roster.is_whole() { return left == tasks }
-  left.size == roster.listed().size
-    and every index, entry in roster.listed() { stands_for(left[index], entry, roster, tasks) }
+  left.size == roster.listed().size and every index, entry in roster.listed() {
+    stands_for(left[index], entry, roster, tasks, are_loads_isolated)
+  }
 }
 
-pub spec fn stands_for(task: Task, entry: Entry, roster: Roster, tasks: [Task]) -> Bool {
+pub spec fn stands_for(
+  task: Task,
+  entry: Entry,
+  roster: Roster,
+  tasks: [Task],
+  are_loads_isolated: Bool,
+) -> Bool {
   original = tasks.get(entry.id) else return false
+  load_scratch = if are_loads_isolated { min(original.scratch, original.output) } else { 0 }
   task.output == original.output
-    and task.scratch == (if entry.is_load { 0 } else { original.scratch })
+    and task.scratch == (if entry.is_load { load_scratch } else { original.scratch })
     and if task.parent is some(index) {
       0 <= index < roster.listed().size
         and original.parent is some(id)

@@ -58,13 +58,21 @@ pub type Replanner {
   // The root's parent is never read.
   parents: List<u32>,
   positions: List<u32>,
+  are_loads_isolated: Bool,
 }
   claim are_parents(@parents, @plan.layout), are_positions(@positions, @plan.layout)
 
-pub fn Replanner.new(plan: Plan) -> Replanner {
-  claim identical(result.plan, plan)
+// A load usually has no scratch. But `tasks.isolated` copies the table that it returns, so if
+// `are_loads_isolated`, a load keeps its task's scratch, up to the size of its output.
+pub fn Replanner.new(plan: Plan, are_loads_isolated: Bool = false) -> Replanner {
+  claim identical(result.plan, plan), result.are_loads_isolated == are_loads_isolated
 
-  Replanner { plan, parents: parents_by_id(plan), positions: positions_by_id(plan) }
+  Replanner {
+    plan,
+    parents: parents_by_id(plan),
+    positions: positions_by_id(plan),
+    are_loads_isolated,
+  }
 }
 
 // `stored` has the tasks whose tables you have, and `changed` has those whose own data has changed
@@ -77,7 +85,7 @@ pub fn Replanner.work_left(self, stored: [Int], changed: [Int]) -> WorkLeft fail
     == ((every id in stored { order.has(id) }) and every id in changed { order.has(id) })
   claim if succeeds { follows(result.roster, fates) }
   claim if succeeds {
-    are_left(result.plan.layout.tasks, result.roster, order.tasks)
+    are_left(result.plan.layout.tasks, result.roster, order.tasks, @are_loads_isolated)
   }
 
   claim if succeeds {
@@ -112,7 +120,7 @@ pub fn Replanner.work_left(self, stored: [Int], changed: [Int]) -> WorkLeft fail
   }
 
   plan = @plan_for(roster)
-  proof left_needs_no_more(plan, roster, @plan)
+  proof left_needs_no_more(plan, roster, @plan, @are_loads_isolated)
   WorkLeft { stale, needed_bytes: plan.needed_bytes, plan, roster }
 }
 
@@ -137,7 +145,7 @@ fn Replanner.roster_for(self, fresh: Set<Int>, fates: ProofOnly<Fates>) -> Roste
 }
 
 fn Replanner.plan_for(self, roster: Roster) -> Plan {
-  claim are_left(result.layout.tasks, roster, @plan.layout.tasks)
+  claim are_left(result.layout.tasks, roster, @plan.layout.tasks, @are_loads_isolated)
 
   entries = roster.entries else return @plan
   tasks = entries.value.map(entry => @task_for(entry, roster))
@@ -220,11 +228,12 @@ fn Replanner.down_to(self, ends: Set<Int>) -> List<Int> {
 // Describes a task as it is in the tree that's left.
 fn Replanner.task_for(self, entry: Entry, roster: Roster) -> Task {
   proved require not roster.is_whole()
-  claim stands_for(result, entry, roster, @plan.layout.tasks)
+  claim stands_for(result, entry, roster, @plan.layout.tasks, @are_loads_isolated)
 
   Step { output, scratch, .. } = @plan.step(@positions[entry.id])
   parent = @parent(entry.id).map(id => roster.index_of(id) else panic("a task's parent runs too"))
-  Task { parent, output, scratch: if entry.is_load { 0 } else { scratch } }
+  load_scratch = if @are_loads_isolated { min(scratch, output) } else { 0 }
+  Task { parent, output, scratch: if entry.is_load { load_scratch } else { scratch } }
 }
 
 pub spec fn ascend(ids: [Int]) -> Bool {

@@ -47,12 +47,19 @@ test "an id that isn't in the tree is refused and named, wherever it's listed" {
   expect "{UnknownTask { id: 7 }}" == "task 7 isn't in the tree"
 }
 
+test "an isolated load has room for a copy of its table, but not for the rest of its scratch" {
+  plan = Plan([Task { output: 1 }] + List.filled(4, Task { parent: 0, output: 100, scratch: 170 }))
+  expect Replanner(plan).work_left([1, 2, 3, 4], []).needed_bytes == 401
+  expect Replanner(plan, are_loads_isolated: true).work_left([1, 2, 3, 4], []).needed_bytes == 500
+}
+
 test "the work that's left follows the rules, and never needs more memory" (seed: u32) {
   var rng = random.new(seed)
+  are_loads_isolated = each(false, true)
   for _ in 0..5 {
-    sample = Rescoring(edit rng, 60)
+    sample = Rescoring { ..Rescoring(edit rng, 60), are_loads_isolated }
     plan = Plan(sample.tasks)
-    left = Replanner(plan).work_left(sample.stored, sample.changed)
+    left = Replanner(plan, are_loads_isolated).work_left(sample.stored, sample.changed)
     expect left.stale == sample.stale() and left.order() == sample.order()
     expect left.needed_bytes == sample.needed_bytes() and left.needed_bytes <= plan.needed_bytes
     for id, fate in sample.fates { expect left.is_load(id) == (fate == :loaded) }

@@ -222,7 +222,7 @@ pub inline fn Scheduler.next(edit self) -> Next {
   @start_earliest()
 }
 
-// Does the same for any work, and tells a load from a calculation. A load has no scratch or inputs.
+// Does the same for any work, and tells a load from a calculation. A load has no inputs.
 pub fn Scheduler.next_action(edit self) -> Action {
   claim match result {
     :calculate(id) | :load(id) => @roster.index_of(id) is some(index)

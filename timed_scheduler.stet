@@ -81,7 +81,7 @@ pub fn TimedScheduler.next(edit self, now: MonotonicTime) -> Next {
   next
 }
 
-// Does the same for any work, and tells a load from a calculation. A load has no scratch or inputs.
+// Does the same for any work, and tells a load from a calculation. A load has no inputs.
 pub fn TimedScheduler.next_action(edit self, now: MonotonicTime) -> Action {
   action = @scheduler.next_action()
   @stopwatch.record(now, @scheduler.running_count(), @scheduler.starved_count)

@@ -98,8 +98,8 @@ proof fn outdated_is_not_skipped(fates: Fates, changed: Int, id: Int) {
   outdated_is_not_skipped(fates, changed, order.parent(id))
 }
 
-proof fn left_needs_no_more(left: Plan, roster: Roster, whole: Plan) {
-  require are_left(left.layout.tasks, roster, whole.layout.tasks)
+proof fn left_needs_no_more(left: Plan, roster: Roster, whole: Plan, are_loads_isolated: Bool) {
+  require are_left(left.layout.tasks, roster, whole.layout.tasks, are_loads_isolated)
   claim left.needed_bytes <= whole.needed_bytes
 
   ids = range_list(0, left.layout.size()).map(index => roster.id_at(index))

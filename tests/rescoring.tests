@@ -9,7 +9,13 @@ import ./samples
 pub type Fate = calculated | loaded | skipped
 
 // The fates are by id.
-pub data Rescoring { tasks: List<Task>, stored: List<Int>, changed: List<Int>, fates: List<Fate> }
+pub data Rescoring {
+  tasks: List<Task>,
+  stored: List<Int>,
+  changed: List<Int>,
+  fates: List<Fate>,
+  are_loads_isolated: Bool = false,
+}
 
 // The lists are in no order, and may have repeats or be empty.
 pub fn Rescoring.new(edit rng: random.Rng, max_count: Int) -> Rescoring {
@@ -33,11 +39,11 @@ pub fn Rescoring.inputs(self, id: Int) -> List<Int> {
   if @fates[id] == :calculated { model.children(@tasks, id) } else { [] }
 }
 
-// The tasks as they're run. A load has no scratch, and a skipped task has no size at all.
+// The tasks as they're run. A skipped task has no size at all.
 pub fn Rescoring.sizes(self) -> List<Task> {
   @ids().map(id => match @fates[id] {
     :calculated => @tasks[id]
-    :loaded => Task { ..@tasks[id], scratch: 0 }
+    :loaded => Task { ..@tasks[id], scratch: @load_scratch(id) }
     :skipped => Task { output: 0 }
   })
 }
@@ -49,6 +55,10 @@ pub fn Rescoring.counts(self) -> List<Int> {
 
 pub fn counts_in(report: Report) -> List<Int> {
   [report.calculated_tasks(), report.loaded_tasks, report.skipped_tasks]
+}
+
+fn Rescoring.load_scratch(self, id: Int) -> Size {
+  if @are_loads_isolated { min(@tasks[id].scratch, @tasks[id].output) } else { 0 }
 }
 
 fn Rescoring.root(self) -> Int {
@@ -82,6 +92,6 @@ fn Rescoring.branch(self, id: Int) -> Branch {
   }
 
   Task { output, scratch, .. } = @tasks[id]
-  footprint = kept + output + if @fates[id] == :loaded { 0 } else { scratch }
+  footprint = kept + output + if @fates[id] == :loaded { @load_scratch(id) } else { scratch }
   Branch { order: order + [id], peak: max(peak, footprint), output }
 }
