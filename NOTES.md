@@ -39,6 +39,8 @@
     task.
 16. A new ceiling is refused only if it's below the whole order's need or the bytes that are booked,
     and I'm told the greater of the two. A refusal changes nothing.
+17. If I guard against a panic and declare my sizes as README.md says to, every copy of a table is
+    booked, so my real memory stays near the ceiling.
 
 ## Other rules
 - A task needs its inputs, its scratch and its output all at once. None writes over a child's table.

@@ -40,8 +40,8 @@ fn main() {
   Console.print("the root's first row is {outcome.table[0]}\n{outcome.report}")
 }
 ```
-`compute` may read files, wait or fail, and its failure ends the run. To survive its panic, put
-`tasks.isolated` around `work`. The other threads then return, and there's no outcome.
+`compute` may read files, wait or fail, and its failure ends the run. Its panic ends your program,
+unless you [guard against that](#surviving-a-panic).
 
 Give each call of `work` a thread of its own. If two share one, a long computation in the first can
 keep the second from starting a task or waking others, so ready tasks wait while threads are idle.
@@ -107,6 +107,37 @@ Keep a table's bytes on the heap, in a `List` or a `Box`. What's stored inline, 
 gets moved between a run's lists, and the room that it leaves isn't given back. A root with 4,100
 children of type `[u8; 65536]` takes twice its ceiling on 4 threads. Boxed, they take what
 Lists do, which is about 7% over it.
+
+## Surviving a panic
+Put `tasks.isolated` around each calculation. Stet copies the table as it comes out, and that can't
+be avoided, so **add each task's output to its scratch.**
+
+```stet
+plan = Plan(sizes.map(task => Task { ..task, scratch: task.scratch + task.output }))
+
+with Jobs = Run<List<Int>>.new(plan, plan.needed_bytes, threads: 4) {
+  cores.each(4, _ => {
+    treetasks.work(Jobs, (id, children) => {
+      tasks.isolated(() => compute(id, children))
+    }) catch tasks.StopReport(_) {}
+  })
+
+  outcome = Jobs.take_outcome() catch _ { return Log.line("a calculation panicked") }
+  Console.print("{outcome.report}")
+}
+```
+After a panic, every thread returns, there's no outcome, and your program goes on. A root with four
+children of 100 MB then needs a ceiling of 500 MB, and its process peaks within 2% of that, whether
+a table is one list or 100 rows. Beyond the copy, isolating costs about 0.15 µs a task.
+
+In a resumed run, isolate `load` in the same way, and plan with
+`Replanner(plan, are_loads_isolated: true)`, so that each load keeps the scratch that you added.
+
+`tasks.isolated` around all of `work` survives a panic too, but **it can take twice the ceiling.**
+Each table is then copied into the run and out again, and nothing books those copies. Those four
+tables take 802 MB under a ceiling of 400 MB, and a run that does little but fill tables takes up to
+five times as long. Keep it for a limit on a thread's whole work, or for tables of a `unique` type,
+which `tasks.isolated` can't return, and leave room for that second copy of everything.
 
 ## Changing the ceiling
 Call `set_ceiling` to raise or lower the ceiling while the work is under way, resumed or not. A run

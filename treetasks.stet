@@ -150,7 +150,10 @@ pub fn Run.resume(left: WorkLeft, ceiling: Int, threads: ThreadCount) -> Run<Tab
 //
 // `compute` gets a task's id and its children's tables, in ascending order of their ids. Those are
 // freed when it returns. If it fails then so does this call, and no thread starts another task.
-// A panic or a limit that stops this call, as under `tasks.isolated`, ends the run too.
+// A panic or a limit that stops this call ends the run too.
+//
+// To survive a panic, call `tasks.isolated` inside `compute`, and add each task's output to its
+// scratch, for the copy that comes out. Isolating this whole call can take twice the ceiling.
 //
 // If every call is given a `clock`, such as `Clock.monotonic`, the report's averages are over time.
 // Otherwise they're over tasks, and can miss what memory cost if the large tasks are the slow ones.

@@ -375,7 +375,7 @@ test "a panic that its thread survives doesn't leave the others waiting" {
 }
 
 // The ways that a task can end without a table.
-type Mishap = failure | cancel | panic
+type Mishap = failure | cancel | panic | isolated_panic
 
 // Works on a run, in a thread that survives whatever happens to its own tasks.
 fn work_until_mishap(mishap: Mishap, victim: Int, before_each: concurrent fn(Int)) {
@@ -401,7 +401,8 @@ fn work_until_mishap(mishap: Mishap, victim: Int, before_each: concurrent fn(Int
 fn Mishap.happen(self, id: Int, quit: tasks.Notify) -> Text {
   match self {
     :failure => fail Diverged { id }
-    :panic => panic("the task has a bug")
+    :panic => hit_a_bug()
+    :isolated_panic => tasks.isolated(hit_a_bug)
     :cancel => {
       quit.wake_all()
       expect tasks.sleep(1h) == :canceled
@@ -409,6 +410,8 @@ fn Mishap.happen(self, id: Int, quit: tasks.Notify) -> Text {
     }
   }
 }
+
+fn hit_a_bug() -> Text { panic("the task has a bug") }
 
 test "every thread returns, and there's an outcome unless a task had a mishap" (seed: u32) {
   var rng = random.new(seed)

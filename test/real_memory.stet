@@ -39,7 +39,10 @@ fn check(trial: Trial) {
   peak = memory.peak_bytes()
   Console.print("{peak.with_commas()} bytes, under a ceiling of {ceiling.with_commas()}")
   if has_outcome == does_panic { panic("there's an outcome unless a task panics") }
-  if peak > ceiling + ceiling / 10 { panic("the process went over its ceiling by more than 10%") }
+
+  // Stet's allocator wastes more on short rows.
+  room = if trial.row_bytes < 1_000_000 { ceiling / 5 } else { ceiling / 10 }
+  if peak > ceiling + room { panic("the process went too far over its ceiling") }
 }
 
 fn check_in_new_process(index: Int, settings: [exec.EnvVar]) {

@@ -27,7 +27,10 @@ pub fn four_large_tables() -> List<Task> {
 }
 
 // Declares the sizes as README.md says to.
-pub fn Trial.work_left(self) -> WorkLeft { Replanner(Plan(@tasks)).work_left(@stored, changed: []) }
+pub fn Trial.work_left(self) -> WorkLeft {
+  plan = Plan(@tasks.map(task => Task { ..task, scratch: task.scratch + task.output }))
+  Replanner(plan, are_loads_isolated: true).work_left(@stored, changed: [])
+}
 
 // Runs under the plan's need, and guards against a panic as README.md says to. Returns true if
 // there's an outcome.
@@ -35,8 +38,10 @@ pub fn Trial.run(self) -> Bool {
   left = @work_left()
   with Jobs = Run<Table>.resume(left, left.needed_bytes, @threads) {
     cores.each(@threads, _ => {
-      tasks.isolated(
-        () => treetasks.work(Jobs, (id, _) => @table(id), load: id => @table(id))
+      treetasks.work(
+        Jobs,
+        (id, _) => tasks.isolated(() => @table(id)),
+        load: id => tasks.isolated(() => @table(id)),
       ) catch tasks.StopReport(_) {}
     })
 
