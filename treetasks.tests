@@ -452,6 +452,64 @@ test "a mishap soon stops threads that have plenty of other tasks" {
   expect Clock.monotonic() - start < 1m * rounds + 1s
 }
 
+locked port Starts = StartLog { add, note_stop, so_far }
+
+// `after_stop` has the thread of each task that starts once one thread has been stopped.
+data StartLog { before_stop: Int = 0, after_stop: List<Int>? = none }
+
+fn StartLog.add(edit self, thread: Int) {
+  if edit @after_stop is some(threads) { threads.push(thread) } else { @before_stop += 1 }
+}
+
+fn StartLog.note_stop(edit self) { @after_stop = [] }
+
+fn StartLog.so_far(self) -> StartLog { self }
+
+// Stops `f` after a time, wherever it has got to, as a limit would.
+fn stop_after<E: Copy>(time: Duration, f: concurrent fn() fails E) {
+  tasks.isolated(() => tasks.cancel_when(f, () => {
+    if tasks.sleep(time) != :woke { return }
+    Starts.note_stop()
+    panic("its time is up")
+  })) catch tasks.StopReport(_) {}
+}
+
+test "whatever a thread is doing when it's stopped, no other starts two more tasks" (seed: u32) {
+  var rng = random.new(seed)
+  sizes = samples.random_tree(edit rng, 80)
+  plan = Plan(sizes)
+  ceiling = plan.needed_bytes * (1 + rng.below(3))
+  (threads, workers) = (1 + rng.below(4), 2 + rng.below(3))
+  pace = Pace(shortest_gap: 1 + rng.below(8), quota: 1 + rng.below(3), nap: 20ms)
+  durations = sizes.map(_ => if rng.below(20) == 0 { 50ms } else { 2ms })
+  (victim, time) = (rng.below(workers), 1ms * (1 + rng.below(2 * sizes.size)))
+  sim.allow_panics(1)
+  simulate(only: [], () => {
+    with Jobs = Run<Text> { ..Run<Text>.new(plan, ceiling, threads), pace }, Starts = StartLog {} {
+      cores.each(
+        workers,
+        thread => stop_after(if thread == victim { time } else { forever }, () => {
+          work(Jobs, (id, _) => start_and_sleep(thread, durations[id]))
+        }),
+      )
+
+      StartLog { before_stop, after_stop } = Starts.so_far()
+      late = after_stop else []
+      expect Set.of(late).size == late.size and not late.has(victim)
+
+      has_outcome = (Jobs.take_outcome().table == "") catch NoOutcome(_) { false }
+      if after_stop is none { expect has_outcome }
+      if sizes.size - before_stop > 1 { expect not has_outcome }
+    }
+  })
+}
+
+fn start_and_sleep(thread: Int, time: Duration) -> Text {
+  Starts.add(thread)
+  _ = tasks.sleep(time)
+  ""
+}
+
 test "a thread that leaves just as another is lost ends the run for the rest" {
   (lost, leaver, waiter) = (tasks.Notify.new(), tasks.Notify.new(), tasks.Notify.new())
   with Jobs = Run<Text>.new(Plan(samples.four_leaves()), 130, 1) {
