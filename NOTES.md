@@ -41,6 +41,8 @@
     and I'm told the greater of the two. A refusal changes nothing.
 17. If I guard against a panic and declare my sizes as README.md says to, every copy of a table is
     booked, so my real memory stays near the ceiling.
+18. If a panic or a limit stops a thread inside `work` while tasks remain to be started, the run
+    ends with no outcome, whatever that thread was doing.
 
 ## Other rules
 - A task needs its inputs, its scratch and its output all at once. None writes over a child's table.
@@ -67,8 +69,10 @@
   naps, if each call of `work` has its own thread.
 - Once a task fails or is canceled, no more start, and the run has no outcome. A new run can
   resume from the tables that I stored.
-- A panic or a limit that stops a thread inside `work` ends the run too. A few more tasks may start
-  before that's noticed, but fewer than there are threads.
+- Once a thread is stopped, each of the others starts at most one more task. The exception is a run
+  with `threads: 1`, if I call `work` a second time long after the first, and that spare call is
+  stopped at once. A hundredth as many tasks as have already run may then start, but not the root.
+- A thread that's stopped once the root has started elsewhere doesn't cost me the outcome.
 - A tree is refused if it has more than 2^31 tasks, or needs more bytes than an Int can count.
 - A task's cost is 1, plus 1 for each picked child, plus the cost of each other child. It's picked
   for storing if that's at least the spacing, which is the least power of two whose picks fit my

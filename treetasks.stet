@@ -10,6 +10,7 @@
 
 pub module
 
+import hint
 import tasks
 import ./pace { Pace }
 import ./picks
@@ -81,6 +82,8 @@ pub port type Run<Table: Owned> {
   workers: Map<tasks.Notify, Worker> = Map(),
   // This is woken if a panic or a limit stops one of them, which then can't tell the others itself.
   worker_lost: tasks.Notify,
+  // What `tasks.end_wake_count` was at the last search for a lost one. Any loss changes it.
+  end_wake_count: Int,
   // The keys of those that have nothing to do.
   waiting: Set<tasks.Notify> = Set(),
   // The position of the task that's running, while a thread follows the order alone. The scheduler
@@ -142,6 +145,7 @@ pub fn Run.resume(left: WorkLeft, ceiling: Int, threads: ThreadCount) -> Run<Tab
     plan: left.plan,
     scheduler: Scheduler.resume(left, ceiling, threads),
     worker_lost: tasks.Notify.new(),
+    end_wake_count: tasks.end_wake_count(),
     stopwatch: Stopwatch(threads),
   }
 }
@@ -167,12 +171,17 @@ pub fn work<Table: Owned, E>(
   clock: nonblocking fn() -> MonotonicTime? = no_clock,
   load: fn(Int) -> Table fails E = no_loader,
 ) fails tasks.CancelReason | E uses tasks {
+  // This comes first, so that the run knows of a thread however soon it's stopped.
+  key = tasks.Notify.new()
+  worker_lost = run.join(key)
   roster = run.roster()
 
   // This spares a full run a test for each task.
-  if roster.is_whole() { return take_assignments(run, compute, clock) }
+  if roster.is_whole() {
+    return take_assignments(run, key, worker_lost, compute, clock)
+  }
 
-  take_assignments(run, (index, inputs) => {
+  take_assignments(run, key, worker_lost, (index, inputs) => {
     Entry { id, is_load } = roster.entry(index)
     if is_load { load(id) } else { compute(id, inputs) }
   }, clock)
@@ -180,11 +189,11 @@ pub fn work<Table: Owned, E>(
 
 fn take_assignments<Table: Owned, E>(
   run: port Run<Table>,
+  key: tasks.Notify,
+  worker_lost: tasks.Notify,
   compute: fn(Int, [Table]) -> Table fails E,
   clock: nonblocking fn() -> MonotonicTime?,
 ) fails tasks.CancelReason | E uses tasks {
-  key = tasks.Notify.new()
-  worker_lost = run.join(key)
   var assignment = Assignment<Table>.wait
   while assignment is not :stop {
     assignment = match take assignment {
@@ -263,8 +272,11 @@ fn follow_order<Table: Owned, E>(
       and order.position(step.id) == stretch.start + Stack.reduce.calls.size
   }
 
-  Stretch { plan, start, can_be_joined } = stretch
+  hint.no_inline()  // Inlined, the loop is about a tenth slower.
+  Stretch { plan, start, can_be_joined, end_wake_count } = stretch
+  last = plan.task_count() - 1
   var stack = Stack<Table>.new(), position = start
+  var is_only_worker = not can_be_joined, next_look = 0
   loop {
     invariant position == start + Stack.reduce.calls.size
 
@@ -275,13 +287,24 @@ fn follow_order<Table: Owned, E>(
     }
 
     stack.reduce(step, compute)
-    stop_if_canceled()
-    if position + 1 == plan.task_count() or (can_be_joined and not run.advance()) {
-      return run.end_stretch(position, stack, clock())
+
+    // A trial's tasks are tiny, so it's soon enough to let a cancel arrive after every few.
+    if not can_be_joined or position % 8 == 0 or tasks.is_canceled() { stop_if_canceled() }
+    if position == last { break }
+
+    // Looking for a lost worker would slow a run on one thread by a fifth, if its tasks are tiny.
+    // So until there's another to lose, it looks ever more rarely, and just before the root.
+    if position >= next_look {
+      if tasks.end_wake_count() != end_wake_count { break }
+      is_only_worker = is_only_worker and run.worker_count() == 1
+      if is_only_worker { next_look = min(position + position / 100, last - 1) }
     }
 
+    if can_be_joined and not run.advance() { break }
     position += 1
   }
+
+  run.end_stretch(position, stack, clock())
 }
 
 // Naps for as long as one thread does better alone.
@@ -317,8 +340,9 @@ fn wait_for_work<Table: Owned>(
 }
 
 // A thread is to follow the order alone, from `start`. If others may join in, it has to ask before
-// each task, so that they can begin at the very next one however long this one takes.
-internal type Stretch { plan: Plan, start: u32, can_be_joined: Bool }
+// each task, so that they can begin at the very next one however long this one takes. It stops once
+// `tasks.end_wake_count` changes, since no other thread may be left to notice a loss.
+internal type Stretch { plan: Plan, start: u32, can_be_joined: Bool, end_wake_count: Int }
 
 // What a thread should do next.
 internal type Assignment<Table: Owned> =
@@ -331,6 +355,8 @@ internal type Assignment<Table: Owned> =
   | stop
 
 internal fn Run.roster(self) -> Roster { @scheduler.roster }
+
+internal fn Run.worker_count(self) -> Size { @workers.size }
 
 // Returns the key that's woken if a worker is lost.
 internal fn Run.join(edit self, key: tasks.Notify) -> tasks.Notify uses tasks {
@@ -345,7 +371,6 @@ internal fn Run.assign_or_wait(
   now: MonotonicTime?,
 ) -> Assignment<Table>? uses tasks {
   @waiting.swap_remove(key)
-  @abandon_if_a_worker_is_lost()
   assignment = @assign()
   @record_time(now)
   if assignment is not :wait { return assignment }
@@ -379,6 +404,7 @@ fn Run.assign(edit self) -> Assignment<Table> uses tasks {
     else => @scheduler.progress == before
   }
 
+  @abandon_if_a_worker_is_lost()
   if @is_abandoned { return :stop }
   if @stretch is not none { return :wait }
 
@@ -393,7 +419,12 @@ fn Run.assign(edit self) -> Assignment<Table> uses tasks {
     }
   } else if is_alone and @scheduler.resting_position() is some(start) {
     @stretch = start
-    return :stretch(Stretch { plan: @plan, start, can_be_joined: threads > 1 })
+    return :stretch(Stretch {
+      plan: @plan,
+      start,
+      can_be_joined: threads > 1,
+      end_wake_count: @end_wake_count,
+    })
   }
 
   match @scheduler.start_earliest() {
@@ -422,9 +453,6 @@ internal fn Run.finish(
   @tables[id] = table
   callers_id = @scheduler.roster.entry(id).id
   @scheduler.finish(callers_id, _ => {}) catch _ { panic("each job ends once") }
-
-  // Threads that never wait have to notice too. Once a round is soon enough, and costs little.
-  if @scheduler.report.finished_tasks % @workers.size == 0 { @abandon_if_a_worker_is_lost() }
   assignment = @assign()
   @record_time(now)
   assignment
@@ -493,6 +521,8 @@ internal fn Run.abandon(edit self) uses tasks {
 }
 
 fn Run.abandon_if_a_worker_is_lost(edit self) uses tasks {
+  count = tasks.end_wake_count()
+  if replace(edit @end_wake_count, count) == count { return }
   if @workers.any((_, worker) => worker.unit.has_ended()) { @abandon() }
 }
 

@@ -452,26 +452,38 @@ test "a mishap soon stops threads that have plenty of other tasks" {
   expect Clock.monotonic() - start < 1m * rounds + 1s
 }
 
-locked port Starts = StartLog { add, note_stop, so_far }
+locked port Starts = StartLog { arrive, add, so_far }
 
 // `after_stop` has the thread of each task that starts once one thread has been stopped.
-data StartLog { before_stop: Int = 0, after_stop: List<Int>? = none }
+data StartLog { arrived: Set<Int> = Set(), before_stop: Int = 0, after_stop: List<Int> = [] }
 
-fn StartLog.add(edit self, thread: Int) {
-  if edit @after_stop is some(threads) { threads.push(thread) } else { @before_stop += 1 }
+fn StartLog.arrive(edit self, thread: Int) -> MonotonicTime? {
+  @arrived.add(thread)
+  none
 }
 
-fn StartLog.note_stop(edit self) { @after_stop = [] }
+fn StartLog.add(edit self, thread: Int, is_after_stop: Bool) {
+  if is_after_stop { @after_stop.push(thread) } else { @before_stop += 1 }
+}
 
 fn StartLog.so_far(self) -> StartLog { self }
 
-// Stops `f` after a time, wherever it has got to, as a limit would.
-fn stop_after<E: Copy>(time: Duration, f: concurrent fn() fails E) {
-  tasks.isolated(() => tasks.cancel_when(f, () => {
-    if tasks.sleep(time) != :woke { return }
-    Starts.note_stop()
-    panic("its time is up")
-  })) catch tasks.StopReport(_) {}
+// Works on a run until its time is up, and is then stopped wherever it has got to, as by a limit.
+// No run could know of a thread that never reached it, so the stop waits for its first look at the
+// clock.
+fn work_for(time: Duration, thread: Int, duration_of: concurrent fn(Int) -> Duration) {
+  tasks.isolated(
+    () => tasks.cancel_when(
+      () => work(
+        Jobs,
+        (id, _) => start_and_sleep(thread, duration_of(id)),
+        () => Starts.arrive(thread),
+      ),
+      () => while tasks.sleep(time) == :woke {
+        if Starts.so_far().arrived.has(thread) { panic("its time is up") }
+      },
+    )
+  ) catch tasks.StopReport(_) {}
 }
 
 test "whatever a thread is doing when it's stopped, no other starts two more tasks" (seed: u32) {
@@ -486,28 +498,56 @@ test "whatever a thread is doing when it's stopped, no other starts two more tas
   sim.allow_panics(1)
   simulate(only: [], () => {
     with Jobs = Run<Text> { ..Run<Text>.new(plan, ceiling, threads), pace }, Starts = StartLog {} {
-      cores.each(
-        workers,
-        thread => stop_after(if thread == victim { time } else { forever }, () => {
-          work(Jobs, (id, _) => start_and_sleep(thread, durations[id]))
-        }),
-      )
+      cores.each(workers, thread => {
+        work_for(if thread == victim { time } else { forever }, thread, id => durations[id])
+      })
 
-      StartLog { before_stop, after_stop } = Starts.so_far()
-      late = after_stop else []
-      expect Set.of(late).size == late.size and not late.has(victim)
+      StartLog { before_stop, after_stop, .. } = Starts.so_far()
+      expect Set.of(after_stop).size == after_stop.size and not after_stop.has(victim)
 
       has_outcome = (Jobs.take_outcome().table == "") catch NoOutcome(_) { false }
-      if after_stop is none { expect has_outcome }
+      if sim.panic_count() == 0 { expect has_outcome }
       if sizes.size - before_stop > 1 { expect not has_outcome }
     }
   })
 }
 
 fn start_and_sleep(thread: Int, time: Duration) -> Text {
-  Starts.add(thread)
+  Starts.add(thread, is_after_stop: sim.panic_count() > 0)
   _ = tasks.sleep(time)
   ""
+}
+
+test "a run of one thread ends if a spare one comes late, and is stopped at once" {
+  arrival = each(480..500)
+  sim.allow_panics(1)
+  with Jobs = Run<Text>.new(star(500), 1000, 1), Starts = StartLog {} {
+    cores.each(2, thread => {
+      if thread == 1 { _ = tasks.sleep(1h * arrival + 30m) }
+      work_for([forever, 1s][thread], thread, _ => 1h)
+    })
+
+    StartLog { before_stop, after_stop, .. } = Starts.so_far()
+    expect before_stop == arrival + 1 and after_stop.size <= before_stop / 100
+    expect Jobs.take_outcome() fails NoOutcome {}
+  }
+}
+
+test "a thread that another run loses doesn't end this one" {
+  sim.allow_panics(1)
+  outcome = run(star(100), 1000, each(1, 3), (id, inputs) => {
+    _ = tasks.sleep(1ms)
+    if id == 50 { lose_a_thread_of_another_run() }
+    "{inputs.size}"
+  }, test_pace())
+
+  expect outcome.table == "100" and outcome.report.finished_tasks == 101
+}
+
+fn lose_a_thread_of_another_run() {
+  with Jobs = Run<Text>.new(star(1), 2, 1) {
+    expect tasks.isolated(() => work(Jobs, (_, _) => hit_a_bug())) fails tasks.StopReport(_)
+  }
 }
 
 test "a thread that leaves just as another is lost ends the run for the rest" {
