@@ -132,3 +132,12 @@ test "resumed work can be lowered to what the work that's left needs" {
   scheduler.finish(0, _ => {})
   expect scheduler.next_action() == :done and counts_in(scheduler.report) == [2, 3, 0]
 }
+
+test "a refused cut doesn't call the booked bytes the tree's need, or the cut the ceiling" {
+  var scheduler = scheduler_under(400)
+  expect start_all(edit scheduler) == [1, 2, 3, 4]
+  refusal = CeilingTooLow { ceiling: 250, needed_bytes: 400 }
+  expect scheduler.set_ceiling(250) fails CeilingTooLow { ceiling: 250, needed_bytes: 400 }
+  expect "{refusal}"
+    == "a ceiling of 250 bytes is too low, since the least that's possible for now is 400"
+}
