@@ -129,6 +129,16 @@ test "in any order of events, a tree finishes within its bookings and its ceilin
   }
 }
 
+// A refusal's text has both figures, and whatever it calls the need or the ceiling really is.
+fn Trial.check_refusal(self, text: Str, refused: Int, least: Int) {
+  expect numbers_in(text).sorted() == [refused, least]
+  for (words, truth) in [("needs", @scheduler.plan.needed_bytes), ("ceiling is", @ceiling)] {
+    if text.cut_text(words) is (_, some(rest)) { expect numbers_in(rest).first() == truth }
+  }
+}
+
+fn numbers_in(text: Str) -> List<Int> { text.words().filter_map(word => word.to_int()) }
+
 // Tries a ceiling that's at or near the least that's allowed.
 fn Trial.change_ceiling(edit self, edit rng: random.Rng) {
   booked_bytes = model.bytes_to_book(@tasks, @stages, @order[..@scheduler.ledger.booked_count])
@@ -137,6 +147,7 @@ fn Trial.change_ceiling(edit self, edit rng: random.Rng) {
   before = copy @scheduler.report
   if ceiling < needed_bytes {
     expect @scheduler.set_ceiling(ceiling) fails CeilingTooLow { ceiling, needed_bytes }
+    @check_refusal("{CeilingTooLow { ceiling, needed_bytes }}", ceiling, needed_bytes)
   } else {
     @scheduler.set_ceiling(ceiling)
     @ceiling = ceiling
