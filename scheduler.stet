@@ -19,12 +19,13 @@ import ./running { Running }
 
 pub type ThreadCount = Int where it >= 1
 
-// `needed_bytes` is the least ceiling that would have been accepted.
+// `ceiling` was refused, and `needed_bytes` is the least that would have been accepted. Once tasks
+// are booked, that may be more than the tree needs.
 pub data CeilingTooLow { ceiling: Int, needed_bytes: Int }
 
 CeilingTooLow is Shown {
   fn text(self) -> LogLine {
-    "the tree needs {@needed_bytes} bytes, but the ceiling is {@ceiling}"
+    "a ceiling of {@ceiling} bytes is too low: the least possible for now is {@needed_bytes}"
   }
 }
 

@@ -135,7 +135,7 @@ test "tables are never copied, so they can be of a unique type" {
 
 test "a refusal's message says what to change" {
   too_low = CeilingTooLow { ceiling: 129, needed_bytes: 130 }
-  expect "{too_low}" == "the tree needs 130 bytes, but the ceiling is 129"
+  expect "{too_low}" == "a ceiling of 129 bytes is too low: the least possible for now is 130"
   expect "{InvalidTree.unknown_parent(7)}" == "the parent of task 7 isn't in the list"
 }
 

@@ -138,6 +138,5 @@ test "a refused cut doesn't call the booked bytes the tree's need, or the cut th
   expect start_all(edit scheduler) == [1, 2, 3, 4]
   refusal = CeilingTooLow { ceiling: 250, needed_bytes: 400 }
   expect scheduler.set_ceiling(250) fails CeilingTooLow { ceiling: 250, needed_bytes: 400 }
-  expect "{refusal}"
-    == "a ceiling of 250 bytes is too low, since the least that's possible for now is 400"
+  expect "{refusal}" == "a ceiling of 250 bytes is too low: the least possible for now is 400"
 }
