@@ -1,15 +1,7 @@
 # Notes
 
 ## Open questions
-- What should happen if I lower the ceiling below what's already booked? It can't be in force at
-  once without breaking rule 1, since no task is interrupted and no table is dropped. So it's
-  refused, naming the booked bytes, and I can set that amount or try again later. But a run books
-  again as soon as a task finishes, so one with plenty of equal tasks may refuse me until near its
-  end. To be sure of getting memory back I'd need another call, which holds back new bookings until
-  they've fallen to a target. Is that wanted?
-- The report needs a new field to give the highest ceiling. It has a default, so my programs can
-  build and compare reports as before. But a pattern that lists every field of a `Report` needs `..`
-  added, and Stet has no way around that. Is that close enough to compiling unchanged?
+None.
 
 ## Rules that must always hold
 1. The bytes that are booked never exceed the ceiling that's in force.
@@ -43,6 +35,14 @@
     booked, so my real memory stays near the ceiling.
 18. If a panic or a limit stops a thread inside `work` while tasks remain to be started, the run
     ends with no outcome, whatever that thread was doing.
+19. While my target stands, a further task is booked only if the booked bytes would then fit both
+    it and the ceiling. Tasks that are already booked still run, and I get the same root's table.
+20. A ceiling of my target's amount is accepted, at the latest, once the tasks that were booked when
+    I set it have finished.
+21. A target stands until I set another, or any ceiling is accepted. It changes neither the ceiling
+    in force nor the report's ceilings. The call is cheap, and never waits for a task.
+22. A target is refused only if it's below the order's need, and I'm told that need. A refusal
+    changes nothing.
 
 ## Other rules
 - A task needs its inputs, its scratch and its output all at once. None writes over a child's table.
@@ -88,9 +88,12 @@
   skipped tasks.
 - The booked bytes that a new ceiling has to cover include those set aside for tasks that haven't
   started. A booking is never taken back.
-- A raise wakes a run's idle thread if the next task now fits, and books that task at once. If the
-  run is trying one thread alone, the others join in when that ends, as they do for a slow task.
-- A change of ceiling has no time, and doesn't itself alter which threads a scheduler blames on
-  memory. A timed run blames them until one of its threads next asks for a task, finishes or leaves.
+- Raising the ceiling or the target wakes a run's idle thread if the next task now fits, and books
+  that task at once. If the run is trying one thread alone, the others join in when that ends, as
+  they do for a slow task.
+- A change of ceiling or target has no time, and doesn't itself alter which threads a scheduler
+  blames on memory. A timed run blames them until one of its threads next asks for a task, finishes
+  or leaves.
+- While the booked bytes are above my target, no task is booked, even one that would add none.
 - A ceiling counts toward the highest even if no task started under it. One that's set after the
   work has finished is in the report too.
