@@ -75,6 +75,10 @@ pub data Skipped { peak_bytes: Int, leaf_count: Int }
 pub type Ledger {
   pub readonly plan: Plan,
   pub readonly ceiling: Int,
+  // What a further booking has to fit. It's the ceiling, or the caller's target if that's lower.
+  pub readonly booking_limit: Int,
+  // What `booked_count` was when the latest target was set.
+  pub readonly count_at_target: ProofOnly<Int>,
   pub readonly booked_bytes: Int = 0,
   // The tasks before this position have been booked.
   pub readonly booked_count: u32 = 0,
@@ -90,8 +94,13 @@ pub type Ledger {
   pub readonly books: ProofOnly<Books>,
   notes: ProofOnly<Notes>,
 }
-  claim @booked_bytes <= @ceiling, @plan.needed_bytes <= @ceiling
+  claim @booked_bytes <= @ceiling, @plan.needed_bytes <= @booking_limit <= @ceiling
+  claim @booked_bytes <= @booking_limit or @booked_count == @count_at_target
   claim every method except [set_ceiling] { @ceiling == old @ceiling }
+  claim every method except [set_ceiling, set_target] {
+    @booking_limit == old @booking_limit and @count_at_target == old @count_at_target
+  }
+
   claim every pub method { @is_valid() }
 
 // The accounts agree with the books.
@@ -116,6 +125,8 @@ pub fn Ledger.new(plan: Plan, ceiling: Int, chain_weight: u32 = usual_chain_weig
   var ledger = Ledger {
     plan,
     ceiling,
+    booking_limit: ceiling,
+    count_at_target: proof_only(0),
     accounts: Pool(Account {}),
     chains: Pool(Chain {}),
     branches: [Branch {}],
@@ -132,9 +143,17 @@ pub fn Ledger.new(plan: Plan, ceiling: Int, chain_weight: u32 = usual_chain_weig
 
 pub fn Ledger.set_ceiling(edit self, ceiling: Int) {
   proved require @is_valid(), ceiling >= @plan.needed_bytes, ceiling >= @booked_bytes
-  claim identical(self, Ledger { ..old self, ceiling })
+  claim identical(self, Ledger { ..old self, ceiling, booking_limit: ceiling })
 
   @ceiling = ceiling
+  @booking_limit = ceiling
+}
+
+pub fn Ledger.set_target(edit self, target: Int) {
+  proved require @is_valid(), target >= @plan.needed_bytes
+
+  @booking_limit = min(target, @ceiling)
+  @count_at_target = proof_only(Int(@booked_count))
 }
 
 pub inline fn Ledger.account(self, slot: u32) -> read Account { @accounts.slots[slot] }
@@ -162,7 +181,7 @@ pub inline fn Ledger.book_next(edit self) -> u32? {
   proof if @books.are_at_rest() { nothing_is_inherited(self) }
 
   missing = max(0, @shortfall)
-  if missing > @ceiling - @booked_bytes { return none }
+  if missing > @booking_limit - @booked_bytes { return none }
 
   slot = @upcoming
   spec before = @links(@booked_count + 1)

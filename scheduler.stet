@@ -29,6 +29,15 @@ CeilingTooLow is Shown {
   }
 }
 
+// `target` was refused, since it's below what the order needs.
+pub data TargetTooLow { target: Int, needed_bytes: Int }
+
+TargetTooLow is Shown {
+  fn text(self) -> LogLine {
+    "a target of {@target} bytes is too low: the order needs {@needed_bytes}"
+  }
+}
+
 // A task was reported as finished when it hadn't been started, or for a second time.
 pub data NotRunning { id: Int }
 
@@ -85,6 +94,8 @@ pub type Scheduler {
   claim every method except [set_ceiling] {
     @ceiling() == (old self).ceiling() and @report.lowered_from == old @report.lowered_from
   }
+
+  claim every method except [set_ceiling, set_target] { @keeps_target_of(old self) }
 
 // Begins a run that books at most `ceiling` bytes, and has at most `threads` tasks running.
 pub fn Scheduler.new(plan: Plan, ceiling: Int, threads: ThreadCount) -> Scheduler
@@ -143,6 +154,7 @@ pub fn Scheduler.resume(left: WorkLeft, ceiling: Int, threads: ThreadCount) -> S
 // It has the caller's work, ceiling and threads, and nothing has started.
 pub spec fn Scheduler.begins(self, left: WorkLeft, ceiling: Int, threads: Int) -> Bool {
   @ceiling() == ceiling
+    and @booking_limit() == ceiling
     and @report.highest_ceiling() == ceiling
     and @report.needed_bytes == left.needed_bytes
     and @threads == threads
@@ -155,18 +167,34 @@ pub fn Scheduler.ceiling(self) -> Int { @ledger.ceiling }
 // The least ceiling that can be set now.
 pub spec fn Scheduler.least_ceiling(self) -> Int { max(@report.needed_bytes, @booked_bytes()) }
 
-// It has a new ceiling, which its report counts toward the highest. Nothing else has changed.
+// What a further booking has to fit. It's the ceiling, or a target that stands if that's lower.
+pub spec fn Scheduler.booking_limit(self) -> Int { @ledger.booking_limit }
+
+// Says that the task was booked when the latest target was set.
+pub spec fn Scheduler.predates_target(self, id: Int) -> Bool {
+  @progress.order.position(id) < @ledger.count_at_target
+}
+
+// Any target still stands.
+pub spec fn Scheduler.keeps_target_of(self, before: Scheduler) -> Bool {
+  @booking_limit() == before.booking_limit()
+    and @ledger.count_at_target == before.ledger.count_at_target
+}
+
+// It has a new ceiling, which its report counts toward the highest, and no target. Nothing else has
+// changed.
 pub spec fn Scheduler.differs_by_ceiling(self, before: Scheduler, ceiling: Int) -> Bool {
   identical(self, Scheduler { ..before, ledger: @ledger, report: @report })
     and @ceiling() == ceiling
+    and @booking_limit() == ceiling
     and @ledger.books == before.ledger.books
     and @report
       == Report { ..before.report, ceiling: @ceiling(), lowered_from: @report.lowered_from }
     and @report.highest_ceiling() == max(before.report.highest_ceiling(), ceiling)
 }
 
-// Puts a new ceiling in force. It's refused if it's below what the whole order needs, or below the
-// bytes that are booked, since those can't be taken back.
+// Puts a new ceiling in force, and ends any target. It's refused if it's below what the whole order
+// needs, or below the bytes that are booked, since those can't be taken back.
 pub fn Scheduler.set_ceiling(edit self, ceiling: Int) fails CeilingTooLow {
   spec least = (old self).least_ceiling()
 
@@ -186,6 +214,33 @@ pub fn Scheduler.set_ceiling(edit self, ceiling: Int) fails CeilingTooLow {
   @ledger.set_ceiling(ceiling)
   @report.ceiling = ceiling
   @report.lowered_from = if ceiling < highest { highest } else { none }
+}
+
+// It has a new target, and nothing else has changed.
+pub spec fn Scheduler.differs_by_target(self, before: Scheduler, target: Int) -> Bool {
+  identical(self, Scheduler { ..before, ledger: @ledger })
+    and @ledger.books == before.ledger.books
+    and @booking_limit() == min(target, before.ceiling())
+    and @ledger.count_at_target == before.ledger.booked_count
+}
+
+// Books a further task only if the booked bytes would then fit `target`, until another is set or
+// any ceiling is accepted. A ceiling of that amount is accepted, at the latest, once the tasks that
+// are booked now have finished. The target is refused only if it's below what the order needs.
+pub fn Scheduler.set_target(edit self, target: Int) fails TargetTooLow {
+  spec need = (old @report).needed_bytes
+
+  claim fails == (target < need)
+  claim if fails { fails TargetTooLow { target, needed_bytes: need } }
+  claim if fails { identical(self, old self) } else { @differs_by_target(old self, target) }
+  claim never panics
+  claim terminates
+
+  if target < @plan.needed_bytes {
+    fail TargetTooLow { target, needed_bytes: @plan.needed_bytes }
+  }
+
+  @ledger.set_target(target)
 }
 
 // Returns the bytes that are in use, or set aside for tasks that haven't started.

@@ -56,7 +56,13 @@ type Trial {
   scheduler: Scheduler,
   stages: List<Stage>,
   running: List<Int> = [],
+  // How many tasks have been booked, from the start of the order.
+  booked_count: Int = 0,
+  target: Target? = none,
 }
+
+// `booked` has the tasks that were booked when it was set.
+type Target { bytes: Int, booked: List<Int> }
 
 // Half of the trials have the smallest ceiling that's allowed.
 fn Trial.new(edit rng: random.Rng) -> Trial {
@@ -75,13 +81,22 @@ fn Trial.new(edit rng: random.Rng) -> Trial {
   }
 }
 
-fn Trial.expected_next(self) -> Next {
+// Books each task in turn that fits, as far as the earliest that's ready.
+fn Trial.expected_next(edit self) -> Next {
   if @stages.all(stage => stage == :finished) { return :done }
   if @running.size == @threads { return :wait(:threads) }
   id = model.ready_among(@tasks, @stages, @order).first() else return :wait(:ready_tasks)
   position = @order.find(id) else panic("it came from the order")
-  needed = model.bytes_to_book(@tasks, @stages, @order[..position + 1])
-  if needed > @ceiling { :wait(:memory) } else { :start(id) }
+  while @booked_count <= position {
+    needed = model.bytes_to_book(@tasks, @stages, @order[..@booked_count + 1])
+    if needed > @ceiling or (@target is some(target) and needed > target.bytes) {
+      return :wait(:memory)
+    }
+
+    @booked_count += 1
+  }
+
+  :start(id)
 }
 
 fn Trial.ask(edit self) -> Next {
@@ -141,7 +156,7 @@ fn numbers_in(text: Str) -> List<Int> { text.words().filter_map(word => word.to_
 
 // Tries a ceiling that's at or near the least that's allowed.
 fn Trial.change_ceiling(edit self, edit rng: random.Rng) {
-  booked_bytes = model.bytes_to_book(@tasks, @stages, @order[..@scheduler.ledger.booked_count])
+  booked_bytes = model.bytes_to_book(@tasks, @stages, @order[..@booked_count])
   needed_bytes = max(@scheduler.plan.needed_bytes, booked_bytes)
   ceiling = samples.ceiling_near(edit rng, needed_bytes)
   before = copy @scheduler.report
@@ -151,6 +166,7 @@ fn Trial.change_ceiling(edit self, edit rng: random.Rng) {
   } else {
     @scheduler.set_ceiling(ceiling)
     @ceiling = ceiling
+    @target = none
   }
 
   after = @scheduler.report
@@ -174,6 +190,47 @@ test "however the ceiling changes, a tree finishes in order under the one in for
 
       in_use = model.bytes_in_use(trial.tasks, trial.stages)
       expect in_use <= trial.scheduler.booked_bytes() <= trial.ceiling
+    }
+  }
+}
+
+// Tries a target that's near the order's need, the booked bytes or somewhere between.
+fn Trial.change_target(edit self, edit rng: random.Rng) {
+  needed_bytes = @scheduler.plan.needed_bytes
+  excess = max(@scheduler.booked_bytes() - needed_bytes, 0)
+  target = samples.ceiling_near(edit rng, needed_bytes + excess * rng.below(3) / 2)
+  before = copy @scheduler.report
+  if target < needed_bytes {
+    expect @scheduler.set_target(target) fails TargetTooLow { target, needed_bytes }
+    @check_refusal("{TargetTooLow { target, needed_bytes }}", target, needed_bytes)
+  } else {
+    @scheduler.set_target(target)
+    @target = Target { bytes: target, booked: @order[..@booked_count] }
+  }
+
+  expect @scheduler.report == before and @scheduler.ceiling() == @ceiling
+}
+
+test "a target's ceiling is accepted once the tasks that were booked have finished" (seed: u32) {
+  var rng = random.new(seed)
+  for _ in 0..5 {
+    var trial = Trial(edit rng)
+    trial.ceiling *= 4
+    trial.scheduler.set_ceiling(trial.ceiling)
+    loop {
+      match rng.below(40) {
+        0 => trial.change_ceiling(edit rng)
+        1..=4 => trial.change_target(edit rng)
+        5..=14 if not trial.running.is_empty() => trial.finish_any(edit rng)
+        else => if trial.ask() == :done { break }
+      }
+
+      in_use = model.bytes_in_use(trial.tasks, trial.stages)
+      expect in_use <= trial.scheduler.booked_bytes() <= trial.ceiling
+      if trial.target is some(target) and target.booked.all(id => trial.stages[id] == :finished) {
+        var cut = copy trial.scheduler
+        expect cut.set_ceiling(target.bytes) succeeds
+      }
     }
   }
 }

@@ -35,6 +35,7 @@ pub type Next = scheduling.Next
 pub type Action = scheduling.Action
 pub type Shortage = scheduling.Shortage
 pub type CeilingTooLow = scheduling.CeilingTooLow
+pub type TargetTooLow = scheduling.TargetTooLow
 pub type NotRunning = scheduling.NotRunning
 pub type Report = report.Report
 pub type Timing = report.Timing

@@ -1,5 +1,5 @@
-// Changes a scheduler's ceiling while its work is under way.
-import treetasks { CeilingTooLow, Plan, Replanner, Report, Scheduler, Task }
+// Changes a scheduler's ceiling or its target while its work is under way.
+import treetasks { CeilingTooLow, Plan, Replanner, Report, Scheduler, TargetTooLow, Task }
 import ./rescoring { counts_in }
 import ./samples
 
@@ -139,4 +139,48 @@ test "a refused cut doesn't call the booked bytes the tree's need, or the cut th
   refusal = CeilingTooLow { ceiling: 250, needed_bytes: 400 }
   expect scheduler.set_ceiling(250) fails CeilingTooLow { ceiling: 250, needed_bytes: 400 }
   expect "{refusal}" == "a ceiling of 250 bytes is too low: the least possible for now is 400"
+}
+
+// Tasks 2 to 4 are running, and task 5 would fit the ceiling of 420 but not the target of 250.
+fn held_back_scheduler() -> Scheduler {
+  var scheduler = Scheduler(Plan(samples.six_leaves()), 420, 4)
+  expect start_all(edit scheduler) == [1, 2, 3, 4]
+  scheduler.set_target(250)
+  scheduler.finish(1, _ => {})
+  expect scheduler.next() == :wait(:memory) and ceilings_in(scheduler.report) == (420, 420)
+  scheduler
+}
+
+test "a target holds tasks back, and outlasts a refused ceiling, until the cut is accepted" {
+  var scheduler = held_back_scheduler()
+  expect scheduler.set_ceiling(250) fails CeilingTooLow { ceiling: 250, needed_bytes: 310 }
+  scheduler.finish(2, _ => {})
+  expect scheduler.next() == :wait(:memory)
+  expect scheduler.set_ceiling(250) succeeds
+  for id in [3, 4] {
+    scheduler.finish(id, _ => {})
+    expect start_all(edit scheduler) == [id + 2]
+  }
+
+  finish_all(edit scheduler, [5, 6])
+  run_root(edit scheduler)
+  expect ceilings_in(scheduler.report) == (250, 420) and scheduler.report.peak_booked_bytes == 400
+}
+
+test "a target outlasts a refused one, but not a new one or an accepted ceiling" {
+  var scheduler = held_back_scheduler()
+  for target in [149, 0, Int.min_value()] {
+    expect scheduler.set_target(target) fails TargetTooLow { target, needed_bytes: 150 }
+  }
+
+  expect scheduler.next() == :wait(:memory) and ceilings_in(scheduler.report) == (420, 420)
+  if each(true, false) { scheduler.set_target(1000) } else { scheduler.set_ceiling(420) }
+  expect scheduler.next() == :start(5) and scheduler.booked_bytes() == 410
+  expect scheduler.ceiling() == 420 and ceilings_in(scheduler.report) == (420, 420)
+}
+
+test "a target above the ceiling doesn't raise it" {
+  var scheduler = scheduler_under(200)
+  scheduler.set_target(Int.max_value())
+  expect start_all(edit scheduler) == [1, 2] and scheduler.next() == :wait(:memory)
 }

@@ -36,6 +36,9 @@ pub fn four_leaves() -> List<Task> {
 // The same, except that the root's table is as large as a leaf's.
 pub fn five_equal_tables() -> List<Task> { [Task { output: 10 }] + four_leaves()[1..] }
 
+// The same with six leaves, which needs 150 bytes.
+pub fn six_leaves() -> List<Task> { five_equal_tables() + four_leaves()[1..3] }
+
 // A root with two children, each of which has two leaves. It needs 110 bytes.
 pub fn seven_tasks() -> List<Task> {
   scratch: [Size; 7] = [0, 0, 0, 100, 0, 50, 0]
