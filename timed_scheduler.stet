@@ -3,7 +3,7 @@ import ./plan { Plan }
 import ./progress { Progress }
 import ./report { Report }
 import ./reuse { WorkLeft }
-import ./scheduler { Action, CeilingTooLow, Next, NotRunning, Scheduler, ThreadCount }
+import ./scheduler { Action, CeilingTooLow, Next, NotRunning, Scheduler, TargetTooLow, ThreadCount }
 import ./stopwatch { Stopwatch }
 
 // Starts, books and releases just what a `Scheduler` does. The report is exact if, after each
@@ -19,6 +19,7 @@ pub type TimedScheduler { internal readonly scheduler: Scheduler, stopwatch: Sto
   }
 
   claim every method except [set_ceiling] { @ceiling() == (old self).ceiling() }
+  claim every method except [set_ceiling, set_target] { @scheduler.keeps_target_of(old @scheduler) }
 
 // Begins a run that books at most `ceiling` bytes, and has at most `threads` tasks running.
 pub fn TimedScheduler.new(plan: Plan, ceiling: Int, threads: ThreadCount) -> TimedScheduler
@@ -60,6 +61,20 @@ pub fn TimedScheduler.set_ceiling(edit self, ceiling: Int) fails CeilingTooLow {
   claim identical(@stopwatch, old @stopwatch)
 
   @scheduler.set_ceiling(ceiling)
+}
+
+// Sets a target for further bookings, or refuses it, as a `Scheduler` does. A thread that it holds
+// back is idle for lack of memory.
+pub fn TimedScheduler.set_target(edit self, target: Int) fails TargetTooLow {
+  spec need = (old @scheduler).report.needed_bytes
+
+  claim fails == (target < need)
+  claim if fails { fails TargetTooLow { target, needed_bytes: need } }
+  claim if fails { identical(self, old self) }
+  claim if succeeds { @scheduler.differs_by_target(old @scheduler, target) }
+  claim identical(@stopwatch, old @stopwatch)
+
+  @scheduler.set_target(target)
 }
 
 // Returns the bytes that are in use, or set aside for tasks that haven't started.

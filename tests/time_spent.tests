@@ -1,6 +1,8 @@
 // Drives a scheduler with made-up times, and checks what its report says of them.
 import random
-import treetasks { CeilingTooLow, NotRunning, Plan, Report, Scheduler, Task, TimedScheduler }
+import treetasks {
+  CeilingTooLow, NotRunning, Plan, Report, Scheduler, TargetTooLow, Task, TimedScheduler,
+}
 import ./model { Timesheet }
 import ./samples
 
@@ -247,4 +249,19 @@ test "if nothing asks after a raise, memory is blamed until the next finish" {
   scheduler.finish(1, at(10s), _ => {})
   expect scheduler.next(at(20s)) == :start(2)
   expect figures(scheduler.report()) == (20s, 0.5, 1.5)
+}
+
+test "threads that a target holds back are idle for lack of memory" {
+  var scheduler = TimedScheduler(Plan(samples.six_leaves()), 420, 4), now = 0s
+  scheduler.set_target(150)
+  expect scheduler.set_target(149) fails TargetTooLow { target: 149, needed_bytes: 150 }
+  while scheduler.next(at(now)) is :start(id) {
+    expect scheduler.next(at(now)) is :wait(_)
+    now += 10s
+    scheduler.finish(id, at(now), _ => {})
+  }
+
+  report = scheduler.report()
+  expect figures(report) == (70s, 1.0, 12.0 / 7.0)
+  expect report.ceiling == 420 and report.highest_ceiling() == 420
 }
