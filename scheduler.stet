@@ -216,12 +216,17 @@ pub fn Scheduler.set_ceiling(edit self, ceiling: Int) fails CeilingTooLow {
   @report.lowered_from = if ceiling < highest { highest } else { none }
 }
 
+// This target stands, and was set when the scheduler was as in `before`.
+pub spec fn Scheduler.has_target(self, before: Scheduler, target: Int) -> Bool {
+  @booking_limit() == min(target, before.ceiling())
+    and @ledger.count_at_target == before.ledger.booked_count
+}
+
 // It has a new target, and nothing else has changed.
 pub spec fn Scheduler.differs_by_target(self, before: Scheduler, target: Int) -> Bool {
   identical(self, Scheduler { ..before, ledger: @ledger })
     and @ledger.books == before.ledger.books
-    and @booking_limit() == min(target, before.ceiling())
-    and @ledger.count_at_target == before.ledger.booked_count
+    and @has_target(before, target)
 }
 
 // Books a further task only if the booked bytes would then fit `target`, until another is set or

@@ -3,7 +3,7 @@
 // Describe each `Task`, make a `Plan` from them, and have each thread `work` on a `Run` of it. To
 // keep the tables yourself, as on a GPU or in other processes, ask a `Scheduler` what to start, or
 // a `TimedScheduler` for a report that's over time. Each of those three has `set_ceiling`, to
-// change the ceiling while the work is under way.
+// change the ceiling while the work is under way, and `set_target`, to make way for a lower one.
 //
 // To reuse tables, store those that `pick` chooses, ask a `Replanner` for the `WorkLeft`, and give
 // that to the `resume` of a run or a scheduler.
@@ -106,6 +106,7 @@ pub port type Run<Table: Owned> {
   }
 
   claim every method except [set_ceiling] { @scheduler.ceiling() == (old @scheduler).ceiling() }
+  claim every method except [set_ceiling, set_target] { @scheduler.keeps_target_of(old @scheduler) }
 
   // While a thread follows the order alone, no other task is running or booked.
   claim @stretch is none or @scheduler.rests_at(@scheduler.report.finished_tasks)
@@ -213,17 +214,35 @@ fn take_assignments<Table: Owned, E>(
   if tasks.cancel_reason() is some(reason) { fail reason }
 }
 
-// Puts a new ceiling in force, from any thread or from inside a calculation. It's refused if it's
-// below what the whole order needs, or below the bytes that are booked.
+// Puts a new ceiling in force, from any thread or from inside a calculation, and ends any target.
+// It's refused if it's below what the whole order needs, or below the bytes that are booked.
 pub fn Run.set_ceiling(edit self, ceiling: Int) fails CeilingTooLow uses tasks {
   spec least = (old @scheduler).least_ceiling()
 
   claim fails == (ceiling < least)
   claim if fails { fails CeilingTooLow { ceiling, needed_bytes: least } }
   claim if fails { identical(self, old self) } else { @scheduler.ceiling() == ceiling }
+  claim if succeeds { @scheduler.booking_limit() == ceiling }
   claim @scheduler.progress == old @scheduler.progress, identical(@tables, old @tables)
 
   @scheduler.set_ceiling(ceiling)
+  @wake_one_if_needed()
+}
+
+// Books a further task only if the booked bytes would then fit `target`, until another is set or
+// any ceiling is accepted. To give memory back, call this, and then ask for a ceiling of the same
+// amount until it's accepted. That's at the latest once the tasks that are booked now have
+// finished.
+pub fn Run.set_target(edit self, target: Int) fails TargetTooLow uses tasks {
+  spec need = (old @plan).needed_bytes
+
+  claim fails == (target < need)
+  claim if fails { fails TargetTooLow { target, needed_bytes: need } }
+  claim if fails { identical(self, old self) }
+  claim if succeeds { @scheduler.has_target(old @scheduler, target) }
+  claim @scheduler.progress == old @scheduler.progress, identical(@tables, old @tables)
+
+  @scheduler.set_target(target)
   @wake_one_if_needed()
 }
 
@@ -265,7 +284,7 @@ fn follow_order<Table: Owned, E>(
   spec order = stretch.plan.layout
 
   // Each task is the next in the order. Beside the tables that are left, it fits the plan's need,
-  // and so any ceiling that may be set meanwhile.
+  // and so any ceiling or target that may be set meanwhile.
   claim before Stack.reduce(_, step, _) {
     done = Progress.at_rest(order, stretch.start + Stack.reduce.calls.size)
     done.is_ready(step.id)

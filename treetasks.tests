@@ -29,7 +29,7 @@ fn plain_outline(sizes: [Task], id: Int) -> Text {
   outline(id, model.children(sizes, id).map(child => plain_outline(sizes, child)))
 }
 
-locked port Watcher = Watched { advance, peak, hold_to }
+locked port Watcher = Watched { advance, peak, all_stages, hold_to }
 
 type Watched {
   sizes: List<Task>,
@@ -46,6 +46,8 @@ fn Watched.advance(edit self, id: Int, from: Stage, to: Stage) {
 }
 
 fn Watched.peak(self) -> Int { @peak_bytes }
+
+fn Watched.all_stages(self) -> List<Stage> { @stages }
 
 fn Watched.hold_to(edit self, ceiling: Int) {
   @ceiling = ceiling
@@ -972,4 +974,74 @@ test "if every task changes the ceiling, each table is still made and freed once
 fn change_and_compute(ceiling: Int, id: Int, inputs: [Table]) -> Table {
   TracedJobs.set_ceiling(ceiling) catch CeilingTooLow(_) {}
   lifetimes.compute(id, inputs)
+}
+
+test "a run's target holds threads back, until a higher one or any ceiling wakes them" {
+  is_by_ceiling = each(true, false)
+  simulate(only: [], () => with Jobs = Run<Text>.new(Plan(samples.five_equal_tables()), 400, 4) {
+    Jobs.set_target(130)
+    expect Jobs.set_target(129) fails TargetTooLow { target: 129, needed_bytes: 130 }
+    cores.each(5, thread => {
+      if thread < 4 { return work(Jobs, take_an_hour, Clock.monotonic) }
+      _ = tasks.sleep(30m)
+      if is_by_ceiling { Jobs.set_ceiling(400) } else { Jobs.set_target(1000) }
+    })
+
+    report = Jobs.take_outcome().report
+    expect report.ceiling == 400 and report.highest_ceiling() == 400
+    expect is_near(report.mean_busy(), 2.0) and is_near(report.mean_starved(), 0.6)
+  })
+}
+
+test "a resumed run's target can be as low as what the work that's left needs" {
+  left = Replanner(Plan(samples.five_equal_tables())).work_left([1, 2, 3], [])
+  with Jobs = Run<Text>.resume(left, 400, 4) {
+    expect Jobs.set_target(99) fails TargetTooLow { target: 99, needed_bytes: 100 }
+    Jobs.set_target(100)
+    cores.each(4, _ => work(Jobs, take_an_hour, load: id => "stored {id}"))
+    expect Jobs.take_outcome().report.peak_booked_bytes == 100
+  }
+}
+
+test "however its threads interleave, a run with a target soon accepts the cut" (seed: u32) {
+  var rng = random.new(seed)
+  sizes = samples.random_tree(edit rng, 40)
+  plan = Plan(sizes)
+  target = plan.needed_bytes + rng.below(2) * plan.needed_bytes / 4
+  threads = 1 + rng.below(6)
+  pace = Pace(shortest_gap: 1 + rng.below(8), quota: 1 + rng.below(3), nap: 20ms)
+
+  // Tasks start and finish on the hour, so nothing is under way at half past.
+  durations = sizes.map(_ => 1ms + 1h * rng.below(3))
+  delay = 30m + 1h * rng.below(4)
+  simulate(only: [], () => {
+    jobs = Run<Text> { ..Run<Text>.new(plan, 4 * target, threads), pace }
+    with Jobs = jobs, Watcher = Watched { sizes, stages: List.filled(sizes.size, Stage.waiting) } {
+      cores.each(threads + 1, thread => {
+        if thread == threads { return give_back_after(delay, target, plan) }
+        work(Jobs, (id, inputs) => {
+          Watcher.advance(id, :waiting, :running)
+          _ = tasks.sleep(durations[id])
+          Watcher.advance(id, :running, :finished)
+          outline(id, inputs)
+        })
+      })
+
+      expect Jobs.take_outcome().table == plain_outline(sizes, plan.root())
+    }
+  })
+}
+
+fn give_back_after(delay: Duration, target: Int, plan: Plan) {
+  _ = tasks.sleep(delay)
+  order = plan.order()
+  stages = Watcher.all_stages()
+
+  // The bookings go no further than the first leaf that hasn't started.
+  next_leaf = order.find_where(id => stages[id] == :waiting and plan.children(id).is_empty())
+  booked = order.first_items(1 + (next_leaf else order.size))
+  expect Jobs.set_target(target) succeeds
+  while booked.any(id => Watcher.all_stages()[id] != :finished) { _ = tasks.sleep(1h) }
+  expect Jobs.set_ceiling(target) succeeds
+  Watcher.hold_to(target)
 }

@@ -1,14 +1,15 @@
-// Changes the ceiling on real threads, and after each of a million tasks.
+// Changes the ceiling and the target on real threads, and after each of a million tasks.
 import cores
 import random
 import tasks
-import treetasks { CeilingTooLow, Plan, Run, Scheduler, Task }
+import treetasks { CeilingTooLow, Plan, Run, Scheduler, TargetTooLow, Task }
 import ../bench/families { Shape }
 import ../tests/timing
 
 locked port Jobs = Run<Int>
 
 locked port Started = Tally { add, count }
+locked port Finished = Tally { add, count }
 
 type Tally { total: Int = 0 }
 
@@ -53,6 +54,46 @@ fn check_a_raise(is_from_inside: Bool, do_all_wait: Bool) {
   if do_all_wait and outcome.report.peak_running != 4 { panic("the leaves didn't all run at once") }
 }
 
+fn give_memory_back(bytes: Int) {
+  Jobs.set_target(bytes)
+  before = Finished.count()
+  while tasks.sleep(1ms) is :woke {
+    finished = Finished.count() - before
+    Jobs.set_ceiling(bytes) catch CeilingTooLow(_) {
+      if finished >= 20 { panic("the cut was still refused after 20 more tasks") }
+      continue
+    }
+
+    return Console.print("the cut was accepted after {finished} more tasks")
+  }
+}
+
+// Each leaf is a little smaller than the last, so it would fit the bytes that the last one frees.
+fn check_a_cut() {
+  leaves =
+    List.filled_by(1000, nth => Task { parent: 0, output: 8, scratch: 1_000_000 - 100 * nth })
+  plan = Plan([Task { output: 8 }] + leaves)
+  outcome = with Jobs = Run<Int>.new(plan, 4_100_000, 4), Finished = Tally {} {
+    cores.each(5, thread => {
+      if thread == 4 {
+        _ = tasks.sleep(50ms)
+        return give_memory_back(2_100_000)
+      }
+
+      treetasks.work(Jobs, (id, inputs) => {
+        _ = tasks.sleep(10ms)
+        Finished.add()
+        id + inputs.sum()
+      })
+    })
+
+    Jobs.take_outcome()
+  }
+
+  if outcome.table != 1000 * 1001 / 2 { panic("the root's table is wrong") }
+  if outcome.report.ceiling != 2_100_000 { panic("the cut was lost") }
+}
+
 fn check_a_million_raises(shape: Shape, plan: Plan, edit rng: random.Rng) {
   start = Clock.monotonic()
   var scheduler = Scheduler(plan, plan.needed_bytes, 64), running = List<Int>()
@@ -69,18 +110,25 @@ fn check_a_million_raises(shape: Shape, plan: Plan, edit rng: random.Rng) {
   }
 }
 
-fn check_a_million_changes(shape: Shape, plan: Plan) {
+type Limit = ceiling | target
+
+fn check_a_million_changes(shape: Shape, plan: Plan, limit: Limit) {
   start = Clock.monotonic()
   outcome = with Jobs = Run<Int>.new(plan, plan.needed_bytes, 4) {
     cores.each(4, _ => treetasks.work(Jobs, (id, counts) => {
-      Jobs.set_ceiling(plan.needed_bytes * (id % 4)) catch CeilingTooLow(_) {}
+      bytes = plan.needed_bytes * (id % 4)
+      match limit {
+        :ceiling => Jobs.set_ceiling(bytes) catch CeilingTooLow(_) {}
+        :target => Jobs.set_target(bytes) catch TargetTooLow(_) {}
+      }
+
       1 + counts.sum()
     }))
 
     Jobs.take_outcome()
   }
 
-  timing.check_time("{shape}, a run whose tasks each change the ceiling", start)
+  timing.check_time("{shape}, a run whose tasks each change the {limit}", start)
   if outcome.table != plan.order().size { panic("the root's table is wrong") }
 }
 
@@ -89,10 +137,12 @@ fn main() {
     for do_all_wait in [false, true] { check_a_raise(is_from_inside, do_all_wait) }
   }
 
+  check_a_cut()
+
   var rng = random.new(1)
   for shape in Shape.all {
     plan = Plan(families.family_tree(shape, 500_000, edit rng))
     check_a_million_raises(shape, plan, edit rng)
-    check_a_million_changes(shape, plan)
+    for limit in Limit.all { check_a_million_changes(shape, plan, limit) }
   }
 }
