@@ -173,7 +173,7 @@ pub inline fn Ledger.book_next(edit self) -> u32? {
     (old self).slot_of(id) == vacant or @slot_of(id) == (old self).slot_of(id)
   }
 
-  claim result is not none or identical(self, old self)
+  claim if result is none { identical(self, old self) } else { @booked_bytes <= @booking_limit }
 
   // Once every booked task has finished, the next one fits.
   claim if (old @books).are_at_rest() { result is not none }
@@ -291,7 +291,7 @@ pub fn Ledger.skip_to(edit self, end: u32) -> Skipped {
   require @booked_count < end < @plan.task_count()
   proved require @is_valid(), @books.are_at_rest()
   claim @books == Books.at_rest(order, end)
-  claim @booked_bytes <= result.peak_bytes <= @ceiling
+  claim @booked_bytes <= result.peak_bytes <= @plan.needed_bytes
   claim result.leaf_count == order.leaves_from(old @booked_count) - order.leaves_from(end)
 
   proof only_upcoming_is_open(self)

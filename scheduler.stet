@@ -97,6 +97,11 @@ pub type Scheduler {
 
   claim every method except [set_ceiling, set_target] { @keeps_target_of(old self) }
 
+  // A task is booked only if the booked bytes then fit both the target and the ceiling.
+  claim every method {
+    @ledger.booked_count == old @ledger.booked_count or @ledger.booked_bytes <= @booking_limit()
+  }
+
 // Begins a run that books at most `ceiling` bytes, and has at most `threads` tasks running.
 pub fn Scheduler.new(plan: Plan, ceiling: Int, threads: ThreadCount) -> Scheduler
     fails CeilingTooLow {
@@ -246,6 +251,20 @@ pub fn Scheduler.set_target(edit self, target: Int) fails TargetTooLow {
   }
 
   @ledger.set_target(target)
+}
+
+// A ceiling of the target's amount is accepted once the tasks that predate it have finished.
+pub proof fn target_is_reached(scheduler: Scheduler) {
+  require every id in 0..scheduler.progress.order.size() {
+    if scheduler.predates_target(id) { scheduler.progress.is_finished(id) }
+  }
+
+  claim scheduler.least_ceiling() <= scheduler.booking_limit()
+
+  books = scheduler.ledger.books
+  if books.booked_count != scheduler.ledger.count_at_target { return }
+  bookkeeping.only_tables_are_left(books)
+  orders.of_need(books.order, scheduler.plan.needed_bytes, max(books.booked_count - 1, 0))
 }
 
 // Returns the bytes that are in use, or set aside for tasks that haven't started.
@@ -500,6 +519,7 @@ inline fn take_ready(
   proved require is_covered(progress, ledger),
     holds_keys(queue.items(), progress.order, ready_keys(ledger, progress))
   claim is_covered(progress, ledger), keeps_slots(old ledger, ledger)
+  claim identical(ledger, old ledger) or ledger.booked_bytes <= ledger.booking_limit
   claim if result is some(slot) {
     is_taken(queue.items(), ledger, progress, slot)
   } else {
@@ -521,6 +541,7 @@ inline fn take_ready(
     invariant is_covered(progress, ledger),
       holds_keys([], progress.order, ready_keys(ledger, progress))
     invariant identical(ledger, old ledger) or not (old ledger).books.are_at_rest()
+    invariant identical(ledger, old ledger) or ledger.booked_bytes <= ledger.booking_limit
     decreases progress.order.size() - ledger.booked_count
 
     spec before = ledger
