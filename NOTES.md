@@ -32,7 +32,7 @@ None.
 16. A new ceiling is refused only if it's below the whole order's need or the bytes that are booked,
     and I'm told the greater of the two. A refusal changes nothing.
 17. If I guard against a panic and declare my sizes as README.md says to, every copy of a table is
-    booked, so my real memory stays near the ceiling.
+    booked, so my real memory stays near the ceiling, within the room that it says to leave.
 18. If a panic or a limit stops a thread inside `work` while tasks remain to be started, the run
     ends with no outcome, whatever that thread was doing.
 19. While my target stands, a further task is booked only if the booked bytes would then fit both

@@ -98,15 +98,38 @@ earlier than the latest so far counts as that one. If no time has elapsed, both 
 A plain `Scheduler` makes the same decisions without the time. Its calls are `next()` and
 `finish(id, release)`, and its `report` is a field, whose averages are over tasks.
 
+## Leaving room
 The ceiling covers the sizes that you declare, and nothing measures what a task really allocates.
 It leaves out the package's own records. A plan takes 24 bytes for each task, or 32 if any size is
 4 GiB or more. A run adds roughly 100 for each task that's booked and unfinished, and a little for
 each table that it holds.
 
+Stet's allocator also rounds sizes up, and keeps freed memory to use again. So even if your sizes
+are exact, **leave 100 MB plus a third of the ceiling** above it, or measure your own tree. That
+covered these peaks, from slow/room_to_leave.stet on Linux, though it isn't a guarantee.
+
+| Tables | Ceiling | 1 thread | 4 threads | 16 threads |
+|-|-|-|-|-|
+| Mixed sizes, up to 1 MB | 6 MB | 18 MB | 39 MB | 55 MB |
+| Mixed sizes, up to 10 MB | 50 MB | 76 MB | 100 MB | 109 MB |
+| Mixed sizes, up to 50 MB | 235 MB | 295 MB | 349 MB | 364 MB |
+| Mixed sizes, up to 20 MB, with 50 children each | 929 MB | 1,046 MB | 1,070 MB | 1,123 MB |
+| All 100 MB, as one list or in rows of 1 MB | 500 MB | 504 MB | 504 MB | 506 MB |
+| All 100 MB, in rows of 66,000 bytes | 500 MB | 536 MB | 538 MB | 543 MB |
+| All 100 MB, in rows of 1,030 bytes | 500 MB | 650 MB | 653 MB | 655 MB |
+
+The same room covered those trees with their calculations isolated. That wastes more on some short
+rows, and those of 66,000 bytes took 723 MB under 600. Rows of under 1 KB can need more room than
+this, since each list has a cost of its own. Rows of 24 bytes took over twice their size.
+
+**Another job may have to wait for memory that's been freed.** After a busy run's ceiling was cut
+from 410 to 110 MB, lists of 100 MB left the process at once, but rows of 1 MB stayed for 5 s
+(slow/memory_given_back.stet), and have been seen to stay for up to 8. They can stay for a few
+seconds after a run ends, too. So watch the process's resident size before you start that job.
+
 Keep a table's bytes on the heap, in a `List` or a `Box`. What's stored inline, as an array is,
 gets moved between a run's lists, and the room that it leaves isn't given back. A root with 4,100
-children of type `[u8; 65536]` takes twice its ceiling on 4 threads. Boxed, they take what
-Lists do, which is about 7% over it.
+children of type `[u8; 65536]` takes twice its ceiling on 4 threads. Boxed, they take what Lists do.
 
 ## Surviving a panic
 Put `tasks.isolated` around each calculation. Stet copies the table as it comes out, and that can't

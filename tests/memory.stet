@@ -4,7 +4,7 @@ import io
 import tasks
 import treetasks { NoOutcome, Plan, Replanner, Run, Task, ThreadCount, WorkLeft }
 
-type Table = List<List<u8>>
+pub type Table = List<List<u8>>
 
 locked port Jobs = Run<Table>
 
@@ -17,6 +17,8 @@ pub data Trial {
   row_bytes: Size,
   threads: ThreadCount = 4,
   stored: List<Int> = [],
+  // Whether it guards against a panic, in the way that README.md says to.
+  is_guarded: Bool = true,
   // The task that panics, whether it's calculated or loaded.
   victim: Int? = none,
 }
@@ -26,22 +28,24 @@ pub fn four_large_tables() -> List<Task> {
   [Task { output: 8 }] + List.filled(4, Task { parent: 0, output: 100_000_000 })
 }
 
-// Declares the sizes as README.md says to.
 pub fn Trial.work_left(self) -> WorkLeft {
+  if not @is_guarded {
+    return Replanner(Plan(@tasks)).work_left(@stored, changed: [])
+  }
+
   plan = Plan(@tasks.map(task => Task { ..task, scratch: task.scratch + task.output }))
   Replanner(plan, are_loads_isolated: true).work_left(@stored, changed: [])
 }
 
-// Runs under the plan's need, and guards against a panic as README.md says to. Returns true if
-// there's an outcome.
+// Runs under the plan's need. Returns true if there's an outcome.
 pub fn Trial.run(self) -> Bool {
   left = @work_left()
   with Jobs = Run<Table>.resume(left, left.needed_bytes, @threads) {
     cores.each(@threads, _ => {
       treetasks.work(
         Jobs,
-        (id, _) => tasks.isolated(() => @table(id)),
-        load: id => tasks.isolated(() => @table(id)),
+        (id, _) => @table(id),
+        load: id => @table(id),
       ) catch tasks.StopReport(_) {}
     })
 
@@ -52,10 +56,17 @@ pub fn Trial.run(self) -> Bool {
 }
 
 fn Trial.table(self, id: Int) -> Table {
+  if @is_guarded { tasks.isolated(() => @compute(id)) } else { @compute(id) }
+}
+
+fn Trial.compute(self, id: Int) -> Table {
   if id == @victim { panic("this panic is meant, and the program survives it") }
-  bytes = @tasks[id].output
-  List.filled_by(bytes.ceil_div(@row_bytes), row => {
-    List.filled(min(@row_bytes, bytes - row * @row_bytes), u8(1))
+  filled_rows(@tasks[id].output, @row_bytes)
+}
+
+pub fn filled_rows(bytes: Size, row_bytes: Size) -> Table {
+  List.filled_by(bytes.ceil_div(row_bytes), row => {
+    List.filled(min(row_bytes, bytes - row * row_bytes), u8(1))
   })
 }
 
@@ -71,6 +82,8 @@ pub fn can_be_measured() -> Bool {
 
 // The most that the process has ever had resident. So each trial needs a process of its own.
 pub fn peak_bytes() -> Int { bytes_in_status("VmHWM:") }
+
+pub fn resident_bytes() -> Int { bytes_in_status("VmRSS:") }
 
 fn bytes_in_status(label: Str) -> Int {
   status = io.read("/proc/self/status").utf8_lossy()
