@@ -95,5 +95,7 @@ None.
   blames on memory. A timed run blames them until one of its threads next asks for a task, finishes
   or leaves.
 - While the booked bytes are above my target, no task is booked, even one that would add none.
+- A refused ceiling's text gives that amount and the least that's possible for now, in the same
+  words for a new run as for a cut.
 - A ceiling counts toward the highest even if no task started under it. One that's set after the
   work has finished is in the report too.

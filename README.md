@@ -41,7 +41,8 @@ fn main() {
 }
 ```
 `compute` may read files, wait or fail, and its failure ends the run. Its panic ends your program,
-unless you [guard against that](#surviving-a-panic).
+unless you [guard against that](#surviving-a-panic). A limit that stops a thread inside `work` ends
+the run too.
 
 Give each call of `work` a thread of its own. If two share one, a long computation in the first can
 keep the second from starting a task or waking others, so ready tasks wait while threads are idle.
@@ -180,15 +181,40 @@ that lacked memory count as that until a task is next asked for or finished.
 
 A ceiling is refused if it's below the whole order's need, **or below the bytes that are booked at
 that moment**, since those never exceed the ceiling. The refusal names the greater of the two, and
-changes nothing. Set that amount instead, or try again later. With a scheduler, try after a finish
-and before you ask for more. A run books again at each finish, so it may go on refusing for as
-long as it has tasks to fill that memory.
+changes nothing. A busy run books again at each finish, so to be sure of a cut, set a target first.
 
 The report gives the `ceiling` in force and the `highest_ceiling()`, and its peaks and averages
 cover the whole run. Its text shows the highest only if they differ:
 ```text
 ceiling  250 bytes (400 at its highest), where one thread needs 130
 ```
+
+### Giving memory back
+Call `set_target` wherever you could call `set_ceiling`, and then ask for a ceiling of that amount
+until it's accepted. That's at the latest once the tasks that were booked when you set the target
+have finished.
+
+```stet
+fn give_memory_back(bytes: Int) {
+  Jobs.set_target(bytes)
+  loop {
+    return Jobs.set_ceiling(bytes) catch refusal {
+      if tasks.sleep(1ms) is :woke { continue }
+      fail refusal
+    }
+  }
+}
+```
+Run that loop on a thread that isn't working, since a calculation could be waiting for itself. Don't
+set the amount that a refusal names, since that would end the target. The process may also take
+[a few seconds more](#leaving-room) to return the memory.
+- While a target stands, a further task is booked only if the booked bytes would then fit both it
+  and the ceiling. Tasks that are already booked still run. A thread that's held back is idle for
+  lack of memory.
+- It stands until you set another, or any ceiling is accepted. It changes neither the ceiling in
+  force nor the report's ceilings, and the call never waits for a task.
+- It's refused only if it's below the order's need, with a `TargetTooLow` that has the `target` and
+  the `needed_bytes`. A refusal changes nothing.
 
 ## Reusing stored tables
 If your program stores some tables, it can resume a stopped run, or rescore after a change, without
@@ -248,6 +274,8 @@ reuse    4 calculated, 1 loaded and 2 skipped
 `pick` gives the `ids` of the tasks to store, in ascending order, and the `bytes` of their outputs.
 A task's *cost* is 1, plus 1 for each picked child, plus the cost of each other child. It's picked
 if that's at least the *spacing*, which is the smallest power of two whose picks fit your budget.
+In a flat tree, that may pick only the root, as it does for a root over 1,000 leaves unless the
+budget holds every table. You may store other tables too, and they're reused in the same way.
 
 `work_left` takes the tasks whose tables you have, picked or not, and those whose own data has
 changed since. To resume a stopped run, give it no changes. An id that isn't in the tree fails with
@@ -291,7 +319,8 @@ So it costs a scheduler about 40 ns a task. A run reads the clock for each task 
 its threads, but not for the tiny ones that a thread does alone.
 
 Changing the ceiling is cheap too. Driving a scheduler and raising it after every finish takes 45 to
-60 ms, and a run whose tasks each change it takes 60 to 90 ms (test/changing_ceilings.stet).
+60 ms, and a run whose tasks each change it takes 60 to 90 ms (test/changing_ceilings.stet). Setting
+a target costs the same.
 
 Planning is slower unless the parents all come before their children in the list, or all after. It
 takes up to six times as long for most shapes, and twelve times for a path. test/million_tasks.stet
@@ -348,18 +377,23 @@ A scheduler:
   `next` never hands out a load.
 - `set_ceiling` refuses a ceiling exactly when it's below the order's need or the booked bytes. A
   refusal names the greater of the two, and changes nothing.
-- If it accepts, only the ceiling and the report's two ceilings change. The other rules hold however
-  often you call it.
+- If it accepts, any target ends, and otherwise only the ceiling and the report's two ceilings
+  change. The other rules hold however often you change the ceiling or the target.
+- `set_target` refuses a target exactly when it's below the order's need. A refusal names that, and
+  changes nothing. If it accepts, only the target changes, and no call but those two alters it.
+- A task is booked only if the booked bytes then fit both the target and the ceiling.
+- Once the tasks that were booked when you set a target have finished, a ceiling of that amount is
+  accepted, if the target still stands.
 - None of those calls can loop forever.
 
 A run:
 - The scheduler inside it keeps all of those rules, for the ceiling and threads that you gave.
-- Its `set_ceiling` refuses the same ceilings, and a refusal changes nothing. Otherwise it puts
-  yours in force. The call itself never starts or ends a task, or drops a table.
+- Its `set_ceiling` and `set_target` refuse the same amounts, and a refusal changes nothing.
+  Otherwise they put yours in force. Neither call starts or ends a task, or drops a table.
 - It leaves the work to one thread only when every earlier task in the order has finished and no
   other has started. Until it goes back to sharing, no other thread is given a task.
 - That lone thread books nothing, but it follows the order, and the memory in use stays within the
-  order's need. So it fits any ceiling that's accepted.
+  order's need. So it fits any ceiling or target that's accepted.
 
 The time, whatever its values:
 - A `TimedScheduler`'s `next` and `set_ceiling` answer and book as a plain scheduler's would. Its
@@ -402,9 +436,11 @@ These are tested on generated trees and orders of events, against a slow model i
 - A rescoring gives the root's table that a full run would, and its report's counts are right.
 - The earliest ready task starts whenever there's a thread for it and its booking fits.
 - A run finishes and computes what plain recursion does, under its ceiling, however its threads
-  interleave and however that ceiling changes.
+  interleave and however that ceiling or a target changes.
 - If a calculation or a load fails, is canceled or panics, every thread that's left returns, and
   there's no outcome.
+- If a thread is stopped inside `work` while tasks remain to be started, the run ends, whatever that
+  thread was doing. No other starts more than one further task, apart from one case in NOTES.md.
 - A run really drops each table but the root's exactly once, after its parent is computed and before
   its bytes are needed for another task. That test's tables log their own drops.
 - The report's peaks in bytes are right.
@@ -415,5 +451,6 @@ These are tested on generated trees and orders of events, against a slow model i
 Every order, refusal, step, booking and report of a plan or a scheduler is also compared with a
 plain version's (tests/plain.stet), on generated trees and on the benchmark's, under a fixed
 ceiling. Real threads, their timed reports, waking them after a raise, and the choice between one
-thread and several are tested by examples. So are the averages under a ceiling that changes. That a
-million tasks are cheap is only timed, by the scripts above, which fail if any step takes 20 s.
+thread and several are tested by examples. So are the averages under a target or a ceiling that
+changes. That a million tasks are cheap is only timed, by the scripts above, which fail if any step
+takes 20 s. Real memory is only measured, by test/real_memory.stet and the programs in slow/.
