@@ -10,7 +10,6 @@
 
 pub module
 
-import hint
 import tasks
 import ./pace { Pace }
 import ./picks
@@ -292,11 +291,10 @@ fn follow_order<Table: Owned, E>(
       and order.position(step.id) == stretch.start + Stack.reduce.calls.size
   }
 
-  hint.no_inline()  // Inlined, the loop is about a tenth slower.
   Stretch { plan, start, can_be_joined, end_wake_count } = stretch
   last = plan.task_count() - 1
   var stack = Stack<Table>.new(), position = start
-  var is_only_worker = not can_be_joined, next_look = 0
+  var is_only_worker = true, next_look = 0
   loop {
     invariant position == start + Stack.reduce.calls.size
 
@@ -307,20 +305,22 @@ fn follow_order<Table: Owned, E>(
     }
 
     stack.reduce(step, compute)
+    if can_be_joined {
+      // A trial's tasks are tiny, so it's soon enough to let a cancel arrive after every few.
+      if position % 8 == 0 or tasks.is_canceled() { stop_if_canceled() }
+      if position == last or tasks.end_wake_count() != end_wake_count or not run.advance() { break }
+    } else {
+      stop_if_canceled()
 
-    // A trial's tasks are tiny, so it's soon enough to let a cancel arrive after every few.
-    if not can_be_joined or position % 8 == 0 or tasks.is_canceled() { stop_if_canceled() }
-    if position == last { break }
-
-    // Looking for a lost worker would slow a run on one thread by a fifth, if its tasks are tiny.
-    // So until there's another to lose, it looks ever more rarely, and just before the root.
-    if position >= next_look {
-      if tasks.end_wake_count() != end_wake_count { break }
-      is_only_worker = is_only_worker and run.worker_count() == 1
-      if is_only_worker { next_look = min(position + position / 100, last - 1) }
+      // Looking for a lost worker would slow a run on one thread by a fifth, if its tasks are tiny.
+      // So until there's another to lose, it looks ever more rarely, and just before the root.
+      if position >= next_look {
+        if position == last or tasks.end_wake_count() != end_wake_count { break }
+        is_only_worker = is_only_worker and run.worker_count() == 1
+        if is_only_worker { next_look = min(position + position / 100, last - 1) }
+      }
     }
 
-    if can_be_joined and not run.advance() { break }
     position += 1
   }
 
