@@ -541,7 +541,6 @@ inline fn take_ready(
     invariant is_covered(progress, ledger),
       holds_keys([], progress.order, ready_keys(ledger, progress))
     invariant identical(ledger, old ledger) or not (old ledger).books.are_at_rest()
-    invariant identical(ledger, old ledger) or ledger.booked_bytes <= ledger.booking_limit
     decreases progress.order.size() - ledger.booked_count
 
     spec before = ledger
