@@ -1,7 +1,9 @@
 # Notes
 
 ## Open questions
-None.
+- A run with `threads: 1` can be slow to notice one kind of stop, which is given under the other
+  rules. It still ends with no outcome. Noticing at once would slow every such run by up to a
+  quarter if its tasks are tiny, and today's programs have to be no slower. Is that the right trade?
 
 ## Rules that must always hold
 1. The bytes that are booked never exceed the ceiling that's in force.

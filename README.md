@@ -396,9 +396,9 @@ A run:
   order's need. So it fits any ceiling or target that's accepted.
 
 The time, whatever its values:
-- A `TimedScheduler`'s `next` and `set_ceiling` answer and book as a plain scheduler's would. Its
-  `finish` accepts the same tasks and releases the same tables. A call that's refused changes
-  nothing, not even the time.
+- A `TimedScheduler`'s `next`, `set_ceiling` and `set_target` answer and book as a plain scheduler's
+  would. Its `finish` accepts the same tasks and releases the same tables. A call that's refused
+  changes nothing, not even the time.
 - In a timed report, the time that threads were busy or idle for lack of memory is never more than
   your threads times the elapsed time. Adding it up never overflows.
 
