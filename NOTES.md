@@ -1,10 +1,5 @@
 # Notes
 
-## Open questions
-- A run with `threads: 1` can be slow to notice one kind of stop, which is given under the other
-  rules. It still ends with no outcome. Noticing at once would slow every such run by up to a
-  quarter if its tasks are tiny, and today's programs have to be no slower. Is that the right trade?
-
 ## Rules that must always hold
 1. The bytes that are booked never exceed the ceiling that's in force.
 2. Every table and every running task's scratch is covered by a booking. A thread that follows the
@@ -71,9 +66,6 @@
   naps, if each call of `work` has its own thread.
 - Once a task fails or is canceled, no more start, and the run has no outcome. A new run can
   resume from the tables that I stored.
-- Once a thread is stopped, each of the others starts at most one more task. The exception is a run
-  with `threads: 1`, if I call `work` a second time long after the first, and that spare call is
-  stopped at once. A hundredth as many tasks as have already run may then start, but not the root.
 - A thread that's stopped once the root has started elsewhere doesn't cost me the outcome.
 - A tree is refused if it has more than 2^31 tasks, or needs more bytes than an Int can count.
 - A task's cost is 1, plus 1 for each picked child, plus the cost of each other child. It's picked

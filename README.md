@@ -44,6 +44,10 @@ fn main() {
 unless you [guard against that](#surviving-a-panic). A limit that stops a thread inside `work` ends
 the run too.
 
+Once a thread is stopped, each of the others starts at most one more task. The exception is a run
+with `threads: 1`, if you call `work` a second time long after the first, and that spare call is
+stopped at once. A hundredth as many tasks as have already run may then start, but not the root.
+
 Give each call of `work` a thread of its own. If two share one, a long computation in the first can
 keep the second from starting a task or waking others, so ready tasks wait while threads are idle.
 
@@ -440,7 +444,7 @@ These are tested on generated trees and orders of events, against a slow model i
 - If a calculation or a load fails, is canceled or panics, every thread that's left returns, and
   there's no outcome.
 - If a thread is stopped inside `work` while tasks remain to be started, the run ends, whatever that
-  thread was doing. No other starts more than one further task, apart from one case in NOTES.md.
+  thread was doing. No other starts more than one further task, apart from the one case above.
 - A run really drops each table but the root's exactly once, after its parent is computed and before
   its bytes are needed for another task. That test's tables log their own drops.
 - The report's peaks in bytes are right.
