@@ -535,6 +535,35 @@ test "a run of one thread ends if a spare one comes late, and is stopped at once
   }
 }
 
+locked port Numbers = Run<Int>
+
+test "a thread that's stopped as it waits for the root doesn't cost the outcome" {
+  sim.allow_panics(1)
+  with Numbers = Run<Int>.new(Plan([Task { output: 8 }]), 8, 2) {
+    cores.each(2, thread => {
+      if thread == 0 { return work(Numbers, seven_after_an_hour) }
+      _ = tasks.sleep(1m)
+      expect tasks.isolated(() => {
+        tasks.cancel_when(
+          () => work(Numbers, seven_after_an_hour),
+          () => {
+            if tasks.sleep(1m) == :woke { panic("its time is up") }
+          },
+        )
+      }) fails tasks.StopReport(_)
+    })
+
+    expect Numbers.take_outcome().table == 7
+    expect Numbers.take_outcome() fails NoOutcome {}
+    expect "{NoOutcome {}}" == "the run hasn't finished, or its outcome was already taken"
+  }
+}
+
+fn seven_after_an_hour(_id: Int, _inputs: [Int]) -> Int {
+  _ = tasks.sleep(1h)
+  7
+}
+
 test "a thread that another run loses doesn't end this one" {
   sim.allow_panics(1)
   outcome = run(star(100), 1000, each(1, 3), (id, inputs) => {

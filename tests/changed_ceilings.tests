@@ -88,7 +88,8 @@ test "a ceiling below the booked bytes is refused, naming them, until enough tas
   expect scheduler.set_ceiling(250) succeeds
 }
 
-test "bytes that are set aside for a parent can't be given back either" {
+// Tasks 2 and 3 are running, and 100 bytes are set aside for task 1, which is the parent of task 2.
+fn scheduler_with_a_booked_parent() -> Scheduler {
   tasks = [
     Task { output: 0 },
     Task { parent: 0, output: 0, scratch: 100 },
@@ -96,10 +97,16 @@ test "bytes that are set aside for a parent can't be given back either" {
     Task { parent: 0, output: 50 },
   ]
 
-  // Under less than 150, task 3's table would leave task 1 stranded.
   var scheduler = Scheduler(Plan(tasks), 200, 2)
   expect start_all(edit scheduler) == [2, 3]
+  scheduler
+}
+
+test "bytes that are set aside for a parent can't be given back either" {
+  var scheduler = scheduler_with_a_booked_parent()
   expect scheduler.report.needed_bytes == 100 and scheduler.report.peak_used_bytes == 50
+
+  // Under less than 150, task 3's table would leave task 1 stranded.
   expect scheduler.set_ceiling(149) fails CeilingTooLow { ceiling: 149, needed_bytes: 150 }
 }
 
@@ -183,4 +190,23 @@ test "a target above the ceiling doesn't raise it" {
   var scheduler = scheduler_under(200)
   scheduler.set_target(Int.max_value())
   expect start_all(edit scheduler) == [1, 2] and scheduler.next() == :wait(:memory)
+}
+
+test "while the booked bytes are above a target, even a task that would add none waits" {
+  var scheduler = Scheduler(Plan(samples.scratch_only()), 200, 4)
+  expect scheduler.next() == :start(1) and scheduler.next() == :start(2)
+  scheduler.set_target(100)
+  expect scheduler.next() == :wait(:memory)
+  scheduler.finish(1, _ => {})
+  expect scheduler.next() == :start(3) and scheduler.booked_bytes() == 100
+}
+
+test "a task that was booked before a target still starts, and the cut waits for it" {
+  var scheduler = scheduler_with_a_booked_parent()
+  scheduler.set_target(100)
+  scheduler.finish(2, _ => {})
+  expect scheduler.next() == :start(1) and scheduler.booked_bytes() == 150
+  expect scheduler.set_ceiling(100) fails CeilingTooLow { ceiling: 100, needed_bytes: 150 }
+  scheduler.finish(1, _ => {})
+  expect scheduler.set_ceiling(100) succeeds
 }

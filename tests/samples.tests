@@ -48,3 +48,10 @@ pub fn seven_tasks() -> List<Task> {
     scratch: scratch[id],
   })
 }
+
+// A root with three leaves, of which the first two have 100 bytes of scratch. Nothing else takes
+// any, so it needs 100.
+pub fn scratch_only() -> List<Task> {
+  leaves = [100, 100, 0].map(scratch => Task { parent: 0, output: 0, scratch: Size(scratch) })
+  [Task { output: 0 }] + leaves
+}
