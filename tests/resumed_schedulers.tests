@@ -5,6 +5,7 @@ import tasks
 import treetasks {
   CeilingTooLow, NotRunning, Plan, Replanner, Report, Scheduler, TimedScheduler, WorkLeft,
 }
+import ./made_up_time { Driver, at }
 import ./model { Stage }
 import ./rescoring { Rescoring, counts_in }
 import ./samples
@@ -61,8 +62,6 @@ test "with nothing to load, a scheduler does and says what the whole tree's does
   expect "{resumed.report}" == "{whole.report}" and counts_in(resumed.report) == [7, 0, 0]
 }
 
-fn at(time: Duration) -> MonotonicTime { MonotonicTime.distant_past() + time }
-
 test "a caller that doesn't ask about loads is never handed one" {
   sim.allow_panics(2)
   left = left_of_seven([0], [])
@@ -77,23 +76,11 @@ test "a caller that doesn't ask about loads is never handed one" {
   }) fails tasks.StopReport(_)
 }
 
-// Task 5 takes 10 s, the load 3 s, and the rest 1 s each.
+// Task 5 takes 10 s, the load of task 1 takes 3 s, and the rest 1 s each.
 fn timed_report(ceiling: Int) -> Report {
-  var scheduler = TimedScheduler.resume(left_of_seven([3, 1, 3], []), ceiling, 2)
-  var now = 0s, ends = List<(Duration, Int)>()
-  loop {
-    match scheduler.next_action(at(now)) {
-      :calculate(id) => ends.push((now + if id == 5 { 10s } else { 1s }, id))
-      :load(id) => ends.push((now + 3s, id))
-      :wait(_) => {
-        ends.sort()
-        (end, id) = ends.remove(0)
-        now = end
-        scheduler.finish(id, at(now), _ => {})
-      }
-      :done => return scheduler.report()
-    }
-  }
+  scheduler = TimedScheduler.resume(left_of_seven([3, 1, 3], []), ceiling, 2)
+  var driver = Driver(scheduler, [1s, 3s, 1s, 1s, 1s, 10s, 1s])
+  driver.report_after(5)
 }
 
 test "a load's time counts as any task's does" {

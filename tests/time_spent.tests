@@ -3,10 +3,9 @@ import random
 import treetasks {
   CeilingTooLow, NotRunning, Plan, Report, Scheduler, TargetTooLow, Task, TimedScheduler,
 }
+import ./made_up_time { Driver, at }
 import ./model { Timesheet }
 import ./samples
-
-fn at(time: Duration) -> MonotonicTime { MonotonicTime.distant_past() + time }
 
 // A root with four leaves, of which the first two are large and slow. It needs 102 bytes.
 fn two_large_leaves() -> Plan {
@@ -14,33 +13,9 @@ fn two_large_leaves() -> Plan {
   Plan([Task { output: 1 }] + leaves)
 }
 
-fn duration_of(id: Int) -> Duration {
-  if id is 1 | 2 { 10s } else { 1s }
-}
-
-// Runs `two_large_leaves`, and asks for tasks at the time of each finish.
-type Driver { scheduler: TimedScheduler, ends: List<(Duration, Int)> = [] }
-
-fn Driver.new(ceiling: Int, threads: Int, start: Duration = 0s) -> Driver {
-  var driver = Driver { scheduler: TimedScheduler(two_large_leaves(), ceiling, threads) }
-  driver.start_all(start)
-  driver
-}
-
-fn Driver.start_all(edit self, now: Duration) {
-  while @scheduler.next(at(now)) is :start(id) { @ends.push((now + duration_of(id), id)) }
-}
-
-// Finishes tasks in the order that they end, until `count` have finished in all.
-fn Driver.report_after(edit self, count: Int) -> Report {
-  while @scheduler.report().finished_tasks < count {
-    @ends.sort()
-    (now, id) = @ends.remove(0)
-    @scheduler.finish(id, at(now), _ => {})
-    @start_all(now)
-  }
-
-  @scheduler.report()
+// Begins `two_large_leaves`. The large ones take 10 s, and the other tasks 1 s.
+fn drive(ceiling: Int, threads: Int, start: Duration = 0s) -> Driver {
+  Driver(TimedScheduler(two_large_leaves(), ceiling, threads), [1s, 10s, 10s, 1s, 1s], start)
 }
 
 fn figures(report: Report) -> (Duration?, F64, F64) {
@@ -48,7 +23,7 @@ fn figures(report: Report) -> (Duration?, F64, F64) {
 }
 
 test "the averages are over the time from the first start, whatever the clock then says" {
-  var driver = Driver(102, 2, start: each(0s, 5000s))
+  var driver = drive(102, 2, start: each(0s, 5000s))
   expect figures(driver.report_after(2)) == (20s, 1.0, 1.0)
 
   report = driver.report_after(5)
@@ -74,25 +49,25 @@ test "without the time, the averages are over tasks, and the text says so" {
 }
 
 test "spare threads are blamed on memory only as far as there are tasks ready for them" {
-  var driver = Driver(102, 8)
+  var driver = drive(102, 8)
   expect figures(driver.report_after(5)) == (22s, 23.0 / 22.0, 50.0 / 22.0)
 }
 
 test "a ceiling that fits both slow tasks isn't blamed" {
-  var driver = Driver(202, 2)
+  var driver = drive(202, 2)
   report = driver.report_after(5)
   expect figures(report) == (12s, 23.0 / 12.0, 0.0)
   expect "{report}".contains("1.92 busy on average and none ever short of memory")
 }
 
 test "a refused finish doesn't move the time on" {
-  var driver = Driver(102, 2)
+  var driver = drive(102, 2)
   expect driver.scheduler.finish(4, at(500s), _ => {}) fails NotRunning { id: 4 }
   expect figures(driver.report_after(5)) == (22s, 23.0 / 22.0, 20.0 / 22.0)
 }
 
 test "a time that's earlier than the latest counts as the latest" {
-  var driver = Driver(102, 2)
+  var driver = drive(102, 2)
   expect driver.report_after(4).timing?.elapsed == 21s
   driver.scheduler.finish(0, at(15s), _ => {})
   expect figures(driver.scheduler.report()) == (21s, 22.0 / 21.0, 20.0 / 21.0)
@@ -110,7 +85,7 @@ test "if no time elapses, both averages are 0" {
 }
 
 test "asking in vain doesn't extend the report, but its time is the latest" {
-  var driver = Driver(102, 2)
+  var driver = drive(102, 2)
   expect driver.scheduler.next(at(15s)) == :wait(:memory)
   expect figures(driver.scheduler.report()) == (0s, 0.0, 0.0)
   expect figures(driver.report_after(1)) == (15s, 1.0, 1.0)
@@ -120,7 +95,7 @@ test "asking in vain doesn't extend the report, but its time is the latest" {
 }
 
 test "memory isn't blamed for a caller that's slow to ask" {
-  var driver = Driver(102, 2)
+  var driver = drive(102, 2)
   driver.scheduler.finish(1, at(10s), _ => {})
   expect driver.scheduler.next(at(40s)) == :start(2)
   expect figures(driver.scheduler.report()) == (40s, 0.25, 0.25)
@@ -208,47 +183,38 @@ test "no times change a decision, or account for more threads than there are" (s
   }
 }
 
-// Starts the first of `five_equal_tables`, with no room for another.
-fn starved_scheduler() -> TimedScheduler {
-  var scheduler = TimedScheduler(Plan(samples.five_equal_tables()), 130, 4)
-  expect scheduler.next(at(0s)) == :start(1) and scheduler.next(at(0s)) == :wait(:memory)
-  scheduler
-}
-
-// Asks that scheduler for tasks at 5 s, and after each finish. Every task takes 10 s.
-fn figures_at_end(edit scheduler: TimedScheduler) -> (Duration?, F64, F64) {
-  var now = 5s, ends: List<(Duration, Int)> = [(10s, 1)]
-  loop {
-    while scheduler.next(at(now)) is :start(id) { ends.push((now + 10s, id)) }
-    if ends.is_empty() { return figures(scheduler.report()) }
-    (end, id) = ends.remove(0)
-    now = end
-    scheduler.finish(id, at(now), _ => {})
-  }
+// Starts the first of four leaves, with no room for another. Every task takes 10 s.
+fn starved_driver() -> Driver {
+  scheduler = TimedScheduler(Plan(samples.five_equal_tables()), 130, 4)
+  var driver = Driver(scheduler, List.filled(5, 10s))
+  expect driver.running() == [1] and driver.scheduler.next(at(0s)) == :wait(:memory)
+  driver
 }
 
 test "the averages cover the time before a raise and after it" {
-  var scheduler = starved_scheduler()
-  scheduler.set_ceiling(400)
-  expect scheduler.ceiling() == 400 and scheduler.report().ceiling == 400
-  expect figures_at_end(edit scheduler) == (25s, 2.0, 0.6)
+  var driver = starved_driver()
+  driver.scheduler.set_ceiling(400)
+  expect driver.scheduler.ceiling() == 400 and driver.scheduler.report().ceiling == 400
+  driver.start_all(5s)
+  expect figures(driver.report_after(5)) == (25s, 2.0, 0.6)
 }
 
 test "without the raise it takes twice as long, and a refused ceiling alters nothing" {
-  var scheduler = starved_scheduler()
+  var driver = starved_driver()
   if each(false, true) {
-    expect scheduler.set_ceiling(129) fails CeilingTooLow { ceiling: 129, needed_bytes: 130 }
+    expect driver.scheduler.set_ceiling(129) fails CeilingTooLow { ceiling: 129, needed_bytes: 130 }
   }
 
-  expect figures_at_end(edit scheduler) == (50s, 1.0, 1.2)
+  driver.start_all(5s)
+  expect figures(driver.report_after(5)) == (50s, 1.0, 1.2)
 }
 
 test "if nothing asks after a raise, memory is blamed until the next finish" {
-  var scheduler = starved_scheduler()
-  scheduler.set_ceiling(400)
-  scheduler.finish(1, at(10s), _ => {})
-  expect scheduler.next(at(20s)) == :start(2)
-  expect figures(scheduler.report()) == (20s, 0.5, 1.5)
+  var driver = starved_driver()
+  driver.scheduler.set_ceiling(400)
+  driver.scheduler.finish(1, at(10s), _ => {})
+  expect driver.scheduler.next(at(20s)) == :start(2)
+  expect figures(driver.scheduler.report()) == (20s, 0.5, 1.5)
 }
 
 test "threads that a target holds back are idle for lack of memory" {
