@@ -3,7 +3,7 @@ import random
 import sim
 import tasks
 import treetasks {
-  CeilingTooLow, NotRunning, Plan, Replanner, Report, Scheduler, TimedScheduler, WorkLeft,
+  CeilingTooLow, NotRunning, Plan, Replanner, Report, Scheduler, Task, TimedScheduler, WorkLeft,
 }
 import ./made_up_time { Driver, at }
 import ./model { Stage }
@@ -91,6 +91,20 @@ test "a load's time counts as any task's does" {
   roomy = timed_report(80)
   expect roomy.timing?.elapsed == 12s
   expect roomy.mean_busy() == 16.0 / 12.0 and not roomy.was_limited_by_memory()
+}
+
+test "a target holds back isolated loads, which keep the scratch for their copies" {
+  plan = Plan([Task { output: 1 }] + List.filled(4, Task { parent: 0, output: 100, scratch: 170 }))
+  left = Replanner(plan, are_loads_isolated: true).work_left([1, 2, 3], [3])
+  expect left.stale == [3] and left.order() == [3, 4, 1, 2, 0] and left.needed_bytes == 500
+
+  var scheduler = TimedScheduler.resume(left, 1000, 4)
+  scheduler.set_target(500)
+  var driver = Driver(scheduler, List.filled(5, 10s))
+  report = driver.report_after(5)
+  expect report.timing?.elapsed == 50s and counts_in(report) == [3, 2, 0]
+  expect report.mean_busy() == 1.0 and report.mean_starved() == 1.2
+  expect report.peak_booked_bytes == 500 and report.ceiling == 1000
 }
 
 test "in any order of events, the work that's left finishes within its ceiling" (seed: u32) {

@@ -231,3 +231,30 @@ test "threads that a target holds back are idle for lack of memory" {
   expect figures(report) == (70s, 1.0, 12.0 / 7.0)
   expect report.ceiling == 420 and report.highest_ceiling() == 420
 }
+
+// Runs `scratch_only` to its end, on two threads. Task 2 waits 7 s for task 1's memory.
+fn finished_scheduler() -> TimedScheduler {
+  var driver = Driver(TimedScheduler(Plan(samples.scratch_only()), 100, 2), [0s, 7s, 1s, 1s])
+  expect driver.report_after(4).timing?.elapsed == 8s
+  driver.scheduler
+}
+
+test "the text rounds each average by itself" {
+  text = "{finished_scheduler().report()}"
+  expect text.contains("1.13 busy on average and 0.88 idle for lack of memory")
+}
+
+test "once the work is done, a new ceiling is still reported, and refusals are as before" {
+  var scheduler = finished_scheduler()
+  before = "{scheduler.report()}"
+  for ceiling in [900, 300] { scheduler.set_ceiling(ceiling) }
+  expect before.lines()[1] == "ceiling  100 bytes, where one thread needs 100"
+  expect "{scheduler.report()}" == before.replace("100 bytes", "300 bytes (900 at its highest)")
+
+  expect scheduler.set_target(99) fails TargetTooLow { target: 99, needed_bytes: 100 }
+  refusal = TargetTooLow { target: 99, needed_bytes: 100 }
+  expect "{refusal}" == "a target of 99 bytes is too low: the order needs 100"
+
+  expect scheduler.finish(0, at(8s), _ => {}) fails NotRunning { id: 0 }
+  expect "{NotRunning { id: 0 }}" == "task 0 isn't running"
+}
