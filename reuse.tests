@@ -1,12 +1,8 @@
 import random
 import ./tests/rescoring { Rescoring }
-import ./tests/samples
+import ./tests/samples { left_of_seven }
 
 const all_seven = [0, 1, 2, 3, 4, 5, 6]
-
-fn left_of_seven(stored: [Int], changed: [Int]) -> WorkLeft {
-  Replanner(Plan(samples.seven_tasks())).work_left(stored, changed)
-}
 
 fn WorkLeft.loads(self) -> List<Int> { @order().filter(id => @is_load(id)) }
 

@@ -5,7 +5,7 @@ import system { FakeLog }
 import ./tests/lifetimes { Table }
 import ./tests/model { Stage, Timesheet }
 import ./tests/rescoring { Rescoring, counts_in }
-import ./tests/samples
+import ./tests/samples { left_of_seven }
 
 locked port Jobs = Run<Text>
 
@@ -732,10 +732,6 @@ fn erratic_clock() -> MonotonicTime? {
   MonotonicTime.distant_past() + 1us * Random.below(1 << Random.below(62))
 }
 
-fn left_of_seven(stored: [Int], changed: [Int]) -> WorkLeft {
-  Replanner(Plan(samples.seven_tasks())).work_left(stored, changed)
-}
-
 test "a resumed run passes a loaded table to its parent, under the lower ceiling that it needs" {
   left = left_of_seven([3, 1, 3], [])
   threads = each(1, 3)
@@ -870,7 +866,7 @@ test "a resumed run frees each table once, whether it was calculated or loaded" 
 
 test "a raise wakes the idle threads, whether it's from a calculation or another thread" {
   is_from_inside = each(true, false)
-  simulate(only: [], () => with Jobs = Run<Text>.new(Plan(samples.five_equal_tables()), 130, 4) {
+  simulate(only: [], () => with Jobs = Run<Text>.new(Plan(samples.four_leaves()), 130, 4) {
     cores.each(5, thread => {
       if thread == 4 { return raise_after_5h(not is_from_inside) }
       work(Jobs, (id, inputs) => {
@@ -892,7 +888,7 @@ fn raise_after_5h(should_raise: Bool) {
 }
 
 test "a run refuses a ceiling below its booked bytes, and goes on" {
-  with Jobs = Run<Text>.new(Plan(samples.five_equal_tables()), 400, 4) {
+  with Jobs = Run<Text>.new(Plan(samples.four_leaves()), 400, 4) {
     cores.each(5, thread => {
       if thread < 4 { return work(Jobs, take_an_hour) }
       _ = tasks.sleep(30m)
@@ -907,7 +903,7 @@ test "a run refuses a ceiling below its booked bytes, and goes on" {
 }
 
 test "a resumed run can be lowered to what the work that's left needs" {
-  left = Replanner(Plan(samples.five_equal_tables())).work_left([1, 2, 3], [])
+  left = Replanner(Plan(samples.four_leaves())).work_left([1, 2, 3], [])
   with Jobs = Run<Text>.resume(left, 400, 4) {
     expect Jobs.set_ceiling(99) fails CeilingTooLow { ceiling: 99, needed_bytes: 100 }
     Jobs.set_ceiling(100)
@@ -1007,7 +1003,7 @@ fn change_and_compute(ceiling: Int, id: Int, inputs: [Table]) -> Table {
 
 test "a run's target holds threads back, until a higher one or any ceiling wakes them" {
   is_by_ceiling = each(true, false)
-  simulate(only: [], () => with Jobs = Run<Text>.new(Plan(samples.five_equal_tables()), 400, 4) {
+  simulate(only: [], () => with Jobs = Run<Text>.new(Plan(samples.four_leaves()), 400, 4) {
     Jobs.set_target(130)
     expect Jobs.set_target(129) fails TargetTooLow { target: 129, needed_bytes: 130 }
     cores.each(5, thread => {
@@ -1023,7 +1019,7 @@ test "a run's target holds threads back, until a higher one or any ceiling wakes
 }
 
 test "a resumed run's target can be as low as what the work that's left needs" {
-  left = Replanner(Plan(samples.five_equal_tables())).work_left([1, 2, 3], [])
+  left = Replanner(Plan(samples.four_leaves())).work_left([1, 2, 3], [])
   with Jobs = Run<Text>.resume(left, 400, 4) {
     expect Jobs.set_target(99) fails TargetTooLow { target: 99, needed_bytes: 100 }
     Jobs.set_target(100)

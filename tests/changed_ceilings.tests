@@ -3,9 +3,7 @@ import treetasks { CeilingTooLow, Plan, Replanner, Report, Scheduler, TargetTooL
 import ./rescoring { counts_in }
 import ./samples
 
-fn scheduler_under(ceiling: Int) -> Scheduler {
-  Scheduler(Plan(samples.five_equal_tables()), ceiling, 4)
-}
+fn scheduler_under(ceiling: Int) -> Scheduler { Scheduler(Plan(samples.four_leaves()), ceiling, 4) }
 
 fn start_all(edit scheduler: Scheduler) -> List<Int> {
   var started = List<Int>()
@@ -127,7 +125,7 @@ test "threads that lacked memory are still blamed at a finish, if nothing asked 
 }
 
 test "resumed work can be lowered to what the work that's left needs" {
-  left = Replanner(Plan(samples.five_equal_tables())).work_left([1, 2, 3], [])
+  left = Replanner(Plan(samples.four_leaves())).work_left([1, 2, 3], [])
   var scheduler = Scheduler.resume(left, 400, 4)
   expect scheduler.set_ceiling(99) fails CeilingTooLow { ceiling: 99, needed_bytes: 100 }
   scheduler.set_ceiling(100)

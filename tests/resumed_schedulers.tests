@@ -3,16 +3,12 @@ import random
 import sim
 import tasks
 import treetasks {
-  CeilingTooLow, NotRunning, Plan, Replanner, Report, Scheduler, Task, TimedScheduler, WorkLeft,
+  CeilingTooLow, NotRunning, Plan, Replanner, Report, Scheduler, Task, TimedScheduler,
 }
 import ./made_up_time { Driver, at }
 import ./model { Stage }
 import ./rescoring { Rescoring, counts_in }
-import ./samples
-
-fn left_of_seven(stored: [Int], changed: [Int]) -> WorkLeft {
-  Replanner(Plan(samples.seven_tasks())).work_left(stored, changed)
-}
+import ./samples { left_of_seven }
 
 fn released_by(edit scheduler: Scheduler, id: Int) -> List<Int> {
   var released = List<Int>()

@@ -1,5 +1,7 @@
-// Makes trees and ceilings for the tests.
+// Makes trees, ceilings and work that's left for the tests.
 import random
+import ../plan { Plan }
+import ../reuse { Replanner, WorkLeft }
 import ../tree { Task }
 
 // Returns a tree of 1 to `max_count` tasks. Trees range from paths to bushes, and their sizes from
@@ -29,15 +31,14 @@ pub fn ceiling_near(edit rng: random.Rng, bytes: Int) -> Int {
 }
 
 // A root with four leaves. It needs 130 bytes to run one leaf at a time, and 400 to run them all.
-pub fn four_leaves() -> List<Task> {
-  [Task { output: 1 }] + List.filled(4, Task { parent: 0, output: 10, scratch: 90 })
-}
-
-// The same, except that the root's table is as large as a leaf's.
-pub fn five_equal_tables() -> List<Task> { [Task { output: 10 }] + four_leaves()[1..] }
+pub fn four_leaves() -> List<Task> { root_with_leaves(4) }
 
 // The same with six leaves, which needs 150 bytes.
-pub fn six_leaves() -> List<Task> { five_equal_tables() + four_leaves()[1..3] }
+pub fn six_leaves() -> List<Task> { root_with_leaves(6) }
+
+fn root_with_leaves(count: Size) -> List<Task> {
+  [Task { output: 10 }] + List.filled(count, Task { parent: 0, output: 10, scratch: 90 })
+}
 
 // A root with two children, each of which has two leaves. It needs 110 bytes.
 pub fn seven_tasks() -> List<Task> {
@@ -47,6 +48,11 @@ pub fn seven_tasks() -> List<Task> {
     output: 10,
     scratch: scratch[id],
   })
+}
+
+// The work that's left of those seven.
+pub fn left_of_seven(stored: [Int], changed: [Int]) -> WorkLeft {
+  Replanner(Plan(seven_tasks())).work_left(stored, changed)
 }
 
 // A root with three leaves, of which the first two have 100 bytes of scratch. Nothing else takes

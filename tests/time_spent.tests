@@ -185,7 +185,7 @@ test "no times change a decision, or account for more threads than there are" (s
 
 // Starts the first of four leaves, with no room for another. Every task takes 10 s.
 fn starved_driver() -> Driver {
-  scheduler = TimedScheduler(Plan(samples.five_equal_tables()), 130, 4)
+  scheduler = TimedScheduler(Plan(samples.four_leaves()), 130, 4)
   var driver = Driver(scheduler, List.filled(5, 10s))
   expect driver.running() == [1] and driver.scheduler.next(at(0s)) == :wait(:memory)
   driver
