@@ -47,8 +47,8 @@ test "bookings can reach the largest Int" {
   }
 }
 
-// A run of a random tree, and the test's own record of it.
-type Trial {
+// A scheduler for a random tree, and the test's own record, against which each step is checked.
+type Audit {
   tasks: List<Task>,
   order: List<Int>,
   ceiling: Int,
@@ -58,20 +58,22 @@ type Trial {
   running: List<Int> = [],
   // How many tasks have been booked, from the start of the order.
   booked_count: Int = 0,
-  target: Target? = none,
+  target: ExpectedTarget? = none,
+  peak_used: Int = 0,
+  peak_booked: Int = 0,
 }
 
 // `booked` has the tasks that were booked when it was set.
-type Target { bytes: Int, booked: List<Int> }
+type ExpectedTarget { bytes: Int, booked: List<Int> }
 
-// Half of the trials have the smallest ceiling that's allowed.
-fn Trial.new(edit rng: random.Rng) -> Trial {
+// Half of them have the smallest ceiling that's allowed.
+fn Audit.new(edit rng: random.Rng) -> Audit {
   tasks = samples.random_tree(edit rng, 60)
   plan = Plan(tasks)
   order = plan.order()
   ceiling = model.sequential_peak(tasks, order) + rng.below(2) * rng.below(1 << rng.below(14))
   threads = 1 + rng.below(12)
-  Trial {
+  Audit {
     stages: List.filled(tasks.size, Stage.waiting),
     scheduler: Scheduler(plan, ceiling, threads),
     tasks,
@@ -82,7 +84,7 @@ fn Trial.new(edit rng: random.Rng) -> Trial {
 }
 
 // Books each task in turn that fits, as far as the earliest that's ready.
-fn Trial.expected_next(edit self) -> Next {
+fn Audit.expected_next(edit self) -> Next {
   if @stages.all(stage => stage == :finished) { return :done }
   if @running.size == @threads { return :wait(:threads) }
   id = model.ready_among(@tasks, @stages, @order).first() else return :wait(:ready_tasks)
@@ -99,7 +101,7 @@ fn Trial.expected_next(edit self) -> Next {
   :start(id)
 }
 
-fn Trial.ask(edit self) -> Next {
+fn Audit.ask(edit self) -> Next {
   next = @scheduler.next()
   expect next == @expected_next()
   if next is :wait(_) { expect not @running.is_empty() }
@@ -111,7 +113,7 @@ fn Trial.ask(edit self) -> Next {
   next
 }
 
-fn Trial.finish_any(edit self, edit rng: random.Rng) {
+fn Audit.finish_any(edit self, edit rng: random.Rng) {
   // Mostly the newest task finishes, so that old ones straggle.
   at = if rng.below(3) == 0 { rng.below(@running.size) } else { @running.size - 1 }
   id = @running.remove(at)
@@ -121,31 +123,8 @@ fn Trial.finish_any(edit self, edit rng: random.Rng) {
   expect released == model.children(@tasks, id)
 }
 
-test "in any order of events, a tree finishes within its bookings and its ceiling" (seed: u32) {
-  var rng = random.new(seed)
-  for _ in 0..5 {
-    var trial = Trial(edit rng), peak_used = 0, peak_booked = 0
-    loop {
-      if not trial.running.is_empty() and rng.below(4) == 0 {
-        trial.finish_any(edit rng)
-      } else if trial.ask() == :done {
-        break
-      }
-
-      in_use = model.bytes_in_use(trial.tasks, trial.stages)
-      expect in_use <= trial.scheduler.booked_bytes() <= trial.ceiling
-      peak_used = max(peak_used, in_use)
-      peak_booked = max(peak_booked, trial.scheduler.booked_bytes())
-    }
-
-    expect trial.scheduler.report.peak_used_bytes == peak_used
-    expect trial.scheduler.report.peak_booked_bytes == peak_booked
-    expect trial.scheduler.booked_bytes() == trial.tasks[try trial.order.last()].output
-  }
-}
-
 // A refusal's text has both figures, and whatever it calls the need or the ceiling really is.
-fn Trial.check_refusal(self, text: Str, refused: Int, least: Int) {
+fn Audit.check_refusal(self, text: Str, refused: Int, least: Int) {
   expect numbers_in(text).sorted() == [refused, least]
   for (words, truth) in [("needs", @scheduler.plan.needed_bytes), ("ceiling is", @ceiling)] {
     if text.cut_text(words) is (_, some(rest)) { expect numbers_in(rest).first() == truth }
@@ -155,7 +134,7 @@ fn Trial.check_refusal(self, text: Str, refused: Int, least: Int) {
 fn numbers_in(text: Str) -> List<Int> { text.words().filter_map(word => word.to_int()) }
 
 // Tries a ceiling that's at or near the least that's allowed.
-fn Trial.change_ceiling(edit self, edit rng: random.Rng) {
+fn Audit.change_ceiling(edit self, edit rng: random.Rng) {
   booked_bytes = model.bytes_to_book(@tasks, @stages, @order[..@booked_count])
   needed_bytes = max(@scheduler.plan.needed_bytes, booked_bytes)
   ceiling = samples.ceiling_near(edit rng, needed_bytes)
@@ -175,27 +154,8 @@ fn Trial.change_ceiling(edit self, edit rng: random.Rng) {
   expect @scheduler.ceiling() == @ceiling and @scheduler.booked_bytes() == booked_bytes
 }
 
-test "however the ceiling changes, a tree finishes in order under the one in force" (seed: u32) {
-  var rng = random.new(seed)
-  for _ in 0..5 {
-    var trial = Trial(edit rng)
-    loop {
-      if rng.below(4) == 0 {
-        trial.change_ceiling(edit rng)
-      } else if not trial.running.is_empty() and rng.below(4) == 0 {
-        trial.finish_any(edit rng)
-      } else if trial.ask() == :done {
-        break
-      }
-
-      in_use = model.bytes_in_use(trial.tasks, trial.stages)
-      expect in_use <= trial.scheduler.booked_bytes() <= trial.ceiling
-    }
-  }
-}
-
 // Tries a target that's near the order's need, the booked bytes or somewhere between.
-fn Trial.change_target(edit self, edit rng: random.Rng) {
+fn Audit.change_target(edit self, edit rng: random.Rng) {
   needed_bytes = @scheduler.plan.needed_bytes
   excess = max(@scheduler.booked_bytes() - needed_bytes, 0)
   target = samples.ceiling_near(edit rng, needed_bytes + excess * rng.below(3) / 2)
@@ -205,33 +165,74 @@ fn Trial.change_target(edit self, edit rng: random.Rng) {
     @check_refusal("{TargetTooLow { target, needed_bytes }}", target, needed_bytes)
   } else {
     @scheduler.set_target(target)
-    @target = Target { bytes: target, booked: @order[..@booked_count] }
+    @target = ExpectedTarget { bytes: target, booked: @order[..@booked_count] }
   }
 
   expect @scheduler.report == before and @scheduler.ceiling() == @ceiling
 }
 
+// Takes random steps until the work is done. Of every 40, about `ceiling_changes` try a new ceiling
+// and `target_changes` a new target.
+fn Audit.run_to_end(
+  edit self,
+  edit rng: random.Rng,
+  ceiling_changes: Int = 0,
+  target_changes: Int = 0,
+) {
+  loop {
+    roll = rng.below(40)
+    if roll < ceiling_changes {
+      @change_ceiling(edit rng)
+    } else if roll < ceiling_changes + target_changes {
+      @change_target(edit rng)
+    } else if not @running.is_empty() and rng.below(4) == 0 {
+      @finish_any(edit rng)
+    } else if @ask() == :done {
+      break
+    }
+
+    @check_bytes()
+  }
+
+  expect @scheduler.report.peak_used_bytes == @peak_used
+  expect @scheduler.report.peak_booked_bytes == @peak_booked
+  expect @scheduler.booked_bytes() == @tasks[@order[@order.size - 1]].output
+}
+
+fn Audit.check_bytes(edit self) {
+  in_use = model.bytes_in_use(@tasks, @stages)
+  expect in_use <= @scheduler.booked_bytes() <= @ceiling
+  @peak_used = max(@peak_used, in_use)
+  @peak_booked = max(@peak_booked, @scheduler.booked_bytes())
+  if @target is some(target) and target.booked.all(id => @stages[id] == :finished) {
+    var cut = copy @scheduler
+    expect cut.set_ceiling(target.bytes) succeeds
+  }
+}
+
+test "in any order of events, a tree finishes within its bookings and its ceiling" (seed: u32) {
+  var rng = random.new(seed)
+  for _ in 0..5 {
+    var audit = Audit(edit rng)
+    audit.run_to_end(edit rng)
+  }
+}
+
+test "however the ceiling changes, a tree finishes in order under the one in force" (seed: u32) {
+  var rng = random.new(seed)
+  for _ in 0..5 {
+    var audit = Audit(edit rng)
+    audit.run_to_end(edit rng, ceiling_changes: 10)
+  }
+}
+
 test "a target's ceiling is accepted once the tasks that were booked have finished" (seed: u32) {
   var rng = random.new(seed)
   for _ in 0..5 {
-    var trial = Trial(edit rng)
-    trial.ceiling *= 4
-    trial.scheduler.set_ceiling(trial.ceiling)
-    loop {
-      match rng.below(40) {
-        0 => trial.change_ceiling(edit rng)
-        1..=4 => trial.change_target(edit rng)
-        5..=14 if not trial.running.is_empty() => trial.finish_any(edit rng)
-        else => if trial.ask() == :done { break }
-      }
-
-      in_use = model.bytes_in_use(trial.tasks, trial.stages)
-      expect in_use <= trial.scheduler.booked_bytes() <= trial.ceiling
-      if trial.target is some(target) and target.booked.all(id => trial.stages[id] == :finished) {
-        var cut = copy trial.scheduler
-        expect cut.set_ceiling(target.bytes) succeeds
-      }
-    }
+    var audit = Audit(edit rng)
+    audit.ceiling *= 4
+    audit.scheduler.set_ceiling(audit.ceiling)
+    audit.run_to_end(edit rng, ceiling_changes: 1, target_changes: 4)
   }
 }
 

@@ -34,6 +34,6 @@ fn main() {
   for shape in Shape.all {
     tasks = tree_of(shape, edit rng)
     check("{shape}", tasks, edit rng)
-    check("shuffled {shape}", timing.shuffled(tasks, edit rng), edit rng)
+    check("shuffled {shape}", shapes.shuffled(tasks, edit rng), edit rng)
   }
 }

@@ -6,7 +6,7 @@ import exec
 import random
 import tasks
 import treetasks { Task }
-import ../tests/memory { Trial, one_list }
+import ../tests/memory { Workload, one_list }
 
 const megabyte = 1_000_000
 
@@ -34,9 +34,9 @@ fn Sample.sizes(self) -> List<Task> {
 }
 
 fn measure(sample: Sample, threads: Int, is_guarded: Bool) {
-  trial = Trial { tasks: sample.sizes(), row_bytes: sample.row_bytes, threads, is_guarded }
-  ceiling = trial.work_left().needed_bytes
-  if not trial.run() { panic("the run has no outcome") }
+  workload = Workload { tasks: sample.sizes(), row_bytes: sample.row_bytes, threads, is_guarded }
+  ceiling = workload.work_left().needed_bytes
+  if not workload.run() { panic("the run has no outcome") }
 
   peak = memory.peak_bytes()
   manner = if is_guarded { "guarded" } else { "unguarded" }

@@ -4,18 +4,13 @@ import random
 import tasks
 import treetasks { CeilingTooLow, Plan, Run, Scheduler, TargetTooLow, Task }
 import ../bench/families { Shape }
+import ../tests/tally { Tally }
 import ../tests/timing
 
 locked port Jobs = Run<Int>
 
-locked port Started = Tally { add, count }
-locked port Finished = Tally { add, count }
-
-type Tally { total: Int = 0 }
-
-fn Tally.add(edit self) { @total += 1 }
-
-fn Tally.count(self) -> Int { @total }
+locked port Started = Tally
+locked port Finished = Tally
 
 // It spins as a real calculation would, so its thread can't help to wake the others.
 fn spin_until_started(count: Int) {
@@ -36,7 +31,7 @@ fn raise_once_the_others_wait() {
 // end before the next thread is awake.
 fn check_a_raise(is_from_inside: Bool, do_all_wait: Bool) {
   plan = Plan([Task { output: 10 }] + List.filled(4, Task { parent: 0, output: 10, scratch: 90 }))
-  outcome = with Jobs = Run<Int>.new(plan, 130, 4), Started = Tally {} {
+  outcome = with Jobs = Run<Int>.new(plan, 130, 4), Started = Tally() {
     cores.each(if is_from_inside { 4 } else { 5 }, thread => {
       if thread == 4 { return raise_once_the_others_wait() }
       treetasks.work(Jobs, (id, inputs) => {
@@ -73,7 +68,7 @@ fn check_a_cut() {
   leaves =
     List.filled_by(1000, nth => Task { parent: 0, output: 8, scratch: 1_000_000 - 100 * nth })
   plan = Plan([Task { output: 8 }] + leaves)
-  outcome = with Jobs = Run<Int>.new(plan, 4_100_000, 4), Finished = Tally {} {
+  outcome = with Jobs = Run<Int>.new(plan, 4_100_000, 4), Finished = Tally() {
     cores.each(5, thread => {
       if thread == 4 {
         _ = tasks.sleep(50ms)

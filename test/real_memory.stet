@@ -2,22 +2,22 @@
 import exec
 import random
 import treetasks { Task }
-import ../tests/memory { Trial, four_large_tables, one_list }
+import ../tests/memory { Workload, four_large_tables, one_list }
 
 // These are each run 20 more times, in a process that's limited to 600 MB.
-fn examples() -> List<Trial> {
+fn examples() -> List<Workload> {
   [
-    Trial { tasks: four_large_tables(), row_bytes: one_list },
-    Trial { tasks: four_large_tables(), row_bytes: 1_000_000 },
-    Trial { tasks: four_large_tables(), row_bytes: one_list, victim: 3 },
+    Workload { tasks: four_large_tables(), row_bytes: one_list },
+    Workload { tasks: four_large_tables(), row_bytes: 1_000_000 },
+    Workload { tasks: four_large_tables(), row_bytes: one_list, victim: 3 },
   ]
 }
 
 // No tree needs as many as ten tables, so one copy that isn't booked is over 10% of the ceiling.
-fn drawn_trial(seed: Int) -> Trial {
+fn drawn_workload(seed: Int) -> Workload {
   var rng = random.new(seed)
   count = 1 + rng.below(7)
-  Trial {
+  Workload {
     tasks: List.filled_by(count, id => Task {
       parent: if id == 0 { none } else { rng.below(id) },
       output: if id > 0 and rng.below(4) == 0 { 8 } else { 100_000_000 },
@@ -29,19 +29,19 @@ fn drawn_trial(seed: Int) -> Trial {
   }
 }
 
-fn trials() -> List<Trial> { List.filled_by(40, drawn_trial) + examples() }
+fn workloads() -> List<Workload> { List.filled_by(40, drawn_workload) + examples() }
 
-fn check(trial: Trial) {
-  left = trial.work_left()
+fn check(workload: Workload) {
+  left = workload.work_left()
   ceiling = left.needed_bytes
-  does_panic = trial.victim is some(id) and left.order().has(id)
-  has_outcome = trial.run()
+  does_panic = workload.victim is some(id) and left.order().has(id)
+  has_outcome = workload.run()
   peak = memory.peak_bytes()
   Console.print("{peak.with_commas()} bytes, under a ceiling of {ceiling.with_commas()}")
   if has_outcome == does_panic { panic("there's an outcome unless a task panics") }
 
   // Stet's allocator wastes more on short rows.
-  room = if trial.row_bytes < 1_000_000 { ceiling / 5 } else { ceiling / 10 }
+  room = if workload.row_bytes < 1_000_000 { ceiling / 5 } else { ceiling / 10 }
   if peak > ceiling + room { panic("the process went too far over its ceiling") }
 }
 
@@ -51,13 +51,16 @@ fn check_in_new_process(index: Int, settings: [exec.EnvVar]) {
 
 fn main() {
   if not memory.can_be_measured() { return }
-  if Env.args().first()?.to_int() is some(index) { return check(trials()[index]) }
+  if Env.args().first()?.to_int() is some(index) { return check(workloads()[index]) }
 
   limit = exec.EnvVar { name: "STET_MEMORY", value: "600M" }
-  for index, trial in trials() {
+  for index, workload in workloads() {
     check_in_new_process(index, [])
-    if not examples().has(trial) { continue }
-    if trial.work_left().needed_bytes > 500_000_000 { panic("the guard needs too high a ceiling") }
+    if not examples().has(workload) { continue }
+    if workload.work_left().needed_bytes > 500_000_000 {
+      panic("the guard needs too high a ceiling")
+    }
+
     for _ in 0..20 { check_in_new_process(index, [limit]) }
   }
 }

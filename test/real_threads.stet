@@ -2,24 +2,13 @@
 import cores
 import tasks
 import treetasks { Plan, Run, Task }
+import ../tests/digest { digest }
+import ../tests/shapes { balanced_tree }
+import ../tests/tally { Tally }
 
 locked port Jobs = Run<Int>
 
 data Diverged { id: Int }
-
-fn balanced_tree(task_count: Size, table_bytes: Size) -> Plan {
-  Plan(List.filled_by(task_count, id => Task {
-    parent: if id == 0 { none } else { (id - 1) / 2 },
-    output: table_bytes,
-  }))
-}
-
-// The result depends on every task below, and on the order of the inputs.
-fn digest(id: Int, inputs: [Int]) -> Int {
-  var hash = id
-  for input in inputs { hash = (hash * 31 + input * input) % 1_000_000_007 }
-  hash
-}
 
 fn plain_digest(task_count: Size) -> Int {
   var digests = List.filled(task_count, 0)
@@ -31,7 +20,7 @@ fn plain_digest(task_count: Size) -> Int {
 }
 
 fn check_a_million_tasks() {
-  plan = balanced_tree(1_000_000, 8)
+  plan = Plan(balanced_tree(1_000_000))
   expected = plain_digest(1_000_000)
   unlimited = Int.max_value()
   for (ceiling, threads) in [
@@ -58,7 +47,7 @@ fn diverge(id: Int, inputs: [Int]) -> Int {
 }
 
 fn check_a_failure() {
-  with Jobs = Run<Int>.new(balanced_tree(10_000, 8), 1000, 4) {
+  with Jobs = Run<Int>.new(Plan(balanced_tree(10_000)), 1000, 4) {
     cores.each(4, _ => treetasks.work(Jobs, diverge)) catch Diverged { id: 700 } { return }
   }
 
@@ -68,7 +57,7 @@ fn check_a_failure() {
 // The other threads are waiting for the task that panics, by the time that it does.
 fn check_a_panic() {
   for threads in [1, 4] {
-    with Jobs = Run<Int>.new(balanced_tree(10_000, 8), 1000, threads) {
+    with Jobs = Run<Int>.new(Plan(balanced_tree(10_000)), 1000, threads) {
       cores.each(
         4,
         _ => tasks.isolated(() => treetasks.work(Jobs, panic_at_700)) catch tasks.StopReport(_) {},
@@ -86,19 +75,13 @@ fn panic_at_700(id: Int, inputs: [Int]) -> Int {
   panic("this panic is meant, and its thread survives it")
 }
 
-locked port Progress = Tally { add, count }
-
-type Tally { finished: Int = 0 }
-
-fn Tally.add(edit self) { @finished += 1 }
-
-fn Tally.count(self) -> Int { @finished }
+locked port Progress = Tally
 
 // One leaf among many tiny ones can't end until the other threads have finished all the rest.
 fn check_a_straggler() {
   leaf_count = 200_000
   plan = Plan([Task { output: 8 }] + List.filled(leaf_count, Task { parent: 0, output: 8 }))
-  outcome = with Jobs = Run<Int>.new(plan, plan.needed_bytes, 4), Progress = Tally {} {
+  outcome = with Jobs = Run<Int>.new(plan, plan.needed_bytes, 4), Progress = Tally() {
     cores.each(4, _ => treetasks.work(Jobs, (id, inputs) => {
       deadline = Clock.monotonic() + 60s
       while id == leaf_count / 2 and Progress.count() < leaf_count - 1 {
@@ -121,7 +104,7 @@ fn check_a_straggler() {
 
 // The slow tasks make the run change between one thread and several, many times over.
 fn check_mixed_tasks() {
-  plan = balanced_tree(300_000, 8)
+  plan = Plan(balanced_tree(300_000))
   outcome = with Jobs = Run<Int>.new(plan, 2 * plan.needed_bytes, 4) {
     cores.each(4, _ => treetasks.work(Jobs, (id, inputs) => {
       if id % 1999 == 0 { _ = tasks.sleep(2ms) }

@@ -4,18 +4,13 @@ import random
 import tasks
 import treetasks { Outcome, Plan, Replanner, Run, Task, WorkLeft }
 import ../bench/families
+import ../tests/digest { digest }
+import ../tests/shapes { balanced_tree }
 
 locked port Jobs = Run<Int>
 
 fn check(is_true: Bool, what: Str) {
   if not is_true { panic("expected {what}") }
-}
-
-// The result depends on the data of every task below, and on the order of the inputs.
-fn digest(data: Int, inputs: [Int]) -> Int {
-  var hash = data
-  for input in inputs { hash = (hash * 31 + input * input) % 1_000_000_007 }
-  hash
 }
 
 // Runs some work on one thread, and stores each picked table that it makes.
@@ -36,10 +31,7 @@ fn score(left: WorkLeft, dna: [Int], picked: Set<Int>, edit store: Map<Int, Int>
 
 fn check_a_search() {
   task_count = 1_048_575
-  plan = Plan(List.filled_by(task_count, id => Task {
-    parent: if id == 0 { none } else { (id - 1) / 2 },
-    output: 8,
-  }))
+  plan = Plan(balanced_tree(task_count))
 
   picks = treetasks.pick(plan, 80_000)
   check(

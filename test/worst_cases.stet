@@ -5,6 +5,7 @@
 // of those ancestors are booked while every leaf runs.
 import random
 import treetasks { Scheduler, Task }
+import ../tests/shapes
 import ../tests/timing { Finisher }
 
 const task_count = 1_000_000
@@ -57,7 +58,7 @@ fn add_leg(edit tasks: List<Task>, spine: Int, shape: Shape) {
 fn main() {
   var rng = random.new(1)
   for shape in Shape.all {
-    tasks = timing.shuffled(tree_of(shape), edit rng)
+    tasks = shapes.shuffled(tree_of(shape), edit rng)
     plan = timing.plan("{shape}", tasks)
     leaf_count = 1 + tasks.count(task => task.scratch > 0) - Int(shape == :dry_comb)
     for finisher in Finisher.all {

@@ -12,7 +12,7 @@ locked port Jobs = Run<Table>
 pub const one_list: Size = 1 << 40
 
 // The tasks have their true sizes, and each allocates only its table.
-pub data Trial {
+pub data Workload {
   tasks: List<Task>,
   row_bytes: Size,
   threads: ThreadCount = 4,
@@ -28,7 +28,7 @@ pub fn four_large_tables() -> List<Task> {
   [Task { output: 8 }] + List.filled(4, Task { parent: 0, output: 100_000_000 })
 }
 
-pub fn Trial.work_left(self) -> WorkLeft {
+pub fn Workload.work_left(self) -> WorkLeft {
   if not @is_guarded {
     return Replanner(Plan(@tasks)).work_left(@stored, changed: [])
   }
@@ -38,7 +38,7 @@ pub fn Trial.work_left(self) -> WorkLeft {
 }
 
 // Runs under the plan's need. Returns true if there's an outcome.
-pub fn Trial.run(self) -> Bool {
+pub fn Workload.run(self) -> Bool {
   left = @work_left()
   with Jobs = Run<Table>.resume(left, left.needed_bytes, @threads) {
     cores.each(@threads, _ => {
@@ -55,11 +55,11 @@ pub fn Trial.run(self) -> Bool {
   true
 }
 
-fn Trial.table(self, id: Int) -> Table {
+fn Workload.table(self, id: Int) -> Table {
   if @is_guarded { tasks.isolated(() => @compute(id)) } else { @compute(id) }
 }
 
-fn Trial.compute(self, id: Int) -> Table {
+fn Workload.compute(self, id: Int) -> Table {
   if id == @victim { panic("this panic is meant, and the program survives it") }
   filled_rows(@tasks[id].output, @row_bytes)
 }
@@ -80,7 +80,7 @@ pub fn can_be_measured() -> Bool {
   false
 }
 
-// The most that the process has ever had resident. So each trial needs a process of its own.
+// The most that the process has ever had resident. So each workload needs a process of its own.
 pub fn peak_bytes() -> Int { bytes_in_status("VmHWM:") }
 
 pub fn resident_bytes() -> Int { bytes_in_status("VmRSS:") }

@@ -11,17 +11,6 @@ pub type Finisher = oldest | newest | any
 
 locked port Jobs = Run<Int>
 
-// Returns the same tree, with other ids.
-pub fn shuffled(tasks: [Task], edit rng: random.Rng) -> List<Task> {
-  var new_ids = List.filled_by(tasks.size, id => id), renumbered = copy tasks
-  rng.shuffle(edit new_ids)
-  for id, task in tasks {
-    renumbered[new_ids[id]] = Task { ..task, parent: task.parent.map(parent => new_ids[parent]) }
-  }
-
-  renumbered
-}
-
 pub fn plan(name: Str, tasks: [Task]) -> Plan {
   start = Clock.monotonic()
   planned = Plan(tasks)
