@@ -5,75 +5,28 @@ import system { FakeLog }
 import ./tests/lifetimes { Table }
 import ./tests/model { Stage, Timesheet }
 import ./tests/rescoring { Rescoring, counts_in }
+import ./tests/pause { pause }
+import ./tests/run/helpers {
+  Jobs, Setup, is_near, outline, paced_run, random_pace, run, scratch_star, slow_after_100, star,
+  take_an_hour, test_pace,
+}
+import ./tests/run/watcher { Watched, Watcher, watch_task, watched_outline }
 import ./tests/samples { left_of_seven }
 
-locked port Jobs = Run<Text>
-
-fn run<E: Copy>(
-  plan: Plan,
-  ceiling: Int,
-  threads: ThreadCount,
-  compute: concurrent fn(Int, [Text]) -> Text fails E,
-  take pace: Pace = Pace(),
-  clock: concurrent fn() -> MonotonicTime? = no_clock,
-) -> Outcome<Text> {
-  with Jobs = Run<Text> { ..Run<Text>.new(plan, ceiling, threads), pace } {
-    cores.each(threads, _ => work(Jobs, compute, clock))
-    Jobs.take_outcome()
-  }
-}
-
-fn outline(id: Int, inputs: [Text]) -> Text { "{id}({inputs.join(" ")})" }
-
-fn plain_outline(sizes: [Task], id: Int) -> Text {
-  outline(id, model.children(sizes, id).map(child => plain_outline(sizes, child)))
-}
-
-locked port Watcher = Watched { advance, peak, all_stages, hold_to }
-
-type Watched {
-  sizes: List<Task>,
-  stages: List<Stage>,
-  peak_bytes: Int = 0,
-  ceiling: Int = Int.max_value(),
-}
-
-fn Watched.advance(edit self, id: Int, from: Stage, to: Stage) {
-  expect @stages[id] == from
-  @stages[id] = to
-  @peak_bytes = max(@peak_bytes, @in_use())
-  expect @in_use() <= @ceiling
-}
-
-fn Watched.peak(self) -> Int { @peak_bytes }
-
-fn Watched.all_stages(self) -> List<Stage> { @stages }
-
-fn Watched.hold_to(edit self, ceiling: Int) {
-  @ceiling = ceiling
-  expect @in_use() <= ceiling
-}
-
-fn Watched.in_use(self) -> Int { model.bytes_in_use(@sizes, @stages) }
+// A program can't choose a run's pace, but a test has to, since real trials are far apart.
+pub fn with_pace<T: Owned>(take jobs: Run<T>, take pace: Pace) -> Run<T> { Run<T> { ..jobs, pace } }
 
 test "however its threads interleave, a run stays under its ceiling and is right" (seed: u32) {
   var rng = random.new(seed)
-  sizes = samples.random_tree(edit rng, 40)
-  plan = Plan(sizes)
-  ceiling = plan.needed_bytes + rng.below(2) * plan.needed_bytes / 2
-  expected = plain_outline(sizes, try sizes.find_where(task => task.parent is none))
-  simulate(only: [], () => {
-    with Watcher = Watched { sizes, stages: List.filled(sizes.size, Stage.waiting) } {
-      outcome = run(plan, ceiling, 3, (id, inputs) => {
-        Watcher.advance(id, :waiting, :running)
-        _ = tasks.sleep(1ms * Sim.below(20))
-        Watcher.advance(id, :running, :finished)
-        outline(id, inputs)
-      })
+  setup = Setup { ..Setup(edit rng, 40), threads: 3, pace: Pace() }
+  simulate(only: [], () => with Watcher = Watched(setup.sizes) {
+    Outcome { table, report } = setup.run_to_end((id, inputs) => {
+      watch_task(id, () => { _ = tasks.sleep(1ms * Sim.below(20)) })
+      outline(id, inputs)
+    })
 
-      expect outcome.table == expected and outcome.report.finished_tasks == sizes.size
-      expect Watcher.peak() <= ceiling
-    }
+    expect table == setup.root_outline() and report.finished_tasks == setup.sizes.size
+    expect Watcher.peak() <= setup.ceiling
   })
 }
 
@@ -166,8 +119,8 @@ test "a thread that's left waiting is blamed on memory, though nothing wakes it"
 
 test "with room for one task at a time, a run follows the plan's order" (seed: u32) {
   var rng = random.new(seed)
-  sizes = samples.random_tree(edit rng, 60)
-  plan = Plan(sizes)
+  setup = Setup(edit rng, 60)
+  Setup { sizes, plan, .. } = setup
   var started = List<Int>()
   outcome = with Jobs = Run<Text>.new(plan, 2 * plan.needed_bytes, 1) {
     work(Jobs, (id, inputs) => {
@@ -178,7 +131,7 @@ test "with room for one task at a time, a run follows the plan's order" (seed: u
     Jobs.take_outcome()
   }
 
-  expect started == plan.order() and outcome.table == plain_outline(sizes, plan.root())
+  expect started == plan.order() and outcome.table == setup.root_outline()
   expect outcome.report == Report {
     ceiling: 2 * plan.needed_bytes,
     needed_bytes: plan.needed_bytes,
@@ -209,32 +162,13 @@ test "spare threads wait for a run that has room for one, and stop when it does"
 
 test "a run that keeps changing between one thread and several is still right" (seed: u32) {
   var rng = random.new(seed)
-  sizes = samples.random_tree(edit rng, 60)
-  plan = Plan(sizes)
-  ceiling = plan.needed_bytes * (1 + rng.below(3))
-  pace = Pace(shortest_gap: 1 + rng.below(2), quota: 1 + rng.below(3), nap: 20ms)
-  simulate(only: [], () => {
-    with Watcher = Watched { sizes, stages: List.filled(sizes.size, Stage.waiting) } {
-      outcome = run(plan, ceiling, 3, (id, inputs) => {
-        Watcher.advance(id, :waiting, :running)
-        _ = tasks.sleep(sim.one_of([0s, 1ms, 1ms, 1ms, 2ms, 5ms, 50ms]))
-        Watcher.advance(id, :running, :finished)
-        outline(id, inputs)
-      }, pace)
-
-      Report { finished_tasks, peak_used_bytes, peak_booked_bytes, .. } = outcome.report
-      expect outcome.table == plain_outline(sizes, plan.root()) and finished_tasks == sizes.size
-      expect Watcher.peak() <= peak_used_bytes <= peak_booked_bytes <= ceiling
-    }
+  pace = random_pace(edit rng, max_gap: 2)
+  setup = Setup { ..Setup(edit rng, 60), threads: 3, pace }
+  simulate(only: [], () => with Watcher = Watched(setup.sizes) {
+    Outcome { table, report } = setup.run_to_end(watched_outline)
+    expect table == setup.root_outline() and report.finished_tasks == setup.sizes.size
+    expect Watcher.peak() <= report.peak_used_bytes <= report.peak_booked_bytes <= setup.ceiling
   })
-}
-
-// A test's clock ticks in milliseconds, so its naps are longer than real ones.
-fn test_pace() -> Pace { Pace(shortest_gap: 4, quota: 5, nap: 10ms) }
-
-// A root with this many leaves, which run in the order of their ids.
-fn star(leaf_count: Size) -> Plan {
-  Plan([Task { output: 1 }] + List.filled(leaf_count, Task { parent: 0, output: 1 }))
 }
 
 test "tiny tasks run on one thread, but long ones after them still overlap" {
@@ -285,11 +219,6 @@ test "a failure or a deadline ends a run while one thread works alone" {
   ) fails tasks.CancelReason(_)
 }
 
-fn slow_after_100(id: Int, _inputs: [Text]) -> Text {
-  _ = tasks.sleep(if id > 100 { 1m } else { 1ms })
-  "{id}"
-}
-
 test "a thread that's canceled as it naps or waits leaves the others to share the work" {
   // A trial is due when the latecomers arrive, so the first keeps time and the second waits.
   (quitter_arrival, helper_arrival) = each((10ms, 15ms), (15ms, 10ms))
@@ -297,7 +226,7 @@ test "a thread that's canceled as it naps or waits leaves the others to share th
   expect not pace.begin_trial(0)
 
   start = Clock.monotonic()
-  with Jobs = Run<Text> { ..Run<Text>.new(star(102), 1000, 3), pace } {
+  with Jobs = paced_run(star(102), 1000, 3, pace) {
     cores.each(3, thread => {
       _ = tasks.sleep([0s, quitter_arrival, helper_arrival][thread])
       if thread != 1 { return work(Jobs, slow_after_100) }
@@ -315,9 +244,8 @@ test "a thread that's canceled as it naps or waits leaves the others to share th
 }
 
 test "memory is blamed before the first trial, even if a thread comes late" {
-  leaves = List.filled(100, Task { parent: 0, output: 0, scratch: 10 })
-  plan = Plan([Task { output: 0 }] + leaves)
-  with Jobs = Run<Text> { ..Run<Text>.new(plan, 10, 2), pace: test_pace() } {
+  plan = scratch_star(100)
+  with Jobs = paced_run(plan, 10, 2, test_pace()) {
     cores.each(2, thread => {
       _ = tasks.sleep(20ms * thread)
       work(Jobs, slow_after_100)
@@ -344,14 +272,12 @@ locked port TracedJobs = Run<Table>
 
 test "a run frees each table once, before its bytes go to another task" (seed: u32) {
   var rng = random.new(seed)
-  sizes = samples.random_tree(edit rng, 40)
-  plan = Plan(sizes)
-  ceiling = plan.needed_bytes + rng.below(3) * plan.needed_bytes / 2
+  Setup { sizes, plan, ceiling, .. } = Setup(edit rng, 40)
 
   // The tables are all on a stack, or all in the map, or else they move between the two.
   (threads, pace) = each((1, Pace()), (3, Pace()), (3, Pace(shortest_gap: 1, quota: 2, nap: 20ms)))
   simulate(only: [], () => with Log = FakeLog.new() {
-    with TracedJobs = Run<Table> { ..Run<Table>.new(plan, ceiling, ThreadCount(threads)), pace } {
+    with TracedJobs = with_pace(Run<Table>.new(plan, ceiling, ThreadCount(threads)), pace) {
       cores.each(threads, _ => work(TracedJobs, lifetimes.compute))
       expect lifetimes.live_tables(Log.lines, sizes, ceiling) == [plan.root()]
       expect TracedJobs.take_outcome().table.id == plan.root()
@@ -417,25 +343,19 @@ fn hit_a_bug() -> Text { panic("the task has a bug") }
 
 test "every thread returns, and there's an outcome unless a task had a mishap" (seed: u32) {
   var rng = random.new(seed)
-  sizes = samples.random_tree(edit rng, 30)
-  plan = Plan(sizes)
-  ceiling = plan.needed_bytes * (1 + rng.below(3))
-  (threads, workers) = (1 + rng.below(4), 1 + rng.below(4))
-  pace = Pace(shortest_gap: 1 + rng.below(8), quota: 1 + rng.below(3), nap: 20ms)
+  setup = Setup(edit rng, 30)
+  workers = 1 + rng.below(4)
   mishap = each(Mishap.all)
-  victim = if rng.below(5) == 0 { -1 } else { rng.below(sizes.size) }
+  victim = if rng.below(5) == 0 { -1 } else { rng.below(setup.sizes.size) }
   sim.allow_panics(1)
-  simulate(only: [], () => with Jobs = Run<Text> { ..Run<Text>.new(plan, ceiling, threads), pace } {
-    cores.each(workers, _ => work_until_mishap(mishap, victim, _ => {
-      _ = tasks.sleep(sim.one_of([0s, 1ms, 1ms, 1ms, 2ms, 5ms, 50ms]))
-    }))
-
+  simulate(only: [], () => with Jobs = setup.begin() {
+    cores.each(workers, _ => work_until_mishap(mishap, victim, _ => pause()))
     if victim >= 0 {
       expect Jobs.take_outcome() fails NoOutcome {}
     } else {
       outcome = Jobs.take_outcome()
-      expect outcome.table == plain_outline(sizes, plan.root())
-      expect outcome.report.peak_running <= min(threads, workers)
+      expect outcome.table == setup.root_outline()
+      expect outcome.report.peak_running <= min(setup.threads, workers)
     }
   })
 }
@@ -490,27 +410,22 @@ fn work_for(time: Duration, thread: Int, duration_of: concurrent fn(Int) -> Dura
 
 test "whatever a thread is doing when it's stopped, no other starts two more tasks" (seed: u32) {
   var rng = random.new(seed)
-  sizes = samples.random_tree(edit rng, 80)
-  plan = Plan(sizes)
-  ceiling = plan.needed_bytes * (1 + rng.below(3))
-  (threads, workers) = (1 + rng.below(4), 2 + rng.below(3))
-  pace = Pace(shortest_gap: 1 + rng.below(8), quota: 1 + rng.below(3), nap: 20ms)
-  durations = sizes.map(_ => if rng.below(20) == 0 { 50ms } else { 2ms })
-  (victim, time) = (rng.below(workers), 1ms * (1 + rng.below(2 * sizes.size)))
+  setup = Setup(edit rng, 80)
+  workers = 2 + rng.below(3)
+  durations = setup.sizes.map(_ => if rng.below(20) == 0 { 50ms } else { 2ms })
+  (victim, time) = (rng.below(workers), 1ms * (1 + rng.below(2 * setup.sizes.size)))
   sim.allow_panics(1)
-  simulate(only: [], () => {
-    with Jobs = Run<Text> { ..Run<Text>.new(plan, ceiling, threads), pace }, Starts = StartLog {} {
-      cores.each(workers, thread => {
-        work_for(if thread == victim { time } else { forever }, thread, id => durations[id])
-      })
+  simulate(only: [], () => with Jobs = setup.begin(), Starts = StartLog {} {
+    cores.each(workers, thread => {
+      work_for(if thread == victim { time } else { forever }, thread, id => durations[id])
+    })
 
-      StartLog { before_stop, after_stop, .. } = Starts.so_far()
-      expect Set.of(after_stop).size == after_stop.size and not after_stop.has(victim)
+    StartLog { before_stop, after_stop, .. } = Starts.so_far()
+    expect Set.of(after_stop).size == after_stop.size and not after_stop.has(victim)
 
-      has_outcome = (Jobs.take_outcome().table == "") catch NoOutcome(_) { false }
-      if sim.panic_count() == 0 { expect has_outcome }
-      if sizes.size - before_stop > 1 { expect not has_outcome }
-    }
+    has_outcome = (Jobs.take_outcome().table == "") catch NoOutcome(_) { false }
+    if sim.panic_count() == 0 { expect has_outcome }
+    if setup.sizes.size - before_stop > 1 { expect not has_outcome }
   })
 }
 
@@ -606,8 +521,6 @@ fn timed_report(sizes: [Task], durations: [Duration], ceiling: Int) -> Report {
   }, clock: Clock.monotonic).report
 }
 
-fn is_near(actual: F64, expected: F64) -> Bool { (actual - expected).abs() < 0.01 }
-
 test "a few large, slow tasks among many quick ones are blamed for the time that they cost" {
   sizes = [Task { output: 1 }]
     + List.filled(8, Task { parent: 0, output: 1, scratch: 1_000_000 })
@@ -625,22 +538,19 @@ locked port Timesheets = Timesheet { advance, means }
 
 test "however long its tasks take, a run reports how its threads spent their time" (seed: u32) {
   var rng = random.new(seed)
-  sizes = samples.random_tree(edit rng, 40)
-  plan = Plan(sizes)
-  ceiling = plan.needed_bytes + rng.below(3) * plan.needed_bytes / 2
-  threads = 1 + rng.below(4)
+  setup = Setup(edit rng, 40)
+  Setup { sizes, plan, ceiling, threads, .. } = setup
 
   // Quick tasks let a thread work alone, and slow ones outweigh the naps and a simulation's delays.
-  pace = Pace(shortest_gap: 1 + rng.below(8), quota: 1 + rng.below(3), nap: 20ms)
   var durations = sizes.map(_ => if rng.below(4) == 0 { 1h * (1 + rng.below(50)) } else { 1ms })
   durations[rng.below(sizes.size)] = 24h
   simulate(only: [], () => with Timesheets = Timesheet(sizes, plan.order(), ceiling, threads) {
-    report = run(plan, ceiling, threads, (id, _) => {
+    report = setup.run_to_end((id, _) => {
       Timesheets.advance(id, :running, Clock.monotonic())
       _ = tasks.sleep(durations[id])
       Timesheets.advance(id, :finished, Clock.monotonic())
       ""
-    }, pace, Clock.monotonic).report
+    }, Clock.monotonic).report
 
     (busy, starved) = Timesheets.means()
     expect is_near(report.mean_busy(), busy) and is_near(report.mean_starved(), starved)
@@ -661,18 +571,13 @@ test "memory is blamed for a slow task that a lone thread runs into, but not for
 }
 
 test "threads that a trial idles aren't blamed, even if memory is short" {
-  plan = Plan([Task { output: 0 }] + List.filled(2000, Task { parent: 0, output: 0, scratch: 10 }))
+  plan = scratch_star(2000)
   report = run(plan, 10, 4, (_, _) => {
     _ = tasks.sleep(1ms)
     ""
   }, test_pace(), Clock.monotonic).report
 
   expect report.was_limited_by_memory() and is_near(report.mean_starved(), 0.0)
-}
-
-fn take_an_hour(_id: Int, _inputs: [Text]) -> Text {
-  _ = tasks.sleep(1h)
-  ""
 }
 
 test "a run's time is from its first start to its root's finish, whenever threads come and go" {
@@ -712,19 +617,15 @@ test "a run is over tasks unless every thread supplies the time" {
 
 test "no clock changes a run's table, or accounts for more threads than there are" (seed: u32) {
   var rng = random.new(seed)
-  sizes = samples.random_tree(edit rng, 40)
-  plan = Plan(sizes)
-  ceiling = plan.needed_bytes * (1 + rng.below(2))
-  threads = 1 + rng.below(4)
-  pace = Pace(shortest_gap: 1 + rng.below(8), quota: 1 + rng.below(3), nap: 20ms)
+  setup = Setup(edit rng, 40)
   simulate(only: [], () => {
-    outcome = run(plan, ceiling, threads, (id, inputs) => {
-      _ = tasks.sleep(sim.one_of([0s, 1ms, 1ms, 1ms, 2ms, 5ms, 50ms]))
+    Outcome { table, report } = setup.run_to_end((id, inputs) => {
+      pause()
       outline(id, inputs)
-    }, pace, erratic_clock)
+    }, erratic_clock)
 
-    expect outcome.table == plain_outline(sizes, plan.root())
-    expect outcome.report.mean_busy() + outcome.report.mean_starved() <= F64(threads)
+    expect table == setup.root_outline()
+    expect report.mean_busy() + report.mean_starved() <= F64(setup.threads)
   })
 }
 
@@ -789,10 +690,6 @@ test "a mishap in a load ends the run, and every thread returns" {
   })
 }
 
-fn pause() {
-  _ = tasks.sleep(sim.one_of([0s, 1ms, 1ms, 1ms, 2ms, 5ms, 50ms]))
-}
-
 // A changed task's table has a mark, which its ancestors' then show too.
 fn marked(id: Int, inputs: [Text], changed: [Int]) -> Text {
   outline(id, inputs) + if changed.has(id) { "*" } else { "" }
@@ -802,49 +699,39 @@ fn plain_marked(sizes: [Task], id: Int, changed: [Int]) -> Text {
   marked(id, model.children(sizes, id).map(child => plain_marked(sizes, child, changed)), changed)
 }
 
+fn recalculate(sample: Rescoring, id: Int, inputs: [Text]) -> Text {
+  expect sample.fates[id] == :calculated
+  watch_task(id, pause)
+  marked(id, inputs, sample.changed)
+}
+
+fn reload(sample: Rescoring, id: Int) -> Text {
+  expect sample.fates[id] == :loaded
+  watch_task(id, pause)
+  plain_marked(sample.tasks, id, changed: [])
+}
+
 test "however its threads interleave, a rescoring gives a full run's table" (seed: u32) {
   var rng = random.new(seed)
   sample = Rescoring(edit rng, 60)
-  sizes = sample.sizes()
   plan = Plan(sample.tasks)
   left = Replanner(plan).work_left(sample.stored, sample.changed)
   ceiling = [left.needed_bytes, plan.needed_bytes][rng.below(2)]
   threads = 1 + rng.below(4)
-  pace = Pace(shortest_gap: 1 + rng.below(4), quota: 1 + rng.below(3), nap: 20ms)
+  pace = random_pace(edit rng, max_gap: 4)
   expected = plain_marked(sample.tasks, plan.root(), sample.changed)
-  simulate(
-    only: [],
-    () => with Jobs = Run<Text> { ..Run<Text>.resume(left, ceiling, threads), pace } {
-      with Watcher = Watched { sizes, stages: List.filled(sizes.size, Stage.waiting) } {
-        cores.each(
-          threads,
-          _ => work(
-            Jobs,
-            (id, inputs) => {
-              expect sample.fates[id] == :calculated
-              take_a_while(id)
-              marked(id, inputs, sample.changed)
-            },
-            load: id => {
-              expect sample.fates[id] == :loaded
-              take_a_while(id)
-              plain_marked(sample.tasks, id, changed: [])
-            },
-          ),
-        )
+  simulate(only: [], () => {
+    jobs = with_pace(Run<Text>.resume(left, ceiling, threads), pace)
+    with Jobs = jobs, Watcher = Watched(sample.sizes()) {
+      cores.each(threads, _ => {
+        work(Jobs, (id, inputs) => recalculate(sample, id, inputs), load: id => reload(sample, id))
+      })
 
-        Outcome { table, report } = Jobs.take_outcome()
-        expect table == expected and counts_in(report) == sample.counts()
-        expect Watcher.peak() <= report.peak_used_bytes <= report.peak_booked_bytes <= ceiling
-      }
-    },
-  )
-}
-
-fn take_a_while(id: Int) {
-  Watcher.advance(id, :waiting, :running)
-  pause()
-  Watcher.advance(id, :running, :finished)
+      Outcome { table, report } = Jobs.take_outcome()
+      expect table == expected and counts_in(report) == sample.counts()
+      expect Watcher.peak() <= report.peak_used_bytes <= report.peak_booked_bytes <= ceiling
+    }
+  })
 }
 
 test "a resumed run frees each table once, whether it was calculated or loaded" (seed: u32) {
@@ -915,9 +802,9 @@ test "a resumed run can be lowered to what the work that's left needs" {
 }
 
 test "a raise isn't lost if it comes while one thread works alone" {
-  plan = Plan([Task { output: 0 }] + List.filled(104, Task { parent: 0, output: 0, scratch: 10 }))
+  plan = scratch_star(104)
   start = Clock.monotonic()
-  with Jobs = Run<Text> { ..Run<Text>.new(plan, 10, 4), pace: test_pace() } {
+  with Jobs = paced_run(plan, 10, 4, test_pace()) {
     cores.each(4, _ => work(Jobs, (id, inputs) => {
       if id == 101 { Jobs.set_ceiling(40) }
       slow_after_100(id, inputs)
@@ -943,31 +830,20 @@ fn try_ceiling(ceiling: Int, before: Int) -> Int {
 
 test "as another thread changes the ceiling, a run stays under the one in force" (seed: u32) {
   var rng = random.new(seed)
-  sizes = samples.random_tree(edit rng, 40)
-  plan = Plan(sizes)
-  first = plan.needed_bytes * (1 + rng.below(3))
-  ceilings = sizes.map(_ => samples.ceiling_near(edit rng, plan.needed_bytes))
-  threads = 1 + rng.below(4)
-  pace = Pace(shortest_gap: 1 + rng.below(8), quota: 1 + rng.below(3), nap: 20ms)
-  simulate(only: [], () => with Jobs = Run<Text> { ..Run<Text>.new(plan, first, threads), pace } {
-    with Watcher = Watched { sizes, stages: List.filled(sizes.size, Stage.waiting) } {
-      cores.each(threads + 1, thread => {
-        if thread < threads { return work(Jobs, watched_outline) }
-        var in_force = first
-        for ceiling in ceilings {
-          in_force = try_ceiling(ceiling, in_force)
-          pause()
-        }
-      })
+  setup = Setup(edit rng, 40)
+  ceilings = setup.sizes.map(_ => samples.ceiling_near(edit rng, setup.plan.needed_bytes))
+  simulate(only: [], () => with Jobs = setup.begin(), Watcher = Watched(setup.sizes) {
+    cores.each(setup.threads + 1, thread => {
+      if thread < setup.threads { return work(Jobs, watched_outline) }
+      var in_force = setup.ceiling
+      for ceiling in ceilings {
+        in_force = try_ceiling(ceiling, in_force)
+        pause()
+      }
+    })
 
-      expect Jobs.take_outcome().table == plain_outline(sizes, plan.root())
-    }
+    expect Jobs.take_outcome().table == setup.root_outline()
   })
-}
-
-fn watched_outline(id: Int, inputs: [Text]) -> Text {
-  take_a_while(id)
-  outline(id, inputs)
 }
 
 test "if every task changes the ceiling, each table is still made and freed once" (seed: u32) {
@@ -1030,30 +906,23 @@ test "a resumed run's target can be as low as what the work that's left needs" {
 
 test "however its threads interleave, a run with a target soon accepts the cut" (seed: u32) {
   var rng = random.new(seed)
-  sizes = samples.random_tree(edit rng, 40)
-  plan = Plan(sizes)
-  target = plan.needed_bytes + rng.below(2) * plan.needed_bytes / 4
-  threads = 1 + rng.below(6)
-  pace = Pace(shortest_gap: 1 + rng.below(8), quota: 1 + rng.below(3), nap: 20ms)
+  drawn = Setup(edit rng, 40)
+  target = drawn.plan.needed_bytes + rng.below(2) * drawn.plan.needed_bytes / 4
+  setup = Setup { ..drawn, ceiling: 4 * target, threads: 1 + rng.below(6) }
 
   // Tasks start and finish on the hour, so nothing is under way at half past.
-  durations = sizes.map(_ => 1ms + 1h * rng.below(3))
+  durations = setup.sizes.map(_ => 1ms + 1h * rng.below(3))
   delay = 30m + 1h * rng.below(4)
-  simulate(only: [], () => {
-    jobs = Run<Text> { ..Run<Text>.new(plan, 4 * target, threads), pace }
-    with Jobs = jobs, Watcher = Watched { sizes, stages: List.filled(sizes.size, Stage.waiting) } {
-      cores.each(threads + 1, thread => {
-        if thread == threads { return give_back_after(delay, target, plan) }
-        work(Jobs, (id, inputs) => {
-          Watcher.advance(id, :waiting, :running)
-          _ = tasks.sleep(durations[id])
-          Watcher.advance(id, :running, :finished)
-          outline(id, inputs)
-        })
+  simulate(only: [], () => with Jobs = setup.begin(), Watcher = Watched(setup.sizes) {
+    cores.each(setup.threads + 1, thread => {
+      if thread == setup.threads { return give_back_after(delay, target, setup.plan) }
+      work(Jobs, (id, inputs) => {
+        watch_task(id, () => { _ = tasks.sleep(durations[id]) })
+        outline(id, inputs)
       })
+    })
 
-      expect Jobs.take_outcome().table == plain_outline(sizes, plan.root())
-    }
+    expect Jobs.take_outcome().table == setup.root_outline()
   })
 }
 

@@ -1,14 +1,13 @@
 // Tables that log when they're made and when they're really dropped, and a check of that log.
-import sim
-import tasks
 import ../tree { Task }
 import ./model { Stage }
+import ./pause { pause }
 
 pub unique type Table { pub readonly id: Int } cleanup Log.line("free {id}")
 
 pub fn compute(id: Int, _inputs: [Table]) -> Table {
   Log.line("start {id}")
-  _ = tasks.sleep(sim.one_of([0s, 1ms, 1ms, 1ms, 2ms, 5ms, 50ms]))
+  pause()
   Log.line("finish {id}")
   Table { id }
 }
