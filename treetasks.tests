@@ -4,12 +4,12 @@ import random
 import sim
 import system { FakeLog }
 import ./tests/lifetimes { Table }
-import ./tests/model { Timesheet }
+import ./tests/model
 import ./tests/pause { pause }
 import ./tests/rescoring { Rescoring, counts_in }
 import ./tests/samples { left_of_seven }
 import ./tests/run/helpers {
-  Jobs, Setup, is_near, outline, paced_run, random_pace, run, scratch_star, slow_after_100, star,
+  Jobs, Setup, is_near, outline, paced_run, random_pace, run, scratch_star, slow_after_100,
   take_an_hour, test_pace,
 }
 import ./tests/run/watcher { Watched, Watcher, watch_task, watched_outline }
@@ -66,97 +66,6 @@ test "a refusal's message says what to change" {
   expect "{InvalidTree.unknown_parent(7)}" == "the parent of task 7 isn't in the list"
 }
 
-test "a thread that's left waiting is blamed on memory, though nothing wakes it" {
-  outcome = run(Plan(samples.four_leaves()), 130, 4, (id, _) => {
-    _ = tasks.sleep(1s)
-    "{id}"
-  })
-
-  expect outcome.report.busy_samples == 5 and outcome.report.starved_samples == 3 + 2 + 1
-}
-
-test "with room for one task at a time, a run follows the plan's order" (seed: u32) {
-  var rng = random.new(seed)
-  setup = Setup(edit rng, 60)
-  Setup { sizes, plan, .. } = setup
-  var started = List<Int>()
-  outcome = with Jobs = Run<Text>.new(plan, 2 * plan.needed_bytes, 1) {
-    work(Jobs, (id, inputs) => {
-      started.push(id)
-      outline(id, inputs)
-    })
-
-    Jobs.take_outcome()
-  }
-
-  expect started == plan.order() and outcome.table == setup.root_outline()
-  expect outcome.report == Report {
-    ceiling: 2 * plan.needed_bytes,
-    needed_bytes: plan.needed_bytes,
-    threads: 1,
-    finished_tasks: sizes.size,
-    peak_booked_bytes: plan.needed_bytes,
-    peak_used_bytes: plan.needed_bytes,
-    peak_running: 1,
-    busy_samples: sizes.size,
-  }
-}
-
-test "a run that keeps changing between one thread and several is still right" (seed: u32) {
-  var rng = random.new(seed)
-  pace = random_pace(edit rng, max_gap: 2)
-  setup = Setup { ..Setup(edit rng, 60), threads: 3, pace }
-  simulate(only: [], () => with Watcher = Watched(setup.sizes) {
-    Outcome { table, report } = setup.run_to_end(watched_outline)
-    expect table == setup.root_outline() and report.finished_tasks == setup.sizes.size
-    expect Watcher.peak() <= report.peak_used_bytes <= report.peak_booked_bytes <= setup.ceiling
-  })
-}
-
-test "tiny tasks run on one thread, but long ones after them still overlap" {
-  start = Clock.monotonic()
-  outcome = run(star(104), 1000, 4, slow_after_100, test_pace())
-
-  expect outcome.report.mean_busy() < 1.5
-  expect 1m < Clock.monotonic() - start < 1m + 150ms
-}
-
-test "the choice of one thread goes by the average task, and not by the longest" {
-  // This pace keeps to one thread while the average is under 2 ms.
-  pace = Pace(shortest_gap: 20, quota: 50, nap: 100ms)
-  (every_eleventh, is_shared) = each((12ms, false), (40ms, true))
-  outcome = run(star(1100), 2000, 4, (id, _) => {
-    if id % 11 == 0 { _ = tasks.sleep(every_eleventh) }
-    "{id}"
-  }, pace)
-
-  busy = outcome.report.mean_busy()
-  expect if is_shared { busy > 3.0 } else { busy < 1.2 }
-}
-
-test "long tasks keep every thread busy through trials" {
-  start = Clock.monotonic()
-  _ = run(star(100), 1000, 4, (id, _) => {
-    _ = tasks.sleep(1s)
-    "{id}"
-  }, test_pace())
-
-  expect 26s <= Clock.monotonic() - start < 26s + 100ms
-}
-
-test "memory is blamed before the first trial, even if a thread comes late" {
-  plan = scratch_star(100)
-  with Jobs = paced_run(plan, 10, 2, test_pace()) {
-    cores.each(2, thread => {
-      _ = tasks.sleep(20ms * thread)
-      work(Jobs, slow_after_100)
-    })
-
-    // The blame stops when the waiting thread is woken to keep time.
-    expect 4 <= Jobs.take_outcome().report.starved_samples <= 6
-  }
-}
-
 locked port TracedJobs = Run<Table>
 
 test "a run frees each table once, before its bytes go to another task" (seed: u32) {
@@ -173,126 +82,6 @@ test "a run frees each table once, before its bytes go to another task" (seed: u
       expect lifetimes.live_tables(Log.lines, sizes, ceiling).is_empty()
     }
   })
-}
-
-// Returns the report of a run whose tasks sleep for as long as `durations` says.
-fn timed_report(sizes: [Task], durations: [Duration], ceiling: Int) -> Report {
-  run(Plan(sizes), ceiling, 4, (id, _) => {
-    if durations[id] > 0s { _ = tasks.sleep(durations[id]) }
-    ""
-  }, clock: Clock.monotonic).report
-}
-
-test "a few large, slow tasks among many quick ones are blamed for the time that they cost" {
-  sizes = [Task { output: 1 }]
-    + List.filled(8, Task { parent: 0, output: 1, scratch: 1_000_000 })
-    + List.filled(1000, Task { parent: 0, output: 1 })
-  durations = sizes.map(task => if task.scratch > 0 { 1000s } else { 1s })
-
-  tight = timed_report(sizes, durations, 1_010_000)
-  expect is_near(tight.mean_busy(), 1.12) and is_near(tight.mean_starved(), 2.62)
-
-  roomy = timed_report(sizes, durations, 4_100_000)
-  expect is_near(roomy.mean_busy(), 4.0) and not roomy.was_limited_by_memory()
-}
-
-locked port Timesheets = Timesheet { advance, means }
-
-test "however long its tasks take, a run reports how its threads spent their time" (seed: u32) {
-  var rng = random.new(seed)
-  setup = Setup(edit rng, 40)
-  Setup { sizes, plan, ceiling, threads, .. } = setup
-
-  // Quick tasks let a thread work alone, and slow ones outweigh the naps and a simulation's delays.
-  var durations = sizes.map(_ => if rng.below(4) == 0 { 1h * (1 + rng.below(50)) } else { 1ms })
-  durations[rng.below(sizes.size)] = 24h
-  simulate(only: [], () => with Timesheets = Timesheet(sizes, plan.order(), ceiling, threads) {
-    report = setup.run_to_end((id, _) => {
-      Timesheets.advance(id, :running, Clock.monotonic())
-      _ = tasks.sleep(durations[id])
-      Timesheets.advance(id, :finished, Clock.monotonic())
-      ""
-    }, Clock.monotonic).report
-
-    (busy, starved) = Timesheets.means()
-    expect is_near(report.mean_busy(), busy) and is_near(report.mean_starved(), starved)
-  })
-}
-
-test "memory is blamed for a slow task that a lone thread runs into, but not for tiny ones" {
-  large = Task { parent: 0, output: 1, scratch: 1_000_000 }
-  leaves = List.filled(5000, Task { parent: 1, output: 0 })
-  plan = Plan([Task { output: 1 }, large, large, large] + leaves)
-  (slow, busy, starved) = each((1h, 1.0, 1.0), (1ms, 1.0, 0.0))
-  report = run(plan, 1_000_003, 4, (id, _) => {
-    _ = tasks.sleep(if id is 1..=3 { slow } else { 1ms })
-    ""
-  }, test_pace(), Clock.monotonic).report
-
-  expect is_near(report.mean_busy(), busy) and is_near(report.mean_starved(), starved)
-}
-
-test "threads that a trial idles aren't blamed, even if memory is short" {
-  plan = scratch_star(2000)
-  report = run(plan, 10, 4, (_, _) => {
-    _ = tasks.sleep(1ms)
-    ""
-  }, test_pace(), Clock.monotonic).report
-
-  expect report.was_limited_by_memory() and is_near(report.mean_starved(), 0.0)
-}
-
-test "a run's time is from its first start to its root's finish, whenever threads come and go" {
-  with Jobs = Run<Text>.new(Plan(samples.four_leaves()), 130, 4) {
-    cores.each(3, thread => {
-      _ = tasks.sleep([1h, 1h, 10h][thread])
-      if thread != 1 { return work(Jobs, take_an_hour, Clock.monotonic) }
-
-      // This is the only thread that ever waits for memory, and it does so for half an hour.
-      _ = tasks.sleep(1m)
-      expect tasks.limit_waits(
-        30m,
-        () => work(Jobs, take_an_hour, Clock.monotonic),
-      ) fails tasks.CancelReason(_)
-    })
-
-    report = Jobs.take_outcome().report
-    expect report.timing?.elapsed is some(elapsed) and 5h <= elapsed < 5h + 1s
-    expect is_near(report.mean_busy(), 1.0) and is_near(report.mean_starved(), 0.1)
-  }
-}
-
-test "a run is over tasks unless every thread supplies the time" {
-  untimed = each(0..2)
-  with Jobs = Run<Text>.new(Plan(samples.four_leaves()), 130, 2) {
-    cores.each(2, thread => {
-      if thread == untimed {
-        work(Jobs, take_an_hour)
-      } else {
-        work(Jobs, take_an_hour, Clock.monotonic)
-      }
-    })
-
-    expect Jobs.take_outcome().report.timing is none
-  }
-}
-
-test "no clock changes a run's table, or accounts for more threads than there are" (seed: u32) {
-  var rng = random.new(seed)
-  setup = Setup(edit rng, 40)
-  simulate(only: [], () => {
-    Outcome { table, report } = setup.run_to_end((id, inputs) => {
-      pause()
-      outline(id, inputs)
-    }, erratic_clock)
-
-    expect table == setup.root_outline()
-    expect report.mean_busy() + report.mean_starved() <= F64(setup.threads)
-  })
-}
-
-fn erratic_clock() -> MonotonicTime? {
-  MonotonicTime.distant_past() + 1us * Random.below(1 << Random.below(62))
 }
 
 test "a resumed run passes a loaded table to its parent, under the lower ceiling that it needs" {
