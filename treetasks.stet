@@ -11,6 +11,7 @@
 pub module
 
 import tasks
+import ./crew { Crew, RollCall }
 import ./pace { Pace }
 import ./picks
 import ./plan as planning
@@ -78,14 +79,7 @@ pub port type Run<Table: Owned> {
   // The tables whose parents haven't started, by id. A slot for every task would break the ceiling
   // if a table is stored inline, as an array is.
   tables: Map<Int, Table> = Map(),
-  // The threads that are inside `work`. Each has a key, so that one task wakes only one of them.
-  workers: Map<tasks.Notify, Worker> = Map(),
-  // This is woken if a panic or a limit stops one of them, which then can't tell the others itself.
-  worker_lost: tasks.Notify,
-  // What `tasks.end_wake_count` was at the last search for a lost one. Any loss changes it.
-  end_wake_count: Int,
-  // The keys of those that have nothing to do.
-  waiting: Set<tasks.Notify> = Set(),
+  crew: Crew,
   // The position of the task that's running, while a thread follows the order alone. The scheduler
   // hears of that thread's tasks only afterward, and their tables are on its stack.
   stretch: u32? = none,
@@ -109,8 +103,6 @@ pub port type Run<Table: Owned> {
 
   // While a thread follows the order alone, no other task is running or booked.
   claim @stretch is none or @scheduler.rests_at(@scheduler.report.finished_tasks)
-
-type Worker { unit: tasks.UnitId, end_wake: tasks.EndWake }
 
 // Begins a run that books at most `ceiling` bytes, and has at most `threads` tasks running.
 pub fn Run.new(plan: Plan, ceiling: Int, threads: ThreadCount) -> Run<Table> fails CeilingTooLow
@@ -145,8 +137,7 @@ pub fn Run.resume(left: WorkLeft, ceiling: Int, threads: ThreadCount) -> Run<Tab
   Run {
     plan: left.plan,
     scheduler: Scheduler.resume(left, ceiling, threads),
-    worker_lost: tasks.Notify.new(),
-    end_wake_count: tasks.end_wake_count(),
+    crew: Crew(),
     stopwatch: Stopwatch(threads),
   }
 }
@@ -174,15 +165,15 @@ pub fn work<Table: Owned, E>(
 ) fails tasks.CancelReason | E uses tasks {
   // This comes first, so that the run knows of a thread however soon it's stopped.
   key = tasks.Notify.new()
-  worker_lost = run.join(key)
+  loss_alarm = run.join(key)
   roster = run.roster()
 
   // This spares a full run a test for each task.
   if roster.is_whole() {
-    return take_assignments(run, key, worker_lost, compute, clock)
+    return take_assignments(run, key, loss_alarm, compute, clock)
   }
 
-  take_assignments(run, key, worker_lost, (index, inputs) => {
+  take_assignments(run, key, loss_alarm, (index, inputs) => {
     Entry { id, is_load } = roster.entry(index)
     if is_load { load(id) } else { compute(id, inputs) }
   }, clock)
@@ -191,7 +182,7 @@ pub fn work<Table: Owned, E>(
 fn take_assignments<Table: Owned, E>(
   run: port Run<Table>,
   key: tasks.Notify,
-  worker_lost: tasks.Notify,
+  loss_alarm: tasks.Notify,
   compute: fn(Int, [Table]) -> Table fails E,
   clock: nonblocking fn() -> MonotonicTime?,
 ) fails tasks.CancelReason | E uses tasks {
@@ -201,7 +192,7 @@ fn take_assignments<Table: Owned, E>(
       :job(id, inputs) => run.finish(id, compute_and_free(id, inputs, compute), clock())
       :stretch(stretch) => follow_order(run, stretch, compute, clock)
       :keep_time(nap, alarm) => keep_time(run, nap, alarm)
-      :wait | :stop => wait_for_work(run, key, worker_lost, clock)
+      :wait | :stop => wait_for_work(run, key, loss_alarm, clock)
     } catch failure {
       run.abandon()
       run.leave(key, clock())
@@ -291,7 +282,7 @@ fn follow_order<Table: Owned, E>(
       and order.position(step.id) == stretch.start + Stack.reduce.calls.size
   }
 
-  Stretch { plan, start, can_be_joined, end_wake_count } = stretch
+  Stretch { plan, start, can_be_joined, roll_call } = stretch
   last = plan.task_count() - 1
   var stack = Stack<Table>.new(), position = start
   var is_only_worker = true, next_look = 0
@@ -308,14 +299,14 @@ fn follow_order<Table: Owned, E>(
     if can_be_joined {
       // A trial's tasks are tiny, so it's soon enough to let a cancel arrive after every few.
       if position % 8 == 0 or tasks.is_canceled() { stop_if_canceled() }
-      if position == last or tasks.end_wake_count() != end_wake_count or not run.advance() { break }
+      if position == last or roll_call.is_out_of_date() or not run.advance() { break }
     } else {
       stop_if_canceled()
 
       // Looking for a lost worker would slow a run on one thread by a fifth, if its tasks are tiny.
       // So until there's another to lose, it looks ever more rarely, and just before the root.
       if position >= next_look {
-        if position == last or tasks.end_wake_count() != end_wake_count { break }
+        if position == last or roll_call.is_out_of_date() { break }
         is_only_worker = is_only_worker and run.worker_count() == 1
         if is_only_worker { next_look = min(position + position / 100, last - 1) }
       }
@@ -348,11 +339,11 @@ inline fn stop_if_canceled() fails tasks.CancelReason uses tasks {
 fn wait_for_work<Table: Owned>(
   run: port Run<Table>,
   key: tasks.Notify,
-  worker_lost: tasks.Notify,
+  loss_alarm: tasks.Notify,
   clock: nonblocking fn() -> MonotonicTime?,
 ) -> Assignment<Table> uses tasks {
   next = tasks.cancel_on_wake(
-    worker_lost,
+    loss_alarm,
     () => key.wait_for_item(() => run.assign_or_wait(key, clock())),
   )
   if take next is :ok(assignment) { return assignment }
@@ -361,8 +352,8 @@ fn wait_for_work<Table: Owned>(
 
 // A thread is to follow the order alone, from `start`. If others may join in, it has to ask before
 // each task, so that they can begin at the very next one however long this one takes. It stops once
-// `tasks.end_wake_count` changes, since no other thread may be left to notice a loss.
-internal type Stretch { plan: Plan, start: u32, can_be_joined: Bool, end_wake_count: Int }
+// the roll call is out of date, since no other thread may be left to notice a loss.
+internal type Stretch { plan: Plan, start: u32, can_be_joined: Bool, roll_call: RollCall }
 
 // What a thread should do next.
 internal type Assignment<Table: Owned> =
@@ -376,12 +367,12 @@ internal type Assignment<Table: Owned> =
 
 internal fn Run.roster(self) -> Roster { @scheduler.roster }
 
-internal fn Run.worker_count(self) -> Size { @workers.size }
+internal fn Run.worker_count(self) -> Size { @crew.size() }
 
 // Returns the key that's woken if a worker is lost.
 internal fn Run.join(edit self, key: tasks.Notify) -> tasks.Notify uses tasks {
-  @workers[key] = Worker { unit: tasks.current_unit(), end_wake: @worker_lost.wake_one_at_end() }
-  @worker_lost
+  @crew.join(key)
+  @crew.loss_alarm
 }
 
 // Returns none if the thread has to wait, in which case its key will be woken.
@@ -390,20 +381,18 @@ internal fn Run.assign_or_wait(
   key: tasks.Notify,
   now: MonotonicTime?,
 ) -> Assignment<Table>? uses tasks {
-  @waiting.swap_remove(key)
+  @crew.stop_waiting(key)
   assignment = @assign()
   @record_time(now)
   if assignment is not :wait { return assignment }
-  @waiting.add(key)
+  @crew.start_waiting(key)
   none
 }
 
 // A canceled thread may already have been woken, for a task or a lost worker, so it passes that on.
 internal fn Run.leave(edit self, key: tasks.Notify, now: MonotonicTime?) uses tasks {
-  worker = @workers.swap_remove(key) else panic("a thread joins before it leaves")
-  worker.end_wake.cancel()
-  @waiting.swap_remove(key)
-  @abandon_if_a_worker_is_lost()
+  @crew.leave(key)
+  if @crew.finds_a_loss() { @abandon() }
   @wake_one_if_needed()
   @record_time(now)
 }
@@ -424,7 +413,7 @@ fn Run.assign(edit self) -> Assignment<Table> uses tasks {
     else => @scheduler.progress == before
   }
 
-  @abandon_if_a_worker_is_lost()
+  if @crew.finds_a_loss() { @abandon() }
   if @is_abandoned { return :stop }
   if @stretch is not none { return :wait }
 
@@ -443,7 +432,7 @@ fn Run.assign(edit self) -> Assignment<Table> uses tasks {
       plan: @plan,
       start,
       can_be_joined: threads > 1,
-      end_wake_count: @end_wake_count,
+      roll_call: @crew.latest_roll_call,
     })
   }
 
@@ -531,7 +520,7 @@ inline fn Run.record_time(edit self, now: MonotonicTime?) {
 
   // The scheduler doesn't know of threads that a trial has idled, or that aren't inside `work`.
   is_alone = @stretch is not none or @timekeeper is not none
-  willing = if is_alone { 0 } else { max(@workers.size - busy, 0) }
+  willing = if is_alone { 0 } else { max(@crew.size() - busy, 0) }
   stopwatch.record(time, busy, starved: min(willing, @scheduler.starved_count))
 }
 
@@ -540,27 +529,16 @@ internal fn Run.abandon(edit self) uses tasks {
   @wake_all()
 }
 
-fn Run.abandon_if_a_worker_is_lost(edit self) uses tasks {
-  count = tasks.end_wake_count()
-  if replace(edit @end_wake_count, count) == count { return }
-  if @workers.any((_, worker) => worker.unit.has_ended()) { @abandon() }
-}
-
 // Wakes a thread to start a task or to keep time. It does the same in its turn, if there's more.
 fn Run.wake_one_if_needed(edit self) uses tasks {
   is_alone = @stretch is not none or @timekeeper is not none
-  if is_alone or @waiting.is_empty() { return }
-  if not (@scheduler.prepare_next() or @pace.is_trial_due(@scheduler.report.finished_tasks)) {
-    return
+  if is_alone or not @crew.is_anyone_waiting() { return }
+  if @scheduler.prepare_next() or @pace.is_trial_due(@scheduler.report.finished_tasks) {
+    @crew.wake_one()
   }
-
-  key = @waiting.key_at(@waiting.size - 1)
-  @waiting.swap_remove(key)
-  key.wake_all()
 }
 
 fn Run.wake_all(edit self) uses tasks {
-  for key in @waiting { key.wake_all() }
-  @waiting.clear()
+  @crew.wake_all()
   if @timekeeper is some(alarm) { alarm.wake_all() }
 }
