@@ -1,0 +1,123 @@
+// Lets one thread follow the plan's order alone, which is far quicker than sharing tiny tasks.
+//
+// The tasks that it runs in a row are a *stretch*. It books nothing for them, and keeps their
+// tables on a stack of its own. The scheduler catches up afterward.
+//
+// A run with `threads: 1` is all one stretch. Any other has one only in a trial (see pace.stet),
+// while a second thread, the *timekeeper*, naps and decides how long the trial goes on.
+part of treetasks
+
+// A thread is to follow the order alone, from `start`. If others may join in, it has to ask before
+// each task, so that they can begin at the very next one however long this one takes. It stops once
+// the roll call is out of date, since no other thread may be left to notice a loss.
+internal type Stretch { plan: Plan, start: u32, can_be_joined: Bool, roll_call: RollCall }
+
+// Computes tasks in the plan's order, with none of the scheduler's bookkeeping. Just one thread is
+// busy throughout, so the clock is only read at the end.
+fn follow_order<Table: Owned, E>(
+  run: port Run<Table>,
+  stretch: Stretch,
+  compute: fn(Int, [Table]) -> Table fails E,
+  clock: nonblocking fn() -> MonotonicTime?,
+) -> Assignment<Table> fails tasks.CancelReason | E uses tasks {
+  spec order = stretch.plan.layout
+
+  // Each task is the next in the order. Beside the tables that are left, it fits the plan's need,
+  // and so any ceiling or target that may be set meanwhile.
+  claim before Stack.reduce(_, step, _) {
+    done = Progress.at_rest(order, stretch.start + Stack.reduce.calls.size)
+    done.is_ready(step.id)
+      and done.after_starting(step.id).bytes_in_use() <= stretch.plan.needed_bytes
+      and order.position(step.id) == stretch.start + Stack.reduce.calls.size
+  }
+
+  Stretch { plan, start, can_be_joined, roll_call } = stretch
+  last = plan.task_count() - 1
+  var stack = Stack<Table>.new(), position = start
+  var is_only_worker = true, next_look = 0
+  loop {
+    invariant position == start + Stack.reduce.calls.size
+
+    step = plan.step(position)
+    proof progress.next_task_fits(order, plan.needed_bytes, position)
+    if step.child_count > stack.size() {
+      for (id, table) in take run.take_inputs(step.id) { stack.push(id, table) }
+    }
+
+    stack.reduce(step, compute)
+    if can_be_joined {
+      // A trial's tasks are tiny, so it's soon enough to let a cancel arrive after every few.
+      if position % 8 == 0 or tasks.is_canceled() { stop_if_canceled() }
+      if position == last or roll_call.is_out_of_date() or not run.advance() { break }
+    } else {
+      stop_if_canceled()
+
+      // Looking for a lost worker would slow a run on one thread by a fifth, if its tasks are tiny.
+      // So until there's another to lose, it looks ever more rarely, and just before the root.
+      if position >= next_look {
+        if position == last or roll_call.is_out_of_date() { break }
+        is_only_worker = is_only_worker and run.worker_count() == 1
+        if is_only_worker { next_look = min(position + position / 100, last - 1) }
+      }
+    }
+
+    position += 1
+  }
+
+  run.end_stretch(position, stack, clock())
+}
+
+// Naps for as long as one thread does better alone.
+fn keep_time<Table: Owned>(
+  run: port Run<Table>,
+  nap: Duration,
+  alarm: tasks.Notify,
+) -> Assignment<Table> uses tasks {
+  loop {
+    is_full_nap = tasks.cancel_on_wake(alarm, () => tasks.sleep(nap)) == :woke
+    if not run.extend_trial(is_full_nap) { return :wait }
+  }
+}
+
+internal fn Run.worker_count(self) -> Size { @crew.size() }
+
+// Moves a stretch on to its next task. Returns false if other threads have joined in.
+internal fn Run.advance(edit self) -> Bool {
+  edit position = @stretch else return false
+  position += 1
+  true
+}
+
+// Hands over the tables of those of a task's children that finished before the stretch began.
+internal fn Run.take_inputs(edit self, id: u32) -> List<(u32, Table)> {
+  @plan.children(id).filter_map(child => (child, try @tables.swap_remove(child)))
+}
+
+// Returns true if the trial goes on. If not, any stretch ends at the task that's now running. The
+// tables on its stack are all for that task or its ancestors, so no other thread needs them yet.
+internal fn Run.extend_trial(edit self, is_full_nap: Bool) -> Bool uses tasks {
+  finished_tasks = if @stretch is some(position) {
+    Int(position)
+  } else {
+    @scheduler.report.finished_tasks
+  }
+
+  if is_full_nap and @pace.is_kept(finished_tasks) { return true }
+
+  @timekeeper = none
+  if @stretch.take() is some(position) { @scheduler.catch_up(position) }
+  false
+}
+
+// Takes over a thread's stack, whose newest table is from the task at `position`.
+internal fn Run.end_stretch(
+  edit self,
+  position: u32,
+  take stack: Stack<Table>,
+  now: MonotonicTime?,
+) -> Assignment<Table> uses tasks {
+  if @stretch.take() is not none { @scheduler.catch_up(position) }
+  (id, table) = stack.pop() else panic("a stretch has at least one task")
+  while stack.pop() is some((earlier_id, earlier)) { @tables[earlier_id] = earlier }
+  @finish(id, table, now)
+}

@@ -1,0 +1,204 @@
+// Shares a run's tasks among its threads. Each asks the run for an assignment, carries that out
+// without the run's lock, and asks again.
+part of treetasks
+
+// What a thread should do next.
+internal type Assignment<Table: Owned> =
+  // Compute the task with this id, from its children's tables.
+  | job(Int, List<Table>)
+  | stretch(Stretch)
+  // Take naps of this length through a trial. The key is woken when the run is over.
+  | keep_time(Duration, tasks.Notify)
+  | wait
+  | stop
+
+fn take_assignments<Table: Owned, E>(
+  run: port Run<Table>,
+  key: tasks.Notify,
+  loss_alarm: tasks.Notify,
+  compute: fn(Int, [Table]) -> Table fails E,
+  clock: nonblocking fn() -> MonotonicTime?,
+) fails tasks.CancelReason | E uses tasks {
+  var assignment = Assignment<Table>.wait
+  while assignment is not :stop {
+    assignment = match take assignment {
+      :job(id, inputs) => run.finish(id, compute_and_free(id, inputs, compute), clock())
+      :stretch(stretch) => follow_order(run, stretch, compute, clock)
+      :keep_time(nap, alarm) => keep_time(run, nap, alarm)
+      :wait | :stop => wait_for_work(run, key, loss_alarm, clock)
+    } catch failure {
+      run.abandon()
+      run.leave(key, clock())
+      fail failure
+    }
+  }
+
+  run.leave(key, clock())
+  if tasks.cancel_reason() is some(reason) { fail reason }
+}
+
+// This owns the inputs, so they're freed before the scheduler can give their bytes to another task.
+fn compute_and_free<Table: Owned, E>(
+  id: Int,
+  take inputs: List<Table>,
+  compute: fn(Int, [Table]) -> Table fails E,
+) -> Table fails tasks.CancelReason | E {
+  table = compute(id, inputs)
+  stop_if_canceled()
+  table
+}
+
+// A cancel cuts a task's waits short, so its table may be only partly made. `may_wait` also lets a
+// cancel reach a thread that never has to wait.
+inline fn stop_if_canceled() fails tasks.CancelReason uses tasks {
+  if not tasks.may_wait() and tasks.cancel_reason() is some(reason) { fail reason }
+}
+
+fn wait_for_work<Table: Owned>(
+  run: port Run<Table>,
+  key: tasks.Notify,
+  loss_alarm: tasks.Notify,
+  clock: nonblocking fn() -> MonotonicTime?,
+) -> Assignment<Table> uses tasks {
+  next = tasks.cancel_on_wake(
+    loss_alarm,
+    () => key.wait_for_item(() => run.assign_or_wait(key, clock())),
+  )
+  if take next is :ok(assignment) { return assignment }
+  if tasks.is_canceled() { :stop } else { :wait }
+}
+
+internal fn Run.roster(self) -> Roster { @scheduler.roster }
+
+// Returns the key that's woken if a worker is lost.
+internal fn Run.join(edit self, key: tasks.Notify) -> tasks.Notify uses tasks {
+  @crew.join(key)
+  @crew.loss_alarm
+}
+
+// A canceled thread may already have been woken, for a task or a lost worker, so it passes that on.
+internal fn Run.leave(edit self, key: tasks.Notify, now: MonotonicTime?) uses tasks {
+  @crew.leave(key)
+  if @crew.finds_a_loss() { @abandon() }
+  @wake_one_if_needed()
+  @record_time(now)
+}
+
+// Returns none if the thread has to wait, in which case its key will be woken.
+internal fn Run.assign_or_wait(
+  edit self,
+  key: tasks.Notify,
+  now: MonotonicTime?,
+) -> Assignment<Table>? uses tasks {
+  @crew.stop_waiting(key)
+  assignment = @assign()
+  @record_time(now)
+  if assignment is not :wait { return assignment }
+  @crew.start_waiting(key)
+  none
+}
+
+fn Run.assign(edit self) -> Assignment<Table> uses tasks {
+  spec before = (old @scheduler).progress
+
+  // A thread gets only a task that the scheduler has started, or a stretch from where it rests.
+  claim match result {
+    :job(id, _) => old @stretch is none
+      and before.is_ready(id)
+      and @scheduler.progress == before.after_starting(id)
+    :stretch(stretch) => old @stretch is none
+      and @stretch == stretch.start
+      and @scheduler.rests_at(stretch.start)
+      and stretch.plan.layout == before.order
+      and stretch.plan.needed_bytes == @plan.needed_bytes
+    else => @scheduler.progress == before
+  }
+
+  if @crew.finds_a_loss() { @abandon() }
+  if @is_abandoned { return :stop }
+  if @stretch is not none { return :wait }
+
+  Report { threads, finished_tasks, .. } = @scheduler.report
+  is_alone = threads == 1 or @timekeeper is not none
+  if @scheduler.running_count() > 0 {
+    if is_alone { return :wait }
+    if @pace.begin_trial(finished_tasks) {
+      alarm = tasks.Notify.new()
+      @timekeeper = alarm
+      return :keep_time(@pace.nap, alarm)
+    }
+  } else if is_alone and @scheduler.resting_position() is some(start) {
+    @stretch = start
+    return :stretch(Stretch {
+      plan: @plan,
+      start,
+      can_be_joined: threads > 1,
+      roll_call: @crew.latest_roll_call,
+    })
+  }
+
+  match @scheduler.start_earliest() {
+    :start(id) => {
+      @wake_one_if_needed()
+      :job(id, @plan.children(id).map(child => {
+        @tables.swap_remove(child)
+          else panic("a task starts once, after its children have finished")
+      }))
+    }
+    :wait(_) => :wait
+    :done => {
+      @wake_all()
+      :stop
+    }
+  }
+}
+
+// Keeps a task's table, and gives its thread the next assignment while the lock is still held.
+internal fn Run.finish(
+  edit self,
+  id: Int,
+  take table: Table,
+  now: MonotonicTime?,
+) -> Assignment<Table> uses tasks {
+  @tables[id] = table
+  callers_id = @scheduler.roster.entry(id).id
+  @scheduler.finish(callers_id, _ => {}) catch _ { panic("each job ends once") }
+  assignment = @assign()
+  @record_time(now)
+  assignment
+}
+
+// Tells the stopwatch what the threads are doing from now on.
+inline fn Run.record_time(edit self, now: MonotonicTime?) {
+  time = now else {
+    @stopwatch = none
+    return
+  }
+
+  edit stopwatch = @stopwatch else return
+  busy = if @stretch is none { @scheduler.running_count() } else { 1 }
+
+  // The scheduler doesn't know of threads that a trial has idled, or that aren't inside `work`.
+  is_alone = @stretch is not none or @timekeeper is not none
+  willing = if is_alone { 0 } else { max(@crew.size() - busy, 0) }
+  stopwatch.record(time, busy, starved: min(willing, @scheduler.starved_count))
+}
+
+internal fn Run.abandon(edit self) uses tasks {
+  @is_abandoned = true
+  @wake_all()
+}
+
+// Wakes a thread to start a task or to keep time. It does the same in its turn, if there's more.
+fn Run.wake_one_if_needed(edit self) uses tasks {
+  is_alone = @stretch is not none or @timekeeper is not none
+  if is_alone or not @crew.is_anyone_waiting() { return }
+  if @scheduler.prepare_next() or @pace.is_trial_due(@scheduler.report.finished_tasks) {
+    @crew.wake_one()
+  }
+}
+
+fn Run.wake_all(edit self) uses tasks {
+  @crew.wake_all()
+  if @timekeeper is some(alarm) { alarm.wake_all() }
+}
