@@ -106,6 +106,7 @@ pub port type Run<Table: Owned> {
 
   // While a thread follows the order alone, no other task is running or booked.
   claim @stretch is none or @scheduler.rests_at(@scheduler.report.finished_tasks)
+  claim @stretch is none or @is_left_to_one_thread()
 
 // Begins a run that books at most `ceiling` bytes, and has at most `threads` tasks running.
 pub fn Run.new(plan: Plan, ceiling: Int, threads: ThreadCount) -> Run<Table> fails CeilingTooLow

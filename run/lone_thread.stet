@@ -79,6 +79,23 @@ fn keep_time<Table: Owned>(
   }
 }
 
+// While this is true, tasks run one at a time, and the other threads are meant to be idle.
+inline fn Run.is_left_to_one_thread(self) -> Bool {
+  @scheduler.threads == 1 or @timekeeper is not none
+}
+
+fn Run.begin_stretch(edit self, start: u32) -> Stretch {
+  proved require @is_left_to_one_thread(), @scheduler.rests_at(@scheduler.report.finished_tasks)
+
+  @stretch = start
+  Stretch {
+    plan: @plan,
+    start,
+    can_be_joined: @scheduler.threads > 1,
+    roll_call: @crew.latest_roll_call,
+  }
+}
+
 internal fn Run.worker_count(self) -> Size { @crew.size() }
 
 // Moves a stretch on to its next task. Returns false if other threads have joined in.

@@ -118,23 +118,14 @@ fn Run.assign(edit self) -> Assignment<Table> uses tasks {
   if @is_abandoned { return :stop }
   if @stretch is not none { return :wait }
 
-  Report { threads, finished_tasks, .. } = @scheduler.report
-  is_alone = threads == 1 or @timekeeper is not none
-  if @scheduler.running_count() > 0 {
-    if is_alone { return :wait }
-    if @pace.begin_trial(finished_tasks) {
-      alarm = tasks.Notify.new()
-      @timekeeper = alarm
-      return :keep_time(@pace.nap, alarm)
-    }
-  } else if is_alone and @scheduler.resting_position() is some(start) {
-    @stretch = start
-    return :stretch(Stretch {
-      plan: @plan,
-      start,
-      can_be_joined: threads > 1,
-      roll_call: @crew.latest_roll_call,
-    })
+  if @is_left_to_one_thread() {
+    // Any tasks that are already booked have to run, one at a time, before a stretch can begin.
+    if @scheduler.running_count() > 0 { return :wait }
+    if @scheduler.resting_position() is some(start) { return :stretch(@begin_stretch(start)) }
+  } else if @scheduler.running_count() > 0 and @pace.begin_trial(@scheduler.report.finished_tasks) {
+    alarm = tasks.Notify.new()
+    @timekeeper = alarm
+    return :keep_time(@pace.nap, alarm)
   }
 
   match @scheduler.start_earliest() {
@@ -175,13 +166,12 @@ inline fn Run.record_time(edit self, now: MonotonicTime?) {
     return
   }
 
-  edit stopwatch = @stopwatch else return
   busy = if @stretch is none { @scheduler.running_count() } else { 1 }
 
   // The scheduler doesn't know of threads that a trial has idled, or that aren't inside `work`.
-  is_alone = @stretch is not none or @timekeeper is not none
-  willing = if is_alone { 0 } else { max(@crew.size() - busy, 0) }
-  stopwatch.record(time, busy, starved: min(willing, @scheduler.starved_count))
+  willing = if @is_left_to_one_thread() { 0 } else { max(@crew.size() - busy, 0) }
+  starved = min(willing, @scheduler.starved_count)
+  if edit @stopwatch is some(stopwatch) { stopwatch.record(time, busy, starved) }
 }
 
 internal fn Run.abandon(edit self) uses tasks {
@@ -191,8 +181,7 @@ internal fn Run.abandon(edit self) uses tasks {
 
 // Wakes a thread to start a task or to keep time. It does the same in its turn, if there's more.
 fn Run.wake_one_if_needed(edit self) uses tasks {
-  is_alone = @stretch is not none or @timekeeper is not none
-  if is_alone or not @crew.is_anyone_waiting() { return }
+  if @is_left_to_one_thread() or not @crew.is_anyone_waiting() { return }
   if @scheduler.prepare_next() or @pace.is_trial_due(@scheduler.report.finished_tasks) {
     @crew.wake_one()
   }
