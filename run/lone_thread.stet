@@ -7,18 +7,41 @@
 // while a second thread, the *timekeeper*, naps and decides how long the trial goes on.
 part of treetasks
 
-// A thread is to follow the order alone, from `start`. If others may join in, it has to ask before
-// each task, so that they can begin at the very next one however long this one takes. It stops once
-// the roll call is out of date, since no other thread may be left to notice a loss.
-internal type Stretch { plan: Plan, start: u32, can_be_joined: Bool, roll_call: RollCall }
+// A trial's tasks are tiny, so it's soon enough to let a cancel arrive once in this many.
+const tasks_per_cancel_check = 8
 
-// Computes tasks in the plan's order, with none of the scheduler's bookkeeping. Just one thread is
-// busy throughout, so the clock is only read at the end.
+// The only worker may put off looking for a loss by one task, for every so many that have run.
+const tasks_per_skipped_look = 100
+
+// A thread is to follow the order alone, from `start`. It stops once the roll call is out of date,
+// since no other thread may be left to notice a loss.
+internal type Stretch { plan: Plan, start: u32, is_trial: Bool, roll_call: RollCall }
+
+fn work_alone<Table: Owned, E>(
+  run: port Run<Table>,
+  stretch: Stretch,
+  compute: fn(Int, [Table]) -> Table fails E,
+  clock: nonblocking fn() -> MonotonicTime?,
+) -> Assignment<Table> fails tasks.CancelReason | E uses tasks {
+  (roll_call, last) = (stretch.roll_call, stretch.plan.task_count() - 1)
+  if stretch.is_trial {
+    return follow_order(run, stretch, compute, clock, position => {
+      trial_goes_on(run, roll_call, position, last)
+    })
+  }
+
+  var lookout = Lookout { roll_call, last }
+  follow_order(run, stretch, compute, clock, position => lookout.goes_on(run, position))
+}
+
+// Computes tasks in the plan's order, and gives `goes_on` the position of each as it finishes. Just
+// one thread is busy throughout, so the clock is only read at the end.
 fn follow_order<Table: Owned, E>(
   run: port Run<Table>,
   stretch: Stretch,
   compute: fn(Int, [Table]) -> Table fails E,
   clock: nonblocking fn() -> MonotonicTime?,
+  goes_on: fn(u32) -> Bool fails tasks.CancelReason,
 ) -> Assignment<Table> fails tasks.CancelReason | E uses tasks {
   spec order = stretch.plan.layout
 
@@ -31,10 +54,8 @@ fn follow_order<Table: Owned, E>(
       and order.position(step.id) == stretch.start + Stack.reduce.calls.size
   }
 
-  Stretch { plan, start, can_be_joined, roll_call } = stretch
-  last = plan.task_count() - 1
+  Stretch { plan, start, .. } = stretch
   var stack = Stack<Table>.new(), position = start
-  var is_only_worker = true, next_look = 0
   loop {
     invariant position == start + Stack.reduce.calls.size
 
@@ -45,26 +66,48 @@ fn follow_order<Table: Owned, E>(
     }
 
     stack.reduce(step, compute)
-    if can_be_joined {
-      // A trial's tasks are tiny, so it's soon enough to let a cancel arrive after every few.
-      if position % 8 == 0 or tasks.is_canceled() { stop_if_canceled() }
-      if position == last or roll_call.is_out_of_date() or not run.advance() { break }
-    } else {
-      stop_if_canceled()
-
-      // Looking for a lost worker would slow a run on one thread by a fifth, if its tasks are tiny.
-      // So until there's another to lose, it looks ever more rarely, and just before the root.
-      if position >= next_look {
-        if position == last or roll_call.is_out_of_date() { break }
-        is_only_worker = is_only_worker and run.worker_count() == 1
-        if is_only_worker { next_look = min(position + position / 100, last - 1) }
-      }
-    }
-
+    if not goes_on(position) { break }
     position += 1
   }
 
   run.end_stretch(position, stack, clock())
+}
+
+// Says when a trial's stretch ends. It asks the run before each task, so that the other threads can
+// begin at the very next one, however long this one takes.
+inline fn trial_goes_on<Table: Owned>(
+  run: port Run<Table>,
+  roll_call: RollCall,
+  position: u32,
+  last: Int,
+) -> Bool fails tasks.CancelReason uses tasks {
+  if position % tasks_per_cancel_check == 0 or tasks.is_canceled() { stop_if_canceled() }
+  position != last and not roll_call.is_out_of_date() and run.advance()
+}
+
+// Says when the stretch of a run with `threads: 1` ends. Looking for a lost worker after each task
+// would slow that run by a fifth, if its tasks are tiny. So until there's another worker to lose,
+// it looks ever more rarely, and just before the root.
+type Lookout {
+  roll_call: RollCall,
+  // The root's position.
+  last: Int,
+  next_look: Int = 0,
+  is_only_worker: Bool = true,
+}
+
+inline fn Lookout.goes_on<Table: Owned>(edit self, run: port Run<Table>, position: u32) -> Bool
+    fails tasks.CancelReason uses tasks {
+  stop_if_canceled()
+  if position < @next_look { return true }
+  if position == @last or @roll_call.is_out_of_date() { return false }
+
+  @is_only_worker = @is_only_worker and run.worker_count() == 1
+  if @is_only_worker {
+    @next_look = min(position + position / tasks_per_skipped_look, @last - 1)
+  }
+
+  true
 }
 
 // Naps for as long as one thread does better alone.
@@ -91,7 +134,7 @@ fn Run.begin_stretch(edit self, start: u32) -> Stretch {
   Stretch {
     plan: @plan,
     start,
-    can_be_joined: @scheduler.threads > 1,
+    is_trial: @scheduler.threads > 1,
     roll_call: @crew.latest_roll_call,
   }
 }

@@ -23,7 +23,7 @@ fn take_assignments<Table: Owned, E>(
   while assignment is not :stop {
     assignment = match take assignment {
       :job(id, inputs) => run.finish(id, compute_and_free(id, inputs, compute), clock())
-      :stretch(stretch) => follow_order(run, stretch, compute, clock)
+      :stretch(stretch) => work_alone(run, stretch, compute, clock)
       :keep_time(nap, alarm) => keep_time(run, nap, alarm)
       :wait | :stop => wait_for_work(run, key, loss_alarm, clock)
     } catch failure {
