@@ -33,7 +33,7 @@ const nowhere: u32 = 0xffff_ffff
 // A task joins a chain if its weight is more than this.
 const usual_chain_weight: u32 = 32
 
-// The fields that name an account or a chain are `vacant` if there's none.
+// `parent`, `below` and `chain` are slots in their pools, and are `vacant` if there's none.
 pub type Account {
   pub readonly position: u32 = nowhere,
   pub readonly id: u32 = 0,
@@ -67,7 +67,7 @@ type Branch {
   tables: Int = 0,
   id: u32 = 0,
   // This is vacant once it has finished.
-  account: u32 = vacant,
+  slot: u32 = vacant,
 }
 
 pub data Skipped { peak_bytes: Int, leaf_count: Int }
@@ -160,7 +160,7 @@ pub inline fn Ledger.account(self, slot: u32) -> read Account { @accounts.slots[
 
 pub inline fn Ledger.is_booked(self, slot: u32) -> Bool { @account(slot).position < @booked_count }
 
-// Books the upcoming task, and returns its account. Returns none, and changes nothing, if it
+// Books the upcoming task, and returns its account's slot. Returns none, and changes nothing, if it
 // doesn't fit yet.
 pub inline fn Ledger.book_next(edit self) -> u32? {
   require @upcoming != vacant
@@ -198,7 +198,7 @@ pub inline fn Ledger.book_next(edit self) -> u32? {
 }
 
 // Frees a finished task's scratch and its children's tables. Its booked ancestors keep as much of
-// that as they'll need. Returns its parent's account, if that task is now ready.
+// that as they'll need. Returns its parent's slot, if that task is now ready.
 pub inline fn Ledger.finish(edit self, slot: u32) -> u32? {
   spec id = (old self).id_in(slot)
   spec above = (old @books).order.parent(id)
@@ -227,7 +227,7 @@ pub inline fn Ledger.finish(edit self, slot: u32) -> u32? {
 
   Account { frees, parent, branch, chain, .. } = @account(slot)
   if chain != vacant and @chains.slots[chain].top == slot { @chains.remove(chain) }
-  @branches[branch].account = vacant
+  @branches[branch].slot = vacant
   @accounts.slots[slot].position = nowhere
   @accounts.remove(slot)
 
@@ -301,11 +301,11 @@ pub fn Ledger.skip_to(edit self, end: u32) -> Skipped {
   var peak_bytes = @booked_bytes + @shortfall
   var leaf_count = Int(@account(@upcoming).child_count == 0)
   var depth = @branches.size, tables = @branches[depth - 1].tables
-  @branches[depth - 1].account = vacant
+  @branches[depth - 1].slot = vacant
   proof stack_is_kept(order, old @branches, @branches, @booked_count + 1)
   for position in @booked_count + 1..end {
     invariant 1 <= depth <= @branches.size, is_stack(order, @branches[..depth], position)
-    invariant every at in 1..depth { @branches[at].account == vacant }
+    invariant every at in 1..depth { @branches[at].slot == vacant }
     invariant tables == order.bytes_before(position), tables <= peak_bytes <= @plan.needed_bytes
     invariant leaf_count == order.leaves_from(@booked_count) - order.leaves_from(position)
 
@@ -374,7 +374,7 @@ fn Ledger.open_upcoming(edit self) {
 
   @shortfall = step.output + step.scratch
   if step.child_count > 0 { @adopt_children(first) }
-  @branches.push(Branch { tables: kept + step.output, id: step.id, account: @upcoming })
+  @branches.push(Branch { tables: kept + step.output, id: step.id, slot: @upcoming })
   @notes =
     proof_only(Notes { ..@notes, slots_by_id: replaced(@notes.slots_by_id, step.id, @upcoming) })
   proof opening_is_linked(before, @links(@booked_count + 1), @upcoming)
@@ -386,7 +386,7 @@ inline fn Ledger.adopt_children(edit self, first: Int) {
   spec children = (old @branches)[first..]
 
   proved require 1 <= first < @branches.size, @upcoming < @accounts.slots.size
-  proved require every branch in children { branch.account != @upcoming }
+  proved require every branch in children { branch.slot != @upcoming }
   claim identical(self, Ledger {
     ..old self,
     accounts: @accounts,
@@ -395,7 +395,7 @@ inline fn Ledger.adopt_children(edit self, first: Int) {
   })
 
   claim @branches == (old @branches)[..first], @accounts.free == old @accounts.free
-  claim @shortfall == old @shortfall - children.sum(branch => (old self).estate_in(branch.account))
+  claim @shortfall == old @shortfall - children.sum(branch => (old self).estate_in(branch.slot))
   claim are_adopted(old @accounts.slots, @accounts.slots, children, @upcoming)
   claim is_parent(
     account_in(old @accounts.slots, @upcoming),
@@ -408,16 +408,16 @@ inline fn Ledger.adopt_children(edit self, first: Int) {
   for nth, branch in @branches[first..] {
     invariant are_adopted(old @accounts.slots, @accounts.slots, children[..nth], @upcoming)
     invariant @shortfall
-      == old @shortfall - children[..nth].sum(each => (old self).estate_in(each.account))
-    invariant heaviest == vacant or children.any(each => each.account == heaviest)
+      == old @shortfall - children[..nth].sum(each => (old self).estate_in(each.slot))
+    invariant heaviest == vacant or children.any(each => each.slot == heaviest)
 
     // The vacant account has no weight and holds nothing, so a finished child needs no test.
-    edit child = @accounts.slots[branch.account]
+    edit child = @accounts.slots[branch.slot]
     surplus = if child.chain == vacant { child.surplus } else { @chains.slots[child.chain].surplus }
     @shortfall -= child.frees + surplus
-    unfinished += u32(branch.account != vacant)
+    unfinished += u32(branch.slot != vacant)
     weight += child.weight
-    heaviest = if child.weight > most_weight { branch.account } else { heaviest }
+    heaviest = if child.weight > most_weight { branch.slot } else { heaviest }
     most_weight = max(most_weight, child.weight)
     child.parent = @upcoming
     child.branch = 0

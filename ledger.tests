@@ -32,7 +32,7 @@ fn compare_with_model(edit rng: random.Rng) {
       fits = model.bytes_to_book(tasks, stages, order[..count + 1]) <= ceiling
       slot = ledger.book_next()
       expect (slot is not none) == fits
-      if slot is some(account) { slots[order[count]] = account }
+      if slot is some(booked_slot) { slots[order[count]] = booked_slot }
       expect fits or not ready.is_empty()
     } else {
       id = ready[rng.below(ready.size)]

@@ -3,8 +3,8 @@
 // It always picks the ready task that's earliest in the plan's order, and starts it once that task
 // and every earlier one is booked. It books no further ahead than that.
 //
-// Its `pub` methods take and give the caller's ids. All else here goes by the plan's own, which are
-// indexes in the roster if the plan is of the work that's left.
+// Here an `id` is the caller's. An `index` is a task's number in the plan that's being run, and
+// so is what that plan, its order and the ledger call an id. The roster converts between them.
 part proofs/scheduler
 
 import ./books as bookkeeping { Books, replaced }
@@ -55,7 +55,7 @@ pub type Action = calculate(Int) | load(Int) | wait(Shortage) | done
 pub type Shortage = threads | ready_tasks | memory
 
 // A booked task that can start. Its position is in the high half, so that the earliest is the
-// least, and its account is in the low half.
+// least, and its account's slot is in the low half.
 type Ready = u64
 
 // The state of one run of a plan.
@@ -175,7 +175,8 @@ pub spec fn Scheduler.least_ceiling(self) -> Int { max(@report.needed_bytes, @bo
 // What a further booking has to fit. It's the ceiling, or a target that stands if that's lower.
 pub spec fn Scheduler.booking_limit(self) -> Int { @ledger.booking_limit }
 
-// Says that the task was booked when the latest target was set.
+// Says that the task was booked when the latest target was set. Despite its public name, `id` is an
+// index.
 pub spec fn Scheduler.predates_target(self, id: Int) -> Bool {
   @progress.order.position(id) < @ledger.count_at_target
 }
@@ -255,8 +256,8 @@ pub fn Scheduler.set_target(edit self, target: Int) fails TargetTooLow {
 
 // A ceiling of the target's amount is accepted once the tasks that predate it have finished.
 pub proof fn target_is_reached(scheduler: Scheduler) {
-  require every id in 0..scheduler.progress.order.size() {
-    if scheduler.predates_target(id) { scheduler.progress.is_finished(id) }
+  require every index in 0..scheduler.progress.order.size() {
+    if scheduler.predates_target(index) { scheduler.progress.is_finished(index) }
   }
 
   claim scheduler.least_ceiling() <= scheduler.booking_limit()
@@ -281,7 +282,7 @@ pub fn Scheduler.booked_bytes(self) -> Int {
 pub spec fn may_answer(before: Progress, next: Next, after: Progress) -> Bool {
   (next is :done) == before.is_done() and match next {
     // A task starts only once, and only after all of its children have finished.
-    :start(id) => before.is_ready(id) and after == before.after_starting(id)
+    :start(index) => before.is_ready(index) and after == before.after_starting(index)
     // No branch is stranded. The caller only ever waits for a task that's running.
     :wait(_) => before.running_count() > 0 and after == before
     :done => after == before
@@ -324,6 +325,7 @@ pub fn Scheduler.next_action(edit self) -> Action {
   }
 }
 
+// Does the same, but its `:start` has the task's index.
 internal inline fn Scheduler.start_earliest(edit self) -> Next {
   spec before = old @progress
 
@@ -331,8 +333,8 @@ internal inline fn Scheduler.start_earliest(edit self) -> Next {
   claim terminates
 
   // With nothing booked, it goes on in the plan's order.
-  claim if result is :start(id) and (old @ledger).books.are_at_rest() {
-    before.order.position(id) == old @ledger.booked_count
+  claim if result is :start(index) and (old @ledger).books.are_at_rest() {
+    before.order.position(index) == old @ledger.booked_count
   }
 
   proof events.of_end(@progress)
@@ -353,18 +355,18 @@ internal inline fn Scheduler.start_earliest(edit self) -> Next {
     return :wait(:memory)
   }
 
-  Account { id, takes, .. } = @ledger.account(slot)
-  proof slot_is_idle(@running, @ledger, @progress, old @ledger, id)
-  proof ledgers.of_task(@ledger, id)
-  @running.add(id, slot)
+  Account { id: index, takes, .. } = @ledger.account(slot)
+  proof slot_is_idle(@running, @ledger, @progress, old @ledger, index)
+  proof ledgers.of_task(@ledger, index)
+  @running.add(index, slot)
   @ready_count -= 1
   @used_bytes += takes
   @report.peak_used_bytes = max(@report.peak_used_bytes, @used_bytes)
   @report.peak_running = max(@report.peak_running, @running.count)
   proof starting_is_tracked(old @running, @running, @ledger, @progress, slot)
-  proof events.of_starting(@progress, id)
-  @progress = proof_only(@progress.after_starting(id))
-  :start(id)
+  proof events.of_starting(@progress, index)
+  @progress = proof_only(@progress.after_starting(index))
+  :start(index)
 }
 
 // Returns true if `next` would start a task, and books its memory for a thread that's on its way.
@@ -447,11 +449,11 @@ fn count_loads(plan: Plan, roster: Roster, start: Int, end: Int) -> Int {
 // Records that a task has made its table and freed its scratch. Calls `release` with the id of each
 // of its children, whose table has to be freed then, since other tasks will be given those bytes.
 pub fn Scheduler.finish(edit self, id: Int, release: fn(Int)) fails NotRunning {
-  spec task = (old @roster).index(id)
+  spec planned_index = (old @roster).index(id)
 
   claim if fails { identical(self, old self) }
-  claim succeeds == (old @progress).is_running(task)
-  claim if succeeds { @progress == (old @progress).after_finishing(task) }
+  claim succeeds == (old @progress).is_running(planned_index)
+  claim if succeeds { @progress == (old @progress).after_finishing(planned_index) }
 
   // This spares a full run a lookup for each id.
   if @roster.is_whole() { return @finish_in_plan(id, release) }
@@ -465,16 +467,16 @@ pub fn Scheduler.finish(edit self, id: Int, release: fn(Int)) fails NotRunning {
   @report.loaded_tasks += Int(roster.entry(index).is_load)
 }
 
-fn Scheduler.finish_in_plan(edit self, id: Int, release: fn(Int)) fails NotRunning {
+fn Scheduler.finish_in_plan(edit self, index: Int, release: fn(Int)) fails NotRunning {
   claim if fails { identical(self, old self) }
-  claim succeeds == (old @progress).is_running(id)
-  claim if succeeds { @progress == (old @progress).after_finishing(id) }
+  claim succeeds == (old @progress).is_running(index)
+  claim if succeeds { @progress == (old @progress).after_finishing(index) }
 
-  proof running_is_found(@running, @ledger, @progress, id)
-  short_id = u32.of(id) else fail NotRunning { id }
-  slot = @running.remove(short_id) else fail NotRunning { id }
+  proof running_is_found(@running, @ledger, @progress, index)
+  short_index = u32.of(index) else fail NotRunning { id: index }
+  slot = @running.remove(short_index) else fail NotRunning { id: index }
   Account { child_count, outer_children: (first, last), frees, .. } = @ledger.account(slot)
-  proof orders.of_small_family(@progress.order, id)
+  proof orders.of_small_family(@progress.order, index)
   match child_count {
     0 => {}
     1 => release(first)
@@ -482,7 +484,7 @@ fn Scheduler.finish_in_plan(edit self, id: Int, release: fn(Int)) fails NotRunni
       release(min(first, last))
       release(max(first, last))
     }
-    else => for child in @plan.children(id) { release(child) }
+    else => for child in @plan.children(index) { release(child) }
   }
 
   @used_bytes -= frees
@@ -490,15 +492,15 @@ fn Scheduler.finish_in_plan(edit self, id: Int, release: fn(Int)) fails NotRunni
   @report.busy_samples += @running.count + 1
   @report.starved_samples += @starved_count
 
-  ready = @ledger.finish(slot)
-  proof finishing_is_tracked(old self, @running, @ledger, id)
-  proof events.of_finishing(@progress, id)
-  proof ledgers.of_task(@ledger, @progress.order.parent(id))
-  @progress = proof_only(@progress.after_finishing(id))
-  parent = ready else return
+  ready_parent = @ledger.finish(slot)
+  proof finishing_is_tracked(old self, @running, @ledger, index)
+  proof events.of_finishing(@progress, index)
+  proof ledgers.of_task(@ledger, @progress.order.parent(index))
+  @progress = proof_only(@progress.after_finishing(index))
+  parent_slot = ready_parent else return
   @ready_count += 1
-  if @ledger.is_booked(parent) {
-    hold_ready(edit @ready_and_booked, @ledger, parent, @progress)
+  if @ledger.is_booked(parent_slot) {
+    hold_ready(edit @ready_and_booked, @ledger, parent_slot, @progress)
   }
 }
 
@@ -508,7 +510,7 @@ inline fn Scheduler.blame_memory(edit self) {
   @starved_count = min(@threads - @running.count, @ready_count)
 }
 
-// Returns the account of the earliest ready task, or none if there's no memory for it. This and the
+// Returns the slot of the earliest ready task, or none if there's no memory for it. This and the
 // next function do only part of a change, so they're given a scheduler's fields and not all of it.
 inline fn take_ready(
   edit ledger: Ledger,

@@ -107,12 +107,12 @@ pub fn TimedScheduler.next_action(edit self, now: MonotonicTime) -> Action {
 // of its children, whose table has to be freed then, since other tasks will be given those bytes.
 pub fn TimedScheduler.finish(edit self, id: Int, now: MonotonicTime, release: fn(Int))
     fails NotRunning {
-  spec task = (old @scheduler).roster.index(id)
+  spec index = (old @scheduler).roster.index(id)
 
   claim if fails { identical(self, old self) }
-  claim succeeds == (old @scheduler).progress.is_running(task)
+  claim succeeds == (old @scheduler).progress.is_running(index)
   claim if succeeds {
-    @scheduler.progress == (old @scheduler).progress.after_finishing(task)
+    @scheduler.progress == (old @scheduler).progress.after_finishing(index)
   }
 
   @scheduler.finish(id, release)

@@ -76,11 +76,11 @@ NoOutcome is Shown {
 //       Jobs.take_outcome()
 //     }
 pub port type Run<Table: Owned> {
-  // Inside a run, ids are this plan's own. The scheduler's roster turns them into the caller's.
+  // A run knows its tasks by their indexes in this plan. `work` turns those into the caller's ids.
   plan: Plan,
   scheduler: Scheduler,
-  // The tables whose parents haven't started, by id. A slot for every task would break the ceiling
-  // if a table is stored inline, as an array is.
+  // The tables whose parents haven't started, by index. A place for every task would break the
+  // ceiling if a table is stored inline, as an array is.
   tables: Map<Int, Table> = Map(),
   crew: Crew,
   // The position of the task that's running, while a thread follows the order alone. The scheduler

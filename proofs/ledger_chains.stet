@@ -189,17 +189,16 @@ proof fn opening_is_counted(ledger: Ledger, slots: [Account], slot: u32) {
   require ledger.follows_plan(), links.are_valid(), before.are_valid(), books.freed == 0
   require links.opened < links.order.size(), links.open_into(slots, slot)
   require after.account(slot).position == ledger.booked_count, after.account(slot).chain == vacant
-  require below == vacant or links.next_children().any(branch => branch.account == below)
+  require below == vacant or links.next_children().any(branch => branch.slot == below)
 
   claim after.are_valid(), after.levels.lead_to_child(slot)
-  claim books.inheritance(id)
-    == links.next_children().sum(branch => ledger.estate_in(branch.account))
+  claim books.inheritance(id) == links.next_children().sum(branch => ledger.estate_in(branch.slot))
 
   orders.of_position(books.order, ledger.booked_count)
   links_of_task(links, id)
   prove every other in 0..links.slots.size {
     if links.account(other).position != nowhere
-        and links.next_children().any(branch => branch.account == other) {
+        and links.next_children().any(branch => branch.slot == other) {
       links.account(other).parent == vacant and links.account(other).position < ledger.booked_count
     }
   } by {
@@ -215,7 +214,7 @@ proof fn opening_is_counted(ledger: Ledger, slots: [Account], slot: u32) {
 
   next_can_open(links)
   prove every nth, branch in links.next_children() {
-    ledger.estate_in(branch.account) == books.estate(books.order.children(id)[nth])
+    ledger.estate_in(branch.slot) == books.estate(books.order.children(id)[nth])
   } by {
     estate_is_counted(ledger, branch.id)
   }

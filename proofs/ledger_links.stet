@@ -102,15 +102,15 @@ spec fn Links.describe_open(self, slot: Int) -> Bool {
     and if account.parent != vacant {
       account.branch == 0
     } else {
-      1 <= account.branch < @branches.size and @branches[account.branch].account == slot
+      1 <= account.branch < @branches.size and @branches[account.branch].slot == slot
     }
 }
 
 spec fn Links.lead_to_branch(self, at: Int) -> Bool {
   opaque
   branch = @branches.get(at) else return false
-  branch.account == @slot_of(branch.id)
-    and (branch.account == vacant or @account(branch.account).branch == at)
+  branch.slot == @slot_of(branch.id)
+    and (branch.slot == vacant or @account(branch.slot).branch == at)
 }
 
 pub spec fn Account.is_of(self, order: Order, finished: [Bool], id: Int) -> Bool {
@@ -241,8 +241,8 @@ proof fn links_of_branch(links: Links, at: Int) {
 
   require links.are_valid(), 1 <= at < links.branches.size
 
-  claim branch.account == links.slot_of(branch.id),
-    branch.account == vacant or links.account(branch.account).branch == at
+  claim branch.slot == links.slot_of(branch.id),
+    branch.slot == vacant or links.account(branch.slot).branch == at
 }
 
 spec fn Account.links(self) -> Account {
@@ -283,7 +283,7 @@ proof fn rest_is_linked(links: Links) {
   require links.slots_by_id == Notes.blank(order).slots_by_id
   require is_stack(order, links.branches, links.opened)
     or (links.opened == 0 and links.branches == [Branch {}])
-  require every at in 1..links.branches.size { links.branches[at].account == vacant }
+  require every at in 1..links.branches.size { links.branches[at].slot == vacant }
   require are_free_slots(links.free, links.slots.size), links.slots[0].frees == 0
   require every account in links.slots { account.position == nowhere }
 
@@ -297,7 +297,7 @@ proof fn only_upcoming_is_open(ledger: Ledger) {
   require ledger.is_linked(), ledger.booked_count < order.size(), ledger.books.are_at_rest()
 
   claim is_stack(order, ledger.branches, ledger.booked_count + 1)
-  claim every at in 1..ledger.branches.size - 1 { ledger.branches[at].account == vacant }
+  claim every at in 1..ledger.branches.size - 1 { ledger.branches[at].slot == vacant }
   claim every slot, account in slots { (account.position != nowhere) == (slot == ledger.upcoming) }
   claim are_free_slots(ledger.accounts.free + [ledger.upcoming], slots.size),
     account_in(slots, 0).frees == 0
@@ -319,7 +319,7 @@ proof fn only_upcoming_is_open(ledger: Ledger) {
   top = ledger.branches.size - 1
 
   links_of_branch(links, top)
-  prove every at in 1..top { ledger.branches[at].account == vacant } by {
+  prove every at in 1..top { ledger.branches[at].slot == vacant } by {
     links_of_task(links, ledger.branches[at].id)
   }
 }
@@ -335,7 +335,7 @@ spec fn Links.after_finishing(self, slot: Int) -> Links {
     finished: replaced(@finished, account.id, true),
     slots: replaced(slots, account.parent, Account { ..parent, unfinished_children: u32(left) }),
     free: @free + [slot],
-    branches: replaced(@branches, account.branch, Branch { ..branch, account: vacant }),
+    branches: replaced(@branches, account.branch, Branch { ..branch, slot: vacant }),
     slots_by_id: replaced(@slots_by_id, account.id, vacant),
   }
 }
@@ -386,7 +386,7 @@ proof fn finishing_is_linked(ledger: Ledger, slot: Int) {
 }
 
 spec fn adopted(account: Account, slot: Int, children: [Branch], parent: u32) -> Account {
-  if children.any(branch => branch.account == slot) {
+  if children.any(branch => branch.slot == slot) {
     Account { ..account, parent, branch: 0 }
   } else {
     account
@@ -404,8 +404,8 @@ spec fn is_parent(before: Account, after: Account, branches: [Branch], first: In
   require 1 <= first < branches.size
 
   last = branches[branches.size - 1]
-  after.unfinished_children == branches[first..].count(branch => branch.account != vacant)
-    and (after.below == vacant or branches[first..].any(branch => branch.account == after.below))
+  after.unfinished_children == branches[first..].count(branch => branch.slot != vacant)
+    and (after.below == vacant or branches[first..].any(branch => branch.slot == after.below))
     and after.frees == before.frees + last.tables - branches[first - 1].tables
     and after == Account {
       ..before,
@@ -434,20 +434,20 @@ proof fn next_can_open(links: Links) {
   claim every slot in links.free { links.account(slot).position == nowhere }
   claim branches.size == children.size and every nth, branch in branches {
     branch.id == children[nth]
-      and branch.account == links.slot_of(branch.id)
+      and branch.slot == links.slot_of(branch.id)
       and order.parent(branch.id) == id
-      and (branch.account == vacant or links.account(branch.account).position != nowhere)
+      and (branch.slot == vacant or links.account(branch.slot).position != nowhere)
   }
 
-  claim branches.count(branch => branch.account != vacant) == count_unset(links.finished, children)
+  claim branches.count(branch => branch.slot != vacant) == count_unset(links.finished, children)
 
   children_are_on_top(order, links.branches, links.opened)
   prove every nth, branch in branches {
     branch.id == children[nth]
-      and branch.account == links.slot_of(branch.id)
+      and branch.slot == links.slot_of(branch.id)
       and order.parent(branch.id) == id
-      and (branch.account == vacant or links.account(branch.account).position != nowhere)
-      and (branch.account == vacant) == is_set(links.finished, children[nth])
+      and (branch.slot == vacant or links.account(branch.slot).position != nowhere)
+      and (branch.slot == vacant) == is_set(links.finished, children[nth])
   } by {
     links_of_branch(links, links.branches.size - children.size + nth)
     orders.of_child(order, id, nth)
@@ -474,7 +474,7 @@ proof fn only_children_are_adopted(links: Links, slot: Int) {
 
   require links.are_valid(), links.opened < order.size(), account.position != nowhere
 
-  claim links.next_children().any(branch => branch.account == slot) == is_child
+  claim links.next_children().any(branch => branch.slot == slot) == is_child
   claim (account.branch >= links.branches.size - order.children(id).size) == is_child
 
   links_of_slot(links, slot)
@@ -483,7 +483,7 @@ proof fn only_children_are_adopted(links: Links, slot: Int) {
   orders.of_task(order, account.id)
   first = links.branches.size - order.children(id).size
 
-  if links.next_children().find_where(branch => branch.account == slot) is some(nth) {
+  if links.next_children().find_where(branch => branch.slot == slot) is some(nth) {
     links_of_branch(links, first + nth)
     links_of_task(links, links.next_children()[nth].id)
   }
@@ -499,7 +499,7 @@ proof fn opening_is_linked(before: Links, after: Links, slot: u32) {
   require after.slots_by_id == replaced(before.slots_by_id, id, slot)
   require after.free + [Int(slot)] == before.free or after.free.is_empty()
   require is_next_stack(order, before.branches, after.branches, before.opened),
-    after.branches[first].account == slot
+    after.branches[first].slot == slot
   require after.account(slot).is_of(order, before.finished, id)
   require after.account(slot).parent == vacant, after.account(slot).branch == first
 
@@ -521,8 +521,8 @@ proof fn opening_is_linked(before: Links, after: Links, slot: u32) {
     if at < first {
       links_of_task(before, before.branches[at].id)
       branches_are_earlier(order, before.branches, before.opened, at)
-      if before.branches[at].account != vacant {
-        only_children_are_adopted(before, before.branches[at].account)
+      if before.branches[at].slot != vacant {
+        only_children_are_adopted(before, before.branches[at].slot)
       }
     }
   }

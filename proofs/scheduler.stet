@@ -12,33 +12,33 @@ spec fn is_covered(progress: Progress, ledger: Ledger) -> Bool {
 
 spec fn are_started_before(progress: Progress, position: Int) -> Bool {
   opaque
-  every id in 0..progress.order.size() {
-    not progress.is_started(id) or progress.order.position(id) < position
+  every index in 0..progress.order.size() {
+    not progress.is_started(index) or progress.order.position(index) < position
   }
 }
 
 spec fn keeps_slots(before: Ledger, after: Ledger) -> Bool {
-  every id in 0..before.books.order.size() {
-    before.slot_of(id) == 0 or after.slot_of(id) == before.slot_of(id)
+  every index in 0..before.books.order.size() {
+    before.slot_of(index) == 0 or after.slot_of(index) == before.slot_of(index)
   }
 }
 
 spec fn holds_running(running: Running, ledger: Ledger, progress: Progress) -> Bool {
   opaque
-  (every id in 0..progress.order.size() {
-    not progress.is_running(id) or running.id_in(ledger.slot_of(id)) == id
+  (every index in 0..progress.order.size() {
+    not progress.is_running(index) or running.index_in(ledger.slot_of(index)) == index
   }) and every slot: u32 { holds_slot(running, ledger, progress, slot) }
 }
 
 spec fn holds_slot(running: Running, ledger: Ledger, progress: Progress, slot: Int) -> Bool {
-  id = running.id_in(slot)
-  id == -1 or (progress.is_running(id) and ledger.slot_of(id) == slot)
+  index = running.index_in(slot)
+  index == -1 or (progress.is_running(index) and ledger.slot_of(index) == slot)
 }
 
 // A task's `Ready` if it's ready and booked, and otherwise -1.
-spec fn ready_key(ledger: Ledger, progress: Progress, id: Int) -> Int {
-  if progress.is_ready(id) and ledger.books.is_booked(id) {
-    (progress.order.position(id) << 32) + ledger.slot_of(id)
+spec fn ready_key(ledger: Ledger, progress: Progress, index: Int) -> Int {
+  if progress.is_ready(index) and ledger.books.is_booked(index) {
+    (progress.order.position(index) << 32) + ledger.slot_of(index)
   } else {
     -1
   }
@@ -48,9 +48,9 @@ spec fn ready_keys(ledger: Ledger, progress: Progress) -> List<Int> {
   opaque
 
   claim result.size == progress.order.size()
-  claim every id, key in result { key == ready_key(ledger, progress, id) }
+  claim every index, key in result { key == ready_key(ledger, progress, index) }
 
-  range_list(0, progress.order.size()).map(id => ready_key(ledger, progress, id))
+  range_list(0, progress.order.size()).map(index => ready_key(ledger, progress, index))
 }
 
 // The queue has each of the keys once, and nothing else.
@@ -63,27 +63,27 @@ spec fn holds_keys(queue: [Ready], order: Order, keys: [Int]) -> Bool {
 
 // An account's task is ready and booked, and is the only such one that the queue lacks.
 spec fn is_taken(queue: [Ready], ledger: Ledger, progress: Progress, slot: Int) -> Bool {
-  id = ledger.id_in(slot)
-  progress.is_ready(id)
-    and ledger.books.is_booked(id)
-    and ledger.slot_of(id) == slot
-    and holds_keys(queue, progress.order, replaced(ready_keys(ledger, progress), id, -1))
+  index = ledger.id_in(slot)
+  progress.is_ready(index)
+    and ledger.books.is_booked(index)
+    and ledger.slot_of(index) == slot
+    and holds_keys(queue, progress.order, replaced(ready_keys(ledger, progress), index, -1))
 }
 
-proof fn of_task(progress: Progress, ledger: Ledger, id: Int) {
+proof fn of_task(progress: Progress, ledger: Ledger, index: Int) {
   require is_covered(progress, ledger)
-  claim if progress.is_started(id) {
-    ledger.books.is_booked(id) and ledger.books.unfinished_children(id) == 0
+  claim if progress.is_started(index) {
+    ledger.books.is_booked(index) and ledger.books.unfinished_children(index) == 0
   } else {
-    not progress.is_finished(id)
+    not progress.is_finished(index)
   }
 
-  claim if ledger.books.is_open(id) {
-    0 < ledger.slot_of(id) < 1 << 32 and ledger.id_in(ledger.slot_of(id)) == id
+  claim if ledger.books.is_open(index) {
+    0 < ledger.slot_of(index) < 1 << 32 and ledger.id_in(ledger.slot_of(index)) == index
   }
 
-  events.of_task(progress, id)
-  ledgers.of_task(ledger, id)
+  events.of_task(progress, index)
+  ledgers.of_task(ledger, index)
 }
 
 // A running task has nothing left to inherit, so it has set aside all that it allocates.
@@ -92,8 +92,8 @@ proof fn bookings_cover_use(progress: Progress, ledger: Ledger) {
   claim progress.bytes_in_use() <= ledger.booked_bytes
 
   books = ledger.books
-  prove every id in 0..books.order.size() { progress.bytes_of(id) <= books.share(id) } by {
-    bookkeeping.of_family(books, id)
+  prove every index in 0..books.order.size() { progress.bytes_of(index) <= books.share(index) } by {
+    bookkeeping.of_family(books, index)
   }
 }
 
@@ -107,7 +107,7 @@ proof fn rest_is_tracked(ledger: Ledger, running: Running, position: Int) {
   spec progress = Progress.at_rest(order, position)
 
   require ledger.is_valid(), ledger.books == Books.at_rest(order, position), position < order.size()
-  require every slot: u32 { running.id_in(slot) == -1 }
+  require every slot: u32 { running.index_in(slot) == -1 }
 
   claim is_covered(progress, ledger), holds_running(running, ledger, progress)
   claim holds_keys([], order, ready_keys(ledger, progress)), ledger.books.are_at_rest()
@@ -121,7 +121,7 @@ proof fn rest_is_empty(scheduler: Scheduler, position: Int) {
   require scheduler.rests_at(position)
 
   claim scheduler.ledger.books.are_at_rest()
-  claim every slot: u32 { scheduler.running.id_in(slot) == -1 }
+  claim every slot: u32 { scheduler.running.index_in(slot) == -1 }
 
   claim queue == [] by {
     if queue.first() is some(key) { prove queue.count_of(key) > 0 }
@@ -138,21 +138,26 @@ proof fn rest_is_seen(scheduler: Scheduler) {
   progress = scheduler.progress
   order = progress.order
   if scheduler.report.finished_tasks != position { return }
-  prove every id in 0..order.size() {
-    not progress.is_finished(id) or order.position(id) < position
+  prove every index in 0..order.size() {
+    not progress.is_finished(index) or order.position(index) < position
   } by {
-    of_task(progress, scheduler.ledger, id)
+    of_task(progress, scheduler.ledger, index)
   }
 
   orders.earlier_tasks_add_up(order, position)
   unfold progress.finished_count()
-  prove every id in 0..order.size() { progress.is_finished(id) == (order.position(id) < position) }
-  prove every id in 0..order.size() { progress.is_started(id) == progress.is_finished(id) } by {
-    of_task(progress, scheduler.ledger, id)
+  prove every index in 0..order.size() {
+    progress.is_finished(index) == (order.position(index) < position)
   }
 
-  prove every id in 0..order.size() { order.position(id) < order.size() } by {
-    orders.of_task(order, id)
+  prove every index in 0..order.size() {
+    progress.is_started(index) == progress.is_finished(index)
+  } by {
+    of_task(progress, scheduler.ledger, index)
+  }
+
+  prove every index in 0..order.size() { order.position(index) < order.size() } by {
+    orders.of_task(order, index)
   }
 
   events.of_counts(progress)
@@ -170,11 +175,11 @@ proof fn key_is_taken(
     is_permutation(after + [key], before)
   claim is_taken(after, ledger, progress, u32.wrap(key))
 
-  id = progress.order.id_at(Int(key >> 32))
+  index = progress.order.id_at(Int(key >> 32))
   keys = ready_keys(ledger, progress)
 
-  prove before.count_of(key) > 0, keys.get(id) == Int(key)
-  of_task(progress, ledger, id)
+  prove before.count_of(key) > 0, keys.get(index) == Int(key)
+  of_task(progress, ledger, index)
 }
 
 proof fn key_is_held(
@@ -191,21 +196,21 @@ proof fn key_is_held(
   require Int(key) == (Int(ledger.account_in(slot).position) << 32) + slot
   claim holds_keys(after, progress.order, ready_keys(ledger, progress))
 
-  id = ledger.id_in(slot)
-  ledgers.of_task(ledger, id)
+  index = ledger.id_in(slot)
+  ledgers.of_task(ledger, index)
 }
 
-proof fn empty_queue(ledger: Ledger, progress: Progress, id: Int) {
+proof fn empty_queue(ledger: Ledger, progress: Progress, index: Int) {
   require is_covered(progress, ledger), holds_keys([], progress.order, ready_keys(ledger, progress))
-  claim not (progress.is_ready(id) and ledger.books.is_booked(id))
+  claim not (progress.is_ready(index) and ledger.books.is_booked(index))
 
-  if not (progress.is_ready(id) and ledger.books.is_booked(id)) { return }
-  orders.of_task(progress.order, id)
+  if not (progress.is_ready(index) and ledger.books.is_booked(index)) { return }
+  orders.of_task(progress.order, index)
   key_is_counted(
     [],
     progress.order,
     ready_keys(ledger, progress),
-    u64(ready_key(ledger, progress, id)),
+    u64(ready_key(ledger, progress, index)),
   )
 }
 
@@ -215,19 +220,19 @@ proof fn key_is_counted(queue: [Ready], order: Order, keys: [Int], key: Ready) {
 }
 
 // The earliest booked task that hasn't finished is either running or in the queue.
-proof fn idle_has_finished(ledger: Ledger, progress: Progress, id: Int) {
+proof fn idle_has_finished(ledger: Ledger, progress: Progress, index: Int) {
   require is_covered(progress, ledger), holds_keys([], progress.order, ready_keys(ledger, progress))
-  require progress.running_count() == 0, ledger.books.is_booked(id)
-  decreases max(0, progress.order.position(id))
-  claim progress.is_finished(id)
+  require progress.running_count() == 0, ledger.books.is_booked(index)
+  decreases max(0, progress.order.position(index))
+  claim progress.is_finished(index)
 
-  prove every nth, child in progress.order.children(id) { progress.is_finished(child) } by {
-    orders.of_child(progress.order, id, nth)
+  prove every nth, child in progress.order.children(index) { progress.is_finished(child) } by {
+    orders.of_child(progress.order, index, nth)
     idle_has_finished(ledger, progress, child)
   }
 
-  bookkeeping.of_family(ledger.books, id)
-  empty_queue(ledger, progress, id)
+  bookkeeping.of_family(ledger.books, index)
+  empty_queue(ledger, progress, index)
 }
 
 proof fn idle_is_at_rest(ledger: Ledger, progress: Progress) {
@@ -235,8 +240,8 @@ proof fn idle_is_at_rest(ledger: Ledger, progress: Progress) {
   claim progress.running_count() > 0 or ledger.books.are_at_rest()
 
   if progress.running_count() > 0 { return }
-  prove every id in 0..progress.order.size() { not ledger.books.is_open(id) } by {
-    idle_has_finished(ledger, progress, id)
+  prove every index in 0..progress.order.size() { not ledger.books.is_open(index) } by {
+    idle_has_finished(ledger, progress, index)
   }
 }
 
@@ -257,23 +262,23 @@ proof fn booking_is_tracked(before: Ledger, after: Ledger, progress: Progress) {
   }
 
   order = progress.order
-  id = order.id_at(before.booked_count)
+  index = order.id_at(before.booked_count)
   orders.is_alone_at(order, before.booked_count)
-  ledgers.of_task(after, id)
+  ledgers.of_task(after, index)
 
   prove every other in 0..order.size() {
-    other == id or ready_key(after, progress, other) == -1
+    other == index or ready_key(after, progress, other) == -1
   } by {
     empty_queue(before, progress, other)
   }
 
-  unfold holds_keys([], order, replaced(ready_keys(after, progress), id, -1))
+  unfold holds_keys([], order, replaced(ready_keys(after, progress), index, -1))
   if before.books.are_at_rest() {
-    prove every nth, child in order.children(id) { progress.is_finished(child) } by {
-      orders.of_child(order, id, nth)
+    prove every nth, child in order.children(index) { progress.is_finished(child) } by {
+      orders.of_child(order, index, nth)
     }
 
-    bookkeeping.of_family(before.books, id)
+    bookkeeping.of_family(before.books, index)
   }
 }
 
@@ -289,18 +294,18 @@ proof fn slot_is_idle(
   ledger: Ledger,
   progress: Progress,
   before: Ledger,
-  id: Int,
+  index: Int,
 ) {
   require is_covered(progress, before),
     holds_running(running, before, progress),
     keeps_slots(before, ledger)
-  require is_covered(progress, ledger), progress.is_ready(id), ledger.books.is_booked(id)
+  require is_covered(progress, ledger), progress.is_ready(index), ledger.books.is_booked(index)
   claim holds_running(running, ledger, progress),
-    ledger.slot_of(id) != 0,
-    running.id_in(ledger.slot_of(id)) == -1
+    ledger.slot_of(index) != 0,
+    running.index_in(ledger.slot_of(index)) == -1
 
-  of_task(progress, ledger, id)
-  of_task(progress, ledger, running.id_in(ledger.slot_of(id)))
+  of_task(progress, ledger, index)
+  of_task(progress, ledger, running.index_in(ledger.slot_of(index)))
 }
 
 proof fn starting_is_tracked(
@@ -310,22 +315,22 @@ proof fn starting_is_tracked(
   progress: Progress,
   slot: u32,
 ) {
-  spec id = ledger.id_in(slot)
-  spec after = progress.after_starting(id)
+  spec index = ledger.id_in(slot)
+  spec after = progress.after_starting(index)
 
   require is_covered(progress, ledger),
     holds_running(before, ledger, progress),
-    before.id_in(slot) == -1
-  require progress.is_ready(id), ledger.books.is_booked(id), ledger.slot_of(id) == slot
+    before.index_in(slot) == -1
+  require progress.is_ready(index), ledger.books.is_booked(index), ledger.slot_of(index) == slot
   require every each: u32 {
-    running.id_in(each) == if each == slot { id } else { before.id_in(each) }
+    running.index_in(each) == if each == slot { index } else { before.index_in(each) }
   }
 
   claim is_covered(after, ledger), holds_running(running, ledger, after)
-  claim ready_keys(ledger, after) == replaced(ready_keys(ledger, progress), id, -1)
+  claim ready_keys(ledger, after) == replaced(ready_keys(ledger, progress), index, -1)
 
-  events.of_starting(progress, id)
-  of_task(progress, ledger, id)
+  events.of_starting(progress, index)
+  of_task(progress, ledger, index)
   prove are_started_before(after, ledger.booked_count) by {
     unfold are_started_before(progress, ledger.booked_count)
   }
@@ -334,42 +339,42 @@ proof fn starting_is_tracked(
   unfold holds_running(running, ledger, after)
 }
 
-proof fn running_is_found(running: Running, ledger: Ledger, progress: Progress, id: Int) {
-  spec slot = ledger.slot_of(id)
+proof fn running_is_found(running: Running, ledger: Ledger, progress: Progress, index: Int) {
+  spec slot = ledger.slot_of(index)
 
   require is_covered(progress, ledger), holds_running(running, ledger, progress)
 
   claim every each: u32 {
-    id < 0 or running.id_in(each) != id or (progress.is_running(id) and each == slot)
+    index < 0 or running.index_in(each) != index or (progress.is_running(index) and each == slot)
   }
 
-  claim if progress.is_running(id) {
+  claim if progress.is_running(index) {
     0 < slot < 1 << 32
-      and running.id_in(slot) == id
-      and ledger.id_in(slot) == id
-      and ledger.books.is_open(id)
-      and ledger.books.unfinished_children(id) == 0
-      and ledger.account_in(slot).is_of(progress.order, progress.finished, id)
+      and running.index_in(slot) == index
+      and ledger.id_in(slot) == index
+      and ledger.books.is_open(index)
+      and ledger.books.unfinished_children(index) == 0
+      and ledger.account_in(slot).is_of(progress.order, progress.finished, index)
   }
 
-  ledgers.of_task(ledger, id)
+  ledgers.of_task(ledger, index)
 }
 
-proof fn finishing_is_tracked(before: Scheduler, running: Running, ledger: Ledger, id: Int) {
-  spec progress = before.progress.after_finishing(id)
-  spec parent = progress.order.parent(id)
+proof fn finishing_is_tracked(before: Scheduler, running: Running, ledger: Ledger, index: Int) {
+  spec progress = before.progress.after_finishing(index)
+  spec parent = progress.order.parent(index)
   spec keys = ready_keys(ledger, progress)
 
-  require before.progress.is_running(id),
+  require before.progress.is_running(index),
     ledger.is_valid(),
-    ledger.books == before.ledger.books.after_finishing(id).settled()
+    ledger.books == before.ledger.books.after_finishing(index).settled()
   require every other in 0..ledger.books.order.size() {
-    other == id or ledger.slot_of(other) == before.ledger.slot_of(other)
+    other == index or ledger.slot_of(other) == before.ledger.slot_of(other)
   }
 
   require every each: u32 {
-    running.id_in(each)
-      == if each == before.ledger.slot_of(id) { -1 } else { before.running.id_in(each) }
+    running.index_in(each)
+      == if each == before.ledger.slot_of(index) { -1 } else { before.running.index_in(each) }
   }
 
   claim is_covered(progress, ledger), holds_running(running, ledger, progress)
@@ -384,17 +389,17 @@ proof fn finishing_is_tracked(before: Scheduler, running: Running, ledger: Ledge
     == (ledger.slot_of(parent) != 0 and ledger.books.unfinished_children(parent) == 0)
 
   books = before.ledger.books
-  of_task(before.progress, before.ledger, id)
+  of_task(before.progress, before.ledger, index)
   prove ledger.books.order == progress.order
       and ledger.books.finished == progress.finished
       and ledger.booked_count == books.booked_count by {
-    bookkeeping.of_task(books, id)
-    orders.of_task(books.order, id)
-    bookkeeping.finishing_balances(books, id)
-    bookkeeping.settling_balances(books.after_finishing(id))
+    bookkeeping.of_task(books, index)
+    orders.of_task(books.order, index)
+    bookkeeping.finishing_balances(books, index)
+    bookkeeping.settling_balances(books.after_finishing(index))
   }
 
-  events.of_finishing(before.progress, id)
+  events.of_finishing(before.progress, index)
   prove are_started_before(progress, ledger.booked_count)
 
   // A task comes just after its last child, so it has an account by the time that it's ready.

@@ -62,7 +62,7 @@ fn follow_order<Table: Owned, E>(
     step = plan.step(position)
     proof progress.next_task_fits(order, plan.needed_bytes, position)
     if step.child_count > stack.size() {
-      for (id, table) in take run.take_inputs(step.id) { stack.push(id, table) }
+      for (index, table) in take run.take_inputs(step.id) { stack.push(index, table) }
     }
 
     stack.reduce(step, compute)
@@ -149,8 +149,8 @@ internal fn Run.advance(edit self) -> Bool {
 }
 
 // Hands over the tables of those of a task's children that finished before the stretch began.
-internal fn Run.take_inputs(edit self, id: u32) -> List<(u32, Table)> {
-  @plan.children(id).filter_map(child => (child, try @tables.swap_remove(child)))
+internal fn Run.take_inputs(edit self, index: u32) -> List<(u32, Table)> {
+  @plan.children(index).filter_map(child => (child, try @tables.swap_remove(child)))
 }
 
 // Returns true if the trial goes on. If not, any stretch ends at the task that's now running. The
@@ -177,7 +177,7 @@ internal fn Run.end_stretch(
   now: MonotonicTime?,
 ) -> Assignment<Table> uses tasks {
   if @stretch.take() is not none { @scheduler.catch_up(position) }
-  (id, table) = stack.pop() else panic("a stretch has at least one task")
-  while stack.pop() is some((earlier_id, earlier)) { @tables[earlier_id] = earlier }
-  @finish(id, table, now)
+  (index, table) = stack.pop() else panic("a stretch has at least one task")
+  while stack.pop() is some((earlier_index, earlier)) { @tables[earlier_index] = earlier }
+  @finish(index, table, now)
 }

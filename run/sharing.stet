@@ -1,10 +1,12 @@
 // Shares a run's tasks among its threads. Each asks the run for an assignment, carries that out
 // without the run's lock, and asks again.
+//
+// Here and in lone_thread.stet, tasks go by their indexes (see roster.stet), even for `compute`.
 part of treetasks
 
 // What a thread should do next.
 internal type Assignment<Table: Owned> =
-  // Compute the task with this id, from its children's tables.
+  // Compute the task with this index, from its children's tables.
   | job(Int, List<Table>)
   | stretch(Stretch)
   // Take naps of this length through a trial. The key is woken when the run is over.
@@ -22,7 +24,7 @@ fn take_assignments<Table: Owned, E>(
   var assignment = Assignment<Table>.wait
   while assignment is not :stop {
     assignment = match take assignment {
-      :job(id, inputs) => run.finish(id, compute_and_free(id, inputs, compute), clock())
+      :job(index, inputs) => run.finish(index, compute_and_free(index, inputs, compute), clock())
       :stretch(stretch) => work_alone(run, stretch, compute, clock)
       :keep_time(nap, alarm) => keep_time(run, nap, alarm)
       :wait | :stop => wait_for_work(run, key, loss_alarm, clock)
@@ -39,11 +41,11 @@ fn take_assignments<Table: Owned, E>(
 
 // This owns the inputs, so they're freed before the scheduler can give their bytes to another task.
 fn compute_and_free<Table: Owned, E>(
-  id: Int,
+  index: Int,
   take inputs: List<Table>,
   compute: fn(Int, [Table]) -> Table fails E,
 ) -> Table fails tasks.CancelReason | E {
-  table = compute(id, inputs)
+  table = compute(index, inputs)
   stop_if_canceled()
   table
 }
@@ -103,9 +105,9 @@ fn Run.assign(edit self) -> Assignment<Table> uses tasks {
 
   // A thread gets only a task that the scheduler has started, or a stretch from where it rests.
   claim match result {
-    :job(id, _) => old @stretch is none
-      and before.is_ready(id)
-      and @scheduler.progress == before.after_starting(id)
+    :job(index, _) => old @stretch is none
+      and before.is_ready(index)
+      and @scheduler.progress == before.after_starting(index)
     :stretch(stretch) => old @stretch is none
       and @stretch == stretch.start
       and @scheduler.rests_at(stretch.start)
@@ -129,9 +131,9 @@ fn Run.assign(edit self) -> Assignment<Table> uses tasks {
   }
 
   match @scheduler.start_earliest() {
-    :start(id) => {
+    :start(index) => {
       @wake_one_if_needed()
-      :job(id, @plan.children(id).map(child => {
+      :job(index, @plan.children(index).map(child => {
         @tables.swap_remove(child)
           else panic("a task starts once, after its children have finished")
       }))
@@ -147,12 +149,12 @@ fn Run.assign(edit self) -> Assignment<Table> uses tasks {
 // Keeps a task's table, and gives its thread the next assignment while the lock is still held.
 internal fn Run.finish(
   edit self,
-  id: Int,
+  index: Int,
   take table: Table,
   now: MonotonicTime?,
 ) -> Assignment<Table> uses tasks {
-  @tables[id] = table
-  callers_id = @scheduler.roster.entry(id).id
+  @tables[index] = table
+  callers_id = @scheduler.roster.entry(index).id
   @scheduler.finish(callers_id, _ => {}) catch _ { panic("each job ends once") }
   assignment = @assign()
   @record_time(now)
