@@ -456,25 +456,25 @@ pub fn Scheduler.finish(edit self, id: Int, release: fn(Int)) fails NotRunning {
   claim if succeeds { @progress == (old @progress).after_finishing(planned_index) }
 
   // This spares a full run a lookup for each id.
-  if @roster.is_whole() { return @finish_in_plan(id, release) }
+  if @roster.is_whole() {
+    if not @finish_at(id, release) { fail NotRunning { id } }
+    return
+  }
 
   roster = @roster
   index = roster.index_of(id) else fail NotRunning { id }
-  @finish_in_plan(index, child => release(roster.entry(child).id)) catch _ {
-    fail NotRunning { id }
-  }
-
-  @report.loaded_tasks += Int(roster.entry(index).is_load)
+  if not @finish_at(index, child => release(roster.entry(child).id)) { fail NotRunning { id } }
 }
 
-fn Scheduler.finish_in_plan(edit self, index: Int, release: fn(Int)) fails NotRunning {
-  claim if fails { identical(self, old self) }
-  claim succeeds == (old @progress).is_running(index)
-  claim if succeeds { @progress == (old @progress).after_finishing(index) }
+// Does the same by indexes. Returns false if the task isn't running.
+internal fn Scheduler.finish_at(edit self, index: Int, release: fn(Int)) -> Bool {
+  claim if not result { identical(self, old self) }
+  claim result == (old @progress).is_running(index)
+  claim if result { @progress == (old @progress).after_finishing(index) }
 
   proof running_is_found(@running, @ledger, @progress, index)
-  short_index = u32.of(index) else fail NotRunning { id: index }
-  slot = @running.remove(short_index) else fail NotRunning { id: index }
+  short_index = u32.of(index) else return false
+  slot = @running.remove(short_index) else return false
   Account { child_count, outer_children: (first, last), frees, .. } = @ledger.account(slot)
   proof orders.of_small_family(@progress.order, index)
   match child_count {
@@ -489,6 +489,7 @@ fn Scheduler.finish_in_plan(edit self, index: Int, release: fn(Int)) fails NotRu
 
   @used_bytes -= frees
   @report.finished_tasks += 1
+  if @roster.entry(index).is_load { @report.loaded_tasks += 1 }
   @report.busy_samples += @running.count + 1
   @report.starved_samples += @starved_count
 
@@ -497,11 +498,13 @@ fn Scheduler.finish_in_plan(edit self, index: Int, release: fn(Int)) fails NotRu
   proof events.of_finishing(@progress, index)
   proof ledgers.of_task(@ledger, @progress.order.parent(index))
   @progress = proof_only(@progress.after_finishing(index))
-  parent_slot = ready_parent else return
+  parent_slot = ready_parent else return true
   @ready_count += 1
   if @ledger.is_booked(parent_slot) {
     hold_ready(edit @ready_and_booked, @ledger, parent_slot, @progress)
   }
+
+  true
 }
 
 inline fn Scheduler.blame_memory(edit self) {

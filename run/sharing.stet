@@ -154,8 +154,7 @@ internal fn Run.finish(
   now: MonotonicTime?,
 ) -> Assignment<Table> uses tasks {
   @tables[index] = table
-  callers_id = @scheduler.roster.entry(index).id
-  @scheduler.finish(callers_id, _ => {}) catch _ { panic("each job ends once") }
+  if not @scheduler.finish_at(index, _ => {}) { panic("each job ends once") }
   assignment = @assign()
   @record_time(now)
   assignment
