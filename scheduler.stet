@@ -110,10 +110,7 @@ pub fn Scheduler.new(plan: Plan, ceiling: Int, threads: ThreadCount) -> Schedule
     fails CeilingTooLow { ceiling, needed_bytes: plan.needed_bytes }
   }
 
-  claim if succeeds { result.ceiling() == ceiling and result.threads == threads }
-  claim if succeeds {
-    result.progress == Progress.at_rest(plan.layout, 0) and result.roster.is_whole()
-  }
+  claim if succeeds { result.begins(WorkLeft.whole(plan), ceiling, threads) }
 
   Scheduler.resume(WorkLeft.whole(plan), ceiling, threads)
 }

@@ -1,6 +1,5 @@
 // A scheduler that's told the time at each call, so that its report is over time.
 import ./plan { Plan }
-import ./progress { Progress }
 import ./report { Report }
 import ./reuse { WorkLeft }
 import ./scheduler { Action, CeilingTooLow, Next, NotRunning, Scheduler, TargetTooLow, ThreadCount }
@@ -26,12 +25,7 @@ pub fn TimedScheduler.new(plan: Plan, ceiling: Int, threads: ThreadCount) -> Tim
     fails CeilingTooLow {
   claim fails == (ceiling < plan.needed_bytes)
   claim if succeeds {
-    result.ceiling() == ceiling and result.scheduler.threads == threads
-  }
-
-  claim if succeeds {
-    result.scheduler.progress == Progress.at_rest(plan.layout, 0)
-      and result.scheduler.roster.is_whole()
+    result.scheduler.begins(WorkLeft.whole(plan), ceiling, threads)
   }
 
   TimedScheduler.resume(WorkLeft.whole(plan), ceiling, threads)

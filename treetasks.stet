@@ -117,12 +117,7 @@ pub fn Run.new(plan: Plan, ceiling: Int, threads: ThreadCount) -> Run<Table> fai
   }
 
   claim if succeeds {
-    result.scheduler.ceiling() == ceiling and result.scheduler.threads == threads
-  }
-
-  claim if succeeds {
-    result.scheduler.progress == Progress.at_rest(plan.layout, 0)
-      and result.scheduler.roster.is_whole()
+    result.scheduler.begins(WorkLeft.whole(plan), ceiling, threads)
   }
 
   Run<Table>.resume(WorkLeft.whole(plan), ceiling, threads)
