@@ -5,7 +5,7 @@
 //
 // Here an `id` is the caller's. An `index` is a task's number in the plan that's being run, and
 // so is what that plan, its order and the ledger call an id. The roster converts between them.
-part proofs/scheduler
+part ceiling_terms, proofs/scheduler
 
 import ./books as bookkeeping { Books, replaced }
 import ./ledger as ledgers { Account, Ledger, Skipped }
@@ -166,36 +166,6 @@ pub spec fn Scheduler.begins(self, left: WorkLeft, ceiling: Int, threads: Int) -
 
 pub fn Scheduler.ceiling(self) -> Int { @ledger.ceiling }
 
-// The least ceiling that can be set now.
-pub spec fn Scheduler.least_ceiling(self) -> Int { max(@report.needed_bytes, @booked_bytes()) }
-
-// What a further booking has to fit. It's the ceiling, or a target that stands if that's lower.
-pub spec fn Scheduler.booking_limit(self) -> Int { @ledger.booking_limit }
-
-// Says that the task was booked when the latest target was set. Despite its public name, `id` is an
-// index.
-pub spec fn Scheduler.predates_target(self, id: Int) -> Bool {
-  @progress.order.position(id) < @ledger.count_at_target
-}
-
-// Any target still stands.
-pub spec fn Scheduler.keeps_target_of(self, before: Scheduler) -> Bool {
-  @booking_limit() == before.booking_limit()
-    and @ledger.count_at_target == before.ledger.count_at_target
-}
-
-// It has a new ceiling, which its report counts toward the highest, and no target. Nothing else has
-// changed.
-pub spec fn Scheduler.differs_by_ceiling(self, before: Scheduler, ceiling: Int) -> Bool {
-  identical(self, Scheduler { ..before, ledger: @ledger, report: @report })
-    and @ceiling() == ceiling
-    and @booking_limit() == ceiling
-    and @ledger.books == before.ledger.books
-    and @report
-      == Report { ..before.report, ceiling: @ceiling(), lowered_from: @report.lowered_from }
-    and @report.highest_ceiling() == max(before.report.highest_ceiling(), ceiling)
-}
-
 // Puts a new ceiling in force, and ends any target. It's refused if it's below what the whole order
 // needs, or below the bytes that are booked, since those can't be taken back.
 pub fn Scheduler.set_ceiling(edit self, ceiling: Int) fails CeilingTooLow {
@@ -219,19 +189,6 @@ pub fn Scheduler.set_ceiling(edit self, ceiling: Int) fails CeilingTooLow {
   @report.lowered_from = if ceiling < highest { highest } else { none }
 }
 
-// This target stands, and was set when the scheduler was as in `before`.
-pub spec fn Scheduler.has_target(self, before: Scheduler, target: Int) -> Bool {
-  @booking_limit() == min(target, before.ceiling())
-    and @ledger.count_at_target == before.ledger.booked_count
-}
-
-// It has a new target, and nothing else has changed.
-pub spec fn Scheduler.differs_by_target(self, before: Scheduler, target: Int) -> Bool {
-  identical(self, Scheduler { ..before, ledger: @ledger })
-    and @ledger.books == before.ledger.books
-    and @has_target(before, target)
-}
-
 // Books a further task only if the booked bytes would then fit `target`, until another is set or
 // any ceiling is accepted. A ceiling of that amount is accepted, at the latest, once the tasks that
 // are booked now have finished. The target is refused only if it's below what the order needs.
@@ -249,20 +206,6 @@ pub fn Scheduler.set_target(edit self, target: Int) fails TargetTooLow {
   }
 
   @ledger.set_target(target)
-}
-
-// A ceiling of the target's amount is accepted once the tasks that predate it have finished.
-pub proof fn target_is_reached(scheduler: Scheduler) {
-  require every index in 0..scheduler.progress.order.size() {
-    if scheduler.predates_target(index) { scheduler.progress.is_finished(index) }
-  }
-
-  claim scheduler.least_ceiling() <= scheduler.booking_limit()
-
-  books = scheduler.ledger.books
-  if books.booked_count != scheduler.ledger.count_at_target { return }
-  bookkeeping.only_tables_are_left(books)
-  orders.of_need(books.order, scheduler.plan.needed_bytes, max(books.booked_count - 1, 0))
 }
 
 // Returns the bytes that are in use, or set aside for tasks that haven't started.

@@ -410,3 +410,17 @@ proof fn finishing_is_tracked(before: Scheduler, running: Running, ledger: Ledge
   bookkeeping.of_family(ledger.books, parent)
   of_task(progress, ledger, children[children.size - 1])
 }
+
+// A ceiling of the target's amount is accepted once the tasks that predate it have finished.
+pub proof fn target_is_reached(scheduler: Scheduler) {
+  require every index in 0..scheduler.progress.order.size() {
+    if scheduler.predates_target(index) { scheduler.progress.is_finished(index) }
+  }
+
+  claim scheduler.least_ceiling() <= scheduler.booking_limit()
+
+  books = scheduler.ledger.books
+  if books.booked_count != scheduler.ledger.count_at_target { return }
+  bookkeeping.only_tables_are_left(books)
+  orders.of_need(books.order, scheduler.plan.needed_bytes, max(books.booked_count - 1, 0))
+}
