@@ -74,11 +74,6 @@ pub data Skipped { peak_bytes: Int, leaf_count: Int }
 
 pub type Ledger {
   pub readonly plan: Plan,
-  pub readonly ceiling: Int,
-  // What a further booking has to fit. It's the ceiling, or the caller's target if that's lower.
-  pub readonly booking_limit: Int,
-  // What `booked_count` was when the latest target was set.
-  pub readonly count_at_target: ProofOnly<Int>,
   pub readonly booked_bytes: Int = 0,
   // The tasks before this position have been booked.
   pub readonly booked_count: u32 = 0,
@@ -94,13 +89,6 @@ pub type Ledger {
   pub readonly books: ProofOnly<Books>,
   notes: ProofOnly<Notes>,
 }
-  claim @booked_bytes <= @ceiling, @plan.needed_bytes <= @booking_limit <= @ceiling
-  claim @booked_bytes <= @booking_limit or @booked_count == @count_at_target
-  claim every method except [set_ceiling] { @ceiling == old @ceiling }
-  claim every method except [set_ceiling, set_target] {
-    @booking_limit == old @booking_limit and @count_at_target == old @count_at_target
-  }
-
   claim every pub method { @is_valid() }
 
 // The accounts agree with the books.
@@ -117,16 +105,12 @@ pub spec fn Ledger.id_in(self, slot: Int) -> Int {
   if account.position == nowhere { -1 } else { Int(account.id) }
 }
 
-pub fn Ledger.new(plan: Plan, ceiling: Int, chain_weight: u32 = usual_chain_weight) -> Ledger {
-  require ceiling >= plan.needed_bytes
-  claim result.ceiling == ceiling, result.is_valid(), result.books == Books.at_rest(plan.layout, 0)
+pub fn Ledger.new(plan: Plan, chain_weight: u32 = usual_chain_weight) -> Ledger {
+  claim result.is_valid(), result.books == Books.at_rest(plan.layout, 0)
 
   proof orders.of_need(plan.layout, plan.needed_bytes, 0)
   var ledger = Ledger {
     plan,
-    ceiling,
-    booking_limit: ceiling,
-    count_at_target: proof_only(0),
     accounts: Pool(Account {}),
     chains: Pool(Chain {}),
     branches: [Branch {}],
@@ -141,30 +125,15 @@ pub fn Ledger.new(plan: Plan, ceiling: Int, chain_weight: u32 = usual_chain_weig
   ledger
 }
 
-pub fn Ledger.set_ceiling(edit self, ceiling: Int) {
-  proved require @is_valid(), ceiling >= @plan.needed_bytes, ceiling >= @booked_bytes
-  claim identical(self, Ledger { ..old self, ceiling, booking_limit: ceiling })
-
-  @ceiling = ceiling
-  @booking_limit = ceiling
-}
-
-pub fn Ledger.set_target(edit self, target: Int) {
-  proved require @is_valid(), target >= @plan.needed_bytes
-
-  @booking_limit = min(target, @ceiling)
-  @count_at_target = proof_only(Int(@booked_count))
-}
-
 pub inline fn Ledger.account(self, slot: u32) -> read Account { @accounts.slots[slot] }
 
 pub inline fn Ledger.is_booked(self, slot: u32) -> Bool { @account(slot).position < @booked_count }
 
-// Books the upcoming task, and returns its account's slot. Returns none, and changes nothing, if it
-// doesn't fit yet.
-pub inline fn Ledger.book_next(edit self) -> u32? {
+// Books the upcoming task, and returns its account's slot. Returns none, and changes nothing, if
+// the booked bytes wouldn't then fit `limit`.
+pub inline fn Ledger.book_next(edit self, limit: Int) -> u32? {
   require @upcoming != vacant
-  proved require @is_valid()
+  proved require @is_valid(), limit >= @plan.needed_bytes
   claim if result is some(slot) {
     slot == old @upcoming and @books == (old @books).after_booking()
   }
@@ -173,7 +142,7 @@ pub inline fn Ledger.book_next(edit self) -> u32? {
     (old self).slot_of(id) == vacant or @slot_of(id) == (old self).slot_of(id)
   }
 
-  claim if result is none { identical(self, old self) } else { @booked_bytes <= @booking_limit }
+  claim if result is none { identical(self, old self) } else { @booked_bytes <= limit }
 
   // Once every booked task has finished, the next one fits.
   claim if (old @books).are_at_rest() { result is not none }
@@ -181,7 +150,7 @@ pub inline fn Ledger.book_next(edit self) -> u32? {
   proof if @books.are_at_rest() { nothing_is_inherited(self) }
 
   missing = max(0, @shortfall)
-  if missing > @booking_limit - @booked_bytes { return none }
+  if missing > limit - @booked_bytes { return none }
 
   slot = @upcoming
   spec before = @links(@booked_count + 1)

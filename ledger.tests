@@ -6,10 +6,10 @@ import ./tree { Task }
 
 test "a parent is booked on what it will inherit, and keeps just that" {
   plan = Plan([Task { output: 5, scratch: 25 }, Task { parent: 0, output: 10, scratch: 90 }])
-  var ledger = Ledger(plan, 100)
-  child = try ledger.book_next()
+  var ledger = Ledger(plan)
+  child = try ledger.book_next(100)
   expect ledger.booked_bytes == 100
-  parent = try ledger.book_next()
+  parent = try ledger.book_next(100)
   expect ledger.booked_bytes == 100
   expect ledger.finish(child) == parent and ledger.booked_bytes == 40
   expect ledger.finish(parent) is none and ledger.booked_bytes == 5
@@ -23,14 +23,14 @@ fn compare_with_model(edit rng: random.Rng) {
   ceiling = plan.needed_bytes + rng.below(1 << rng.below(14))
   eagerness = 1 + rng.below(10)
   chain_weight = u32(rng.below(1 << rng.below(7)))
-  var ledger = Ledger(plan, ceiling, chain_weight), slots = Map<Int, u32>()
+  var ledger = Ledger(plan, chain_weight), slots = Map<Int, u32>()
   var stages = List.filled(tasks.size, Stage.waiting)
   while stages.has(:waiting) {
     count = Int(ledger.booked_count)
     ready = model.ready_among(tasks, stages, order[..count])
     if ready.is_empty() or (count < order.size and rng.below(11) < eagerness) {
       fits = model.bytes_to_book(tasks, stages, order[..count + 1]) <= ceiling
-      slot = ledger.book_next()
+      slot = ledger.book_next(ceiling)
       expect (slot is not none) == fits
       if slot is some(booked_slot) { slots[order[count]] = booked_slot }
       expect fits or not ready.is_empty()

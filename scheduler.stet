@@ -58,6 +58,9 @@ pub type Shortage = threads | ready_tasks | memory
 // least, and its account's slot is in the low half.
 type Ready = u64
 
+// `booked_count` is how many tasks had been booked when it was set.
+type Target { bytes: Int, booked_count: ProofOnly<Int> }
+
 // The state of one run of a plan.
 pub type Scheduler {
   plan: Plan,
@@ -72,14 +75,16 @@ pub type Scheduler {
   used_bytes: Int = 0,
   // The threads that lacked only memory, as of the last call of `next`.
   internal readonly starved_count: Size = 0,
-  // Describes the run so far.
+  // Describes the run so far, and holds the ceiling that's in force.
   pub readonly report: Report,
+  // The target that stands, if any.
+  target: Target? = none,
+  // The lower of those two. Working it out for each task would slow a scheduler by 2%.
+  limit: Int,
   // The tasks that have been handed out, and those that the caller has finished.
   internal readonly progress: ProofOnly<Progress>,
 }
-  claim @progress.order == @plan.layout,
-    @plan.needed_bytes <= @ledger.ceiling,
-    is_covered(@progress, @ledger)
+  claim @progress.order == @plan.layout, is_covered(@progress, @ledger)
   claim holds_running(@running, @ledger, @progress)
   claim holds_keys(@ready_and_booked.items(), @progress.order, ready_keys(@ledger, @progress))
   claim @progress.running_count() + @starved_count <= @threads, @report.threads == @threads
@@ -87,8 +92,10 @@ pub type Scheduler {
   claim @used_bytes == @progress.bytes_in_use(),
     @report.finished_tasks == @progress.finished_count()
   claim @ledger.plan.needed_bytes == @plan.needed_bytes, @report.needed_bytes == @plan.needed_bytes
-  claim @report.ceiling == @ledger.ceiling
+  claim @plan.needed_bytes <= @report.ceiling, @ledger.booked_bytes <= @report.ceiling
   claim if @report.lowered_from is some(highest) { highest > @report.ceiling }
+  claim if @target is some(target) { target.is_respected_by(@ledger) }
+  claim @limit == @booking_limit()
   claim every method { @threads == old @threads and identical(@roster, old @roster) }
   claim every method { @report.needed_bytes == old @report.needed_bytes }
   claim every method except [set_ceiling] {
@@ -130,7 +137,7 @@ pub fn Scheduler.resume(left: WorkLeft, ceiling: Int, threads: ThreadCount) -> S
     fail CeilingTooLow { ceiling, needed_bytes: plan.needed_bytes }
   }
 
-  ledger = Ledger(plan, ceiling)
+  ledger = Ledger(plan)
   running = Running(min(threads, plan.leaf_count))
   proof first_is_a_leaf(plan.layout)
   proof events.of_rest(plan.layout, 0)
@@ -149,6 +156,7 @@ pub fn Scheduler.resume(left: WorkLeft, ceiling: Int, threads: ThreadCount) -> S
       planned_loads: roster.load_count,
       skipped_tasks: roster.skipped_count,
     },
+    limit: ceiling,
     progress: proof_only(Progress.at_rest(plan.layout, 0)),
   }
 }
@@ -164,7 +172,7 @@ pub spec fn Scheduler.begins(self, left: WorkLeft, ceiling: Int, threads: Int) -
     and @progress == Progress.at_rest(left.plan.layout, 0)
 }
 
-pub fn Scheduler.ceiling(self) -> Int { @ledger.ceiling }
+pub fn Scheduler.ceiling(self) -> Int { @report.ceiling }
 
 // Puts a new ceiling in force, and ends any target. It's refused if it's below what the whole order
 // needs, or below the bytes that are booked, since those can't be taken back.
@@ -184,9 +192,10 @@ pub fn Scheduler.set_ceiling(edit self, ceiling: Int) fails CeilingTooLow {
   if ceiling < needed_bytes { fail CeilingTooLow { ceiling, needed_bytes } }
 
   highest = @report.highest_ceiling()
-  @ledger.set_ceiling(ceiling)
   @report.ceiling = ceiling
   @report.lowered_from = if ceiling < highest { highest } else { none }
+  @target = none
+  @limit = ceiling
 }
 
 // Books a further task only if the booked bytes would then fit `target`, until another is set or
@@ -205,7 +214,8 @@ pub fn Scheduler.set_target(edit self, target: Int) fails TargetTooLow {
     fail TargetTooLow { target, needed_bytes: @plan.needed_bytes }
   }
 
-  @ledger.set_target(target)
+  @target = Target { bytes: target, booked_count: proof_only(Int(@ledger.booked_count)) }
+  @limit = min(target, @report.ceiling)
 }
 
 // Returns the bytes that are in use, or set aside for tasks that haven't started.
@@ -288,6 +298,7 @@ internal inline fn Scheduler.start_earliest(edit self) -> Next {
     edit @ledger,
     edit @ready_and_booked,
     edit @report.peak_booked_bytes,
+    @limit,
     @progress,
   ) else {
     proof running_is_kept(@running, @ledger, @progress, old @ledger)
@@ -315,8 +326,13 @@ internal fn Scheduler.prepare_next(edit self) -> Bool {
 
   @starved_count = 0
   if @running.count == @threads or @ready_count == 0 { return false }
-  taken =
-    take_ready(edit @ledger, edit @ready_and_booked, edit @report.peak_booked_bytes, @progress)
+  taken = take_ready(
+    edit @ledger,
+    edit @ready_and_booked,
+    edit @report.peak_booked_bytes,
+    @limit,
+    @progress,
+  )
   if taken is some(slot) {
     hold_ready(edit @ready_and_booked, @ledger, slot, @progress)
   } else {
@@ -453,18 +469,20 @@ inline fn Scheduler.blame_memory(edit self) {
   @starved_count = min(@threads - @running.count, @ready_count)
 }
 
-// Returns the slot of the earliest ready task, or none if there's no memory for it. This and the
+// Returns the slot of the earliest ready task, or none if it doesn't fit `limit`. This and the
 // next function do only part of a change, so they're given a scheduler's fields and not all of it.
 inline fn take_ready(
   edit ledger: Ledger,
   edit queue: Heap<Ready>,
   edit peak_booked_bytes: Int,
+  limit: Int,
   progress: ProofOnly<Progress>,
 ) -> u32? {
   proved require is_covered(progress, ledger),
     holds_keys(queue.items(), progress.order, ready_keys(ledger, progress))
+  proved require limit >= ledger.plan.needed_bytes
   claim is_covered(progress, ledger), keeps_slots(old ledger, ledger)
-  claim identical(ledger, old ledger) or ledger.booked_bytes <= ledger.booking_limit
+  claim identical(ledger, old ledger) or ledger.booked_bytes <= limit
   claim if result is some(slot) {
     is_taken(queue.items(), ledger, progress, slot)
   } else {
@@ -490,7 +508,7 @@ inline fn take_ready(
 
     spec before = ledger
     proof idle_is_at_rest(ledger, progress)
-    slot = try ledger.book_next()
+    slot = try ledger.book_next(limit)
     proof booking_is_tracked(before, ledger, progress)
     peak_booked_bytes = max(peak_booked_bytes, ledger.booked_bytes)
     if ledger.account(slot).unfinished_children == 0 { return slot }

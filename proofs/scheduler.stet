@@ -420,7 +420,8 @@ pub proof fn target_is_reached(scheduler: Scheduler) {
   claim scheduler.least_ceiling() <= scheduler.booking_limit()
 
   books = scheduler.ledger.books
-  if books.booked_count != scheduler.ledger.count_at_target { return }
+  target = scheduler.target else return
+  if books.booked_count != target.booked_count { return }
   bookkeeping.only_tables_are_left(books)
   orders.of_need(books.order, scheduler.plan.needed_bytes, max(books.booked_count - 1, 0))
 }
