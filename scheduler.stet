@@ -411,18 +411,11 @@ pub fn Scheduler.finish(edit self, id: Int, release: fn(Int)) fails NotRunning {
   claim succeeds == (old @progress).is_running(planned_index)
   claim if succeeds { @progress == (old @progress).after_finishing(planned_index) }
 
-  // This spares a full run a lookup for each id.
-  if @roster.is_whole() {
-    if not @finish_at(id, release) { fail NotRunning { id } }
-    return
-  }
-
-  roster = @roster
-  index = roster.index_of(id) else fail NotRunning { id }
-  if not @finish_at(index, child => release(roster.entry(child).id)) { fail NotRunning { id } }
+  index = @roster.index_of(id) else fail NotRunning { id }
+  if not @finish_at(index, release) { fail NotRunning { id } }
 }
 
-// Does the same by indexes. Returns false if the task isn't running.
+// Does the same for the task at an index. Returns false if it isn't running.
 internal fn Scheduler.finish_at(edit self, index: Int, release: fn(Int)) -> Bool {
   claim if not result { identical(self, old self) }
   claim result == (old @progress).is_running(index)
@@ -435,12 +428,12 @@ internal fn Scheduler.finish_at(edit self, index: Int, release: fn(Int)) -> Bool
   proof orders.of_small_family(@progress.order, index)
   match child_count {
     0 => {}
-    1 => release(first)
+    1 => release(@roster.entry(first).id)
     2 => {
-      release(min(first, last))
-      release(max(first, last))
+      release(@roster.entry(min(first, last)).id)
+      release(@roster.entry(max(first, last)).id)
     }
-    else => for child in @plan.children(index) { release(child) }
+    else => for child in @plan.children(index) { release(@roster.entry(child).id) }
   }
 
   @used_bytes -= frees
