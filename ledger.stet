@@ -173,7 +173,7 @@ pub inline fn Ledger.finish(edit self, slot: u32) -> u32? {
   spec above = (old @books).order.parent(id)
 
   proved require @is_valid(), @books.is_open(id), @books.unfinished_children(id) == 0
-  claim @books == (old @books).after_finishing(id).settled()
+  claim @books == (old @books).after_finishing(id).settled(), @booked_bytes <= old @booked_bytes
   claim every other in 0..@books.order.size() {
     other == id or @slot_of(other) == (old self).slot_of(other)
   }
