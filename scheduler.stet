@@ -79,7 +79,7 @@ pub type Scheduler {
   pub readonly report: Report,
   // The target that stands, if any.
   target: Target? = none,
-  // The lower of those two. Working it out for each task would slow a scheduler by 2%.
+  // The lower of the ceiling and the target. Working it out for each task would cost 2%.
   limit: Int,
   // The tasks that have been handed out, and those that the caller has finished.
   internal readonly progress: ProofOnly<Progress>,

@@ -121,8 +121,9 @@ fn Run.assign(edit self) -> Assignment<Table> uses tasks {
   if @stretch is not none { return :wait }
 
   if @is_left_to_one_thread() {
-    // Any tasks that are already booked have to run, one at a time, before a stretch can begin.
     if @scheduler.running_count() > 0 { return :wait }
+
+    // Any tasks that are already booked have to run, one at a time, before a stretch can begin.
     if @scheduler.resting_position() is some(start) { return :stretch(@begin_stretch(start)) }
   } else if @scheduler.running_count() > 0 and @pace.begin_trial(@scheduler.report.finished_tasks) {
     alarm = tasks.Notify.new()
